@@ -1,0 +1,26 @@
+// Slow and obvious geometry, written from the brief, for the tests to compare the real code with.
+import ./plane { Circle, Point }
+
+pub fn at(x: F64, y: F64) -> Point { Point { x, y } }
+pub fn circle(x: F64, y: F64, radius: F64) -> Circle { Circle { center: at(x, y), radius } }
+
+// A point's reflection is on the same ray from the center, and their distances from the center
+// multiply to the square of the radius.
+pub fn reflected(point: Point, rim: Circle) -> Point {
+  (across, down) = (point.x - rim.center.x, point.y - rim.center.y)
+  ratio = rim.radius * rim.radius / (across * across + down * down)
+  at(rim.center.x + across * ratio, rim.center.y + down * ratio)
+}
+
+pub fn reflected_along(point: Point, turns: [Int], rims: [Circle]) -> Point {
+  var image = point
+  for turn in turns { image = reflected(image, rims[turn]) }
+  image
+}
+
+// The first two touch, and the third stands apart.
+pub const three_rims: List<Circle> = [
+  circle(-100.0, 0.0, 100.0),
+  circle(60.0, 0.0, 60.0),
+  circle(30.0, 190.0, 90.0),
+]

@@ -1,0 +1,45 @@
+// Points, circles and rectangles in the plane, with y pointing down.
+import math { tau }
+
+pub data Point { x: F64 = 0.0, y: F64 = 0.0 }
+pub Point is vector
+
+// The point that's one unit from the origin, `turns` of the way round from the right.
+pub fn Point.around(turns: F64) -> Point {
+  Point { x: (turns * tau).cos(), y: (turns * tau).sin() }
+}
+
+pub fn Point.dot(self, other: Point) -> F64 { @x * other.x + @y * other.y }
+pub fn Point.length(self) -> F64 { (@x * @x + @y * @y).sqrt() }
+pub fn Point.halfway_to(self, other: Point) -> Point { (self + other) * 0.5 }
+
+pub fn Point.distance_to(self, other: Point) -> F64 {
+  across = @x - other.x
+  down = @y - other.y
+  (across * across + down * down).sqrt()
+}
+
+pub fn Point.distance_to_segment(self, from: Point, to: Point) -> F64 {
+  along = to - from
+  if along.dot(along) == 0.0 { return @distance_to(from) }
+  share = (self - from).dot(along) / along.dot(along)
+  @distance_to(from + along * share.clamp(0.0, 1.0))
+}
+
+// These three treat a point as the complex number x + iy.
+pub fn Point.conjugate(self) -> Point { Point { x: @x, y: -@y } }
+
+pub fn Point.times(self, other: Point) -> Point {
+  Point { x: @x * other.x - @y * other.y, y: @x * other.y + @y * other.x }
+}
+
+pub fn Point.over(self, other: Point) -> Point { @times(other.conjugate()) / other.dot(other) }
+
+pub data Circle { center: Point, radius: F64 }
+
+pub fn Circle.holds(self, point: Point) -> Bool { @center.distance_to(point) <= @radius }
+
+// How far apart the two rims are. It's negative if the circles overlap.
+pub fn Circle.gap_to(self, other: Circle) -> F64 {
+  @center.distance_to(other.center) - (@radius + other.radius)
+}

@@ -1,0 +1,70 @@
+// What a run of round mirrors does to the plane.
+//
+// However many mirrors there are, the result is always one inversion, which is then turned and
+// moved. So a copy that's a hundred reflections deep costs no more to draw than the first.
+import ./plane { Circle, Point }
+
+// As complex numbers, this takes z to focus + power / (z - pole), with the divisor conjugated if
+// `flips`. The pole is thrown to infinity, and distant marks land near the focus.
+pub data Inversion { pole: Point, focus: Point, power: Point, flips: Bool }
+
+pub type Warp = unchanged | inverted(Inversion)
+
+// The warp of a single mirror, which swaps the inside of its rim with the outside.
+pub fn Warp.mirror(rim: Circle) -> Warp {
+  power = Point { x: rim.radius * rim.radius }
+  :inverted(Inversion { pole: rim.center, focus: rim.center, power, flips: true })
+}
+
+fn Inversion.facing(self, point: Point) -> Point {
+  if @flips { point.conjugate() } else { point }
+}
+
+pub fn Warp.apply(self, point: Point) -> Point {
+  :inverted(it) = self else return point
+  it.focus + it.power.over(it.facing(point - it.pole))
+}
+
+// This warp and then the next. It divides by zero if they meet in the same mirror, so use a Route,
+// which can't.
+pub fn Warp.then(self, next: Warp) -> Warp {
+  :inverted(first) = self else return next
+  :inverted(second) = next else return self
+  offset = first.focus - second.pole
+  shift = first.power.over(offset)
+  :inverted(Inversion {
+    pole: first.pole - first.facing(shift),
+    focus: next.apply(first.focus),
+    power: second.power.times(second.facing(shift.over(offset))) * -1.0,
+    flips: first.flips != second.flips,
+  })
+}
+
+pub fn Warp.undone(self) -> Warp {
+  :inverted(it) = self else return self
+  :inverted(Inversion { ..it, pole: it.focus, focus: it.pole, power: it.facing(it.power) })
+}
+
+// Where a disk goes. It's none if the disk holds the pole, and so is turned inside out.
+pub fn Warp.image(self, disk: Circle) -> Circle? {
+  :inverted(it) = self else return disk
+  offset = it.facing(disk.center - it.pole)
+  room = offset.dot(offset) - disk.radius * disk.radius
+  if not (room > 0.0) { return none }
+  Circle {
+    center: it.focus + it.power.times(offset.conjugate()) / room,
+    radius: it.power.length() * disk.radius / room,
+  }
+}
+
+// How many times longer a tiny mark at this point becomes.
+pub fn Warp.stretch_at(self, point: Point) -> F64 {
+  @most_stretch(Circle { center: point, radius: 0.0 })
+}
+
+// The greatest stretch anywhere in a disk, which is infinite if that holds the pole.
+pub fn Warp.most_stretch(self, disk: Circle) -> F64 {
+  :inverted(it) = self else return 1.0
+  nearest = max(disk.center.distance_to(it.pole) - disk.radius, 0.0)
+  it.power.length() / (nearest * nearest)
+}
