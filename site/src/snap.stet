@@ -1,0 +1,102 @@
+// Chooses where an umbrella ends up when it's dragged. It slides round the others, and snaps to
+// them when it's close. These are only proposals, and the Layout has the last word.
+import ./layout { Layout, Umbrella, are_clear, are_touching, greatest_radius, least_radius }
+import ./plane { Circle, Point }
+
+// The hues of the canopies, in the order that new umbrellas take them.
+const hues = [352, 42, 196, 268, 150, 18, 222, 316, 84, 174, 246, 58]
+
+// A place for an umbrella, and how many others it was put against.
+data Spot { rim: Circle, contacts: Int }
+
+// Moves an umbrella as near to `center` as it can go. It snaps from up to `reach` away.
+pub fn move(edit layout: Layout, index: Int, center: Point, reach: F64) {
+  wanted = Circle { ..layout.umbrellas[index].rim, center }
+  layout.place(index, settle(wanted, others_than(layout, index), reach))
+}
+
+// Resizes an umbrella. It snaps to a rim that's within `reach`, and past that it's pushed aside.
+pub fn resize(edit layout: Layout, index: Int, radius: F64, reach: F64) {
+  center = layout.umbrellas[index].rim.center
+  wanted = Circle { center, radius: radius.clamp(least_radius, greatest_radius) }
+  others = others_than(layout, index)
+  if others.map(other => wanted.gap_to(other)).min() is some(gap) and gap.abs() <= reach {
+    if layout.place(index, Circle { center, radius: wanted.radius + gap }) { return }
+  }
+
+  layout.place(index, settle(wanted, others, 0.0))
+}
+
+// Opens a new umbrella as near to `wanted` as there's room. Returns false if it couldn't.
+pub fn open(edit layout: Layout, wanted: Circle) -> ignorable Bool {
+  hue = hues.first_where(it => layout.umbrellas.all(other => other.hue != it)) else return false
+  layout.add(Umbrella { rim: settle(wanted, layout.rims(), 0.0), hue })
+}
+
+// Two umbrellas whose rims touch, and where.
+pub data Contact { first: Int, second: Int, point: Point }
+
+pub fn contacts(layout: Layout) -> List<Contact> {
+  rims = layout.rims()
+  var found = List<Contact>()
+  for second, rim in rims {
+    for first in 0..second {
+      if not are_touching(rims[first], rim) { continue }
+      point = toward(rims[first].center, rim.center, rims[first].radius)
+      found.push(Contact { first, second, point })
+    }
+  }
+
+  found
+}
+
+fn others_than(layout: Layout, index: Int) -> List<Circle> {
+  var others = layout.rims()
+  _ = others.remove(index)
+  others
+}
+
+// Of the free spots that are about as near as the nearest, this takes the one that touches most.
+fn settle(wanted: Circle, others: [Circle], reach: F64) -> Circle {
+  free = spots(wanted, others).filter(spot => others.all(other => are_clear(other, spot.rim)))
+  nearest = free.map(spot => spot.rim.center.distance_to(wanted.center)).min() else return wanted
+  best = free
+    .filter(spot => spot.rim.center.distance_to(wanted.center) <= max(nearest, reach))
+    .min_by(spot => (-spot.contacts, spot.rim.center.distance_to(wanted.center)))
+  best?.rim else wanted
+}
+
+// The nearest free place is always where it's wanted, or against one other, or between two.
+fn spots(wanted: Circle, others: [Circle]) -> List<Spot> {
+  // When the umbrella touches another, its center is on that one's orbit.
+  orbits = others.map(other => Circle { ..other, radius: other.radius + wanted.radius })
+  var found: List<Spot> = [Spot { rim: wanted, contacts: 0 }]
+  for i, orbit in orbits {
+    against = toward(orbit.center, wanted.center, orbit.radius)
+    found.push(Spot { rim: Circle { ..wanted, center: against }, contacts: 1 })
+    for earlier in orbits[..i] {
+      for center in crossings(earlier, orbit) {
+        found.push(Spot { rim: Circle { ..wanted, center }, contacts: 2 })
+      }
+    }
+  }
+
+  found
+}
+
+// The point that's `distance` from `start` in the direction of `goal`, or else to its right.
+fn toward(start: Point, goal: Point, distance: F64) -> Point {
+  apart = start.distance_to(goal)
+  direction = if apart > 1e-9 { (goal - start) / apart } else { Point { x: 1.0 } }
+  start + direction * distance
+}
+
+fn crossings(a: Circle, b: Circle) -> List<Point> {
+  apart = a.center.distance_to(b.center)
+  along = (apart * apart + a.radius * a.radius - b.radius * b.radius) / (2.0 * apart)
+  aside_squared = a.radius * a.radius - along * along
+  if not (aside_squared >= 0.0) { return [] }
+  direction = (b.center - a.center) / apart
+  offset = Point { x: along, y: aside_squared.sqrt() }
+  [a.center + direction.times(offset), a.center + direction.times(offset.conjugate())]
+}

@@ -1,0 +1,77 @@
+import ./model { at, circle }
+
+fn layout_of(rims: [Circle]) -> Layout {
+  var layout = Layout()
+  for rim in rims { open(edit layout, rim) }
+  layout
+}
+
+// The second umbrella touches the first when its center is 150 from the origin.
+fn pair() -> Layout {
+  layout_of([circle(0.0, 0.0, 100.0), circle(400.0, 0.0, 50.0)])
+}
+
+fn moved_to(x: F64) -> F64 {
+  var layout = pair()
+  move(edit layout, 1, at(x, 0.0), 12.0)
+  layout.umbrellas[1].rim.center.x
+}
+
+expect moved_to(163.0) == 163.0
+expect moved_to(161.0) == 150.0
+expect moved_to(150.0) == 150.0
+expect moved_to(40.0) == 150.0
+expect moved_to(0.0) == 150.0
+expect moved_to(-40.0) == -150.0
+expect moved_to(1e9) == 400.0
+
+test "an umbrella snaps to two others at once" {
+  var layout = layout_of([
+    circle(-90.0, 0.0, 80.0),
+    circle(90.0, 0.0, 80.0),
+    circle(0.0, 500.0, 70.0),
+  ])
+
+  move(edit layout, 2, at(4.0, 127.0), 12.0)
+  expect layout.umbrellas[2].rim.center.distance_to(at(0.0, 120.0)) < 1e-9
+  expect contacts(layout).map(it => (it.first, it.second)) == [(0, 2), (1, 2)]
+  expect contacts(layout)[0].point.distance_to(at(-42.0, 64.0)) < 1e-9
+}
+
+fn resized_to(radius: F64) -> Circle {
+  var layout = pair()
+  resize(edit layout, 1, radius, 12.0)
+  layout.umbrellas[1].rim
+}
+
+expect resized_to(0.0) == circle(400.0, 0.0, 24.0)
+expect resized_to(280.0) == circle(400.0, 0.0, 280.0)
+expect resized_to(290.0) == circle(400.0, 0.0, 300.0)
+expect resized_to(310.0) == circle(400.0, 0.0, 300.0)
+expect resized_to(350.0) == circle(450.0, 0.0, 350.0)
+expect resized_to(5000.0) == circle(1000.0, 0.0, 900.0)
+
+test "twelve umbrellas fit round one spot, each in its own color, and a thirteenth is refused" {
+  var layout = Layout()
+  for _ in 0..12 { expect open(edit layout, circle(0.0, 0.0, 100.0)) }
+  expect Set.of(layout.umbrellas.map(it => it.hue)).size == 12
+  expect not open(edit layout, circle(5000.0, 0.0, 100.0))
+}
+
+test "a drag always ends in a free place, and no free place is much nearer" (
+  crowd: [(i8, i8, u8); 5],
+  x: i8,
+  y: i8,
+) {
+  var layout = layout_of(crowd.map(((a, b, r)) => circle(F64(a), F64(b), 24.0 + F64(r) / 4.0)))
+  expect layout.umbrellas.size == 5
+  wanted = at(F64(x), F64(y))
+  move(edit layout, 0, wanted, 12.0)
+  rims = layout.rims()
+  missed_by = rims[0].center.distance_to(wanted)
+  if missed_by <= 12.0 { return }
+  for step in 0..90 {
+    nearer = wanted + Point.around(F64(step) / 90.0) * (missed_by - 0.01)
+    expect rims[1..].any(other => nearer.distance_to(other.center) < other.radius + rims[0].radius)
+  }
+}
