@@ -43,3 +43,37 @@ pub fn Circle.holds(self, point: Point) -> Bool { @center.distance_to(point) <= 
 pub fn Circle.gap_to(self, other: Circle) -> F64 {
   @center.distance_to(other.center) - (@radius + other.radius)
 }
+
+pub fn Circle.grown_by(self, margin: F64) -> Circle { Circle { ..self, radius: @radius + margin } }
+
+// A circle that holds all the points, though it may not be the smallest.
+pub fn Circle.round(points: [Point]) -> Circle {
+  require not points.is_empty()
+
+  var bounds = Bounds.at(points[0])
+  for point in points { bounds.cover(point) }
+  center = bounds.center()
+  Circle { center, radius: points.map(point => point.distance_to(center)).max() else 0.0 }
+}
+
+// An upright rectangle.
+pub data Bounds { left: F64, top: F64, right: F64, bottom: F64 }
+
+pub fn Bounds.at(point: Point) -> Bounds {
+  Bounds { left: point.x, top: point.y, right: point.x, bottom: point.y }
+}
+
+pub fn Bounds.width(self) -> F64 { @right - @left }
+pub fn Bounds.height(self) -> F64 { @bottom - @top }
+
+pub fn Bounds.center(self) -> Point {
+  Point { x: (@left + @right) / 2.0, y: (@top + @bottom) / 2.0 }
+}
+
+// Grows just enough to hold the point.
+pub fn Bounds.cover(edit self, point: Point) {
+  @left = min(@left, point.x)
+  @top = min(@top, point.y)
+  @right = max(@right, point.x)
+  @bottom = max(@bottom, point.y)
+}
