@@ -24,3 +24,16 @@ pub const three_rims: List<Circle> = [
   circle(60.0, 0.0, 60.0),
   circle(30.0, 190.0, 90.0),
 ]
+
+pub type Turn = Int where 0 <= it <= 2
+pub type Turns = List<Turn> where it.size <= 8
+
+// Makes generated turns among the three rims into a route that's allowed.
+pub fn without_repeats(turns: [Turn]) -> List<Int> {
+  var kept = List<Int>()
+  for turn in turns {
+    if kept.last() != some(Int(turn)) { kept.push(turn) }
+  }
+
+  kept
+}

@@ -50,7 +50,7 @@ pub fn Warp.image(self, disk: Circle) -> Circle? {
   :inverted(it) = self else return disk
   offset = it.facing(disk.center - it.pole)
   room = offset.dot(offset) - disk.radius * disk.radius
-  if not (room > 0.0) { return none }
+  if room <= 0.0 { return none }
   Circle {
     center: it.focus + it.power.times(offset.conjugate()) / room,
     radius: it.power.length() * disk.radius / room,
@@ -67,4 +67,19 @@ pub fn Warp.most_stretch(self, disk: Circle) -> F64 {
   :inverted(it) = self else return 1.0
   nearest = max(disk.center.distance_to(it.pole) - disk.radius, 0.0)
   it.power.length() / (nearest * nearest)
+}
+
+// How much a straight line across the disk can curve. The middle of its image is at most this share
+// of the image's radius from where a straight line would be.
+pub fn Warp.bend(self, disk: Circle) -> F64 {
+  :inverted(it) = self else return 0.0
+  disk.radius / disk.center.distance_to(it.pole)
+}
+
+// Whether the pole is between two points, or near enough that they're a right angle apart as it
+// sees them. The line between them is then thrown the long way round, so their images can't be
+// joined.
+pub fn Warp.separates(self, a: Point, b: Point) -> Bool {
+  :inverted(it) = self else return false
+  (a.x - it.pole.x) * (b.x - it.pole.x) + (a.y - it.pole.y) * (b.y - it.pole.y) <= 0.0
 }

@@ -1,16 +1,4 @@
-import ./model { at, circle, reflected_along, three_rims }
-
-type Turn = Int where 0 <= it <= 2
-type Turns = List<Turn> where it.size <= 8
-
-fn without_repeats(turns: [Turn]) -> List<Int> {
-  var kept = List<Int>()
-  for turn in turns {
-    if kept.last() != some(Int(turn)) { kept.push(turn) }
-  }
-
-  kept
-}
+import ./model { Turns, at, circle, reflected_along, three_rims, without_repeats }
 
 fn warp_along(turns: [Int]) -> Warp {
   var warp = Warp.unchanged

@@ -1,0 +1,106 @@
+import ./model { Turns, at, circle, reflected_along, three_rims, without_repeats }
+import ./stroke { Stroke, Trail }
+
+// The origin of the square is at the pixel (500, 400).
+const picture = Frame { center: Point {}, scale: 1.0, width: 1000.0, height: 800.0 }
+
+fn traced(take points: Trail, warp: Warp) -> List<Dash> {
+  trace(Figure.of(Stroke { points, ink: :rain, width: 4.0 }), warp, warp, picture)
+}
+
+fn in_unit_mirror(take points: Trail) -> List<Dash> {
+  traced(points, Warp.mirror(circle(0.0, 0.0, 100.0)))
+}
+
+fn count_breaks(dashes: [Dash]) -> Int {
+  var breaks = 0
+  for i in 1..dashes.size {
+    if dashes[i - 1].to != dashes[i].from { breaks += 1 }
+  }
+
+  breaks
+}
+
+fn middle(dash: Dash) -> Point { dash.from.center.halfway_to(dash.to.center) }
+
+test "a straight line that misses the center becomes an arc of a circle through it" {
+  dashes = in_unit_mirror([at(200.0, -200.0), at(200.0, 200.0)])
+  expect dashes[0].from.center == at(525.0, 375.0)
+  expect dashes[dashes.size - 1].to.center == at(525.0, 425.0)
+  expect count_breaks(dashes) == 0
+  expect dashes.all(dash => middle(dash).distance_to(at(525.0, 400.0)).is_near(25.0, 0.25))
+  expect visible_size(dashes, picture) == 50.0
+
+  // The ends are shrunk to an eighth, and so is the line's width there.
+  expect dashes[0].from.radius.is_near(0.25, 1e-9)
+}
+
+test "a stroke through the center is split in two, and each half runs off the picture" {
+  // The center is between two points, then on one, and then on several.
+  lines: List<Trail> = [
+    [at(-50.0, 0.0), at(50.0, 0.0)],
+    [at(-50.0, 0.0), at(0.0, 0.0), at(50.0, 0.0)],
+    [at(-50.0, 0.0), at(0.0, 0.0), at(0.0, 0.0), at(0.0, 0.0), at(50.0, 0.0)],
+    [at(-50.0, 1e-12), at(50.0, 1e-12)],
+  ]
+
+  dashes = in_unit_mirror(lines[each(0..4)])
+  expect count_breaks(dashes) == 1
+  expect dashes.all(dash => middle(dash).y.is_near(400.0, 1e-6))
+  expect dashes.all(dash => (middle(dash).x - 500.0).abs() >= 200.0)
+  expect dashes.any(dash => dash.to.center.x <= 0.0)
+  expect dashes.any(dash => dash.from.center.x >= 1000.0)
+  expect dashes.all(dash => dash.from.radius.is_near(2.0, 1e-9))
+}
+
+expect in_unit_mirror([at(0.0, 0.0), at(0.0, 0.0)]).is_empty()
+
+test "a copy's size leaves out what's off the picture" {
+  dashes = traced([at(400.0, 0.0), at(9000.0, 0.0)], :unchanged)
+  expect visible_size(dashes, picture) == 102.0
+  expect traced([at(600.0, 0.0), at(9000.0, 0.0)], :unchanged).is_empty()
+}
+
+// The distance from a pixel to the circle or line through three others.
+fn distance_to_curve(pixel: Point, a: Point, b: Point, c: Point) -> F64 {
+  (u, v, w) = (b - a, c - a, pixel - a)
+  twice_area = u.x * v.y - u.y * v.x
+  normal = at(u.dot(u) * v.y - v.dot(v) * u.y, v.dot(v) * u.x - u.dot(u) * v.x)
+  (twice_area * w.dot(w) - normal.dot(w)).abs() / (w * (2.0 * twice_area) - normal).length()
+}
+
+test "a stroke through or near any pole is drawn all along its true image, and nowhere else" (
+  drawn: Turns,
+  angle: u8,
+  miss: i8,
+) {
+  turns = without_repeats(drawn[..min(drawn.size, 4)])
+  var warp = Warp.unchanged
+  for turn in turns { warp = warp.then(Warp.mirror(three_rims[turn])) }
+  :inverted(inversion) = warp else return
+
+  // The miss is cubed, so that many are tiny.
+  along = Point.around(F64(angle) / 256.0)
+  nearest = inversion.pole + at(along.y, -along.x) * (F64(miss) / 40.0).powi(3)
+  (from, to) = (nearest - along * 70.0, nearest + along * 30.0)
+  dashes = traced([from, to], warp)
+
+  var images = List<Point>()
+  for step in 0..=333 {
+    point = from + (to - from) * (F64(step) / 333.0)
+    images.push(picture.to_pixel(reflected_along(point, turns, three_rims)))
+  }
+
+  for image in images {
+    if not (0.0 <= image.x <= 1000.0 and 0.0 <= image.y <= 800.0) { continue }
+    expect dashes.any(dash => image.distance_to_segment(dash.from.center, dash.to.center) <= 0.26)
+  }
+
+  for dash in dashes {
+    expect distance_to_curve(middle(dash), images[0], images[200], images[333]) <= 0.26
+
+    // The rest of that circle is the image of the line beyond the stroke's ends.
+    source = reflected_along(picture.to_square(dash.to.center), turns.reversed(), three_rims)
+    expect source.distance_to_segment(from, to) < 1e-3
+  }
+}
