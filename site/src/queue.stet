@@ -1,0 +1,33 @@
+// Hands out things from the largest to the smallest, even while more are being added.
+
+pub data Entry<T> { size: Int, item: T }
+
+fn is_larger<T>(a: Entry<T>, b: Entry<T>) -> Bool { a.size > b.size }
+
+// `ceiling` is the size of the last entry that was taken.
+pub type Queue<T> { heap: Heap<Entry<T>>, pub readonly ceiling: Int }
+  claim is_heap(@heap.items(), (a, b) => is_larger(a, b))
+  // Nothing that's waiting is larger than anything that has been taken.
+  claim every entry in @heap.items() { entry.size <= @ceiling }
+
+pub fn Queue.new<T>() -> Queue<T> { Queue { heap: Heap<Entry<T>>(), ceiling: Int.max_value() } }
+
+pub fn Queue.is_empty(self) -> Bool { @heap.is_empty() }
+
+// What's added is a part of what was last taken, so only rounding could make it any larger. Its
+// size is cut down to the ceiling if so.
+pub fn Queue.add(edit self, size: Int, take item: T) {
+  claim @ceiling == old @ceiling
+
+  @heap.push(Entry { size: min(size, @ceiling), item }, (a, b) => is_larger(a, b))
+}
+
+pub fn Queue.take_largest(edit self) -> Entry<T>? {
+  claim (result is none) == old @is_empty()
+  claim @ceiling <= old @ceiling
+  claim if result is some(entry) { entry.size == @ceiling }
+
+  entry = try @heap.pop((a, b) => is_larger(a, b))
+  @ceiling = entry.size
+  entry
+}

@@ -1,0 +1,6 @@
+test "entries come out from the largest to the smallest, and none is lost" (sizes: List<Int>) {
+  var waiting = Queue<Int>(), taken = List<Int>()
+  for size in sizes { waiting.add(size, size) }
+  while waiting.take_largest() is some(entry) { taken.push(entry.item) }
+  expect taken == sizes.sorted().reversed()
+}
