@@ -1,0 +1,148 @@
+// Finds the copies to draw, from the largest that's in view to the smallest, until the budget is
+// spent. It works a little at a time, so that the page can show the lace as it grows.
+//
+// Umbrellas don't overlap, so their reflections nest. Each of those is a *pocket*, which holds one
+// copy of each source and a few smaller pockets. Nothing in a pocket is larger than the pocket,
+// so it needn't be opened until everything larger has been drawn, or at all if it's out of view.
+import ./frame { Frame }
+import ./plane { Circle }
+import ./queue { Queue }
+import ./route { Route }
+import ./source { Source, sources_of }
+import ./stroke { Figure }
+import ./trace { Dash, trace, visible_size }
+
+// The queue's sizes are whole numbers, which count this many to a pixel.
+const steps_per_pixel = 1024.0
+
+// A copy that's smaller than this many pixels isn't drawn.
+const least_size = 0.4
+
+// Pockets shrink very slowly toward a point where two rims touch, and are empty long before this.
+const deepest_pocket = 300
+
+// Tracing a dash takes about as long as sizing up this many sources.
+const effort_per_dash = 8
+
+// Everything that the lace depends on.
+pub data Scene { figures: Frozen<List<Figure>>, rims: List<Circle>, frame: Frame }
+
+// One copy of the stroke whose position in the drawing is `figure`.
+pub data Curl { figure: Int, route: Route, dashes: List<Dash>, size: Int = 0 }
+
+// A `sketch` is the copy of one source in a pocket, whose size has only been estimated from above.
+type Lead = pocket(Frozen<Route>) | sketch(Frozen<Route>, source: Int) | traced(Curl)
+
+// `budget` is how many more dashes may be drawn.
+pub type Weaver {
+  search: Search,
+  leads: Queue<Lead>,
+  pub readonly budget: Size,
+  pub readonly is_spent: Bool = false,
+}
+
+data Search { scene: Scene, sources: List<Source>, widest_pen: F64 }
+
+pub fn Weaver.new(take scene: Scene, budget: Size) -> Weaver {
+  claim result.budget == budget and not result.is_spent
+
+  sources = sources_of(scene.figures.value, scene.rims)
+  widest_pen = scene.figures.value.map(figure => figure.width).max() else 0.0
+  search = Search { scene, sources, widest_pen }
+  var leads = Queue<Lead>()
+  if not search.sources.is_empty() {
+    leads.add(Int.max_value(), :pocket(Frozen.of(Route.direct())))
+  }
+
+  Weaver { search, leads, budget }
+}
+
+pub fn Weaver.is_done(self) -> Bool { @is_spent or @leads.is_empty() }
+
+// The next copies to draw, which are as many as about this much effort finds.
+pub fn Weaver.advance(edit self, effort: Int) -> List<Curl> {
+  // Each copy is no larger than any before it, in this call or an earlier one, and no smaller than
+  // anything that's still waiting.
+  claim every i in 1..result.size { result[i - 1].size >= result[i].size }
+  claim every curl in result { @leads.ceiling <= curl.size <= old @leads.ceiling }
+  claim @leads.ceiling <= old @leads.ceiling
+
+  // The budget is never overdrawn, and once a copy doesn't fit, no smaller one gets what's left.
+  claim result.sum(curl => curl.dashes.size) == old @budget - @budget
+  claim if old @is_spent { result.is_empty() and @is_spent }
+
+  var curls = List<Curl>(), effort_left = effort
+  while effort_left > 0 and not @is_spent {
+    entry = @leads.take_largest() else break
+    match take entry.item {
+      :pocket(route) => effort_left -= @search.open(route, edit @leads)
+      :sketch(route, source) => effort_left -= @search.measure(route, source, edit @leads)
+      :traced(curl) if curl.dashes.size > @budget => @is_spent = true
+      :traced(curl) => {
+        @budget -= curl.dashes.size
+        effort_left -= curl.dashes.size * effort_per_dash
+        curls.push(Curl { ..curl, size: entry.size })
+      }
+    }
+  }
+
+  curls
+}
+
+// Queues what's directly inside a pocket, and returns the effort that took. The outermost pocket
+// is the whole square.
+fn Search.open(self, pocket: Frozen<Route>, edit leads: Queue<Lead>) -> Int {
+  claim leads.ceiling == old leads.ceiling
+
+  for index, source in @sources {
+    if pocket.turns.first() is some(umbrella) {
+      if not source.is_outside[umbrella] { continue }
+    } else if source.route.turns.is_empty() {
+      // This is the stroke itself, which is always drawn, and so isn't paid for.
+      continue
+    }
+
+    if @bound(source.disk, pocket.value) is some(size) { leads.add(size, :sketch(pocket, index)) }
+  }
+
+  if pocket.turns.size < deepest_pocket {
+    for umbrella, rim in @scene.rims {
+      if pocket.turns.first() == umbrella { continue }
+      size = @bound(rim, pocket.value) else continue
+      inner = Route.through(@scene.rims, umbrella).then(pocket.value) else continue
+      leads.add(size, :pocket(Frozen.of(inner)))
+    }
+  }
+
+  @sources.size + @scene.rims.size * 4
+}
+
+// The most that ink from this disk can measure once it's in the pocket. It's none if that's too
+// small to see, or out of view. If the disk gives no bound, the queue uses the pocket's own size.
+fn Search.bound(self, disk: Circle?, pocket: Route) -> Int? {
+  some(source) = disk else return Int.max_value()
+  image = pocket.warp.image(source) else return Int.max_value()
+  size = try in_steps(2.0 * image.radius * @scene.frame.scale)
+  margin = @widest_pen / 2.0 * min(pocket.warp.most_stretch(source), 1.0)
+  if @scene.frame.shows(image.grown_by(margin)) { size } else { none }
+}
+
+// Traces a copy, queues it by its true size, and returns the effort that took.
+fn Search.measure(self, pocket: Frozen<Route>, index: Int, edit leads: Queue<Lead>) -> Int {
+  claim leads.ceiling == old leads.ceiling
+
+  source = @sources[index]
+  route = source.route.then(pocket.value) else panic("a source is never outside its last umbrella")
+  figure = @scene.figures.value[source.figure]
+  dashes = trace(figure, route.warp, source.route.warp, @scene.frame)
+  effort = (dashes.size + 2) * effort_per_dash
+  if in_steps(visible_size(dashes, @scene.frame)) is some(size) {
+    leads.add(size, :traced(Curl { figure: source.figure, route, dashes }))
+  }
+
+  effort
+}
+
+fn in_steps(pixels: F64) -> Int? {
+  if pixels >= least_size { (pixels * steps_per_pixel).to_int_clamped() } else { none }
+}

@@ -1,0 +1,106 @@
+import ./model { at, circle, reflected_along, three_rims }
+import ./plane { Bounds, Point }
+import ./stroke { Stroke, Trail, ring }
+
+const whole_square = Frame { center: Point {}, scale: 1.0, width: 1000.0, height: 800.0 }
+
+fn scene_of(trails: [Trail], take rims: List<Circle>, picture: Frame = whole_square) -> Scene {
+  figures = trails.map(points => Figure.of(Stroke { points, ink: :rain, width: 0.01 }))
+  Scene { figures: Frozen.of(figures), rims, frame: picture }
+}
+
+fn woven(scene: Scene, budget: Size = 1_000_000, effort: Int = 500) -> List<Curl> {
+  var weaver = Weaver(scene, budget), curls = List<Curl>()
+  while not weaver.is_done() { curls.append(weaver.advance(effort)) }
+  curls
+}
+
+fn names(curls: [Curl]) -> List<(Int, List<Int>)> { curls.map(it => (it.figure, it.route.turns)) }
+
+// Every way to take from one to `most` turns among three umbrellas.
+fn all_turns(most: Int) -> List<List<Int>> {
+  var found: List<List<Int>> = [[0], [1], [2]], next = 0
+  while found[next].size < most {
+    turns = copy found[next]
+    for turn in 0..3 {
+      if turns.last() != turn { found.push(turns + [turn]) }
+    }
+
+    next += 1
+  }
+
+  found
+}
+
+// Reflects 400 points of a straight stroke, and measures those that land in view.
+fn measured_size(line: Trail, turns: [Int], picture: Frame) -> F64 {
+  var bounds: Bounds? = none
+  for step in 0..=400 {
+    point = line[0] + (line[1] - line[0]) * (F64(step) / 400.0)
+    pixel = picture.to_pixel(reflected_along(point, turns, three_rims))
+    if not (0.0 <= pixel.x <= picture.width and 0.0 <= pixel.y <= picture.height) { continue }
+    if edit bounds is some(it) { it.cover(pixel) } else { bounds = Bounds.at(pixel) }
+  }
+
+  bounds.map(it => max(it.width(), it.height())) else 0.0
+}
+
+// One is long, one is short, and one dips under the third umbrella.
+const lines: List<Trail> = [
+  [at(150.0, -150.0), at(190.0, 140.0)],
+  [at(-40.0, 105.0), at(-20.0, 85.0)],
+  [at(100.0, 230.0), at(170.0, 260.0)],
+]
+
+test "a single umbrella makes a single copy" {
+  curls = woven(scene_of([[at(200.0, -200.0), at(200.0, 200.0)]], [circle(0.0, 0.0, 100.0)]))
+  expect names(curls) == [(0, [0])]
+  expect F64(curls[0].size) == 50.0 * steps_per_pixel
+}
+
+expect woven(scene_of(lines, [])).is_empty()
+expect woven(scene_of([], three_rims)).is_empty()
+
+test "any budget goes to the copies that a search of every route finds to be the largest in view" {
+  pictures = [
+    whole_square,
+    Frame { ..whole_square, center: at(25.0, 15.0), scale: 12.0 },
+    Frame { ..whole_square, center: at(-35.0, 0.0), scale: 25.0 },
+  ]
+
+  picture = pictures[each(0..3)]
+  curls = woven(scene_of(lines, three_rims, picture), budget: each(60, 200, 1_000_000))
+  drawn = Set.of(names(curls))
+  expect drawn.size == curls.size
+  smallest = visible_size(curls[curls.size - 1].dashes, picture)
+  for turns in all_turns(7) {
+    for index, line in lines {
+      if drawn.has((index, turns)) { continue }
+      expect measured_size(line, turns, picture) <= smallest + 0.5
+    }
+  }
+
+  for curl in curls {
+    size = measured_size(lines[curl.figure], curl.route.turns, picture)
+    expect (F64(curl.size) / steps_per_pixel).is_near(size, 0.5 + size * 0.02)
+  }
+}
+
+test "each copy's place in the order is its true size, even for strokes under umbrellas" (
+  ends: [(i8, i8); 3],
+) {
+  points = ends.map(((x, y)) => at(F64(x) * 2.0, F64(y) * 2.0))
+  for curl in woven(scene_of([points], three_rims), budget: 3000) {
+    size = visible_size(curl.dashes, whole_square)
+    expect (F64(curl.size) / steps_per_pixel).is_near(size, 0.01)
+  }
+}
+
+test "a small budget draws the start of what a large one does, however the work is divided" {
+  scene = scene_of([ring(circle(10.0, 75.0, 15.0))] + lines, three_rims)
+  everything = woven(scene)
+  few = woven(scene, budget: 300, effort: each(1, 100_000))
+  expect names(few) == names(everything[..few.size])
+  expect few.sum(it => it.dashes.size) <= 300
+  expect everything[..few.size + 1].sum(it => it.dashes.size) > 300
+}
