@@ -16,7 +16,7 @@ import ./trace { Dash, trace, visible_size }
 const steps_per_pixel = 1024.0
 
 // A copy that's smaller than this many pixels isn't drawn.
-const least_size = 0.4
+const least_size = 0.15
 
 // Pockets shrink very slowly toward a point where two rims touch, and are empty long before this.
 const deepest_pocket = 300
