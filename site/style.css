@@ -11,12 +11,13 @@
   --chrome: light-dark(#f7f8fb, #0d121b);
   --edge: light-dark(#d5dae3, #262f3f);
   display: grid;
-  grid-template: auto minmax(0, 1fr) / minmax(0, 1fr);
+  grid-template: "bar bar" auto "panel main" minmax(0, 1fr) / 15.5rem minmax(0, 1fr);
   height: 100dvh;
   background: var(--chrome);
 }
 
 .app > header {
+  grid-area: bar;
   display: flex;
   align-items: center;
   gap: 0.25rem;
@@ -37,9 +38,11 @@ h1 {
 
 h1 svg { color: var(--primary-text) }
 
-main { position: relative; overflow: hidden }
+main { grid-area: main; position: relative; overflow: hidden }
 
 #stage, #stage canvas { position: absolute; inset: 0; width: 100%; height: 100% }
+
+#stage { cursor: crosshair; touch-action: none; user-select: none; -webkit-user-select: none }
 
 #tally {
   position: absolute;

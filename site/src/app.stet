@@ -1,6 +1,7 @@
 // Inside Out Umbrellas: draw between round mirrors, and watch each stroke repeat into lace.
 import icons { Icon }
 import ./layers
+import ./panel { Panel }
 import ./stage { Stage }
 
 view Page() {
@@ -8,6 +9,7 @@ view Page() {
     <header>
       <h1><Icon name={icons.umbrella}/><span>"Inside Out Umbrellas"</span></h1>
     </header>
+    <Panel/>
     <main>
       <Stage/>
       <p id="tally" aria-busy={not layers.progress.is_done}>

@@ -1,10 +1,78 @@
-import test_tabs { becomes_true, css, open_tab }
+import test_tabs { css, open_blank_tab, open_tab }
+import ./model { at, reflected_along }
+import ./square {
+  drag_along, has_ink, hold_along, open_square, pixel_of, saved_design, settle, tally, two_rims,
+}
 
 with test_tabs
 
 test "the first screen shows a design, whose lace grows until it's finished" {
   tab = open_tab("/")
-  expect becomes_true(5s, () => tab.attribute(css("#tally"), "aria-busy") == "false")
+  settle(tab)
   expect tab.color_at(css("#scenery"), 5.0, 5.0).a == 255
   expect tab.color_at(css("#lace"), 5.0, 5.0).a == 0
+  expect tally(tab) != "0 reflections"
+}
+
+test "a stroke is repeated where the mirrors put it, even before the pen is lifted" {
+  tab = open_square()
+  expect tally(tab) == "0 reflections"
+  hold_along(tab, [at(20.0, -100.0), at(20.0, 100.0)])
+  expect has_ink(tab, at(-175.0, 0.0), "#wet")
+  tab.pointer_up()
+  settle(tab)
+  expect not has_ink(tab, at(-175.0, 0.0), "#wet")
+
+  routes: List<List<Int>> = [[], [0], [1], [0, 1], [1, 0], [0, 1, 0]]
+  for turns in routes {
+    expect has_ink(tab, reflected_along(at(20.0, 80.0), turns, two_rims))
+  }
+
+  expect not has_ink(tab, reflected_along(at(20.0, 160.0), [0], two_rims))
+
+  // Starting with the left umbrella, the copies measure 68, 5.3, 0.57 and 0.04 pixels, and with the
+  // right, 36, 4.2, 0.28 and 0.03. The last of each is too small to draw.
+  expect tally(tab) == "6 reflections"
+}
+
+test "a stroke through a center runs off both ways, and leaves no line between" {
+  tab = open_square()
+  drag_along(tab, [at(350.0, -160.0), at(350.0, 30.0)])
+
+  // The stroke's two ends are reflected to y = -141 and y = 750, which is off the screen.
+  expect has_ink(tab, at(350.0, -300.0)) and has_ink(tab, at(350.0, -390.0))
+  for y in [50.0, 120.0, 200.0, 390.0] { expect not has_ink(tab, at(350.0, y)) }
+
+  drag_along(tab, [at(-300.0, -210.0), at(-300.0, 125.0)])
+  expect has_ink(tab, at(-300.0, -390.0)) and has_ink(tab, at(-300.0, 330.0))
+  for y in [140.0, 200.0, 310.0] { expect not has_ink(tab, at(-300.0, y)) }
+}
+
+test "a ring is drawn from its center, in the chosen ink and line" {
+  tab = open_square()
+  for choice in ["Ring", "Poppy ink", "Broad line"] { tab.click(choice) }
+  drag_along(tab, [at(50.0, 0.0), at(150.0, 0.0)])
+  expect has_ink(tab, at(50.0, 103.0)) and has_ink(tab, at(50.0, 97.0))
+  expect not has_ink(tab, at(50.0, 108.0)) and not has_ink(tab, at(100.0, 0.0))
+  pixel = pixel_of(tab, at(-50.0, 0.0))
+  color = tab.color_at(css("#lace"), pixel.x, pixel.y)
+  expect color.r > 240 and color.g < 170 and color.b < 170
+}
+
+test "a tap leaves a raindrop, which is still there after a reload" {
+  tab = open_square()
+  drag_along(tab, [at(50.0, 0.0)])
+  tab.reload()
+  settle(tab)
+  expect saved_design(tab).strokes.size == 1
+  expect has_ink(tab, at(58.4, 0.0)) and not has_ink(tab, at(50.0, 0.0))
+}
+
+test "a saved design that breaks the rules is set aside" {
+  umbrella = `{"rim":{"center":{"x":0,"y":0},"radius":100},"hue":0}`
+  tab = open_blank_tab()
+  tab.store(:local, "design", "\{\"layout\":\{\"umbrellas\":[{umbrella},{umbrella}]}}")
+  tab.visit("/")
+  settle(tab)
+  expect tally(tab) != "0 reflections"
 }

@@ -1,10 +1,11 @@
 // The thing that the person is making, which is what's saved and what Undo brings back.
+import json { Json }
 import ./layout { Layout }
 import ./plane { Bounds, Point }
 import ./stroke { Stroke }
 
 // Each stroke is frozen, so that the steps of the history share it.
-pub data Design { layout: Layout = Layout(), strokes: List<Frozen<Stroke>> = [] }
+pub data Design is Json { layout: Layout = Layout(), strokes: List<Frozen<Stroke>> = [] }
 
 // The box round the umbrellas and the strokes, or the middle of the square if there are none.
 pub fn Design.bounds(self) -> Bounds {

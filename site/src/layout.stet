@@ -1,5 +1,6 @@
 // Where the umbrellas stand. They may touch, but never overlap, which is what makes each
 // reflection of a reflection fit inside the one before.
+import json { Json }
 import ./plane { Circle }
 
 pub const most_umbrellas = 12
@@ -13,7 +14,7 @@ pub const square_reach = 20_000.0
 const hair = 1e-6
 
 // `hue` is the color of the canopy, in degrees round the color wheel.
-pub data Umbrella { rim: Circle, hue: Int }
+pub data Umbrella is Json { rim: Circle, hue: Int }
 
 pub fn are_clear(a: Circle, b: Circle) -> Bool { a.gap_to(b) >= -hair }
 pub fn are_touching(a: Circle, b: Circle) -> Bool { a.gap_to(b).abs() <= hair }
@@ -31,6 +32,8 @@ pub type Layout { pub readonly umbrellas: List<Umbrella> }
   claim every later in 0..@umbrellas.size {
     every earlier in 0..later { are_clear(@umbrellas[earlier].rim, @umbrellas[later].rim) }
   }
+
+pub Layout is Json
 
 pub fn Layout.new() -> Layout { Layout { umbrellas: [] } }
 

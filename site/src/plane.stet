@@ -1,7 +1,8 @@
 // Points, circles and rectangles in the plane, with y pointing down.
+import json { Json }
 import math { tau }
 
-pub data Point { x: F64 = 0.0, y: F64 = 0.0 }
+pub data Point is Json { x: F64 = 0.0, y: F64 = 0.0 }
 pub Point is vector
 
 // The point that's one unit from the origin, `turns` of the way round from the right.
@@ -35,7 +36,7 @@ pub fn Point.times(self, other: Point) -> Point {
 
 pub fn Point.over(self, other: Point) -> Point { @times(other.conjugate()) / other.dot(other) }
 
-pub data Circle { center: Point, radius: F64 }
+pub data Circle is Json { center: Point, radius: F64 }
 
 pub fn Circle.holds(self, point: Point) -> Bool { @center.distance_to(point) <= @radius }
 

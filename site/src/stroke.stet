@@ -1,4 +1,5 @@
 // What the person draws, and the form that it's put in to be reflected.
+import json { Json }
 import ./plane { Circle, Point }
 
 // A copy's hue moves on by up to `drift` degrees as it's reflected, so depth shows as color.
@@ -11,11 +12,17 @@ pub table Ink | label: Str  | hue: F64 | drift: F64 | chroma: F64 {
   pearl       | "Pearl"     | 250.0    | 60.0       | 0.025
 }
 
-pub type Trail = List<Point> where it.size >= 2
-pub type Width = F64 where 0.0 < it <= 100.0
+pub Ink is Json
+
+// Any further out, and there would be too few digits left to halve a span with.
+const farthest_ink = 1e5
+pub const widest_stroke = 100.0
+
+pub type Trail = List<Point> where it.size >= 2 and it.all(point => point.length() <= farthest_ink)
+pub type Width = F64 where 0.0 < it <= widest_stroke
 
 // `points` are where the pointer went, and `width` is in the same units.
-pub data Stroke { points: Trail, ink: Ink, width: Width }
+pub data Stroke is Json { points: Trail, ink: Ink, width: Width }
 
 pub fn ring(circle: Circle) -> Trail {
   sides = 64

@@ -1,0 +1,69 @@
+aside {
+  grid-area: panel;
+  display: flex;
+  flex-direction: column;
+  gap: 1.25rem;
+  padding: 1rem;
+  overflow-y: auto;
+  border-right: 1px solid var(--edge);
+}
+
+fieldset {
+  display: grid;
+  grid-auto-flow: column;
+  grid-auto-columns: minmax(0, 1fr);
+  gap: 0.375rem;
+  min-width: 0;
+  margin: 0;
+  padding: 0;
+  border: 0;
+}
+
+legend {
+  margin: 0 0 0.5rem;
+  padding: 0;
+  color: var(--muted-foreground);
+  font-size: 0.6875rem;
+  font-weight: 600;
+  letter-spacing: 0.08em;
+  text-transform: uppercase;
+}
+
+.choice {
+  display: flex;
+  flex-direction: column;
+  align-items: center;
+  justify-content: center;
+  gap: 0.25rem;
+  min-height: 2.5rem;
+  padding: 0.5rem 0;
+  border: 1px solid var(--edge);
+  border-radius: var(--radius);
+  font-size: 0.75rem;
+}
+
+.choice:hover { background: var(--edge) }
+
+.choice[aria-pressed="true"] {
+  border-color: var(--primary-text);
+  background: color-mix(in oklch, var(--primary) 14%, transparent);
+  color: var(--primary-text);
+}
+
+.nibs svg { width: 2.5rem; height: 1.25rem; fill: none; stroke: currentColor; stroke-linecap: round }
+
+.swatch {
+  justify-self: center;
+  width: 1.75rem;
+  height: 1.75rem;
+  min-height: 0;
+  padding: 0;
+  border-radius: 50%;
+  background: linear-gradient(
+    135deg,
+    oklch(var(--light) var(--chroma) var(--hue)) 40%,
+    oklch(var(--light) var(--chroma) calc(var(--hue) + var(--drift) * 0.7))
+  );
+}
+
+.swatch[aria-pressed="true"] { box-shadow: 0 0 0 2px var(--chrome), 0 0 0 4px var(--foreground) }

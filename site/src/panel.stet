@@ -1,0 +1,62 @@
+// The tools, which are beside the square, or under it on a phone.
+import icons { Icon }
+import ./gesture { Kit, Nib, Tool }
+import ./stroke { Ink }
+import ./studio
+
+pub view Panel() {
+  <aside aria-label="Tools">
+    <fieldset class="tools">
+      <legend>"Tool"</legend>
+      <ToolButton tool={:pen} label="Pen"><Icon name={icons.pen_line}/></ToolButton>
+      <ToolButton tool={:ring} label="Ring"><Icon name={icons.circle}/></ToolButton>
+    </fieldset>
+    <fieldset class="inks">
+      <legend>"Ink"</legend>
+      for ink in Ink.all { <InkButton ink={ink}/> }
+    </fieldset>
+    <fieldset class="nibs">
+      <legend>"Line"</legend>
+      for nib in Nib.all { <NibButton nib={nib}/> }
+    </fieldset>
+  </aside>
+}
+
+view ToolButton(tool: Tool, label: Str, children: view()) {
+  <button
+    class="plain choice"
+    aria-label={label}
+    aria-pressed={studio.kit.tool == tool}
+    on.click={studio.choose(Kit { ..studio.kit, tool })}
+  >
+    children()
+    <span>{label}</span>
+  </button>
+}
+
+// The swatch shows the color of a stroke, and the color that its reflections turn.
+view InkButton(ink: Ink) {
+  <button
+    class="plain swatch"
+    aria-label="{ink.label} ink"
+    aria-pressed={studio.kit.ink == ink}
+    style.--light={studio.sky.ink}
+    style.--chroma={ink.chroma}
+    style.--hue={ink.hue}
+    style.--drift={ink.drift}
+    on.click={studio.choose(Kit { ..studio.kit, ink })}
+  ></button>
+}
+
+view NibButton(nib: Nib) {
+  <button
+    class="plain choice"
+    aria-label="{nib.label} line"
+    aria-pressed={studio.kit.nib == nib}
+    on.click={studio.choose(Kit { ..studio.kit, nib })}
+  >
+    <svg viewBox="0 0 40 20" aria-hidden="true">
+      <path d="M6 13 Q13 3 20 10 T34 7" stroke-width={nib.width * 0.8}/>
+    </svg>
+  </button>
+}

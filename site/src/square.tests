@@ -1,0 +1,65 @@
+// Helpers for the page tests, which work in the square's own units.
+import json
+import test_tabs { BrowserTab, becomes_true, css, open_blank_tab, wait }
+import ./design { Design }
+import ./layout { Layout, Umbrella }
+import ./model { at, circle }
+import ./plane { Circle, Point }
+
+// The page opens with these in view, so it shows from -500 to 500 across, and a little more.
+pub const two_rims: List<Circle> = [circle(-300.0, 0.0, 200.0), circle(350.0, 0.0, 150.0)]
+
+pub fn open_square() -> BrowserTab {
+  var layout = Layout()
+  for i, rim in two_rims { layout.add(Umbrella { rim, hue: 100 * i }) }
+  tab = open_blank_tab()
+  tab.store(:local, "design", json.encode(Design { layout }))
+  tab.visit("/")
+  settle(tab)
+  tab
+}
+
+// Waits until the lace has finished growing.
+pub fn settle(tab: BrowserTab) {
+  wait(50ms)
+  expect becomes_true(30s, () => tab.attribute(css("#tally"), "aria-busy") == "false")
+  wait(50ms)
+}
+
+pub fn pixel_of(tab: BrowserTab, point: Point) -> Point {
+  box = tab.bounding_box(css("#stage"))
+  at(box.width, box.height) / 2.0 + point * (0.92 * box.width / 1000.0)
+}
+
+pub fn point_to(tab: BrowserTab, point: Point) {
+  pixel = pixel_of(tab, point)
+  tab.point_at(css("#stage"), pixel.x, pixel.y)
+}
+
+// Presses at the first point and moves through the rest, without letting go.
+pub fn hold_along(tab: BrowserTab, points: [Point]) {
+  point_to(tab, points[0])
+  tab.pointer_down()
+  for point in points[1..] { point_to(tab, point) }
+  wait(100ms)
+}
+
+pub fn drag_along(tab: BrowserTab, points: [Point]) {
+  hold_along(tab, points)
+  tab.pointer_up()
+  settle(tab)
+}
+
+// Whether a canvas has ink at a point, or within a pixel of it.
+pub fn has_ink(tab: BrowserTab, point: Point, canvas: Str = "#lace") -> Bool {
+  pixel = pixel_of(tab, point)
+  [at(0.0, 0.0), at(1.0, 0.0), at(0.0, 1.0), at(-1.0, 0.0), at(0.0, -1.0)].any(step => {
+    tab.color_at(css(canvas), pixel.x + step.x, pixel.y + step.y).a > 40
+  })
+}
+
+pub fn saved_design(tab: BrowserTab) -> Design {
+  json.try_decode<Design>(tab.stored(:local, "design") else "") else panic("no design is saved")
+}
+
+pub fn tally(tab: BrowserTab) -> Text { tab.texts(css("#tally")).join("") }
