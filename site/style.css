@@ -42,7 +42,7 @@ main { grid-area: main; position: relative; overflow: hidden }
 
 #stage, #stage canvas { position: absolute; inset: 0; width: 100%; height: 100% }
 
-#stage { cursor: crosshair; touch-action: none; user-select: none; -webkit-user-select: none }
+#stage { touch-action: none; user-select: none; -webkit-user-select: none }
 
 #tally {
   position: absolute;

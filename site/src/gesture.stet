@@ -1,7 +1,8 @@
 // What a press, a drag and a release do to a design.
 import ./design { Design }
-import ./layout { square_reach }
+import ./layout { Layout, square_reach }
 import ./plane { Circle, Point }
+import ./snap
 import ./stroke { Ink, Stroke, ring, widest_stroke }
 
 pub type Tool = pen | ring
@@ -13,12 +14,14 @@ pub table Nib | label: Str | width: F64 {
   broad       | "Broad"    | 8.0
 }
 
-pub data Kit { tool: Tool = :pen, ink: Ink = :mint, nib: Nib = :medium }
+// While the umbrellas are pinned, a stroke can start on one.
+pub data Kit { tool: Tool = :pen, ink: Ink = :mint, nib: Nib = :medium, is_pinned: Bool = false }
 
-// These are in pixels. The pen takes a point each time that it has gone `point_spacing`, and a tap
-// leaves a ring, like a raindrop's, of `drop_radius`.
-const point_spacing = 3.0
+// These are in pixels, so they feel the same at any zoom. A tap leaves a ring, like a raindrop's.
+const least_move = 3.0
 const drop_radius = 8.0
+const rim_band = 16.0
+const snap_reach = 12.0
 
 // Where the pointer is on the square, and how many of the square's units a pixel covers.
 pub type Touch { pub readonly point: Point, pub readonly pixel: F64 }
@@ -31,7 +34,26 @@ pub fn Touch.new(point: Point, pixel: F64) -> Touch {
   Touch { point: Point { x, y }, pixel }
 }
 
-type Motion = sketching(List<Point>) | circling
+fn Touch.is_away_from(self, point: Point) -> Bool {
+  @point.distance_to(point) >= least_move * @pixel
+}
+
+// The part of an umbrella that's under the pointer. The rim resizes it, and the canopy moves it.
+pub data Grip { umbrella: Int, is_on_rim: Bool }
+
+pub fn grip_at(layout: Layout, kit: Kit, touch: Touch) -> Grip? {
+  if kit.is_pinned { return none }
+  rims = layout.rims()
+  umbrella = try rims.find_where(rim => rim.holds(touch.point))
+  rim = rims[umbrella]
+
+  // Even a small umbrella keeps most of its canopy to be moved by.
+  band = min(rim_band * touch.pixel, rim.radius * 0.3)
+  Grip { umbrella, is_on_rim: not rim.grown_by(-band).holds(touch.point) }
+}
+
+// `from` is where the umbrella was when it was picked up.
+type Motion = sketching(List<Point>) | circling | carrying(Grip, from: Circle)
 
 // A drag that's under way. It works on its own copy of the design, so it can be dropped at any
 // time.
@@ -41,32 +63,56 @@ pub type Gesture {
   start: Touch,
   latest: Touch,
   motion: Motion,
+  has_moved: Bool = false,
 }
 
 pub fn Gesture.new(take design: Design, kit: Kit, touch: Touch) -> Gesture {
-  motion: Motion = match kit.tool {
-    :pen => :sketching([touch.point])
-    :ring => :circling
+  motion: Motion = match (grip_at(design.layout, kit, touch), kit.tool) {
+    (some(grip), _) => :carrying(grip, design.layout.umbrellas[grip.umbrella].rim)
+    (none, :pen) => :sketching([touch.point])
+    (none, :ring) => :circling
   }
 
   Gesture { design, kit, start: touch, latest: touch, motion }
 }
 
+pub fn Gesture.grip(self) -> Grip? {
+  if @motion is :carrying(grip, _) { grip } else { none }
+}
+
 pub fn Gesture.move_to(edit self, touch: Touch) {
   @latest = touch
-  if edit @motion is :sketching(points) {
-    gone = points[points.size - 1].distance_to(touch.point)
-    if gone >= point_spacing * touch.pixel { points.push(touch.point) }
+
+  // A press that only trembles is a tap, and mustn't nudge an umbrella.
+  @has_moved = @has_moved or touch.is_away_from(@start.point)
+  if not @has_moved { return }
+  match edit @motion {
+    :sketching(points) => if touch.is_away_from(points[points.size - 1]) {
+      points.push(touch.point)
+    }
+    :circling => {}
+    :carrying(grip, from) => carry(edit @design.layout, grip, from, @start.point, touch)
+  }
+}
+
+fn carry(edit layout: Layout, grip: Grip, from: Circle, start: Point, touch: Touch) {
+  reach = snap_reach * touch.pixel
+  if grip.is_on_rim {
+    growth = touch.point.distance_to(from.center) - start.distance_to(from.center)
+    snap.resize(edit layout, grip.umbrella, from.grown_by(growth), reach)
+  } else {
+    snap.move(edit layout, grip.umbrella, from.center + touch.point - start, reach)
   }
 }
 
 // The stroke so far, which isn't in the design until the gesture is finished.
 pub fn Gesture.wet_stroke(self) -> Stroke? {
   drop = Circle { center: @start.point, radius: drop_radius * @start.pixel }
+  spoke = @start.point.distance_to(@latest.point)
   points = match @motion {
     :sketching(trail) => if trail.size >= 2 { copy trail } else { ring(drop) }
-    :circling =>
-      ring(Circle { ..drop, radius: max(drop.radius, drop.center.distance_to(@latest.point)) })
+    :circling => ring(Circle { ..drop, radius: max(drop.radius, spoke) })
+    :carrying(_, _) => return none
   }
 
   Stroke { points, ink: @kit.ink, width: min(@kit.nib.width * @start.pixel, widest_stroke) }

@@ -29,6 +29,7 @@ pub type Layout { pub readonly umbrellas: List<Umbrella> }
   claim @umbrellas.size <= most_umbrellas
   claim every umbrella in @umbrellas { is_in_bounds(umbrella.rim) }
   // No two umbrellas overlap.
+  // allow(slow-guard): there are at most twelve.
   claim every later in 0..@umbrellas.size {
     every earlier in 0..later { are_clear(@umbrellas[earlier].rim, @umbrellas[later].rim) }
   }

@@ -42,7 +42,8 @@ legend {
   font-size: 0.75rem;
 }
 
-.choice:hover { background: var(--edge) }
+.choice:hover:enabled { background: var(--edge) }
+.choice:disabled { opacity: 0.4 }
 
 .choice[aria-pressed="true"] {
   border-color: var(--primary-text);

@@ -3,6 +3,7 @@ import icons { Icon }
 import ./gesture { Kit, Nib, Tool }
 import ./stroke { Ink }
 import ./studio
+import ./viewport
 
 pub view Panel() {
   <aside aria-label="Tools">
@@ -19,7 +20,41 @@ pub view Panel() {
       <legend>"Line"</legend>
       for nib in Nib.all { <NibButton nib={nib}/> }
     </fieldset>
+    <UmbrellaControls/>
   </aside>
+}
+
+view UmbrellaControls() {
+  <fieldset class="umbrellas">
+    <legend>"Umbrellas"</legend>
+    <button
+      class="plain choice"
+      aria-label="Add an umbrella"
+      disabled={studio.current.layout.is_full()}
+      on.click={studio.add_umbrella(viewport.place_for_umbrella() else return)}
+    >
+      <Icon name={icons.plus}/>
+      <span>"Add"</span>
+    </button>
+    <button
+      class="plain choice"
+      aria-label="Remove the selected umbrella"
+      disabled={studio.selected is none}
+      on.click={studio.remove_umbrella()}
+    >
+      <Icon name={icons.umbrella_off}/>
+      <span>"Remove"</span>
+    </button>
+    <button
+      class="plain choice"
+      aria-label="Pin the umbrellas"
+      aria-pressed={studio.kit.is_pinned}
+      on.click={studio.choose(Kit { ..studio.kit, is_pinned: not studio.kit.is_pinned })}
+    >
+      <Icon name={icons.pin}/>
+      <span>"Pin"</span>
+    </button>
+  </fieldset>
 }
 
 view ToolButton(tool: Tool, label: Str, children: view()) {

@@ -16,12 +16,11 @@ pub fn move(edit layout: Layout, index: Int, center: Point, reach: F64) {
 }
 
 // Resizes an umbrella. It snaps to a rim that's within `reach`, and past that it's pushed aside.
-pub fn resize(edit layout: Layout, index: Int, radius: F64, reach: F64) {
-  center = layout.umbrellas[index].rim.center
-  wanted = Circle { center, radius: radius.clamp(least_radius, greatest_radius) }
+pub fn resize(edit layout: Layout, index: Int, rim: Circle, reach: F64) {
+  wanted = Circle { ..rim, radius: rim.radius.clamp(least_radius, greatest_radius) }
   others = others_than(layout, index)
   if others.map(other => wanted.gap_to(other)).min() is some(gap) and gap.abs() <= reach {
-    if layout.place(index, Circle { center, radius: wanted.radius + gap }) { return }
+    if layout.place(index, wanted.grown_by(gap)) { return }
   }
 
   layout.place(index, settle(wanted, others, 0.0))

@@ -40,7 +40,7 @@ test "an umbrella snaps to two others at once" {
 
 fn resized_to(radius: F64) -> Circle {
   var layout = pair()
-  resize(edit layout, 1, radius, 12.0)
+  resize(edit layout, 1, circle(400.0, 0.0, radius), 12.0)
   layout.umbrellas[1].rim
 }
 

@@ -1,6 +1,7 @@
 // Which part of the square is on the screen.
 import ./frame { Frame }
-import ./plane { Bounds }
+import ./layout { greatest_radius, least_radius }
+import ./plane { Bounds, Circle }
 
 // In CSS pixels. It's none until the stage has been measured.
 pub var frame: Frame? = none
@@ -17,4 +18,11 @@ pub fn resize(width: F64, height: F64, device_ratio: F64, subject: Bounds) {
     some(before) => before.resized(width, height)
     none => Frame.round(subject, width, height)
   }
+}
+
+// A comfortable size and place for a new umbrella, in the middle of the screen.
+pub fn place_for_umbrella() -> Circle? {
+  shown = try @frame
+  radius = 0.13 * min(shown.width, shown.height) / shown.scale
+  Circle { center: shown.center, radius: radius.clamp(least_radius, greatest_radius) }
 }
