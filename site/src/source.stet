@@ -4,45 +4,39 @@
 // That copy may pass under another umbrella, and be thrown out again. A source is the stroke
 // itself, or a copy that has been thrown out at every one of its turns.
 import ./plane { Circle }
-import ./queue { Queue }
 import ./route { Route }
 import ./stroke { Figure }
 
-// A stroke that crosses the lace can be thrown out without end, from ever smaller reflections of
-// the umbrellas, and would use up any budget. So only the largest of those throw it out.
-pub const most_sources = 32
+// A stroke that crosses the lace would be thrown out without end, and bury the picture in huge
+// arcs. So ink wears out. This is how much is left after each number of throws, and then none is.
+const strengths = [1.0, 1.0, 0.4, 0.16]
 
 // `figure` is the stroke's position in the drawing. `is_outside` says which umbrellas this copy
 // stays out of, and `disk` holds all of it, unless it passes too near a center to have one.
 pub data Source { figure: Int, route: Route, is_outside: List<Bool>, disk: Circle? }
 
+pub fn strength_after(throws: Route) -> F64 { strengths[throws.turns.size] }
+
 pub fn sources_of(figures: [Figure], rims: [Circle]) -> List<Source> {
   var found = List<Source>()
-  for index, figure in figures { found.append(sources_of_one(index, figure, rims)) }
+  for index, figure in figures { gather(index, figure, Route.direct(), rims, edit found) }
   found
 }
 
-fn sources_of_one(index: Int, figure: Figure, rims: [Circle]) -> List<Source> {
-  var found = List<Source>(), waiting = Queue<Route>()
-  waiting.add(Int.max_value(), Route.direct())
-  while found.size < most_sources {
-    route = waiting.take_largest()?.item else break
-    var is_outside = List.filled(rims.size, false)
-    for umbrella, rim in rims {
-      onward = route.then(Route.through(rims, umbrella)) else continue
+// Adds the source that has this route, and those that are thrown out from it.
+fn gather(index: Int, figure: Figure, route: Route, rims: [Circle], edit found: List<Source>) {
+  var is_outside = List.filled(rims.size, false)
+  for umbrella, rim in rims {
+    onward = route.then(Route.through(rims, umbrella)) else continue
 
-      // Ink in this disk is what the route puts under the umbrella.
-      disk = route.warp.undone().image(rim) else continue
-      if figure.span.enters(disk) {
-        waiting.add((disk.radius * 1e6).to_int_clamped(), onward)
-      } else {
-        is_outside[umbrella] = true
-      }
+    // Ink in this disk is what the route puts under the umbrella.
+    under = route.warp.undone().image(rim) else continue
+    if not figure.span.enters(under) {
+      is_outside[umbrella] = true
+    } else if onward.turns.size < strengths.size {
+      gather(index, figure, onward, rims, edit found)
     }
-
-    disk = route.warp.image(figure.span.disk)
-    found.push(Source { figure: index, route, is_outside, disk })
   }
 
-  found
+  found.push(Source { figure: index, route, is_outside, disk: route.warp.image(figure.span.disk) })
 }

@@ -3,7 +3,8 @@ import ./plane { Point }
 import ./stroke { Stroke }
 
 fn sources_along(from: Point, to: Point) -> List<Source> {
-  sources_of([Figure.of(Stroke { points: [from, to], ink: :rain, width: 4.0 })], three_rims)
+  figure = Figure.of(Stroke { points: [from, to], ink: :rain, width: 4.0 })
+  sources_of([figure], three_rims).sorted_by(source => source.route.turns)
 }
 
 test "a stroke between the umbrellas is its own only source" {
@@ -21,6 +22,7 @@ test "ink under an umbrella is thrown out, and again if it lands under another" 
   expect sources[2].route.turns == [0, 1]
 }
 
-test "a stroke through the point where two rims touch has a limited number of sources" {
-  expect sources_along(at(-5.0, 0.0), at(5.0, 0.0)).size == 32
+test "a stroke through the point where two rims touch is thrown out only three times" {
+  routes = sources_along(at(-5.0, 0.0), at(5.0, 0.0)).map(source => source.route.turns)
+  expect routes == [[], [0], [0, 1], [0, 1, 0], [1], [1, 0], [1, 0, 1]]
 }

@@ -4,12 +4,20 @@
 // so it's left out, and the two sides of a stroke through a center each run off the picture.
 import ./frame { Frame }
 import ./plane { Bounds, Circle, Point }
+import ./route { Route }
+import ./source { strength_after }
 import ./stroke { Figure, Span }
 import ./warp { Warp }
 
 // These two are in pixels. A dash may be up to `tolerance` from the true curve.
 const longest_dash = 48.0
 const tolerance = 0.25
+
+// In pixels. Shrinking makes no line thinner than this, or the finest lace would fade away.
+const least_radius = 0.3
+
+// A line that has been drawn out thinner than this can't be seen, so it gets none of the budget.
+const faintest_radius = 0.015
 
 // A span this small isn't halved again.
 const least_span = 1e-9
@@ -21,20 +29,24 @@ pub type Dash { pub readonly from: Circle, pub readonly to: Circle }
 
 fn Dash.shows_in(self, frame: Frame) -> Bool {
   (a, b, margin) = (@from.center, @to.center, max(@from.radius, @to.radius))
-  max(a.x, b.x) >= -margin
+  margin >= faintest_radius
+    and max(a.x, b.x) >= -margin
     and max(a.y, b.y) >= -margin
     and min(a.x, b.x) <= frame.width + margin
     and min(a.y, b.y) <= frame.height + margin
 }
 
 // `warp` is all of the copy's reflections. `thrown` is the first few of them, which threw the
-// stroke out from under umbrellas, and may have magnified it without limit.
-data Tracer { warp: Warp, thrown: Warp, width: F64, frame: Frame }
+// stroke out from under umbrellas, and left its ink with this much `strength`.
+data Tracer { warp: Warp, thrown: Warp, strength: F64, width: F64, frame: Frame }
 
-// The dashes of the copy that show in the frame, in order along the stroke.
-pub fn trace(figure: Figure, warp: Warp, thrown: Warp, frame: Frame) -> List<Dash> {
+// The dashes of a copy that show in the frame, in order along the stroke. `throws` is the route of
+// its source, with which `route` begins.
+pub fn trace(figure: Figure, route: Route, throws: Route, frame: Frame) -> List<Dash> {
+  strength = strength_after(throws)
+  tracer = Tracer { warp: route.warp, thrown: throws.warp, strength, width: figure.width, frame }
   var dashes = List<Dash>()
-  Tracer { warp, thrown, width: figure.width, frame }.follow(figure.span, edit dashes)
+  tracer.follow(figure.span, edit dashes)
   dashes
 }
 
@@ -72,13 +84,14 @@ fn Tracer.join(self, start: Point, end: Point) -> Dash? {
   if from.center.distance_to(to.center) <= longest_dash { Dash { from, to } } else { none }
 }
 
-// A line gets thinner as it shrinks. It doesn't thicken as it's magnified, or one near a center
-// would blot out the picture.
+// A line gets thinner as it shrinks. Where it's magnified it's drawn out like a thread, and gets
+// thinner too. If it thickened, ink near a center would blot out the picture.
 fn Tracer.nib(self, point: Point) -> Circle {
-  thinning = @warp.stretch_at(point) / max(@thrown.stretch_at(point), 1.0)
+  drawn_out = max(@thrown.stretch_at(point), 1.0)
+  shrunk = @width / 2.0 * @frame.scale * @warp.stretch_at(point) / drawn_out
   Circle {
     center: @frame.to_pixel(@warp.apply(point)),
-    radius: @width / 2.0 * thinning * @frame.scale,
+    radius: max(shrunk, least_radius) * @strength / drawn_out.pow(0.75),
   }
 }
 

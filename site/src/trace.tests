@@ -4,12 +4,13 @@ import ./stroke { Stroke, Trail }
 // The origin of the square is at the pixel (500, 400).
 const picture = Frame { center: Point {}, scale: 1.0, width: 1000.0, height: 800.0 }
 
-fn traced(take points: Trail, warp: Warp) -> List<Dash> {
-  trace(Figure.of(Stroke { points, ink: :rain, width: 4.0 }), warp, warp, picture)
+fn traced(take points: Trail, route: Route, throws: Route = Route.direct()) -> List<Dash> {
+  trace(Figure.of(Stroke { points, ink: :rain, width: 8.0 }), route, throws, picture)
 }
 
 fn in_unit_mirror(take points: Trail) -> List<Dash> {
-  traced(points, Warp.mirror(circle(0.0, 0.0, 100.0)))
+  route = Route.through([circle(0.0, 0.0, 100.0)], 0)
+  traced(points, route, throws: route)
 }
 
 fn count_breaks(dashes: [Dash]) -> Int {
@@ -32,7 +33,7 @@ test "a straight line that misses the center becomes an arc of a circle through 
   expect visible_size(dashes, picture) == 50.0
 
   // The ends are shrunk to an eighth, and so is the line's width there.
-  expect dashes[0].from.radius.is_near(0.25, 1e-9)
+  expect dashes[0].from.radius.is_near(0.5, 1e-9)
 }
 
 test "a stroke through the center is split in two, and each half runs off the picture" {
@@ -50,15 +51,18 @@ test "a stroke through the center is split in two, and each half runs off the pi
   expect dashes.all(dash => (middle(dash).x - 500.0).abs() >= 200.0)
   expect dashes.any(dash => dash.to.center.x <= 0.0)
   expect dashes.any(dash => dash.from.center.x >= 1000.0)
-  expect dashes.all(dash => dash.from.radius.is_near(2.0, 1e-9))
+
+  // The line is magnified four times where it starts, and more from there on, so it's thinner.
+  expect dashes[0].from.radius.is_near(4.0 / 8.0.sqrt(), 1e-9)
+  expect dashes.all(dash => 0.0 < dash.to.radius <= dashes[0].from.radius)
 }
 
 expect in_unit_mirror([at(0.0, 0.0), at(0.0, 0.0)]).is_empty()
 
 test "a copy's size leaves out what's off the picture" {
-  dashes = traced([at(400.0, 0.0), at(9000.0, 0.0)], :unchanged)
-  expect visible_size(dashes, picture) == 102.0
-  expect traced([at(600.0, 0.0), at(9000.0, 0.0)], :unchanged).is_empty()
+  dashes = traced([at(400.0, 0.0), at(9000.0, 0.0)], Route.direct())
+  expect visible_size(dashes, picture) == 104.0
+  expect traced([at(600.0, 0.0), at(9000.0, 0.0)], Route.direct()).is_empty()
 }
 
 // The distance from a pixel to the circle or line through three others.
@@ -75,15 +79,18 @@ test "a stroke through or near any pole is drawn all along its true image, and n
   miss: i8,
 ) {
   turns = without_repeats(drawn[..min(drawn.size, 4)])
-  var warp = Warp.unchanged
-  for turn in turns { warp = warp.then(Warp.mirror(three_rims[turn])) }
-  :inverted(inversion) = warp else return
+  var route = Route.direct()
+  for turn in turns {
+    route = route.then(Route.through(three_rims, turn)) else panic("a repeat")
+  }
+
+  :inverted(inversion) = route.warp else return
 
   // The miss is cubed, so that many are tiny.
   along = Point.around(F64(angle) / 256.0)
   nearest = inversion.pole + at(along.y, -along.x) * (F64(miss) / 40.0).powi(3)
   (from, to) = (nearest - along * 70.0, nearest + along * 30.0)
-  dashes = traced([from, to], warp)
+  dashes = traced([from, to], route)
 
   var images = List<Point>()
   for step in 0..=333 {

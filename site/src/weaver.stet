@@ -134,7 +134,7 @@ fn Search.measure(self, pocket: Frozen<Route>, index: Int, edit leads: Queue<Lea
   source = @sources[index]
   route = source.route.then(pocket.value) else panic("a source is never outside its last umbrella")
   figure = @scene.figures.value[source.figure]
-  dashes = trace(figure, route.warp, source.route.warp, @scene.frame)
+  dashes = trace(figure, route, source.route, @scene.frame)
   effort = (dashes.size + 2) * effort_per_dash
   if in_steps(visible_size(dashes, @scene.frame)) is some(size) {
     leads.add(size, :traced(Curl { figure: source.figure, route, dashes }))

@@ -1,0 +1,67 @@
+// Puts the dashes of one copy on a canvas.
+//
+// A canvas can't stroke a line that tapers, so a thick one is filled as an outline. But an outline
+// that's thinner than a pixel breaks up into specks, so a thin line is stroked, in runs of about
+// one width.
+import browser
+import math { tau }
+import ./trace { Dash }
+
+// These are radii, in pixels.
+const least_thick = 0.7
+const unnoticed_taper = 0.2
+
+pub fn paint(pen: CanvasRenderingContext2D, dashes: [Dash], color: Str) {
+  pen.stroke_style = color
+  var start = 0
+  for end in 1..=dashes.size {
+    if end < dashes.size and grade(dashes[end]) == grade(dashes[start]) { continue }
+    paint_run(pen, dashes[start..end], color)
+    start = end
+  }
+}
+
+fn radius(dash: Dash) -> F64 { (dash.from.radius + dash.to.radius) / 2.0 }
+
+// Thick dashes all have one grade, and thin ones have two for each halving of their width.
+fn grade(dash: Dash) -> F64 {
+  if radius(dash) >= least_thick {
+    1.0
+  } else {
+    (2.0 * (radius(dash) / least_thick).log2()).floor()
+  }
+}
+
+fn paint_run(pen: CanvasRenderingContext2D, run: [Dash], color: Str) {
+  usual = run.sum(dash => radius(dash)) / F64(run.size)
+  pen.begin_path()
+  if usual >= least_thick and run.any(dash => (dash.to.radius - usual).abs() > unnoticed_taper) {
+    for dash in run { add_outline(pen, dash) }
+    pen.fill_style = color
+    pen.fill()
+  } else {
+    add_lines(pen, run)
+    pen.line_width = 2.0 * usual
+    pen.stroke()
+  }
+}
+
+// The pen is lifted wherever a dash doesn't begin at the end of the one before.
+fn add_lines(pen: CanvasRenderingContext2D, run: [Dash]) {
+  for i, dash in run {
+    if i == 0 or run[i - 1].to.center != dash.from.center {
+      pen.move_to(dash.from.center.x, dash.from.center.y)
+    }
+
+    pen.line_to(dash.to.center.x, dash.to.center.y)
+  }
+}
+
+// Adds the outline of the two nibs and the band between them.
+fn add_outline(pen: CanvasRenderingContext2D, dash: Dash) {
+  (from, to) = (dash.from.center, dash.to.center)
+  side = (to.y - from.y).atan2(to.x - from.x) + tau / 4.0
+  pen.move_to(from.x + dash.from.radius * side.cos(), from.y + dash.from.radius * side.sin())
+  pen.arc(from.x, from.y, dash.from.radius, side, side + tau / 2.0)
+  pen.arc(to.x, to.y, dash.to.radius, side - tau / 2.0, side)
+}
