@@ -23,13 +23,15 @@ pub fn paint(pen: CanvasRenderingContext2D, dashes: [Dash], color: Str) {
 
 fn radius(dash: Dash) -> F64 { (dash.from.radius + dash.to.radius) / 2.0 }
 
-// Thick dashes all have one grade, and thin ones have two for each halving of their width.
-fn grade(dash: Dash) -> F64 {
-  if radius(dash) >= least_thick {
-    1.0
-  } else {
-    (2.0 * (radius(dash) / least_thick).log2()).floor()
+// How many steps thinner than a thick line this dash is.
+fn grade(dash: Dash) -> Int {
+  var steps = 0, limit = least_thick
+  while radius(dash) < limit {
+    limit *= 0.7
+    steps += 1
   }
+
+  steps
 }
 
 fn paint_run(pen: CanvasRenderingContext2D, run: [Dash], color: Str) {

@@ -1,22 +1,26 @@
 // Hands out things from the largest to the smallest, even while more are being added.
 
-pub data Entry<T> { size: Int, item: T }
+// JavaScript compares numbers quickest if they fit in 30 bits.
+pub const largest = 1_000_000_000
+pub type Extent = Int where 0 <= it <= largest
+
+pub data Entry<T> { size: Extent, item: T }
 
 fn is_larger<T>(a: Entry<T>, b: Entry<T>) -> Bool { a.size > b.size }
 
 // `ceiling` is the size of the last entry that was taken.
-pub type Queue<T> { heap: Heap<Entry<T>>, pub readonly ceiling: Int }
+pub type Queue<T> { heap: Heap<Entry<T>>, pub readonly ceiling: Extent }
   claim is_heap(@heap.items(), (a, b) => is_larger(a, b))
   // Nothing that's waiting is larger than anything that has been taken.
   claim every entry in @heap.items() { entry.size <= @ceiling }
 
-pub fn Queue.new<T>() -> Queue<T> { Queue { heap: Heap<Entry<T>>(), ceiling: Int.max_value() } }
+pub fn Queue.new<T>() -> Queue<T> { Queue { heap: Heap<Entry<T>>(), ceiling: largest } }
 
 pub fn Queue.is_empty(self) -> Bool { @heap.is_empty() }
 
 // What's added is a part of what was last taken, so only rounding could make it any larger. Its
 // size is cut down to the ceiling if so.
-pub fn Queue.add(edit self, size: Int, take item: T) {
+pub fn Queue.add(edit self, size: Extent, take item: T) {
   claim @ceiling == old @ceiling
 
   @heap.push(Entry { size: min(size, @ceiling), item }, (a, b) => is_larger(a, b))

@@ -1,5 +1,5 @@
-test "entries come out from the largest to the smallest, and none is lost" (sizes: List<Int>) {
-  var waiting = Queue<Int>(), taken = List<Int>()
+test "entries come out from the largest to the smallest, and none is lost" (sizes: List<Extent>) {
+  var waiting = Queue<Extent>(), taken = List<Extent>()
   for size in sizes { waiting.add(size, size) }
   while waiting.take_largest() is some(entry) { taken.push(entry.item) }
   expect taken == sizes.sorted().reversed()

@@ -91,7 +91,7 @@ fn Tracer.nib(self, point: Point) -> Circle {
   shrunk = @width / 2.0 * @frame.scale * @warp.stretch_at(point) / drawn_out
   Circle {
     center: @frame.to_pixel(@warp.apply(point)),
-    radius: max(shrunk, least_radius) * @strength / drawn_out.pow(0.75),
+    radius: max(shrunk, least_radius) * @strength / (drawn_out * drawn_out.sqrt()).sqrt(),
   }
 }
 

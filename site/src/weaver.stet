@@ -6,7 +6,7 @@
 // so it needn't be opened until everything larger has been drawn, or at all if it's out of view.
 import ./frame { Frame }
 import ./plane { Circle }
-import ./queue { Queue }
+import ./queue { Extent, Queue, largest }
 import ./route { Route }
 import ./source { Source, sources_of }
 import ./stroke { Figure }
@@ -50,9 +50,7 @@ pub fn Weaver.new(take scene: Scene, budget: Size) -> Weaver {
   widest_pen = scene.figures.value.map(figure => figure.width).max() else 0.0
   search = Search { scene, sources, widest_pen }
   var leads = Queue<Lead>()
-  if not search.sources.is_empty() {
-    leads.add(Int.max_value(), :pocket(Frozen.of(Route.direct())))
-  }
+  if not search.sources.is_empty() { leads.add(largest, :pocket(Frozen.of(Route.direct()))) }
 
   Weaver { search, leads, budget }
 }
@@ -119,9 +117,9 @@ fn Search.open(self, pocket: Frozen<Route>, edit leads: Queue<Lead>) -> Int {
 
 // The most that ink from this disk can measure once it's in the pocket. It's none if that's too
 // small to see, or out of view. If the disk gives no bound, the queue uses the pocket's own size.
-fn Search.bound(self, disk: Circle?, pocket: Route) -> Int? {
-  some(source) = disk else return Int.max_value()
-  image = pocket.warp.image(source) else return Int.max_value()
+fn Search.bound(self, disk: Circle?, pocket: Route) -> Extent? {
+  some(source) = disk else return largest
+  image = pocket.warp.image(source) else return largest
   size = try in_steps(2.0 * image.radius * @scene.frame.scale)
   margin = @widest_pen / 2.0 * min(pocket.warp.most_stretch(source), 1.0)
   if @scene.frame.shows(image.grown_by(margin)) { size } else { none }
@@ -143,6 +141,6 @@ fn Search.measure(self, pocket: Frozen<Route>, index: Int, edit leads: Queue<Lea
   effort
 }
 
-fn in_steps(pixels: F64) -> Int? {
-  if pixels >= least_size { (pixels * steps_per_pixel).to_int_clamped() } else { none }
+fn in_steps(pixels: F64) -> Extent? {
+  if pixels >= least_size { (pixels * steps_per_pixel).to_int_clamped(0, largest) } else { none }
 }
