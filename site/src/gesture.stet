@@ -1,11 +1,12 @@
 // What a press, a drag and a release do to a design.
 import ./design { Design }
+import ./eraser { eraser_size, stroke_at }
 import ./layout { Layout, square_reach }
 import ./plane { Circle, Point }
 import ./snap
-import ./stroke { Ink, Stroke, ring, widest_stroke }
+import ./stroke { Figure, Ink, Stroke, figures_of, ring, widest_stroke }
 
-pub type Tool = pen | ring
+pub type Tool = pen | ring | eraser
 
 // The widths are in pixels on the screen, so zooming in gives a finer line.
 pub table Nib | label: Str | width: F64 {
@@ -16,6 +17,13 @@ pub table Nib | label: Str | width: F64 {
 
 // While the umbrellas are pinned, a stroke can start on one.
 pub data Kit { tool: Tool = :pen, ink: Ink = :mint, nib: Nib = :medium, is_pinned: Bool = false }
+
+pub fn Kit.draws(self) -> Bool { @tool is :pen | :ring }
+
+// Someone who picks an ink or a line means to draw with it.
+pub fn Kit.for_drawing(self) -> Kit {
+  if @draws() { self } else { Kit { ..self, tool: :pen } }
+}
 
 // These are in pixels, so they feel the same at any zoom. A tap leaves a ring, like a raindrop's.
 const least_move = 3.0
@@ -42,7 +50,7 @@ fn Touch.is_away_from(self, point: Point) -> Bool {
 pub data Grip { umbrella: Int, is_on_rim: Bool }
 
 pub fn grip_at(layout: Layout, kit: Kit, touch: Touch) -> Grip? {
-  if kit.is_pinned { return none }
+  if kit.is_pinned or not kit.draws() { return none }
   rims = layout.rims()
   umbrella = try rims.find_where(rim => rim.holds(touch.point))
   rim = rims[umbrella]
@@ -52,8 +60,11 @@ pub fn grip_at(layout: Layout, kit: Kit, touch: Touch) -> Grip? {
   Grip { umbrella, is_on_rim: not rim.grown_by(-band).holds(touch.point) }
 }
 
+// `figures` keeps in step with the design's strokes, and `last` is where the eraser last rubbed.
+data Rubbing { figures: Frozen<List<Figure>>, last: Point }
+
 // `from` is where the umbrella was when it was picked up.
-type Motion = sketching(List<Point>) | circling | carrying(Grip, from: Circle)
+type Motion = sketching(List<Point>) | circling | erasing(Rubbing) | carrying(Grip, from: Circle)
 
 // A drag that's under way. It works on its own copy of the design, so it can be dropped at any
 // time.
@@ -71,6 +82,11 @@ pub fn Gesture.new(take design: Design, kit: Kit, touch: Touch) -> Gesture {
     (some(grip), _) => :carrying(grip, design.layout.umbrellas[grip.umbrella].rim)
     (none, :pen) => :sketching([touch.point])
     (none, :ring) => :circling
+    (none, :eraser) => {
+      var rubbing = Rubbing { figures: figures_of(design.strokes), last: touch.point }
+      rubbing.rub(edit design, touch.point, touch.pixel)
+      :erasing(rubbing)
+    }
   }
 
   Gesture { design, kit, start: touch, latest: touch, motion }
@@ -91,8 +107,24 @@ pub fn Gesture.move_to(edit self, touch: Touch) {
       points.push(touch.point)
     }
     :circling => {}
+    :erasing(rubbing) => rubbing.rub_toward(edit @design, touch)
     :carrying(grip, from) => carry(edit @design.layout, grip, from, @start.point, touch)
   }
+}
+
+// Rubs at even steps, so that a quick sweep misses nothing, and a still hand erases no more.
+fn Rubbing.rub_toward(edit self, edit design: Design, touch: Touch) {
+  step = eraser_size * touch.pixel
+  while @last.distance_to(touch.point) >= step {
+    @rub(edit design, @last.toward(touch.point, step), touch.pixel)
+  }
+}
+
+fn Rubbing.rub(edit self, edit design: Design, point: Point, pixel: F64) {
+  @last = point
+  index = stroke_at(@figures, design.layout.rims(), point, pixel) else return
+  _ = design.strokes.remove(index)
+  _ = @figures.edit_value(it => it.remove(index))
 }
 
 fn carry(edit layout: Layout, grip: Grip, from: Circle, start: Point, touch: Touch) {
@@ -112,7 +144,7 @@ pub fn Gesture.wet_stroke(self) -> Stroke? {
   points = match @motion {
     :sketching(trail) => if trail.size >= 2 { copy trail } else { ring(drop) }
     :circling => ring(Circle { ..drop, radius: max(drop.radius, spoke) })
-    :carrying(_, _) => return none
+    :erasing(_) | :carrying(_, _) => return none
   }
 
   Stroke { points, ink: @kit.ink, width: min(@kit.nib.width * @start.pixel, widest_stroke) }

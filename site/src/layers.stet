@@ -5,7 +5,7 @@ import ./frame { Frame }
 import ./lace { Painting, paint_glow, wiped }
 import ./plane { Circle }
 import ./scenery
-import ./stroke { Figure, Stroke }
+import ./stroke { Figure, Stroke, figures_of }
 import ./studio
 import ./viewport
 import ./weaver { Scene }
@@ -48,10 +48,6 @@ fn added_strokes(before: Picture?, after: Picture?) -> List<Frozen<Stroke>>? {
   }
 
   new_picture.strokes[kept..]
-}
-
-fn figures_of(drawn: [Frozen<Stroke>]) -> Frozen<List<Figure>> {
-  Frozen.of(drawn.map(it => Figure.of(it.value)))
 }
 
 fn layer(name: Str) -> HTMLCanvasElement {

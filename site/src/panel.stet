@@ -11,6 +11,7 @@ pub view Panel() {
       <legend>"Tool"</legend>
       <ToolButton tool={:pen} label="Pen"><Icon name={icons.pen_line}/></ToolButton>
       <ToolButton tool={:ring} label="Ring"><Icon name={icons.circle}/></ToolButton>
+      <ToolButton tool={:eraser} label="Erase"><Icon name={icons.eraser}/></ToolButton>
     </fieldset>
     <fieldset class="inks">
       <legend>"Ink"</legend>
@@ -79,7 +80,7 @@ view InkButton(ink: Ink) {
     style.--chroma={ink.chroma}
     style.--hue={ink.hue}
     style.--drift={ink.drift}
-    on.click={studio.choose(Kit { ..studio.kit, ink })}
+    on.click={studio.choose(Kit { ..studio.kit.for_drawing(), ink })}
   ></button>
 }
 
@@ -88,7 +89,7 @@ view NibButton(nib: Nib) {
     class="plain choice"
     aria-label="{nib.label} line"
     aria-pressed={studio.kit.nib == nib}
-    on.click={studio.choose(Kit { ..studio.kit, nib })}
+    on.click={studio.choose(Kit { ..studio.kit.for_drawing(), nib })}
   >
     <svg viewBox="0 0 40 20" aria-hidden="true">
       <path d="M6 13 Q13 3 20 10 T34 7" stroke-width={nib.width * 0.8}/>

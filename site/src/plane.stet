@@ -20,6 +20,13 @@ pub fn Point.distance_to(self, other: Point) -> F64 {
   (across * across + down * down).sqrt()
 }
 
+// The point that's `distance` from this one in the direction of `goal`, or else to its right.
+pub fn Point.toward(self, goal: Point, distance: F64) -> Point {
+  apart = @distance_to(goal)
+  direction = if apart > 1e-9 { (goal - self) / apart } else { Point { x: 1.0 } }
+  self + direction * distance
+}
+
 pub fn Point.distance_to_segment(self, from: Point, to: Point) -> F64 {
   along = to - from
   if along.dot(along) == 0.0 { return @distance_to(from) }

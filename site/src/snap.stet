@@ -41,7 +41,7 @@ pub fn contacts(layout: Layout) -> List<Contact> {
   for second, rim in rims {
     for first in 0..second {
       if not are_touching(rims[first], rim) { continue }
-      point = toward(rims[first].center, rim.center, rims[first].radius)
+      point = rims[first].center.toward(rim.center, rims[first].radius)
       found.push(Contact { first, second, point })
     }
   }
@@ -71,7 +71,7 @@ fn spots(wanted: Circle, others: [Circle]) -> List<Spot> {
   orbits = others.map(other => Circle { ..other, radius: other.radius + wanted.radius })
   var found: List<Spot> = [Spot { rim: wanted, contacts: 0 }]
   for i, orbit in orbits {
-    against = toward(orbit.center, wanted.center, orbit.radius)
+    against = orbit.center.toward(wanted.center, orbit.radius)
     found.push(Spot { rim: Circle { ..wanted, center: against }, contacts: 1 })
     for earlier in orbits[..i] {
       for center in crossings(earlier, orbit) {
@@ -81,13 +81,6 @@ fn spots(wanted: Circle, others: [Circle]) -> List<Spot> {
   }
 
   found
-}
-
-// The point that's `distance` from `start` in the direction of `goal`, or else to its right.
-fn toward(start: Point, goal: Point, distance: F64) -> Point {
-  apart = start.distance_to(goal)
-  direction = if apart > 1e-9 { (goal - start) / apart } else { Point { x: 1.0 } }
-  start + direction * distance
 }
 
 fn crossings(a: Circle, b: Circle) -> List<Point> {

@@ -73,6 +73,10 @@ pub fn Figure.of(stroke: Stroke) -> Figure {
   Figure { span, ink: stroke.ink, width: stroke.width }
 }
 
+pub fn figures_of(strokes: [Frozen<Stroke>]) -> Frozen<List<Figure>> {
+  Frozen.of(strokes.map(it => Figure.of(it.value)))
+}
+
 // Cuts a quarter off each side of each corner, and keeps the two ends where they are.
 fn without_corners(points: [Point]) -> List<Point> {
   var rounded: List<Point> = [points[0]]

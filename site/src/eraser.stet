@@ -1,0 +1,27 @@
+// Finds the stroke that's under the eraser, whether it's there itself or as a reflection.
+import ./frame { Frame }
+import ./plane { Circle, Point }
+import ./route { Route }
+import ./stroke { Figure }
+import ./trace { trace }
+import ./weaver { Curl, Scene, Weaver }
+
+// The eraser is a square with sides of this many pixels.
+pub const eraser_size = 14.0
+
+// A thread that's thinner than this, in pixels, is too faint to have been aimed at.
+const least_radius = 0.1
+
+// Returns the stroke's position in `figures`. The stroke on top is found first, and then the
+// largest reflection, by weaving a picture that's just the size of the eraser.
+pub fn stroke_at(figures: Frozen<List<Figure>>, rims: [Circle], center: Point, pixel: F64) -> Int? {
+  window = Frame { center, scale: 1.0 / pixel, width: eraser_size, height: eraser_size }
+  direct = Route.direct()
+  on_top = figures.value.find_last_where(it => not trace(it, direct, direct, window).is_empty())
+  if on_top is some(index) { return index }
+
+  var weaver = Weaver(Scene { figures, rims, frame: window }, 1000)
+  weaver.advance(10_000).first_where(curl => is_plain_to_see(curl))?.figure
+}
+
+fn is_plain_to_see(curl: Curl) -> Bool { curl.dashes.any(dash => dash.to.radius >= least_radius) }

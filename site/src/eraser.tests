@@ -1,0 +1,38 @@
+import test_tabs { BrowserTab }
+import ./model { at }
+import ./square { drag_along, has_ink, open_square, saved_design, two_rims }
+
+with test_tabs
+
+// The left umbrella reflects the middles of these lines to x = -140, -175 and -200.
+fn open_with_three_lines() -> BrowserTab {
+  tab = open_square()
+  for x in [-50.0, 20.0, 100.0] { drag_along(tab, [at(x, -100.0), at(x, 100.0)]) }
+  tab.click("Erase")
+  tab
+}
+
+fn lines_left(tab: BrowserTab) -> List<F64> {
+  saved_design(tab).strokes.map(stroke => stroke.points[0].x.round())
+}
+
+test "tapping a stroke, or a reflection of it, erases just that stroke" {
+  tab = open_with_three_lines()
+  drag_along(tab, [at(60.0, 0.0)])
+  expect lines_left(tab) == [-50.0, 20.0, 100.0]
+  drag_along(tab, [at(-175.0, 0.0)])
+  expect lines_left(tab) == [-50.0, 100.0]
+  expect not has_ink(tab, at(20.0, 0.0)) and not has_ink(tab, at(-175.0, 0.0))
+  drag_along(tab, [at(103.0, 50.0)])
+  expect lines_left(tab) == [-50.0]
+  expect saved_design(tab).layout.rims() == two_rims
+}
+
+test "a quick sweep erases what it passes over, and picking an ink brings back the pen" {
+  tab = open_with_three_lines()
+  drag_along(tab, [at(-80.0, 90.0), at(60.0, 90.0)])
+  expect lines_left(tab) == [100.0]
+  tab.click("Rain ink")
+  drag_along(tab, [at(0.0, -100.0), at(0.0, 100.0)])
+  expect lines_left(tab) == [100.0, 0.0]
+}
