@@ -6,7 +6,7 @@ import ./plane { Circle, Point }
 import ./snap
 import ./stroke { Figure, Ink, Stroke, figures_of, ring, widest_stroke }
 
-pub type Tool = pen | ring | eraser
+pub type Tool = pen | ring | eraser | hand
 
 // The widths are in pixels on the screen, so zooming in gives a finer line.
 pub table Nib | label: Str | width: F64 {
@@ -37,9 +37,8 @@ pub type Touch { pub readonly point: Point, pub readonly pixel: F64 }
 // The point is kept on the square, and rounded far below a pixel so that it's short to save.
 pub fn Touch.new(point: Point, pixel: F64) -> Touch {
   places = (2.0 - pixel.log10()).to_int_clamped(0, 9)
-  x = point.x.clamp(-square_reach, square_reach).round_to(places)
-  y = point.y.clamp(-square_reach, square_reach).round_to(places)
-  Touch { point: Point { x, y }, pixel }
+  held = point.held_within(square_reach)
+  Touch { point: Point { x: held.x.round_to(places), y: held.y.round_to(places) }, pixel }
 }
 
 fn Touch.is_away_from(self, point: Point) -> Bool {
@@ -77,9 +76,11 @@ pub type Gesture {
   has_moved: Bool = false,
 }
 
-pub fn Gesture.new(take design: Design, kit: Kit, touch: Touch) -> Gesture {
+// It's none for the hand, which moves the view and leaves the design alone.
+pub fn Gesture.begin(take design: Design, kit: Kit, touch: Touch) -> Gesture? {
   motion: Motion = match (grip_at(design.layout, kit, touch), kit.tool) {
     (some(grip), _) => :carrying(grip, design.layout.umbrellas[grip.umbrella].rim)
+    (none, :hand) => return none
     (none, :pen) => :sketching([touch.point])
     (none, :ring) => :circling
     (none, :eraser) => {

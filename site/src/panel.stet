@@ -3,7 +3,6 @@ import icons { Icon }
 import ./gesture { Kit, Nib, Tool }
 import ./stroke { Ink }
 import ./studio
-import ./viewport
 
 pub view Panel() {
   <aside aria-label="Tools">
@@ -12,6 +11,7 @@ pub view Panel() {
       <ToolButton tool={:pen} label="Pen"><Icon name={icons.pen_line}/></ToolButton>
       <ToolButton tool={:ring} label="Ring"><Icon name={icons.circle}/></ToolButton>
       <ToolButton tool={:eraser} label="Erase"><Icon name={icons.eraser}/></ToolButton>
+      <ToolButton tool={:hand} label="Pan"><Icon name={icons.hand}/></ToolButton>
     </fieldset>
     <fieldset class="inks">
       <legend>"Ink"</legend>
@@ -32,7 +32,7 @@ view UmbrellaControls() {
       class="plain choice"
       aria-label="Add an umbrella"
       disabled={studio.current.layout.is_full()}
-      on.click={studio.add_umbrella(viewport.place_for_umbrella() else return)}
+      on.click={studio.add_umbrella()}
     >
       <Icon name={icons.plus}/>
       <span>"Add"</span>

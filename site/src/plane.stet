@@ -34,6 +34,11 @@ pub fn Point.distance_to_segment(self, from: Point, to: Point) -> F64 {
   @distance_to(from + along * share.clamp(0.0, 1.0))
 }
 
+// The nearest point that's no further than `reach` from the origin, either way.
+pub fn Point.held_within(self, reach: F64) -> Point {
+  Point { x: @x.clamp(-reach, reach), y: @y.clamp(-reach, reach) }
+}
+
 // These three treat a point as the complex number x + iy.
 pub fn Point.conjugate(self) -> Point { Point { x: @x, y: -@y } }
 

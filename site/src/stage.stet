@@ -1,11 +1,19 @@
 // The square, as the person sees and touches it.
 import browser
+import extra/gestures
+import extra/zoomable/buttons
 import ./gesture { Grip, Touch, grip_at }
 import ./layers { Layers }
 import ./marks { Marks }
 import ./plane { Point }
 import ./studio
 import ./viewport
+
+// What the pointers that are down are doing.
+type Role = resting | editing(pointer: Int) | steering
+
+var pointers = gestures.Pointers.new()
+var role = Role.resting
 
 // Where a mouse or a pen is hovering.
 var hover: Touch? = none
@@ -22,6 +30,9 @@ live grip: Grip? = if studio.is_dragging {
 live cursor: Literal = match @grip {
   some(Grip { is_on_rim: true, .. }) => "nwse-resize"
   some(_) => if studio.is_dragging { "grabbing" } else { "grab" }
+  none if @role == :steering => "grabbing"
+  none if studio.kit.tool == :hand => "grab"
+  none if studio.kit.tool == :eraser => "cell"
   none => "crosshair"
 }
 
@@ -37,10 +48,36 @@ fn touch_of(event: PointerEvent) -> Touch? {
   Touch(frame.to_square(Point { x: event.x, y: event.y }), 1.0 / frame.scale)
 }
 
+// The first pointer works on the design. Any other button, or a second finger, moves the view, and
+// takes back what the first finger began.
+fn press(event: PointerEvent) {
+  @pointers.press(event)
+  if @pointers.count() == 1 and event.button == 0 and studio.kit.tool != :hand {
+    @role = :editing(event.id)
+    studio.press(touch_of(event) else return)
+  } else {
+    @role = :steering
+    studio.cancel()
+  }
+}
+
 fn move(event: PointerEvent) {
   touch = touch_of(event) else return
   @hover = if event.touch { none } else { touch }
-  studio.move(touch)
+  if @role == :editing(event.id) { studio.move(touch) }
+  if @pointers.move(event) is some(motion) and @role == :steering { viewport.follow(motion) }
+}
+
+fn lift(event: PointerEvent) {
+  @pointers.lift(event)
+  if @role == :editing(event.id) { studio.release() }
+  if @pointers.count() == 0 { @role = :resting }
+}
+
+fn interrupt(event: PointerEvent) {
+  @pointers.cancel(event)
+  studio.cancel()
+  if @pointers.count() == 0 { @role = :resting }
 }
 
 pub view Stage() {
@@ -48,13 +85,20 @@ pub view Stage() {
     id="stage"
     style.cursor={@cursor}
     on.mount={follow_size(element)}
-    on.pointerdown={if event.button == 0 { studio.press(touch_of(event) else return) }}
+    on.pointerdown={press(event)}
     on.pointermove={move(event)}
+    on.pointerup={lift(event)}
+    on.pointercancel={interrupt(event)}
     on.pointerleave={@hover = none}
-    on.pointerup={studio.release()}
-    on.pointercancel={studio.cancel()}
+    on.contextmenu={event.prevent_default()}
+    on.wheel.prevent={viewport.follow(gestures.wheel(event, always_zooms: true))}
   >
     <Layers/>
     if viewport.frame is some(frame) { <Marks frame={frame} grip={@grip}/> }
   </div>
+  <buttons.Buttons
+    can_zoom_in={viewport.can_zoom_in}
+    can_zoom_out={true}
+    on.zoom={if value == 0.0 { studio.show_all() } else { viewport.zoom(value) }}
+  />
 }

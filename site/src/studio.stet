@@ -4,8 +4,8 @@ import ./colors { Sky }
 import ./design { Design }
 import ./gesture { Gesture, Grip, Kit, Touch }
 import ./patterns
-import ./plane { Circle }
 import ./snap
+import ./viewport
 
 live saved = storage.slot("design", patterns.courtyard(), on.outside_change: let_go())
 
@@ -26,7 +26,7 @@ pub live is_dragging = @drag is not none
 pub fn choose(chosen: Kit) { @kit = chosen }
 
 pub fn press(touch: Touch) {
-  @drag = Gesture(@saved.value, @kit, touch)
+  @drag = Gesture.begin(@saved.value, @kit, touch)
   @selected = @held?.umbrella
 }
 
@@ -54,12 +54,18 @@ fn commit(changed: Design) {
   if changed != @saved.value { @saved.set(changed) }
 }
 
-pub fn add_umbrella(wanted: Circle) {
+// If the only room for it is off the screen, the view pulls back to show it.
+pub fn add_umbrella() {
+  wanted = viewport.place_for_umbrella() else return
   var changed = copy @saved.value
   if not snap.open(edit changed.layout, wanted) { return }
   commit(changed)
-  @selected = changed.layout.umbrellas.size - 1
+  newest = changed.layout.umbrellas.size - 1
+  @selected = newest
+  if not viewport.shows(changed.layout.umbrellas[newest].rim.center) { show_all() }
 }
+
+pub fn show_all() { viewport.show_all(@current.bounds()) }
 
 pub fn remove_umbrella() {
   var changed = copy @saved.value

@@ -1,13 +1,20 @@
 // Which part of the square is on the screen.
+import extra/gestures { Motion }
 import ./frame { Frame }
-import ./layout { greatest_radius, least_radius }
-import ./plane { Bounds, Circle }
+import ./layout { greatest_radius, least_radius, square_reach }
+import ./plane { Bounds, Circle, Point }
+
+// In pixels to each of the square's units.
+const least_scale = 0.05
+const greatest_scale = 300.0
 
 // In CSS pixels. It's none until the stage has been measured.
 pub var frame: Frame? = none
 
 // A canvas has this many pixels to each CSS pixel.
 pub var pixel_ratio = 1.0
+
+pub live can_zoom_in = @frame is some(shown) and shown.scale < greatest_scale
 
 // Follows the stage's size. The first time, it shows all of `subject`, and after that it keeps the
 // same part of the square across the stage's shorter side.
@@ -16,8 +23,33 @@ pub fn resize(width: F64, height: F64, device_ratio: F64, subject: Bounds) {
   @pixel_ratio = device_ratio.clamp(1.0, 2.0)
   @frame = match @frame {
     some(before) => before.resized(width, height)
-    none => Frame.round(subject, width, height)
+    none => fitted(subject, width, height)
   }
+}
+
+fn fitted(subject: Bounds, width: F64, height: F64) -> Frame {
+  whole = Frame.round(subject, width, height)
+  Frame { ..whole, scale: min(whole.scale, greatest_scale) }
+}
+
+pub fn show_all(subject: Bounds) {
+  shown = @frame else return
+  @frame = fitted(subject, shown.width, shown.height)
+}
+
+// Pans and zooms, so that what was under the gesture stays under it.
+pub fn follow(motion: Motion) {
+  before = @frame else return
+  held = before.to_square(Point { x: motion.x - motion.dx, y: motion.y - motion.dy })
+  scale = (before.scale * motion.scale).clamp(min(least_scale, before.scale), greatest_scale)
+  slip = held - Frame { ..before, scale }.to_square(Point { x: motion.x, y: motion.y })
+  @frame = Frame { ..before, scale, center: (before.center + slip).held_within(square_reach) }
+}
+
+// Zooms about the middle of the screen.
+pub fn zoom(factor: F64) {
+  shown = @frame else return
+  follow(Motion { x: shown.width / 2.0, y: shown.height / 2.0, scale: factor })
 }
 
 // A comfortable size and place for a new umbrella, in the middle of the screen.
@@ -25,4 +57,8 @@ pub fn place_for_umbrella() -> Circle? {
   shown = try @frame
   radius = 0.13 * min(shown.width, shown.height) / shown.scale
   Circle { center: shown.center, radius: radius.clamp(least_radius, greatest_radius) }
+}
+
+pub fn shows(point: Point) -> Bool {
+  @frame is some(shown) and shown.shows(Circle { center: point, radius: 0.0 })
 }

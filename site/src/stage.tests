@@ -1,0 +1,90 @@
+// Page tests of moving the view, and of gestures that are interrupted.
+import test_tabs { BrowserTab, css, wait }
+import ./model { at, reflected_along }
+import ./square {
+  drag_along, has_ink, open_square, pixel_of, saved_design, settle, tally, two_rims,
+}
+
+with test_tabs
+
+fn open_with_a_line() -> BrowserTab {
+  tab = open_square()
+  drag_along(tab, [at(20.0, -100.0), at(20.0, 100.0)])
+  tab
+}
+
+fn put_finger(tab: BrowserTab, point: Point, finger: Int) {
+  pixel = pixel_of(tab, point)
+  tab.finger_down(css("#stage"), pixel.x, pixel.y, finger: finger)
+}
+
+fn slide_finger(tab: BrowserTab, point: Point, finger: Int) {
+  pixel = pixel_of(tab, point)
+  tab.finger_move(css("#stage"), pixel.x, pixel.y, finger: finger)
+}
+
+test "panning and zooming in bring out copies that were too small, and drop those out of view" {
+  tab = open_with_a_line()
+  deep = reflected_along(at(20.0, 0.0), [1, 0, 1, 0], two_rims)
+  tab.click("Pan")
+  drag_along(tab, [deep, at(0.0, 0.0)])
+  expect saved_design(tab).layout.rims() == two_rims
+  for _ in 0..6 { tab.click("Zoom in") }
+  settle(tab)
+
+  // At 64 times, the view is 8.5 each way from x = -234.6. That leaves out the copy at -175, and
+  // has those that end in the left umbrella after two to five turns. They measure 266, 36, 1.9 and
+  // 0.26 pixels.
+  expect tally(tab) == "4 reflections"
+  expect has_ink(tab, at(0.0, 0.0))
+  expect has_ink(tab, (reflected_along(at(20.0, 90.0), [1, 0], two_rims) - deep) * 64.0)
+
+  tab.click("Show all")
+  settle(tab)
+  expect tally(tab) == "6 reflections" and has_ink(tab, at(-175.0, 0.0))
+}
+
+test "a stroke that's drawn while zoomed in lands under the pointer" {
+  tab = open_square()
+  tab.click("Zoom in")
+  drag_along(tab, [at(40.0, -200.0), at(40.0, 200.0)])
+  expect saved_design(tab).strokes[0].points[0].distance_to(at(20.0, -100.0)) < 0.1
+  expect has_ink(tab, at(40.0, 190.0))
+}
+
+test "the wheel zooms about the pointer" {
+  tab = open_square()
+  drag_along(tab, [at(0.0, -100.0), at(0.0, 100.0)])
+  tab.scroll_by(css("#stage"), 0.0, -100.0)
+  settle(tab)
+  expect has_ink(tab, at(0.0, 0.0)) and has_ink(tab, at(0.0, 110.0))
+}
+
+test "a second finger takes back the first one's stroke, and the two pinch" {
+  tab = open_with_a_line()
+  put_finger(tab, at(0.0, -150.0), 1)
+  slide_finger(tab, at(0.0, -100.0), 1)
+  put_finger(tab, at(0.0, 100.0), 2)
+  slide_finger(tab, at(0.0, -200.0), 1)
+  slide_finger(tab, at(0.0, 200.0), 2)
+  tab.finger_up(finger: 2)
+  tab.finger_up(finger: 1)
+  settle(tab)
+  expect saved_design(tab).strokes.size == 1
+  expect has_ink(tab, at(40.0, 190.0)) and has_ink(tab, at(-350.0, 0.0))
+}
+
+test "a touch that's interrupted changes nothing, and the next one works" {
+  tab = open_with_a_line()
+  put_finger(tab, at(-300.0, 0.0), 1)
+  slide_finger(tab, at(-300.0, 200.0), 1)
+  wait(100ms)
+  expect not has_ink(tab, at(-175.0, 0.0))
+  tab.cancel_touch()
+  settle(tab)
+  expect saved_design(tab).layout.rims() == two_rims and has_ink(tab, at(-175.0, 0.0))
+
+  put_finger(tab, at(100.0, 0.0), 1)
+  tab.finger_up()
+  expect saved_design(tab).strokes.size == 2
+}
