@@ -1,13 +1,16 @@
 // Inside Out Umbrellas: draw between round mirrors, and watch each stroke repeat into lace.
 import icons { Icon }
+import widgets/tooltips
 import ./layers
 import ./panel { Panel }
 import ./stage { Stage }
+import ./studio
 
 view Page() {
   <div class="app dark">
     <header>
       <h1><Icon name={icons.umbrella}/><span>"Inside Out Umbrellas"</span></h1>
+      <HistoryButtons/>
     </header>
     <Panel/>
     <main>
@@ -16,5 +19,28 @@ view Page() {
         {layers.progress.copies.with_noun("reflection", "reflections")}
       </p>
     </main>
+    <tooltips.Tooltips/>
   </div>
+}
+
+view HistoryButtons() {
+  <IconButton label="Undo" disabled={not studio.can_undo} on.click={studio.undo_step()}>
+    <Icon name={icons.undo_2}/>
+  </IconButton>
+  <IconButton label="Redo" disabled={not studio.can_redo} on.click={studio.redo_step()}>
+    <Icon name={icons.redo_2}/>
+  </IconButton>
+  <button
+    class="ghost"
+    aria-label="Wash away the ink"
+    disabled={studio.current.strokes.is_empty()}
+    on.click={studio.clear_ink()}
+  >
+    <Icon name={icons.cloud_rain}/>
+    <span class="wide-only">"Wash away"</span>
+  </button>
+}
+
+view IconButton(label: Str, children: view(), ...button) {
+  <button class="ghost icon" aria-label={label} data-tip={label} ...>children()</button>
 }

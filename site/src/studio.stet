@@ -1,5 +1,6 @@
 // The design that's being worked on, and every way to change it.
 import storage
+import extra/undo { History }
 import ./colors { Sky }
 import ./design { Design }
 import ./gesture { Gesture, Grip, Kit, Touch }
@@ -7,8 +8,9 @@ import ./patterns
 import ./snap
 import ./viewport
 
-live saved = storage.slot("design", patterns.courtyard(), on.outside_change: let_go())
+live saved = storage.slot("design", patterns.courtyard(), on.outside_change: follow_other_tab())
 
+var history = History<Design>.new(max_steps: 200)
 var drag: Gesture? = none
 pub var kit = Kit {}
 pub var sky = Sky.night
@@ -22,6 +24,9 @@ pub live wet_stroke = @drag?.wet_stroke()
 
 pub live held: Grip? = @drag?.grip()
 pub live is_dragging = @drag is not none
+
+pub live can_undo = @history.can_undo()
+pub live can_redo = @history.can_redo()
 
 pub fn choose(chosen: Kit) { @kit = chosen }
 
@@ -51,8 +56,31 @@ fn let_go() {
 // Every change ends here. A drag that's still under way began from the old design, so it's dropped.
 fn commit(changed: Design) {
   cancel()
-  if changed != @saved.value { @saved.set(changed) }
+  if changed == @saved.value { return }
+  @history.record(@saved.value)
+  @saved.set(changed)
 }
+
+// Partway through a drag, this takes back just the drag.
+pub fn undo_step() {
+  var restored = copy @saved.value
+  if not @is_dragging and @history.undo(edit restored) { @saved.set(restored) }
+  let_go()
+}
+
+pub fn redo_step() {
+  var restored = copy @saved.value
+  if @history.redo(edit restored) { @saved.set(restored) }
+  let_go()
+}
+
+// Undo would otherwise erase what the other tab did.
+fn follow_other_tab() {
+  @history.clear()
+  let_go()
+}
+
+pub fn clear_ink() { commit(Design { ..@saved.value, strokes: [] }) }
 
 // If the only room for it is off the screen, the view pulls back to show it.
 pub fn add_umbrella() {

@@ -1,0 +1,60 @@
+// Page tests of the history, and of sharing a design between tabs.
+import json
+import test_tabs { css }
+import ./model { at }
+import ./square { drag_along, has_ink, open_square, saved_design, settle, tally, two_rims }
+
+with test_tabs
+
+test "each stroke, drag and wash is one step to undo and redo" {
+  tab = open_square()
+  expect tab.is_disabled("Undo") and tab.is_disabled("Wash away the ink")
+  var versions: List<Design> = [saved_design(tab)]
+  drag_along(tab, [at(20.0, -100.0), at(20.0, 0.0), at(20.0, 100.0)])
+  versions.push(saved_design(tab))
+  drag_along(tab, [at(-300.0, 0.0), at(-300.0, 50.0), at(-300.0, 100.0)])
+  versions.push(saved_design(tab))
+  tab.click("Wash away the ink")
+  settle(tab)
+  expect tally(tab) == "0 reflections" and not has_ink(tab, at(20.0, 0.0))
+
+  for version in reverse versions {
+    tab.click("Undo")
+    expect saved_design(tab) == version
+  }
+
+  expect tab.is_disabled("Undo")
+  tab.click("Redo")
+  settle(tab)
+  expect saved_design(tab) == versions[1] and has_ink(tab, at(-175.0, 0.0))
+}
+
+test "selecting an umbrella isn't a step, and undoing its arrival leaves nothing to remove" {
+  tab = open_square()
+  drag_along(tab, [at(-300.0, 0.0)])
+  expect tab.is_disabled("Undo")
+  tab.click("Add an umbrella")
+  tab.click("Undo")
+  expect saved_design(tab).layout.rims() == two_rims
+  expect tab.is_disabled("Remove the selected umbrella")
+}
+
+test "another tab's change ends a drag here, and can't be undone from here" {
+  tab = open_square()
+  drag_along(tab, [at(20.0, -100.0), at(20.0, 100.0)])
+  square.hold_along(tab, [at(350.0, 0.0), at(350.0, 100.0)])
+  tab.store(:local, "design", json.encode(Design {}))
+  square.point_to(tab, at(350.0, 200.0))
+  tab.pointer_up()
+  settle(tab)
+  expect saved_design(tab) == Design {} and tab.count(css(".rim")) == 0
+  expect tab.is_disabled("Undo") and not has_ink(tab, at(20.0, 0.0))
+}
+
+test "drawing goes on when the browser has no room to save" {
+  tab = open_square()
+  tab.set_storage_full(true)
+  drag_along(tab, [at(20.0, -100.0), at(20.0, 100.0)])
+  drag_along(tab, [at(60.0, -100.0), at(60.0, 100.0)])
+  expect has_ink(tab, at(20.0, 0.0)) and has_ink(tab, at(60.0, 0.0))
+}
