@@ -1,8 +1,10 @@
 // Inside Out Umbrellas: draw between round mirrors, and watch each stroke repeat into lace.
 import icons { Icon }
+import widgets/menus
 import widgets/tooltips
 import ./layers
 import ./panel { Panel }
+import ./patterns { Pattern }
 import ./stage { Stage }
 import ./studio
 
@@ -11,6 +13,7 @@ view Page() {
     <header>
       <h1><Icon name={icons.umbrella}/><span>"Inside Out Umbrellas"</span></h1>
       <HistoryButtons/>
+      <PatternMenu/>
     </header>
     <Panel/>
     <main>
@@ -39,6 +42,18 @@ view HistoryButtons() {
     <Icon name={icons.cloud_rain}/>
     <span class="wide-only">"Wash away"</span>
   </button>
+}
+
+view PatternMenu() {
+  <menus.Menu class="ghost" aria-label="Patterns">
+    view label() {
+      <Icon name={icons.flower}/>
+      <span class="wide-only">"Patterns"</span>
+    }
+    for pattern in Pattern.all {
+      <menus.MenuItem on.click={studio.start_from(pattern)}>{pattern.label}</menus.MenuItem>
+    }
+  </menus.Menu>
 }
 
 view IconButton(label: Str, children: view(), ...button) {

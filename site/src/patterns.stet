@@ -1,13 +1,31 @@
 // The designs that there are to start from.
-import math { pi }
 import ./design { Design }
 import ./layout { Layout }
 import ./plane { Circle, Point }
+import ./shapes { arch, disk, gaps, petal, rosette, spiral, wreath }
 import ./snap
 import ./stroke { Ink, Stroke, Trail, ring }
 
+pub table Pattern | label: Str {
+  courtyard       | "Courtyard"
+  crossroads      | "Crossroads"
+  rose_window     | "Rose window"
+  procession      | "Procession"
+  blank           | "Four umbrellas, no ink"
+}
+
+pub fn Pattern.design(self) -> Design {
+  match self {
+    :courtyard => courtyard()
+    :crossroads => crossroads()
+    :rose_window => rose_window()
+    :procession => procession()
+    :blank => design_of(wreath(4, 300.0), [])
+  }
+}
+
 // Five umbrellas touch in a ring, round a sixth.
-pub fn courtyard() -> Design {
+fn courtyard() -> Design {
   rims = wreath(5, 318.0)
   var strokes = List<Stroke>()
   for i, heading in gaps(5) {
@@ -22,6 +40,58 @@ pub fn courtyard() -> Design {
   design_of(rims + [disk(0.0, 0.0, 72.0)], strokes)
 }
 
+// Four umbrellas touch in a ring, so the flower between them tiles a disk.
+fn crossroads() -> Design {
+  rims = wreath(4, 300.0)
+  var strokes: List<Stroke> = [stroke(ring(disk(0.0, 0.0, 87.0)), :rain, 3.0)]
+  for i, heading in gaps(4) {
+    (a, b) = (rims[i], rims[(i + 1) % 4])
+    strokes.push(stroke(petal(heading, 6.0, 86.0, 44.0), :pearl, 2.5))
+    strokes.push(
+      stroke(ring(Circle { center: Point.around(heading) * 109.0, radius: 20.0 }), :mint, 2.5)
+    )
+    strokes.push(stroke(arch(a, b, 0.25, 0.5), :orchid, 4.0))
+    strokes.push(stroke(arch(a, b, 0.19, 0.38), :poppy, 3.0))
+    strokes.push(stroke(petal(heading, 330.0, 630.0, 150.0), :lamplight, 3.0))
+  }
+
+  design_of(rims, strokes)
+}
+
+// Six umbrellas round a seventh, and a ring round them all.
+fn rose_window() -> Design {
+  strokes = [
+    stroke(rosette(6, 158.0, -22.0), :orchid, 3.5),
+    stroke(rosette(6, 126.0, -14.0), :lamplight, 2.5),
+    stroke(ring(disk(0.0, 0.0, 482.0)), :rain, 4.0),
+  ]
+
+  beads = gaps(6).map(heading => {
+    stroke(ring(Circle { center: Point.around(heading) * 417.0, radius: 51.0 }), :mint, 3.0)
+  })
+
+  design_of(wreath(6, 320.0) + [disk(0.0, 0.0, 100.0)], strokes + beads)
+}
+
+// Two rows of umbrellas, with a curl in each of the gaps between them.
+fn procession() -> Design {
+  var rims = List<Circle>(), strokes = List<Stroke>()
+  for x in [-450.0, -150.0, 150.0, 450.0] {
+    rims.extend([disk(x, -150.0, 150.0), disk(x, 150.0, 150.0)])
+  }
+
+  for (x, ink) in [(-300.0, Ink.poppy), (0.0, Ink.lamplight), (300.0, Ink.mint)] {
+    strokes.push(stroke(ring(disk(x, 0.0, 61.0)), ink, 3.0))
+    strokes.push(stroke(spiral(Point { x }, 50.0, x / 900.0), :pearl, 2.5))
+    for y in [-1.0, 1.0] {
+      strokes.push(stroke(ring(disk(x, y * 310.0, 68.0)), :rain, 3.5))
+      strokes.push(stroke(spiral(Point { x, y: y * 310.0 }, 56.0, y / 4.0), :orchid, 3.0))
+    }
+  }
+
+  design_of(rims, strokes)
+}
+
 fn design_of(rims: [Circle], strokes: [Stroke]) -> Design {
   var layout = Layout()
   for rim in rims { snap.open(edit layout, rim) }
@@ -29,35 +99,3 @@ fn design_of(rims: [Circle], strokes: [Stroke]) -> Design {
 }
 
 fn stroke(take points: Trail, ink: Ink, width: F64) -> Stroke { Stroke { points, ink, width } }
-fn disk(x: F64, y: F64, radius: F64) -> Circle { Circle { center: Point { x, y }, radius } }
-
-// Equal umbrellas that touch their neighbors, starting from the top.
-fn wreath(count: Size, distance: F64) -> List<Circle> {
-  radius = distance * (pi / F64(count)).sin()
-  List.filled_by(count, i => {
-    Circle { center: Point.around(F64(i) / F64(count) - 0.25) * distance, radius }
-  })
-}
-
-// A curl that unwinds from its center, and ends at `heading`, which is in turns.
-fn spiral(center: Point, radius: F64, heading: F64) -> Trail {
-  List.filled_by(61, i => {
-    share = F64(i) / 60.0
-    center + Point.around(heading + (share - 1.0) * 2.5) * (radius * (0.06 + 0.94 * share.pow(1.4)))
-  })
-}
-
-// The headings of the gaps between the umbrellas of a wreath.
-fn gaps(count: Size) -> List<F64> {
-  List.filled_by(count, i => (F64(i) + 0.5) / F64(count) - 0.25)
-}
-
-// A round arch from rim to rim, over the gap between two umbrellas, on the left of a to b. Each
-// foot is `turns` round from the gap, and the arch is `sweep` of a whole circle.
-fn arch(a: Circle, b: Circle, turns: F64, sweep: F64) -> Trail {
-  across = (b.center - a.center) / a.center.distance_to(b.center)
-  from = a.center + across.times(Point.around(-turns)) * a.radius
-  to = b.center - across.times(Point.around(turns)) * b.radius
-  spoke = (to - from).over(Point.around(sweep) - Point { x: 1.0 })
-  List.filled_by(33, i => from - spoke + spoke.times(Point.around(sweep * F64(i) / 32.0)))
-}

@@ -4,11 +4,12 @@ import extra/undo { History }
 import ./colors { Sky }
 import ./design { Design }
 import ./gesture { Gesture, Grip, Kit, Touch }
-import ./patterns
+import ./patterns { Pattern }
 import ./snap
 import ./viewport
 
-live saved = storage.slot("design", patterns.courtyard(), on.outside_change: follow_other_tab())
+live saved =
+  storage.slot("design", Pattern.courtyard.design(), on.outside_change: follow_other_tab())
 
 var history = History<Design>.new(max_steps: 200)
 var drag: Gesture? = none
@@ -78,6 +79,12 @@ pub fn redo_step() {
 fn follow_other_tab() {
   @history.clear()
   let_go()
+}
+
+pub fn start_from(pattern: Pattern) {
+  commit(pattern.design())
+  let_go()
+  show_all()
 }
 
 pub fn clear_ink() { commit(Design { ..@saved.value, strokes: [] }) }

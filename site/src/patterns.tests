@@ -1,0 +1,26 @@
+import test_tabs { css }
+import ./square { open_square, saved_design, two_rims }
+
+fn count_contacts(pattern: Pattern) -> Int { snap.contacts(pattern.design().layout).size }
+
+// The chains of lace only close up where rims touch exactly.
+test count_contacts {
+  :courtyard   => 5
+  :crossroads  => 4
+  :rose_window => 6
+  :procession  => 10
+  :blank       => 4
+}
+
+test "a pattern replaces the design, is all in view, and can be undone" with test_tabs {
+  tab = open_square()
+  tab.click("Zoom in")
+  tab.click("Patterns")
+  tab.click("Four umbrellas, no ink")
+  stage = tab.bounding_box(css("#stage"))
+  rims = tab.bounding_boxes(css(".rim"))
+  expect rims.size == 4
+  expect rims.all(rim => stage.y < rim.y and rim.y + rim.height < stage.y + stage.height)
+  tab.click("Undo")
+  expect saved_design(tab).layout.rims() == two_rims
+}
