@@ -11,7 +11,7 @@
   --chrome: light-dark(#f7f8fb, #0d121b);
   --edge: light-dark(#d5dae3, #262f3f);
   display: grid;
-  grid-template: "bar bar" auto "panel main" minmax(0, 1fr) / 15.5rem minmax(0, 1fr);
+  grid-template: "bar bar" auto "panel main" minmax(0, 1fr) / 16.5rem minmax(0, 1fr);
   height: 100dvh;
   background: var(--chrome);
 }
@@ -46,8 +46,11 @@ main { grid-area: main; position: relative; overflow: hidden }
 
 #tally {
   position: absolute;
-  inset: 0.75rem 1rem auto auto;
+  inset: 0.5rem 0.5rem auto auto;
   margin: 0;
+  padding: 0.2rem 0.65rem;
+  border-radius: 1rem;
+  background: color-mix(in oklch, var(--chrome) 75%, transparent);
   color: var(--muted-foreground);
   font-size: 0.8125rem;
   font-variant-numeric: tabular-nums;

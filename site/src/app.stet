@@ -7,9 +7,10 @@ import ./panel { Panel }
 import ./patterns { Pattern }
 import ./stage { Stage }
 import ./studio
+import ./weather
 
 view Page() {
-  <div class="app dark">
+  <div class="app" class.dark={weather.sky == :night} class.light={weather.sky == :day}>
     <header>
       <h1><Icon name={icons.umbrella}/><span>"Inside Out Umbrellas"</span></h1>
       <HistoryButtons/>

@@ -9,7 +9,7 @@ with test_tabs
 test "the first screen shows a design, whose lace grows until it's finished" {
   tab = open_tab("/")
   settle(tab)
-  expect tab.color_at(css("#scenery"), 5.0, 5.0).a == 255
+  expect tab.color_at(css("#pavement"), 5.0, 5.0).a == 255
   expect tab.color_at(css("#lace"), 5.0, 5.0).a == 0
   expect tally(tab) != "0 reflections"
 }

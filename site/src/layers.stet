@@ -4,10 +4,12 @@ import ./colors { Sky }
 import ./frame { Frame }
 import ./lace { Painting, paint_glow, wiped }
 import ./plane { Circle }
+import ./rain { Rain }
 import ./scenery
 import ./stroke { Figure, Stroke, figures_of }
 import ./studio
 import ./viewport
+import ./weather
 import ./weaver { Scene }
 
 // The most dashes that the copies on the screen may have between them.
@@ -29,7 +31,7 @@ live strokes = studio.current.strokes
 live figures = figures_of(@strokes)
 
 live wanted = @canvas_frame.map(frame => {
-  Picture { strokes: @strokes, rims: @layout.rims(), frame, sky: studio.sky }
+  Picture { strokes: @strokes, rims: @layout.rims(), frame, sky: weather.sky }
 })
 
 // What the main canvas shows. A new stroke is *wet* until it's there too, and has a canvas of its
@@ -88,14 +90,21 @@ fn swap_in(picture: Picture) {
 }
 
 pub view Layers() {
-  task paint_scenery {
-    restart on @canvas_frame, @layout, studio.sky
+  task paint_pavement {
+    restart on @canvas_frame, weather.sky
 
     _ = await Window.next_frame()
     frame = @canvas_frame else return
-    pen = wiped(layer("scenery"), frame.width, frame.height)
-    scenery.paint_pavement(pen, frame, studio.sky)
-    for umbrella in @layout.umbrellas { scenery.paint_umbrella(pen, umbrella, frame, studio.sky) }
+    scenery.paint_pavement(wiped(layer("pavement"), frame.width, frame.height), frame, weather.sky)
+  }
+
+  task paint_umbrellas {
+    restart on @canvas_frame, @layout, weather.sky
+
+    _ = await Window.next_frame()
+    frame = @canvas_frame else return
+    pen = wiped(layer("umbrellas"), frame.width, frame.height)
+    scenery.paint_umbrellas(pen, @layout, frame, weather.sky)
   }
 
   task paint_lace {
@@ -107,7 +116,7 @@ pub view Layers() {
   }
 
   task paint_wet_strokes {
-    restart on @wet_strokes, @canvas_frame, studio.sky
+    restart on @wet_strokes, @canvas_frame, weather.sky
 
     _ = await Window.next_frame()
     var painting = start_painting("wet", @wanted else return, figures_of(@wet_strokes))
@@ -117,8 +126,10 @@ pub view Layers() {
     }
   }
 
-  <canvas id="scenery"></canvas>
-  <canvas id="glow" style.opacity={studio.sky.glow}></canvas>
+  <canvas id="pavement"></canvas>
+  if weather.is_raining { <Rain/> }
+  <canvas id="umbrellas" hidden={not weather.shows_umbrellas}></canvas>
+  <canvas id="glow" style.opacity={weather.sky.glow}></canvas>
   <canvas id="lace" role="img" aria-label="The drawing and its reflections"></canvas>
   <canvas id="wet"></canvas>
   <canvas id="spare" hidden></canvas>

@@ -39,10 +39,12 @@ legend {
   padding: 0.5rem 0;
   border: 1px solid var(--edge);
   border-radius: var(--radius);
-  font-size: 0.75rem;
+  font-size: 0.6875rem;
 }
 
-.choice:hover:enabled { background: var(--edge) }
+.choice :global(svg) { font-size: 1.125rem }
+
+.choice:where(:hover:enabled) { background: var(--edge) }
 .choice:disabled { opacity: 0.4 }
 
 .choice[aria-pressed="true"] {

@@ -3,6 +3,7 @@ import icons { Icon }
 import ./gesture { Kit, Nib, Tool }
 import ./stroke { Ink }
 import ./studio
+import ./weather
 
 pub view Panel() {
   <aside aria-label="Tools">
@@ -22,52 +23,87 @@ pub view Panel() {
       for nib in Nib.all { <NibButton nib={nib}/> }
     </fieldset>
     <UmbrellaControls/>
+    <WeatherControls/>
   </aside>
 }
 
 view UmbrellaControls() {
   <fieldset class="umbrellas">
     <legend>"Umbrellas"</legend>
-    <button
-      class="plain choice"
+    <Choice
+      caption="Add"
       aria-label="Add an umbrella"
       disabled={studio.current.layout.is_full()}
       on.click={studio.add_umbrella()}
     >
       <Icon name={icons.plus}/>
-      <span>"Add"</span>
-    </button>
-    <button
-      class="plain choice"
+    </Choice>
+    <Choice
+      caption="Remove"
       aria-label="Remove the selected umbrella"
       disabled={studio.selected is none}
       on.click={studio.remove_umbrella()}
     >
-      <Icon name={icons.umbrella_off}/>
-      <span>"Remove"</span>
-    </button>
-    <button
-      class="plain choice"
+      <Icon name={icons.trash_2}/>
+    </Choice>
+    <Choice
+      caption="Pin"
       aria-label="Pin the umbrellas"
       aria-pressed={studio.kit.is_pinned}
       on.click={studio.choose(Kit { ..studio.kit, is_pinned: not studio.kit.is_pinned })}
     >
       <Icon name={icons.pin}/>
-      <span>"Pin"</span>
-    </button>
+    </Choice>
+    <Choice
+      caption="Hide"
+      aria-label="Hide the umbrellas"
+      aria-pressed={not weather.shows_umbrellas}
+      on.click={weather.show_umbrellas(not weather.shows_umbrellas)}
+    >
+      <Icon name={icons.eye_off}/>
+    </Choice>
   </fieldset>
 }
 
+view WeatherControls() {
+  <fieldset class="weather">
+    <legend>"Weather"</legend>
+    <Choice
+      caption="Daylight"
+      aria-label="Daylight"
+      aria-pressed={weather.sky == :day}
+      on.click={weather.toggle_daylight()}
+    >
+      <Icon name={icons.sun}/>
+    </Choice>
+    <Choice
+      caption="Rain"
+      aria-label="Rain"
+      aria-pressed={weather.is_raining}
+      on.click={weather.toggle_rain()}
+    >
+      <Icon name={icons.droplets}/>
+    </Choice>
+  </fieldset>
+}
+
+// A button that has an icon over a word.
+view Choice(caption: Str, children: view(), ...button) {
+  <button class="plain choice" ...>
+    children()
+    <span>{caption}</span>
+  </button>
+}
+
 view ToolButton(tool: Tool, label: Str, children: view()) {
-  <button
-    class="plain choice"
+  <Choice
+    caption={label}
     aria-label={label}
     aria-pressed={studio.kit.tool == tool}
     on.click={studio.choose(Kit { ..studio.kit, tool })}
   >
     children()
-    <span>{label}</span>
-  </button>
+  </Choice>
 }
 
 // The swatch shows the color of a stroke, and the color that its reflections turn.
@@ -76,7 +112,7 @@ view InkButton(ink: Ink) {
     class="plain swatch"
     aria-label="{ink.label} ink"
     aria-pressed={studio.kit.ink == ink}
-    style.--light={studio.sky.ink}
+    style.--light={weather.sky.ink}
     style.--chroma={ink.chroma}
     style.--hue={ink.hue}
     style.--drift={ink.drift}

@@ -3,7 +3,7 @@ import browser
 import math { tau }
 import ./colors { Sky, oklch }
 import ./frame { Frame }
-import ./layout { Umbrella }
+import ./layout { Layout, Umbrella }
 import ./plane { Point }
 
 // The paving stones are laid like bricks. These are in the square's units.
@@ -56,7 +56,11 @@ fn shade(row: Int, column: Int) -> Int {
   (row * row * 31 + column * column * 17 + row * column * 13 + column * 5).floor_mod(101) % 7
 }
 
-pub fn paint_umbrella(pen: CanvasRenderingContext2D, umbrella: Umbrella, frame: Frame, sky: Sky) {
+pub fn paint_umbrellas(pen: CanvasRenderingContext2D, layout: Layout, frame: Frame, sky: Sky) {
+  for umbrella in layout.umbrellas { paint_umbrella(pen, umbrella, frame, sky) }
+}
+
+fn paint_umbrella(pen: CanvasRenderingContext2D, umbrella: Umbrella, frame: Frame, sky: Sky) {
   if not frame.shows(umbrella.rim) { return }
   center = frame.to_pixel(umbrella.rim.center)
   radius = umbrella.rim.radius * frame.scale
@@ -67,7 +71,11 @@ pub fn paint_umbrella(pen: CanvasRenderingContext2D, umbrella: Umbrella, frame: 
   pen.translate(center.x, center.y)
   pen.scale(radius, radius)
   pen.rotate(hue)
+
+  // The umbrellas are all at one height, so none casts a shadow on another.
+  pen.global_composite_operation = :destination_over
   paint_shadow(pen, sky)
+  pen.global_composite_operation = :source_over
   for panel in 0..panels { paint_panel(pen, panel, hue, sky) }
 
   // The lines keep their weight on the picture, however far it's zoomed in.
@@ -78,7 +86,7 @@ pub fn paint_umbrella(pen: CanvasRenderingContext2D, umbrella: Umbrella, frame: 
 
 fn paint_shadow(pen: CanvasRenderingContext2D, sky: Sky) {
   shadow = pen.create_radial_gradient(0, 0, 0.96, 0, 0, 1.12)
-  shadow.add_color_stop(0, oklch(sky.pavement * 0.6, 0.03, pavement_hue, opacity: 0.45))
+  shadow.add_color_stop(0, oklch(sky.pavement * 0.6, 0.03, pavement_hue, opacity: 0.3))
   shadow.add_color_stop(1, oklch(sky.pavement * 0.6, 0.03, pavement_hue, opacity: 0.0))
   pen.fill_style = shadow
   pen.fill_rect(-1.2, -1.2, 2.4, 2.4)

@@ -8,6 +8,7 @@ import ./marks { Marks }
 import ./plane { Point }
 import ./studio
 import ./viewport
+import ./weather
 
 // What the pointers that are down are doing.
 type Role = resting | editing(pointer: Int) | steering
@@ -22,7 +23,7 @@ var hover: Touch? = none
 live grip: Grip? = if studio.is_dragging {
   studio.held
 } else if @hover is some(touch) {
-  grip_at(studio.current.layout, studio.kit, touch)
+  grip_at(studio.current.layout, studio.kit_in_use, touch)
 } else {
   none
 }
@@ -94,7 +95,9 @@ pub view Stage() {
     on.wheel.prevent={viewport.follow(gestures.wheel(event, always_zooms: true))}
   >
     <Layers/>
-    if viewport.frame is some(frame) { <Marks frame={frame} grip={@grip}/> }
+    if weather.shows_umbrellas and viewport.frame is some(frame) {
+      <Marks frame={frame} grip={@grip}/>
+    }
   </div>
   <buttons.Buttons
     can_zoom_in={viewport.can_zoom_in}

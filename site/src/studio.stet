@@ -1,12 +1,12 @@
 // The design that's being worked on, and every way to change it.
 import storage
 import extra/undo { History }
-import ./colors { Sky }
 import ./design { Design }
 import ./gesture { Gesture, Grip, Kit, Touch }
 import ./patterns { Pattern }
 import ./snap
 import ./viewport
+import ./weather
 
 live saved =
   storage.slot("design", Pattern.courtyard.design(), on.outside_change: follow_other_tab())
@@ -14,10 +14,9 @@ live saved =
 var history = History<Design>.new(max_steps: 200)
 var drag: Gesture? = none
 pub var kit = Kit {}
-pub var sky = Sky.night
 
 // The position in the layout of the umbrella that was last picked.
-pub var selected: Int? = none
+var picked: Int? = none
 
 // The design as it looks now, partway through any drag.
 pub live current: Design = @drag?.design else @saved.value
@@ -26,14 +25,18 @@ pub live wet_stroke = @drag?.wet_stroke()
 pub live held: Grip? = @drag?.grip()
 pub live is_dragging = @drag is not none
 
+// An umbrella that can't be seen can't be moved or removed by accident.
+pub live kit_in_use = Kit { ..@kit, is_pinned: @kit.is_pinned or not weather.shows_umbrellas }
+pub live selected: Int? = if weather.shows_umbrellas { @picked } else { none }
+
 pub live can_undo = @history.can_undo()
 pub live can_redo = @history.can_redo()
 
 pub fn choose(chosen: Kit) { @kit = chosen }
 
 pub fn press(touch: Touch) {
-  @drag = Gesture.begin(@saved.value, @kit, touch)
-  @selected = @held?.umbrella
+  @drag = Gesture.begin(@saved.value, @kit_in_use, touch)
+  @picked = @held?.umbrella
 }
 
 pub fn move(touch: Touch) {
@@ -51,7 +54,7 @@ pub fn cancel() { @drag = none }
 // This is for when the umbrellas may no longer be the same ones.
 fn let_go() {
   cancel()
-  @selected = none
+  @picked = none
 }
 
 // Every change ends here. A drag that's still under way began from the old design, so it's dropped.
@@ -96,7 +99,8 @@ pub fn add_umbrella() {
   if not snap.open(edit changed.layout, wanted) { return }
   commit(changed)
   newest = changed.layout.umbrellas.size - 1
-  @selected = newest
+  @picked = newest
+  weather.show_umbrellas(true)
   if not viewport.shows(changed.layout.umbrellas[newest].rim.center) { show_all() }
 }
 
@@ -104,6 +108,7 @@ pub fn show_all() { viewport.show_all(@current.bounds()) }
 
 pub fn remove_umbrella() {
   var changed = copy @saved.value
-  changed.layout.remove(@selected.take() else return)
+  changed.layout.remove(@selected else return)
+  @picked = none
   commit(changed)
 }
