@@ -16,6 +16,8 @@
   background: var(--chrome);
 }
 
+.app :is(dialog, .floating-panel, .toast) { background: light-dark(#fff, #161d2a) }
+
 .app > header {
   grid-area: bar;
   display: flex;

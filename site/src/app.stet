@@ -1,13 +1,17 @@
 // Inside Out Umbrellas: draw between round mirrors, and watch each stroke repeat into lace.
 import icons { Icon }
 import widgets/menus
+import widgets/toasts
 import widgets/tooltips
 import ./layers
 import ./panel { Panel }
 import ./patterns { Pattern }
+import ./poster_dialog { PosterDialog }
 import ./stage { Stage }
 import ./studio
 import ./weather
+
+var is_saving = false
 
 view Page() {
   <div class="app" class.dark={weather.sky == :night} class.light={weather.sky == :day}>
@@ -15,6 +19,10 @@ view Page() {
       <h1><Icon name={icons.umbrella}/><span>"Inside Out Umbrellas"</span></h1>
       <HistoryButtons/>
       <PatternMenu/>
+      <button class="primary" aria-label="Save a poster" on.click={@is_saving = true}>
+        <Icon name={icons.image_down}/>
+        <span class="wide-only">"Save a poster"</span>
+      </button>
     </header>
     <Panel/>
     <main>
@@ -23,6 +31,8 @@ view Page() {
         {layers.progress.copies.with_noun("reflection", "reflections")}
       </p>
     </main>
+    if @is_saving { <PosterDialog on.close={@is_saving = false}/> }
+    <toasts.ToastList/>
     <tooltips.Tooltips/>
   </div>
 }

@@ -9,9 +9,17 @@ import ./weaver { Scene, Weaver }
 // A picture of the lace that's being painted.
 pub type Painting { pen: CanvasRenderingContext2D, scene: Scene, sky: Sky, weaver: Weaver }
 
-// Wipes the canvas, and paints the strokes themselves. `budget` is the most dashes for the copies.
-pub fn Painting.new(canvas: HTMLCanvasElement, scene: Scene, sky: Sky, budget: Size) -> Painting {
-  pen = wiped(canvas, scene.frame.width, scene.frame.height)
+// Wipes the canvas, and paints the strokes themselves. `budget` is the most dashes for the copies,
+// and the canvas gets `grain` pixels for each of the frame's.
+pub fn Painting.new(
+  canvas: HTMLCanvasElement,
+  scene: Scene,
+  sky: Sky,
+  budget: Size,
+  grain: F64 = 1.0,
+) -> Painting {
+  pen = wiped(canvas, scene.frame.width * grain, scene.frame.height * grain)
+  pen.scale(grain, grain)
   pen.line_cap = :round
   pen.line_join = :round
 

@@ -57,6 +57,11 @@ fn shade(row: Int, column: Int) -> Int {
 }
 
 pub fn paint_umbrellas(pen: CanvasRenderingContext2D, layout: Layout, frame: Frame, sky: Sky) {
+  // The umbrellas are all at one height, so none casts a shadow on another.
+  for rim in layout.rims() {
+    paint_shadow(pen, frame.to_pixel(rim.center), rim.radius * frame.scale, sky)
+  }
+
   for umbrella in layout.umbrellas { paint_umbrella(pen, umbrella, frame, sky) }
 }
 
@@ -71,11 +76,6 @@ fn paint_umbrella(pen: CanvasRenderingContext2D, umbrella: Umbrella, frame: Fram
   pen.translate(center.x, center.y)
   pen.scale(radius, radius)
   pen.rotate(hue)
-
-  // The umbrellas are all at one height, so none casts a shadow on another.
-  pen.global_composite_operation = :destination_over
-  paint_shadow(pen, sky)
-  pen.global_composite_operation = :source_over
   for panel in 0..panels { paint_panel(pen, panel, hue, sky) }
 
   // The lines keep their weight on the picture, however far it's zoomed in.
@@ -84,12 +84,13 @@ fn paint_umbrella(pen: CanvasRenderingContext2D, umbrella: Umbrella, frame: Fram
   pen.restore()
 }
 
-fn paint_shadow(pen: CanvasRenderingContext2D, sky: Sky) {
-  shadow = pen.create_radial_gradient(0, 0, 0.96, 0, 0, 1.12)
+fn paint_shadow(pen: CanvasRenderingContext2D, center: Point, radius: F64, sky: Sky) {
+  (x, y, reach) = (center.x, center.y, radius * 1.12)
+  shadow = pen.create_radial_gradient(x, y, radius * 0.96, x, y, reach)
   shadow.add_color_stop(0, oklch(sky.pavement * 0.6, 0.03, pavement_hue, opacity: 0.3))
   shadow.add_color_stop(1, oklch(sky.pavement * 0.6, 0.03, pavement_hue, opacity: 0.0))
   pen.fill_style = shadow
-  pen.fill_rect(-1.2, -1.2, 2.4, 2.4)
+  pen.fill_rect(x - reach, y - reach, 2.0 * reach, 2.0 * reach)
 }
 
 fn paint_panel(pen: CanvasRenderingContext2D, panel: Int, hue: F64, sky: Sky) {

@@ -1,0 +1,62 @@
+// Paints a design as one finished picture, of any size. The lace is woven afresh for that size, so
+// a large poster has curls that were too small for the screen.
+import browser
+import ./colors { Sky }
+import ./design { Design }
+import ./frame { Frame }
+import ./lace { Painting, paint_glow, wiped }
+import ./scenery
+import ./stroke { figures_of }
+import ./weaver { Scene }
+
+const poster_budget = 2_000_000
+const effort_per_frame = 300_000
+
+// Printed pixels are so small that the finest lines would vanish, so the lace counts this many as one.
+const grain = 2.0
+
+pub data Poster { design: Design, frame: Frame, sky: Sky, shows_umbrellas: Bool }
+
+pub fn Poster.paint(self, canvas: HTMLCanvasElement) {
+  (threads, glow) = (new_canvas(), new_canvas())
+  coarse = Frame {
+    ..@frame,
+    scale: @frame.scale / grain,
+    width: @frame.width / grain,
+    height: @frame.height / grain,
+  }
+
+  scene = Scene { figures: figures_of(@design.strokes), rims: @design.layout.rims(), frame: coarse }
+  var painting = Painting(threads, scene, @sky, poster_budget, grain: grain)
+  while not painting.is_done() {
+    painting.advance(effort_per_frame)
+    _ = await Window.next_frame()
+  }
+
+  paint_glow(glow, threads)
+  pen = wiped(canvas, @frame.width, @frame.height)
+  scenery.paint_pavement(pen, @frame, @sky)
+  if @shows_umbrellas { scenery.paint_umbrellas(pen, @design.layout, @frame, @sky) }
+  pen.global_alpha = @sky.glow
+  pen.draw_image(glow, 0, 0, @frame.width, @frame.height)
+  pen.global_alpha = 1
+  pen.draw_image(threads, 0, 0)
+  release(threads)
+}
+
+// It's none if the browser can't make a picture this large, as some phones can't.
+pub fn Poster.as_png(self) -> Blob? {
+  canvas = new_canvas()
+  canvas.width = @frame.width
+  canvas.height = @frame.height
+  if canvas.get_context("2d") is none { return none }
+  await @paint(canvas)
+  png = await canvas.blob("image/png")
+  release(canvas)
+  png
+}
+
+fn new_canvas() -> HTMLCanvasElement { document.create_element("canvas") }
+
+// A poster's canvas holds over 100 MB, which the browser is otherwise slow to take back.
+fn release(canvas: HTMLCanvasElement) { canvas.width = 0 }

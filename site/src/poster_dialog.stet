@@ -1,0 +1,118 @@
+// The dialog in which a poster is framed, previewed and saved.
+import browser
+import icons { Icon }
+import widgets/dialog
+import widgets/toasts
+import ./frame { Frame }
+import ./paper { Paper, Shape }
+import ./poster { Poster }
+import ./studio
+import ./viewport
+import ./weather
+
+// The preview's longer side, in pixels.
+const preview_side = 1400.0
+
+table Subject | label: Str {
+  whole       | "The whole design"
+  close_up    | "The middle of the screen"
+}
+
+// These outlast the dialog, so that a second poster starts out like the first.
+var size = Paper.a2
+var shape = Shape.portrait
+var subject = Subject.whole
+
+live pixels = @size.pixels(@shape)
+
+live chosen = Poster {
+  design: studio.current,
+  frame: frame_for(F64(@pixels.0), F64(@pixels.1)),
+  sky: weather.sky,
+  shows_umbrellas: weather.shows_umbrellas,
+}
+
+fn frame_for(width: F64, height: F64) -> Frame {
+  if @subject == :close_up and viewport.frame is some(shown) { return shown.resized(width, height) }
+  Frame.round(studio.current.bounds(), width, height)
+}
+
+pub view PosterDialog(on.close) {
+  var has_failed = false
+
+  action save() {
+    skip if running
+
+    @has_failed = false
+    (width, height) = @pixels
+    if await @chosen.as_png() is some(png) {
+      Files.download(File([png], "umbrellas-{width}x{height}.png", type: "image/png"))
+      toasts.show("Your poster is in your downloads.", kind: :success)
+      await on.close()
+    } else {
+      @has_failed = true
+    }
+  }
+
+  // An action outlives its view, so the poster would otherwise still arrive.
+  fn give_up() {
+    save.stop()
+    on.close()
+  }
+
+  <dialog.Dialog class="poster" aria-label="Save a poster" on.close={give_up()}>
+    <Preview/>
+    <form on.submit={save()}>
+      <h2>"Save a poster"</h2>
+      <Options is_disabled={save.running}/>
+      <p class="muted" id="poster-size">
+        "A PNG of {@pixels.0.with_commas()} × {@pixels.1.with_commas()} pixels, to print at 300 to the inch."
+      </p>
+      if @has_failed {
+        <p class="alert danger" role="alert">
+          "This browser couldn't make a picture that large. Try smaller paper."
+        </p>
+      }
+      <footer>
+        <button type="button" on.click={give_up()}>"Cancel"</button>
+        <button class="primary" aria-busy={save.running}>
+          if save.running { "Weaving…" } else { <Icon name={icons.download}/>"Download" }
+        </button>
+      </footer>
+    </form>
+  </dialog.Dialog>
+}
+
+view Options(is_disabled: Bool) {
+  <label>
+    "Paper"
+    <select value={edit @size} disabled={is_disabled}>
+      for choice in Paper.all { <option value={choice.name}>{choice.label}</option> }
+    </select>
+  </label>
+  <label>
+    "Shape"
+    <select value={edit @shape} disabled={is_disabled}>
+      for choice in Shape.all { <option value={choice.name}>{choice.label}</option> }
+    </select>
+  </label>
+  <label>
+    "Show"
+    <select value={edit @subject} disabled={is_disabled}>
+      for choice in Subject.all { <option value={choice.name}>{choice.label}</option> }
+    </select>
+  </label>
+}
+
+view Preview() {
+  task paint {
+    restart on @chosen
+
+    _ = await Window.next_frame()
+    canvas = document.element("canvas#preview")
+    small = @chosen.frame.enlarged(preview_side / F64(max(@pixels.0, @pixels.1)))
+    await Poster { ..@chosen, frame: small }.paint(canvas)
+  }
+
+  <figure><canvas id="preview" role="img" aria-label="A preview of the poster"></canvas></figure>
+}
