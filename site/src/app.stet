@@ -3,6 +3,8 @@ import icons { Icon }
 import widgets/menus
 import widgets/toasts
 import widgets/tooltips
+import ./help { Help }
+import ./keys
 import ./layers
 import ./panel { Panel }
 import ./patterns { Pattern }
@@ -11,15 +13,25 @@ import ./stage { Stage }
 import ./studio
 import ./weather
 
-var is_saving = false
+type Sheet = poster | help
+
+var sheet: Sheet? = none
 
 view Page() {
-  <div class="app" class.dark={weather.sky == :night} class.light={weather.sky == :day}>
+  <div
+    class="app"
+    class.dark={weather.sky == :night}
+    class.light={weather.sky == :day}
+    on.keydown={keys.press(event)}
+  >
     <header>
       <h1><Icon name={icons.umbrella}/><span>"Inside Out Umbrellas"</span></h1>
       <HistoryButtons/>
       <PatternMenu/>
-      <button class="primary" aria-label="Save a poster" on.click={@is_saving = true}>
+      <IconButton label="How it works" on.click={@sheet = :help}>
+        <Icon name={icons.circle_question_mark}/>
+      </IconButton>
+      <button class="primary" aria-label="Save a poster" on.click={@sheet = :poster}>
         <Icon name={icons.image_down}/>
         <span class="wide-only">"Save a poster"</span>
       </button>
@@ -31,7 +43,8 @@ view Page() {
         {layers.progress.copies.with_noun("reflection", "reflections")}
       </p>
     </main>
-    if @is_saving { <PosterDialog on.close={@is_saving = false}/> }
+    if @sheet == :poster { <PosterDialog on.close={@sheet = none}/> }
+    if @sheet == :help { <Help on.close={@sheet = none}/> }
     <toasts.ToastList/>
     <tooltips.Tooltips/>
   </div>

@@ -12,7 +12,8 @@ import ./weaver { Scene }
 const poster_budget = 2_000_000
 const effort_per_frame = 300_000
 
-// Printed pixels are so small that the finest lines would vanish, so the lace counts this many as one.
+// Printed pixels are so small that the finest lines would vanish, so the lace counts this many as
+// one.
 const grain = 2.0
 
 pub data Poster { design: Design, frame: Frame, sky: Sky, shows_umbrellas: Bool }

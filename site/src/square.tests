@@ -14,6 +14,9 @@ pub fn open_square() -> BrowserTab {
   for i, rim in two_rims { layout.add(Umbrella { rim, hue: 100 * i }) }
   tab = open_blank_tab()
   tab.store(:local, "design", json.encode(Design { layout }))
+
+  // Without a GPU, the rain makes every step slow.
+  tab.store(:local, "look", `{"is_raining":false}`)
   tab.visit("/")
   settle(tab)
   tab

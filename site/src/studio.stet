@@ -4,6 +4,7 @@ import extra/undo { History }
 import ./design { Design }
 import ./gesture { Gesture, Grip, Kit, Touch }
 import ./patterns { Pattern }
+import ./plane { Point }
 import ./snap
 import ./viewport
 import ./weather
@@ -17,6 +18,9 @@ pub var kit = Kit {}
 
 // The position in the layout of the umbrella that was last picked.
 var picked: Int? = none
+
+// The umbrella that the latest change nudged, if it was a nudge.
+var nudged: Int? = none
 
 // The design as it looks now, partway through any drag.
 pub live current: Design = @drag?.design else @saved.value
@@ -51,17 +55,21 @@ pub fn release() {
 // Drops the drag that's under way, and leaves the design as it was before that.
 pub fn cancel() { @drag = none }
 
-// This is for when the umbrellas may no longer be the same ones.
-fn let_go() {
+// Drops the selection too, as is needed whenever the umbrellas may no longer be the same ones.
+pub fn let_go() {
   cancel()
+  @nudged = none
   @picked = none
 }
 
 // Every change ends here. A drag that's still under way began from the old design, so it's dropped.
-fn commit(changed: Design) {
+fn commit(changed: Design, nudges: Int? = none) {
   cancel()
   if changed == @saved.value { return }
-  @history.record(@saved.value)
+
+  // A run of nudges to one umbrella is one step, or a held key would fill the history.
+  if nudges is none or nudges != @nudged { @history.record(@saved.value) }
+  @nudged = nudges
   @saved.set(changed)
 }
 
@@ -111,4 +119,29 @@ pub fn remove_umbrella() {
   changed.layout.remove(@selected else return)
   @picked = none
   commit(changed)
+}
+
+pub fn select_next() {
+  count = @saved.value.layout.umbrellas.size
+  if count == 0 or @is_dragging { return }
+  @picked = ((@picked else -1) + 1) % count
+  weather.show_umbrellas(true)
+}
+
+// Moves or resizes the selected umbrella by some pixels, unless it's pinned.
+pub fn nudge(shift: Point, growth: F64) {
+  (index, frame) = (@selected else return, viewport.frame else return)
+  if @kit.is_pinned { return }
+  var changed = copy @saved.value
+  rim = changed.layout.umbrellas[index].rim
+
+  // It snaps from less than a step away, so that the next step can pull it free.
+  reach = 0.6 * (shift.length() + growth.abs()) / frame.scale
+  if growth == 0.0 {
+    snap.move(edit changed.layout, index, rim.center + shift / frame.scale, reach)
+  } else {
+    snap.resize(edit changed.layout, index, rim.grown_by(growth / frame.scale), reach)
+  }
+
+  commit(changed, nudges: index)
 }

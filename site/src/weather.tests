@@ -10,7 +10,7 @@ test "daylight puts dark ink on a pale square, and it and the rain are remembere
   middle = pixel_of(tab, at(0.0, 0.0))
   expect tab.color_at(css("#pavement"), middle.x, middle.y).g < 50
   expect tab.color_at(css("#lace"), middle.x, middle.y).g > 200
-  expect tab.count(css(".rain")) == 1
+  expect tab.count(css(".rain")) == 0
 
   tab.click("Daylight")
   tab.click("Rain")
@@ -18,7 +18,7 @@ test "daylight puts dark ink on a pale square, and it and the rain are remembere
   settle(tab)
   expect tab.color_at(css("#pavement"), middle.x, middle.y).g > 200
   expect tab.color_at(css("#lace"), middle.x, middle.y).g < 150
-  expect tab.count(css(".rain")) == 0
+  expect tab.count(css(".rain")) == 1
 }
 
 test "a hidden umbrella still reflects, but can't be moved or removed" {

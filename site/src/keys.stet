@@ -1,0 +1,74 @@
+// The keyboard's commands. The same list runs them and fills the help sheet.
+import extra/gestures { Motion }
+import widgets/shortcuts { Command }
+import ./gesture { Kit, Tool }
+import ./plane { Point }
+import ./studio
+import ./viewport
+
+// How many pixels one press of a key moves or resizes an umbrella, and pans the view.
+const nudge = 10.0
+const pan = 60.0
+
+pub type Order =
+  | use_tool(Tool)
+  | add_umbrella
+  | next_umbrella
+  | remove_umbrella
+  | push(Point)
+  | grow(F64)
+  | zoom(F64)
+  | show_all
+  | undo
+  | redo
+  | let_go
+
+pub const commands: List<Command<Order>> = [
+  Command { id: :use_tool(:pen), label: "Pen", keys: "p" },
+  Command { id: :use_tool(:ring), label: "Ring", keys: "r" },
+  Command { id: :use_tool(:eraser), label: "Erase", keys: "e" },
+  Command { id: :use_tool(:hand), label: "Pan", keys: "h" },
+  Command { id: :undo, label: "Undo", keys: "mod+z" },
+  Command { id: :redo, label: "Redo", keys: "mod+shift+z" },
+  Command { id: :zoom(1.5), label: "Zoom in", keys: "plus" },
+  Command { id: :zoom(1.0 / 1.5), label: "Zoom out", keys: "-" },
+  Command { id: :show_all, label: "Show all", keys: "0" },
+  Command { id: :let_go, label: "Drop a drag, or deselect", keys: "escape" },
+  Command { id: :add_umbrella, label: "Add an umbrella", keys: "u" },
+  Command { id: :next_umbrella, label: "Select the next umbrella", keys: "n" },
+  Command { id: :push(Point { x: -1.0 }), label: "Move it, or pan, left", keys: "left" },
+  Command { id: :push(Point { x: 1.0 }), label: "Move it, or pan, right", keys: "right" },
+  Command { id: :push(Point { y: -1.0 }), label: "Move it, or pan, up", keys: "up" },
+  Command { id: :push(Point { y: 1.0 }), label: "Move it, or pan, down", keys: "down" },
+  Command { id: :grow(1.0), label: "Make it larger", keys: "]" },
+  Command { id: :grow(-1.0), label: "Make it smaller", keys: "[" },
+  Command { id: :remove_umbrella, label: "Remove it", keys: "delete" },
+]
+
+// These are other keys that people try for the same things, and they aren't listed.
+const synonyms: List<Command<Order>> = [
+  Command { id: :zoom(1.5), label: "Zoom in", keys: "=" },
+  Command { id: :redo, label: "Redo", keys: "mod+y" },
+  Command { id: :remove_umbrella, label: "Remove it", keys: "backspace" },
+]
+
+var listener = shortcuts.Listener()
+
+pub fn press(event: KeyEvent) {
+  order = @listener.press(event, commands + synonyms) else return
+  match order {
+    :use_tool(tool) => studio.choose(Kit { ..studio.kit, tool })
+    :add_umbrella => studio.add_umbrella()
+    :next_umbrella => studio.select_next()
+    :remove_umbrella => studio.remove_umbrella()
+    :push(way) if studio.selected is none =>
+      viewport.follow(Motion { x: 0.0, y: 0.0, dx: -way.x * pan, dy: -way.y * pan })
+    :push(way) => studio.nudge(way * nudge, 0.0)
+    :grow(sign) => studio.nudge(Point {}, sign * nudge)
+    :zoom(factor) => viewport.zoom(factor)
+    :show_all => studio.show_all()
+    :undo => studio.undo_step()
+    :redo => studio.redo_step()
+    :let_go => studio.let_go()
+  }
+}

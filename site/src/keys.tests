@@ -1,0 +1,66 @@
+import test_tabs { css }
+import ./model { at }
+import ./square {
+  drag_along, has_ink, hold_along, open_square, point_to, saved_design, settle, two_rims,
+}
+
+with test_tabs
+
+test "keys walk an umbrella up to another and pull it free, and that's one step to undo" {
+  tab = open_square()
+  tab.press("n")
+  tab.press("n")
+
+  // The rims are 300 apart, and each press moves 10.7.
+  for _ in 0..28 { tab.press("left") }
+  expect saved_design(tab).layout.rims()[1].center.distance_to(at(50.0, 0.0)) < 1e-9
+  expect tab.count(css(".bead")) == 1
+  tab.press("right")
+  expect tab.count(css(".bead")) == 0
+  tab.press("]")
+  expect tab.count(css(".bead")) == 1
+  tab.press("ctrl+z")
+  expect saved_design(tab).layout.rims() == two_rims and tab.is_disabled("Undo")
+}
+
+test "the arrows pan when nothing is selected, and Delete then does nothing" {
+  tab = open_square()
+  drag_along(tab, [at(0.0, -100.0), at(0.0, 100.0)])
+  tab.press("right")
+  tab.press("delete")
+  settle(tab)
+  expect has_ink(tab, at(-64.2, 0.0)) and not has_ink(tab, at(0.0, 0.0))
+  expect saved_design(tab).layout.rims() == two_rims
+}
+
+test "Escape or Undo drops a drag, and the rest of that drag does nothing" {
+  tab = open_square()
+  drag_along(tab, [at(0.0, -100.0), at(0.0, 100.0)])
+  before = saved_design(tab)
+  hold_along(tab, [at(each(80.0, 350.0), 0.0), at(100.0, 100.0)])
+  tab.press(each("escape", "ctrl+z"))
+  point_to(tab, at(150.0, 200.0))
+  tab.pointer_up()
+  settle(tab)
+  expect saved_design(tab) == before and has_ink(tab, at(0.0, 0.0))
+}
+
+test "deleting an umbrella while it's held doesn't bring it back when it's let go" {
+  tab = open_square()
+  hold_along(tab, [at(350.0, 0.0), at(300.0, 100.0)])
+  tab.press("delete")
+  point_to(tab, at(300.0, 200.0))
+  tab.pointer_up()
+  expect saved_design(tab).layout.rims() == two_rims[..1]
+}
+
+test "the help lists the keys, which do nothing while it's open" {
+  tab = open_square()
+  tab.click("How it works")
+  expect tab.has_text(css("dialog"), "Select the next umbrella")
+  tab.press("u")
+  tab.click("Back to the square")
+  expect saved_design(tab).layout.umbrellas.size == 2
+  tab.press("u")
+  expect saved_design(tab).layout.umbrellas.size == 3
+}
