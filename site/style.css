@@ -58,3 +58,14 @@ main { grid-area: main; position: relative; overflow: hidden }
   font-variant-numeric: tabular-nums;
   pointer-events: none;
 }
+
+@media (max-width: 56rem) {
+  .app > header button span { display: none }
+}
+
+@media (max-width: 44rem) and (orientation: portrait) {
+  .app { grid-template: "bar" auto "main" minmax(0, 1fr) "panel" auto / minmax(0, 1fr) }
+  .app > header { gap: 0; padding: 0 0.5rem 0 0.75rem }
+  .app > header button { flex: none; width: 2.375rem; min-width: 0; padding: 0 }
+  h1 { gap: 0.4rem; font-size: 0.9375rem; line-height: 1; white-space: normal }
+}

@@ -33,7 +33,7 @@ view Page() {
       </IconButton>
       <button class="primary" aria-label="Save a poster" on.click={@sheet = :poster}>
         <Icon name={icons.image_down}/>
-        <span class="wide-only">"Save a poster"</span>
+        <span>"Save a poster"</span>
       </button>
     </header>
     <Panel/>
@@ -64,7 +64,7 @@ view HistoryButtons() {
     on.click={studio.clear_ink()}
   >
     <Icon name={icons.cloud_rain}/>
-    <span class="wide-only">"Wash away"</span>
+    <span>"Wash away"</span>
   </button>
 }
 
@@ -72,7 +72,7 @@ view PatternMenu() {
   <menus.Menu class="ghost" aria-label="Patterns">
     view label() {
       <Icon name={icons.flower}/>
-      <span class="wide-only">"Patterns"</span>
+      <span>"Patterns"</span>
     }
     for pattern in Pattern.all {
       <menus.MenuItem on.click={studio.start_from(pattern)}>{pattern.label}</menus.MenuItem>

@@ -68,6 +68,28 @@ test "a tap leaves a raindrop, which is still there after a reload" {
   expect has_ink(tab, at(58.4, 0.0)) and not has_ink(tab, at(50.0, 0.0))
 }
 
+test "the hint follows the tool, and says when there's nothing to reflect in" {
+  tab = open_square()
+  expect tab.has_text(css(".hint"), "Draw between the umbrellas.")
+  tab.click("Pin the umbrellas")
+  expect tab.has_text(css(".hint"), "you can draw anywhere")
+  for key in ["n", "delete", "n", "delete"] { tab.press(key) }
+  expect tab.has_text(css(".hint"), "There's nothing to reflect in.")
+  tab.click("Erase")
+  expect tab.has_text(css(".hint"), "Rub a stroke")
+}
+
+test "on a phone everything fits, and the lace is drawn under the finger" {
+  tab = open_square()
+  tab.resize(360, 640, pixel_ratio: 3.0)
+  tab.press("0")
+  settle(tab)
+  expect not tab.overflows_horizontally(css("html, header, aside"))
+  expect tab.bounding_box(css("#stage")).height > 340.0
+  drag_along(tab, [at(20.0, -100.0), at(20.0, 100.0)])
+  expect has_ink(tab, at(20.0, 0.0)) and has_ink(tab, at(-175.0, 0.0))
+}
+
 test "a saved design that breaks the rules is set aside" {
   umbrella = `{"rim":{"center":{"x":0,"y":0},"radius":100},"hue":0}`
   tab = open_blank_tab()

@@ -8,6 +8,14 @@ aside {
   border-right: 1px solid var(--edge);
 }
 
+/* It has room for its longest sentence, so that the tools don't move when it changes. */
+.hint {
+  flex: none;
+  min-height: 3lh;
+  margin: 0;
+  font: italic 1rem / 1.35 var(--font-heading);
+}
+
 fieldset {
   display: grid;
   grid-auto-flow: column;
@@ -70,3 +78,21 @@ legend {
 }
 
 .swatch[aria-pressed="true"] { box-shadow: 0 0 0 2px var(--chrome), 0 0 0 4px var(--foreground) }
+
+@media (max-width: 44rem) and (orientation: portrait) {
+  aside {
+    display: grid;
+    grid-template-columns: 4fr 3fr;
+    gap: 0.625rem 0.75rem;
+    padding: 0.625rem 0.75rem 0.75rem;
+    border-top: 1px solid var(--edge);
+    border-right: 0;
+  }
+
+  .hint { grid-area: 1 / 1 / auto / -1; min-height: 2lh; font-size: 0.9375rem; text-align: center }
+  .inks { grid-area: 2 / 1 / auto / -1 }
+  .swatch { width: 2rem; height: 2rem }
+  .choice { gap: 0.125rem; padding: 0.3rem 0; font-size: 0.625rem }
+  fieldset { gap: 0.25rem }
+  legend { position: absolute; opacity: 0; pointer-events: none }
+}

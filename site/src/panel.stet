@@ -1,12 +1,14 @@
 // The tools, which are beside the square, or under it on a phone.
 import icons { Icon }
 import ./gesture { Kit, Nib, Tool }
+import ./hint { hint }
 import ./stroke { Ink }
 import ./studio
 import ./weather
 
 pub view Panel() {
   <aside aria-label="Tools">
+    <p class="hint" role="status">{hint(studio.current, studio.kit_in_use)}</p>
     <fieldset class="tools">
       <legend>"Tool"</legend>
       <ToolButton tool={:pen} label="Pen"><Icon name={icons.pen_line}/></ToolButton>
@@ -36,7 +38,7 @@ view UmbrellaControls() {
       disabled={studio.current.layout.is_full()}
       on.click={studio.add_umbrella()}
     >
-      <Icon name={icons.plus}/>
+      <Icon name={icons.umbrella}/>
     </Choice>
     <Choice
       caption="Remove"
