@@ -18,6 +18,8 @@
 
 .app :is(dialog, .floating-panel, .toast) { background: light-dark(#fff, #161d2a) }
 
+.toasts { --toasts-inset: 4rem 0.75rem auto auto }
+
 .app > header {
   grid-area: bar;
   display: flex;

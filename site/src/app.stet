@@ -60,6 +60,7 @@ view HistoryButtons() {
   <button
     class="ghost"
     aria-label="Wash away the ink"
+    data-tip="Wash away the ink, and keep the umbrellas"
     disabled={studio.current.strokes.is_empty()}
     on.click={studio.clear_ink()}
   >

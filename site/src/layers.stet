@@ -13,7 +13,7 @@ import ./weather
 import ./weaver { Scene }
 
 // The most dashes that the copies on the screen may have between them.
-const screen_budget = 400_000
+const screen_budget = 200_000
 
 // A frame's share of the weaving. During a drag it's all that there's time for.
 const effort_per_frame = 60_000

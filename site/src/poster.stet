@@ -9,7 +9,7 @@ import ./scenery
 import ./stroke { figures_of }
 import ./weaver { Scene }
 
-const poster_budget = 2_000_000
+const poster_budget = 800_000
 const effort_per_frame = 300_000
 
 // Printed pixels are so small that the finest lines would vanish, so the lace counts this many as

@@ -18,7 +18,8 @@ const steps_per_pixel = 1024.0
 // A copy that's smaller than this many pixels isn't drawn.
 const least_size = 0.15
 
-// Pockets shrink very slowly toward a point where two rims touch, and are empty long before this.
+// Pockets shrink very slowly toward a point where two rims touch, so the search stops at this many
+// reflections. The copies there are about a pixel across at the greatest zoom.
 const deepest_pocket = 300
 
 // Tracing a dash takes about as long as sizing up this many sources.
