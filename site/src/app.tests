@@ -98,3 +98,8 @@ test "a saved design that breaks the rules is set aside" {
   settle(tab)
   expect tally(tab) != "0 reflections"
 }
+
+test "the page survives being used at random" {
+  set_time_limit(5m)
+  open_square().run_random_steps(60)
+}

@@ -56,6 +56,11 @@ pub fn Layout.add(edit self, umbrella: Umbrella) -> ignorable Bool {
 // Gives an umbrella a new rim. Returns false if there's no room for that.
 pub fn Layout.place(edit self, index: Int, rim: Circle) -> ignorable Bool {
   require 0 <= index < @umbrellas.size
+  spec is_free = every i, other in old @umbrellas {
+    (i >= index or are_clear(other.rim, rim)) and (i <= index or are_clear(rim, other.rim))
+  }
+
+  claim result == (is_free and is_in_bounds(rim))
   claim if result { identical(@umbrellas[index].rim, rim) } else { identical(self, old self) }
 
   // The other umbrellas stay where they are.
