@@ -57,6 +57,10 @@ test "a ring is drawn from its center, in the chosen ink and line" {
   pixel = pixel_of(tab, at(-50.0, 0.0))
   color = tab.color_at(css("#lace"), pixel.x, pixel.y)
   expect color.r > 240 and color.g < 170 and color.b < 170
+
+  // Its reflection has turned from red toward pink.
+  mirrored = pixel_of(tab, at(-140.0, 0.0))
+  expect tab.color_at(css("#lace"), mirrored.x, mirrored.y).b > color.b + 15
 }
 
 test "a tap leaves a raindrop, which is still there after a reload" {

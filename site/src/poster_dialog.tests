@@ -44,13 +44,18 @@ test "the preview frames the whole design, or what's on the screen" {
   expect preview_color(tab, 0.0).g < 60
 }
 
-test "hidden umbrellas are left off the poster" {
+test "the poster follows the screen in leaving off the umbrellas, and in its daylight" {
   tab = open_dialog()
   tab.click("Cancel")
   tab.click("Hide the umbrellas")
   tab.click("Save a poster")
   expect preview_color(tab, -0.35).r < preview_color(tab, -0.35).b
   expect preview_color(tab, -0.161).g > 200
+
+  tab.click("Cancel")
+  tab.click("Daylight")
+  tab.click("Save a poster")
+  expect preview_color(tab, -0.08).g > 200 and preview_color(tab, -0.161).g < 160
 }
 
 test "the largest poster is saved once, at the size that the dialog gives" {

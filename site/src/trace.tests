@@ -36,6 +36,23 @@ test "a straight line that misses the center becomes an arc of a circle through 
   expect dashes[0].from.radius.is_near(0.5, 1e-9)
 }
 
+test "a ring stays round, and a smaller copy of it takes fewer dashes" {
+  points = stroke.ring(circle(250.0, 0.0, 50.0))
+  (whole, shrunk) = (traced(points, Route.direct()), in_unit_mirror(points))
+  expect whole.all(dash => middle(dash).distance_to(at(750.0, 400.0)).is_near(50.0, 0.3))
+
+  // The ring runs from 200 to 300, so its copy runs from 50 to 33.33.
+  expect shrunk.all(dash => middle(dash).distance_to(at(541.667, 400.0)).is_near(8.333, 0.3))
+  expect 8 <= shrunk.size < whole.size
+}
+
+test "ink that has been thrown out twice has two fifths of its width left" {
+  // The first umbrella leaves its own rim alone, and so does the second, which touches it there.
+  throws = Route.through(three_rims, 0).then(Route.through(three_rims, 1)) else panic("a repeat")
+  dashes = traced([at(0.0, 0.0), at(-1.0, 0.0)], throws, throws: throws)
+  expect dashes[0].from.radius.is_near(1.6, 1e-9)
+}
+
 test "a stroke through the center is split in two, and each half runs off the picture" {
   // The center is between two points, then on one, and then on several.
   lines: List<Trail> = [

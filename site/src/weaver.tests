@@ -58,6 +58,18 @@ test "a single umbrella makes a single copy" {
   expect F64(curls[0].size) == 50.0 * steps_per_pixel
 }
 
+test "a thick copy is drawn even if only its edge is in view" {
+  // The copy runs along x = 50 and is 5 wide, and the view starts at x = 51.5.
+  thick = Stroke { points: [at(200.0, -1.0), at(200.0, 1.0)], ink: :rain, width: 20.0 }
+  scene = Scene {
+    figures: Frozen.of([Figure.of(thick)]),
+    rims: [circle(0.0, 0.0, 100.0)],
+    frame: Frame { ..whole_square, center: at(101.5, 0.0), scale: 10.0 },
+  }
+
+  expect names(woven(scene)) == [(0, [0])]
+}
+
 expect woven(scene_of(lines, [])).is_empty()
 expect woven(scene_of([], three_rims)).is_empty()
 
