@@ -12,7 +12,11 @@ data Spot { rim: Circle, contacts: Int }
 // Moves an umbrella as near to `center` as it can go. It snaps from up to `reach` away.
 pub fn move(edit layout: Layout, index: Int, center: Point, reach: F64) {
   wanted = Circle { ..layout.umbrellas[index].rim, center }
-  layout.place(index, settle(wanted, others_than(layout, index), reach))
+  settled = settle(wanted, others_than(layout, index), reach)
+
+  // Rounding would shift an umbrella that's wedged in place, and Undo would count that as a step.
+  if settled.center.distance_to(layout.umbrellas[index].rim.center) < 1e-9 { return }
+  layout.place(index, settled)
 }
 
 // Resizes an umbrella. It snaps to a rim that's within `reach`, and past that it's pushed aside.

@@ -1,4 +1,5 @@
 import ./model { at, circle }
+import ./shapes
 
 fn layout_of(rims: [Circle]) -> Layout {
   var layout = Layout()
@@ -36,6 +37,13 @@ test "an umbrella snaps to two others at once" {
   expect layout.umbrellas[2].rim.center.distance_to(at(0.0, 120.0)) < 1e-9
   expect contacts(layout).map(it => (it.first, it.second)) == [(0, 2), (1, 2)]
   expect contacts(layout)[0].point.distance_to(at(-42.0, 64.0)) < 1e-9
+}
+
+test "an umbrella that's pushed into its nook stays exactly where it was" {
+  var layout = layout_of(shapes.wreath(5, 318.0))
+  before = copy layout
+  move(edit layout, 0, at(10.0, -290.0), 12.0)
+  expect layout == before
 }
 
 fn resized_to(radius: F64) -> Circle {
