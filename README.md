@@ -25,7 +25,7 @@ Patterns has five designs to start from, and the question mark lists the keys. E
 
 **A stroke through a center is split cleanly, and throws no stray line.** It's proved that no dash is over 48 pixels long, and that the function which makes dashes never joins two points that have the center between them (trace.stet). For a deeper copy, that's the point which its reflections throw to infinity. That the dashes follow the true curve, to about a quarter of a pixel, and that the canvas's pen is lifted at the split, is only tested.
 
-**Umbrellas may touch, but never overlap.** That's proved of every layout, to within a millionth of a unit, and one that's read from storage is checked. It's also proved that placing an umbrella moves no other, and is refused only if it would overlap one or be out of bounds (layout.stet). Choosing the place, and so the snap, is only tested.
+**Umbrellas may touch, but never overlap.** That's proved of every layout, to within a millionth of a unit, and one that's read from storage is checked. It's also proved that moving or resizing an umbrella leaves the others alone, and is refused only if it would overlap one or be out of bounds (layout.stet). Choosing the place, and so the snap, is only tested.
 
 The gestures, Undo, saving and everything on the screen are only tested, mostly by reading pixels back in Chromium. For a poster, the tests read the preview's pixels and the file's dimensions.
 

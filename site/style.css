@@ -16,7 +16,7 @@
   background: var(--chrome);
 }
 
-.app :is(dialog, .floating-panel, .toast) { background: light-dark(#fff, #161d2a) }
+.app :is(dialog, [role="menu"], .toast) { background: light-dark(#fff, #161d2a) }
 
 .toasts { --toasts-inset: 4rem 0.75rem auto auto }
 
