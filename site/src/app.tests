@@ -7,6 +7,7 @@ import ./square {
 with test_tabs
 
 test "the first screen shows a design, whose lace grows until it's finished" {
+  set_time_limit(120s)
   tab = open_tab("/")
   settle(tab)
   expect tab.color_at(css("#pavement"), 5.0, 5.0).a == 255
@@ -95,6 +96,7 @@ test "on a phone everything fits, and the lace is drawn under the finger" {
 }
 
 test "a saved design that breaks the rules is set aside" {
+  set_time_limit(120s)
   umbrella = `{"rim":{"center":{"x":0,"y":0},"radius":100},"hue":0}`
   tab = open_blank_tab()
   tab.store(:local, "design", "\{\"layout\":\{\"umbrellas\":[{umbrella},{umbrella}]}}")

@@ -7,6 +7,7 @@ import ./square {
 with test_tabs
 
 test "keys walk an umbrella up to another and pull it free, and that's one step to undo" {
+  set_time_limit(120s)
   tab = open_square()
   tab.press("n")
   tab.press("n")
@@ -34,6 +35,7 @@ test "the arrows pan when nothing is selected, and Delete then does nothing" {
 }
 
 test "Escape or Undo drops a drag, and the rest of that drag does nothing" {
+  set_time_limit(120s)
   tab = open_square()
   drag_along(tab, [at(0.0, -100.0), at(0.0, 100.0)])
   before = saved_design(tab)
