@@ -28,6 +28,18 @@ test "tapping a stroke, or a reflection of it, erases just that stroke" {
   expect saved_design(tab).layout.rims() == two_rims
 }
 
+test "a slanting stroke is erased only if the eraser reaches it" {
+  tab = open_square()
+  drag_along(tab, [at(0.0, 0.0), at(35.0, 35.0)])
+  tab.click("Erase")
+
+  // The eraser's nearest corner is 13 pixels from the line, and then the line crosses it.
+  drag_along(tab, [at(35.0, 0.0)])
+  expect lines_left(tab) == [0.0]
+  drag_along(tab, [at(23.0, 12.0)])
+  expect lines_left(tab).is_empty()
+}
+
 test "a quick sweep erases what it passes over, and picking an ink brings back the pen" {
   tab = open_with_three_lines()
   drag_along(tab, [at(-80.0, 90.0), at(60.0, 90.0)])

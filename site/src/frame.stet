@@ -16,6 +16,10 @@ pub fn Frame.to_square(self, pixel: Point) -> Point {
   @center + (pixel - Point { x: @width, y: @height } / 2.0) / @scale
 }
 
+pub fn Frame.has_pixel(self, pixel: Point) -> Bool {
+  0.0 <= pixel.x <= @width and 0.0 <= pixel.y <= @height
+}
+
 // Whether any of the disk is in the picture.
 pub fn Frame.shows(self, disk: Circle) -> Bool {
   across = max((disk.center.x - @center.x).abs() - @width / 2.0 / @scale, 0.0)

@@ -18,6 +18,18 @@ pub fn reflected_along(point: Point, turns: [Int], rims: [Circle]) -> Point {
   image
 }
 
+// The longer side of the box round some points.
+pub fn longer_side(points: [Point]) -> F64 {
+  first = points.first() else return 0.0
+  var low = first, high = first
+  for point in points {
+    low = at(min(low.x, point.x), min(low.y, point.y))
+    high = at(max(high.x, point.x), max(high.y, point.y))
+  }
+
+  max(high.x - low.x, high.y - low.y)
+}
+
 // The first two touch, and the third stands apart.
 pub const three_rims: List<Circle> = [
   circle(-100.0, 0.0, 100.0),

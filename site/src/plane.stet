@@ -76,6 +76,12 @@ pub fn Bounds.at(point: Point) -> Bounds {
   Bounds { left: point.x, top: point.y, right: point.x, bottom: point.y }
 }
 
+// It holds nothing, and its sides are negative, until it has covered a point.
+pub fn Bounds.empty() -> Bounds {
+  far = F64.infinity()
+  Bounds { left: far, top: far, right: -far, bottom: -far }
+}
+
 pub fn Bounds.width(self) -> F64 { @right - @left }
 pub fn Bounds.height(self) -> F64 { @bottom - @top }
 

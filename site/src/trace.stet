@@ -28,13 +28,35 @@ pub type Dash { pub readonly from: Circle, pub readonly to: Circle }
   claim @from.center.distance_to(@to.center) <= longest_dash
 
 fn Dash.shows_in(self, frame: Frame) -> Bool {
-  (a, b, margin) = (@from.center, @to.center, max(@from.radius, @to.radius))
-  margin >= faintest_radius
-    and max(a.x, b.x) >= -margin
-    and max(a.y, b.y) >= -margin
-    and min(a.x, b.x) <= frame.width + margin
-    and min(a.y, b.y) <= frame.height + margin
+  max(@from.radius, @to.radius) >= faintest_radius
+    and (frame.has_pixel(@from.center) or @part_in_view(frame) is not none)
 }
+
+// Where a dash's nib first and last touches the picture, as shares of the way along it.
+data Part { start: F64 = 0.0, end: F64 = 1.0 }
+
+fn Dash.part_in_view(self, frame: Frame) -> Part? {
+  (a, b) = (@from, @to)
+  var part = Part {}
+  part.cut(a.center.x + a.radius, b.center.x + b.radius)
+  part.cut(a.center.y + a.radius, b.center.y + b.radius)
+  part.cut(frame.width - a.center.x + a.radius, frame.width - b.center.x + b.radius)
+  part.cut(frame.height - a.center.y + a.radius, frame.height - b.center.y + b.radius)
+  if part.start <= part.end { part } else { none }
+}
+
+// Cuts off what's beyond one edge, given how far inside it the dash's two nibs reach.
+fn Part.cut(edit self, first: F64, last: F64) {
+  if first < 0.0 and last < 0.0 {
+    @end = -1.0
+  } else if first < 0.0 {
+    @start = max(@start, first / (first - last))
+  } else if last < 0.0 {
+    @end = min(@end, first / (first - last))
+  }
+}
+
+fn Dash.point_at(self, share: F64) -> Point { @from.center + (@to.center - @from.center) * share }
 
 // `warp` is all of the copy's reflections. `thrown` is the first few of them, which threw the
 // stroke out from under umbrellas, and left its ink with this much `strength`.
@@ -97,20 +119,16 @@ fn Tracer.nib(self, point: Point) -> Circle {
 
 // How large a copy looks: the longer side, in pixels, of the box round the part that's in view.
 pub fn visible_size(dashes: [Dash], frame: Frame) -> F64 {
-  first = dashes.first() else return 0.0
-  var bounds = Bounds.at(held_in_view(first.from, frame))
+  var bounds = Bounds.empty()
   for dash in dashes {
-    bounds.cover(held_in_view(dash.from, frame))
-    bounds.cover(held_in_view(dash.to, frame))
+    if frame.has_pixel(dash.from.center) and frame.has_pixel(dash.to.center) {
+      bounds.cover(dash.from.center)
+      bounds.cover(dash.to.center)
+    } else if dash.part_in_view(frame) is some(part) {
+      bounds.cover(dash.point_at(part.start))
+      bounds.cover(dash.point_at(part.end))
+    }
   }
 
-  max(bounds.width(), bounds.height())
-}
-
-// The nearest place to a nib from which it would still touch the picture.
-fn held_in_view(nib: Circle, frame: Frame) -> Point {
-  Point {
-    x: nib.center.x.clamp(-nib.radius, frame.width + nib.radius),
-    y: nib.center.y.clamp(-nib.radius, frame.height + nib.radius),
-  }
+  max(max(bounds.width(), bounds.height()), 0.0)
 }

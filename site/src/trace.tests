@@ -1,4 +1,4 @@
-import ./model { Turns, at, circle, reflected_along, three_rims, without_repeats }
+import ./model { Turns, at, circle, longer_side, reflected_along, three_rims, without_repeats }
 import ./stroke { Stroke, Trail }
 
 // The origin of the square is at the pixel (500, 400).
@@ -80,6 +80,39 @@ test "a copy's size leaves out what's off the picture" {
   dashes = traced([at(400.0, 0.0), at(9000.0, 0.0)], Route.direct())
   expect visible_size(dashes, picture) == 104.0
   expect traced([at(600.0, 0.0), at(9000.0, 0.0)], Route.direct()).is_empty()
+}
+
+test "a copy that slants off the picture is measured only as far as its edge shows" {
+  // The line is 8 wide, so it's gone once it has dropped 5 of its 16, which is 14.06 along.
+  (inside, outside) = (at(0.0, 399.0), at(45.0, 415.0))
+  leaving: List<Trail> = [[inside, outside], [outside, inside]]
+  dashes = traced(leaving[each(0..2)], Route.direct())
+  expect visible_size(dashes, picture).is_near(14.0625, 1e-9)
+}
+
+test "a dash that cuts a corner is measured between two edges, and one that misses isn't drawn" {
+  cutting = traced([at(485.0, 415.0), at(515.0, 385.0)], Route.direct())
+  expect visible_size(cutting, picture).is_near(8.0, 1e-9)
+  expect traced([at(490.0, 420.0), at(520.0, 390.0)], Route.direct()).is_empty()
+}
+
+test "at any edge or corner, a copy's size is that of the points from which its nib shows" (
+  ends: [(i8, i8); 2],
+) {
+  near = at(each(-500.0, 0.0, 500.0), each(-400.0, 0.0, 400.0))
+  [from, to] = ends.map(((x, y)) => near + at(F64(x), F64(y)) / 3.1)[..] else panic("two ends")
+
+  // A round nib reaches a little less far round a corner than a square one would.
+  var by_round_nib = List<Point>(), by_square_nib = List<Point>()
+  for step in 0..=1000 {
+    point = from + (to - from) * (F64(step) / 1000.0)
+    beyond = at(max(point.x.abs() - 500.0, 0.0), max(point.y.abs() - 400.0, 0.0))
+    if beyond.length() <= 4.0 { by_round_nib.push(point) }
+    if max(beyond.x, beyond.y) <= 4.0 { by_square_nib.push(point) }
+  }
+
+  size = visible_size(traced([from, to], Route.direct()), picture)
+  expect longer_side(by_round_nib) - 1e-9 <= size <= longer_side(by_square_nib) + 0.17
 }
 
 // The distance from a pixel to the circle or line through three others.
