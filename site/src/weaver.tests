@@ -1,6 +1,11 @@
+import ./census { Counted, census_of }
+import ./layout { Layout }
 import ./model { at, circle, reflected_along, three_rims }
+import ./patterns { Pattern }
 import ./plane { Bounds, Point }
-import ./stroke { Stroke, Trail, ring }
+import ./shapes { wreath }
+import ./snap
+import ./stroke { Span, Stroke, Trail, ring }
 
 const whole_square = Frame { center: Point {}, scale: 1.0, width: 1000.0, height: 800.0 }
 
@@ -115,4 +120,98 @@ test "a small budget draws the start of what a large one does, however the work 
   expect names(few) == names(everything[..few.size])
   expect few.sum(it => it.dashes.size) <= 300
   expect everything[..few.size + 1].sum(it => it.dashes.size) > 300
+}
+
+// The corners of a stroke, once it has been smoothed.
+fn path_of(span: Span) -> List<Point> {
+  [first, second] = span.halves[..] else return [span.from, span.to]
+  path_of(first) + path_of(second)[1..]
+}
+
+// Weaves a scene, and holds each route of up to `most_turns` against the census. Returns those
+// that would have been noticed if they were missing.
+fn checked_by_census(scene: Scene, budget: Size, most_turns: Int) -> List<Counted> {
+  var weaver = Weaver(scene, budget)
+  curls = weaver.advance(Int.max_value())
+  var sizes = Map.of(curls, it => ((it.figure, it.route.turns), F64(it.size) / steps_per_pixel))
+  expect sizes.size == curls.size
+  cutoff = if weaver.is_spent { F64(weaver.leads.ceiling) / steps_per_pixel } else { 0.15 }
+
+  var needed = List<Counted>()
+  for index, figure in scene.figures.value {
+    for counted in census_of(path_of(figure.span), scene.rims, scene.frame, most_turns) {
+      size = sizes.swap_remove((index, counted.turns))
+      if size is some(drawn) { expect counted.least <= drawn <= counted.most }
+      if counted.least <= cutoff { continue }
+      expect (counted.turns, size is not none) == (counted.turns, true)
+      needed.push(counted)
+    }
+  }
+
+  // Nothing else was drawn, such as ink that has worn out.
+  expect sizes.all(((_, turns), _) => turns.size > most_turns)
+  needed
+}
+
+test "no larger copy is missed among the umbrellas of a pattern" {
+  set_time_limit(120s)
+  rims = Pattern.all[each(0..Pattern.all.size)].design().layout.rims()
+  bent: Trail = [at(-420.0, -470.0), at(10.0, -560.0), at(430.0, -480.0)]
+  across: Trail = [at(-33.0, 121.0), at(47.0, 113.0)]
+  scene = scene_of([bent, across], rims, Frame { ..whole_square, width: 1300.0, height: 1200.0 })
+  expect checked_by_census(scene, each(2000, 8000), 4).size > 30
+}
+
+test "each of twelve umbrellas is reflected in each of the others" {
+  set_time_limit(120s)
+  picture = Frame { ..whole_square, scale: 20.0, width: 16_000.0, height: 16_000.0 }
+  scene = scene_of([[at(-210.0, -20.0), at(200.0, 60.0)]], wreath(12, 300.0), picture)
+  needed = checked_by_census(scene, 20_000, 3)
+  expect needed.count(it => it.turns.size == 2) == 12 * 11
+  expect Set.of(needed.filter(it => it.turns.size == 3).map(it => it.turns[0])).size == 12
+}
+
+test "ink that's thrown out once, twice or three times is reflected into every pocket" {
+  set_time_limit(120s)
+
+  // The first two rims touch at the origin, and the nearer ink is to that, the more it's thrown.
+  thrown: List<Trail> = [
+    [at(-25.0, 30.0), at(-15.0, 45.0)],
+    [at(-40.0, -5.0), at(-50.0, 5.0)],
+    [at(-28.0, -3.0), at(-33.0, 3.0)],
+    [at(-5.0, -9.0), at(7.0, 11.0)],
+  ]
+
+  scene = scene_of(thrown, three_rims, Frame {
+    ..whole_square,
+    scale: 8.0,
+    width: 4000.0,
+    height: 5000.0,
+  })
+
+  needed = checked_by_census(scene, each(4000, 1_000_000), 7)
+  for throws in 1..=3 {
+    for shrinks in 0..=2 {
+      expect needed.any(it => it.throws == throws and it.turns.size == throws + shrinks)
+    }
+  }
+}
+
+test "no larger copy is missed in any crowd of umbrellas, wherever the stroke and the view are" (
+  crowd: [(i8, i8, u8); 5],
+  corners: [(i8, i8); 3],
+  view: (i8, i8, u8),
+) {
+  set_time_limit(120s)
+  var layout = Layout()
+  for (x, y, r) in crowd {
+    snap.open(edit layout, circle(F64(x), F64(y), 24.0 + F64(r) / 2.0))
+  }
+
+  // The census can't tell ink that grazes a rim from ink that dips under it, so it's kept off
+  // whole numbers.
+  points = corners.map(((x, y)) => at(F64(x) * 2.0 + 0.137, F64(y) * 2.0 - 0.291))
+  center = at(F64(view.0), F64(view.1))
+  picture = Frame { ..whole_square, center, scale: 1.0 + F64(view.2) / 16.0 }
+  _ = checked_by_census(scene_of([points], layout.rims(), picture), 1500, 5)
 }
