@@ -46,11 +46,22 @@ test "a ring stays round, and a smaller copy of it takes fewer dashes" {
   expect 8 <= shrunk.size < whole.size
 }
 
-test "ink that has been thrown out twice has two fifths of its width left" {
+// The radius of a line where it has been thrown, but not magnified.
+fn radius_after(throws: Int) -> F64 {
   // The first umbrella leaves its own rim alone, and so does the second, which touches it there.
-  throws = Route.through(three_rims, 0).then(Route.through(three_rims, 1)) else panic("a repeat")
-  dashes = traced([at(0.0, 0.0), at(-1.0, 0.0)], throws, throws: throws)
-  expect dashes[0].from.radius.is_near(1.6, 1e-9)
+  var route = Route.direct()
+  for throw in 0..throws {
+    route = route.then(Route.through(three_rims, throw % 2)) else panic("a repeat")
+  }
+
+  dashes = traced([at(0.0, 0.0), at(-1.0, 0.0)], route, throws: route)
+  dashes[0].from.radius
+}
+
+test "ink keeps its width for one throw, and two fifths of what's left at each of the next two" {
+  for throws, share in [1.0, 1.0, 0.4, 0.16] {
+    expect radius_after(throws).is_near(4.0 * share, 1e-9)
+  }
 }
 
 test "a stroke through the center is split in two, and each half runs off the picture" {

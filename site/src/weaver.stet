@@ -19,7 +19,7 @@ const steps_per_pixel = 1024.0
 const least_size = 0.15
 
 // Pockets shrink very slowly toward a point where two rims touch, so the search stops at this many
-// reflections. The copies there are only specks, even at the greatest zoom.
+// reflections. That leaves the last 300th of a radius bare, which shows only when zoomed far in.
 const deepest_pocket = 300
 
 // Tracing a dash takes about as long as sizing up this many sources.

@@ -122,6 +122,32 @@ test "a small budget draws the start of what a large one does, however the work 
   expect everything[..few.size + 1].sum(it => it.dashes.size) > 300
 }
 
+test "a chain runs on toward the point where two rims touch, for 300 reflections" {
+  touching = [circle(-100.0, 0.0, 100.0), circle(100.0, 0.0, 100.0)]
+  picture = Frame { ..whole_square, scale: 100.0 }
+  curls = woven(scene_of([[at(0.0, 20.0), at(0.0, 100.0)]], touching, picture))
+
+  // The nth link is about 100 / n from that point, so the 20th is the first in view on each side.
+  // The 300th measures 0.44 pixels, so it isn't its size that makes it the last.
+  for links in 20..=300 { expect curls.count(it => it.route.turns.size == links) == 2 }
+  expect curls.all(it => it.route.turns.size <= 300)
+  for curl in curls.filter(it => it.route.turns.size > 20) {
+    start = picture.to_pixel(reflected_along(at(0.0, 20.0), curl.route.turns, touching))
+    expect curl.dashes[0].from.center.distance_to(start) < 1e-6
+  }
+}
+
+// The umbrella shrinks a short line at this distance to a quarter of its length.
+fn count_copies(length: F64) -> Int {
+  woven(scene_of([[at(200.0, 0.0), at(200.0, length)]], [circle(0.0, 0.0, 100.0)])).size
+}
+
+// The least copy that's drawn measures 0.15 pixels.
+test count_copies {
+  0.59 => 0
+  0.61 => 1
+}
+
 // The corners of a stroke, once it has been smoothed.
 fn path_of(span: Span) -> List<Point> {
   [first, second] = span.halves[..] else return [span.from, span.to]
