@@ -35,7 +35,12 @@ fn Census.go_on(self, turns: [Int], throws: Int, specks: [Speck], edit found: Li
     is_thrown = throws == turns.size and @passes_under(turns, rim)
     if is_thrown and throws == 3 { continue }
     images = specks.map(speck => {
-      stretch = if is_thrown { (rim.radius / speck.point.distance_to(rim.center)).powi(2) } else { 1.0 }
+      stretch = if is_thrown {
+        (rim.radius / speck.point.distance_to(rim.center)).powi(2)
+      } else {
+        1.0
+      }
+
       Speck { point: reflected(speck.point, rim), stretch: speck.stretch * stretch }
     })
 

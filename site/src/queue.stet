@@ -14,22 +14,39 @@ pub type Queue<T> { heap: Heap<Entry<T>>, pub readonly ceiling: Extent }
   // Nothing that's waiting is larger than anything that has been taken.
   claim every entry in @heap.items() { entry.size <= @ceiling }
 
-pub fn Queue.new<T>() -> Queue<T> { Queue { heap: Heap<Entry<T>>(), ceiling: largest } }
+// What's waiting, in no particular order.
+pub spec fn Queue.entries(self) -> [Entry<T>] { @heap.items() }
 
-pub fn Queue.is_empty(self) -> Bool { @heap.is_empty() }
+pub fn Queue.new<T>() -> Queue<T> {
+  claim result.entries().is_empty() and result.ceiling == largest
 
-// What's added is a part of what was last taken, so only rounding could make it any larger. Its
-// size is cut down to the ceiling if so.
+  Queue { heap: Heap<Entry<T>>(), ceiling: largest }
+}
+
+pub fn Queue.is_empty(self) -> Bool {
+  claim result == @entries().is_empty()
+
+  @heap.is_empty()
+}
+
+// It's too late to add anything that's larger than what has already been taken.
 pub fn Queue.add(edit self, size: Extent, take item: T) {
+  proved require size <= @ceiling
+  claim is_permutation(@entries(), old @entries() + [Entry { size, item }])
   claim @ceiling == old @ceiling
 
-  @heap.push(Entry { size: min(size, @ceiling), item }, (a, b) => is_larger(a, b))
+  @heap.push(Entry { size, item }, (a, b) => is_larger(a, b))
 }
 
 pub fn Queue.take_largest(edit self) -> Entry<T>? {
   claim (result is none) == old @is_empty()
+  claim if result is some(entry) {
+    is_permutation(@entries() + [entry], old @entries()) and entry.size == @ceiling
+  } else {
+    identical(self, old self)
+  }
+
   claim @ceiling <= old @ceiling
-  claim if result is some(entry) { entry.size == @ceiling }
 
   entry = try @heap.pop((a, b) => is_larger(a, b))
   @ceiling = entry.size

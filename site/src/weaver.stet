@@ -6,7 +6,7 @@
 // so it needn't be opened until everything larger has been drawn, or at all if it's out of view.
 import ./frame { Frame }
 import ./plane { Circle }
-import ./queue { Extent, Queue, largest }
+import ./queue { Entry, Extent, Queue, largest }
 import ./route { Route }
 import ./source { Source, sources_of }
 import ./stroke { Figure }
@@ -22,14 +22,19 @@ const least_size = 0.15
 // reflections. That leaves the last 300th of a radius bare, which shows only when zoomed far in.
 const deepest_pocket = 300
 
+// Rounding may make a copy measure this much more than the pocket that it's in. It's a 64th of a
+// pixel.
+const slack = 16
+
 // Tracing a dash takes about as long as sizing up this many sources.
 const effort_per_dash = 8
 
 // Everything that the lace depends on.
 pub data Scene { figures: Frozen<List<Figure>>, rims: List<Circle>, frame: Frame }
 
-// One copy of the stroke whose position in the drawing is `figure`.
-pub data Curl { figure: Int, route: Route, dashes: List<Dash>, size: Int = 0 }
+// One copy of the stroke whose position in the drawing is `figure`. `size` is what its dashes
+// measure.
+pub data Curl { figure: Int, route: Route, dashes: List<Dash>, size: Extent }
 
 // A `sketch` is the copy of one source in a pocket, whose size has only been estimated from above.
 type Lead = pocket(Frozen<Route>) | sketch(Frozen<Route>, source: Int) | traced(Curl)
@@ -41,8 +46,20 @@ pub type Weaver {
   pub readonly budget: Size,
   pub readonly is_spent: Bool = false,
 }
+  claim every entry in @leads.entries() { @search.is_sound(entry) }
 
 data Search { scene: Scene, sources: List<Source>, widest_pen: F64 }
+
+// Whether a traced copy is waiting at its true size.
+spec fn Search.is_sound(self, entry: Entry<Lead>) -> Bool {
+  if entry.item is :traced(curl) {
+    @is_true(curl) and entry.size <= curl.size <= entry.size + 16
+  }
+}
+
+spec fn Search.is_true(self, curl: Curl) -> Bool {
+  in_steps(visible_size(curl.dashes, @scene.frame)) == some(curl.size)
+}
 
 pub fn Weaver.new(take scene: Scene, budget: Size) -> Weaver {
   claim result.budget == budget and not result.is_spent
@@ -60,11 +77,16 @@ pub fn Weaver.is_done(self) -> Bool { @is_spent or @leads.is_empty() }
 
 // The next copies to draw, which are as many as about this much effort finds.
 pub fn Weaver.advance(edit self, effort: Int) -> List<Curl> {
-  // Each copy is no larger than any before it, in this call or an earlier one, and no smaller than
-  // anything that's still waiting.
-  claim every i in 1..result.size { result[i - 1].size >= result[i].size }
-  claim every curl in result { @leads.ceiling <= curl.size <= old @leads.ceiling }
+  // To within a 64th of a pixel, each copy is no larger than any before it, in this call or an
+  // earlier one, and no smaller than anything that's still waiting.
+  claim every curl in result { @search.is_true(curl) }
+  claim every later in 0..result.size {
+    every earlier in 0..later { result[later].size <= result[earlier].size + 16 }
+  }
+
+  claim every curl in result { @leads.ceiling <= curl.size <= old @leads.ceiling + 16 }
   claim @leads.ceiling <= old @leads.ceiling
+  claim identical(@search, old @search)
 
   // The budget is never overdrawn, and once a copy doesn't fit, no smaller one gets what's left.
   claim result.sum(curl => curl.dashes.size) == old @budget - @budget
@@ -80,7 +102,7 @@ pub fn Weaver.advance(edit self, effort: Int) -> List<Curl> {
       :traced(curl) => {
         @budget -= curl.dashes.size
         effort_left -= curl.dashes.size * effort_per_dash
-        curls.push(Curl { ..curl, size: entry.size })
+        curls.push(curl)
       }
     }
   }
@@ -89,8 +111,10 @@ pub fn Weaver.advance(edit self, effort: Int) -> List<Curl> {
 }
 
 // Queues what's directly inside a pocket, and returns the effort that took. The outermost pocket
-// is the whole square.
+// is the whole square. Nothing in a pocket is larger than the pocket, whose size is the ceiling.
 fn Search.open(self, pocket: Frozen<Route>, edit leads: Queue<Lead>) -> Int {
+  proved require every entry in leads.entries() { @is_sound(entry) }
+  claim every entry in leads.entries() { @is_sound(entry) }
   claim leads.ceiling == old leads.ceiling
 
   for index, source in @sources {
@@ -101,7 +125,8 @@ fn Search.open(self, pocket: Frozen<Route>, edit leads: Queue<Lead>) -> Int {
       continue
     }
 
-    if @bound(source.disk, pocket.value) is some(size) { leads.add(size, :sketch(pocket, index)) }
+    size = @bound(source.disk, pocket.value) else continue
+    leads.add(min(size, leads.ceiling), :sketch(pocket, index))
   }
 
   if pocket.turns.size < deepest_pocket {
@@ -109,7 +134,7 @@ fn Search.open(self, pocket: Frozen<Route>, edit leads: Queue<Lead>) -> Int {
       if pocket.turns.first() == umbrella { continue }
       size = @bound(rim, pocket.value) else continue
       inner = Route.through(@scene.rims, umbrella).then(pocket.value) else continue
-      leads.add(size, :pocket(Frozen.of(inner)))
+      leads.add(min(size, leads.ceiling), :pocket(Frozen.of(inner)))
     }
   }
 
@@ -128,6 +153,8 @@ fn Search.bound(self, disk: Circle?, pocket: Route) -> Extent? {
 
 // Traces a copy, queues it by its true size, and returns the effort that took.
 fn Search.measure(self, pocket: Frozen<Route>, index: Int, edit leads: Queue<Lead>) -> Int {
+  proved require every entry in leads.entries() { @is_sound(entry) }
+  claim every entry in leads.entries() { @is_sound(entry) }
   claim leads.ceiling == old leads.ceiling
 
   source = @sources[index]
@@ -136,12 +163,22 @@ fn Search.measure(self, pocket: Frozen<Route>, index: Int, edit leads: Queue<Lea
   dashes = trace(figure, route, source.route, @scene.frame)
   effort = (dashes.size + 2) * effort_per_dash
   if in_steps(visible_size(dashes, @scene.frame)) is some(size) {
-    leads.add(size, :traced(Curl { figure: source.figure, route, dashes }))
+    // If its bound was too low, smaller copies may have been drawn before it.
+    if size - slack > leads.ceiling { panic("a copy is never larger than its bound") }
+    leads.add(
+      min(size, leads.ceiling),
+      :traced(Curl { figure: source.figure, route, dashes, size }),
+    )
   }
 
   effort
 }
 
 fn in_steps(pixels: F64) -> Extent? {
+  claim (result is not none) == (pixels >= 0.15)
+  claim if result is some(steps) and pixels <= 900_000.0 {
+    (F64(steps) - pixels * 1024.0).abs() <= 1.01
+  }
+
   if pixels >= least_size { (pixels * steps_per_pixel).to_int_clamped(0, largest) } else { none }
 }

@@ -241,3 +241,38 @@ test "no larger copy is missed in any crowd of umbrellas, wherever the stroke an
   picture = Frame { ..whole_square, center, scale: 1.0 + F64(view.2) / 16.0 }
   _ = checked_by_census(scene_of([points], layout.rims(), picture), 1500, 5)
 }
+
+// The weaver panics if a copy is larger than its bound, so this looks for one where rounding is
+// worst: far out on the square, with rims that overlap by a hair, at the scale of a close-up
+// poster.
+test "rounding never makes a copy larger than its bound" (
+  radii: (u8, u8),
+  angle: u8,
+  corners: [(i8, i8, u8); 3],
+  zoom: u8,
+  is_thick: Bool,
+  looks_at: u8,
+) {
+  set_time_limit(120s)
+  contact = at(18_000.0, -17_000.0)
+  along = Point.around(F64(angle) / 256.0)
+  (first, second) = (24.0 + F64(radii.0) * 3.43, 900.0 - F64(radii.1) * 3.43)
+  rims = [
+    Circle { center: contact - along * first, radius: first },
+    Circle { center: contact + along * (second - 1e-6), radius: second },
+    circle(-20_000.0, 20_000.0, 24.0),
+  ]
+
+  // Each corner is near the point of contact or a center, at a distance from a millionth upward.
+  marks = [contact] + rims.map(rim => rim.center)
+  points = corners.map(((x, y, far)) => {
+    marks[Int(far) % 4] + at(F64(x), F64(y)) * 10.0.powi(Int(far) / 4 % 8 - 6)
+  })
+
+  stroke = Stroke { points, ink: :rain, width: if is_thick { 100.0 } else { 0.005 } }
+  scale = 2500.0 / 1.04.powi(Int(zoom))
+  picture = Frame { ..whole_square, center: marks[Int(looks_at) % 4], scale }
+  curls =
+    woven(Scene { figures: Frozen.of([Figure.of(stroke)]), rims, frame: picture }, budget: 3000)
+  for i in 1..curls.size { expect curls[i].size <= curls[i - 1].size + 16 }
+}
