@@ -7,16 +7,47 @@ pub type Route { pub readonly turns: List<Int>, pub readonly warp: Warp }
   // No copy is reflected in the same umbrella twice in a row.
   claim every i in 1..@turns.size { @turns[i - 1] != @turns[i] }
 
+// Whether the route's warp is made of the mirrors at its turns, in order.
+pub spec fn Route.follows(self, rims: [Circle]) -> Bool { is_made_of(@warp, @turns, rims) }
+
+// Rounding makes the grouping matter, so any grouping will do.
+spec fn is_made_of(warp: Warp, turns: [Int], rims: [Circle]) -> Bool {
+  if turns.is_empty() { return identical(warp, Warp.unchanged) }
+  if turns.size == 1 {
+    return 0 <= turns[0] < rims.size and identical(warp, Warp.mirror(rims[turns[0]]))
+  }
+
+  any cut in 1..turns.size {
+    any first: Warp {
+      any second: Warp {
+        is_made_of(first, turns[..cut], rims)
+          and is_made_of(second, turns[cut..], rims)
+          and identical(warp, first.then(second))
+      }
+    }
+  }
+}
+
+proof fn runs_join(first: Route, second: Route, rims: [Circle]) {
+  require first.follows(rims) and second.follows(rims)
+  claim is_made_of(first.warp.then(second.warp), first.turns + second.turns, rims)
+
+  turns = first.turns + second.turns
+  cut = first.turns.size
+  prove turns[..cut] == first.turns and turns[cut..] == second.turns
+  prove is_made_of(first.warp, turns[..cut], rims) and is_made_of(second.warp, turns[cut..], rims)
+}
+
 // The route of the stroke itself, which has no reflections.
 pub fn Route.direct() -> Route {
-  claim result.turns.is_empty()
+  claim result.turns.is_empty() and result.warp is :unchanged
 
   Route { turns: [], warp: :unchanged }
 }
 
 pub fn Route.through(rims: [Circle], umbrella: Int) -> Route {
   require 0 <= umbrella < rims.size
-  claim result.turns == [umbrella]
+  claim result.turns == [umbrella] and result.follows(rims)
 
   Route { turns: [umbrella], warp: Warp.mirror(rims[umbrella]) }
 }
@@ -25,7 +56,20 @@ pub fn Route.through(rims: [Circle], umbrella: Int) -> Route {
 pub fn Route.then(self, next: Route) -> Route? {
   claim (result is none) == (not @turns.is_empty() and @turns.last() == next.turns.first())
   claim if result is some(joined) { joined.turns == @turns + next.turns }
+  claim if result is some(joined) {
+    every rims: List<Circle> {
+      if @follows(rims) and next.follows(rims) { joined.follows(rims) }
+    }
+  }
 
   if not @turns.is_empty() and @turns.last() == next.turns.first() { return none }
+  prove every rims: List<Circle> {
+    if @follows(rims) and next.follows(rims) {
+      is_made_of(@warp.then(next.warp), @turns + next.turns, rims)
+    }
+  } by {
+    if @follows(rims) and next.follows(rims) { runs_join(self, next, rims) }
+  }
+
   Route { turns: @turns + next.turns, warp: @warp.then(next.warp) }
 }

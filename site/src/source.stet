@@ -18,6 +18,8 @@ pub data Source { figure: Int, route: Route, is_outside: List<Bool>, disk: Circl
 pub fn strength_after(throws: Route) -> F64 { strengths[throws.turns.size] }
 
 pub fn sources_of(figures: [Figure], rims: [Circle]) -> List<Source> {
+  claim every source in result { source.route.follows(rims) }
+
   var found = List<Source>()
   for index, figure in figures { gather(index, figure, Route.direct(), rims, edit found) }
   found
@@ -25,6 +27,9 @@ pub fn sources_of(figures: [Figure], rims: [Circle]) -> List<Source> {
 
 // Adds the source that has this route, and those that are thrown out from it.
 fn gather(index: Int, figure: Figure, route: Route, rims: [Circle], edit found: List<Source>) {
+  proved require route.follows(rims) and every source in found { source.route.follows(rims) }
+  claim every source in found { source.route.follows(rims) }
+
   var is_outside = List.filled(rims.size, false)
   for umbrella, rim in rims {
     onward = route.then(Route.through(rims, umbrella)) else continue

@@ -48,21 +48,40 @@ pub type Weaver {
 }
   claim every entry in @leads.entries() { @search.is_sound(entry) }
 
-data Search { scene: Scene, sources: List<Source>, widest_pen: F64 }
+type Search { scene: Scene, sources: List<Source>, widest_pen: F64 }
+  claim every source in @sources { source.route.follows(@scene.rims) }
 
-// Whether a traced copy is waiting at its true size.
+// Whether a lead's route is a true one, and a traced copy is waiting at its true size.
 spec fn Search.is_sound(self, entry: Entry<Lead>) -> Bool {
-  if entry.item is :traced(curl) {
-    @is_true(curl) and entry.size <= curl.size <= entry.size + 16
+  match entry.item {
+    :pocket(route) => route.follows(@scene.rims)
+    :sketch(route, index) => @is_copy(route.value, index)
+    :traced(curl) => @is_true(curl) and entry.size <= curl.size <= entry.size + 16
   }
 }
 
+// Whether a source in this pocket is a copy, and not the stroke itself.
+spec fn Search.is_copy(self, pocket: Route, index: Int) -> Bool {
+  0 <= index < @sources.size
+    and pocket.follows(@scene.rims)
+    and @sources[index].route.turns.size + pocket.turns.size > 0
+}
+
+// Whether a curl is its stroke as traced through the mirrors at its turns, and has that size.
 spec fn Search.is_true(self, curl: Curl) -> Bool {
-  in_steps(visible_size(curl.dashes, @scene.frame)) == some(curl.size)
+  figures = @scene.figures.value
+  0 <= curl.figure < figures.size
+    and curl.route.follows(@scene.rims)
+    and not curl.route.turns.is_empty()
+    and in_steps(visible_size(curl.dashes, @scene.frame)) == some(curl.size)
+    and any source in @sources {
+      identical(curl.dashes, trace(figures[curl.figure], curl.route, source.route, @scene.frame))
+    }
 }
 
 pub fn Weaver.new(take scene: Scene, budget: Size) -> Weaver {
   claim result.budget == budget and not result.is_spent
+  claim identical(result.search.scene, scene)
 
   sources = sources_of(scene.figures.value, scene.rims)
   widest_pen = scene.figures.value.map(figure => figure.width).max() else 0.0
@@ -113,6 +132,7 @@ pub fn Weaver.advance(edit self, effort: Int) -> List<Curl> {
 // Queues what's directly inside a pocket, and returns the effort that took. The outermost pocket
 // is the whole square. Nothing in a pocket is larger than the pocket, whose size is the ceiling.
 fn Search.open(self, pocket: Frozen<Route>, edit leads: Queue<Lead>) -> Int {
+  proved require pocket.follows(@scene.rims)
   proved require every entry in leads.entries() { @is_sound(entry) }
   claim every entry in leads.entries() { @is_sound(entry) }
   claim leads.ceiling == old leads.ceiling
@@ -153,6 +173,7 @@ fn Search.bound(self, disk: Circle?, pocket: Route) -> Extent? {
 
 // Traces a copy, queues it by its true size, and returns the effort that took.
 fn Search.measure(self, pocket: Frozen<Route>, index: Int, edit leads: Queue<Lead>) -> Int {
+  proved require @is_copy(pocket.value, index)
   proved require every entry in leads.entries() { @is_sound(entry) }
   claim every entry in leads.entries() { @is_sound(entry) }
   claim leads.ceiling == old leads.ceiling
