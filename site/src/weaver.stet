@@ -51,6 +51,160 @@ pub type Weaver {
 type Search { scene: Scene, sources: List<Source>, widest_pen: F64 }
   claim every source in @sources { source.route.follows(@scene.rims) }
 
+pub fn Weaver.new(take scene: Scene, budget: Size) -> Weaver {
+  claim result.budget == budget and not result.is_spent
+  claim identical(result.search.scene, scene)
+
+  sources = sources_of(scene.figures.value, scene.rims)
+  widest_pen = scene.figures.value.map(figure => figure.width).max() else 0.0
+  search = Search { scene, sources, widest_pen }
+  var leads = Queue<Lead>()
+  if not search.sources.is_empty() { leads.add(largest, :pocket(Frozen.of(Route.direct()))) }
+
+  Weaver { search, leads, budget }
+}
+
+pub fn Weaver.is_done(self) -> Bool { @is_spent or @leads.is_empty() }
+
+// The next copies to draw, which are as many as about this much effort finds.
+pub fn Weaver.advance(edit self, effort: Int) -> List<Curl> {
+  claim every curl in result { @search.is_true(curl) }
+
+  // To within a 64th of a pixel, each copy is no larger than any before it, in this call or an
+  // earlier one, and no smaller than anything that's still waiting.
+  claim every later in 0..result.size {
+    every earlier in 0..later { result[later].size <= result[earlier].size + 16 }
+  }
+
+  claim every curl in result { @leads.ceiling <= curl.size <= old @leads.ceiling + 16 }
+  claim @leads.ceiling <= old @leads.ceiling
+  claim identical(@search, old @search)
+
+  // The budget is never overdrawn, and once a copy doesn't fit, no smaller one gets what's left.
+  claim result.sum(curl => curl.dashes.size) == old @budget - @budget
+  claim if old @is_spent { result.is_empty() and @is_spent }
+
+  // A copy that's waiting is drawn or goes on waiting, unless the budget runs out.
+  claim every entry in old @leads.entries() {
+    if entry.item is :traced(curl) and not @is_spent {
+      is_waiting(entry, @leads) or any drawn in result { identical(drawn, curl) }
+    }
+  }
+
+  var curls = List<Curl>(), effort_left = effort
+  while effort_left > 0 and not @is_spent {
+    entry = @leads.take_largest() else break
+    match take entry.item {
+      :pocket(route) => effort_left -= @search.open(route, edit @leads)
+      :sketch(route, source) => effort_left -= @search.measure(route, source, edit @leads)
+      :traced(curl) if curl.dashes.size > @budget => @is_spent = true
+      :traced(curl) => {
+        @budget -= curl.dashes.size
+        effort_left -= curl.dashes.size * effort_per_dash
+        curls.push(curl)
+      }
+    }
+  }
+
+  curls
+}
+
+// Queues what's directly inside a pocket, and returns the effort that took. The outermost pocket
+// is the whole square. Nothing in a pocket is larger than the pocket, whose size is the ceiling.
+fn Search.open(self, pocket: Frozen<Route>, edit leads: Queue<Lead>) -> Int {
+  proved require pocket.follows(@scene.rims)
+  proved require every entry in leads.entries() { @is_sound(entry) }
+  claim every entry in leads.entries() { @is_sound(entry) }
+  claim leads.ceiling == old leads.ceiling
+  claim every entry in old leads.entries() { is_waiting(entry, leads) }
+
+  // No source or umbrella is passed over, unless its bound says that it can't be seen.
+  claim every index in 0..@sources.size { @has_sketched(index, pocket, leads) }
+  claim if pocket.turns.size < 300 {
+    every umbrella in 0..@scene.rims.size { @has_nested(umbrella, pocket, leads) }
+  }
+
+  for index, source in @sources {
+    if pocket.turns.first() is some(umbrella) {
+      if not source.is_outside[umbrella] { continue }
+    } else if source.route.turns.is_empty() {
+      // This is the stroke itself, which is always drawn, and so isn't paid for.
+      continue
+    }
+
+    size = @bound(source.disk, pocket.value) else continue
+    leads.add(min(size, leads.ceiling), :sketch(pocket, index))
+  }
+
+  if pocket.turns.size < deepest_pocket {
+    for umbrella, rim in @scene.rims {
+      if pocket.turns.first() == umbrella { continue }
+      size = @bound(rim, pocket.value) else continue
+      inner = Route.through(@scene.rims, umbrella).then(pocket.value) else continue
+      leads.add(min(size, leads.ceiling), :pocket(Frozen.of(inner)))
+    }
+  }
+
+  @sources.size + @scene.rims.size * 4
+}
+
+// The most that ink from this disk can measure once it's in the pocket. It's none if that's too
+// small to see, or out of view. If the disk gives no bound, the pocket's own size has to do.
+fn Search.bound(self, disk: Circle?, pocket: Route) -> Extent? {
+  some(source) = disk else return largest
+  image = pocket.warp.image(source) else return largest
+  size = try in_steps(2.0 * image.radius * @scene.frame.scale)
+  margin = @widest_pen / 2.0 * min(pocket.warp.most_stretch(source), 1.0)
+  if @scene.frame.shows(image.grown_by(margin)) { size } else { none }
+}
+
+// Traces a copy, queues it by its true size, and returns the effort that took.
+fn Search.measure(self, pocket: Frozen<Route>, index: Int, edit leads: Queue<Lead>) -> Int {
+  proved require @is_copy(pocket.value, index)
+  proved require every entry in leads.entries() { @is_sound(entry) }
+  claim every entry in leads.entries() { @is_sound(entry) }
+  claim leads.ceiling == old leads.ceiling
+  claim every entry in old leads.entries() { is_waiting(entry, leads) }
+
+  // The copy is queued, unless it's too small to see.
+  spec origin = @sources[index]
+  claim if origin.route.then(pocket.value) is some(way)
+      and 0 <= origin.figure < @scene.figures.value.size {
+    drawn = trace(@scene.figures.value[origin.figure], way, origin.route, @scene.frame)
+    if visible_size(drawn, @scene.frame) >= 0.15 {
+      any entry in leads.entries() {
+        entry.item is :traced(queued) and identical(queued.dashes, drawn)
+      }
+    }
+  }
+
+  source = @sources[index]
+  route = source.route.then(pocket.value) else panic("a source is never outside its last umbrella")
+  figure = @scene.figures.value[source.figure]
+  dashes = trace(figure, route, source.route, @scene.frame)
+  effort = (dashes.size + 2) * effort_per_dash
+  if in_steps(visible_size(dashes, @scene.frame)) is some(size) {
+    // If its bound was too low, smaller copies may have been drawn before it.
+    if size - slack > leads.ceiling { panic("a copy is never larger than its bound") }
+    curl = Curl { figure: source.figure, route, dashes, size }
+    leads.add(min(size, leads.ceiling), :traced(curl))
+  }
+
+  effort
+}
+
+fn in_steps(pixels: F64) -> Extent? {
+  claim (result is not none) == (pixels >= 0.15)
+  claim if result is some(steps) and pixels <= 900_000.0 {
+    (F64(steps) - pixels * 1024.0).abs() <= 1.01
+  }
+
+  if pixels >= least_size { (pixels * steps_per_pixel).to_int_clamped(0, largest) } else { none }
+}
+
+// The rest is for the claims, which write their limits out so that no slip in a constant moves
+// them.
+
 // Whether a lead's route is a true one, and a traced copy is waiting at its true size.
 spec fn Search.is_sound(self, entry: Entry<Lead>) -> Bool {
   match entry.item {
@@ -79,127 +233,35 @@ spec fn Search.is_true(self, curl: Curl) -> Bool {
     }
 }
 
-pub fn Weaver.new(take scene: Scene, budget: Size) -> Weaver {
-  claim result.budget == budget and not result.is_spent
-  claim identical(result.search.scene, scene)
-
-  sources = sources_of(scene.figures.value, scene.rims)
-  widest_pen = scene.figures.value.map(figure => figure.width).max() else 0.0
-  search = Search { scene, sources, widest_pen }
-  var leads = Queue<Lead>()
-  if not search.sources.is_empty() { leads.add(largest, :pocket(Frozen.of(Route.direct()))) }
-
-  Weaver { search, leads, budget }
+spec fn is_waiting(wanted: Entry<Lead>, leads: Queue<Lead>) -> Bool {
+  any entry in leads.entries() { identical(entry, wanted) }
 }
 
-pub fn Weaver.is_done(self) -> Bool { @is_spent or @leads.is_empty() }
-
-// The next copies to draw, which are as many as about this much effort finds.
-pub fn Weaver.advance(edit self, effort: Int) -> List<Curl> {
-  // To within a 64th of a pixel, each copy is no larger than any before it, in this call or an
-  // earlier one, and no smaller than anything that's still waiting.
-  claim every curl in result { @search.is_true(curl) }
-  claim every later in 0..result.size {
-    every earlier in 0..later { result[later].size <= result[earlier].size + 16 }
-  }
-
-  claim every curl in result { @leads.ceiling <= curl.size <= old @leads.ceiling + 16 }
-  claim @leads.ceiling <= old @leads.ceiling
-  claim identical(@search, old @search)
-
-  // The budget is never overdrawn, and once a copy doesn't fit, no smaller one gets what's left.
-  claim result.sum(curl => curl.dashes.size) == old @budget - @budget
-  claim if old @is_spent { result.is_empty() and @is_spent }
-
-  var curls = List<Curl>(), effort_left = effort
-  while effort_left > 0 and not @is_spent {
-    entry = @leads.take_largest() else break
-    match take entry.item {
-      :pocket(route) => effort_left -= @search.open(route, edit @leads)
-      :sketch(route, source) => effort_left -= @search.measure(route, source, edit @leads)
-      :traced(curl) if curl.dashes.size > @budget => @is_spent = true
-      :traced(curl) => {
-        @budget -= curl.dashes.size
-        effort_left -= curl.dashes.size * effort_per_dash
-        curls.push(curl)
-      }
-    }
-  }
-
-  curls
-}
-
-// Queues what's directly inside a pocket, and returns the effort that took. The outermost pocket
-// is the whole square. Nothing in a pocket is larger than the pocket, whose size is the ceiling.
-fn Search.open(self, pocket: Frozen<Route>, edit leads: Queue<Lead>) -> Int {
-  proved require pocket.follows(@scene.rims)
-  proved require every entry in leads.entries() { @is_sound(entry) }
-  claim every entry in leads.entries() { @is_sound(entry) }
-  claim leads.ceiling == old leads.ceiling
-
-  for index, source in @sources {
-    if pocket.turns.first() is some(umbrella) {
-      if not source.is_outside[umbrella] { continue }
-    } else if source.route.turns.is_empty() {
-      // This is the stroke itself, which is always drawn, and so isn't paid for.
-      continue
-    }
-
-    size = @bound(source.disk, pocket.value) else continue
-    leads.add(min(size, leads.ceiling), :sketch(pocket, index))
-  }
-
-  if pocket.turns.size < deepest_pocket {
-    for umbrella, rim in @scene.rims {
-      if pocket.turns.first() == umbrella { continue }
-      size = @bound(rim, pocket.value) else continue
-      inner = Route.through(@scene.rims, umbrella).then(pocket.value) else continue
-      leads.add(min(size, leads.ceiling), :pocket(Frozen.of(inner)))
-    }
-  }
-
-  @sources.size + @scene.rims.size * 4
-}
-
-// The most that ink from this disk can measure once it's in the pocket. It's none if that's too
-// small to see, or out of view. If the disk gives no bound, the queue uses the pocket's own size.
-fn Search.bound(self, disk: Circle?, pocket: Route) -> Extent? {
-  some(source) = disk else return largest
-  image = pocket.warp.image(source) else return largest
-  size = try in_steps(2.0 * image.radius * @scene.frame.scale)
-  margin = @widest_pen / 2.0 * min(pocket.warp.most_stretch(source), 1.0)
-  if @scene.frame.shows(image.grown_by(margin)) { size } else { none }
-}
-
-// Traces a copy, queues it by its true size, and returns the effort that took.
-fn Search.measure(self, pocket: Frozen<Route>, index: Int, edit leads: Queue<Lead>) -> Int {
-  proved require @is_copy(pocket.value, index)
-  proved require every entry in leads.entries() { @is_sound(entry) }
-  claim every entry in leads.entries() { @is_sound(entry) }
-  claim leads.ceiling == old leads.ceiling
+// Whether this source's copy in the pocket is waiting at its bound, if it has one there.
+spec fn Search.has_sketched(self, index: Int, pocket: Frozen<Route>, leads: Queue<Lead>) -> Bool {
+  require 0 <= index < @sources.size
 
   source = @sources[index]
-  route = source.route.then(pocket.value) else panic("a source is never outside its last umbrella")
-  figure = @scene.figures.value[source.figure]
-  dashes = trace(figure, route, source.route, @scene.frame)
-  effort = (dashes.size + 2) * effort_per_dash
-  if in_steps(visible_size(dashes, @scene.frame)) is some(size) {
-    // If its bound was too low, smaller copies may have been drawn before it.
-    if size - slack > leads.ceiling { panic("a copy is never larger than its bound") }
-    leads.add(
-      min(size, leads.ceiling),
-      :traced(Curl { figure: source.figure, route, dashes, size }),
-    )
+  is_there = match pocket.turns.first() {
+    some(umbrella) => source.is_outside.get(umbrella) == true
+    none => not source.route.turns.is_empty()
   }
 
-  effort
+  if is_there and @bound(source.disk, pocket.value) is some(size) {
+    is_waiting(Entry { size: min(size, leads.ceiling), item: :sketch(pocket, index) }, leads)
+  }
 }
 
-fn in_steps(pixels: F64) -> Extent? {
-  claim (result is not none) == (pixels >= 0.15)
-  claim if result is some(steps) and pixels <= 900_000.0 {
-    (F64(steps) - pixels * 1024.0).abs() <= 1.01
-  }
+// Whether this umbrella's reflection in the pocket is waiting at its bound, if it has one there.
+spec fn Search.has_nested(self, umbrella: Int, pocket: Frozen<Route>, leads: Queue<Lead>) -> Bool {
+  require 0 <= umbrella < @scene.rims.size
 
-  if pixels >= least_size { (pixels * steps_per_pixel).to_int_clamped(0, largest) } else { none }
+  if pocket.turns.first() != umbrella
+      and @bound(@scene.rims[umbrella], pocket.value) is some(size) {
+    any entry in leads.entries() {
+      entry.size == min(size, leads.ceiling)
+        and entry.item is :pocket(inner)
+        and inner.turns == [umbrella] + pocket.turns
+    }
+  }
 }
