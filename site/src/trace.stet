@@ -7,7 +7,7 @@ import ./plane { Bounds, Circle, Point }
 import ./route { Route }
 import ./source { strength_after }
 import ./stroke { Figure, Span }
-import ./warp { Warp }
+import ./warp { Warp, is_boxed_in }
 
 // These two are in pixels. A dash may be up to `tolerance` from the true curve.
 const longest_dash = 48.0
@@ -25,7 +25,7 @@ const least_span = 1e-9
 // A piece of line, in pixels. Each end is a round nib, so that the line can taper.
 pub type Dash { pub readonly from: Circle, pub readonly to: Circle }
   // No straight line can cross the picture.
-  claim @from.center.distance_to(@to.center) <= longest_dash
+  claim @from.center.distance_to(@to.center) <= 48.0
 
 fn Dash.shows_in(self, frame: Frame) -> Bool {
   max(@from.radius, @to.radius) >= faintest_radius
@@ -65,6 +65,8 @@ data Tracer { warp: Warp, thrown: Warp, strength: F64, width: F64, frame: Frame 
 // The dashes of a copy that show in the frame, in order along the stroke. `throws` is the route of
 // its source, with which `route` begins.
 pub fn trace(figure: Figure, route: Route, throws: Route, frame: Frame) -> List<Dash> {
+  claim every dash in result { is_clean(dash, route.warp, frame) }
+
   strength = strength_after(throws)
   tracer = Tracer { warp: route.warp, thrown: throws.warp, strength, width: figure.width, frame }
   var dashes = List<Dash>()
@@ -72,7 +74,21 @@ pub fn trace(figure: Figure, route: Route, throws: Route, frame: Frame) -> List<
   dashes
 }
 
+// Whether a dash joins the images of two points that don't have the pole between them.
+spec fn is_clean(dash: Dash, warp: Warp, frame: Frame) -> Bool {
+  any start: Point {
+    any end: Point {
+      identical(dash.from.center, frame.to_pixel(warp.apply(start)))
+        and identical(dash.to.center, frame.to_pixel(warp.apply(end)))
+        and not (warp is :inverted(inversion) and is_boxed_in(inversion.pole, start, end))
+    }
+  }
+}
+
 fn Tracer.follow(self, span: Span, edit dashes: List<Dash>) {
+  proved require every dash in dashes { is_clean(dash, @warp, @frame) }
+  claim every dash in dashes { is_clean(dash, @warp, @frame) }
+
   if @warp.image(span.disk) is some(image) {
     stretch = @warp.most_stretch(span.disk)
     if not @frame.shows(image.grown_by(@width / 2.0 * min(stretch, 1.0))) { return }

@@ -80,6 +80,20 @@ pub fn Warp.bend(self, disk: Circle) -> F64 {
 // sees them. The line between them is then thrown the long way round, so their images can't be
 // joined.
 pub fn Warp.separates(self, a: Point, b: Point) -> Bool {
+  // That's so whenever the line from one to the other runs through the pole.
+  claim if self is :inverted(inversion) and is_boxed_in(inversion.pole, a, b) { result }
+
   :inverted(it) = self else return false
   (a.x - it.pole.x) * (b.x - it.pole.x) + (a.y - it.pole.y) * (b.y - it.pole.y) <= 0.0
+}
+
+// Whether a point is in the box that has these two corners, as all of the line between them is.
+// Ink is never nearly as far out as the limit here.
+pub spec fn is_boxed_in(point: Point, a: Point, b: Point) -> Bool {
+  (a.x <= point.x <= b.x or b.x <= point.x <= a.x)
+    and (a.y <= point.y <= b.y or b.y <= point.y <= a.y)
+    and a.x.abs() <= 1e9
+    and a.y.abs() <= 1e9
+    and b.x.abs() <= 1e9
+    and b.y.abs() <= 1e9
 }
