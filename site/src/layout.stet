@@ -16,7 +16,18 @@ const hair = 1e-6
 // `hue` is the color of the canopy, in degrees round the color wheel.
 pub data Umbrella is Json { rim: Circle, hue: Int }
 
-pub fn are_clear(a: Circle, b: Circle) -> Bool { a.gap_to(b) >= -hair }
+pub fn are_clear(a: Circle, b: Circle) -> Bool {
+  // Rims that overlap by much over a millionth of a unit aren't clear, and any that touch are.
+  spec across = a.center.x - b.center.x
+  spec down = a.center.y - b.center.y
+  spec apart = (across * across + down * down).sqrt()
+  claim if is_in_bounds(a) and is_in_bounds(b) {
+    if result { apart >= a.radius + b.radius - 1.001e-6 } else { apart < a.radius + b.radius }
+  }
+
+  a.gap_to(b) >= -hair
+}
+
 pub fn are_touching(a: Circle, b: Circle) -> Bool { a.gap_to(b).abs() <= hair }
 
 fn is_in_bounds(rim: Circle) -> Bool {
