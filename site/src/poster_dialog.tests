@@ -1,6 +1,8 @@
 import test_tabs { BrowserTab, TestColor, TestFile, css, wait }
-import ./model { at }
-import ./square { drag_along, open_square }
+import ./model { at, reflected_along }
+import ./plane { Point }
+import ./png_file { Png, Rgb }
+import ./square { drag_along, open_square, two_rims }
 
 with test_tabs
 
@@ -30,6 +32,15 @@ fn png_size(file: TestFile) -> (u32?, u32?) {
   (file.body.be32(16), file.body.be32(20))
 }
 
+// The greenest color within a pixel of a point of the square, in a poster that has the origin in
+// its middle. A hairline is shared between two pixels, so one alone may be dim.
+fn color_in(png: Png, scale: F64, point: Point) -> Rgb {
+  pixel = at(F64(png.width), F64(png.height)) / 2.0 + point * scale
+  (x, y) = (pixel.x.to_int_clamped(), pixel.y.to_int_clamped())
+  List.filled_by(9, i => png.color_at(x + i % 3 - 1, y + i / 3 - 1)).max_by(color => color.g)
+    else panic("there are nine")
+}
+
 test "the preview frames the whole design, or what's on the screen" {
   tab = open_dialog()
 
@@ -56,6 +67,35 @@ test "the poster follows the screen in leaving off the umbrellas, and in its day
   tab.click("Daylight")
   tab.click("Save a poster")
   expect preview_color(tab, -0.08).g > 200 and preview_color(tab, -0.161).g < 160
+}
+
+fn download(tab: BrowserTab) -> Png {
+  tab.type("Paper", "A4")
+  tab.click("Download")
+  wait_for_download(tab)
+  Png(tab.downloads()[0].body)
+}
+
+test "the saved file shows the stroke, its reflections and the umbrellas" {
+  set_time_limit(120s)
+  tab = open_dialog()
+  png = download(tab)
+  expect (png.width, png.height) == (2480, 3508)
+
+  // The design is 1,000 wide, and fills 92% of the poster.
+  scale = 0.92 * 2480.0 / 1000.0
+  routes: List<List<Int>> = [[], [0], [1], [0, 1], [1, 0]]
+  for turns in routes {
+    expect color_in(png, scale, reflected_along(at(20.0, 80.0), turns, two_rims)).g > 150
+  }
+
+  for bare in [at(20.0, 120.0), at(40.0, 0.0), at(-160.0, 10.0)] {
+    expect color_in(png, scale, bare).g < 70
+  }
+
+  canopy = color_in(png, scale, at(-380.0, 20.0))
+  pavement = color_in(png, scale, at(-380.0, 300.0))
+  expect canopy.r > canopy.b and pavement.r < pavement.b
 }
 
 test "the largest poster is saved once, at the size that the dialog gives" {
