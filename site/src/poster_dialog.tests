@@ -1,8 +1,9 @@
 import test_tabs { BrowserTab, TestColor, TestFile, css, wait }
 import ./model { at, reflected_along }
+import ./patterns { Pattern }
 import ./plane { Point }
 import ./png_file { Png, Rgb }
-import ./square { drag_along, open_square, two_rims }
+import ./square { drag_along, lace_of, open_design, open_square, two_rims }
 
 with test_tabs
 
@@ -32,13 +33,18 @@ fn png_size(file: TestFile) -> (u32?, u32?) {
   (file.body.be32(16), file.body.be32(20))
 }
 
-// The greenest color within a pixel of a point of the square, in a poster that has the origin in
-// its middle. A hairline is shared between two pixels, so one alone may be dim.
+// A hairline is shared between two pixels, so one alone may be dim.
+fn colors_near(png: Png, pixel: Point) -> List<Rgb> {
+  (x, y) = (pixel.x.to_int_clamped(), pixel.y.to_int_clamped())
+  List.filled_by(9, i => png.color_at(x + i % 3 - 1, y + i / 3 - 1))
+}
+
+fn is_dark_near(png: Png, pixel: Point) -> Bool { colors_near(png, pixel).any(it => it.g < 190) }
+
+// The greenest color near a point of the square, in a poster that has the origin in its middle.
 fn color_in(png: Png, scale: F64, point: Point) -> Rgb {
   pixel = at(F64(png.width), F64(png.height)) / 2.0 + point * scale
-  (x, y) = (pixel.x.to_int_clamped(), pixel.y.to_int_clamped())
-  List.filled_by(9, i => png.color_at(x + i % 3 - 1, y + i / 3 - 1)).max_by(color => color.g)
-    else panic("there are nine")
+  colors_near(png, pixel).max_by(color => color.g) else panic("there are nine")
 }
 
 test "the preview frames the whole design, or what's on the screen" {
@@ -96,6 +102,23 @@ test "the saved file shows the stroke, its reflections and the umbrellas" {
   canopy = color_in(png, scale, at(-380.0, 20.0))
   pavement = color_in(png, scale, at(-380.0, 300.0))
   expect canopy.r > canopy.b and pavement.r < pavement.b
+}
+
+test "the saved file has a pattern's lace, down to curls of two pixels" {
+  set_time_limit(120s)
+  design = Pattern.rose_window.design()
+  tab = open_design(design)
+  for choice in ["Daylight", "Hide the umbrellas", "Save a poster"] { tab.click(choice) }
+  tab.type("Shape", "Square")
+  png = download(tab)
+
+  // The lace counts two printed pixels as one.
+  curls = lace_of(design, 1240.0, 1240.0, 10_000_000).filter(curl => curl.size >= 1024)
+  expect curls.size > 3000
+  expect curls.count(curl => not is_dark_near(png, curl.dashes[0].to.center * 2.0)) == 0
+
+  // The pavement isn't mistaken for ink.
+  for x in 5..2475 { expect not is_dark_near(png, at(F64(x), 40.0)) }
 }
 
 test "the largest poster is saved once, at the size that the dialog gives" {

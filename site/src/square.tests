@@ -2,9 +2,12 @@
 import json
 import test_tabs { BrowserTab, becomes_true, css, open_blank_tab, wait }
 import ./design { Design }
+import ./frame { Frame }
 import ./layout { Layout, Umbrella }
 import ./model { at, circle }
 import ./plane { Circle, Point }
+import ./stroke { figures_of }
+import ./weaver { Curl, Scene, Weaver }
 
 // The page opens with these in view, so it shows from -500 to 500 across, and a little more.
 pub const two_rims: List<Circle> = [circle(-300.0, 0.0, 200.0), circle(350.0, 0.0, 150.0)]
@@ -12,8 +15,12 @@ pub const two_rims: List<Circle> = [circle(-300.0, 0.0, 200.0), circle(350.0, 0.
 pub fn open_square() -> BrowserTab {
   var layout = Layout()
   for i, rim in two_rims { layout.add(Umbrella { rim, hue: 100 * i }) }
+  open_design(Design { layout })
+}
+
+pub fn open_design(design: Design) -> BrowserTab {
   tab = open_blank_tab()
-  tab.store(:local, "design", json.encode(Design { layout }))
+  tab.store(:local, "design", json.encode(design))
 
   // Without a GPU, the rain makes every step slow.
   tab.store(:local, "look", `{"is_raining":false}`)
@@ -63,6 +70,14 @@ pub fn has_ink(tab: BrowserTab, point: Point, canvas: Str = "#lace") -> Bool {
 
 pub fn saved_design(tab: BrowserTab) -> Design {
   json.try_decode<Design>(tab.stored(:local, "design") else "") else panic("no design is saved")
+}
+
+// The copies that a budget pays for, in a picture of this size that shows the whole design.
+pub fn lace_of(design: Design, width: F64, height: F64, budget: Size) -> List<Curl> {
+  frame = Frame.round(design.bounds(), width, height)
+  scene = Scene { figures: figures_of(design.strokes), rims: design.layout.rims(), frame }
+  var weaver = Weaver(scene, budget)
+  weaver.advance(Int.max_value())
 }
 
 pub fn tally(tab: BrowserTab) -> Text { tab.texts(css("#tally")).join("") }
