@@ -136,16 +136,23 @@ test "the largest poster is saved once, at the size that the dialog gives" {
 
 test "closing the dialog gives up a poster that's being woven" {
   set_time_limit(120s)
-  tab = open_dialog()
+
+  // This lace takes many frames to weave, and they come by the page's clock, which the test moves.
+  tab = open_design(Pattern.rose_window.design())
+  tab.click("Save a poster")
   tab.type("Paper", "A4")
+  tab.type("Shape", "Square")
   tab.set_frame_rate(1)
   tab.click("Download")
+  wait(3s)
   expect tab.is_visible("Weaving…")
-  tab.press("escape")
-  tab.set_frame_rate(60)
+  if each(true, false) { tab.press("escape") } else { tab.click("Cancel") }
+
+  // A larger poster that's begun later would arrive after that one.
   tab.click("Save a poster")
-  tab.type("Shape", "Square")
+  tab.type("Shape", "Portrait")
   tab.click("Download")
+  tab.set_frame_rate(60)
   wait_for_download(tab)
-  expect tab.downloads().map(file => file.name) == ["umbrellas-2480x2480.png"]
+  expect tab.downloads().map(file => file.name) == ["umbrellas-2480x3508.png"]
 }
