@@ -29,6 +29,24 @@ test "each stroke, drag and wash is one step to undo and redo" {
   expect saved_design(tab) == versions[1] and has_ink(tab, at(-175.0, 0.0))
 }
 
+test "Undo goes back 200 steps and no further" {
+  set_time_limit(5m)
+  tab = open_square()
+  tab.press("u")
+  var versions = List<Design>()
+  for step in 0..200 {
+    versions.push(saved_design(tab))
+    tab.press(if step % 2 == 0 { "u" } else { "delete" })
+  }
+
+  for version in reverse versions {
+    tab.press("ctrl+z")
+    expect saved_design(tab) == version
+  }
+
+  expect versions[0].layout.umbrellas.size == 3 and tab.is_disabled("Undo")
+}
+
 test "selecting an umbrella isn't a step, and undoing its arrival leaves nothing to remove" {
   tab = open_square()
   drag_along(tab, [at(-300.0, 0.0)])
