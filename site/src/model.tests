@@ -1,5 +1,6 @@
 // Slow and obvious geometry, written from the brief, for the tests to compare the real code with.
 import ./plane { Circle, Point }
+import ./stroke { Span }
 
 pub fn at(x: F64, y: F64) -> Point { Point { x, y } }
 pub fn circle(x: F64, y: F64, radius: F64) -> Circle { Circle { center: at(x, y), radius } }
@@ -16,6 +17,12 @@ pub fn reflected_along(point: Point, turns: [Int], rims: [Circle]) -> Point {
   var image = point
   for turn in turns { image = reflected(image, rims[turn]) }
   image
+}
+
+// The corners of a stroke, once it has been smoothed.
+pub fn path_of(span: Span) -> List<Point> {
+  [first, second] = span.halves[..] else return [span.from, span.to]
+  path_of(first) + path_of(second)[1..]
 }
 
 // The longer side of the box round some points.

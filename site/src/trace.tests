@@ -1,4 +1,6 @@
-import ./model { Turns, at, circle, longer_side, reflected_along, three_rims, without_repeats }
+import ./model {
+  Turns, at, circle, longer_side, path_of, reflected_along, three_rims, without_repeats,
+}
 import ./stroke { Stroke, Trail }
 
 // The origin of the square is at the pixel (500, 400).
@@ -170,5 +172,20 @@ test "a stroke through or near any pole is drawn all along its true image, and n
     // The rest of that circle is the image of the line beyond the stroke's ends.
     source = reflected_along(picture.to_square(dash.to.center), turns.reversed(), three_rims)
     expect source.distance_to_segment(from, to) < 1e-3
+  }
+}
+
+test "a slight wiggle is followed where it's magnified, even at the greatest zoom" {
+  // This is magnified 400 times, and thrown to x = 2,000.
+  scale = each(1.0, 300.0)
+  points = List.filled_by(21, i => at(5.0 + F64(i % 2) * 0.01 / scale, F64(i - 10) * 0.01 / scale))
+  figure = Figure.of(Stroke { points, ink: :rain, width: 8.0 })
+  rims = [circle(0.0, 0.0, 100.0)]
+  route = Route.through(rims, 0)
+  view = Frame { ..picture, center: at(2000.0, 0.0), scale }
+  dashes = trace(figure, route, route, view)
+  for corner in path_of(figure.span) {
+    image = view.to_pixel(reflected_along(corner, [0], rims))
+    expect dashes.any(dash => image.distance_to_segment(dash.from.center, dash.to.center) <= 0.26)
   }
 }

@@ -1,11 +1,11 @@
 import ./census { Counted, census_of }
 import ./layout { Layout }
-import ./model { at, circle, reflected_along, three_rims }
+import ./model { at, circle, path_of, reflected_along, three_rims }
 import ./patterns { Pattern }
 import ./plane { Bounds, Point }
 import ./shapes { wreath }
 import ./snap
-import ./stroke { Span, Stroke, Trail, ring }
+import ./stroke { Stroke, Trail, ring }
 
 const whole_square = Frame { center: Point {}, scale: 1.0, width: 1000.0, height: 800.0 }
 
@@ -66,8 +66,9 @@ test "a single umbrella makes a single copy" {
 test "a thick copy is drawn even if only its edge is in view" {
   // The copy runs along x = 50 and is 5 wide, and the view starts at x = 51.5.
   thick = Stroke { points: [at(200.0, -1.0), at(200.0, 1.0)], ink: :rain, width: 20.0 }
+  thin = Stroke { ..thick, width: 1.0 }
   scene = Scene {
-    figures: Frozen.of([Figure.of(thick)]),
+    figures: Frozen.of([Figure.of(thick), Figure.of(thin)]),
     rims: [circle(0.0, 0.0, 100.0)],
     frame: Frame { ..whole_square, center: at(101.5, 0.0), scale: 10.0 },
   }
@@ -122,6 +123,12 @@ test "a small budget draws the start of what a large one does, however the work 
   expect everything[..few.size + 1].sum(it => it.dashes.size) > 300
 }
 
+test "the budget is spent to its last dash" {
+  scene = scene_of(lines, three_rims)
+  cost = woven(scene)[..20].sum(it => it.dashes.size)
+  expect woven(scene, budget: cost).size == 20 and woven(scene, budget: cost - 1).size == 19
+}
+
 test "a chain runs on toward the point where two rims touch, for 300 reflections" {
   touching = [circle(-100.0, 0.0, 100.0), circle(100.0, 0.0, 100.0)]
   picture = Frame { ..whole_square, scale: 100.0 }
@@ -146,12 +153,6 @@ fn count_copies(length: F64) -> Int {
 test count_copies {
   0.59 => 0
   0.61 => 1
-}
-
-// The corners of a stroke, once it has been smoothed.
-fn path_of(span: Span) -> List<Point> {
-  [first, second] = span.halves[..] else return [span.from, span.to]
-  path_of(first) + path_of(second)[1..]
 }
 
 // Weaves a scene, and holds each route of up to `most_turns` against the census. Returns those
