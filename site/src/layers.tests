@@ -1,6 +1,7 @@
-import test_tabs { css }
+import test_tabs { css, wait }
+import ./model { at }
 import ./patterns { Pattern }
-import ./square { lace_of, open_design, settle, tally }
+import ./square { drag_along, lace_of, open_design, saved_design, settle, tally }
 
 test "the screen's budget pays for all of every pattern's lace, in a laptop's window" {
   set_time_limit(120s)
@@ -19,4 +20,22 @@ test "on a sharp screen, the lace grows until 200,000 dashes are spent" with tes
   curls = lace_of(design, 2.0 * stage.width, 2.0 * stage.height, 200_000)
   expect curls.sum(curl => curl.dashes.size) > 199_900
   expect tally(tab) == curls.size.with_noun("reflection", "reflections")
+}
+
+test "the lace grows over many frames, and is woven to the end again when a stroke is added"
+    with test_tabs {
+  set_time_limit(120s)
+  tab = open_design(Pattern.crossroads.design())
+  drag_along(tab, [at(0.0, 0.0), at(30.0, 10.0)])
+  stage = tab.bounding_box(css("#stage"))
+  design = saved_design(tab)
+  expect design.strokes.size == Pattern.crossroads.design().strokes.size + 1
+  finished = lace_of(design, stage.width, stage.height, 200_000).size
+  expect tally(tab) == finished.with_noun("reflection", "reflections")
+
+  tab.set_frame_rate(1)
+  tab.click("Daylight")
+  wait(2s)
+  so_far = tally(tab).cut(' ').0.replace(",", "").to_int() else panic("the tally is a number")
+  expect 0 < so_far < finished / 2 and tab.attribute(css("#tally"), "aria-busy") == "true"
 }
