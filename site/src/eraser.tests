@@ -1,6 +1,7 @@
 import test_tabs { BrowserTab }
-import ./model { at }
+import ./model { at, circle }
 import ./square { drag_along, has_ink, open_square, saved_design, two_rims }
+import ./stroke { Stroke, Trail }
 
 with test_tabs
 
@@ -47,4 +48,20 @@ test "a quick sweep erases what it passes over, and picking an ink brings back t
   tab.click("Rain ink")
   drag_along(tab, [at(0.0, -100.0), at(0.0, 100.0)])
   expect lines_left(tab) == [100.0, 0.0]
+}
+
+fn found_at(trails: [Trail], point: Point) -> Int? {
+  figures = trails.map(points => Figure.of(Stroke { points, ink: :rain, width: 3.5 }))
+  stroke_at(Frozen.of(figures), [circle(0.0, 0.0, 100.0)], point, 1.0)
+}
+
+test "where strokes cross, the eraser takes the one on top" {
+  crossing: List<Trail> = [[at(150.0, 0.0), at(250.0, 0.0)], [at(200.0, -50.0), at(200.0, 50.0)]]
+  expect found_at(crossing, at(200.0, 0.0)) == 1 and found_at(crossing, at(160.0, 0.0)) == 0
+}
+
+test "the eraser takes a thrown thread, but not where it's too faint to have been aimed at" {
+  // The thread's radius is 0.62 pixels at x = 200, and 0.055 at x = 1,000.
+  thrown: List<Trail> = [[at(5.0, 0.0), at(90.0, 0.0)]]
+  expect found_at(thrown, at(200.0, 0.0)) == 0 and found_at(thrown, at(1000.0, 0.0)) is none
 }

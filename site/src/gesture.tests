@@ -1,5 +1,5 @@
 import json
-import ./model { at }
+import ./model { at, circle }
 import ./patterns { Pattern }
 
 // Most places are among the umbrellas, and a few are far off the square.
@@ -30,4 +30,20 @@ test "any drag, at any zoom, leaves a design that can be saved and read back" (
   } else {
     expect after.strokes.is_empty() and after.layout.umbrellas.size == 4
   }
+}
+
+// Drags an umbrella until its rim is this many pixels from another's, and returns the gap it's
+// left.
+fn gap_after_drag(pixels: F64, pixel: F64) -> F64 {
+  var layout = Layout()
+  for x in [0.0, 2000.0] { snap.open(edit layout, circle(x, 0.0, 100.0)) }
+  var drag = Gesture.begin(Design { layout }, Kit {}, Touch(at(2000.0, 0.0), pixel))
+    else panic("the pen picks up an umbrella")
+  drag.move_to(Touch(at(200.0 + pixels * pixel, 0.0), pixel))
+  (drag.finish().layout.umbrellas[1].rim.center.x - 200.0) / pixel
+}
+
+test "rims snap from 12 pixels apart, at any zoom" {
+  pixel = each(10.0, 1.0, 0.01)
+  expect gap_after_drag(11.5, pixel) == 0.0 and gap_after_drag(12.5, pixel).is_near(12.5, 1e-6)
 }

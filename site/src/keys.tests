@@ -1,4 +1,5 @@
 import test_tabs { css }
+import ./design { Design }
 import ./model { at }
 import ./square {
   drag_along, has_ink, hold_along, open_square, point_to, saved_design, settle, two_rims,
@@ -22,6 +23,35 @@ test "keys walk an umbrella up to another and pull it free, and that's one step 
   expect tab.count(css(".bead")) == 1
   tab.press("ctrl+z")
   expect saved_design(tab).layout.rims() == two_rims and tab.is_disabled("Undo")
+}
+
+test "a run of nudges ends at another umbrella, another change or an Undo" {
+  set_time_limit(120s)
+  tab = open_square()
+  var versions: List<Design> = [saved_design(tab)]
+  runs: List<List<Text>> = [["n", "up", "up"], ["n", "up"], ["u"], ["n", "n", "up"]]
+  for run in runs {
+    for key in run { tab.press(key) }
+    versions.push(saved_design(tab))
+  }
+
+  // The last run is undone, and then the same umbrella is nudged again.
+  for key in ["ctrl+z", "n", "n", "down"] { tab.press(key) }
+  expect not versions.has(saved_design(tab))
+  for version in reverse versions[..4] {
+    tab.press("ctrl+z")
+    expect saved_design(tab) == version
+  }
+}
+
+test "keys don't move or resize a pinned umbrella" {
+  tab = open_square()
+  tab.click("Pin the umbrellas")
+  for key in ["n", "up", "]"] { tab.press(key) }
+  expect saved_design(tab).layout.rims() == two_rims
+  tab.click("Pin the umbrellas")
+  tab.press("up")
+  expect saved_design(tab).layout.rims() != two_rims
 }
 
 test "the arrows pan when nothing is selected, and Delete then does nothing" {

@@ -104,6 +104,17 @@ test "the saved file shows the stroke, its reflections and the umbrellas" {
   expect canopy.r > canopy.b and pavement.r < pavement.b
 }
 
+test "a saved close-up shows the middle of the screen" {
+  set_time_limit(120s)
+  tab = open_dialog()
+  tab.type("Show", "The middle of the screen")
+  png = download(tab)
+
+  // The screen shows 400 across its shorter side.
+  for x in [20.0, -175.0] { expect color_in(png, 2480.0 / 400.0, at(x, 0.0)).g > 200 }
+  expect color_in(png, 2480.0 / 400.0, at(0.0, 0.0)).g < 70
+}
+
 test "the saved file has a pattern's lace, down to curls of two pixels" {
   set_time_limit(120s)
   design = Pattern.rose_window.design()
