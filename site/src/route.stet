@@ -28,6 +28,7 @@ spec fn is_made_of(warp: Warp, turns: [Int], rims: [Circle]) -> Bool {
   }
 }
 
+// The grouping to use is the one that's cut where the two routes meet.
 proof fn runs_join(first: Route, second: Route, rims: [Circle]) {
   require first.follows(rims) and second.follows(rims)
   claim is_made_of(first.warp.then(second.warp), first.turns + second.turns, rims)
@@ -35,7 +36,6 @@ proof fn runs_join(first: Route, second: Route, rims: [Circle]) {
   turns = first.turns + second.turns
   cut = first.turns.size
   prove turns[..cut] == first.turns and turns[cut..] == second.turns
-  prove is_made_of(first.warp, turns[..cut], rims) and is_made_of(second.warp, turns[cut..], rims)
 }
 
 // The route of the stroke itself, which has no reflections.

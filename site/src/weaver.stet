@@ -94,6 +94,9 @@ pub fn Weaver.advance(edit self, effort: Int) -> List<Curl> {
   var curls = List<Curl>(), effort_left = effort
   while effort_left > 0 and not @is_spent {
     entry = @leads.take_largest() else break
+
+    // What's taken was one of those waiting, which are all sound.
+    prove @search.is_sound(entry)
     match take entry.item {
       :pocket(route) => effort_left -= @search.open(route, edit @leads)
       :sketch(route, source) => effort_left -= @search.measure(route, source, edit @leads)
