@@ -19,21 +19,38 @@ Patterns has five designs to start from, and the question mark lists the keys. E
 
 ## Its rules
 
-**No copy is reflected in the same umbrella twice in a row.** That's proved of every route, which is the list of umbrellas that a copy is drawn from (route.stet). That a route's formula puts ink where those mirrors would is only tested, against reflecting in one mirror at a time.
+The proofs are in the files named. They stop at the dashes that are handed to the canvas.
 
-**The drawing budget goes to the largest visible copies first.** A copy's size is the longer side of the box round its part that's in view, and the budget counts short straight dashes. It's proved that copies leave the queue from the largest to the smallest, that nothing still queued ranks above one that was drawn, that the budget is never overdrawn, and that once a copy doesn't fit, no smaller one is drawn (queue.stet, weaver.stet). That each copy is ranked by its true size, and that no larger one is missed, is only tested, against a search of every route of up to seven turns.
+**No copy is reflected in the same umbrella twice in a row.**
 
-**A stroke through a center is split cleanly, and throws no stray line.** It's proved that no dash is over 48 pixels long, and that the function which makes dashes never joins two points that have the center between them (trace.stet). For a deeper copy, that's the point which its reflections throw to infinity. That the dashes follow the true curve, to about a quarter of a pixel, and that the canvas's pen is lifted at the split, is only tested.
+- *Proved* (route.stet, source.stet, weaver.stet): no route, which is the list of umbrellas that a copy is reflected in, names one twice in a row. Each copy is its stroke, traced through a formula that was put together from just those umbrellas' mirrors, in that order.
+- *Only tested:* that the formulas for a mirror, and for one run of mirrors after another, put ink where real mirrors would. The tests reflect in one mirror at a time.
 
-**Umbrellas may touch, but never overlap.** That's proved of every layout, to within a millionth of a unit, and one that's read from storage is checked. It's also proved that moving or resizing an umbrella leaves the others alone, and is refused only if it would overlap one or be out of bounds (layout.stet). Choosing the place, and so the snap, is only tested.
+**The drawing budget goes to the largest visible copies first.** A copy's size is the longer side of the box round the middle of its line, wherever that's near enough for its ink to touch the picture. The budget counts short straight dashes, 200,000 for the screen and 800,000 for a poster. The search works from upper bounds on the sizes of the copies that it hasn't traced yet.
 
-The gestures, Undo, saving and everything on the screen are only tested, mostly by reading pixels back in Chromium. For a poster, the tests read the preview's pixels and the file's dimensions.
+- *Checked on every call* (weaver.stet): a copy that has been traced measures no more than its bound, give or take a 64th of a pixel for rounding. If one ever did, the weaving would stop with an error.
+- *Proved, given that check:* no copy measures over a 64th of a pixel more than one that was drawn before it.
+- *Proved* (queue.stet, weaver.stet): the queue loses nothing, and gives out its largest entry first. Looking inside an umbrella's reflection queues every other umbrella, and every stroke or thrown copy that was found to belong there, unless its bound says that it's out of view or too small, or the chain is 300 long. A traced copy that's large enough is queued, and isn't dropped before the budget is declared spent. The budget is never overdrawn, nothing is drawn once it's declared spent, and none of it goes to the strokes themselves.
+- *Only tested:* that a copy is measured truly, that the bounds and the thrown copies are right, that the search looks inside each reflection that it has queued, and that it stops only when the next copy doesn't fit. So it's only tested that **no larger copy is missed**. The tests compare the search with a census of every route (census.tests), from seven turns among three umbrellas to three among twelve, with ink that's thrown up to three times. They also follow a chain to its 300th link, and check that the budgets pay for all of every pattern, at 1,200 × 800 pixels and on the largest poster.
+
+**A stroke through a center is split cleanly, and throws no stray line.**
+
+- *Proved* (trace.stet, warp.stet): no dash is over 48 pixels long, and each one joins the images of two points that don't have the center between them. For a deeper copy, the center is the point which its reflections throw to infinity.
+- *Only tested:* that those points are on the stroke, that both halves are drawn and follow the true curve to about a quarter of a pixel, and that the canvas's pen is lifted at the split, for thin ink and thick.
+
+**Umbrellas may touch, but never overlap.**
+
+- *Proved* (layout.stet): that holds of every layout, to within about a millionth of a unit. Moving or resizing an umbrella leaves the others alone, and the layout refuses a place only if it overlaps one or is out of bounds.
+- *Checked as it's read:* a layout that comes from storage.
+- *Only tested:* choosing the place, and so the snap.
+
+The gestures, the eraser, the wearing out of ink, Undo and its 200 steps, saving, and everything on the screen are only tested, mostly by reading pixels back in Chromium. For a poster, the tests read the pixels of the preview and of saved A4 files, and the dimensions of the largest file. The message for a browser that can't make so large a picture is untested.
 
 ## Where the brief was silent
 
 - **Ink wears out when it's magnified.** An umbrella throws out any ink that's under it, and that may land under another and be thrown out again, without end. At full width those arcs buried the picture. So thrown ink gets thinner as it's stretched, and is gone at the fourth throw, along with that copy's own reflections. Ink that has worn away doesn't count as visible.
 - **Your own strokes are always drawn,** and cost none of the budget.
-- **The search stops** at copies under 0.15 pixels, and at 300 shrinking reflections.
+- **The search stops** at copies under 0.15 pixels, and at 300 shrinking reflections. So a chain ends about a 300th of a radius short of the point where two rims touch. Zoomed far in on that point, the gap shows, and the copies that would fill it aren't drawn, whatever their size.
 - **While you drag,** each frame draws what it has time for, largest first. The rest fills in when you stop, which takes a few seconds in a crowded design.
 
 ## The code
@@ -48,5 +65,7 @@ It's all in site/src.
 | The page's state | studio, viewport, weather |
 | Painting | brush, lace, scenery, colors, layers, poster, paper |
 | Controls and views | app, stage, marks, rain, panel, hint, keys, help, poster_dialog |
+
+The tests share model.tests and census.tests, which are slow and obvious geometry, square.tests, which drives the page, and png_file.tests and inflate.tests, which read a saved poster.
 
 It uses Stet's look, icons, dialog, menus, toasts, tooltips, shortcuts, extra/undo, extra/gestures and extra/zoomable's buttons. It leaves out extra/zoomable's frame, which enlarges a finished picture that has edges, and extra/panes, since the tools gain nothing from a wider panel.
