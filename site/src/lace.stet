@@ -40,7 +40,7 @@ pub fn Painting.advance(edit self, effort: Int) -> ignorable Int {
   curls = @weaver.advance(effort)
   for curl in curls {
     ink = @scene.figures.value[curl.figure].ink
-    brush.paint(@pen, curl.dashes, @sky.ink_color(ink, curl.route.turns.size))
+    brush.paint(@pen, curl.dashes, @sky.ink_color(ink, curl.route.depth))
   }
 
   curls.size

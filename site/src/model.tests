@@ -1,5 +1,6 @@
 // Slow and obvious geometry, written from the brief, for the tests to compare the real code with.
 import ./plane { Circle, Point }
+import ./route { Route }
 import ./stroke { Span }
 
 pub fn at(x: F64, y: F64) -> Point { Point { x, y } }
@@ -17,6 +18,20 @@ pub fn reflected_along(point: Point, turns: [Int], rims: [Circle]) -> Point {
   var image = point
   for turn in turns { image = reflected(image, rims[turn]) }
   image
+}
+
+// The mirrors that a route's formula really goes through. The point that it throws to infinity is
+// under the first of them, and that one's reflection of it is the same point for the rest.
+pub fn turns_of(route: Route, rims: [Circle]) -> List<Int> {
+  :inverted(inversion) = route.warp else return []
+  var turns = List<Int>(), pole = inversion.pole
+  for _ in 0..route.depth {
+    turn = rims.find_where(rim => rim.holds(pole)) else panic("a pole is under an umbrella")
+    turns.push(turn)
+    pole = reflected(pole, rims[turn])
+  }
+
+  turns
 }
 
 // The corners of a stroke, once it has been smoothed.

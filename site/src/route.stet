@@ -2,8 +2,16 @@
 import ./plane { Circle }
 import ./warp { Warp }
 
-// `turns` has the umbrellas' positions in the layout, in the order of the reflections.
-pub type Route { pub readonly turns: List<Int>, pub readonly warp: Warp }
+// `turns` has the umbrellas' positions in the layout, in the order of the reflections. The program
+// keeps only their number and their ends, so a long route costs no more than a short one.
+pub type Route {
+  pub readonly turns: ProofOnly<List<Int>>,
+  pub readonly depth: Int,
+  pub readonly first: Int?,
+  last: Int?,
+  pub readonly warp: Warp,
+}
+  claim @depth == @turns.size and @first == @turns.first() and @last == @turns.last()
   // No copy is reflected in the same umbrella twice in a row.
   claim every i in 1..@turns.size { @turns[i - 1] != @turns[i] }
 
@@ -42,14 +50,15 @@ proof fn runs_join(first: Route, second: Route, rims: [Circle]) {
 pub fn Route.direct() -> Route {
   claim result.turns.is_empty() and result.warp is :unchanged
 
-  Route { turns: [], warp: :unchanged }
+  Route { turns: proof_only([]), depth: 0, first: none, last: none, warp: :unchanged }
 }
 
 pub fn Route.through(rims: [Circle], umbrella: Int) -> Route {
   require 0 <= umbrella < rims.size
   claim result.turns == [umbrella] and result.follows(rims)
 
-  Route { turns: [umbrella], warp: Warp.mirror(rims[umbrella]) }
+  warp = Warp.mirror(rims[umbrella])
+  Route { turns: proof_only([umbrella]), depth: 1, first: umbrella, last: umbrella, warp }
 }
 
 // This route and then the next. It's none just when the next begins where this one ends.
@@ -62,7 +71,7 @@ pub fn Route.then(self, next: Route) -> Route? {
     }
   }
 
-  if not @turns.is_empty() and @turns.last() == next.turns.first() { return none }
+  if @depth > 0 and @last == next.first { return none }
   prove every rims: List<Circle> {
     if @follows(rims) and next.follows(rims) {
       is_made_of(@warp.then(next.warp), @turns + next.turns, rims)
@@ -71,5 +80,11 @@ pub fn Route.then(self, next: Route) -> Route? {
     if @follows(rims) and next.follows(rims) { runs_join(self, next, rims) }
   }
 
-  Route { turns: @turns + next.turns, warp: @warp.then(next.warp) }
+  Route {
+    turns: proof_only(@turns + next.turns),
+    depth: @depth + next.depth,
+    first: if @depth > 0 { @first } else { next.first },
+    last: if next.depth > 0 { next.last } else { @last },
+    warp: @warp.then(next.warp),
+  }
 }

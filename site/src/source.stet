@@ -15,7 +15,7 @@ const strengths = [1.0, 1.0, 0.4, 0.16]
 // stays out of, and `disk` holds all of it, unless it passes too near a center to have one.
 pub data Source { figure: Int, route: Route, is_outside: List<Bool>, disk: Circle? }
 
-pub fn strength_after(throws: Route) -> F64 { strengths[throws.turns.size] }
+pub fn strength_after(throws: Route) -> F64 { strengths[throws.depth] }
 
 pub fn sources_of(figures: [Figure], rims: [Circle]) -> List<Source> {
   claim every source in result { source.route.follows(rims) }
@@ -38,7 +38,7 @@ fn gather(index: Int, figure: Figure, route: Route, rims: [Circle], edit found: 
     under = route.warp.undone().image(rim) else continue
     if not figure.span.enters(under) {
       is_outside[umbrella] = true
-    } else if onward.turns.size < strengths.size {
+    } else if onward.depth < strengths.size {
       gather(index, figure, onward, rims, edit found)
     }
   }

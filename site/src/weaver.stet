@@ -128,9 +128,9 @@ fn Search.open(self, pocket: Frozen<Route>, edit leads: Queue<Lead>) -> Int {
   }
 
   for index, source in @sources {
-    if pocket.turns.first() is some(umbrella) {
+    if pocket.first is some(umbrella) {
       if not source.is_outside[umbrella] { continue }
-    } else if source.route.turns.is_empty() {
+    } else if source.route.depth == 0 {
       // This is the stroke itself, which is always drawn, and so isn't paid for.
       continue
     }
@@ -139,9 +139,9 @@ fn Search.open(self, pocket: Frozen<Route>, edit leads: Queue<Lead>) -> Int {
     leads.add(min(size, leads.ceiling), :sketch(pocket, index))
   }
 
-  if pocket.turns.size < deepest_pocket {
+  if pocket.depth < deepest_pocket {
     for umbrella, rim in @scene.rims {
-      if pocket.turns.first() == umbrella { continue }
+      if pocket.first == umbrella { continue }
       size = @bound(rim, pocket.value) else continue
       inner = Route.through(@scene.rims, umbrella).then(pocket.value) else continue
       leads.add(min(size, leads.ceiling), :pocket(Frozen.of(inner)))

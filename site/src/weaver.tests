@@ -1,6 +1,6 @@
 import ./census { Counted, census_of }
 import ./layout { Layout }
-import ./model { at, circle, path_of, reflected_along, three_rims }
+import ./model { at, circle, path_of, reflected_along, three_rims, turns_of }
 import ./patterns { Pattern }
 import ./plane { Bounds, Point }
 import ./shapes { wreath }
@@ -20,7 +20,9 @@ fn woven(scene: Scene, budget: Size = 1_000_000, effort: Int = 500) -> List<Curl
   curls
 }
 
-fn names(curls: [Curl]) -> List<(Int, List<Int>)> { curls.map(it => (it.figure, it.route.turns)) }
+fn names(curls: [Curl], rims: [Circle] = three_rims) -> List<(Int, List<Int>)> {
+  curls.map(it => (it.figure, turns_of(it.route, rims)))
+}
 
 // Every way to take from one to `most` turns among three umbrellas.
 fn all_turns(most: Int) -> List<List<Int>> {
@@ -59,7 +61,7 @@ const lines: List<Trail> = [
 
 test "a single umbrella makes a single copy" {
   curls = woven(scene_of([[at(200.0, -200.0), at(200.0, 200.0)]], [circle(0.0, 0.0, 100.0)]))
-  expect names(curls) == [(0, [0])]
+  expect names(curls, rims: [circle(0.0, 0.0, 100.0)]) == [(0, [0])]
   expect F64(curls[0].size) == 50.0 * steps_per_pixel
 }
 
@@ -73,7 +75,7 @@ test "a thick copy is drawn even if only its edge is in view" {
     frame: Frame { ..whole_square, center: at(101.5, 0.0), scale: 10.0 },
   }
 
-  expect names(woven(scene)) == [(0, [0])]
+  expect names(woven(scene), rims: scene.rims) == [(0, [0])]
 }
 
 expect woven(scene_of(lines, [])).is_empty()
@@ -99,7 +101,7 @@ test "any budget goes to the copies that a search of every route finds to be the
   }
 
   for curl in curls {
-    size = measured_size(lines[curl.figure], curl.route.turns, picture)
+    size = measured_size(lines[curl.figure], turns_of(curl.route, three_rims), picture)
     expect (F64(curl.size) / steps_per_pixel).is_near(size, 0.5 + size * 0.02)
   }
 }
@@ -136,10 +138,11 @@ test "a chain runs on toward the point where two rims touch, for 300 reflections
 
   // The nth link is about 100 / n from that point, so the 20th is the first in view on each side.
   // The 300th measures 0.44 pixels, so it isn't its size that makes it the last.
-  for links in 20..=300 { expect curls.count(it => it.route.turns.size == links) == 2 }
-  expect curls.all(it => it.route.turns.size <= 300)
-  for curl in curls.filter(it => it.route.turns.size > 20) {
-    start = picture.to_pixel(reflected_along(at(0.0, 20.0), curl.route.turns, touching))
+  for links in 20..=300 { expect curls.count(it => it.route.depth == links) == 2 }
+  expect curls.all(it => it.route.depth <= 300)
+  for curl in curls.filter(it => it.route.depth > 20) {
+    start =
+      picture.to_pixel(reflected_along(at(0.0, 20.0), turns_of(curl.route, touching), touching))
     expect curl.dashes[0].from.center.distance_to(start) < 1e-6
   }
 }
@@ -160,7 +163,10 @@ test count_copies {
 fn checked_by_census(scene: Scene, budget: Size, most_turns: Int) -> List<Counted> {
   var weaver = Weaver(scene, budget)
   curls = weaver.advance(Int.max_value())
-  var sizes = Map.of(curls, it => ((it.figure, it.route.turns), F64(it.size) / steps_per_pixel))
+  var sizes = Map.of(
+    curls,
+    it => ((it.figure, turns_of(it.route, scene.rims)), F64(it.size) / steps_per_pixel),
+  )
   expect sizes.size == curls.size
   cutoff = if weaver.is_spent { F64(weaver.leads.ceiling) / steps_per_pixel } else { 0.15 }
 
