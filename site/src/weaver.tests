@@ -131,20 +131,31 @@ test "the budget is spent to its last dash" {
   expect woven(scene, budget: cost).size == 20 and woven(scene, budget: cost - 1).size == 19
 }
 
-test "a chain runs on toward the point where two rims touch, for 300 reflections" {
+test "a chain runs on toward the point where two rims touch, until it's too small to see" {
   touching = [circle(-100.0, 0.0, 100.0), circle(100.0, 0.0, 100.0)]
   picture = Frame { ..whole_square, scale: 100.0 }
   curls = woven(scene_of([[at(0.0, 20.0), at(0.0, 100.0)]], touching, picture))
 
   // The nth link is about 100 / n from that point, so the 20th is the first in view on each side.
-  // The 300th measures 0.44 pixels, so it isn't its size that makes it the last.
-  for links in 20..=300 { expect curls.count(it => it.route.depth == links) == 2 }
-  expect curls.all(it => it.route.depth <= 300)
+  // It measures 40,000 / n² pixels, so the 516th is the last that's over 0.15.
+  for links in 20..=516 { expect curls.count(it => it.route.depth == links) == 2 }
+  expect curls.all(it => it.route.depth <= 516)
   for curl in curls.filter(it => it.route.depth > 20) {
     start =
       picture.to_pixel(reflected_along(at(0.0, 20.0), turns_of(curl.route, touching), touching))
     expect curl.dashes[0].from.center.distance_to(start) < 1e-6
   }
+}
+
+test "the greatest zoom on the point where two large rims touch is full of lace" {
+  set_time_limit(120s)
+  touching = [circle(-900.0, 0.0, 900.0), circle(900.0, 0.0, 900.0)]
+  picture = Frame { ..whole_square, scale: 300.0 }
+  curls = woven(scene_of([[at(0.0, 40.0), at(0.0, 300.0)]], touching, picture))
+
+  // The nth link is 270,000 / n pixels from that point, and measures 5,265,000 / n². So those in
+  // view run from the 540th, at 18 pixels, to the 5,924th.
+  expect curls.map(it => it.route.depth) == List.filled_by(2 * 5385, i => 540 + i / 2)
 }
 
 // The umbrella shrinks a short line at this distance to a quarter of its length.
