@@ -1,6 +1,8 @@
 import ./census { Counted, census_of }
 import ./layout { Layout }
-import ./model { at, circle, path_of, reflected_along, three_rims, turns_of }
+import ./model {
+  at, circle, longer_side, path_of, reflected, reflected_along, three_rims, turns_of,
+}
 import ./patterns { Pattern }
 import ./plane { Bounds, Point }
 import ./shapes { wreath }
@@ -258,6 +260,61 @@ test "no larger copy is missed in any crowd of umbrellas, wherever the stroke an
   center = at(F64(view.0), F64(view.1))
   picture = Frame { ..whole_square, center, scale: 1.0 + F64(view.2) / 16.0 }
   _ = checked_by_census(scene_of([points], layout.rims(), picture), 1500, 5)
+}
+
+// Reflects a stroke along some first turns, and then to and fro between the first two umbrellas,
+// one mirror at a time. No link of that chain may be missing if it's larger than the least that's
+// drawn.
+fn check_chain(scene: Scene, first_turns: [Int]) {
+  var weaver = Weaver(scene, 20_000), drawn = Map<Int, List<Route>>()
+  for curl in weaver.advance(Int.max_value()) {
+    drawn.get_or_insert(curl.route.depth, []).push(curl.route)
+  }
+
+  cutoff = if weaver.is_spent { F64(weaver.leads.ceiling) / steps_per_pixel } else { 0.15 }
+  span = scene.figures.value[0].span
+  var points = List.filled_by(9, i => span.from + (span.to - span.from) * (F64(i) / 8.0))
+  var turns = List<Int>(), next_check = 1
+  for depth in 1..=20_000 {
+    turn = first_turns.get(depth - 1) else if turns.last() == 0 { 1 } else { 0 }
+    turns.push(turn)
+    for edit point in points { point = reflected(point, scene.rims[turn]) }
+
+    // It takes as long to name a route as to follow it, so the checks thin out.
+    if depth < next_check { continue }
+    next_check = depth + depth / 8 + 1
+    pixels = points.map(it => scene.frame.to_pixel(it)).filter(it => scene.frame.has_pixel(it))
+
+    // A dash may stray by a quarter of a pixel, though hardly at all in a copy of about that size.
+    size = longer_side(pixels)
+    if size - min(size / 2.0, 0.5) <= cutoff { continue }
+    is_drawn = (drawn.get(depth) else []).any(route => turns_of(route, scene.rims) == turns)
+    expect (depth, size, is_drawn) == (depth, size, true)
+  }
+}
+
+test "no larger link is missed however deep a chain is, between rims that touch or nearly do" (
+  radii: (u8, u8),
+  place: (u8, u8, u8),
+  zoom: u8,
+  gap_choice: u8,
+) {
+  set_time_limit(120s)
+  gap = [0.0, 0.0, 1e-6, 1e-4, 0.01][Int(gap_choice) % 5]
+  (left, right) = (900.0 - F64(radii.0) * 3.43, 900.0 - F64(radii.1) * 3.43)
+  rims = [
+    circle(-left, 0.0, left),
+    circle(right + gap, 0.0, right),
+    circle(0.0, -2.0 * max(left, right), max(left, right)),
+  ]
+
+  // The stroke runs down the crack, from a hundredth of a unit to hundreds away from its narrowest.
+  near = 300.0 / 1.04.powi(Int(place.0))
+  line: Trail = [at(0.0, near), at(0.0, near * (4.0 - F64(place.1) / 86.0))]
+  scale = 600.0 / 1.03.powi(Int(zoom))
+  picture = Frame { ..whole_square, center: at(F64(place.2) / scale, 0.0), scale }
+  firsts: List<List<Int>> = [[0], [1], [2, 0], [0, 2, 1]]
+  check_chain(scene_of([line], rims, picture), firsts[Int(gap_choice) / 5 % 4])
 }
 
 // The weaver panics if a copy is larger than its bound, so this looks for one where rounding is
