@@ -30,8 +30,8 @@ The proofs are in the files named. They stop at the dashes that are handed to th
 
 - *Checked on every call* (weaver.stet): a copy that has been traced measures no more than its bound, give or take a 64th of a pixel for rounding. If one ever did, the weaving would stop with an error.
 - *Proved, given that check:* no copy measures over a 64th of a pixel more than one that was drawn before it.
-- *Proved* (queue.stet, weaver.stet): the queue loses nothing, and gives out its largest entry first. Looking inside an umbrella's reflection queues every other umbrella, and every stroke or thrown copy that was found to belong there, unless its bound says that it's out of view or too small, or the chain is 300 long. A traced copy that's large enough is queued, and isn't dropped before the budget is declared spent. The budget is never overdrawn, nothing is drawn once it's declared spent, and none of it goes to the strokes themselves.
-- *Only tested:* that a copy is measured truly, that the bounds and the thrown copies are right, that the search looks inside each reflection that it has queued, and that it stops only when the next copy doesn't fit. So it's only tested that **no larger copy is missed**. The tests compare the search with a census of every route (census.tests), from seven turns among three umbrellas to three among twelve, with ink that's thrown up to three times. They also follow a chain to its 300th link, and check that the budgets pay for all of every pattern, at 1,200 × 800 pixels and on the largest poster.
+- *Proved* (queue.stet, weaver.stet): the queue loses nothing, and gives out its largest entry first. Looking inside an umbrella's reflection queues every other umbrella, and every stroke or thrown copy that was found to belong there, unless its bound says that it's out of view or too small, or the chain has reached its limit (see below). A traced copy that's large enough is queued, and isn't dropped before the budget is declared spent. The budget is never overdrawn, nothing is drawn once it's declared spent, and none of it goes to the strokes themselves.
+- *Only tested:* that a copy is measured truly, that the bounds and the thrown copies are right, that the search looks inside each reflection that it has queued, and that it stops only when the next copy doesn't fit. So it's only tested that **no larger copy is missed**. The tests compare the search with a census of every route (census.tests), from seven turns among three umbrellas to three among twelve, with ink that's thrown up to three times. They also follow chains between touching rims for up to 20,000 links, one mirror at a time, and check that the budgets pay for all of every pattern, at 1,200 × 800 pixels and on the largest poster.
 
 **A stroke through a center is split cleanly, and throws no stray line.**
 
@@ -50,7 +50,7 @@ The gestures, the eraser, the wearing out of ink, Undo and its 200 steps, saving
 
 - **Ink wears out when it's magnified.** An umbrella throws out any ink that's under it, and that may land under another and be thrown out again, without end. At full width those arcs buried the picture. So thrown ink gets thinner as it's stretched, and is gone at the fourth throw, along with that copy's own reflections. Ink that has worn away doesn't count as visible.
 - **Your own strokes are always drawn,** and cost none of the budget.
-- **The search stops** at copies under 0.15 pixels, and at 300 shrinking reflections. So a chain ends about a 300th of a radius short of the point where two rims touch. Zoomed far in on that point, the gap shows, and the copies that would fill it aren't drawn, whatever their size.
+- **The search stops** at copies under 0.15 pixels, and at 100,000 shrinking reflections. A chain only gets that far if ink runs almost exactly through the point where two rims touch, and it then ends a 100,000th of a radius short. The limit is 2,000 if any rims overlap by more than a ten-billionth of a unit, which the layout allows and the snap doesn't cause.
 - **While you drag,** each frame draws what it has time for, largest first. The rest fills in when you stop, which takes a few seconds in a crowded design.
 
 ## The code
@@ -60,7 +60,7 @@ It's all in site/src.
 | For | Read |
 |-|-|
 | The mirrors | plane, warp, route |
-| From a stroke to its copies | stroke, source, queue, weaver, trace, frame |
+| From a stroke to its copies | stroke, source, queue, weaver, neck, trace, frame |
 | Changing a design | design, layout, snap, gesture, eraser, patterns, shapes |
 | The page's state | studio, viewport, weather |
 | Painting | brush, lace, scenery, colors, layers, poster, paper |

@@ -15,6 +15,12 @@ const strengths = [1.0, 1.0, 0.4, 0.16]
 // stays out of, and `disk` holds all of it, unless it passes too near a center to have one.
 pub data Source { figure: Int, route: Route, is_outside: List<Bool>, disk: Circle? }
 
+// It's false only if the middle of this copy's line stays out of the disk.
+pub fn Source.may_enter(self, figures: [Figure], disk: Circle) -> Bool {
+  before = @route.warp.undone().image(disk) else return true
+  figures[@figure].span.enters(before)
+}
+
 pub fn strength_after(throws: Route) -> F64 { strengths[throws.depth] }
 
 pub fn sources_of(figures: [Figure], rims: [Circle]) -> List<Source> {

@@ -5,22 +5,20 @@
 // copy of each source and a few smaller pockets. Nothing in a pocket is larger than the pocket,
 // so it needn't be opened until everything larger has been drawn, or at all if it's out of view.
 import ./frame { Frame }
+import ./neck { Neck, deepest_among, necks_of }
 import ./plane { Circle }
 import ./queue { Entry, Extent, Queue, largest }
 import ./route { Route }
 import ./source { Source, sources_of }
 import ./stroke { Figure }
 import ./trace { Dash, trace, visible_size }
+import ./warp { Warp }
 
 // The queue's sizes are whole numbers, which count this many to a pixel.
 const steps_per_pixel = 1024.0
 
 // A copy that's smaller than this many pixels isn't drawn.
 const least_size = 0.15
-
-// Pockets shrink very slowly toward a point where two rims touch, so the search stops at this many
-// reflections. That leaves the last 300th of a radius bare, which shows only when zoomed far in.
-const deepest_pocket = 300
 
 // Rounding may make a copy measure this much more than the pocket that it's in. It's a 64th of a
 // pixel.
@@ -48,7 +46,14 @@ pub type Weaver {
 }
   claim every entry in @leads.entries() { @search.is_sound(entry) }
 
-type Search { scene: Scene, sources: List<Source>, widest_pen: F64 }
+type Search {
+  scene: Scene,
+  sources: List<Source>,
+  necks: List<Neck>,
+  deepest: Size,
+  widest_pen: F64,
+}
+  claim @deepest == deepest_among(@scene.rims)
   claim every source in @sources { source.route.follows(@scene.rims) }
 
 pub fn Weaver.new(take scene: Scene, budget: Size) -> Weaver {
@@ -57,7 +62,9 @@ pub fn Weaver.new(take scene: Scene, budget: Size) -> Weaver {
 
   sources = sources_of(scene.figures.value, scene.rims)
   widest_pen = scene.figures.value.map(figure => figure.width).max() else 0.0
-  search = Search { scene, sources, widest_pen }
+  necks = necks_of(scene.rims, scene.figures.value, sources)
+  deepest = deepest_among(scene.rims)
+  search = Search { scene, sources, necks, deepest, widest_pen }
   var leads = Queue<Lead>()
   if not search.sources.is_empty() { leads.add(largest, :pocket(Frozen.of(Route.direct()))) }
 
@@ -123,7 +130,7 @@ fn Search.open(self, pocket: Frozen<Route>, edit leads: Queue<Lead>) -> Int {
 
   // No source or umbrella is passed over, unless its bound says that it can't be seen.
   claim every index in 0..@sources.size { @has_sketched(index, pocket, leads) }
-  claim if pocket.turns.size < 300 {
+  claim if pocket.turns.size < @deepest {
     every umbrella in 0..@scene.rims.size { @has_nested(umbrella, pocket, leads) }
   }
 
@@ -139,12 +146,14 @@ fn Search.open(self, pocket: Frozen<Route>, edit leads: Queue<Lead>) -> Int {
     leads.add(min(size, leads.ceiling), :sketch(pocket, index))
   }
 
-  if pocket.depth < deepest_pocket {
-    for umbrella, rim in @scene.rims {
+  if pocket.depth < @deepest {
+    for umbrella in 0..@scene.rims.size {
       if pocket.first == umbrella { continue }
-      size = @bound(rim, pocket.value) else continue
-      inner = Route.through(@scene.rims, umbrella).then(pocket.value) else continue
+      size = @inner_bound(umbrella, pocket.value) else continue
+      inner = Route.through(@scene.rims, umbrella).then(pocket.value)
+        else panic("this umbrella isn't the pocket's first")
       leads.add(min(size, leads.ceiling), :pocket(Frozen.of(inner)))
+      prove @has_nested(umbrella, pocket, leads)
     }
   }
 
@@ -159,6 +168,18 @@ fn Search.bound(self, disk: Circle?, pocket: Route) -> Extent? {
   size = try in_steps(2.0 * image.radius * @scene.frame.scale)
   margin = @widest_pen / 2.0 * min(pocket.warp.most_stretch(source), 1.0)
   if @scene.frame.shows(image.grown_by(margin)) { size } else { none }
+}
+
+// The same for all that's in this umbrella's reflection in the pocket.
+fn Search.inner_bound(self, umbrella: Int, pocket: Route) -> Extent? {
+  rim = @scene.rims[umbrella]
+  size = try @bound(rim, pocket)
+  first = pocket.first else return size
+  neck = @necks.first_where(it => it.joins(umbrella, first)) else return size
+  reach = neck.reach(Warp.mirror(rim).then(pocket.warp)) else return size
+  image = pocket.warp.image(rim) else return size
+  if not @scene.frame.shows(image.grown_by(@widest_pen / 2.0 * reach.stretch)) { return none }
+  min(size, try in_steps(reach.size * @scene.frame.scale))
 }
 
 // Traces a copy, queues it by its true size, and returns the effort that took.
@@ -259,8 +280,7 @@ spec fn Search.has_sketched(self, index: Int, pocket: Frozen<Route>, leads: Queu
 spec fn Search.has_nested(self, umbrella: Int, pocket: Frozen<Route>, leads: Queue<Lead>) -> Bool {
   require 0 <= umbrella < @scene.rims.size
 
-  if pocket.turns.first() != umbrella
-      and @bound(@scene.rims[umbrella], pocket.value) is some(size) {
+  if pocket.turns.first() != umbrella and @inner_bound(umbrella, pocket.value) is some(size) {
     any entry in leads.entries() {
       entry.size == min(size, leads.ceiling)
         and entry.item is :pocket(inner)

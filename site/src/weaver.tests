@@ -155,9 +155,20 @@ test "the greatest zoom on the point where two large rims touch is full of lace"
   picture = Frame { ..whole_square, scale: 300.0 }
   curls = woven(scene_of([[at(0.0, 40.0), at(0.0, 300.0)]], touching, picture))
 
-  // The nth link is 270,000 / n pixels from that point, and measures 5,265,000 / n². So those in
-  // view run from the 540th, at 18 pixels, to the 5,924th.
-  expect curls.map(it => it.route.depth) == List.filled_by(2 * 5385, i => 540 + i / 2)
+  // The nth link is about 270,000 / n pixels from that point, and measures 5,265,000 / n². The tip
+  // of the 539th just shows, the 540th measures 18 pixels, and the 5,924th is the last over 0.15.
+  expect curls.map(it => it.route.depth).sorted() == List.filled_by(2 * 5386, i => 539 + i / 2)
+}
+
+// This stroke runs right through the point of contact, so its links are whole circles, which shrink
+// as slowly as any can.
+test "a chain ends at 100,000 links, or at 2,000 where rounding has let the rims overlap" {
+  set_time_limit(120s)
+  (overlap, links) = [(0.0, 100_000), (1e-6, 2000)][each(0..2)]
+  rims = [circle(-48.0, 0.0, 48.0), circle(48.0 - overlap, 0.0, 48.0)]
+  picture = Frame { ..whole_square, scale: 2000.0, width: 100.0, height: 100.0 }
+  curls = woven(scene_of([[at(0.0, -50.0), at(0.0, 50.0)]], rims, picture), budget: 10_000_000)
+  expect curls.map(it => it.route.depth).max() == links
 }
 
 // The umbrella shrinks a short line at this distance to a quarter of its length.
@@ -327,14 +338,16 @@ test "rounding never makes a copy larger than its bound" (
   zoom: u8,
   is_thick: Bool,
   looks_at: u8,
+  overlap_choice: u8,
 ) {
   set_time_limit(120s)
   contact = at(18_000.0, -17_000.0)
   along = Point.around(F64(angle) / 256.0)
+  overlap = [1e-6, 1e-6, 9e-11, 0.0, -1e-6][Int(overlap_choice) % 5]
   (first, second) = (24.0 + F64(radii.0) * 3.43, 900.0 - F64(radii.1) * 3.43)
   rims = [
     Circle { center: contact - along * first, radius: first },
-    Circle { center: contact + along * (second - 1e-6), radius: second },
+    Circle { center: contact + along * (second - overlap), radius: second },
     circle(-20_000.0, 20_000.0, 24.0),
   ]
 
