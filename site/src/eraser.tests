@@ -65,3 +65,11 @@ test "the eraser takes a thrown thread, but not where it's too faint to have bee
   thrown: List<Trail> = [[at(5.0, 0.0), at(90.0, 0.0)]]
   expect found_at(thrown, at(200.0, 0.0)) == 0 and found_at(thrown, at(1000.0, 0.0)) is none
 }
+
+test "the eraser finds a reflection that's deep in a chain" {
+  figure = Figure.of(Stroke { points: [at(0.0, 40.0), at(0.0, 300.0)], ink: :rain, width: 3.5 })
+  touching = [circle(-900.0, 0.0, 900.0), circle(900.0, 0.0, 900.0)]
+
+  // The 2,000th link is here, and it's over a pixel long.
+  expect stroke_at(Frozen.of([figure]), touching, at(0.45, 0.0), 1.0 / 300.0) == 0
+}
