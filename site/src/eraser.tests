@@ -1,5 +1,7 @@
+import random
 import test_tabs { BrowserTab }
 import ./model { at, circle }
+import ./shapes { wreath }
 import ./square { drag_along, has_ink, open_square, saved_design, two_rims }
 import ./stroke { Stroke, Trail }
 
@@ -72,4 +74,30 @@ test "the eraser finds a reflection that's deep in a chain" {
 
   // The 2,000th link is here, and it's over a pixel long.
   expect stroke_at(Frozen.of([figure]), touching, at(0.45, 0.0), 1.0 / 300.0) == 0
+}
+
+test "wherever the screen shows a plain reflection, the eraser finds a stroke" (
+  seed: u8,
+  crowd: u8,
+  zoom: u8,
+) {
+  set_time_limit(120s)
+  var dice = random.new(seed)
+  figures = Frozen.of(List.filled_by(1 + Int(crowd) / 6, _ => {
+    from = at(dice.float() - 0.5, dice.float() - 0.5) * 900.0
+    to = from + Point.around(dice.float()) * 400.0
+    Figure.of(Stroke { points: [from, to], ink: :rain, width: 3.5 })
+  }))
+
+  // The view is of a point where two rims touch.
+  rims = wreath(8, 320.0) + wreath(4, 115.0)
+  center = rims[0].center.halfway_to(rims[1].center)
+  screen = Frame { center, scale: 0.8 * 1.02.powi(Int(zoom)), width: 1000.0, height: 800.0 }
+  var weaver = Weaver(Scene { figures, rims, frame: screen }, 3000)
+  curls = weaver.advance(Int.max_value())
+  for index in 0..curls.size by 40 {
+    nib = curls[index].dashes[curls[index].dashes.size / 2].to
+    if curls[index].size < 1024 or nib.radius < 0.2 { continue }
+    expect stroke_at(figures, rims, screen.to_square(nib.center), 1.0 / screen.scale) is not none
+  }
 }
