@@ -87,6 +87,13 @@ test "a stroke through the center is split in two, and each half runs off the pi
   expect dashes.all(dash => 0.0 < dash.to.radius <= dashes[0].from.radius)
 }
 
+test "both halves of a slanting stroke through the center are drawn" {
+  dashes = in_unit_mirror([at(-12.0, -29.0), at(12.0, 29.0)])
+  expect dashes.any(dash => dash.to.center.y <= 0.0)
+  expect dashes.any(dash => dash.from.center.y >= 800.0)
+  expect count_breaks(dashes) == 1
+}
+
 expect in_unit_mirror([at(0.0, 0.0), at(0.0, 0.0)]).is_empty()
 
 test "a copy's size leaves out what's off the picture" {
