@@ -182,6 +182,23 @@ test "a stroke through or near any pole is drawn all along its true image, and n
   }
 }
 
+test "a stroke that starts at a center, or has its middle there, is drawn wherever its image shows" (
+  end: (i8, i8),
+  is_through: Bool,
+  along: u8,
+  zoom: u8,
+) {
+  // The stroke is at least 20 long, so that the part that's looked at hasn't been drawn out too thin.
+  to = at(20.0 + F64(end.0).abs() * 0.73, F64(end.1) * 0.73)
+  points: Trail = [if is_through { to * -1.0 } else { Point {} }, to]
+  rims = [circle(0.0, 0.0, 100.0)]
+  route = Route.through(rims, 0)
+  center = reflected_along(to / (1.0 + F64(along) / 32.0), [0], rims)
+  view = Frame { ..picture, center, scale: 0.5 * 1.025.powi(Int(zoom)) }
+  dashes = trace(Figure.of(Stroke { points, ink: :rain, width: 100.0 }), route, route, view)
+  expect dashes.any(it => at(500.0, 400.0).distance_to_segment(it.from.center, it.to.center) < 0.26)
+}
+
 test "a slight wiggle is followed where it's magnified, even at the greatest zoom" {
   // This is magnified 400 times, and thrown to x = 2,000.
   scale = each(1.0, 300.0)

@@ -40,5 +40,26 @@ test "a disk's rim lands on the rim of its image" (drawn: Turns, angle: u8) {
   expect warp.stretch_at(on_rim) <= warp.most_stretch(disk) * 1.000001
 }
 
+// Whatever is outside a disk's image is never looked for, by the tracing, the search or the eraser.
+test "a disk's image holds all of the disk, however near its rim comes to the pole" (
+  x: i8,
+  y: i8,
+  angle: u8,
+) {
+  rim = circle(0.0, 0.0, 100.0)
+  center = at(1.0 + F64(x).abs() * 0.37, F64(y) * 0.37)
+  for digits in 1..=18 {
+    disk = Circle { center, radius: center.length() * (1.0 - 0.1.powi(digits)) }
+    image = Warp.mirror(rim).image(disk)
+    if digits <= 6 { expect image is not none }
+    holder = image else continue
+
+    // This is a ten-thousandth inside the far side of the disk.
+    inside = center
+      + center.times(Point.around(F64(angle) / 1024.0)) * (disk.radius / center.length() * 0.9999)
+    expect holder.holds(reflected_along(inside, [0], [rim]))
+  }
+}
+
 expect Warp.mirror(circle(0.0, 0.0, 100.0)).image(circle(5.0, 0.0, 10.0)) is none
 expect Warp.mirror(circle(0.0, 0.0, 100.0)).image(circle(10.0, 0.0, 10.0)) is none
