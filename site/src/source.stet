@@ -41,7 +41,8 @@ fn gather(index: Int, figure: Figure, route: Route, rims: [Circle], edit found: 
     onward = route.then(Route.through(rims, umbrella)) else continue
 
     // Ink in this disk is what the route puts under the umbrella.
-    under = route.warp.undone().image(rim) else continue
+    under = route.warp.undone().image(rim)
+      else panic("distant marks land well inside the last umbrella, and so clear of this one")
     if not figure.span.enters(under) {
       is_outside[umbrella] = true
     } else if onward.depth < strengths.size {

@@ -188,7 +188,8 @@ test "a stroke that starts at a center, or has its middle there, is drawn wherev
   along: u8,
   zoom: u8,
 ) {
-  // The stroke is at least 20 long, so that the part that's looked at hasn't been drawn out too thin.
+  // The stroke is at least 20 long, so that the part that's looked at hasn't been drawn out too
+  // thin.
   to = at(20.0 + F64(end.0).abs() * 0.73, F64(end.1) * 0.73)
   points: Trail = [if is_through { to * -1.0 } else { Point {} }, to]
   rims = [circle(0.0, 0.0, 100.0)]

@@ -45,12 +45,13 @@ pub fn Warp.undone(self) -> Warp {
   :inverted(Inversion { ..it, pole: it.focus, focus: it.pole, power: it.facing(it.power) })
 }
 
-// Where a disk goes. It's none if the disk holds the pole, and so is turned inside out.
+// Where a disk goes. It's none if the disk holds the pole, and so is turned inside out, or so
+// nearly does that the image would be too large for rounding to leave its rim in the right place.
 pub fn Warp.image(self, disk: Circle) -> Circle? {
   :inverted(it) = self else return disk
   offset = it.facing(disk.center - it.pole)
   room = offset.dot(offset) - disk.radius * disk.radius
-  if room <= 0.0 { return none }
+  if room <= offset.dot(offset) * 1e-9 { return none }
   Circle {
     center: it.focus + it.power.times(offset.conjugate()) / room,
     radius: it.power.length() * disk.radius / room,
