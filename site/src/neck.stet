@@ -12,33 +12,34 @@ import ./warp { Warp }
 // Rims that touch may really be a hair apart, and then a chain ends up to this far from the point.
 const leeway = 0.1
 
-// Two umbrellas that touch. A chain between them reflects sources and other umbrellas, and none of
-// those is inside `clearing`, whose center is the point of contact.
-pub type Neck { first: Int, second: Int, clearing: Circle }
+// Two umbrellas that touch at `point`. Each source that a chain between them can reflect stays at
+// least its own clearance from there. They and the other umbrellas all stay `least_clearance` away.
+pub type Neck { first: Int, second: Int, point: Point, clearances: List<F64>, least_clearance: F64 }
 
-// The most that a copy can measure, in the square's units, and the most that its line is stretched.
-pub data Reach { size: F64, stretch: F64 }
+// A disk that holds a copy, and the most that its line is stretched.
+pub data Reach { disk: Circle, stretch: F64 }
 
 pub fn necks_of(rims: [Circle], figures: [Figure], sources: [Source]) -> List<Neck> {
   var found = List<Neck>()
   for second, rim in rims {
     for first in 0..second {
       if not are_touching(rims[first], rim) { continue }
-      center = rim.center.toward(rims[first].center, rim.radius)
-      var radius = max(rim.radius, rims[first].radius)
+      point = rim.center.toward(rims[first].center, rim.radius)
+      var clearances = List.filled(sources.size, 0.0), least_clearance = F64.infinity()
+      for i, source in sources {
+        if not (source.is_outside[first] or source.is_outside[second]) { continue }
+        var disk = Circle { center: point, radius: rim.radius }
+        while disk.radius > leeway and source.may_enter(figures, disk) { disk.radius /= 2.0 }
+        clearances[i] = disk.radius
+        least_clearance = min(least_clearance, disk.radius)
+      }
+
       for i, other in rims {
         if i == first or i == second { continue }
-        radius = min(radius, center.distance_to(other.center) - other.radius)
+        least_clearance = min(least_clearance, point.distance_to(other.center) - other.radius)
       }
 
-      for source in sources {
-        if not (source.is_outside[first] or source.is_outside[second]) { continue }
-        while radius > leeway and source.may_enter(figures, Circle { center, radius }) {
-          radius /= 2.0
-        }
-      }
-
-      found.push(Neck { first, second, clearing: Circle { center, radius } })
+      found.push(Neck { first, second, point, clearances, least_clearance })
     }
   }
 
@@ -47,16 +48,38 @@ pub fn necks_of(rims: [Circle], figures: [Figure], sources: [Source]) -> List<Ne
 
 pub fn Neck.joins(self, a: Int, b: Int) -> Bool { (min(a, b), max(a, b)) == (@first, @second) }
 
-// The limits on every copy in a pocket of this chain. It's none for one too shallow to have any.
-//
-// A warp takes whatever is at least `room` from its pole to within power / room of its focus. Each
-// further turn in these two umbrellas lessens the power, and brings the pole nearer to the point of
-// contact, so the same holds all the way down.
-pub fn Neck.reach(self, pocket: Warp) -> Reach? {
+// How far a pocket's pole is from the point of contact. The deeper in this chain, the nearer.
+fn Neck.distance_to(self, pocket: Warp) -> F64 {
+  if pocket is :inverted(it) { it.pole.distance_to(@point) } else { F64.infinity() }
+}
+
+pub fn nearest_neck(necks: [Neck], pocket: Warp) -> Int? {
+  var nearest: Int? = none, least = F64.infinity()
+  for index, neck in necks {
+    distance = neck.distance_to(pocket)
+    if distance < least { (nearest, least) = (index, distance) }
+  }
+
+  nearest
+}
+
+// The limits on one source's copy in a pocket. It's none if the pocket isn't deep enough for any.
+pub fn Neck.source_reach(self, source: Int, pocket: Warp) -> Reach? {
+  @reach(@clearances[source], pocket)
+}
+
+// Each further turn in these two umbrellas lessens a warp's power, and brings its pole nearer. So
+// no copy in the rest of the chain is wider than this disk or stretched more, though it's
+// elsewhere.
+pub fn Neck.chain_reach(self, pocket: Warp) -> Reach? { @reach(@least_clearance, pocket) }
+
+// A warp takes whatever is at least `room` from its pole to within power / room of its focus.
+fn Neck.reach(self, clearance: F64, pocket: Warp) -> Reach? {
   :inverted(it) = pocket else return none
-  room = @clearing.radius - leeway - it.pole.distance_to(@clearing.center)
+  room = clearance - leeway - @distance_to(pocket)
   if room <= 0.0 { return none }
-  Reach { size: 2.0 * it.power.length() / room, stretch: it.power.length() / (room * room) }
+  radius = it.power.length() / room
+  Reach { disk: Circle { center: it.focus, radius }, stretch: radius / room }
 }
 
 // How many reflections the search goes to. Rims that overlap by the layout's hair have a chain that

@@ -5,7 +5,7 @@
 // copy of each source and a few smaller pockets. Nothing in a pocket is larger than the pocket,
 // so it needn't be opened until everything larger has been drawn, or at all if it's out of view.
 import ./frame { Frame }
-import ./neck { Neck, deepest_among, necks_of }
+import ./neck { Neck, Reach, deepest_among, nearest_neck, necks_of }
 import ./plane { Circle }
 import ./queue { Entry, Extent, Queue, largest }
 import ./route { Route }
@@ -134,7 +134,10 @@ fn Search.open(self, pocket: Frozen<Route>, edit leads: Queue<Lead>) -> Int {
     every umbrella in 0..@scene.rims.size { @has_nested(umbrella, pocket, leads) }
   }
 
+  neck = nearest_neck(@necks, pocket.warp)
   for index, source in @sources {
+    invariant every done in 0..index { @has_sketched(done, pocket, leads) }
+
     if pocket.first is some(umbrella) {
       if not source.is_outside[umbrella] { continue }
     } else if source.route.depth == 0 {
@@ -142,12 +145,15 @@ fn Search.open(self, pocket: Frozen<Route>, edit leads: Queue<Lead>) -> Int {
       continue
     }
 
-    size = @bound(source.disk, pocket.value) else continue
+    size = @source_bound(index, pocket.value, neck) else continue
     leads.add(min(size, leads.ceiling), :sketch(pocket, index))
   }
 
   if pocket.depth < @deepest {
     for umbrella in 0..@scene.rims.size {
+      invariant every index in 0..@sources.size { @has_sketched(index, pocket, leads) }
+      invariant every done in 0..umbrella { @has_nested(done, pocket, leads) }
+
       if pocket.first == umbrella { continue }
       size = @inner_bound(umbrella, pocket.value) else continue
       inner = Route.through(@scene.rims, umbrella).then(pocket.value)
@@ -165,21 +171,32 @@ fn Search.open(self, pocket: Frozen<Route>, edit leads: Queue<Lead>) -> Int {
 fn Search.bound(self, disk: Circle?, pocket: Route) -> Extent? {
   some(source) = disk else return largest
   image = pocket.warp.image(source) else return largest
-  size = try in_steps(2.0 * image.radius * @scene.frame.scale)
-  margin = @widest_pen / 2.0 * min(pocket.warp.most_stretch(source), 1.0)
-  if @scene.frame.shows(image.grown_by(margin)) { size } else { none }
+  @bound_within(image, Reach { disk: image, stretch: pocket.warp.most_stretch(source) })
 }
 
-// The same for all that's in this umbrella's reflection in the pocket.
+// The most that ink can measure if it has these limits, and is somewhere in `place`.
+fn Search.bound_within(self, place: Circle, reach: Reach) -> Extent? {
+  size = try in_steps(2.0 * reach.disk.radius * @scene.frame.scale)
+  margin = @widest_pen / 2.0 * min(reach.stretch, 1.0)
+  if @scene.frame.shows(place.grown_by(margin)) { size } else { none }
+}
+
+// The bound for one source's copy in the pocket, whose nearest neck is at this position.
+fn Search.source_bound(self, index: Int, pocket: Route, neck: Int?) -> Extent? {
+  size = try @bound(@sources[index].disk, pocket)
+  reach = @necks[neck else return size].source_reach(index, pocket.warp) else return size
+  min(size, try @bound_within(reach.disk, reach))
+}
+
+// The bound for all that's in this umbrella's reflection in the pocket.
 fn Search.inner_bound(self, umbrella: Int, pocket: Route) -> Extent? {
   rim = @scene.rims[umbrella]
   size = try @bound(rim, pocket)
   first = pocket.first else return size
   neck = @necks.first_where(it => it.joins(umbrella, first)) else return size
-  reach = neck.reach(Warp.mirror(rim).then(pocket.warp)) else return size
+  reach = neck.chain_reach(Warp.mirror(rim).then(pocket.warp)) else return size
   image = pocket.warp.image(rim) else return size
-  if not @scene.frame.shows(image.grown_by(@widest_pen / 2.0 * reach.stretch)) { return none }
-  min(size, try in_steps(reach.size * @scene.frame.scale))
+  min(size, try @bound_within(image, reach))
 }
 
 // Traces a copy, queues it by its true size, and returns the effort that took.
@@ -271,7 +288,8 @@ spec fn Search.has_sketched(self, index: Int, pocket: Frozen<Route>, leads: Queu
     none => not source.route.turns.is_empty()
   }
 
-  if is_there and @bound(source.disk, pocket.value) is some(size) {
+  if is_there
+      and @source_bound(index, pocket.value, nearest_neck(@necks, pocket.warp)) is some(size) {
     is_waiting(Entry { size: min(size, leads.ceiling), item: :sketch(pocket, index) }, leads)
   }
 }

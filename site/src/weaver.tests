@@ -328,6 +328,35 @@ test "no larger link is missed however deep a chain is, between rims that touch 
   check_chain(scene_of([line], rims, picture), firsts[Int(gap_choice) / 5 % 4])
 }
 
+test "the bounds near a point of contact only save effort, and lose no copy" (
+  crowd: [(i8, i8, u8); 4],
+  corners: [(i8, i8); 3],
+  view: (i8, i8, u8),
+) {
+  set_time_limit(120s)
+  var layout = Layout()
+  for (x, y, r) in crowd {
+    snap.open(edit layout, circle(F64(x) / 4.0, F64(y) / 4.0, 24.0 + F64(r) / 8.0))
+  }
+
+  // The picture is small, and the point is in it or just outside.
+  contact = snap.contacts(layout).first()?.point else Point {}
+  scale = 1.0 + F64(view.2) / 32.0
+  center = contact + at(F64(view.0), F64(view.1)) / 4.0 / scale
+  points = corners.map(((x, y)) => contact + at(F64(x), F64(y)))
+  scene = Scene {
+    figures: Frozen.of([Figure.of(Stroke { points, ink: :rain, width: 8.0 })]),
+    rims: layout.rims(),
+    frame: Frame { center, scale, width: 40.0, height: 40.0 },
+  }
+
+  var without_necks = Weaver(scene, 1_000_000)
+  without_necks.search.necks.clear()
+  expected = without_necks.advance(Int.max_value())
+  expect names(woven(scene), rims: scene.rims).sorted()
+    == names(expected, rims: scene.rims).sorted()
+}
+
 // The weaver panics if a copy is larger than its bound, so this looks for one where rounding is
 // worst: far out on the square, with rims that overlap by a hair, at the scale of a close-up
 // poster.
