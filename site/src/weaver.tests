@@ -196,7 +196,15 @@ fn checked_by_census(scene: Scene, budget: Size, most_turns: Int) -> List<Counte
 
   var needed = List<Counted>()
   for index, figure in scene.figures.value {
-    for counted in census_of(path_of(figure.span), scene.rims, scene.frame, most_turns) {
+    path = path_of(figure.span)
+    var counts = census_of(path, scene.rims, scene.frame, most_turns)
+
+    // Near a center, a whole loop can be thrown out between two of the census's specks.
+    if counts.any(it => (sizes.get((index, it.turns)) else 0.0) > it.most) {
+      counts = census_of(path, scene.rims, scene.frame, most_turns, speck_count: 5000)
+    }
+
+    for counted in counts {
       size = sizes.swap_remove((index, counted.turns))
       if size is some(drawn) { expect counted.least <= drawn <= counted.most }
       if counted.least <= cutoff { continue }
@@ -271,6 +279,17 @@ test "no larger copy is missed in any crowd of umbrellas, wherever the stroke an
   center = at(F64(view.0), F64(view.1))
   picture = Frame { ..whole_square, center, scale: 1.0 + F64(view.2) / 16.0 }
   _ = checked_by_census(scene_of([points], layout.rims(), picture), 1500, 5)
+}
+
+test "a loop that's thrown out from a very short piece of a stroke is measured too" {
+  set_time_limit(120s)
+  var layout = Layout()
+  snap.open(edit layout, circle(-25.0, -110.0, 24.0))
+  for _ in 0..4 { snap.open(edit layout, circle(0.0, 0.0, 24.0)) }
+  bent: Trail = [at(0.137, -182.291), at(-53.863, 1.709), at(0.137, -0.291)]
+  scene = scene_of([bent], layout.rims())
+  expect names(woven(scene, budget: 1500), rims: scene.rims).has((0, [0, 2, 4, 1, 3]))
+  _ = checked_by_census(scene, 1500, 5)
 }
 
 // Reflects a stroke along some first turns, and then to and fro between the first two umbrellas,
