@@ -20,8 +20,15 @@ pub fn stroke_at(figures: Frozen<List<Figure>>, rims: [Circle], center: Point, p
   on_top = figures.value.find_last_where(it => not trace(it, direct, direct, window).is_empty())
   if on_top is some(index) { return index }
 
-  var weaver = Weaver(Scene { figures, rims, frame: window }, 1000)
-  weaver.advance(10_000).first_where(curl => is_plain_to_see(curl))?.figure
+  // Only the whole search can say that nothing is there, and so small a picture needs no budget.
+  var weaver = Weaver(Scene { figures, rims, frame: window }, 1_000_000_000)
+  while not weaver.is_done() {
+    if weaver.advance(1).first_where(curl => is_plain_to_see(curl)) is some(curl) {
+      return curl.figure
+    }
+  }
+
+  none
 }
 
 fn is_plain_to_see(curl: Curl) -> Bool { curl.dashes.any(dash => dash.to.radius >= least_radius) }
