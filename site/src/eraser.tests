@@ -52,6 +52,16 @@ test "a quick sweep erases what it passes over, and picking an ink brings back t
   expect lines_left(tab) == [100.0, 0.0]
 }
 
+test "a sweep erases each of several strokes that are close together, and one that it ends on" {
+  tab = open_square()
+  for x in [18.0, 22.0, 77.0] { drag_along(tab, [at(x, -100.0), at(x, 100.0)]) }
+  tab.click("Erase")
+  drag_along(tab, [at(-40.0, 90.0), at(50.0, 90.0)])
+  expect lines_left(tab) == [77.0]
+  drag_along(tab, [at(90.0, 90.0), at(77.0, 90.0)])
+  expect lines_left(tab).is_empty()
+}
+
 fn found_at(trails: [Trail], point: Point) -> Int? {
   figures = trails.map(points => Figure.of(Stroke { points, ink: :rain, width: 3.5 }))
   stroke_at(Frozen.of(figures), [circle(0.0, 0.0, 100.0)], point, 1.0)
