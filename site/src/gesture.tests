@@ -47,3 +47,34 @@ test "rims snap from 12 pixels apart, at any zoom" {
   pixel = each(10.0, 1.0, 0.01)
   expect gap_after_drag(11.5, pixel) == 0.0 and gap_after_drag(12.5, pixel).is_near(12.5, 1e-6)
 }
+
+// A fence of upright strokes is swept across, in any number of moves and at any slant.
+test "a sweep erases every stroke that it crosses, and none that it stays well short of" (
+  posts: List<u8>,
+  moves: [u8; 3],
+  slant: i8,
+) {
+  pixel = each(4.0, 1.0, 0.01)
+  strokes = posts.map(x => {
+    points = [at(F64(x), -400.0) * pixel, at(F64(x), 400.0) * pixel]
+    Frozen.of(Stroke { points, ink: :rain, width: pixel })
+  })
+
+  start = Touch(at(-20.0, 0.0) * pixel, pixel)
+  var drag = Gesture.begin(Design { strokes }, Kit { tool: :eraser }, start)
+    else panic("the eraser works on the design")
+  for x in moves.sorted() { drag.move_to(Touch(at(F64(x), F64(slant)) * pixel, pixel)) }
+  end = F64(moves.max() else 0)
+  left = drag.finish().strokes.map(stroke => (stroke.points[0].x / pixel).round())
+  expect left.all(x => x > end)
+  expect left.count(x => x > end + 8.0) == posts.count(x => F64(x) > end + 8.0)
+}
+
+test "a tap that trembles erases only the stroke on top" {
+  stroke = Frozen.of(Stroke { points: [at(0.0, -50.0), at(0.0, 50.0)], ink: :rain, width: 1.0 })
+  design = Design { strokes: [stroke, stroke] }
+  var drag = Gesture.begin(design, Kit { tool: :eraser }, Touch(Point {}, 1.0))
+    else panic("the eraser works on the design")
+  for y in [3.0, -4.0, 6.0] { drag.move_to(Touch(at(0.0, y), 1.0)) }
+  expect drag.finish().strokes.size == 1
+}
