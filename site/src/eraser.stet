@@ -12,16 +12,23 @@ pub const eraser_size = 14.0
 // A thread that's thinner than this, in pixels, is too faint to have been aimed at.
 const least_radius = 0.1
 
+fn window_at(center: Point, pixel: F64) -> Frame {
+  Frame { center, scale: 1.0 / pixel, width: eraser_size, height: eraser_size }
+}
+
+// The position in `figures` of the top stroke that's under the eraser itself, and not by reflection.
+pub fn top_stroke_at(figures: [Figure], center: Point, pixel: F64) -> Int? {
+  (direct, window) = (Route.direct(), window_at(center, pixel))
+  figures.find_last_where(it => not trace(it, direct, direct, window).is_empty())
+}
+
 // Returns the stroke's position in `figures`. The stroke on top is found first, and then the
 // largest reflection, by weaving a picture that's just the size of the eraser.
 pub fn stroke_at(figures: Frozen<List<Figure>>, rims: [Circle], center: Point, pixel: F64) -> Int? {
-  window = Frame { center, scale: 1.0 / pixel, width: eraser_size, height: eraser_size }
-  direct = Route.direct()
-  on_top = figures.value.find_last_where(it => not trace(it, direct, direct, window).is_empty())
-  if on_top is some(index) { return index }
+  if top_stroke_at(figures.value, center, pixel) is some(index) { return index }
 
   // Only the whole search can say that nothing is there, and so small a picture needs no budget.
-  var weaver = Weaver(Scene { figures, rims, frame: window }, 1_000_000_000)
+  var weaver = Weaver(Scene { figures, rims, frame: window_at(center, pixel) }, 1_000_000_000)
   while not weaver.is_done() {
     if weaver.advance(1).first_where(curl => is_plain_to_see(curl)) is some(curl) {
       return curl.figure

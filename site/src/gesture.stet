@@ -1,6 +1,6 @@
 // What a press, a drag and a release do to a design.
 import ./design { Design }
-import ./eraser { eraser_size, stroke_at }
+import ./eraser { eraser_size, stroke_at, top_stroke_at }
 import ./layout { Layout, square_reach }
 import ./plane { Circle, Point }
 import ./snap
@@ -114,16 +114,25 @@ pub fn Gesture.move_to(edit self, touch: Touch) {
 }
 
 // Rubs at even steps, so that a quick sweep misses nothing, and a still hand erases no more.
+// They're short enough that the last one covers the pointer. Each takes all the strokes that it
+// touches, but only one by its reflection, since a patch of fine lace has every stroke in it.
 fn Rubbing.rub_toward(edit self, edit design: Design, touch: Touch) {
-  step = eraser_size * touch.pixel
+  step = eraser_size / 2.0 * touch.pixel
   while @last.distance_to(touch.point) >= step {
     @rub(edit design, @last.toward(touch.point, step), touch.pixel)
+    while top_stroke_at(@figures.value, @last, touch.pixel) is some(index) {
+      @erase(edit design, index)
+    }
   }
 }
 
 fn Rubbing.rub(edit self, edit design: Design, point: Point, pixel: F64) {
   @last = point
   index = stroke_at(@figures, design.layout.rims(), point, pixel) else return
+  @erase(edit design, index)
+}
+
+fn Rubbing.erase(edit self, edit design: Design, index: Int) {
   _ = design.strokes.remove(index)
   _ = @figures.edit_value(it => it.remove(index))
 }
