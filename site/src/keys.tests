@@ -77,6 +77,14 @@ test "Escape or Undo drops a drag, and the rest of that drag does nothing" {
   expect saved_design(tab) == before and has_ink(tab, at(0.0, 0.0))
 }
 
+test "pressing U partway through a stroke doesn't lose the stroke" {
+  tab = open_square()
+  hold_along(tab, [at(20.0, -100.0), at(20.0, 100.0)])
+  tab.press("u")
+  tab.pointer_up()
+  expect saved_design(tab).strokes.size == 1
+}
+
 test "deleting an umbrella while it's held doesn't bring it back when it's let go" {
   tab = open_square()
   hold_along(tab, [at(350.0, 0.0), at(300.0, 100.0)])

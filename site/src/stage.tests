@@ -2,7 +2,8 @@
 import test_tabs { BrowserTab, css, wait }
 import ./model { at, reflected_along }
 import ./square {
-  drag_along, has_ink, open_square, pixel_of, saved_design, settle, tally, two_rims,
+  drag_along, has_ink, hold_along, open_square, point_to, pixel_of, saved_design, settle, tally,
+  two_rims,
 }
 
 with test_tabs
@@ -87,4 +88,14 @@ test "a touch that's interrupted changes nothing, and the next one works" {
   put_finger(tab, at(100.0, 0.0), 1)
   tab.finger_up()
   expect saved_design(tab).strokes.size == 2
+}
+
+test "a hand that rests on the screen doesn't take back a stroke that a mouse or a pen is drawing" {
+  tab = open_square()
+  hold_along(tab, [at(20.0, -100.0), at(20.0, 0.0)])
+  put_finger(tab, at(100.0, 300.0), 1)
+  tab.finger_up()
+  point_to(tab, at(20.0, 100.0))
+  tab.pointer_up()
+  expect saved_design(tab).strokes.map(it => it.points.size) == [3]
 }
