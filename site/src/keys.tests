@@ -85,6 +85,23 @@ test "pressing U partway through a stroke doesn't lose the stroke" {
   expect saved_design(tab).strokes.size == 1
 }
 
+test "a stroke that's being drawn is kept through every key but Escape and Undo" {
+  set_time_limit(120s)
+  tab = open_square()
+  var kept = 0
+  for command in commands + synonyms {
+    if command.id is :let_go | :undo { continue }
+
+    // This leaves something to redo, and the pen and the view as they were.
+    for key in ["u", "ctrl+z", "p", "0"] { tab.press(key) }
+    hold_along(tab, [at(20.0, -100.0), at(20.0, 100.0)])
+    tab.press(command.keys.replace("mod", "ctrl").replace("plus", "+"))
+    tab.pointer_up()
+    kept += 1
+    expect (command.label, saved_design(tab).strokes.size) == (command.label, kept)
+  }
+}
+
 test "deleting an umbrella while it's held doesn't bring it back when it's let go" {
   tab = open_square()
   hold_along(tab, [at(350.0, 0.0), at(300.0, 100.0)])

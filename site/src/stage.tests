@@ -99,3 +99,23 @@ test "a hand that rests on the screen doesn't take back a stroke that a mouse or
   tab.pointer_up()
   expect saved_design(tab).strokes.map(it => it.points.size) == [3]
 }
+
+test "no touch changes a stroke that a mouse or a pen is drawing, or moves the view under it" {
+  set_time_limit(120s)
+  tab = open_square()
+  hold_along(tab, [at(20.0, -100.0), at(20.0, 0.0)])
+  (fingers, slides, is_cancelled) = (each(1, 2), each(false, true), each(false, true))
+  for finger in 1..=fingers { put_finger(tab, at(100.0 * F64(finger), 300.0), finger) }
+  if slides { slide_finger(tab, at(-100.0, 250.0), 1) }
+  if is_cancelled {
+    tab.cancel_touch()
+  } else {
+    for finger in 1..=fingers { tab.finger_up(finger: finger) }
+  }
+
+  point_to(tab, at(20.0, 100.0))
+  tab.pointer_up()
+  expect saved_design(tab).strokes
+      .map(it => it.points.map(point => (point.x.round(), point.y.round())))
+    == [[(20.0, -100.0), (20.0, 0.0), (20.0, 100.0)]]
+}
