@@ -11,7 +11,7 @@ import ./viewport
 import ./weather
 
 // What the pointers that are down are doing.
-type Role = resting | editing(pointer: Int) | steering
+type Role = resting | editing(pointer: Int, is_finger: Bool) | steering
 
 var pointers = gestures.Pointers.new()
 var role = Role.resting
@@ -49,12 +49,16 @@ fn touch_of(event: PointerEvent) -> Touch? {
   Touch(frame.to_square(Point { x: event.x, y: event.y }), 1.0 / frame.scale)
 }
 
+fn is_editing(event: PointerEvent) -> Bool { @role == :editing(event.id, event.touch) }
+
 // The first pointer works on the design. Any other button, or a second finger, moves the view, and
 // takes back what the first finger began.
 fn press(event: PointerEvent) {
+  // Someone who's drawing with a pen may rest their hand on the screen.
+  if event.touch and @role is :editing(_, false) { return }
   @pointers.press(event)
   if @pointers.count() == 1 and event.button == 0 and studio.kit.tool != :hand {
-    @role = :editing(event.id)
+    @role = :editing(event.id, event.touch)
     studio.press(touch_of(event) else return)
   } else {
     @role = :steering
@@ -65,19 +69,19 @@ fn press(event: PointerEvent) {
 fn move(event: PointerEvent) {
   touch = touch_of(event) else return
   @hover = if event.touch { none } else { touch }
-  if @role == :editing(event.id) { studio.move(touch) }
+  if is_editing(event) { studio.move(touch) }
   if @pointers.move(event) is some(motion) and @role == :steering { viewport.follow(motion) }
 }
 
 fn lift(event: PointerEvent) {
   @pointers.lift(event)
-  if @role == :editing(event.id) { studio.release() }
+  if is_editing(event) { studio.release() }
   if @pointers.count() == 0 { @role = :resting }
 }
 
 fn interrupt(event: PointerEvent) {
   @pointers.cancel(event)
-  studio.cancel()
+  if is_editing(event) { studio.cancel() }
   if @pointers.count() == 0 { @role = :resting }
 }
 

@@ -81,6 +81,7 @@ pub fn undo_step() {
 }
 
 pub fn redo_step() {
+  if @is_dragging { return }
   var restored = copy @saved.value
   if @history.redo(edit restored) { @saved.set(restored) }
   let_go()
@@ -102,6 +103,7 @@ pub fn clear_ink() { commit(Design { ..@saved.value, strokes: [] }) }
 
 // If the only room for it is off the screen, the view pulls back to show it.
 pub fn add_umbrella() {
+  if @is_dragging { return }
   wanted = viewport.place_for_umbrella() else return
   var changed = copy @saved.value
   if not snap.open(edit changed.layout, wanted) { return }
