@@ -46,6 +46,13 @@ test "an umbrella that's pushed into its nook stays exactly where it was" {
   expect layout == before
 }
 
+test "a rim that snaps back to its neighbor leaves the umbrella exactly as it was" {
+  var layout = layout_of(shapes.wreath(5, 318.0))
+  before = copy layout
+  resize(edit layout, 0, layout.umbrellas[0].rim.grown_by(-5.0), 12.0)
+  expect layout == before
+}
+
 fn resized_to(radius: F64) -> Circle {
   var layout = pair()
   resize(edit layout, 1, circle(400.0, 0.0, radius), 12.0)
