@@ -53,6 +53,24 @@ test "a rim that snaps back to its neighbor leaves the umbrella exactly as it wa
   expect layout == before
 }
 
+test "no small tug on an umbrella in a crowd makes a change that's too slight to see" (
+  crowd: [(i8, i8, u8); 5],
+  tug: (i8, i8),
+) {
+  before = layout_of(crowd.map(((a, b, r)) => circle(F64(a), F64(b), 24.0 + F64(r) / 3.0)))
+  shift = at(F64(tug.0), F64(tug.1)) / 8.0
+  for index, rim in before.rims() {
+    var moved = copy before, resized = copy before
+    move(edit moved, index, rim.center + shift, 12.0)
+    resize(edit resized, index, rim.grown_by(shift.x), 12.0)
+    for after in [moved, resized] {
+      now = after.umbrellas[index].rim
+      expect now == rim
+        or now.center.distance_to(rim.center) + (now.radius - rim.radius).abs() > 1e-10
+    }
+  }
+}
+
 fn resized_to(radius: F64) -> Circle {
   var layout = pair()
   resize(edit layout, 1, circle(400.0, 0.0, radius), 12.0)
