@@ -12,11 +12,7 @@ data Spot { rim: Circle, contacts: Int }
 // Moves an umbrella as near to `center` as it can go. It snaps from up to `reach` away.
 pub fn move(edit layout: Layout, index: Int, center: Point, reach: F64) {
   wanted = Circle { ..layout.umbrellas[index].rim, center }
-  settled = settle(wanted, others_than(layout, index), reach)
-
-  // Rounding would shift an umbrella that's wedged in place, and Undo would count that as a step.
-  if settled.center.distance_to(layout.umbrellas[index].rim.center) < 1e-9 { return }
-  layout.place(index, settled)
+  put(edit layout, index, settle(wanted, others_than(layout, index), reach))
 }
 
 // Resizes an umbrella. It snaps to a rim that's within `reach`, and past that it's pushed aside.
@@ -24,10 +20,21 @@ pub fn resize(edit layout: Layout, index: Int, rim: Circle, reach: F64) {
   wanted = Circle { ..rim, radius: rim.radius.clamp(least_radius, greatest_radius) }
   others = others_than(layout, index)
   if others.map(other => wanted.gap_to(other)).min() is some(gap) and gap.abs() <= reach {
-    if layout.place(index, wanted.grown_by(gap)) { return }
+    if put(edit layout, index, wanted.grown_by(gap)) { return }
   }
 
-  layout.place(index, settle(wanted, others, 0.0))
+  put(edit layout, index, settle(wanted, others, 0.0))
+}
+
+// Gives an umbrella a new rim, and returns false if there's no room for that.
+fn put(edit layout: Layout, index: Int, rim: Circle) -> ignorable Bool {
+  // Rounding would change an umbrella that's snapped back, and Undo would count that as a step.
+  before = layout.umbrellas[index].rim
+  if rim.center.distance_to(before.center) + (rim.radius - before.radius).abs() < 1e-9 {
+    return true
+  }
+
+  layout.place(index, rim)
 }
 
 // Opens a new umbrella as near to `wanted` as there's room. Returns false if it couldn't.
