@@ -91,6 +91,11 @@ test "twelve umbrellas fit round one spot, each in its own color, and a thirteen
   expect not open(edit layout, circle(5000.0, 0.0, 100.0))
 }
 
+test "a second umbrella can be opened at the edge of the square" {
+  var layout = Layout()
+  for _ in 0..2 { expect open(edit layout, circle(20_000.0, 0.0, 100.0)) }
+}
+
 test "a drag always ends in a free place, and no free place is much nearer" (
   crowd: [(i8, i8, u8); 5],
   x: i8,
