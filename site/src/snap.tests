@@ -96,6 +96,17 @@ test "a second umbrella can be opened at the edge of the square" {
   for _ in 0..2 { expect open(edit layout, circle(20_000.0, 0.0, 100.0)) }
 }
 
+test "there's room for twelve umbrellas of any sizes, wherever on the square they're asked for" (
+  wishes: [(i8, i8, u8); 12],
+) {
+  near = at(each(-20_000.0, 0.0, 20_000.0), each(0.0, 20_000.0))
+  var layout = Layout()
+  for (x, y, r) in wishes {
+    center = (near + at(F64(x), F64(y)) * 10.0).held_within(20_000.0)
+    expect open(edit layout, Circle { center, radius: 900.0 - F64(r) * 3.43 })
+  }
+}
+
 test "a drag always ends in a free place, and no free place is much nearer" (
   crowd: [(i8, i8, u8); 5],
   x: i8,
