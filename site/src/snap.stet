@@ -1,6 +1,8 @@
 // Chooses where an umbrella ends up when it's dragged. It slides round the others, and snaps to
 // them when it's close. These are only proposals, and the Layout has the last word.
-import ./layout { Layout, Umbrella, are_clear, are_touching, greatest_radius, least_radius }
+import ./layout {
+  Layout, Umbrella, are_clear, are_touching, greatest_radius, least_radius, square_reach,
+}
 import ./plane { Circle, Point }
 
 // The hues of the canopies, in the order that new umbrellas take them.
@@ -40,7 +42,11 @@ fn put(edit layout: Layout, index: Int, rim: Circle) -> ignorable Bool {
 // Opens a new umbrella as near to `wanted` as there's room. Returns false if it couldn't.
 pub fn open(edit layout: Layout, wanted: Circle) -> ignorable Bool {
   hue = hues.first_where(it => layout.umbrellas.all(other => other.hue != it)) else return false
-  layout.add(Umbrella { rim: settle(wanted, layout.rims(), 0.0), hue })
+  if layout.add(Umbrella { rim: settle(wanted, layout.rims(), 0.0), hue }) { return true }
+
+  // The nearest room is off the square. From halfway in, no crowd is large enough for that.
+  inland = Circle { ..wanted, center: wanted.center.held_within(square_reach / 2.0) }
+  layout.add(Umbrella { rim: settle(inland, layout.rims(), 0.0), hue })
 }
 
 // Two umbrellas whose rims touch, and where.
