@@ -1,7 +1,7 @@
 import test_tabs { css, wait }
 import ./model { at }
 import ./patterns { Pattern }
-import ./square { drag_along, lace_of, open_design, saved_design, settle, tally }
+import ./square { drag_along, lace_of, open_design, open_square, saved_design, settle, tally }
 
 test "the screen's budget pays for all of every pattern's lace, in a laptop's window" {
   set_time_limit(120s)
@@ -20,6 +20,13 @@ test "on a sharp screen, the lace grows until 200,000 dashes are spent" with tes
   curls = lace_of(design, 2.0 * stage.width, 2.0 * stage.height, 200_000)
   expect curls.sum(curl => curl.dashes.size) > 199_900
   expect tally(tab) == curls.size.with_noun("reflection", "reflections")
+}
+
+test "the picture sharpens when the window is moved to a sharper screen" with test_tabs {
+  tab = open_square()
+  tab.resize(1280, 800, pixel_ratio: 2.0)
+  settle(tab)
+  expect tab.attribute(css("#lace"), "width") == "2032"
 }
 
 test "the lace grows over many frames, and is woven to the end again when a stroke is added"

@@ -53,6 +53,20 @@ test "a stroke that's drawn while zoomed in lands under the pointer" {
   expect has_ink(tab, at(40.0, 190.0))
 }
 
+// How large the first umbrella is on the screen, in pixels.
+fn rim_size(tab: BrowserTab) -> Text { tab.attribute(css(".rim:first-child"), "r") else "" }
+
+test "panning doesn't zoom out, after the window has grown at the greatest zoom" {
+  set_time_limit(120s)
+  tab = open_square()
+  for _ in 0..16 { tab.press("=") }
+  tab.resize(1600, 1200)
+  settle(tab)
+  before = rim_size(tab)
+  tab.press("left")
+  expect rim_size(tab) == before and before != ""
+}
+
 test "the wheel zooms about the pointer" {
   tab = open_square()
   drag_along(tab, [at(0.0, -100.0), at(0.0, 100.0)])
