@@ -67,6 +67,25 @@ test "panning doesn't zoom out, after the window has grown at the greatest zoom"
   expect rim_size(tab) == before and before != ""
 }
 
+test "after any change of window, the picture is as sharp as the screen and a pan keeps the zoom" {
+  set_time_limit(120s)
+  tab = open_square()
+  zoom_key = each("=", "-")
+  for _ in 0..16 { tab.press(zoom_key) }
+  for (width, height, ratio) in [
+    (1280, 800, 1.5), (1280, 800, 2.0), (1280, 800, 1.0), (1500, 1000, 1.0), (800, 500, 3.0),
+    (800, 500, 1.25),
+  ] {
+    tab.resize(width, height, pixel_ratio: ratio)
+    settle(tab)
+    sharp_width = (tab.bounding_box(css("#stage")).width * min(ratio, 2.0)).round()
+    expect tab.attribute(css("#lace"), "width")?.to_float() == sharp_width
+    before = rim_size(tab)
+    tab.press("left")
+    expect rim_size(tab) == before
+  }
+}
+
 test "the wheel zooms about the pointer" {
   tab = open_square()
   drag_along(tab, [at(0.0, -100.0), at(0.0, 100.0)])
