@@ -37,11 +37,19 @@ live cursor: Literal = match @grip {
   none => "crosshair"
 }
 
+fn measure(stage: HTMLElement) {
+  (width, height) = (F64(stage.client_width), F64(stage.client_height))
+  viewport.resize(width, height, window.device_pixel_ratio, studio.current.bounds())
+}
+
 fn follow_size(stage: HTMLElement) {
-  ResizeObserver(_ => {
-    (width, height) = (F64(stage.client_width), F64(stage.client_height))
-    viewport.resize(width, height, window.device_pixel_ratio, studio.current.bounds())
-  }).observe(stage)
+  ResizeObserver(_ => measure(stage)).observe(stage)
+
+  // A window that's moved to another screen may keep its size, and have more or fewer pixels.
+  loop {
+    _ = await window.match_media("(resolution: {window.device_pixel_ratio}dppx)").next_change()
+    measure(stage)
+  }
 }
 
 fn touch_of(event: PointerEvent) -> Touch? {
@@ -89,7 +97,7 @@ pub view Stage() {
   <div
     id="stage"
     style.cursor={@cursor}
-    on.mount={follow_size(element)}
+    on.mount={await follow_size(element)}
     on.pointerdown={press(event)}
     on.pointermove={move(event)}
     on.pointerup={lift(event)}

@@ -41,7 +41,10 @@ pub fn show_all(subject: Bounds) {
 pub fn follow(motion: Motion) {
   before = @frame else return
   held = before.to_square(Point { x: motion.x - motion.dx, y: motion.y - motion.dy })
-  scale = (before.scale * motion.scale).clamp(min(least_scale, before.scale), greatest_scale)
+
+  // A change of window can leave the scale beyond either limit, and it mustn't then jump back.
+  (least, greatest) = (min(least_scale, before.scale), max(greatest_scale, before.scale))
+  scale = (before.scale * motion.scale).clamp(least, greatest)
   slip = held - Frame { ..before, scale }.to_square(Point { x: motion.x, y: motion.y })
   @frame = Frame { ..before, scale, center: (before.center + slip).held_within(square_reach) }
 }
