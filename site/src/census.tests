@@ -14,7 +14,13 @@ data Speck { point: Point, stretch: F64 = 1.0 }
 data Census { path: List<Point>, rims: List<Circle>, picture: Frame, most_turns: Int }
 
 // Every copy, of up to `most_turns` turns, of a hairline that runs straight from point to point.
-pub fn census_of(path: [Point], rims: [Circle], picture: Frame, most_turns: Int, speck_count: Int = 100) -> List<Counted> {
+pub fn census_of(
+  path: [Point],
+  rims: [Circle],
+  picture: Frame,
+  most_turns: Int,
+  speck_count: Int = 100,
+) -> List<Counted> {
   steps = speck_count.ceil_div(path.size - 1)
   var specks: List<Speck> = [Speck { point: path[0] }]
   for i in 1..path.size {

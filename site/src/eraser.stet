@@ -16,7 +16,8 @@ fn window_at(center: Point, pixel: F64) -> Frame {
   Frame { center, scale: 1.0 / pixel, width: eraser_size, height: eraser_size }
 }
 
-// The position in `figures` of the top stroke that's under the eraser itself, and not by reflection.
+// The position in `figures` of the top stroke that's under the eraser itself, and not by
+// reflection.
 pub fn top_stroke_at(figures: [Figure], center: Point, pixel: F64) -> Int? {
   (direct, window) = (Route.direct(), window_at(center, pixel))
   figures.find_last_where(it => not trace(it, direct, direct, window).is_empty())
