@@ -69,6 +69,13 @@ test "another tab's change ends a drag here, and can't be undone from here" {
   expect tab.is_disabled("Undo") and not has_ink(tab, at(20.0, 0.0))
 }
 
+// A test can't kill the browser, so this looks in the one area of storage that outlasts that.
+test "each change is kept where a crash can't take it" {
+  tab = open_square()
+  drag_along(tab, [at(20.0, -100.0), at(20.0, 100.0)])
+  expect json.try_decode<Design>(tab.stored(:unsent, "design") else "")?.strokes.size == 1
+}
+
 test "drawing goes on when the browser has no room to save" {
   tab = open_square()
   tab.set_storage_full(true)
