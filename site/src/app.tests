@@ -1,4 +1,4 @@
-import test_tabs { css, open_blank_tab, open_tab }
+import test_tabs { TabStorageArea, css, open_blank_tab, open_tab }
 import ./model { at, reflected_along }
 import ./square {
   drag_along, has_ink, hold_along, open_square, pixel_of, saved_design, settle, tally, two_rims,
@@ -99,8 +99,13 @@ test "a saved design that breaks the rules is set aside" {
   set_time_limit(120s)
   umbrella = `{"rim":{"center":{"x":0,"y":0},"radius":100},"hue":0}`
   tab = open_blank_tab()
-  tab.store(:local, "design", "\{\"layout\":\{\"umbrellas\":[{umbrella},{umbrella}]}}")
   tab.visit("/")
+  tab.store(
+    each(TabStorageArea.local, TabStorageArea.unsent),
+    "design",
+    "\{\"layout\":\{\"umbrellas\":[{umbrella},{umbrella}]}}",
+  )
+  tab.reload()
   settle(tab)
   expect tally(tab) != "0 reflections"
 }

@@ -20,6 +20,8 @@ pub fn open_square() -> BrowserTab {
 
 pub fn open_design(design: Design) -> BrowserTab {
   tab = open_blank_tab()
+
+  // A test can't reach :unsent before the page is open, so this is where the page looks next.
   tab.store(:local, "design", json.encode(design))
 
   // Without a GPU, the rain makes every step slow.
@@ -69,7 +71,8 @@ pub fn has_ink(tab: BrowserTab, point: Point, canvas: Str = "#lace") -> Bool {
 }
 
 pub fn saved_design(tab: BrowserTab) -> Design {
-  json.try_decode<Design>(tab.stored(:local, "design") else "") else panic("no design is saved")
+  text = tab.stored(:unsent, "design") else tab.stored(:local, "design") else ""
+  json.try_decode<Design>(text) else panic("no design is saved")
 }
 
 // The copies that a budget pays for, in a picture of this size that shows the whole design.

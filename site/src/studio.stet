@@ -1,4 +1,5 @@
 // The design that's being worked on, and every way to change it.
+import json
 import storage
 import extra/undo { History }
 import ./design { Design }
@@ -9,8 +10,13 @@ import ./snap
 import ./viewport
 import ./weather
 
+// Earlier versions kept the design in :local, which is where it's found until it's first changed.
+var first_design =
+  json.try_decode<Design>(Storage.get(:local, "design") else "") else Pattern.courtyard.design()
+
+// Only :unsent outlasts a browser that's killed.
 live saved =
-  storage.slot("design", Pattern.courtyard.design(), on.outside_change: follow_other_tab())
+  storage.slot("design", @first_design, area: :unsent, on.outside_change: follow_other_tab())
 
 var history = History<Design>.new(max_steps: 200)
 var drag: Gesture? = none

@@ -1,6 +1,6 @@
 // Page tests of the history, and of sharing a design between tabs.
 import json
-import test_tabs { css }
+import test_tabs { css, open_blank_tab }
 import ./model { at }
 import ./square { drag_along, has_ink, open_square, saved_design, settle, tally, two_rims }
 
@@ -61,7 +61,7 @@ test "another tab's change ends a drag here, and can't be undone from here" {
   tab = open_square()
   drag_along(tab, [at(20.0, -100.0), at(20.0, 100.0)])
   square.hold_along(tab, [at(350.0, 0.0), at(350.0, 100.0)])
-  tab.store(:local, "design", json.encode(Design {}))
+  tab.store(:unsent, "design", json.encode(Design {}))
   square.point_to(tab, at(350.0, 200.0))
   tab.pointer_up()
   settle(tab)
@@ -74,6 +74,18 @@ test "each change is kept where a crash can't take it" {
   tab = open_square()
   drag_along(tab, [at(20.0, -100.0), at(20.0, 100.0)])
   expect json.try_decode<Design>(tab.stored(:unsent, "design") else "")?.strokes.size == 1
+}
+
+test "a design that an earlier version saved is opened and carried on" {
+  earlier = saved_design(open_square())
+  tab = open_blank_tab(browser: "returning")
+  tab.store(:local, "design", json.encode(earlier))
+  tab.visit("/")
+  settle(tab)
+  tab.press("u")
+  tab.reload()
+  settle(tab)
+  expect tab.count(css(".rim")) == 3 and saved_design(tab).layout.rims()[..2] == two_rims
 }
 
 test "drawing goes on when the browser has no room to save" {
