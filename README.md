@@ -44,7 +44,7 @@ The proofs are in the files named. They stop at the dashes that are handed to th
 - *Checked as it's read:* a layout that comes from storage.
 - *Only tested:* choosing the place, and so the snap.
 
-The gestures, the eraser, the wearing out of ink, Undo and its 200 steps, saving, and everything on the screen are only tested, mostly by reading pixels back in Chromium. For a poster, the tests read the pixels of the preview and of saved A4 files, and the dimensions of the largest file. The message for a browser that can't make so large a picture is untested.
+The gestures, the eraser, the wearing out of ink, Undo and its 200 steps, saving, and everything on the screen are only tested, mostly by reading pixels back in Chromium. For a poster, the tests read the pixels of the preview and of saved A4 files, and the dimensions of the largest file. The message for a browser that can't make so large a picture, and the design's return after a crash, have only been tried by hand.
 
 ## Where the brief was silent
 

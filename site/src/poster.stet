@@ -18,8 +18,10 @@ const grain = 2.0
 
 pub data Poster { design: Design, frame: Frame, sky: Sky, shows_umbrellas: Bool }
 
-pub fn Poster.paint(self, canvas: HTMLCanvasElement) {
-  (threads, glow) = (new_canvas(), new_canvas())
+// Returns false if the browser has no room for the second canvas that this takes.
+pub fn Poster.paint(self, canvas: HTMLCanvasElement) -> ignorable Bool {
+  threads = @blank_canvas() else return false
+  glow = new_canvas()
   coarse = Frame {
     ..@frame,
     scale: @frame.scale / grain,
@@ -43,18 +45,22 @@ pub fn Poster.paint(self, canvas: HTMLCanvasElement) {
   pen.global_alpha = 1
   pen.draw_image(threads, 0, 0)
   release(threads)
+  true
 }
 
 // It's none if the browser can't make a picture this large, as some phones can't.
 pub fn Poster.as_png(self) -> Blob? {
+  canvas = try @blank_canvas()
+  png = if await @paint(canvas) { await canvas.blob("image/png") } else { none }
+  release(canvas)
+  png
+}
+
+fn Poster.blank_canvas(self) -> HTMLCanvasElement? {
   canvas = new_canvas()
   canvas.width = @frame.width
   canvas.height = @frame.height
-  if canvas.get_context("2d") is none { return none }
-  await @paint(canvas)
-  png = await canvas.blob("image/png")
-  release(canvas)
-  png
+  if canvas.get_context("2d") is none { none } else { canvas }
 }
 
 fn new_canvas() -> HTMLCanvasElement { document.create_element("canvas") }
