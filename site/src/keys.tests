@@ -64,6 +64,15 @@ test "the arrows pan when nothing is selected, and Delete then does nothing" {
   expect saved_design(tab).layout.rims() == two_rims
 }
 
+test "keys alone can draw a stroke" {
+  tab = open_square()
+  for key in ["d", "down", "down", "right", "d"] { tab.press(key) }
+
+  // Each step is 10 pixels, which is 10.7 on the square.
+  expect saved_design(tab).strokes.map(it => it.points)
+    == [[at(0.0, 0.0), at(0.0, 10.7), at(0.0, 21.4), at(10.7, 21.4)]]
+}
+
 test "Escape or Undo drops a drag, and the rest of that drag does nothing" {
   set_time_limit(120s)
   tab = open_square()
