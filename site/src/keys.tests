@@ -73,6 +73,29 @@ test "keys alone can draw a stroke" {
     == [[at(0.0, 0.0), at(0.0, 10.7), at(0.0, 21.4), at(10.7, 21.4)]]
 }
 
+test "each tool does the same from the keyboard as from a pointer that goes the same way" {
+  set_time_limit(120s)
+  tool = each("p", "r", "e")
+  var results = List<Design>()
+  for uses_keys in [false, true] {
+    tab = open_square()
+    drag_along(tab, [at(100.0, 21.0), at(-50.0, 21.0)])
+    tab.press(tool)
+    if uses_keys {
+      for key in ["d", "down", "down", "down", "d"] { tab.press(key) }
+    } else {
+      drag_along(tab, List.filled_by(4, i => at(0.0, F64(i) * 10.0 / (0.92 * 1.016))))
+    }
+
+    results.push(saved_design(tab))
+    tab.store(:unsent, "design", none)
+    tab.close()
+  }
+
+  expect results[0].strokes.size == if tool == "e" { 0 } else { 2 }
+  expect results[1] == results[0]
+}
+
 test "Escape or Undo drops a drag, and the rest of that drag does nothing" {
   set_time_limit(120s)
   tab = open_square()
