@@ -11,6 +11,7 @@ It's written in Stet, whose pages are experimental. It has been tried only in Ch
 ## Using it
 
 - **Draw** on the pavement with the pen, or drag out a ring. To start a stroke on an umbrella, pin the umbrellas. The eraser removes a stroke if you rub it or one of its reflections. A tap takes one stroke. A sweep takes all that it crosses, but by their reflections only one for every 7 pixels.
+- **With only a keyboard,** D puts the tool down in the middle of the screen and lifts it again, and the arrows slide the square underneath.
 - **Drag an umbrella** to move it, and its rim to resize it. Rims snap together when they're close, and that's where the chains close up. There can be up to twelve.
 - **Scroll or pinch** to zoom into the lace, which is woven afresh for each view.
 - **Save a poster** as a PNG, from A4 to 18 × 24 inches at 300 pixels to the inch, by night or by day, with or without the umbrellas.
@@ -64,7 +65,7 @@ It's all in site/src.
 | Changing a design | design, layout, snap, gesture, eraser, patterns, shapes |
 | The page's state | studio, viewport, weather |
 | Painting | brush, lace, scenery, colors, layers, poster, paper |
-| Controls and views | app, stage, marks, rain, panel, hint, keys, help, poster_dialog |
+| Controls and views | app, stage, marks, rain, panel, hint, keys, sight, help, poster_dialog |
 
 The tests share model.tests and census.tests, which are slow and obvious geometry, square.tests, which drives the page, and png_file.tests and inflate.tests, which read a saved poster.
 

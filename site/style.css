@@ -48,6 +48,20 @@ main { grid-area: main; position: relative; overflow: hidden }
 
 #stage { touch-action: none; user-select: none; -webkit-user-select: none }
 
+#sight {
+  position: absolute;
+  inset: 0;
+  width: 14px;
+  height: 14px;
+  margin: auto;
+  border: 2px solid var(--foreground);
+  border-radius: 50%;
+  box-shadow: 0 0 0 2px var(--chrome);
+  pointer-events: none;
+}
+
+#sight.down { background: var(--primary) }
+
 #tally {
   position: absolute;
   inset: 0.5rem 0.5rem auto auto;

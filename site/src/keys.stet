@@ -1,17 +1,17 @@
 // The keyboard's commands. The same list runs them and fills the help sheet.
-import extra/gestures { Motion }
 import widgets/shortcuts { Command }
 import ./gesture { Kit, Tool }
 import ./plane { Point }
+import ./sight
 import ./studio
 import ./viewport
 
-// How many pixels one press of a key moves or resizes an umbrella, and pans the view.
+// How many pixels one press of a key moves or resizes an umbrella.
 const nudge = 10.0
-const pan = 60.0
 
 pub type Order =
   | use_tool(Tool)
+  | press_or_lift
   | add_umbrella
   | next_umbrella
   | remove_umbrella
@@ -28,6 +28,7 @@ pub const commands: List<Command<Order>> = [
   Command { id: :use_tool(:ring), label: "Ring", keys: "r" },
   Command { id: :use_tool(:eraser), label: "Erase", keys: "e" },
   Command { id: :use_tool(:hand), label: "Pan", keys: "h" },
+  Command { id: :press_or_lift, label: "Put the tool down, or lift it", keys: "d" },
   Command { id: :undo, label: "Undo", keys: "mod+z" },
   Command { id: :redo, label: "Redo", keys: "mod+shift+z" },
   Command { id: :zoom(1.5), label: "Zoom in", keys: "plus" },
@@ -58,11 +59,11 @@ pub fn press(event: KeyEvent) {
   order = @listener.press(event, commands + synonyms) else return
   match order {
     :use_tool(tool) => studio.choose(Kit { ..studio.kit, tool })
+    :press_or_lift => sight.toggle()
     :add_umbrella => studio.add_umbrella()
     :next_umbrella => studio.select_next()
     :remove_umbrella => studio.remove_umbrella()
-    :push(way) if studio.selected is none =>
-      viewport.follow(Motion { x: 0.0, y: 0.0, dx: -way.x * pan, dy: -way.y * pan })
+    :push(way) if sight.is_down or studio.selected is none => sight.push(way)
     :push(way) => studio.nudge(way * nudge, 0.0)
     :grow(sign) => studio.nudge(Point {}, sign * nudge)
     :zoom(factor) => viewport.zoom(factor)

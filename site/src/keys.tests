@@ -73,6 +73,20 @@ test "keys alone can draw a stroke" {
     == [[at(0.0, 0.0), at(0.0, 10.7), at(0.0, 21.4), at(10.7, 21.4)]]
 }
 
+test "a sight shows where the keys draw, and a pointer that takes over keeps their stroke" {
+  tab = open_square()
+  expect tab.count(css("#sight")) == 0
+  tab.press("right")
+  expect tab.count(css("#sight")) == 1 and tab.count(css("#sight.down")) == 0
+  for key in ["d", "down"] { tab.press(key) }
+  expect tab.count(css("#sight.down")) == 1
+  drag_along(tab, [at(0.0, -200.0), at(0.0, -100.0)])
+  expect saved_design(tab).strokes.size == 2 and tab.count(css("#sight")) == 0
+
+  for key in ["d", "down", "escape"] { tab.press(key) }
+  expect saved_design(tab).strokes.size == 2 and tab.count(css("#sight.down")) == 0
+}
+
 test "each tool does the same from the keyboard as from a pointer that goes the same way" {
   set_time_limit(120s)
   tool = each("p", "r", "e")

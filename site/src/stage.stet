@@ -6,6 +6,7 @@ import ./gesture { Grip, Touch, grip_at }
 import ./layers { Layers }
 import ./marks { Marks }
 import ./plane { Point }
+import ./sight
 import ./studio
 import ./viewport
 import ./weather
@@ -64,6 +65,7 @@ fn is_editing(event: PointerEvent) -> Bool { @role == :editing(event.id, event.t
 fn press(event: PointerEvent) {
   // Someone who's drawing with a pen may rest their hand on the screen.
   if event.touch and @role is :editing(_, false) { return }
+  sight.put_away()
   @pointers.press(event)
   if @pointers.count() == 1 and event.button == 0 and studio.kit.tool != :hand {
     @role = :editing(event.id, event.touch)
@@ -107,6 +109,7 @@ pub view Stage() {
     on.wheel.prevent={viewport.follow(gestures.wheel(event, always_zooms: true))}
   >
     <Layers/>
+    if sight.is_shown { <div id="sight" class.down={sight.is_down}></div> }
     if weather.shows_umbrellas and viewport.frame is some(frame) {
       <Marks frame={frame} grip={@grip}/>
     }
