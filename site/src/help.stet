@@ -16,7 +16,7 @@ pub view Help(on.close) {
       <li>"Draw from one rim to another, and the copies join up."</li>
       <li>"Draw under an umbrella, and it throws the ink out, stretched thin."</li>
       <li>"Scroll or pinch to zoom in. There's more lace inside the lace."</li>
-      <li class="wide-only">"To draw with the keys, press D, steer with the arrows, and press D again."</li>
+      <li class="wide-only">"To draw with keys, press D, steer with the arrows, and press D."</li>
     </ul>
     <shortcuts.Sheet class="wide-only" commands={keys.commands}/>
     <footer><button class="primary" on.click={on.close()}>"Back to the square"</button></footer>

@@ -59,7 +59,7 @@ pub fn press(event: KeyEvent) {
   order = @listener.press(event, commands + synonyms) else return
   match order {
     :use_tool(tool) => studio.choose(Kit { ..studio.kit, tool })
-    :press_or_lift => sight.toggle()
+    :press_or_lift => if not event.repeat { sight.toggle() }
     :add_umbrella => studio.add_umbrella()
     :next_umbrella => studio.select_next()
     :remove_umbrella => studio.remove_umbrella()

@@ -87,6 +87,14 @@ test "a sight shows where the keys draw, and a pointer that takes over keeps the
   expect saved_design(tab).strokes.size == 2 and tab.count(css("#sight.down")) == 0
 }
 
+test "holding D down is one press" {
+  tab = open_square()
+  tab.key_down("d")
+  for _ in 0..3 { tab.key_repeat("d") }
+  tab.key_up("d")
+  expect saved_design(tab).strokes.is_empty() and tab.count(css("#sight.down")) == 1
+}
+
 test "each tool does the same from the keyboard as from a pointer that goes the same way" {
   set_time_limit(120s)
   tool = each("p", "r", "e")
