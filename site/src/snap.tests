@@ -1,4 +1,5 @@
 import ./model { at, circle }
+import ./neck { deepest_among }
 import ./shapes
 
 fn layout_of(rims: [Circle]) -> Layout {
@@ -104,6 +105,20 @@ test "there's room for twelve umbrellas of any sizes, wherever on the square the
   for (x, y, r) in wishes {
     center = (near + at(F64(x), F64(y)) * 10.0).held_within(20_000.0)
     expect open(edit layout, Circle { center, radius: 900.0 - F64(r) * 3.43 })
+  }
+}
+
+test "rims that are snapped together never overlap by enough to cut their chains short" (
+  crowd: [(i8, i8, u8); 8],
+) {
+  corner = each(0.0, 15_000.0)
+  var layout = layout_of(
+    crowd.map(((x, y, r)) => circle(corner + F64(x), F64(y) - corner, 24.0 + F64(r) * 3.43))
+  )
+  for index, (x, y, _) in crowd {
+    resize(edit layout, index, layout.umbrellas[index].rim.grown_by(F64(x) / 7.0), 12.0)
+    move(edit layout, index, layout.umbrellas[index].rim.center + at(F64(y), F64(x)) / 3.0, 12.0)
+    expect deepest_among(layout.rims()) == 100_000
   }
 }
 
