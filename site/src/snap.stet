@@ -1,12 +1,13 @@
 // Chooses where an umbrella ends up when it's dragged. It slides round the others, and snaps to
 // them when it's close. These are only proposals, and the Layout has the last word.
-import ./layout {
-  Layout, Umbrella, are_clear, are_touching, greatest_radius, least_radius, square_reach,
-}
+import ./layout { Layout, Umbrella, are_touching, greatest_radius, least_radius, square_reach }
 import ./plane { Circle, Point }
 
 // The hues of the canopies, in the order that new umbrellas take them.
 const hues = [352, 42, 196, 268, 150, 18, 222, 316, 84, 174, 246, 58]
+
+// The layout allows more overlap than this, but more would cut the chains short (see neck.stet).
+const rounding = 1e-10
 
 // A place for an umbrella, and how many others it was put against.
 data Spot { rim: Circle, contacts: Int }
@@ -74,7 +75,8 @@ fn others_than(layout: Layout, index: Int) -> List<Circle> {
 
 // Of the free spots that are about as near as the nearest, this takes the one that touches most.
 fn settle(wanted: Circle, others: [Circle], reach: F64) -> Circle {
-  free = spots(wanted, others).filter(spot => others.all(other => are_clear(other, spot.rim)))
+  free =
+    spots(wanted, others).filter(spot => others.all(other => other.gap_to(spot.rim) >= -rounding))
   nearest = free.map(spot => spot.rim.center.distance_to(wanted.center)).min() else return wanted
   best = free
     .filter(spot => spot.rim.center.distance_to(wanted.center) <= max(nearest, reach))

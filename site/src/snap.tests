@@ -139,3 +139,20 @@ test "a drag always ends in a free place, and no free place is much nearer" (
     expect rims[1..].any(other => nearer.distance_to(other.center) < other.radius + rims[0].radius)
   }
 }
+
+test "an umbrella snaps to two others at once, however far out on the square they are" (
+  radii: (u8, u8, u8),
+  angle: u8,
+) {
+  [a, b, c] = [radii.0, radii.1, radii.2].map(r => 24.0 + F64(r) * 3.43)[..] else panic("three")
+  (corner, along) = (at(17_000.0, -17_000.0), Point.around(F64(angle) / 256.0))
+  contact = corner + along * a
+  var layout = layout_of([
+    Circle { center: corner, radius: a },
+    Circle { center: contact + along * b, radius: b },
+    circle(0.0, 0.0, c),
+  ])
+
+  move(edit layout, 2, contact + at(along.y, -along.x), 5000.0)
+  expect contacts(layout).size == 3
+}
