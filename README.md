@@ -31,12 +31,12 @@ The proofs are in the files named. They stop at the dashes that are handed to th
 
 - *Checked on every call* (weaver.stet): a copy that has been traced measures no more than its bound, give or take a 64th of a pixel for rounding. If one ever did, the weaving would stop with an error.
 - *Proved, given that check:* no copy measures over a 64th of a pixel more than one that was drawn before it.
-- *Proved* (queue.stet, weaver.stet): the queue loses nothing, and gives out its largest entry first. Looking inside an umbrella's reflection queues every other umbrella, and every stroke or thrown copy that was found to belong there, unless its bound says that it's out of view or too small, or the chain has reached its limit (see below). A traced copy that's large enough is queued, and isn't dropped before the budget is declared spent. The budget is never overdrawn, nothing is drawn once it's declared spent, and none of it goes to the strokes themselves.
-- *Only tested:* that a copy is measured truly, that the bounds and the thrown copies are right, that the search looks inside each reflection that it has queued, and that it stops only when the next copy doesn't fit. So it's only tested that **no larger copy is missed**. The tests compare the search with a census of every route (census.tests), from seven turns among three umbrellas to three among twelve, with ink that's thrown up to three times. They also follow chains between touching rims for up to 20,000 links, one mirror at a time, and check that the budgets pay for all of every pattern, at 1,200 × 800 pixels and on the largest poster.
+- *Proved* (queue.stet, weaver.stet): the queue loses nothing, and gives out its largest entry first. Looking inside an umbrella's reflection queues every other umbrella, and every stroke or thrown copy that was found to belong there, unless its bound says that it's out of view or too small, or the chain is 100,000 long (neck.stet), or 2,000 if any rims overlap by over a ten-billionth of a unit. A traced copy that's large enough is queued, and isn't dropped before the budget is declared spent. The budget is never overdrawn, nothing is drawn once it's declared spent, and none of it goes to the strokes themselves.
+- *Only tested:* that a copy is measured truly, that the bounds and the thrown copies are right, that the search looks inside each reflection that it has queued, and that it stops only when the next copy doesn't fit. So it's only tested that **no larger copy is missed**. The tests compare the search with a census of every route (census.tests), from seven turns among three umbrellas to three among twelve, with ink that's thrown up to three times. They also follow chains between touching rims for up to 20,000 links, one mirror at a time, check that the tighter bounds there lose no copy, and check that the budgets pay for all of every pattern, at 1,200 × 800 pixels and on the largest poster.
 
 **A stroke through a center is split cleanly, and throws no stray line.**
 
-- *Proved* (trace.stet, warp.stet): no dash is over 48 pixels long, and each one joins the images of two points that don't have the center between them. For a deeper copy, the center is the point which its reflections throw to infinity.
+- *Proved* (trace.stet, warp.stet): no dash is over 48 pixels long, and each one joins the images of two points that don't have the center between them. For a deeper copy, the center is the point which its reflections throw to infinity. That would still hold if nothing were drawn.
 - *Only tested:* that those points are on the stroke, that both halves are drawn and follow the true curve to about a quarter of a pixel, and that the canvas's pen is lifted at the split, for thin ink and thick.
 
 **Umbrellas may touch, but never overlap.**
@@ -49,10 +49,12 @@ The gestures, the eraser, the wearing out of ink, Undo and its 200 steps, saving
 
 ## Where the brief was silent
 
-- **Ink wears out when it's magnified.** An umbrella throws out any ink that's under it, and that may land under another and be thrown out again, without end. At full width those arcs buried the picture. So thrown ink gets thinner as it's stretched, and is gone at the fourth throw, along with that copy's own reflections. Ink that has worn away doesn't count as visible.
+- **Ink wears out when it's magnified.** An umbrella throws out any ink that's under it, and that may land under another and be thrown out again, without end. At full width those arcs buried the picture. So thrown ink gets thinner as it's stretched, and is gone at the fourth throw, along with that copy's own reflections. Ink that has worn away doesn't count as visible. So a stroke that crosses the point where two rims touch gets three copies on each side, and no chain.
 - **Your own strokes are always drawn,** and cost none of the budget.
-- **The search stops** at copies under 0.15 pixels, and at 100,000 shrinking reflections. A chain only gets that far if ink runs almost exactly through the point where two rims touch, and it then ends a 100,000th of a radius short. The limit is 2,000 if any rims overlap by more than a ten-billionth of a unit, which the layout allows and the snap doesn't cause.
-- **While you drag,** each frame draws what it has time for, largest first. The rest fills in when you stop, which takes a few seconds in a crowded design.
+- **The search stops** at copies under 0.15 pixels. A chain of those would look like a line, so each chain ends short of the point where two rims touch, by a few pixels at first and by tens or more when zoomed far in. It also stops at 100,000 shrinking reflections, which only ink within a unit or so of that point can reach. The limit is 2,000 if any rims overlap by over a ten-billionth of a unit, which the layout allows and the snap avoids.
+- **While you drag,** each frame draws what it has time for, largest first. The rest fills in when you stop, which takes a few seconds in a crowded design. With fifty or more long strokes across twelve umbrellas, a frame may have time for no copies at all.
+- **The whole design,** on a poster and for Show all, is the umbrellas and the strokes. Ink that's thrown out beyond them is cut off.
+- **A stroke that's still being drawn is dropped** by Escape, Undo, an interrupted touch or another tab's change, and a finger's stroke by a second finger. Undo can't bring it back.
 
 ## The code
 
