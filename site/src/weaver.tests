@@ -80,6 +80,13 @@ test "a thick copy is drawn even if only its edge is in view" {
   expect names(woven(scene), rims: scene.rims) == [(0, [0])]
 }
 
+test "a hairline copy is drawn even if only its edge is in view" {
+  // The copy runs along x = 50, and is never thinner than 0.6 pixels. The view starts at 50.2.
+  picture = Frame { ..whole_square, center: at(550.2, 0.0) }
+  scene = scene_of([[at(200.0, -0.5), at(200.0, 0.5)]], [circle(0.0, 0.0, 100.0)], picture)
+  expect woven(scene).size == 1
+}
+
 expect woven(scene_of(lines, [])).is_empty()
 expect woven(scene_of([], three_rims)).is_empty()
 
