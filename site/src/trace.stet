@@ -91,7 +91,7 @@ fn Tracer.follow(self, span: Span, edit dashes: List<Dash>) {
 
   if @warp.image(span.disk) is some(image) {
     stretch = @warp.most_stretch(span.disk)
-    if not @frame.shows(image.grown_by(@width / 2.0 * min(stretch, 1.0))) { return }
+    if not @frame.shows(image.grown_by(widest_nib(@width, stretch, @frame))) { return }
     error = span.bulge * stretch + image.radius * @warp.bend(span.disk)
     if error * @frame.scale <= tolerance and @join(span.from, span.to) is some(dash) {
       if dash.shows_in(@frame) { dashes.push(dash) }
@@ -131,6 +131,11 @@ fn Tracer.nib(self, point: Point) -> Circle {
     center: @frame.to_pixel(@warp.apply(point)),
     radius: max(shrunk, least_radius) * @strength / (drawn_out * drawn_out.sqrt()).sqrt(),
   }
+}
+
+// The greatest radius, in the square's units, of a line that's stretched by no more than this.
+pub fn widest_nib(width: F64, stretch: F64, frame: Frame) -> F64 {
+  max(width / 2.0 * min(stretch, 1.0), least_radius / frame.scale)
 }
 
 // How large a copy looks: the longer side, in pixels, of the box round the part that's in view.

@@ -11,7 +11,7 @@ import ./queue { Entry, Extent, Queue, largest }
 import ./route { Route }
 import ./source { Source, sources_of }
 import ./stroke { Figure }
-import ./trace { Dash, trace, visible_size }
+import ./trace { Dash, trace, visible_size, widest_nib }
 import ./warp { Warp }
 
 // The queue's sizes are whole numbers, which count this many to a pixel.
@@ -177,7 +177,7 @@ fn Search.bound(self, disk: Circle?, pocket: Route) -> Extent? {
 // The most that ink can measure if it has these limits, and is somewhere in `place`.
 fn Search.bound_within(self, place: Circle, reach: Reach) -> Extent? {
   size = try in_steps(2.0 * reach.disk.radius * @scene.frame.scale)
-  margin = @widest_pen / 2.0 * min(reach.stretch, 1.0)
+  margin = widest_nib(@widest_pen, reach.stretch, @scene.frame)
   if @scene.frame.shows(place.grown_by(margin)) { size } else { none }
 }
 
