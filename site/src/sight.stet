@@ -16,7 +16,9 @@ pub var is_shown = false
 var is_keyed = false
 pub live is_down = @is_keyed and studio.is_dragging
 
-fn touch() -> Touch? { viewport.frame.map(frame => Touch(frame.center, 1.0 / frame.scale)) }
+fn touch() -> Touch? {
+  viewport.frame.map(frame => Touch(frame.center, 1.0 / frame.scale))
+}
 
 // Puts the tool down, or lifts it.
 pub fn toggle() {
