@@ -1,8 +1,11 @@
+import json
 import random
 import test_tabs { BrowserTab }
+import ./design { Design }
+import ./layout { Layout, Umbrella }
 import ./model { at, circle }
 import ./shapes { wreath }
-import ./square { drag_along, has_ink, open_square, saved_design, two_rims }
+import ./square { drag_along, has_ink, open_square, saved_design, settle, two_rims }
 import ./stroke { Stroke, Trail }
 
 with test_tabs
@@ -60,6 +63,26 @@ test "a sweep erases each of several strokes that are close together, and one th
   expect lines_left(tab) == [77.0]
   drag_along(tab, [at(90.0, 90.0), at(77.0, 90.0)])
   expect lines_left(tab).is_empty()
+}
+
+test "a stroke that crosses rims is erased whole by a link of its chain, and one Undo restores it" {
+  var layout = Layout()
+  for x in [-200.0, 200.0] { layout.add(Umbrella { rim: circle(x, 0.0, 200.0), hue: 0 }) }
+  crossing = Stroke { points: [at(-100.0, -300.0), at(100.0, 300.0)], ink: :rain, width: 3.5 }
+  design = Design { layout, strokes: [Frozen.of(crossing)] }
+
+  // The page opens on the usual square, so that the design has no say in how it's framed.
+  tab = open_square()
+  tab.store(:unsent, "design", json.encode(design))
+  settle(tab)
+  link = at(46.7, 6.7)
+  expect has_ink(tab, link)
+  tab.click("Erase")
+  drag_along(tab, [link])
+  expect saved_design(tab) == Design { layout } and not has_ink(tab, link)
+  tab.click("Undo")
+  settle(tab)
+  expect saved_design(tab) == design and has_ink(tab, link) and tab.is_disabled("Undo")
 }
 
 fn found_at(trails: [Trail], point: Point) -> Int? {
