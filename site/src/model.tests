@@ -20,6 +20,42 @@ pub fn reflected_along(point: Point, turns: [Int], rims: [Circle]) -> Point {
   image
 }
 
+// A point of ink, which knows nothing of the rest of its stroke. A mirror throws it if it's under
+// that umbrella. All the mirrors so far have magnified it by `stretch`, and the throws by `drawn_out`.
+pub data Speck { point: Point, throws: Int = 0, stretch: F64 = 1.0, drawn_out: F64 = 1.0 }
+
+pub fn Speck.reflected_in(self, rim: Circle) -> Speck {
+  ratio = (rim.radius / @point.distance_to(rim.center)).powi(2)
+  Speck {
+    point: reflected(@point, rim),
+    throws: if ratio > 1.0 { @throws + 1 } else { @throws },
+    stretch: @stretch * ratio,
+    drawn_out: @drawn_out * max(ratio, 1.0),
+  }
+}
+
+pub fn Speck.is_gone(self) -> Bool { @throws >= 4 }
+
+// How far the ink reaches from the middle of a line that was drawn this many pixels wide.
+pub fn Speck.radius(self, width: F64) -> F64 {
+  if @is_gone() { return 0.0 }
+  strength = [1.0, 1.0, 0.4, 0.16][@throws]
+  max(width / 2.0 * @stretch / @drawn_out, 0.3) * strength / @drawn_out.pow(0.75)
+}
+
+// Specks at even steps along each side of a path, about `count` in all.
+pub fn specks_along(path: [Point], count: Int) -> List<Speck> {
+  steps = count.ceil_div(path.size - 1)
+  var specks: List<Speck> = [Speck { point: path[0] }]
+  for i in 1..path.size {
+    for step in 1..=steps {
+      specks.push(Speck { point: path[i - 1] + (path[i] - path[i - 1]) * (F64(step) / F64(steps)) })
+    }
+  }
+
+  specks
+}
+
 // The mirrors that a route's formula really goes through. The point that it throws to infinity is
 // under the first of them, and that one's reflection of it is the same point for the rest.
 pub fn turns_of(route: Route, rims: [Circle]) -> List<Int> {

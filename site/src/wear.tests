@@ -1,8 +1,10 @@
 // Tests of which ink wears out, and of the ink beside it that mustn't.
 import ./eraser { stroke_at }
 import ./frame { Frame }
-import ./model { at, circle, turns_of }
+import ./layout { Layout }
+import ./model { Speck, at, circle, path_of, reflected_along, specks_along, turns_of }
 import ./plane { Circle, Point }
+import ./snap
 import ./stroke { Figure, Stroke, Trail }
 import ./trace { Dash }
 import ./weaver { Curl, Scene, Weaver }
@@ -57,4 +59,81 @@ test "each copy of that stroke's end, drawn alone, is in the whole stroke's, as 
 
 test "the eraser finds that stroke by a link of its chain" {
   expect stroke_at(scene_of(crossing, touching).figures, touching, at(46.7, 6.7), 1.0) == 0
+}
+
+fn followed(take speck: Speck, turns: [Int], rims: [Circle]) -> Speck {
+  for turn in turns { speck = speck.reflected_in(rims[turn]) }
+  speck
+}
+
+// Whether a point is so near a rim, on its way along a route, that it could count as either side.
+fn grazes(point: Point, turns: [Int], rims: [Circle]) -> Bool {
+  var image = point
+  for turn in turns {
+    if image.distance_to(rims[turn].center).is_near(rims[turn].radius, 1e-3) { return true }
+    image = reflected_along(image, [turn], rims)
+  }
+
+  false
+}
+
+// The census says which copies there are, and this says what's in each.
+test "each speck of ink is drawn as its own throws leave it, whatever the rest of its stroke does" (
+  crowd: [(i8, i8, u8); 4],
+  ends: [(i8, i8); 2],
+  miss: i8,
+  thickness: u8,
+) {
+  set_time_limit(120s)
+  var layout = Layout()
+  for (x, y, r) in crowd {
+    snap.open(edit layout, circle(F64(x) / 2.0, F64(y) / 2.0, 40.0 + F64(r) / 2.0))
+  }
+
+  // The stroke runs over a point of contact, or beside it, and then turns a corner.
+  rims = layout.rims()
+  contact = (snap.contacts(layout).first()?.point else Point {}) + at(F64(miss) / 8.0, 0.0)
+  [way, onward] = ends.map(((x, y)) => at(F64(x) + 0.137, F64(y) - 0.291))[..] else panic("two")
+  width = 0.5 + F64(thickness) / 8.0
+  scene = scene_of([contact + way, contact - way, contact + onward * 2.0], rims, width: width)
+  specks = specks_along(path_of(scene.figures.value[0].span), 100)
+
+  for curl in woven(scene, budget: 2000).filter(it => it.route.depth <= 8) {
+    turns = turns_of(curl.route, rims)
+    for speck in specks.map(it => followed(it, turns, rims)) {
+      pixel = picture.to_pixel(speck.point)
+      if speck.radius(width) < 0.03 or not picture.has_pixel(pixel) { continue }
+      expect curl.dashes.any(dash => passes(dash, pixel))
+    }
+
+    for nib in curl.dashes.flat_map(it => [it.from, it.to]) {
+      point = reflected_along(picture.to_square(nib.center), turns.reversed(), rims)
+      if grazes(point, turns[..min(turns.size, 4)], rims) { continue }
+      radius = followed(Speck { point }, turns, rims).radius(width)
+      expect nib.radius.is_near(radius, radius * 1e-3)
+    }
+  }
+}
+
+test "a copy has no gap where its stroke crosses a rim, and one where ink is gone" {
+  wide = Frame { ..picture, width: 4000.0, height: 4000.0 }
+  curls = woven(scene_of(crossing, touching, frame: wide))
+  for depth in 1..=12 {
+    links = curls.filter(it => it.route.depth == depth)
+    expect links.size == 2
+    for link in links {
+      var breaks = 0
+      for i in 1..link.dashes.size {
+        if link.dashes[i - 1].to.center != link.dashes[i].from.center { breaks += 1 }
+      }
+
+      expect breaks == if depth < 4 { 0 } else { 1 }
+    }
+  }
+}
+
+test "ink that's under an umbrella beside a point of contact is gone at the fourth throw" {
+  curls = woven(scene_of([at(-5.0, 0.0), at(-1.0, 0.0)], touching))
+  thrown = curls.map(it => turns_of(it.route, touching)).filter(turns => turns[0] == 0)
+  expect thrown.sorted() == [[0], [0, 1], [0, 1, 0]]
 }
