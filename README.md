@@ -24,15 +24,15 @@ The proofs are in the files named. They stop at the dashes that are handed to th
 
 **No copy is reflected in the same umbrella twice in a row.**
 
-- *Proved* (route.stet, source.stet, weaver.stet): no route, which is the list of umbrellas that a copy is reflected in, names one twice in a row. Each copy is its stroke, traced through a formula that was put together from just those umbrellas' mirrors, in that order.
-- *Only tested:* that the formulas for a mirror, and for one run of mirrors after another, put ink where real mirrors would. The tests reflect in one mirror at a time.
+- *Proved* (route.stet, source.stet, weaver.stet): no route, which is the list of umbrellas that a copy is reflected in, names one twice in a row. Each copy is the strands of ink that were found for its stroke, traced through a formula that was put together from just those umbrellas' mirrors, in that order.
+- *Only tested:* that the formulas for a mirror, and for one run of mirrors after another, put ink where real mirrors would. The tests reflect in one mirror at a time. Cutting a stroke into strands, where the number of throws changes, is only tested too.
 
 **The drawing budget goes to the largest visible copies first.** A copy's size is the longer side of the box round the middle of its line, wherever that's near enough for its ink to touch the picture. The budget counts short straight dashes, 200,000 for the screen and 800,000 for a poster. The search works from upper bounds on the sizes of the copies that it hasn't traced yet.
 
 - *Checked on every call* (weaver.stet): a copy that has been traced measures no more than its bound, give or take a 64th of a pixel for rounding. If one ever did, the weaving would stop with an error.
 - *Proved, given that check:* no copy measures over a 64th of a pixel more than one that was drawn before it.
 - *Proved* (queue.stet, weaver.stet): the queue loses nothing, and gives out its largest entry first. Looking inside an umbrella's reflection queues every other umbrella, and every stroke or thrown copy that was found to belong there, unless its bound says that it's out of view or too small, or the chain is 100,000 long (neck.stet), or 2,000 if any rims overlap by over a ten-billionth of a unit. A traced copy that's large enough is queued, and isn't dropped before the budget is declared spent. The budget is never overdrawn, nothing is drawn once it's declared spent, and none of it goes to the strokes themselves.
-- *Only tested:* that a copy is measured truly, that the bounds and the thrown copies are right, that the search looks inside each reflection that it has queued, and that it stops only when the next copy doesn't fit. So it's only tested that **no larger copy is missed**. The tests compare the search with a census of every route (census.tests), from seven turns among three umbrellas to three among twelve, with ink that's thrown up to three times. They also follow chains between touching rims for up to 20,000 links, one mirror at a time, check that the tighter bounds there lose no copy, and check that the budgets pay for all of every pattern, at 1,200 × 800 pixels and on the largest poster.
+- *Only tested:* that a copy is measured truly, that the bounds and the thrown copies are right, that the search looks inside each reflection that it has queued, and that it stops only when the next copy doesn't fit. So it's only tested that **no larger copy is missed**. The tests compare the search with a census of every route (census.tests), from seven turns among three umbrellas to three among twelve, in which each speck of ink wears by its own throws. They also follow chains between touching rims for up to 20,000 links, one mirror at a time, check that the tighter bounds there lose no copy, and check that the budgets pay for all of every pattern, at 1,200 × 800 pixels and on the largest poster.
 
 **A stroke through a center is split cleanly, and throws no stray line.**
 
@@ -49,7 +49,9 @@ The gestures, the eraser, the wearing out of ink, Undo and its 200 steps, saving
 
 ## Where the brief was silent
 
-- **Ink wears out when it's magnified.** An umbrella throws out any ink that's under it, and that may land under another and be thrown out again, without end. At full width those arcs buried the picture. So thrown ink gets thinner as it's stretched, and is gone at the fourth throw, along with that copy's own reflections. Ink that has worn away doesn't count as visible. So a stroke that crosses the point where two rims touch gets three copies on each side, and no chain.
+- **Ink wears out when it's magnified.** An umbrella throws out any ink that's under it, and that may land under another and be thrown out again, without end. At full width those arcs buried the picture. So thrown ink gets thinner as it's stretched, and is gone at the fourth throw. Ink that has worn away doesn't count as visible.
+- **Each point of ink wears by its own throws,** whatever the rest of its stroke does. Ink that's under no umbrella never wears, and has the reflections that it would have as a stroke of its own, as wide and as strong. Ink that's thrown onto the pavement wears no further.
+- **A stroke that crosses a rim is still one stroke,** to the eraser and to Undo. Its parts aren't copies of their own: all that's left of it after a run of reflections is one copy, for its size and for the tally, and joins up wherever both sides of a crossing show.
 - **Your own strokes are always drawn,** and cost none of the budget.
 - **The search stops** at copies under 0.15 pixels. A chain of those would look like a line, so each chain ends short of the point where two rims touch, by a few pixels at first and by tens or more when zoomed far in. It also stops at 100,000 shrinking reflections, which only ink within a unit or so of that point can reach. The limit is 2,000 if any rims overlap by over a ten-billionth of a unit, which the layout allows and the snap avoids.
 - **While you drag,** each frame draws what it has time for, largest first. The rest fills in when you stop, which takes a few seconds in a crowded design. With fifty or more long strokes across twelve umbrellas, a frame may have time for no copies at all.

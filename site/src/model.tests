@@ -21,7 +21,8 @@ pub fn reflected_along(point: Point, turns: [Int], rims: [Circle]) -> Point {
 }
 
 // A point of ink, which knows nothing of the rest of its stroke. A mirror throws it if it's under
-// that umbrella. All the mirrors so far have magnified it by `stretch`, and the throws by `drawn_out`.
+// that umbrella. All the mirrors so far have magnified it by `stretch`, and the throws by
+// `drawn_out`.
 pub data Speck { point: Point, throws: Int = 0, stretch: F64 = 1.0, drawn_out: F64 = 1.0 }
 
 pub fn Speck.reflected_in(self, rim: Circle) -> Speck {

@@ -27,7 +27,7 @@ pub fn necks_of(rims: [Circle], figures: [Figure], sources: [Source]) -> List<Ne
       point = rim.center.toward(rims[first].center, rim.radius)
       var clearances = List.filled(sources.size, 0.0), least_clearance = F64.infinity()
       for i, source in sources {
-        if not (source.is_outside[first] or source.is_outside[second]) { continue }
+        if source.shrunk[first] is none and source.shrunk[second] is none { continue }
         var disk = Circle { center: point, radius: rim.radius }
         while disk.radius > leeway and source.may_enter(figures, disk) { disk.radius /= 2.0 }
         clearances[i] = disk.radius

@@ -59,6 +59,15 @@ pub fn Circle.gap_to(self, other: Circle) -> F64 {
 
 pub fn Circle.grown_by(self, margin: F64) -> Circle { Circle { ..self, radius: @radius + margin } }
 
+// The smallest circle that holds both of these.
+pub fn Circle.with_room_for(self, other: Circle) -> Circle {
+  apart = @center.distance_to(other.center)
+  if apart + other.radius <= @radius { return self }
+  if apart + @radius <= other.radius { return other }
+  radius = (apart + @radius + other.radius) / 2.0
+  Circle { center: @center + (other.center - @center) * ((radius - @radius) / apart), radius }
+}
+
 // A circle that holds all the points, though it may not be the smallest.
 pub fn Circle.round(points: [Point]) -> Circle {
   require not points.is_empty()

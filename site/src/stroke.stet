@@ -31,8 +31,15 @@ pub fn ring(circle: Circle) -> Trail {
 
 // A part of a stroke, which is all inside `disk`, and strays no further than `bulge` from the
 // straight line between its ends. A small copy is drawn from a few long spans, and a large one
-// from their halves. A span that's straight has no `halves`.
-pub data Span { from: Point, to: Point, disk: Circle, bulge: F64 = 0.0, halves: List<Span> = [] }
+// from their halves. A span that's straight has no `halves`. They're frozen, so that the pieces of
+// a stroke share them.
+pub data Span {
+  from: Point,
+  to: Point,
+  disk: Circle,
+  bulge: F64 = 0.0,
+  halves: List<Frozen<Span>> = [],
+}
 
 pub fn Span.straight(from: Point, to: Point) -> Span {
   Span {
@@ -51,7 +58,7 @@ fn Span.of(points: [Point]) -> Span {
     to,
     disk: Circle.round(points),
     bulge: points.map(point => point.distance_to_segment(from, to)).max() else 0.0,
-    halves: [Span.of(points[..middle + 1]), Span.of(points[middle..])],
+    halves: [Frozen.of(Span.of(points[..middle + 1])), Frozen.of(Span.of(points[middle..]))],
   }
 }
 
@@ -63,6 +70,65 @@ pub fn Span.enters(self, disk: Circle) -> Bool {
   }
 
   @halves.any(half => half.enters(disk))
+}
+
+// A length of line that stays on one side of a disk's rim.
+pub data Piece { span: Span, is_inside: Bool }
+
+// Cuts the line wherever it crosses the disk's rim. Each piece begins where the one before ends.
+pub fn Span.cut_by(self, disk: Circle) -> List<Piece> {
+  apart = @disk.center.distance_to(disk.center)
+  if (apart - disk.radius).abs() >= @disk.radius {
+    return [Piece { span: self, is_inside: apart < disk.radius }]
+  }
+
+  [first, second] = @halves[..] else return cut_straight(@from, @to, disk)
+  var pieces = first.cut_by(disk), later = second.cut_by(disk)
+  is_inside = later[0].is_inside
+
+  // A cut between the halves would cost every copy a dash, however small it was.
+  if pieces[pieces.size - 1].is_inside == is_inside {
+    if pieces.size + later.size == 2 { return [Piece { span: self, is_inside }] }
+    span = Span.joining(pieces.remove(pieces.size - 1).span, later.remove(0).span)
+    pieces.push(Piece { span, is_inside })
+  }
+
+  pieces.append(later)
+  pieces
+}
+
+fn cut_straight(from: Point, to: Point, disk: Circle) -> List<Piece> {
+  // These are shares of the way along: to the point that's nearest the center, and on to the rim.
+  along = to - from
+  nearest = (disk.center - from).dot(along) / along.dot(along)
+  miss = disk.center.distance_to(from + along * nearest)
+  if miss >= disk.radius {
+    return [Piece { span: Span.straight(from, to), is_inside: false }]
+  }
+
+  reach = ((disk.radius - miss) * (disk.radius + miss) / along.dot(along)).sqrt()
+
+  var pieces = List<Piece>(), start = from
+  for (share, is_inside) in [(nearest - reach, false), (nearest + reach, true)] {
+    if not (0.0 < share < 1.0) { continue }
+    end = from + along * share
+    pieces.push(Piece { span: Span.straight(start, end), is_inside })
+    start = end
+  }
+
+  is_inside = nearest - reach < 1.0 <= nearest + reach
+  pieces.push(Piece { span: Span.straight(start, to), is_inside })
+  pieces
+}
+
+fn Span.joining(take first: Span, take second: Span) -> Span {
+  Span {
+    from: first.from,
+    to: second.to,
+    disk: first.disk.with_room_for(second.disk),
+    bulge: max(first.bulge, second.bulge) + first.to.distance_to_segment(first.from, second.to),
+    halves: [Frozen.of(first), Frozen.of(second)],
+  }
 }
 
 // A stroke that has been smoothed and cut into spans.

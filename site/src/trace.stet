@@ -5,7 +5,7 @@
 import ./frame { Frame }
 import ./plane { Bounds, Circle, Point }
 import ./route { Route }
-import ./source { strength_after }
+import ./source { Strand, strength_after }
 import ./stroke { Figure, Span }
 import ./warp { Warp, is_boxed_in }
 
@@ -62,15 +62,30 @@ fn Dash.point_at(self, share: F64) -> Point { @from.center + (@to.center - @from
 // stroke out from under umbrellas, and left its ink with this much `strength`.
 data Tracer { warp: Warp, thrown: Warp, strength: F64, width: F64, frame: Frame }
 
-// The dashes of a copy that show in the frame, in order along the stroke. `throws` is the route of
-// its source, with which `route` begins.
+fn Tracer.new(figure: Figure, route: Route, throws: Route, frame: Frame) -> Tracer {
+  strength = strength_after(throws)
+  Tracer { warp: route.warp, thrown: throws.warp, strength, width: figure.width, frame }
+}
+
+// The dashes of a copy that show in the frame, in order along the stroke, whose ink is these
+// strands.
+pub fn trace_strands(figure: Figure, strands: [Strand], route: Route, frame: Frame) -> List<Dash> {
+  claim every dash in result { is_clean(dash, route.warp, frame) }
+
+  var dashes = List<Dash>()
+  for strand in strands {
+    Tracer(figure, route, strand.throws, frame).follow(strand.span, edit dashes)
+  }
+
+  dashes
+}
+
+// The same for a whole stroke that's all thrown alike, at the turns with which `route` begins.
 pub fn trace(figure: Figure, route: Route, throws: Route, frame: Frame) -> List<Dash> {
   claim every dash in result { is_clean(dash, route.warp, frame) }
 
-  strength = strength_after(throws)
-  tracer = Tracer { warp: route.warp, thrown: throws.warp, strength, width: figure.width, frame }
   var dashes = List<Dash>()
-  tracer.follow(figure.span, edit dashes)
+  Tracer(figure, route, throws, frame).follow(figure.span, edit dashes)
   dashes
 }
 

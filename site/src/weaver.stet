@@ -11,7 +11,7 @@ import ./queue { Entry, Extent, Queue, largest }
 import ./route { Route }
 import ./source { Source, sources_of }
 import ./stroke { Figure }
-import ./trace { Dash, trace, visible_size, widest_nib }
+import ./trace { Dash, trace_strands, visible_size, widest_nib }
 import ./warp { Warp }
 
 // The queue's sizes are whole numbers, which count this many to a pixel.
@@ -138,13 +138,8 @@ fn Search.open(self, pocket: Frozen<Route>, edit leads: Queue<Lead>) -> Int {
   for index, source in @sources {
     invariant every done in 0..index { @has_sketched(done, pocket, leads) }
 
-    if pocket.first is some(umbrella) {
-      if not source.is_outside[umbrella] { continue }
-    } else if source.route.depth == 0 {
-      // This is the stroke itself, which is always drawn, and so isn't paid for.
-      continue
-    }
-
+    if source.strands_in(pocket.value) is none { continue }
+    if pocket.depth > @deepest - source.links { continue }
     size = @source_bound(index, pocket.value, neck) else continue
     leads.add(min(size, leads.ceiling), :sketch(pocket, index))
   }
@@ -210,8 +205,9 @@ fn Search.measure(self, pocket: Frozen<Route>, index: Int, edit leads: Queue<Lea
   // The copy is queued, unless it's too small to see.
   spec origin = @sources[index]
   claim if origin.route.then(pocket.value) is some(way)
+      and origin.strands_in(pocket.value) is some(ink)
       and 0 <= origin.figure < @scene.figures.value.size {
-    drawn = trace(@scene.figures.value[origin.figure], way, origin.route, @scene.frame)
+    drawn = trace_strands(@scene.figures.value[origin.figure], ink.value, way, @scene.frame)
     if visible_size(drawn, @scene.frame) >= 0.15 {
       any entry in leads.entries() {
         entry.item is :traced(queued) and identical(queued.dashes, drawn)
@@ -221,8 +217,9 @@ fn Search.measure(self, pocket: Frozen<Route>, index: Int, edit leads: Queue<Lea
 
   source = @sources[index]
   route = source.route.then(pocket.value) else panic("a source is never outside its last umbrella")
+  strands = source.strands_in(pocket.value) else panic("a source is only sketched where it has ink")
   figure = @scene.figures.value[source.figure]
-  dashes = trace(figure, route, source.route, @scene.frame)
+  dashes = trace_strands(figure, strands.value, route, @scene.frame)
   effort = (dashes.size + 2) * effort_per_dash
   if in_steps(visible_size(dashes, @scene.frame)) is some(size) {
     // If its bound was too low, smaller copies may have been drawn before it.
@@ -270,7 +267,13 @@ spec fn Search.is_true(self, curl: Curl) -> Bool {
     and not curl.route.turns.is_empty()
     and in_steps(visible_size(curl.dashes, @scene.frame)) == some(curl.size)
     and any source in @sources {
-      identical(curl.dashes, trace(figures[curl.figure], curl.route, source.route, @scene.frame))
+      source.figure == curl.figure and any pocket: Route {
+        source.strands_in(pocket) is some(ink)
+          and identical(
+            curl.dashes,
+            trace_strands(figures[curl.figure], ink.value, curl.route, @scene.frame),
+          )
+      }
     }
 }
 
@@ -284,11 +287,12 @@ spec fn Search.has_sketched(self, index: Int, pocket: Frozen<Route>, leads: Queu
 
   source = @sources[index]
   is_there = match pocket.turns.first() {
-    some(umbrella) => source.is_outside.get(umbrella) == true
+    some(umbrella) => source.shrunk.get(umbrella) is some(some(_))
     none => not source.route.turns.is_empty()
   }
 
   if is_there
+      and pocket.turns.size + source.links <= @deepest
       and @source_bound(index, pocket.value, nearest_neck(@necks, pocket.warp)) is some(size) {
     is_waiting(Entry { size: min(size, leads.ceiling), item: :sketch(pocket, index) }, leads)
   }

@@ -295,8 +295,8 @@ test "a loop that's thrown out from a very short piece of a stroke is measured t
   for _ in 0..4 { snap.open(edit layout, circle(0.0, 0.0, 24.0)) }
   bent: Trail = [at(0.137, -182.291), at(-53.863, 1.709), at(0.137, -0.291)]
   scene = scene_of([bent], layout.rims())
-  expect names(woven(scene, budget: 1500), rims: scene.rims).has((0, [0, 2, 4, 1, 3]))
-  _ = checked_by_census(scene, 1500, 5)
+  expect names(woven(scene, budget: 2500), rims: scene.rims).has((0, [0, 2, 4, 1, 3]))
+  _ = checked_by_census(scene, 2500, 5)
 }
 
 // Reflects a stroke along some first turns, and then to and fro between the first two umbrellas,
