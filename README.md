@@ -32,7 +32,7 @@ The proofs are in the files named. They stop at the dashes that are handed to th
 - *Checked on every call* (weaver.stet): a copy that has been traced measures no more than its bound, give or take a 64th of a pixel for rounding. If one ever did, the weaving would stop with an error.
 - *Proved, given that check:* no copy measures over a 64th of a pixel more than one that was drawn before it.
 - *Proved* (queue.stet, weaver.stet): the queue loses nothing, and gives out its largest entry first. Looking inside an umbrella's reflection queues every other umbrella, and every stroke or thrown copy that was found to belong there, unless its bound says that it's out of view or too small, or the chain is 100,000 long (neck.stet), or 2,000 if any rims overlap by over a ten-billionth of a unit. A traced copy that's large enough is queued, and isn't dropped before the budget is declared spent. The budget is never overdrawn, nothing is drawn once it's declared spent, and none of it goes to the strokes themselves.
-- *Only tested:* that a copy is measured truly, that the bounds and the thrown copies are right, that the search looks inside each reflection that it has queued, and that it stops only when the next copy doesn't fit. So it's only tested that **no larger copy is missed**. The tests compare the search with a census of every route (census.tests), from seven turns among three umbrellas to three among twelve, in which each speck of ink wears by its own throws. They also follow chains between touching rims for up to 20,000 links, one mirror at a time, check that the tighter bounds there lose no copy, and check that the budgets pay for all of every pattern, at 1,200 × 800 pixels and on the largest poster.
+- *Only tested:* that a copy is measured truly, that the bounds and the thrown copies are right, that the search looks inside each reflection that it has queued, and that it stops only when the next copy doesn't fit. So it's only tested that **no larger copy is missed**. The tests compare the search with a census of every route (census.tests), from seven turns among three umbrellas to three among twelve, in which each speck of ink wears by its own throws. They also follow chains between touching rims for up to 20,000 links, one mirror at a time, check that the tighter bounds there lose no copy, even a thick one with only its edge in view, and check that the budgets pay for all of every pattern, at 1,200 × 800 pixels and on the largest poster.
 
 **A stroke through a center is split cleanly, and throws no stray line.**
 

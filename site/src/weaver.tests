@@ -1,7 +1,7 @@
 import ./census { Counted, census_of }
 import ./layout { Layout }
 import ./model {
-  at, circle, longer_side, path_of, reflected, reflected_along, three_rims, turns_of,
+  Speck, at, circle, longer_side, path_of, reflected, reflected_along, three_rims, turns_of,
 }
 import ./patterns { Pattern }
 import ./plane { Bounds, Point }
@@ -165,6 +165,38 @@ test "the greatest zoom on the point where two large rims touch is full of lace"
   // The nth link is about 270,000 / n pixels from that point, and measures 5,265,000 / n². The tip
   // of the 539th just shows, the 540th measures 18 pixels, and the 5,924th is the last over 0.15.
   expect curls.map(it => it.route.depth).sorted() == List.filled_by(2 * 5386, i => 539 + i / 2)
+}
+
+// A stroke runs down the crack between two equal umbrellas, from `near` to five times as far.
+fn thick_chain(radius: F64, near: F64, width: F64, picture: Frame) -> Scene {
+  stroke = Stroke { points: [at(0.0, near), at(0.0, 5.0 * near)], ink: :rain, width }
+  rims = [circle(-radius, 0.0, radius), circle(radius, 0.0, radius)]
+  Scene { figures: Frozen.of([Figure.of(stroke)]), rims, frame: picture }
+}
+
+test "thick links deep in a chain are drawn where only their edges are in view" {
+  picture = Frame { ..whole_square, center: at(0.0, 4.5), scale: 100.0 }
+  curls = woven(thick_chain(900.0, 60.0, 40.0, picture))
+  expect curls.map(it => it.route.depth).sorted() == List.filled_by(30, i => 174 + i / 2)
+}
+
+test "any thick link of a chain is drawn if its ink touches the picture, though its middle doesn't" (
+  radius_choice: u8,
+  near_choice: u8,
+  width_choice: u8,
+  link: u8,
+) {
+  (radius, near) = (900.0 - F64(radius_choice) * 3.0, 60.0 - F64(near_choice) / 5.0)
+  (width, depth) = (100.0 - F64(width_choice) / 3.0, 300 - Int(link))
+  var scene = thick_chain(radius, near, width, whole_square)
+  var tip = Speck { point: at(0.0, near) }
+  for turn in 0..depth { tip = tip.reflected_in(scene.rims[turn % 2]) }
+
+  // The link's tip is 100 pixels wide, and reaches 10 pixels over the picture's top edge.
+  scale = 100.0 / (width * tip.stretch)
+  scene.frame = Frame { ..whole_square, center: tip.point + at(0.0, 440.0 / scale), scale }
+  expect names(woven(scene).filter(it => it.route.depth == depth), rims: scene.rims)
+    .has((0, List.filled_by(depth, turn => turn % 2)))
 }
 
 // This stroke runs right through the point of contact, so its links are whole circles, which shrink
