@@ -45,7 +45,7 @@ The proofs are in the files named. They stop at the dashes that are handed to th
 - *Checked as it's read:* a layout that comes from storage.
 - *Only tested:* choosing the place, and so the snap.
 
-The gestures, the eraser, the wearing out of ink, Undo and its 200 steps, saving, and everything on the screen are only tested, mostly by reading pixels back in Chromium. For a poster, the tests read the pixels of the preview and of saved A4 files, and the dimensions of the largest file. The message for a browser that can't make so large a picture, and the design's return after a crash, have only been tried by hand.
+The gestures, the eraser, the wearing out of ink, the framing, Undo and its 200 steps, saving, and everything on the screen are only tested, mostly by reading pixels back in Chromium. For a poster, the tests read the pixels of the preview and of saved A4 files, and the dimensions of the largest file. The message for a browser that can't make so large a picture, and the design's return after a crash, have only been tried by hand.
 
 ## Where the brief was silent
 
@@ -55,7 +55,7 @@ The gestures, the eraser, the wearing out of ink, Undo and its 200 steps, saving
 - **Your own strokes are always drawn,** and cost none of the budget.
 - **The search stops** at copies under 0.15 pixels. A chain of those would look like a line, so each chain ends short of the point where two rims touch, by a few pixels at first and by tens or more when zoomed far in. It also stops at 100,000 shrinking reflections, which only ink within a unit or so of that point can reach. The limit is 2,000 if any rims overlap by over a ten-billionth of a unit, which the layout allows and the snap avoids.
 - **While you drag,** each frame draws what it has time for, largest first. The rest fills in when you stop, which takes a few seconds in a crowded design. With fifty or more long strokes across twelve umbrellas, a frame may have time for no copies at all.
-- **The whole design,** on a poster and for Show all, is the umbrellas and the strokes. Ink that's thrown out beyond them is cut off.
+- **The whole design,** on a poster, for Show all and when the page opens, starts from the box round the umbrellas and the strokes. It also takes in each stroke's reflection in each single umbrella, if all of that stays within the box grown on every side by its longer side. One that strays further isn't counted at all, and nor are deeper reflections, so those may be cut off.
 - **A stroke that's still being drawn is dropped** by Escape, Undo, an interrupted touch or another tab's change, and a finger's stroke by a second finger. Undo can't bring it back.
 
 ## The code

@@ -1,18 +1,27 @@
 // Page tests of how the dashes are put on the canvas.
+import json
 import test_tabs { BrowserTab, css }
 import ./design { Design }
 import ./layout { Layout, Umbrella }
 import ./model { at, reflected_along }
 import ./plane { Point }
-import ./square { has_ink, open_design, pixel_of, two_rims }
+import ./square { has_ink, open_square, pixel_of, settle, two_rims }
 import ./stroke { Stroke }
 
 with test_tabs
 
+// The strokes arrive once the page is open, so that the ink that they throw isn't framed.
 fn open_with(strokes: [Stroke]) -> BrowserTab {
   var layout = Layout()
   for rim in two_rims { layout.add(Umbrella { rim, hue: 0 }) }
-  open_design(Design { layout, strokes: strokes.map(it => Frozen.of(it)) })
+  tab = open_square()
+  tab.store(:unsent, "design", json.encode(Design {
+    layout,
+    strokes: strokes.map(it => Frozen.of(it)),
+  }))
+
+  settle(tab)
+  tab
 }
 
 fn is_red(tab: BrowserTab, point: Point) -> Bool {

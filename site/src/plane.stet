@@ -98,6 +98,14 @@ pub fn Bounds.center(self) -> Point {
   Point { x: (@left + @right) / 2.0, y: (@top + @bottom) / 2.0 }
 }
 
+pub fn Bounds.grown_by(self, margin: F64) -> Bounds {
+  Bounds { left: @left - margin, top: @top - margin, right: @right + margin, bottom: @bottom + margin }
+}
+
+pub fn Bounds.holds(self, point: Point) -> Bool {
+  @left <= point.x <= @right and @top <= point.y <= @bottom
+}
+
 // Grows just enough to hold the point.
 pub fn Bounds.cover(edit self, point: Point) {
   @left = min(@left, point.x)

@@ -1,9 +1,13 @@
 import test_tabs { BrowserTab, TestColor, TestFile, css, wait }
-import ./model { at, reflected_along }
+import ./design { Design }
+import ./layout { Layout, Umbrella }
+import ./model { at, circle, reflected_along }
+import ./paper { Shape }
 import ./patterns { Pattern }
 import ./plane { Point }
 import ./png_file { Png, Rgb }
-import ./square { drag_along, lace_of, open_design, open_square, two_rims }
+import ./square { drag_along, lace_of, open_design, open_square, settle, two_rims }
+import ./stroke { Stroke, ring }
 
 with test_tabs
 
@@ -73,6 +77,38 @@ test "the poster follows the screen in leaving off the umbrellas, and in its day
   tab.click("Daylight")
   tab.click("Save a poster")
   expect preview_color(tab, -0.08).g > 200 and preview_color(tab, -0.161).g < 160
+}
+
+// Whether a canvas has bright ink on all four sides, 92% of the way out across its shorter side.
+fn is_filled_by_a_ring(tab: BrowserTab, canvas: Str) -> Bool {
+  box = tab.bounding_box(css(canvas))
+  [0.0, 0.25, 0.5, 0.75].all(turns => {
+    pixel =
+      at(box.width, box.height) / 2.0 + Point.around(turns) * (0.46 * min(box.width, box.height))
+    tab.color_at(css(canvas), pixel.x, pixel.y).g > 200
+  })
+}
+
+test "a ring that's thrown out is all in view at first, after Show all, and on a poster of any shape" {
+  set_time_limit(120s)
+  var layout = Layout()
+  layout.add(Umbrella { rim: circle(0.0, 0.0, 200.0), hue: 0 })
+  bold = Stroke { points: ring(circle(0.0, 0.0, 100.0)), ink: :mint, width: 20.0 }
+  tab = open_design(Design { layout, strokes: [Frozen.of(bold)] })
+  expect is_filled_by_a_ring(tab, "#lace")
+  tab.click("Zoom in")
+  settle(tab)
+  expect not is_filled_by_a_ring(tab, "#lace")
+  tab.click("Show all")
+  settle(tab)
+  expect is_filled_by_a_ring(tab, "#lace")
+
+  tab.click("Save a poster")
+  for choice in Shape.all {
+    tab.type("Shape", choice.label)
+    wait(500ms)
+    expect is_filled_by_a_ring(tab, "#preview")
+  }
 }
 
 fn download(tab: BrowserTab) -> Png {

@@ -24,6 +24,9 @@ pub type Width = F64 where 0.0 < it <= widest_stroke
 // `points` are where the pointer went, and `width` is in the same units.
 pub data Stroke is Json { points: Trail, ink: Ink, width: Width }
 
+// The corners of the line that's drawn, which is smoother than the pointer's.
+pub fn Stroke.path(self) -> List<Point> { without_corners(without_corners(@points)) }
+
 pub fn ring(circle: Circle) -> Trail {
   sides = 64
   List.filled_by(sides + 1, i => circle.center + Point.around(F64(i) / F64(sides)) * circle.radius)
@@ -135,8 +138,7 @@ fn Span.joining(take first: Span, take second: Span) -> Span {
 pub data Figure { span: Span, ink: Ink, width: F64 }
 
 pub fn Figure.of(stroke: Stroke) -> Figure {
-  span = Span.of(without_corners(without_corners(stroke.points)))
-  Figure { span, ink: stroke.ink, width: stroke.width }
+  Figure { span: Span.of(stroke.path()), ink: stroke.ink, width: stroke.width }
 }
 
 pub fn figures_of(strokes: [Frozen<Stroke>]) -> Frozen<List<Figure>> {
