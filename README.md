@@ -56,7 +56,8 @@ The gestures, the eraser, the wearing out of ink, the framing, Undo and its 200 
 - **The search stops** at copies under 0.15 pixels. A chain of those would look like a line, so each chain ends short of the point where two rims touch, by a few pixels at first and by tens or more when zoomed far in. It also stops at 100,000 shrinking reflections, which only ink within a unit or so of that point can reach. The limit is 2,000 if any rims overlap by over a ten-billionth of a unit, which the layout allows and the snap avoids.
 - **While you drag,** each frame draws what it has time for, largest first. The rest fills in when you stop, which takes a few seconds in a crowded design. With fifty or more long strokes across twelve umbrellas, a frame may have time for no copies at all.
 - **The whole design,** on a poster, for Show all and when the page opens, starts from the box round the umbrellas and the strokes. It also takes in each stroke's reflection in each single umbrella, if all of that stays within the box grown on every side by its longer side. One that strays further isn't counted at all, and nor are deeper reflections, so those may be cut off.
-- **A stroke that's still being drawn is dropped** by Escape, Undo, an interrupted touch or another tab's change, and a finger's stroke by a second finger. Undo can't bring it back.
+- **A long stroke survives an interruption.** If a second finger lands on a finger's stroke, or the pointer is interrupted, a Pen stroke whose path is 48 screen pixels or longer is kept as far as it had got, as one Undo step. A shorter one is dropped, since that's how a pinch begins, and rings, erasing and umbrella drags are taken back.
+- **Any stroke that's still being drawn is dropped** by Escape, Undo, another tab's change, or the press of another mouse or pen. Undo can't bring it back.
 
 ## The code
 

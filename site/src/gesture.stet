@@ -31,6 +31,12 @@ const drop_radius = 8.0
 const rim_band = 16.0
 const snap_reach = 12.0
 
+// A shorter stroke than this may only be the start of a pinch.
+const least_kept = 48.0
+
+// Rounding a touch can take up to this much off the distance between two of them.
+const rounding = 0.15
+
 // Where the pointer is on the square, and how many of the square's units a pixel covers.
 pub type Touch { pub readonly point: Point, pub readonly pixel: F64 }
 
@@ -62,8 +68,18 @@ pub fn grip_at(layout: Layout, kit: Kit, touch: Touch) -> Grip? {
 // `figures` keeps in step with the design's strokes, and `last` is where the eraser last rubbed.
 data Rubbing { figures: Frozen<List<Figure>>, last: Point }
 
+// `pixels` is how long the path through the points was on the screen, as it was drawn.
+data Sketch { points: List<Point>, pixels: F64 = 0.0 }
+
+fn Sketch.last(self) -> Point { @points[@points.size - 1] }
+
+// How long the path would be if it went on to this touch.
+fn Sketch.pixels_to(self, touch: Touch) -> F64 {
+  @pixels + @last().distance_to(touch.point) / touch.pixel
+}
+
 // `from` is where the umbrella was when it was picked up.
-type Motion = sketching(List<Point>) | circling | erasing(Rubbing) | carrying(Grip, from: Circle)
+type Motion = sketching(Sketch) | circling | erasing(Rubbing) | carrying(Grip, from: Circle)
 
 // A drag that's under way. It works on its own copy of the design, so it can be dropped at any
 // time.
@@ -81,7 +97,7 @@ pub fn Gesture.begin(take design: Design, kit: Kit, touch: Touch) -> Gesture? {
   motion: Motion = match (grip_at(design.layout, kit, touch), kit.tool) {
     (some(grip), _) => :carrying(grip, design.layout.umbrellas[grip.umbrella].rim)
     (none, :hand) => return none
-    (none, :pen) => :sketching([touch.point])
+    (none, :pen) => :sketching(Sketch { points: [touch.point] })
     (none, :ring) => :circling
     (none, :eraser) => {
       var rubbing = Rubbing { figures: figures_of(design.strokes), last: touch.point }
@@ -104,8 +120,9 @@ pub fn Gesture.move_to(edit self, touch: Touch) {
   @has_moved = @has_moved or touch.is_away_from(@start.point)
   if not @has_moved { return }
   match edit @motion {
-    :sketching(points) => if touch.is_away_from(points[points.size - 1]) {
-      points.push(touch.point)
+    :sketching(sketch) => if touch.is_away_from(sketch.last()) {
+      sketch.pixels = sketch.pixels_to(touch)
+      sketch.points.push(touch.point)
     }
     :circling => {}
     :erasing(rubbing) => rubbing.rub_toward(edit @design, touch)
@@ -152,12 +169,17 @@ pub fn Gesture.wet_stroke(self) -> Stroke? {
   drop = Circle { center: @start.point, radius: drop_radius * @start.pixel }
   spoke = @start.point.distance_to(@latest.point)
   points = match @motion {
-    :sketching(trail) => if trail.size >= 2 { copy trail } else { ring(drop) }
+    :sketching(sketch) => if sketch.points.size >= 2 { copy sketch.points } else { ring(drop) }
     :circling => ring(Circle { ..drop, radius: max(drop.radius, spoke) })
     :erasing(_) | :carrying(_, _) => return none
   }
 
   Stroke { points, ink: @kit.ink, width: min(@kit.nib.width * @start.pixel, widest_stroke) }
+}
+
+// Only a long stroke of the pen is worth keeping unfinished.
+pub fn Gesture.outlasts_interruption(self) -> Bool {
+  @motion is :sketching(sketch) and sketch.pixels_to(@latest) >= least_kept - rounding
 }
 
 pub fn Gesture.finish(self) -> Design {

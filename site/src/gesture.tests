@@ -78,3 +78,31 @@ test "a tap that trembles erases only the stroke on top" {
   for y in [3.0, -4.0, 6.0] { drag.move_to(Touch(at(0.0, y), 1.0)) }
   expect drag.finish().strokes.size == 1
 }
+
+fn sketched(pixels: [Point], pixel: F64) -> Gesture {
+  var drag =
+    Gesture.begin(Design {}, Kit {}, Touch(pixels[0] * pixel, pixel)) else panic("the pen draws")
+  for point in pixels[1..] { drag.move_to(Touch(point * pixel, pixel)) }
+  drag
+}
+
+test "a stroke outlasts an interruption from 48 pixels, at any zoom and in steps of any size" (
+  start: (i8, i8),
+  angle: u8,
+  zoom: u8,
+  pace: u8,
+) {
+  steps = 1 + Int(pace) % 60
+  for (length, is_kept) in [(47.5, false), (48.0, true)] {
+    way = Point.around(F64(angle) / 256.0) * (length / F64(steps))
+    pixels = List.filled_by(steps + 1, i => at(F64(start.0), F64(start.1)) / 7.0 + way * F64(i))
+    expect sketched(pixels, 20.0 / 1.035.powi(Int(zoom))).outlasts_interruption() == is_kept
+  }
+}
+
+test "it's a stroke's path that has to be long, and a finger that only trembles has none" {
+  there_and_back = [at(0.0, 0.0), at(25.0, 0.0), at(0.0, 0.0)]
+  expect sketched(there_and_back, 1.0).outlasts_interruption()
+  expect not sketched(List.filled_by(100, i => at(F64(i % 2) * 2.0, 0.0)), 1.0)
+    .outlasts_interruption()
+}

@@ -61,7 +61,7 @@ fn touch_of(event: PointerEvent) -> Touch? {
 fn is_editing(event: PointerEvent) -> Bool { @role == :editing(event.id, event.touch) }
 
 // The first pointer works on the design. Any other button, or a second finger, moves the view, and
-// takes back what the first finger began.
+// takes back what the first began, though a second finger leaves a long stroke.
 fn press(event: PointerEvent) {
   // Someone who's drawing with a pen may rest their hand on the screen.
   if event.touch and @role is :editing(_, false) { return }
@@ -72,7 +72,7 @@ fn press(event: PointerEvent) {
     studio.press(touch_of(event) else return)
   } else {
     @role = :steering
-    studio.cancel()
+    if event.touch { studio.interrupt() } else { studio.cancel() }
   }
 }
 
@@ -91,7 +91,7 @@ fn lift(event: PointerEvent) {
 
 fn interrupt(event: PointerEvent) {
   @pointers.cancel(event)
-  if is_editing(event) { studio.cancel() }
+  if is_editing(event) { studio.interrupt() }
   if @pointers.count() == 0 { @role = :resting }
 }
 

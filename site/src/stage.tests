@@ -94,7 +94,7 @@ test "the wheel zooms about the pointer" {
   expect has_ink(tab, at(0.0, 0.0)) and has_ink(tab, at(0.0, 110.0))
 }
 
-test "a second finger takes back the first one's stroke, and the two pinch" {
+test "a second finger takes back the first one's short stroke, and the two pinch" {
   tab = open_with_a_line()
   put_finger(tab, at(0.0, -150.0), 1)
   slide_finger(tab, at(0.0, -100.0), 1)
@@ -121,6 +121,74 @@ test "a touch that's interrupted changes nothing, and the next one works" {
   put_finger(tab, at(100.0, 0.0), 1)
   tab.finger_up()
   expect saved_design(tab).strokes.size == 2
+}
+
+// Puts a finger down on the pavement, and slides it this many pixels down the screen.
+fn draw_with_a_finger(tab: BrowserTab, pixels: F64) {
+  start = pixel_of(tab, at(0.0, -100.0))
+  tab.finger_down(css("#stage"), start.x, start.y, finger: 1)
+  tab.finger_move(css("#stage"), start.x, start.y + pixels, finger: 1)
+}
+
+// Either a second finger lands and the two pinch, or the browser takes the touch away.
+fn break_in(tab: BrowserTab, is_pinch: Bool) {
+  if is_pinch {
+    put_finger(tab, at(100.0, 200.0), 2)
+    slide_finger(tab, at(100.0, 350.0), 2)
+    slide_finger(tab, at(-50.0, -200.0), 1)
+    for finger in 1..=2 { tab.finger_up(finger: finger) }
+  } else {
+    tab.cancel_touch()
+  }
+
+  settle(tab)
+}
+
+test "a long stroke is kept as far as it had got through a pinch or an interruption, as one step" {
+  set_time_limit(120s)
+  (pixels, is_pinch) = (each(48.0, 100.0), each(true, false))
+  tab = open_square()
+  before = rim_size(tab)
+  draw_with_a_finger(tab, pixels)
+  break_in(tab, is_pinch)
+  [stroke] = saved_design(tab).strokes[..] else panic("one stroke is kept")
+  path = stroke.points.map(it => pixel_of(tab, it))
+  expect (path[path.size - 1] - path[0]).distance_to(at(0.0, pixels)) < 0.2
+  expect (rim_size(tab) != before) == is_pinch
+  tab.click("Undo")
+  expect saved_design(tab).strokes.is_empty() and tab.is_disabled("Undo")
+}
+
+test "a short stroke is dropped by a pinch or an interruption, and leaves nothing to undo" {
+  set_time_limit(120s)
+  tab = open_square()
+  draw_with_a_finger(tab, each(20.0, 47.0))
+  break_in(tab, each(true, false))
+  expect saved_design(tab).strokes.is_empty() and tab.is_disabled("Undo")
+}
+
+test "a pinch or an interruption takes back a ring or an erasing, however long" {
+  set_time_limit(120s)
+  tab = open_square()
+  drag_along(tab, [at(-50.0, -50.0), at(50.0, -50.0)])
+  before = saved_design(tab)
+  tab.click(each("Ring", "Erase"))
+  draw_with_a_finger(tab, 100.0)
+  break_in(tab, each(true, false))
+  expect saved_design(tab) == before
+}
+
+test "Escape, Undo or another tab's change drops a long stroke, which a pinch doesn't bring back" {
+  set_time_limit(120s)
+  tab = open_square()
+  draw_with_a_finger(tab, 100.0)
+  match each("escape", "ctrl+z", "another tab") {
+    "another tab" => tab.store(:unsent, "design", `{"strokes":[]}`)
+    key => tab.press(key)
+  }
+
+  break_in(tab, true)
+  expect saved_design(tab).strokes.is_empty() and tab.is_disabled("Undo")
 }
 
 test "a hand that rests on the screen doesn't take back a stroke that a mouse or a pen is drawing" {

@@ -61,6 +61,11 @@ pub fn release() {
 // Drops the drag that's under way, and leaves the design as it was before that.
 pub fn cancel() { @drag = none }
 
+// Ends a drag that the person didn't mean to end.
+pub fn interrupt() {
+  if @drag is some(it) and it.outlasts_interruption() { release() } else { cancel() }
+}
+
 // Drops the selection too, as is needed whenever the umbrellas may no longer be the same ones.
 pub fn let_go() {
   cancel()
