@@ -16,7 +16,7 @@ It's written in Stet, whose pages are experimental. It has been tried only in Ch
 - **Scroll or pinch** to zoom into the lace, which is woven afresh for each view.
 - **Save a poster** as a PNG, from A4 to 18 × 24 inches at 300 pixels to the inch, by night or by day, with or without the umbrellas.
 
-Patterns has five designs to start from, and the question mark lists the keys. Every change to the design can be undone, for 200 steps. The design stays in your browser between visits, even if that crashes, and its history doesn't.
+Patterns has five designs to start from, and the question mark lists the keys. Every change to the design can be undone, for 200 steps. The design stays in your browser between visits, even if that crashes, and its history doesn't. If the saved design can't be read, the page opens on Courtyard, with a notice that stays until it's dismissed.
 
 ## Its rules
 

@@ -1,7 +1,9 @@
-import test_tabs { TabStorageArea, css, open_blank_tab, open_tab }
+import test_tabs { BrowserTab, TabStorageArea, css, open_tab, wait }
+import ./design { Design }
 import ./model { at, reflected_along }
 import ./square {
-  drag_along, has_ink, hold_along, open_square, pixel_of, saved_design, settle, tally, two_rims,
+  drag_along, has_ink, hold_along, lace_of, open_design, open_square, pixel_of, saved_design,
+  settle, tally, two_rims,
 }
 
 with test_tabs
@@ -12,7 +14,7 @@ test "the first screen shows a design, whose lace grows until it's finished" {
   settle(tab)
   expect tab.color_at(css("#pavement"), 5.0, 5.0).a == 255
   expect tab.color_at(css("#lace"), 5.0, 5.0).a == 0
-  expect tally(tab) != "0 reflections"
+  expect shows_courtyard(tab) and not tab.is_visible(notice)
 }
 
 test "a stroke is repeated where the mirrors put it, even before the pen is lifted" {
@@ -95,19 +97,56 @@ test "on a phone everything fits, and the lace is drawn under the finger" {
   expect has_ink(tab, at(20.0, 0.0)) and has_ink(tab, at(-175.0, 0.0))
 }
 
-test "a saved design that breaks the rules is set aside" {
+const notice = "Your saved design couldn't be read."
+
+fn shows_courtyard(tab: BrowserTab) -> Bool {
+  stage = tab.bounding_box(css("#stage"))
+  copies = lace_of(Pattern.courtyard.design(), stage.width, stage.height, 200_000).size
+  tally(tab) == copies.with_noun("reflection", "reflections")
+}
+
+test "a saved design that breaks the rules, or isn't a design, is set aside with a notice" {
   set_time_limit(120s)
   umbrella = `{"rim":{"center":{"x":0,"y":0},"radius":100},"hue":0}`
-  tab = open_blank_tab()
-  tab.visit("/")
+  overlapping = "\{\"layout\":\{\"umbrellas\":[{umbrella},{umbrella}]}}"
+
+  // The good design that this leaves where earlier versions kept it is out of date, and isn't used.
+  tab = open_square()
   tab.store(
     each(TabStorageArea.local, TabStorageArea.unsent),
     "design",
-    "\{\"layout\":\{\"umbrellas\":[{umbrella},{umbrella}]}}",
+    [overlapping, "a shopping list", `{"eggs":6}`][each(0..3)],
   )
   tab.reload()
   settle(tab)
-  expect tally(tab) != "0 reflections"
+  expect shows_courtyard(tab) and tab.is_visible(notice)
+}
+
+test "the notice stays until it's dismissed, and is gone for good once a new design is saved" {
+  set_time_limit(120s)
+  tab = open_square()
+  tab.store(each(TabStorageArea.local, TabStorageArea.unsent), "design", "")
+  tab.reload()
+  settle(tab)
+  wait(20s)
+  expect tab.is_visible(notice)
+  tab.click("Dismiss")
+  tab.click("Wash away the ink")
+  settle(tab)
+  wait(1s)
+  expect not tab.is_visible(notice)
+  tab.reload()
+  settle(tab)
+  expect tally(tab) == "0 reflections" and not tab.is_visible(notice)
+}
+
+test "a good design opens with no notice, even if it's empty" {
+  tab = open_design(Design {})
+  expect tab.count(css(".rim")) == 0 and not tab.is_visible(notice)
+  tab.press("u")
+  tab.reload()
+  settle(tab)
+  expect tab.count(css(".rim")) == 1 and not tab.is_visible(notice)
 }
 
 test "the page survives being used at random" {

@@ -1,8 +1,8 @@
 // The design that's being worked on, and every way to change it.
-import json
 import storage
 import extra/undo { History }
-import ./design { Design }
+import widgets/toasts
+import ./design { Design, read_design }
 import ./gesture { Gesture, Grip, Kit, Touch }
 import ./patterns { Pattern }
 import ./plane { Point }
@@ -11,12 +11,29 @@ import ./viewport
 import ./weather
 
 // Earlier versions kept the design in :local, which is where it's found until it's first changed.
-var first_design =
-  json.try_decode<Design>(Storage.get(:local, "design") else "") else Pattern.courtyard.design()
+var earlier_text: Text? = if Storage.get(:unsent, "design") is none {
+  Storage.get(:local, "design")
+} else {
+  none
+}
+
+live earlier_design = read_design(@earlier_text else "")
+live first_design = @earlier_design else Pattern.courtyard.design()
 
 // Only :unsent outlasts a browser that's killed.
-live saved =
-  storage.slot("design", @first_design, area: :unsent, on.outside_change: follow_other_tab())
+live saved = storage.slot(
+  "design",
+  @first_design,
+  from_text: read_design,
+  area: :unsent,
+  on.outside_change: follow_other_tab(),
+)
+
+task announce_unreadable {
+  run while @saved.is_unreadable or (@earlier_text is not none and @earlier_design is none)
+
+  toasts.show("Your saved design couldn't be read.", kind: :warning, duration: 0s)
+}
 
 var history = History<Design>.new(max_steps: 200)
 var drag: Gesture? = none
