@@ -18,7 +18,7 @@
 
 .app :is(dialog, [role="menu"], .toast) { background: light-dark(#fff, #161d2a) }
 
-.toasts { --toasts-inset: 4rem 0.75rem auto auto }
+.toasts { --toasts-inset: 5.5rem 0.75rem auto auto }
 
 .app > header {
   grid-area: bar;
