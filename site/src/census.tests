@@ -39,6 +39,7 @@ fn Census.go_on(self, turns: [Int], specks: [Speck], edit found: List<Counted>) 
 fn Census.measure(self, take turns: List<Int>, specks: [Speck]) -> Counted? {
   throws = try specks.filter(speck => not speck.is_gone()).map(speck => speck.throws).max()
   var sure = List<Point>(), possible = List<Point>(), stride = 0.0
+  var run = List<Point>(), follows_faint = false
   for i, speck in specks {
     before = specks[max(i - 1, 0)]
     if speck.is_gone() and before.is_gone() { continue }
@@ -46,9 +47,17 @@ fn Census.measure(self, take turns: List<Int>, specks: [Speck]) -> Counted? {
     beyond = max(point.x.abs() - @picture.width / 2.0, point.y.abs() - @picture.height / 2.0)
     step = speck.point.distance_to(before.point) * @picture.scale
     stride = max(stride, step)
-    if beyond <= -0.25 and speck.radius(0.0) >= 0.016 { sure.push(point) }
     if beyond <= 0.55 + step { possible.push(point) }
+    if beyond <= -0.25 and speck.radius(0.0) >= 0.016 { run.push(point) }
+    if speck.is_gone() or speck.radius(0.0) >= 0.015 { continue }
+
+    // A dash is too faint if both its ends are, so a fleck between two such ends may be left out.
+    if not follows_faint or longer_side(run) > 2.5 { sure.extend(run) }
+    run.clear()
+    follows_faint = true
   }
+
+  sure.extend(run)
 
   Counted {
     turns,

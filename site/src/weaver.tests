@@ -331,6 +331,16 @@ test "a loop that's thrown out from a very short piece of a stroke is measured t
   _ = checked_by_census(scene, 2500, 5)
 }
 
+test "a copy is measured by the ink that shows, where a corner of it only just would" {
+  set_time_limit(120s)
+  var layout = Layout()
+  for y in [3.0, 0.0, 0.0, 0.0, 0.0] { snap.open(edit layout, circle(0.0, y, 24.0)) }
+  bent: Trail = [at(0.137, 3.709), at(0.137, 7.709), at(2.137, -0.291)]
+  scene = scene_of([bent], layout.rims())
+  expect names(woven(scene, budget: 1500), rims: scene.rims).has((0, [0, 4, 2]))
+  _ = checked_by_census(scene, 1500, 5)
+}
+
 // Reflects a stroke along some first turns, and then to and fro between the first two umbrellas,
 // one mirror at a time. No link of that chain may be missing if it's larger than the least that's
 // drawn.
