@@ -99,7 +99,12 @@ pub fn Bounds.center(self) -> Point {
 }
 
 pub fn Bounds.grown_by(self, margin: F64) -> Bounds {
-  Bounds { left: @left - margin, top: @top - margin, right: @right + margin, bottom: @bottom + margin }
+  Bounds {
+    left: @left - margin,
+    top: @top - margin,
+    right: @right + margin,
+    bottom: @bottom + margin,
+  }
 }
 
 pub fn Bounds.holds(self, point: Point) -> Bool {
