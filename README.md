@@ -16,7 +16,48 @@ It's written in Stet, whose pages are experimental. It has been tried only in Ch
 - **Scroll or pinch** to zoom into the lace, which is woven afresh for each view.
 - **Save a poster** as a PNG, from A4 to 18 × 24 inches at 300 pixels to the inch, by night or by day, with or without the umbrellas.
 
-Patterns has five designs to start from, and the question mark lists the keys. Every change to the design can be undone, for 200 steps. The design stays in your browser between visits, even if that crashes, and its history doesn't. If the saved design can't be read, the page opens on Courtyard, with a notice that stays until it's dismissed.
+Patterns has five designs to start from, and the question mark lists the keys. **Add an umbrella** puts one near the middle of the screen, clear of your strokes, and the view pulls back if any of it is hidden.
+
+### The shelf
+
+**My designs** lists your designs, each with a picture, and there you can open, rename, duplicate, delete or save any of them to a file. The open one's name is at the top of the page, and pressing that renames it. Daylight, rain, hiding the umbrellas and the tools belong to no design.
+
+- **Saving.** Each change is kept in your browser at once, and outlasts a crash. If the browser can't keep it, a notice says so, and saving to a file still works.
+- **Order.** A design moves to the top when it joins the shelf, or its ink or umbrellas change. Opening and renaming don't move it.
+- **Patterns.** Picking one starts a new design with its name, or "Untitled" for the one without ink. That joins the shelf when it's first changed or renamed, and so does a first visit's Courtyard.
+- **Names** are trimmed, have 1 to 60 characters, and are unique, ignoring case. A rename that breaks this is refused. A newcomer whose name is taken gets the lowest free "(2)", "(3)" and so on, in place of any such ending, with the rest shortened to fit.
+- **Opening** a design frames all of it, and drops the selection and any unfinished stroke. Duplicating opens the duplicate.
+- **Undo.** Each design has its own 200 steps, which outlast switching but not a reload. A duplicate starts with none. Picking a pattern, renaming and deleting aren't steps.
+- **Deleting** asks first. If the design was open, the top one opens, or Courtyard if none is left.
+- **Tabs.** Each has its own open design, and a reload stays on it if it's on the shelf, or else opens the top one. Tabs on one design follow each other, and another tab's change to a design ends its Undo here. A design that another tab deletes stays on the screen, and rejoins the shelf if it's changed.
+- **The one design that earlier versions kept** joins the shelf once, as "My design".
+- **A design that can't be read** gets a notice, is never overwritten, and hides no others. "Don't show again" puts the notice away for good.
+
+### Files
+
+**Save to a file** downloads one design, as NAME.umbrellas.json. A poster's name begins with the design's too. **Open a file** adds a design to the shelf and opens it, and never replaces another. A file that isn't a design, or breaks a limit, is refused whole, with the reason.
+
+The file is JSON, in UTF-8:
+
+    {
+      "format": "inside-out-umbrellas",
+      "version": 1,
+      "name": "Moth",
+      "umbrellas": [{"rim": {"center": {"x": -200, "y": 0}, "radius": 200}, "hue": 352}],
+      "strokes": [{"points": [{"x": 20, "y": -100}, {"x": 20, "y": 100}], "ink": "mint", "width": 3.5}]
+    }
+
+Every field is needed, and no other is allowed. Lengths are in the square's units, from its middle, with y pointing down.
+
+| Part | Limits |
+|-|-|
+| name | 1 to 60 characters, once it's trimmed |
+| umbrellas | At most twelve, which may touch but not overlap |
+| center, radius | x and y from -20,000 to 20,000, and a radius from 24 to 900 |
+| hue | The canopy's color, as a whole number of degrees round the color wheel |
+| points | Two or more, each within 100,000 of the middle |
+| ink | lamplight, poppy, orchid, rain, mint or pearl |
+| width | Over 0, and at most 100 |
 
 ## Its rules
 
