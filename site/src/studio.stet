@@ -2,6 +2,7 @@
 import storage
 import extra/undo { History }
 import widgets/toasts
+import ./clearing
 import ./design { Design, read_design }
 import ./gesture { Gesture, Grip, Kit, Touch }
 import ./patterns { Pattern }
@@ -129,17 +130,19 @@ pub fn start_from(pattern: Pattern) {
 
 pub fn clear_ink() { commit(Design { ..@saved.value, strokes: [] }) }
 
-// If the only room for it is off the screen, the view pulls back to show it.
 pub fn add_umbrella() {
-  if @is_dragging { return }
+  if @is_dragging or @saved.value.layout.is_full() { return }
   wanted = viewport.place_for_umbrella() else return
-  var changed = copy @saved.value
-  if not snap.open(edit changed.layout, wanted) { return }
-  commit(changed)
-  newest = changed.layout.umbrellas.size - 1
+  layout = clearing.with_umbrella(@saved.value, wanted) else {
+    toasts.show("There's no room for an umbrella that's clear of your ink.")
+    return
+  }
+
+  commit(Design { ..@saved.value, layout })
+  newest = layout.umbrellas.size - 1
   @picked = newest
   weather.show_umbrellas(true)
-  if not viewport.shows(changed.layout.umbrellas[newest].rim.center) { show_all() }
+  viewport.bring_into_view(layout.umbrellas[newest].rim, @current.bounds())
 }
 
 pub fn show_all() { viewport.show_all(@current.bounds()) }

@@ -8,6 +8,9 @@ import ./plane { Bounds, Circle, Point }
 const least_scale = 0.05
 const greatest_scale = 300.0
 
+// The tally and the zoom buttons lie over this many pixels of the stage's two right-hand corners.
+const covered_corner = Point { x: 140.0, y: 44.0 }
+
 // In CSS pixels. It's none until the stage has been measured.
 pub var frame: Frame? = none
 
@@ -62,6 +65,28 @@ pub fn place_for_umbrella() -> Circle? {
   Circle { center: shown.center, radius: radius.clamp(least_radius, greatest_radius) }
 }
 
-pub fn shows(point: Point) -> Bool {
-  @frame is some(shown) and shown.shows(Circle { center: point, radius: 0.0 })
+// If any of the disk is hidden, this pulls back to show it, with the rest of `subject`.
+pub fn bring_into_view(disk: Circle, subject: Bounds) {
+  shown = @frame else return
+  if is_in_full_view(disk, shown) { return }
+  var wider = fitted(subject, shown.width, shown.height)
+  wider.scale = min(wider.scale, shown.scale)
+
+  // On a tiny stage, no distance would get it out from under the buttons.
+  for _ in 0..12 {
+    if not is_in_full_view(disk, wider) { wider.scale *= 0.95 }
+  }
+
+  @frame = wider
+}
+
+fn is_in_full_view(disk: Circle, shown: Frame) -> Bool {
+  (center, radius) = (shown.to_pixel(disk.center), disk.radius * shown.scale)
+  to_top_or_bottom = min(center.y, shown.height - center.y)
+  to_corner = Point {
+    x: max(shown.width - center.x - covered_corner.x, 0.0),
+    y: max(to_top_or_bottom - covered_corner.y, 0.0),
+  }
+
+  radius <= min(min(center.x, shown.width - center.x), min(to_top_or_bottom, to_corner.length()))
 }
