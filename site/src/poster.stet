@@ -48,6 +48,18 @@ pub fn Poster.paint(self, canvas: HTMLCanvasElement) -> ignorable Bool {
   true
 }
 
+// Paints a picture for the screen, which has to be shown pixel for pixel, since a browser that
+// shrinks a canvas breaks its lines into dots. It's woven at twice the size and then halved, which
+// averages every four pixels in any browser.
+pub fn Poster.paint_small(self, canvas: HTMLCanvasElement) {
+  large = new_canvas()
+  if await Poster { ..self, frame: @frame.enlarged(2.0) }.paint(large) {
+    wiped(canvas, @frame.width, @frame.height).draw_image(large, 0, 0, @frame.width, @frame.height)
+  }
+
+  release(large)
+}
+
 // It's none if the browser can't make a picture this large, as some phones can't.
 pub fn Poster.as_png(self) -> Blob? {
   canvas = try @blank_canvas()

@@ -7,9 +7,6 @@
 }
 
 figure {
-  display: flex;
-  align-items: center;
-  justify-content: center;
   height: min(30rem, 70dvh);
   margin: 0;
   padding: 1rem;
@@ -17,7 +14,9 @@ figure {
   background: var(--edge);
 }
 
-canvas { max-width: 100%; max-height: 100%; box-shadow: 0 4px 18px #0006 }
+.easel { display: flex; align-items: center; justify-content: center; height: 100% }
+
+canvas { flex: none; max-width: none; box-shadow: 0 4px 18px #0006 }
 
 form { display: flex; flex-direction: column; gap: 0.875rem; margin: 0 }
 h2, p { margin: 0 }

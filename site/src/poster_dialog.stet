@@ -10,9 +10,6 @@ import ./studio
 import ./viewport
 import ./weather
 
-// The preview's longer side, in pixels.
-const preview_side = 1400.0
-
 table Subject | label: Str {
   whole       | "The whole design"
   close_up    | "The middle of the screen"
@@ -105,14 +102,36 @@ view Options(is_disabled: Bool) {
 }
 
 view Preview() {
-  task paint {
-    restart on @chosen
+  // The width and the height that it may fill, in CSS pixels.
+  var room: (F64, F64)? = none
+  var shown_width = 0.0
 
-    _ = await Window.next_frame()
-    canvas = document.element("canvas#preview")
-    small = @chosen.frame.enlarged(preview_side / F64(max(@pixels.0, @pixels.1)))
-    await Poster { ..@chosen, frame: small }.paint(canvas)
+  fn follow_size(easel: HTMLElement) {
+    ResizeObserver(_ => @room = (F64(easel.client_width), F64(easel.client_height))).observe(easel)
   }
 
-  <figure><canvas id="preview" role="img" aria-label="A preview of the poster"></canvas></figure>
+  task paint {
+    restart on @chosen, @room, viewport.pixel_ratio
+
+    _ = await Window.next_frame()
+    (width, height) = @room else return
+    ratio = window.device_pixel_ratio
+    shrink = min(width / @chosen.frame.width, height / @chosen.frame.height)
+    small = @chosen.frame.enlarged(shrink * ratio)
+    if min(small.width, small.height) < 1.0 { return }
+    canvas = document.element("canvas#preview")
+    await Poster { ..@chosen, frame: small }.paint_small(canvas)
+    @shown_width = small.width / ratio
+  }
+
+  <figure>
+    <div class="easel" on.mount={follow_size(element)}>
+      <canvas
+        id="preview"
+        role="img"
+        aria-label="A preview of the poster"
+        style.width="{@shown_width}px"
+      ></canvas>
+    </div>
+  </figure>
 }

@@ -111,6 +111,34 @@ test "a ring that's thrown out is all in view at first, after Show all, and on a
   }
 }
 
+test "on a phone, the preview is shown pixel for pixel, and Courtyard's arches are unbroken" {
+  set_time_limit(120s)
+  design = Pattern.courtyard.design()
+  tab = open_design(design)
+  ratio = each(1.0, 3.0)
+  tab.resize(360, 640, pixel_ratio: ratio)
+  tab.click("Save a poster")
+  wait(2s)
+  box = tab.bounding_box(css("#preview"))
+  expect box.height.is_near(160.0, 1.0)
+  expect tab.attribute(css("#preview"), "width") == "{(box.width * ratio).round()}"
+
+  frame = Frame.round(design.bounds(), box.width, box.height)
+  arches = design.strokes.filter(stroke => stroke.ink == :poppy)
+  expect arches.size == 5
+  for arch in arches {
+    for point in arch.points {
+      // A line this fine may be shared among the four nearest pixels. The pavement's red is 30.
+      reds = [(-0.5, -0.5), (0.5, -0.5), (-0.5, 0.5), (0.5, 0.5)].map(((x, y)) => {
+        pixel = frame.to_pixel(point) + at(x, y) / ratio
+        tab.color_at(css("#preview"), pixel.x, pixel.y).r
+      })
+
+      expect reds.any(red => red > 80)
+    }
+  }
+}
+
 fn download(tab: BrowserTab) -> Png {
   tab.type("Paper", "A4")
   tab.click("Download")
