@@ -34,13 +34,22 @@ h1 {
   display: flex;
   align-items: center;
   gap: 0.6rem;
-  margin: 0 auto 0 0;
+  margin: 0;
   font-size: 1.25rem;
   font-weight: 500;
   white-space: nowrap;
 }
 
 h1 svg { color: var(--primary-text) }
+
+#name {
+  flex: 1;
+  min-width: 0;
+  margin: 0 0.5rem;
+  overflow: hidden;
+  text-overflow: ellipsis;
+  white-space: nowrap;
+}
 
 main { grid-area: main; position: relative; overflow: hidden }
 

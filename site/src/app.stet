@@ -1,11 +1,12 @@
 // Inside Out Umbrellas: draw between round mirrors, and watch each stroke repeat into lace.
 import icons { Icon }
 import widgets/menus
-import widgets/toasts
 import widgets/tooltips
 import ./help { Help }
 import ./keys
 import ./layers
+import ./library
+import ./notices { Notices }
 import ./panel { Panel }
 import ./patterns { Pattern }
 import ./poster_dialog { PosterDialog }
@@ -22,10 +23,14 @@ view Page() {
     class="app"
     class.dark={weather.sky == :night}
     class.light={weather.sky == :day}
+    inert={not studio.is_ready}
     on.keydown={keys.press(event)}
   >
     <header>
       <h1><Icon name={icons.umbrella}/><span>"Inside Out Umbrellas"</span></h1>
+      <p id="name">
+        if studio.is_ready { {studio.work.name} }
+      </p>
       <HistoryButtons/>
       <PatternMenu/>
       <IconButton label="How it works" on.click={@sheet = :help}>
@@ -38,14 +43,14 @@ view Page() {
     </header>
     <Panel/>
     <main>
-      <Stage/>
+      if studio.is_ready { <Stage/> }
       <p id="tally" aria-busy={not layers.progress.is_done}>
         {layers.progress.copies.with_noun("reflection", "reflections")}
       </p>
     </main>
     if @sheet == :poster { <PosterDialog on.close={@sheet = none}/> }
     if @sheet == :help { <Help on.close={@sheet = none}/> }
-    <toasts.ToastList/>
+    <Notices/>
     <tooltips.Tooltips/>
   </div>
 }
@@ -76,7 +81,7 @@ view PatternMenu() {
       <span>"Patterns"</span>
     }
     for pattern in Pattern.all {
-      <menus.MenuItem on.click={studio.start_from(pattern)}>{pattern.label}</menus.MenuItem>
+      <menus.MenuItem on.click={library.start_from(pattern)}>{pattern.label}</menus.MenuItem>
     }
   </menus.Menu>
 }

@@ -105,39 +105,49 @@ fn shows_courtyard(tab: BrowserTab) -> Bool {
   tally(tab) == copies.with_noun("reflection", "reflections")
 }
 
+// Opens the page in a browser where an earlier version left this text as its design.
+fn open_after(area: TabStorageArea, text: Str) -> BrowserTab {
+  tab = open_tab("/")
+  settle(tab)
+
+  // A good design in :local is out of date if there's anything in :unsent, and isn't used.
+  tab.store(:local, "design", `{"strokes":[]}`, is_heard: false)
+  tab.store(area, "design", text, is_heard: false)
+  tab.reload()
+  settle(tab)
+  tab
+}
+
 test "a saved design that breaks the rules, or isn't a design, is set aside with a notice" {
   set_time_limit(120s)
   umbrella = `{"rim":{"center":{"x":0,"y":0},"radius":100},"hue":0}`
   overlapping = "\{\"layout\":\{\"umbrellas\":[{umbrella},{umbrella}]}}"
-
-  // The good design that this leaves where earlier versions kept it is out of date, and isn't used.
-  tab = open_square()
-  tab.store(
+  tab = open_after(
     each(TabStorageArea.local, TabStorageArea.unsent),
-    "design",
     [overlapping, "a shopping list", `{"eggs":6}`][each(0..3)],
   )
-  tab.reload()
-  settle(tab)
+
   expect shows_courtyard(tab) and tab.is_visible(notice)
 }
 
-test "the notice stays until it's dismissed, and is gone for good once a new design is saved" {
+test "the notice stays until it's dismissed, and comes back until it's put away for good" {
   set_time_limit(120s)
-  tab = open_square()
-  tab.store(each(TabStorageArea.local, TabStorageArea.unsent), "design", "")
-  tab.reload()
+  area = each(TabStorageArea.local, TabStorageArea.unsent)
+  tab = open_after(area, "")
+  tab.click("Wash away the ink")
   settle(tab)
   wait(20s)
   expect tab.is_visible(notice)
   tab.click("Dismiss")
-  tab.click("Wash away the ink")
-  settle(tab)
   wait(1s)
   expect not tab.is_visible(notice)
   tab.reload()
   settle(tab)
+  tab.click("Don't show again")
+  tab.reload()
+  settle(tab)
   expect tally(tab) == "0 reflections" and not tab.is_visible(notice)
+  expect tab.stored(area, "design") == ""
 }
 
 test "a good design opens with no notice, even if it's empty" {

@@ -1,11 +1,12 @@
-import json
 import random
 import test_tabs { BrowserTab }
 import ./design { Design }
 import ./layout { Layout, Umbrella }
 import ./model { at, circle }
 import ./shapes { wreath }
-import ./square { drag_along, has_ink, open_square, saved_design, settle, two_rims }
+import ./square {
+  change_elsewhere, drag_along, has_ink, open_square, saved_design, settle, two_rims,
+}
 import ./stroke { Stroke, Trail }
 
 with test_tabs
@@ -73,7 +74,7 @@ test "a stroke that crosses rims is erased whole by a link of its chain, and one
 
   // The page opens on the usual square, so that the design has no say in how it's framed.
   tab = open_square()
-  tab.store(:unsent, "design", json.encode(design))
+  change_elsewhere(tab, design)
   settle(tab)
   link = at(46.7, 6.7)
   expect has_ink(tab, link)

@@ -100,7 +100,7 @@ test "each tool does the same from the keyboard as from a pointer that goes the 
   tool = each("p", "r", "e")
   var results = List<Design>()
   for uses_keys in [false, true] {
-    tab = open_square()
+    tab = open_square(browser: if uses_keys { "keys" } else { "pointer" })
     drag_along(tab, [at(100.0, 21.0), at(-50.0, 21.0)])
     tab.press(tool)
     if uses_keys {
@@ -110,7 +110,6 @@ test "each tool does the same from the keyboard as from a pointer that goes the 
     }
 
     results.push(saved_design(tab))
-    tab.store(:unsent, "design", none)
     tab.close()
   }
 

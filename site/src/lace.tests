@@ -1,11 +1,10 @@
 // Page tests of how the dashes are put on the canvas.
-import json
 import test_tabs { BrowserTab, css }
 import ./design { Design }
 import ./layout { Layout, Umbrella }
 import ./model { at, reflected_along }
 import ./plane { Point }
-import ./square { has_ink, open_square, pixel_of, settle, two_rims }
+import ./square { change_elsewhere, has_ink, open_square, pixel_of, settle, two_rims }
 import ./stroke { Stroke }
 
 with test_tabs
@@ -15,11 +14,7 @@ fn open_with(strokes: [Stroke]) -> BrowserTab {
   var layout = Layout()
   for rim in two_rims { layout.add(Umbrella { rim, hue: 0 }) }
   tab = open_square()
-  tab.store(:unsent, "design", json.encode(Design {
-    layout,
-    strokes: strokes.map(it => Frozen.of(it)),
-  }))
-
+  change_elsewhere(tab, Design { layout, strokes: strokes.map(it => Frozen.of(it)) })
   settle(tab)
   tab
 }

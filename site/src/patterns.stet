@@ -1,6 +1,7 @@
 // The designs that there are to start from.
 import ./design { Design }
 import ./layout { Layout }
+import ./names { Name }
 import ./plane { Circle, Point }
 import ./shapes { arch, disk, gaps, petal, rosette, spiral, wreath }
 import ./snap
@@ -12,6 +13,11 @@ pub table Pattern | label: Str {
   rose_window     | "Rose window"
   procession      | "Procession"
   blank           | "Four umbrellas, no ink"
+}
+
+// What a design that starts from it is called.
+pub fn Pattern.title(self) -> Name {
+  if self == :blank { "Untitled" } else { @label }
 }
 
 pub fn Pattern.design(self) -> Design {

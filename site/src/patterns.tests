@@ -12,7 +12,7 @@ test count_contacts {
   :blank       => 4
 }
 
-test "a pattern replaces the design, is all in view, and can be undone" with test_tabs {
+test "a pattern is a new design, all in view, and leaves the last one as it was" with test_tabs {
   tab = open_square()
   tab.click("Zoom in")
   tab.click("Patterns")
@@ -21,6 +21,8 @@ test "a pattern replaces the design, is all in view, and can be undone" with tes
   rims = tab.bounding_boxes(css(".rim"))
   expect rims.size == 4
   expect rims.all(rim => stage.y < rim.y and rim.y + rim.height < stage.y + stage.height)
-  tab.click("Undo")
+  expect square.open_name(tab) == "Untitled" and tab.is_disabled("Undo")
+  tab.reload()
+  square.settle(tab)
   expect saved_design(tab).layout.rims() == two_rims
 }

@@ -1,25 +1,28 @@
 // Helpers for the page tests, which work in the square's own units.
 import json
-import test_tabs { BrowserTab, becomes_true, css, open_blank_tab, wait }
+import test_tabs { BrowserTab, becomes_true, css, open_blank_tab, role, wait }
 import ./design { Design }
 import ./frame { Frame }
 import ./layout { Layout, Umbrella }
 import ./model { at, circle }
+import ./names { Name }
 import ./plane { Circle, Point }
+import ./shelf { Entry }
 import ./stroke { figures_of }
 import ./weaver { Curl, Scene, Weaver }
 
 // The page opens with these in view, so it shows from -500 to 500 across, and a little more.
 pub const two_rims: List<Circle> = [circle(-300.0, 0.0, 200.0), circle(350.0, 0.0, 150.0)]
 
-pub fn open_square() -> BrowserTab {
+pub fn open_square(browser: Str = "tab") -> BrowserTab {
   var layout = Layout()
   for i, rim in two_rims { layout.add(Umbrella { rim, hue: 100 * i }) }
-  open_design(Design { layout })
+  open_design(Design { layout }, browser: browser)
 }
 
-pub fn open_design(design: Design) -> BrowserTab {
-  tab = open_blank_tab()
+// The design is the only one on the shelf, as "My design".
+pub fn open_design(design: Design, browser: Str = "tab") -> BrowserTab {
+  tab = open_blank_tab(browser: browser)
 
   // A test can't reach :unsent before the page is open, so this is where the page looks next.
   tab.store(:local, "design", json.encode(design))
@@ -70,9 +73,33 @@ pub fn has_ink(tab: BrowserTab, point: Point, canvas: Str = "#lace") -> Bool {
   })
 }
 
+// The key under which the tab's open design is stored, if it's on the shelf.
+pub fn open_key(tab: BrowserTab) -> Text { "designs/{tab.stored(:tab, "open") else ""}" }
+
+pub fn stored_entry(tab: BrowserTab, key: Str) -> Entry? {
+  json.try_decode<Entry>((try tab.stored_file(key)).text())
+}
+
 pub fn saved_design(tab: BrowserTab) -> Design {
-  text = tab.stored(:unsent, "design") else tab.stored(:local, "design") else ""
-  json.try_decode<Design>(text) else panic("no design is saved")
+  stored_entry(tab, open_key(tab))?.design() else panic("the open design isn't saved")
+}
+
+// Stores a design as another tab would.
+pub fn shelve(tab: BrowserTab, id: Str, name: Name, rank: Int, design: Design) {
+  entry = Entry { name, rank, layout: design.layout, strokes: design.strokes }
+  tab.store_file("designs/{id}", json.encode(entry).bytes)
+}
+
+// Changes the design that `open_design` opened, as another tab would.
+pub fn change_elsewhere(tab: BrowserTab, design: Design) {
+  shelve(tab, "earlier", "My design", 99, design)
+}
+
+pub fn open_name(tab: BrowserTab) -> Text { tab.texts(css("#name")).join("") }
+
+pub fn pick_pattern(tab: BrowserTab, label: Str) {
+  tab.click("Patterns")
+  tab.click(role(:menuitem, label))
 }
 
 // The copies that a budget pays for, in a picture of this size that shows the whole design.

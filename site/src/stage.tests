@@ -1,5 +1,6 @@
 // Page tests of moving the view, and of gestures that are interrupted.
 import test_tabs { BrowserTab, css, wait }
+import ./design { Design }
 import ./model { at, reflected_along }
 import ./square {
   drag_along, has_ink, hold_along, open_square, point_to, pixel_of, saved_design, settle, tally,
@@ -183,7 +184,7 @@ test "Escape, Undo or another tab's change drops a long stroke, which a pinch do
   tab = open_square()
   draw_with_a_finger(tab, 100.0)
   match each("escape", "ctrl+z", "another tab") {
-    "another tab" => tab.store(:unsent, "design", `{"strokes":[]}`)
+    "another tab" => square.change_elsewhere(tab, Design {})
     key => tab.press(key)
   }
 

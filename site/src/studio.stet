@@ -1,42 +1,29 @@
 // The design that's being worked on, and every way to change it.
-import storage
 import extra/undo { History }
 import widgets/toasts
 import ./clearing
-import ./design { Design, read_design }
+import ./design { Design }
 import ./gesture { Gesture, Grip, Kit, Touch }
-import ./patterns { Pattern }
 import ./plane { Point }
+import ./shelf { Work }
 import ./snap
+import ./store
 import ./viewport
 import ./weather
 
-// Earlier versions kept the design in :local, which is where it's found until it's first changed.
-var earlier_text: Text? = if Storage.get(:unsent, "design") is none {
-  Storage.get(:local, "design")
-} else {
-  none
-}
+const most_steps = 200
 
-live earlier_design = read_design(@earlier_text else "")
-live first_design = @earlier_design else Pattern.courtyard.design()
+// The design that's open in this tab, which may not be on the shelf. Until the shelf has been read,
+// it's only a stand-in.
+pub var work = Work { id: "", name: "Untitled", design: Design {} }
+pub var is_ready = false
 
-// Only :unsent outlasts a browser that's killed.
-live saved = storage.slot(
-  "design",
-  @first_design,
-  from_text: read_design,
-  area: :unsent,
-  on.outside_change: follow_other_tab(),
-)
+var history = History<Design>.new(max_steps: most_steps)
 
-task announce_unreadable {
-  run while @saved.is_unreadable or (@earlier_text is not none and @earlier_design is none)
+// The history of a design that's no longer open, and the design that it leads up to.
+data Past { history: History<Design>, design: Design }
+var pasts = Map<Text, Past>()
 
-  toasts.show("Your saved design couldn't be read.", kind: :warning, duration: 0s)
-}
-
-var history = History<Design>.new(max_steps: 200)
 var drag: Gesture? = none
 pub var kit = Kit {}
 
@@ -47,7 +34,7 @@ var picked: Int? = none
 var nudged: Int? = none
 
 // The design as it looks now, partway through any drag.
-pub live current: Design = @drag?.design else @saved.value
+pub live current: Design = @drag?.design else @work.design
 pub live wet_stroke = @drag?.wet_stroke()
 
 pub live held: Grip? = @drag?.grip()
@@ -63,7 +50,7 @@ pub live can_redo = @history.can_redo()
 pub fn choose(chosen: Kit) { @kit = chosen }
 
 pub fn press(touch: Touch) {
-  @drag = Gesture.begin(@saved.value, @kit_in_use, touch)
+  @drag = Gesture.begin(@work.design, @kit_in_use, touch)
   @picked = @held?.umbrella
 }
 
@@ -94,51 +81,73 @@ pub fn let_go() {
 // Every change ends here. A drag that's still under way began from the old design, so it's dropped.
 fn commit(changed: Design, nudges: Int? = none) {
   cancel()
-  if changed == @saved.value { return }
+  if changed == @work.design { return }
 
   // A run of nudges to one umbrella is one step, or a held key would fill the history.
-  if nudges is none or nudges != @nudged { @history.record(@saved.value) }
+  if nudges is none or nudges != @nudged { @history.record(@work.design) }
   @nudged = nudges
-  @saved.set(changed)
+  save(changed)
 }
 
 // Partway through a drag, this takes back just the drag.
 pub fn undo_step() {
-  var restored = copy @saved.value
-  if not @is_dragging and @history.undo(edit restored) { @saved.set(restored) }
+  var restored = copy @work.design
+  if not @is_dragging and @history.undo(edit restored) { save(restored) }
   let_go()
 }
 
 pub fn redo_step() {
   if @is_dragging { return }
-  var restored = copy @saved.value
-  if @history.redo(edit restored) { @saved.set(restored) }
+  var restored = copy @work.design
+  if @history.redo(edit restored) { save(restored) }
   let_go()
 }
 
-// Undo would otherwise erase what the other tab did.
-fn follow_other_tab() {
-  @history.clear()
-  let_go()
+fn save(design: Design) {
+  @work = store.keep(Work { ..@work, design })
+  store.note_opened(@work.id)
 }
 
-pub fn start_from(pattern: Pattern) {
-  commit(pattern.design())
+// Takes up any change to the open design that wasn't made here. If it has left the shelf, it stays.
+pub fn follow_shelf() {
+  shelved = store.find(@work.id) else return
+  if shelved.design != @work.design {
+    // Undo would otherwise erase what another tab did.
+    @history.clear()
+    let_go()
+  }
+
+  @work = shelved
+}
+
+pub fn open(next: Work) {
   let_go()
+  left = replace(edit @history, History<Design>.new(max_steps: most_steps))
+  if left.can_undo() or left.can_redo() {
+    @pasts[@work.id] = Past { history: left, design: @work.design }
+  }
+
+  // Another tab may have changed it since it was last open here.
+  if @pasts.swap_remove(next.id) is some(past) and past.design == next.design {
+    @history = past.history
+  }
+
+  (@work, @is_ready) = (next, true)
+  store.note_opened(next.id)
   show_all()
 }
 
-pub fn clear_ink() { commit(Design { ..@saved.value, strokes: [] }) }
+pub fn clear_ink() { commit(Design { ..@work.design, strokes: [] }) }
 
 pub fn add_umbrella() {
-  if @is_dragging or @saved.value.layout.is_full() { return }
+  if @is_dragging or @work.design.layout.is_full() { return }
   wanted = viewport.place_for_umbrella() else return
-  layout = clearing.with_umbrella(@saved.value, wanted) else {
+  layout = clearing.with_umbrella(@work.design, wanted) else {
     toasts.show("There's no room for an umbrella that's clear of your ink.")
     return
   }
 
-  commit(Design { ..@saved.value, layout })
+  commit(Design { ..@work.design, layout })
   newest = layout.umbrellas.size - 1
   @picked = newest
   weather.show_umbrellas(true)
@@ -148,14 +157,14 @@ pub fn add_umbrella() {
 pub fn show_all() { viewport.show_all(@current.bounds()) }
 
 pub fn remove_umbrella() {
-  var changed = copy @saved.value
+  var changed = copy @work.design
   changed.layout.remove(@selected else return)
   @picked = none
   commit(changed)
 }
 
 pub fn select_next() {
-  count = @saved.value.layout.umbrellas.size
+  count = @work.design.layout.umbrellas.size
   if count == 0 or @is_dragging { return }
   @picked = ((@picked else -1) + 1) % count
   weather.show_umbrellas(true)
@@ -165,7 +174,7 @@ pub fn select_next() {
 pub fn nudge(shift: Point, growth: F64) {
   (index, frame) = (@selected else return, viewport.frame else return)
   if @kit.is_pinned { return }
-  var changed = copy @saved.value
+  var changed = copy @work.design
   rim = changed.layout.umbrellas[index].rim
 
   // It snaps from less than a step away, so that the next step can pull it free.

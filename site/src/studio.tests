@@ -61,7 +61,7 @@ test "another tab's change ends a drag here, and can't be undone from here" {
   tab = open_square()
   drag_along(tab, [at(20.0, -100.0), at(20.0, 100.0)])
   square.hold_along(tab, [at(350.0, 0.0), at(350.0, 100.0)])
-  tab.store(:unsent, "design", json.encode(Design {}))
+  square.change_elsewhere(tab, Design {})
   square.point_to(tab, at(350.0, 200.0))
   tab.pointer_up()
   settle(tab)
@@ -69,11 +69,11 @@ test "another tab's change ends a drag here, and can't be undone from here" {
   expect tab.is_disabled("Undo") and not has_ink(tab, at(20.0, 0.0))
 }
 
-// A test can't kill the browser, so this looks in the one area of storage that outlasts that.
+// A test can't kill the browser, so this looks among the stored files, which outlast that.
 test "each change is kept where a crash can't take it" {
   tab = open_square()
   drag_along(tab, [at(20.0, -100.0), at(20.0, 100.0)])
-  expect json.try_decode<Design>(tab.stored(:unsent, "design") else "")?.strokes.size == 1
+  expect square.stored_entry(tab, "designs/earlier")?.strokes.size == 1
 }
 
 test "a design that an earlier version saved is opened and carried on" {

@@ -1,0 +1,58 @@
+// The one design that earlier versions of the page kept. It's only ever read.
+import storage
+import ./design { Design, read_design }
+import ./names { Name }
+import ./shelf { Work }
+import ./store
+import ./studio
+
+// It's always the same, so that two tabs that both bring the design over make only one.
+pub const id = "earlier"
+pub const name: Name = "My design"
+
+live slot = storage.slot(
+  "design",
+  Design {},
+  from_text: read_design,
+  area: :unsent,
+  on.outside_change: bring_over(),
+)
+
+// The first versions kept it in :local, where it was left once it had been changed.
+var first_text: Text? = if Storage.get(:unsent, "design") is none {
+  Storage.get(:local, "design")
+} else {
+  none
+}
+
+pub live found = if @slot.is_unreadable {
+  none
+} else {
+  @slot.found else read_design(@first_text else "")
+}
+
+pub live is_unreadable = @found is none and (@slot.is_unreadable or @first_text is not none)
+
+// What this tab has put on the shelf.
+var brought: Design? = none
+
+live is_on_shelf = store.find(id) is not none or store.unreadable.has(id)
+
+pub fn bring_over() {
+  if not store.is_loaded or store.is_unavailable { return }
+  design = @found else return
+
+  // After a crash, its last changes come back a moment after the page has opened.
+  is_catching_up = @brought is not none and store.find(id)?.design == @brought
+  if not is_catching_up and (@is_on_shelf or store.is_settled(id)) { return }
+  _ = store.keep(Work { id, name, design })
+  @brought = design
+  studio.follow_shelf()
+}
+
+// Until it's safely on the shelf, the next visit has to bring it over again.
+task settle_once_saved {
+  run while store.is_loaded and store.is_saved and (@is_on_shelf or @brought is not none)
+
+  if not store.is_settled(id) { store.mark_settled(id) }
+}

@@ -1,0 +1,29 @@
+// The notices about what the browser can't keep, or can't read.
+import widgets/toasts
+import ./earlier
+import ./store
+
+pub view Notices() {
+  // Each unreadable design is put away by itself, so that the next one to be damaged is announced.
+  live unannounced = (store.unreadable + if earlier.is_unreadable { ["design"] } else { [] })
+    .map(id => "unreadable {id}")
+    .filter(matter => not store.is_settled(matter))
+
+  task announce_unreadable {
+    run while store.is_loaded and not @unannounced.is_empty()
+
+    text = "Your saved design couldn't be read."
+    if await toasts.show_with_button(text, "Don't show again", kind: :warning, duration: 0s) {
+      for matter in copy @unannounced { store.mark_settled(matter) }
+    }
+  }
+
+  task announce_unsaved {
+    run while store.has_failed or store.is_unavailable
+
+    text = "This browser can't keep your changes."
+    _ = await toasts.show_with_button(text, "OK", kind: :error, duration: 0s)
+  }
+
+  <toasts.ToastList/>
+}
