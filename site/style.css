@@ -43,13 +43,22 @@ h1 {
 h1 svg { color: var(--primary-text) }
 
 #name {
-  flex: 1;
+  display: flex;
+  flex: 0 1 auto;
+  align-items: center;
+  gap: 0.5rem;
+  width: auto;
   min-width: 0;
-  margin: 0 0.5rem;
-  overflow: hidden;
-  text-overflow: ellipsis;
-  white-space: nowrap;
+  margin-left: 0.75rem;
+  padding: 0.375rem 0.625rem;
+  border-radius: var(--radius);
 }
+
+#name:hover { background: var(--edge) }
+#name bdi { overflow: hidden; text-overflow: ellipsis; white-space: nowrap }
+#name svg { flex: none; color: var(--muted-foreground); font-size: 0.8125rem }
+
+.commands { display: flex; flex: none; gap: 0.25rem; margin-left: auto }
 
 main { grid-area: main; position: relative; overflow: hidden }
 
@@ -84,13 +93,30 @@ main { grid-area: main; position: relative; overflow: hidden }
   pointer-events: none;
 }
 
-@media (max-width: 56rem) {
-  .app > header button span { display: none }
+@media (max-width: 68rem) {
+  .commands > button span { display: none }
+}
+
+@media (max-width: 48rem) and (orientation: landscape) {
+  h1 { font-size: 0.9375rem }
+  .commands { gap: 0 }
+  .commands > button:not(#my-designs) { width: 2.375rem; min-width: 0; padding: 0 }
 }
 
 @media (max-width: 44rem) and (orientation: portrait) {
   .app { grid-template: "bar" auto "main" minmax(0, 1fr) "panel" auto / minmax(0, 1fr) }
-  .app > header { gap: 0; padding: 0 0.5rem 0 0.75rem }
-  .app > header button { flex: none; width: 2.375rem; min-width: 0; padding: 0 }
-  h1 { gap: 0.4rem; font-size: 0.9375rem; line-height: 1; white-space: normal }
+
+  .app > header {
+    display: grid;
+    grid-template: 1.875rem 2.5rem / auto minmax(0, 1fr);
+    gap: 0;
+    padding: 0 0.5rem;
+  }
+
+  h1 { gap: 0.4rem; margin-left: 0.25rem; font-size: 0.9375rem }
+  #name { justify-self: end; max-width: calc(100% - 0.75rem); min-height: 0; padding: 0.25rem }
+  .commands { grid-area: 2 / 1 / auto / -1; justify-content: space-between; gap: 0; margin: 0 }
+  .commands > button { flex: 0 1 2.375rem; min-width: 0; min-height: 2.25rem; padding: 0 }
+  #my-designs { flex: none; padding: 0 0.375rem }
+  .toasts { --toasts-inset: 6.75rem 0.75rem auto auto }
 }

@@ -1,5 +1,6 @@
 // Inside Out Umbrellas: draw between round mirrors, and watch each stroke repeat into lace.
 import icons { Icon }
+import widgets/dialog
 import widgets/menus
 import widgets/tooltips
 import ./help { Help }
@@ -10,11 +11,14 @@ import ./notices { Notices }
 import ./panel { Panel }
 import ./patterns { Pattern }
 import ./poster_dialog { PosterDialog }
+import ./rename_dialog { RenameDialog }
+import ./shelf { Work }
+import ./shelf_dialog { ShelfDialog }
 import ./stage { Stage }
 import ./studio
 import ./weather
 
-type Sheet = poster | help
+type Sheet = poster | help | shelf | rename(Work)
 
 var sheet: Sheet? = none
 
@@ -28,18 +32,22 @@ view Page() {
   >
     <header>
       <h1><Icon name={icons.umbrella}/><span>"Inside Out Umbrellas"</span></h1>
-      <p id="name">
-        if studio.is_ready { {studio.work.name} }
-      </p>
-      <HistoryButtons/>
-      <PatternMenu/>
-      <IconButton label="How it works" on.click={@sheet = :help}>
-        <Icon name={icons.circle_question_mark}/>
-      </IconButton>
-      <button class="primary" aria-label="Save a poster" on.click={@sheet = :poster}>
-        <Icon name={icons.image_down}/>
-        <span>"Save a poster"</span>
-      </button>
+      if studio.is_ready { <OpenName/> }
+      <div class="commands">
+        <HistoryButtons/>
+        <PatternMenu/>
+        <button id="my-designs" class="ghost" on.click={@sheet = :shelf}>
+          <Icon name={icons.library_big}/>
+          "My designs"
+        </button>
+        <IconButton label="How it works" on.click={@sheet = :help}>
+          <Icon name={icons.circle_question_mark}/>
+        </IconButton>
+        <button class="primary" aria-label="Save a poster" on.click={@sheet = :poster}>
+          <Icon name={icons.image_down}/>
+          <span>"Save a poster"</span>
+        </button>
+      </div>
     </header>
     <Panel/>
     <main>
@@ -50,9 +58,27 @@ view Page() {
     </main>
     if @sheet == :poster { <PosterDialog on.close={@sheet = none}/> }
     if @sheet == :help { <Help on.close={@sheet = none}/> }
+    if @sheet == :shelf { <ShelfDialog on.close={@sheet = none}/> }
+    if @sheet is some(:rename(work)) {
+      <RenameDialog key={work.id} work={work} on.close={@sheet = none}/>
+    }
+    <dialog.ConfirmDialog/>
     <Notices/>
     <tooltips.Tooltips/>
   </div>
+}
+
+view OpenName() {
+  <button
+    id="name"
+    class="plain"
+    aria-label="{studio.work.name}: rename the open design"
+    data-tip="Rename this design"
+    on.click={@sheet = :rename(studio.work)}
+  >
+    <bdi>{studio.work.name}</bdi>
+    <Icon name={icons.pencil}/>
+  </button>
 }
 
 view HistoryButtons() {

@@ -1,8 +1,9 @@
 // What can be done with whole designs.
 import page
+import widgets/dialog
 import ./design { Design }
 import ./earlier
-import ./names { Name }
+import ./names { Name, checked_name }
 import ./patterns { Pattern }
 import ./shelf { Work }
 import ./store
@@ -29,3 +30,31 @@ fn open_top() {
 fn new_work(name: Name, design: Design) -> Work { Work { id: page.uuid(), name, design } }
 
 pub fn start_from(pattern: Pattern) { studio.open(new_work(pattern.title(), pattern.design())) }
+
+// Puts a new design at the top of the shelf, and opens it.
+pub fn add(name: Name, design: Design) { studio.open(store.keep(new_work(name, design))) }
+
+// It fails with a NameProblem if the name is refused, and returns false if the design is gone.
+pub fn rename(id: Str, typed: Str) -> Bool {
+  name = checked_name(typed, store.other_names(id))
+  if store.rename(id, name) {
+    studio.follow_shelf()
+  } else if id == studio.work.id {
+    studio.keep_as(name)
+  } else {
+    return false
+  }
+
+  true
+}
+
+pub action ask_to_delete(work: Work) {
+  skip if running
+
+  (question, detail) = ("Delete “{work.name}”?", "This can't be undone.")
+  if await dialog.confirm(question, detail: detail, accept: "Delete", is_destructive: true) {
+    store.remove(work.id)
+    if work.id == studio.work.id { open_top() }
+    studio.forget(work.id)
+  }
+}

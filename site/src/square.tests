@@ -111,3 +111,27 @@ pub fn lace_of(design: Design, width: F64, height: F64, budget: Size) -> List<Cu
 }
 
 pub fn tally(tab: BrowserTab) -> Text { tab.texts(css("#tally")).join("") }
+
+pub fn reload(tab: BrowserTab) {
+  tab.reload()
+  settle(tab)
+}
+
+// These work in My designs, and leave it closed.
+pub fn shelf_names(tab: BrowserTab) -> List<Text> {
+  tab.click("My designs")
+  names = tab.texts(css(".shelved .title"))
+  tab.click("Close")
+  names
+}
+
+pub fn open_named(tab: BrowserTab, name: Str) {
+  tab.click("My designs")
+  tab.click("Open {name}")
+  settle(tab)
+}
+
+pub fn delete_named(tab: BrowserTab, name: Str) {
+  for step in ["My designs", "Delete {name}", css(".confirm .danger"), "Close"] { tab.click(step) }
+  settle(tab)
+}

@@ -2,7 +2,8 @@
 // writes one design in saving another.
 import page
 import storage
-import ./shelf { Entry, Work, entry_for, listed, next_renaming }
+import ./names { Name }
+import ./shelf { Entry, Work, entry_for, listed, names_besides, next_renaming }
 import ./studio
 
 live entries =
@@ -31,15 +32,25 @@ pub fn keep(work: Work) -> Work {
   Work { ..work, id, name: entry.name }
 }
 
+pub fn other_names(id: Str) -> List<Name> { names_besides(@entries.all, id) }
+
+// Returns false if the design isn't on the shelf.
+pub fn rename(id: Str, name: Name) -> ignorable Bool {
+  @entries.change(id, it => it.name = copy name)
+}
+
+// One that has been damaged since it was chosen is left alone.
+pub fn remove(id: Str) {
+  if @entries.all.has(id) { @entries.remove(id) }
+}
+
 fn follow_other_tab() {
   make_names_unique()
   studio.follow_shelf()
 }
 
 pub fn make_names_unique() {
-  while next_renaming(@entries.all) is some((id, name)) {
-    @entries.change(id, it => it.name = copy name)
-  }
+  while next_renaming(@entries.all) is some((id, name)) { rename(id, name) }
 }
 
 pub fn is_settled(matter: Str) -> Bool { @settled.all.has(matter) }

@@ -1,11 +1,11 @@
 // Page tests of what the browser keeps.
 import json
-import test_tabs { BrowserTab, TabStorageArea, css, open_tab, wait }
+import test_tabs { css, open_tab, wait }
 import ./design { Design }
 import ./model { at }
 import ./patterns { Pattern }
 import ./square {
-  drag_along, open_key, open_name, open_square, pick_pattern, saved_design, settle, shelve,
+  drag_along, open_key, open_name, open_square, pick_pattern, reload, saved_design, settle, shelve,
   stored_entry,
 }
 
@@ -13,11 +13,6 @@ with test_tabs
 
 const unreadable_notice = "Your saved design couldn't be read."
 const unsaved_notice = "This browser can't keep your changes."
-
-fn reload(tab: BrowserTab) {
-  tab.reload()
-  settle(tab)
-}
 
 test "a pattern joins the shelf when it's first changed, and a reload then stays on it" {
   tab = open_square()

@@ -4,6 +4,7 @@ import widgets/toasts
 import ./clearing
 import ./design { Design }
 import ./gesture { Gesture, Grip, Kit, Touch }
+import ./names { Name }
 import ./plane { Point }
 import ./shelf { Work }
 import ./snap
@@ -107,6 +108,14 @@ fn save(design: Design) {
   @work = store.keep(Work { ..@work, design })
   store.note_opened(@work.id)
 }
+
+// Puts the open design on the shelf under a new name.
+pub fn keep_as(name: Name) {
+  @work.name = name
+  save(@work.design)
+}
+
+pub fn forget(id: Str) { _ = @pasts.swap_remove(id) }
 
 // Takes up any change to the open design that wasn't made here. If it has left the shelf, it stays.
 pub fn follow_shelf() {

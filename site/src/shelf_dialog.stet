@@ -1,0 +1,103 @@
+// My designs.
+import icons { Icon }
+import widgets/dialog
+import ./library
+import ./rename_dialog { RenameDialog }
+import ./shelf { Work }
+import ./store
+import ./studio
+
+pub view ShelfDialog(on.close) {
+  var renaming: Work? = none
+
+  fn open(work: Work) {
+    studio.open(work)
+    on.close()
+  }
+
+  fn duplicate(work: Work) {
+    library.add(work.name, work.design)
+    Window.focus("open-{studio.work.id}")
+  }
+
+  <dialog.Dialog class="shelf" aria-label="My designs" on.close={on.close()}>
+    <header>
+      <h2>"My designs"</h2>
+      <button class="ghost icon" aria-label="Close" on.click={on.close()}>
+        <Icon name={icons.x}/>
+      </button>
+    </header>
+    <div class="boards" tabindex="-1">
+      if store.find(studio.work.id) is none {
+        <div class="unshelved">
+          <p class="muted">
+            "“"
+            <bdi>{studio.work.name}</bdi>
+            "” is open, and joins the shelf if you change or rename it."
+          </p>
+          <div class="deeds">
+            <RenameButton work={studio.work} on.click={@renaming = studio.work}/>
+          </div>
+        </div>
+      }
+      if store.works.is_empty() { <p class="empty">"The shelf is empty."</p> }
+      <ul>
+        for work in store.works {
+          <li class="shelved">
+            <OpenButton work={work} on.click={open(work)}/>
+            <div class="deeds">
+              <RenameButton work={work} on.click={@renaming = work}/>
+              <Deed
+                caption="Duplicate"
+                aria-label="Duplicate {work.name}"
+                on.click={duplicate(work)}
+              >
+                <Icon name={icons.copy_plus}/>
+              </Deed>
+              <Deed
+                caption="Delete"
+                aria-label="Delete {work.name}"
+                on.click={library.ask_to_delete(work)}
+              >
+                <Icon name={icons.trash_2}/>
+              </Deed>
+            </div>
+          </li>
+        }
+      </ul>
+    </div>
+  </dialog.Dialog>
+  if @renaming is some(work) {
+    <RenameDialog key={work.id} work={work} on.close={@renaming = none}/>
+  }
+}
+
+view OpenButton(work: Work, ...button) {
+  live is_open = work.id == studio.work.id
+
+  <button
+    id="open-{work.id}"
+    class="plain opener"
+    aria-label="Open {work.name}"
+    aria-current={@is_open}
+    ...
+  >
+    <span>
+      <bdi class="title">{work.name}</bdi>
+      <small class="muted">{work.design.strokes.size.with_noun("stroke", "strokes")}</small>
+      if @is_open { <span class="badge primary">"Open now"</span> }
+    </span>
+  </button>
+}
+
+view RenameButton(work: Work, ...button) {
+  <Deed caption="Rename" aria-label="Rename {work.name}" ...><Icon name={icons.pencil}/></Deed>
+}
+
+// A button that has an icon over its words.
+view Deed(caption: Str, children: view(), ...button) {
+  <button class="plain deed" ...>
+    children()
+    <span>{caption}</span>
+  </button>
+}
