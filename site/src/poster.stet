@@ -16,7 +16,15 @@ const effort_per_frame = 300_000
 // one.
 const grain = 2.0
 
-pub data Poster { design: Design, frame: Frame, sky: Sky, shows_umbrellas: Bool }
+// `budget` is the most dashes for the copies, and `effort` is each frame's share of the weaving.
+pub data Poster {
+  design: Design,
+  frame: Frame,
+  sky: Sky,
+  shows_umbrellas: Bool,
+  budget: Size = poster_budget,
+  effort: Int = effort_per_frame,
+}
 
 // Returns false if the browser has no room for the second canvas that this takes.
 pub fn Poster.paint(self, canvas: HTMLCanvasElement) -> ignorable Bool {
@@ -30,9 +38,9 @@ pub fn Poster.paint(self, canvas: HTMLCanvasElement) -> ignorable Bool {
   }
 
   scene = Scene { figures: figures_of(@design.strokes), rims: @design.layout.rims(), frame: coarse }
-  var painting = Painting(threads, scene, @sky, poster_budget, grain: grain)
+  var painting = Painting(threads, scene, @sky, @budget, grain: grain)
   while not painting.is_done() {
-    painting.advance(effort_per_frame)
+    painting.advance(@effort)
     _ = await Window.next_frame()
   }
 

@@ -6,6 +6,7 @@ import ./rename_dialog { RenameDialog }
 import ./shelf { Work }
 import ./store
 import ./studio
+import ./thumbnails { Painter, Thumbnail }
 
 pub view ShelfDialog(on.close) {
   var renaming: Work? = none
@@ -41,30 +42,32 @@ pub view ShelfDialog(on.close) {
         </div>
       }
       if store.works.is_empty() { <p class="empty">"The shelf is empty."</p> }
-      <ul>
-        for work in store.works {
-          <li class="shelved">
-            <OpenButton work={work} on.click={open(work)}/>
-            <div class="deeds">
-              <RenameButton work={work} on.click={@renaming = work}/>
-              <Deed
-                caption="Duplicate"
-                aria-label="Duplicate {work.name}"
-                on.click={duplicate(work)}
-              >
-                <Icon name={icons.copy_plus}/>
-              </Deed>
-              <Deed
-                caption="Delete"
-                aria-label="Delete {work.name}"
-                on.click={library.ask_to_delete(work)}
-              >
-                <Icon name={icons.trash_2}/>
-              </Deed>
-            </div>
-          </li>
-        }
-      </ul>
+      <Painter works={store.works}>
+        <ul>
+          for work in store.works {
+            <li class="shelved">
+              <OpenButton work={work} on.click={open(work)}/>
+              <div class="deeds">
+                <RenameButton work={work} on.click={@renaming = work}/>
+                <Deed
+                  caption="Duplicate"
+                  aria-label="Duplicate {work.name}"
+                  on.click={duplicate(work)}
+                >
+                  <Icon name={icons.copy_plus}/>
+                </Deed>
+                <Deed
+                  caption="Delete"
+                  aria-label="Delete {work.name}"
+                  on.click={library.ask_to_delete(work)}
+                >
+                  <Icon name={icons.trash_2}/>
+                </Deed>
+              </div>
+            </li>
+          }
+        </ul>
+      </Painter>
     </div>
   </dialog.Dialog>
   if @renaming is some(work) {
@@ -82,6 +85,7 @@ view OpenButton(work: Work, ...button) {
     aria-current={@is_open}
     ...
   >
+    <Thumbnail id={work.id}/>
     <span>
       <bdi class="title">{work.name}</bdi>
       <small class="muted">{work.design.strokes.size.with_noun("stroke", "strokes")}</small>

@@ -1,0 +1,1 @@
+canvas { flex: none; border-radius: 6px; background: var(--edge) }
