@@ -30,7 +30,7 @@ pub fn are_clear(a: Circle, b: Circle) -> Bool {
 
 pub fn are_touching(a: Circle, b: Circle) -> Bool { a.gap_to(b).abs() <= hair }
 
-fn is_in_bounds(rim: Circle) -> Bool {
+pub fn is_in_bounds(rim: Circle) -> Bool {
   least_radius <= rim.radius <= greatest_radius
     and rim.center.x.abs() <= square_reach
     and rim.center.y.abs() <= square_reach
