@@ -1,7 +1,9 @@
 // What can be done with whole designs.
+import browser
 import page
 import widgets/dialog
 import ./design { Design }
+import ./design_file { file_text }
 import ./earlier
 import ./names { Name, checked_name }
 import ./patterns { Pattern }
@@ -57,4 +59,9 @@ pub action ask_to_delete(work: Work) {
     if work.id == studio.work.id { open_top() }
     studio.forget(work.id)
   }
+}
+
+pub fn download(work: Work) {
+  text = file_text(work.name, work.design)
+  Files.download(File([text], "{work.name}.umbrellas.json", type: "application/json"))
 }

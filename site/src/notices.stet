@@ -1,7 +1,9 @@
 // The notices about what the browser can't keep, or can't read.
 import widgets/toasts
 import ./earlier
+import ./library
 import ./store
+import ./studio
 
 pub view Notices() {
   // Each unreadable design is put away by itself, so that the next one to be damaged is announced.
@@ -22,7 +24,9 @@ pub view Notices() {
     run while store.has_failed or store.is_unavailable
 
     text = "This browser can't keep your changes."
-    _ = await toasts.show_with_button(text, "OK", kind: :error, duration: 0s)
+    while await toasts.show_with_button(text, "Save to a file", kind: :error, duration: 0s) {
+      library.download(studio.work)
+    }
   }
 
   <toasts.ToastList/>

@@ -42,8 +42,9 @@ pub view PosterDialog(on.close) {
 
     @has_failed = false
     (width, height) = @pixels
+    name = copy studio.work.name
     if await @chosen.as_png() is some(png) {
-      Files.download(File([png], "umbrellas-{width}x{height}.png", type: "image/png"))
+      Files.download(File([png], "{name}-{width}x{height}.png", type: "image/png"))
       toasts.show("Your poster is in your downloads.", kind: :success)
       await on.close()
     } else {

@@ -1,6 +1,8 @@
 // My designs.
 import icons { Icon }
+import uploads
 import widgets/dialog
+import ./design_file { read_file }
 import ./library
 import ./rename_dialog { RenameDialog }
 import ./shelf { Work }
@@ -10,6 +12,7 @@ import ./thumbnails { Painter, Thumbnail }
 
 pub view ShelfDialog(on.close) {
   var renaming: Work? = none
+  var refusal: Text? = none
 
   fn open(work: Work) {
     studio.open(work)
@@ -21,13 +24,37 @@ pub view ShelfDialog(on.close) {
     Window.focus("open-{studio.work.id}")
   }
 
+  action open_file(file: File) {
+    queue if running
+
+    @refusal = none
+    preamble = "“{Files.name(file)}” wasn't opened."
+    bytes = await Files.read_bytes(file) else {
+      @refusal = "{preamble} The browser couldn't read it."
+      return
+    }
+
+    (name, design) = read_file(bytes) catch problem {
+      @refusal = "{preamble} {problem.reason()}"
+      return
+    }
+
+    library.add(name, design)
+    await on.close()
+  }
+
   <dialog.Dialog class="shelf" aria-label="My designs" on.close={on.close()}>
     <header>
       <h2>"My designs"</h2>
+      <uploads.FileButton multiple={false} on.files={for file in value { open_file(file) }}>
+        <Icon name={icons.folder_open}/>
+        "Open a file"
+      </uploads.FileButton>
       <button class="ghost icon" aria-label="Close" on.click={on.close()}>
         <Icon name={icons.x}/>
       </button>
     </header>
+    if @refusal is some(refusal) { <p class="alert danger" role="alert">{refusal}</p> }
     <div class="boards" tabindex="-1">
       if store.find(studio.work.id) is none {
         <div class="unshelved">
@@ -38,6 +65,7 @@ pub view ShelfDialog(on.close) {
           </p>
           <div class="deeds">
             <RenameButton work={studio.work} on.click={@renaming = studio.work}/>
+            <SaveButton work={studio.work}/>
           </div>
         </div>
       }
@@ -56,6 +84,7 @@ pub view ShelfDialog(on.close) {
                 >
                   <Icon name={icons.copy_plus}/>
                 </Deed>
+                <SaveButton work={work}/>
                 <Deed
                   caption="Delete"
                   aria-label="Delete {work.name}"
@@ -96,6 +125,16 @@ view OpenButton(work: Work, ...button) {
 
 view RenameButton(work: Work, ...button) {
   <Deed caption="Rename" aria-label="Rename {work.name}" ...><Icon name={icons.pencil}/></Deed>
+}
+
+view SaveButton(work: Work) {
+  <Deed
+    caption="Save to a file"
+    aria-label="Save to a file: {work.name}"
+    on.click={library.download(work)}
+  >
+    <Icon name={icons.download}/>
+  </Deed>
 }
 
 // A button that has an icon over its words.
