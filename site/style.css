@@ -98,9 +98,7 @@ main { grid-area: main; position: relative; overflow: hidden }
 }
 
 @media (max-width: 48rem) and (orientation: landscape) {
-  h1 { font-size: 0.9375rem }
-  .commands { gap: 0 }
-  .commands > button:not(#my-designs) { width: 2.375rem; min-width: 0; padding: 0 }
+  h1 span { position: absolute; opacity: 0; pointer-events: none }
 }
 
 @media (max-width: 44rem) and (orientation: portrait) {

@@ -96,7 +96,7 @@ test "a bad file is refused with a reason, and the shelf, the design and its Und
 test "a design can be saved to a file before it's on the shelf, and when the browser is full" {
   tab = open_square()
   pick_pattern(tab, "Four umbrellas, no ink")
-  expect read_file(file_of(tab, "Untitled")) == ("Untitled", Pattern.blank.design())
+  expect read_file(file_of(tab, "the open design")) == ("Untitled", Pattern.blank.design())
   expect shelf_names(tab) == ["My design"]
 
   tab.set_storage_full(true)

@@ -1,4 +1,5 @@
 // The dialog that asks for a design's new name.
+import browser
 import widgets/dialog
 import ./library
 import ./shelf { Work }
@@ -26,6 +27,7 @@ pub view RenameDialog(work: Work, on.close) {
           autocomplete="off"
           aria-invalid={@problem is not none}
           value={edit @typed}
+          on.mount={element.select()}
           on.input={@problem = none}
         />
       </label>

@@ -29,6 +29,7 @@ ul { margin: 0; padding: 0; list-style: none }
 .opener {
   display: flex;
   align-items: center;
+  justify-content: start;
   gap: 0.875rem;
   padding: 0.25rem;
   border-radius: var(--radius);

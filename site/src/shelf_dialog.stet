@@ -64,8 +64,8 @@ pub view ShelfDialog(on.close) {
             "” is open, and joins the shelf if you change or rename it."
           </p>
           <div class="deeds">
-            <RenameButton work={studio.work} on.click={@renaming = studio.work}/>
-            <SaveButton work={studio.work}/>
+            <RenameButton label="the open design" on.click={@renaming = studio.work}/>
+            <SaveButton label="the open design" work={studio.work}/>
           </div>
         </div>
       }
@@ -76,7 +76,7 @@ pub view ShelfDialog(on.close) {
             <li class="shelved">
               <OpenButton work={work} on.click={open(work)}/>
               <div class="deeds">
-                <RenameButton work={work} on.click={@renaming = work}/>
+                <RenameButton label={work.name} on.click={@renaming = work}/>
                 <Deed
                   caption="Duplicate"
                   aria-label="Duplicate {work.name}"
@@ -84,7 +84,7 @@ pub view ShelfDialog(on.close) {
                 >
                   <Icon name={icons.copy_plus}/>
                 </Deed>
-                <SaveButton work={work}/>
+                <SaveButton label={work.name} work={work}/>
                 <Deed
                   caption="Delete"
                   aria-label="Delete {work.name}"
@@ -123,14 +123,14 @@ view OpenButton(work: Work, ...button) {
   </button>
 }
 
-view RenameButton(work: Work, ...button) {
-  <Deed caption="Rename" aria-label="Rename {work.name}" ...><Icon name={icons.pencil}/></Deed>
+view RenameButton(label: Str, ...button) {
+  <Deed caption="Rename" aria-label="Rename {label}" ...><Icon name={icons.pencil}/></Deed>
 }
 
-view SaveButton(work: Work) {
+view SaveButton(label: Str, work: Work) {
   <Deed
     caption="Save to a file"
-    aria-label="Save to a file: {work.name}"
+    aria-label="Save to a file: {label}"
     on.click={library.download(work)}
   >
     <Icon name={icons.download}/>
