@@ -15,8 +15,12 @@ import ./rename_dialog { RenameDialog }
 import ./shelf { Work }
 import ./shelf_dialog { ShelfDialog }
 import ./stage { Stage }
+import ./store
 import ./studio
 import ./weather
+
+// Nothing takes a design off the shelf without asking first.
+claim before store.remove(_) { dialog.confirm returned true }
 
 type Sheet = poster | help | shelf | rename(Work)
 
