@@ -5,7 +5,7 @@ import widgets/dialog
 import ./design { Design }
 import ./design_file { file_text }
 import ./earlier
-import ./names { Name, checked_name }
+import ./names { Name, checked_name, file_name }
 import ./patterns { Pattern }
 import ./shelf { Work }
 import ./store
@@ -63,5 +63,5 @@ pub action ask_to_delete(work: Work) {
 
 pub fn download(work: Work) {
   text = file_text(work.name, work.design)
-  Files.download(File([text], "{work.name}.umbrellas.json", type: "application/json"))
+  Files.download(File([text], file_name(work.name, ".umbrellas.json"), type: "application/json"))
 }

@@ -47,6 +47,9 @@ pub fn free_name(wanted: Name, others: [Name]) -> Name {
   name
 }
 
+// A file's name can have only 255 bytes, and a browser drops a download whose name comes close.
+pub fn file_name(name: Name, ending: Str) -> Text { "{name.first_bytes(200)}{ending}" }
+
 fn numbered(name: Name, number: Int) -> Name {
   ending = " ({number})"
   stem = unicode.first_graphemes(without_number(name), longest_name - ending.size)

@@ -48,3 +48,8 @@ test "any name can be duplicated again and again" (text: Text, times: u8) {
     names.push(name)
   }
 }
+
+test "a file is named after its design, as far as a file system has room for" {
+  expect file_name("雨".repeat(60), ".png") == "{"雨".repeat(60)}.png"
+  expect file_name("😀".repeat(60), ".png") == "{"😀".repeat(50)}.png"
+}

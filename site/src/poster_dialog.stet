@@ -4,6 +4,7 @@ import icons { Icon }
 import widgets/dialog
 import widgets/toasts
 import ./frame { Frame }
+import ./names { file_name }
 import ./paper { Paper, Shape }
 import ./poster { Poster }
 import ./studio
@@ -42,9 +43,9 @@ pub view PosterDialog(on.close) {
 
     @has_failed = false
     (width, height) = @pixels
-    name = copy studio.work.name
+    name = file_name(studio.work.name, "-{width}x{height}.png")
     if await @chosen.as_png() is some(png) {
-      Files.download(File([png], "{name}-{width}x{height}.png", type: "image/png"))
+      Files.download(File([png], name, type: "image/png"))
       toasts.show("Your poster is in your downloads.", kind: :success)
       await on.close()
     } else {
