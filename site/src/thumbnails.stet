@@ -12,8 +12,8 @@ import ./weather
 // In CSS pixels.
 const side = 96.0
 
-const budget = 30_000
-const effort_per_frame = 30_000
+const budget = 15_000
+const effort_per_frame = 60_000
 
 // All that a picture depends on. `ratio` changes when the window moves to a sharper screen.
 data Subject { design: Design, sky: Sky, ratio: F64 }
