@@ -99,7 +99,9 @@ pub fn read_file(bytes: [u8]) -> (Name, Design) {
 // Why these bytes aren't the contents of a design file.
 fn diagnosis(bytes: [u8]) -> Refusal {
   if bytes.trim().is_empty() { return :empty }
-  if not bytes.contains("\"{file_format}\"") { return :foreign }
+
+  // It may be a film that was picked by mistake, which would take seconds to search.
+  if not bytes[..min(bytes.size, 4096)].contains("\"{file_format}\"") { return :foreign }
   heading = json.decode<Heading>(bytes) catch _ { return :damaged }
   if heading.version == file_version { :damaged } else { :other_version }
 }
