@@ -83,10 +83,19 @@ The proofs are in the files named. They stop at the dashes that are handed to th
 **Umbrellas may touch, but never overlap.**
 
 - *Proved* (layout.stet): that holds of every layout, to within about a millionth of a unit. Moving or resizing an umbrella leaves the others alone, and the layout refuses a place only if it overlaps one or is out of bounds.
+- *Proved* (design_file.stet): a file's umbrellas become such a layout just as they're listed, or the file is refused.
 - *Checked as it's read:* a layout that comes from storage.
-- *Only tested:* choosing the place, and so the snap.
+- *Only tested:* choosing the place, and so the snap and keeping a new umbrella clear of the ink, and that good files aren't refused.
 
-The gestures, the eraser, the wearing out of ink, the framing, Undo and its 200 steps, saving, and everything on the screen are only tested, mostly by reading pixels back in Chromium. For a poster, the tests read the pixels of the preview and of saved A4 files, and the dimensions of the largest file. The message for a browser that can't make so large a picture, and the design's return after a crash, have only been tried by hand.
+**Nothing that's done to one design changes or loses another, and a design leaves the shelf only when it's deleted.**
+
+- *Proved* (app.stet): the page's function for removing a design is only called after a yes to a question.
+- *Proved* (shelf.stet, names.stet), of the shelf that they're given: what's made to be stored for a changed design has just its umbrellas and strokes, and ranks above all the others. It keeps its name, or if it's a newcomer has one that no other has. A typed name is accepted exactly when, once trimmed, it has 1 to 60 characters and is none of the other names, ignoring case.
+- *Only tested:* that the design which is removed is the one that was asked about, that nothing else removes or overwrites one, and all that happens between tabs. So are listing by rank, and that a newcomer's number is the lowest.
+
+**A design comes back from the shelf, or from its file, exactly as it was.** That's only tested, with every pattern and with generated designs for files, and in Chromium for both.
+
+The gestures, the eraser, the wearing out of ink, the framing, Undo and its 200 steps, saving, and everything on the screen are only tested, mostly by reading pixels back in Chromium. For a poster, the tests read the pixels of the preview and of saved A4 files, and the dimensions of the largest file. The message for a browser that can't make so large a picture, the shelf's return after a crash, and a browser that allows no IndexedDB have only been tried by hand.
 
 ## Where the brief was silent
 
@@ -98,7 +107,14 @@ The gestures, the eraser, the wearing out of ink, the framing, Undo and its 200 
 - **While you drag,** each frame draws what it has time for, largest first. The rest fills in when you stop, which takes a few seconds in a crowded design. With fifty or more long strokes across twelve umbrellas, a frame may have time for no copies at all.
 - **The whole design,** on a poster, for Show all and when the page opens, starts from the box round the umbrellas and the strokes. It also takes in each stroke's reflection in each single umbrella, if all of that stays within the box grown on every side by its longer side. One that strays further isn't counted at all, and nor are deeper reflections, so those may be cut off.
 - **A long stroke survives an interruption.** If a second finger lands on a finger's stroke, or the pointer is interrupted, a Pen stroke whose path is 48 screen pixels or longer is kept as far as it had got, as one Undo step. A shorter one is dropped, since that's how a pinch begins, and rings, erasing and umbrella drags are taken back.
-- **Any stroke that's still being drawn is dropped** by Escape, Undo, another tab's change, or the press of another mouse or pen. Undo can't bring it back.
+- **Any stroke that's still being drawn is dropped** by Escape, Undo, opening a design, another tab's change to this one, or the press of another mouse or pen. Undo can't bring it back.
+- **A character** in a name is what a reader sees as one, so an accented letter or an emoji counts once. A numbered ending is a space and any digits in parentheses.
+- **A pattern that isn't on the shelf yet** shows its plain name, and is numbered when it joins. Confirming a rename puts it there even if the name is the same.
+- **If two tabs give out one name at the same moment,** the design that's higher on the shelf is then numbered. If they change one design at the same moment, the later change wins.
+- **The earlier versions' design is left where it was,** so a tab that still runs one of them goes on with it, and what's drawn there after it has joined the shelf isn't brought over.
+- **The shelf's pictures** follow the daylight, and always show the umbrellas. Those in view are painted first, with 15,000 dashes each.
+- **A file's name** has only the first 200 bytes of the design's, and the browser replaces characters such as "/". The file holds the whole name.
+- **A new umbrella** counts as hidden if it's under the tally or the zoom buttons. If ink leaves no room for it anywhere on the square, it's made smaller, and failing that a notice says so.
 
 ## The code
 
@@ -108,11 +124,12 @@ It's all in site/src.
 |-|-|
 | The mirrors | plane, warp, route |
 | From a stroke to its copies | stroke, source, queue, weaver, neck, trace, frame |
-| Changing a design | design, layout, snap, gesture, eraser, patterns, shapes |
-| The page's state | studio, viewport, weather |
-| Painting | brush, lace, scenery, colors, layers, poster, paper |
-| Controls and views | app, stage, marks, rain, panel, hint, keys, sight, help, poster_dialog |
+| Changing a design | design, layout, snap, clearing, gesture, eraser, patterns, shapes |
+| Names, the shelf's order, and files | names, shelf, design_file |
+| The page's state | studio (the open design), library (whole designs), store and earlier (what the browser keeps), viewport, weather |
+| Painting | brush, lace, scenery, colors, layers, poster, paper, thumbnails |
+| Controls and views | app, stage, marks, rain, panel, hint, keys, sight, help, notices, poster_dialog, shelf_dialog, rename_dialog |
 
 The tests share model.tests and census.tests, which are slow and obvious geometry, square.tests, which drives the page, and png_file.tests and inflate.tests, which read a saved poster.
 
-It uses Stet's look, icons, dialog, menus, toasts, tooltips, shortcuts, extra/undo, extra/gestures and extra/zoomable's buttons. It leaves out extra/zoomable's frame, which enlarges a finished picture that has edges, and extra/panes, since the tools gain nothing from a wider panel.
+It uses Stet's look, icons, dialog, menus, toasts, tooltips, shortcuts, uploads' file button, extra/undo, extra/gestures and extra/zoomable's buttons. It leaves out extra/zoomable's frame, which enlarges a finished picture that has edges, extra/panes, since the tools gain nothing from a wider panel, and extra/data_table, since the shelf is a list of pictures in a fixed order, with no columns to sort or filter.
