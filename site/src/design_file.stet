@@ -96,12 +96,16 @@ pub fn read_file(bytes: [u8]) -> (Name, Design) {
   (name, Design { layout, strokes: contents.strokes.map(it => Frozen.of(read_stroke(it))) })
 }
 
+// Whether a file that begins with these bytes could be a design's.
+pub fn may_be_design(start: [u8]) -> Bool {
+  first = (start.strip_prefix("\u{feff}") else start).trim().first() else return true
+  first == '{'
+}
+
 // Why these bytes aren't the contents of a design file.
 fn diagnosis(bytes: [u8]) -> Refusal {
   if bytes.trim().is_empty() { return :empty }
-
-  // It may be a film that was picked by mistake, which would take seconds to search.
-  if not bytes[..min(bytes.size, 4096)].contains("\"{file_format}\"") { return :foreign }
+  if not bytes.contains("\"{file_format}\"") { return :foreign }
   heading = json.decode<Heading>(bytes) catch _ { return :damaged }
   if heading.version == file_version { :damaged } else { :other_version }
 }

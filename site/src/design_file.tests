@@ -109,3 +109,9 @@ test "a file with any byte changed is refused, or is a design that can be saved 
   (name, design) = read_file(bytes) catch _ { return }
   expect read_file(file_text(name, design)) == (name, design)
 }
+
+test "only a start that no design file has rules a file out" {
+  file = each("", "\u{feff}", " \n".repeat(80)) + example
+  expect refusal_of(file) is none and may_be_design(file.bytes[..100])
+  expect not may_be_design("GIF89a") and not may_be_design(" [1]")
+}

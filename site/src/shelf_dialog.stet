@@ -2,7 +2,7 @@
 import icons { Icon }
 import uploads
 import widgets/dialog
-import ./design_file { read_file }
+import ./design_file { may_be_design, read_file }
 import ./library
 import ./rename_dialog { RenameDialog }
 import ./shelf { Work }
@@ -29,7 +29,11 @@ pub view ShelfDialog(on.close) {
 
     @refusal = none
     preamble = "“{Files.name(file)}” wasn't opened."
-    bytes = await Files.read_bytes(file) else {
+
+    // Its start is enough to refuse a film that's picked by mistake, which takes seconds to read.
+    start = Files.slice(file, 0, min(Files.size(file), 100))
+    is_worth_reading = may_be_design(await Files.read_bytes(start) else [])
+    bytes = await Files.read_bytes(if is_worth_reading { file } else { start }) else {
       @refusal = "{preamble} The browser couldn't read it."
       return
     }
