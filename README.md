@@ -18,9 +18,20 @@ It's written in Stet, whose pages are experimental. It has been tried only in Ch
 
 Patterns has five designs to start from, and the question mark lists the keys. **Add an umbrella** puts one near the middle of the screen, clear of your strokes, and the view pulls back if any of it is hidden.
 
+### Depth
+
+**Depth** goes from 1 to 8 and then All, where it starts. Slide it, or step it down and up with the comma and the full stop, which stop at its ends.
+
+- **A copy's depth** is how many times it has been reflected, and being thrown out from under an umbrella counts. Deeper copies are left out, also while you draw or drag. The others keep their place, color and width, and your own strokes always show.
+- **The tally** counts what's drawn, and names any depth but All, as in "84 reflections, to depth 1".
+- **The poster and its preview** follow it, and the shelf's pictures don't.
+- **The eraser** can't take a stroke by a reflection that's left out.
+- **It belongs to no design.** It outlasts a reload and opening another design, isn't in a design's file, and isn't an Undo step.
+- **Changing it** doesn't move the view or drop a stroke that's under way. Show all and the poster frame a design alike at every depth.
+
 ### The shelf
 
-**My designs** lists your designs, each with a picture, and there you can open, rename, duplicate, delete or save any of them to a file. The open one's name is at the top of the page, and pressing that renames it. Daylight, rain, hiding the umbrellas and the tools belong to no design.
+**My designs** lists your designs, each with a picture, and there you can open, rename, duplicate, delete or save any of them to a file. The open one's name is at the top of the page, and pressing that renames it. Daylight, rain, Depth, hiding the umbrellas and the tools belong to no design.
 
 - **Saving.** Each change is kept in your browser at once, and outlasts a crash. If the browser can't keep it, a notice says so, and saving to a file still works.
 - **Order.** A design moves to the top when it joins the shelf, or its ink or umbrellas change. Opening and renaming don't move it.
