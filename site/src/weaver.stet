@@ -4,6 +4,7 @@
 // Umbrellas don't overlap, so their reflections nest. Each of those is a *pocket*, which holds one
 // copy of each source and a few smaller pockets. Nothing in a pocket is larger than the pocket,
 // so it needn't be opened until everything larger has been drawn, or at all if it's out of view.
+import ./depth { Depth }
 import ./frame { Frame }
 import ./neck { Neck, Reach, deepest_among, nearest_neck, necks_of }
 import ./plane { Circle }
@@ -28,7 +29,12 @@ const slack = 16
 const effort_per_dash = 8
 
 // Everything that the lace depends on.
-pub data Scene { figures: Frozen<List<Figure>>, rims: List<Circle>, frame: Frame }
+pub data Scene {
+  figures: Frozen<List<Figure>>,
+  rims: List<Circle>,
+  frame: Frame,
+  depth: Depth = :all,
+}
 
 // One copy of the stroke whose position in the drawing is `figure`. `size` is what its dashes
 // measure.
@@ -76,6 +82,11 @@ pub fn Weaver.is_done(self) -> Bool { @is_spent or @leads.is_empty() }
 // The next copies to draw, which are as many as about this much effort finds.
 pub fn Weaver.advance(edit self, effort: Int) -> List<Curl> {
   claim every curl in result { @search.is_true(curl) }
+
+  // No copy has been reflected more times than the chosen depth.
+  claim if @search.scene.depth is :up_to(most) {
+    every curl in result { curl.route.turns.size <= most }
+  }
 
   // To within a 64th of a pixel, each copy is no larger than any before it, in this call or an
   // earlier one, and no smaller than anything that's still waiting.
@@ -128,9 +139,10 @@ fn Search.open(self, pocket: Frozen<Route>, edit leads: Queue<Lead>) -> Int {
   claim leads.ceiling == old leads.ceiling
   claim every entry in old leads.entries() { is_waiting(entry, leads) }
 
-  // No source or umbrella is passed over, unless its bound says that it can't be seen.
+  // No source or umbrella is passed over, unless it's too deep or its bound says that it can't be
+  // seen.
   claim every index in 0..@sources.size { @has_sketched(index, pocket, leads) }
-  claim if pocket.turns.size < @deepest {
+  claim if pocket.turns.size < @deepest and @is_within_depth(pocket.turns.size + 1) {
     every umbrella in 0..@scene.rims.size { @has_nested(umbrella, pocket, leads) }
   }
 
@@ -140,11 +152,12 @@ fn Search.open(self, pocket: Frozen<Route>, edit leads: Queue<Lead>) -> Int {
 
     if source.strands_in(pocket.value) is none { continue }
     if pocket.depth > @deepest - source.links { continue }
+    if not @scene.depth.allows(source.route.depth + pocket.depth) { continue }
     size = @source_bound(index, pocket.value, neck) else continue
     leads.add(min(size, leads.ceiling), :sketch(pocket, index))
   }
 
-  if pocket.depth < @deepest {
+  if pocket.depth < @deepest and @scene.depth.allows(pocket.depth + 1) {
     for umbrella in 0..@scene.rims.size {
       invariant every index in 0..@sources.size { @has_sketched(index, pocket, leads) }
       invariant every done in 0..umbrella { @has_nested(done, pocket, leads) }
@@ -252,11 +265,16 @@ spec fn Search.is_sound(self, entry: Entry<Lead>) -> Bool {
   }
 }
 
-// Whether a source in this pocket is a copy, and not the stroke itself.
+spec fn Search.is_within_depth(self, turns: Int) -> Bool {
+  if @scene.depth is :up_to(most) { turns <= most }
+}
+
+// Whether a source in this pocket is a copy that's wanted, and not the stroke itself.
 spec fn Search.is_copy(self, pocket: Route, index: Int) -> Bool {
   0 <= index < @sources.size
     and pocket.follows(@scene.rims)
     and @sources[index].route.turns.size + pocket.turns.size > 0
+    and @is_within_depth(@sources[index].route.turns.size + pocket.turns.size)
 }
 
 // Whether a curl is its stroke as traced through the mirrors at its turns, and has that size.
@@ -265,6 +283,7 @@ spec fn Search.is_true(self, curl: Curl) -> Bool {
   0 <= curl.figure < figures.size
     and curl.route.follows(@scene.rims)
     and not curl.route.turns.is_empty()
+    and @is_within_depth(curl.route.turns.size)
     and in_steps(visible_size(curl.dashes, @scene.frame)) == some(curl.size)
     and any source in @sources {
       source.figure == curl.figure and any pocket: Route {
@@ -293,6 +312,7 @@ spec fn Search.has_sketched(self, index: Int, pocket: Frozen<Route>, leads: Queu
 
   if is_there
       and pocket.turns.size + source.links <= @deepest
+      and @is_within_depth(source.route.turns.size + pocket.turns.size)
       and @source_bound(index, pocket.value, nearest_neck(@necks, pocket.warp)) is some(size) {
     is_waiting(Entry { size: min(size, leads.ceiling), item: :sketch(pocket, index) }, leads)
   }

@@ -1,4 +1,5 @@
 import ./census { Counted, census_of }
+import ./depth { Level }
 import ./layout { Layout }
 import ./model {
   Speck, at, circle, longer_side, path_of, reflected, reflected_along, three_rims, turns_of,
@@ -460,4 +461,52 @@ test "rounding never makes a copy larger than its bound" (
   curls =
     woven(Scene { figures: Frozen.of([Figure.of(stroke)]), rims, frame: picture }, budget: 3000)
   for i in 1..curls.size { expect curls[i].size <= curls[i - 1].size + 16 }
+}
+
+// Copies of one size may come in either order.
+fn dashes_by_name(curls: [Curl], rims: [Circle]) -> Map<(Int, List<Int>), List<Dash>> {
+  Map.of(curls, it => ((it.figure, turns_of(it.route, rims)), copy it.dashes))
+}
+
+test "a depth leaves out just the deeper copies, and the rest have the very same dashes" (
+  crowd: [(i8, i8, u8); 4],
+  corners: [(i8, i8); 3],
+  view: (i8, i8, u8),
+  most: Level,
+) {
+  set_time_limit(120s)
+  var layout = Layout()
+  for (x, y, r) in crowd {
+    snap.open(edit layout, circle(F64(x) / 4.0, F64(y) / 4.0, 24.0 + F64(r) / 8.0))
+  }
+
+  // The picture is small, so that the budget pays for all of the lace.
+  points = corners.map(((x, y)) => at(F64(x), F64(y)))
+  center = at(F64(view.0), F64(view.1)) / 4.0
+  picture = Frame { center, scale: 0.3 + F64(view.2) / 128.0, width: 60.0, height: 60.0 }
+  scene = scene_of([points], layout.rims(), picture)
+  expected = woven(scene).filter(it => it.route.depth <= most)
+  drawn = woven(Scene { ..scene, depth: :up_to(most) })
+  expect drawn.size == expected.size
+  expect dashes_by_name(drawn, scene.rims) == dashes_by_name(expected, scene.rims)
+}
+
+test "at any depth, the budget goes to the largest copies that are no deeper, thrown or not" {
+  set_time_limit(120s)
+  most = each(Level(1), 2, 3, 4, 8)
+
+  // The last is thrown out three times, as it's beside the point where two rims touch.
+  trails = lines + [[at(-28.0, -3.0), at(-33.0, 3.0)]]
+  scene = Scene { ..scene_of(trails, three_rims), depth: :up_to(most) }
+  expect checked_by_census(scene, each(100, 1_000_000), most).size >= 3
+  expect names(woven(scene)).map(((_, turns)) => turns.size).max() == most
+}
+
+test "copies that are left out cost none of the budget" {
+  scene = Scene { ..scene_of(lines, three_rims), depth: :up_to(1) }
+  cost = woven(scene).sum(it => it.dashes.size)
+  expect woven(scene, budget: cost).size == 9
+
+  // At All, the seventh largest is a second reflection, which doesn't fit.
+  expect woven(Scene { ..scene, depth: :all }, budget: cost).size == 6
 }
