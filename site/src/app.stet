@@ -58,6 +58,7 @@ view Page() {
       if studio.is_ready { <Stage/> }
       <p id="tally" aria-busy={not layers.progress.is_done}>
         {layers.progress.copies.with_noun("reflection", "reflections")}
+        if layers.progress.depth is :up_to(most) { ", to depth {most}" }
       </p>
     </main>
     if @sheet == :poster { <PosterDialog on.close={@sheet = none}/> }

@@ -12,3 +12,26 @@ pub fn Depth.allows(self, reflections: Int) -> Bool {
     :all => true
   }
 }
+
+// The depths have an order, in which All comes ninth.
+pub const last_notch = 9
+pub type Notch = Int where 1 <= it <= last_notch
+
+pub fn Depth.at(notch: Notch) -> Depth {
+  claim result.notch() == notch
+
+  if Level.of(notch) is some(most) { :up_to(most) } else { :all }
+}
+
+pub fn Depth.notch(self) -> Notch {
+  if self is :up_to(most) { most } else { last_notch }
+}
+
+// At either end, it stays where it is.
+pub fn Depth.stepped(self, steps: Int) -> Depth {
+  Depth.at((@notch() + steps).clamp(1, last_notch))
+}
+
+pub fn Depth.label(self) -> Text {
+  if self is :up_to(most) { "{most}" } else { "All" }
+}

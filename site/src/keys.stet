@@ -5,6 +5,7 @@ import ./plane { Point }
 import ./sight
 import ./studio
 import ./viewport
+import ./weather
 
 // How many pixels one press of a key moves or resizes an umbrella.
 const nudge = 10.0
@@ -19,6 +20,7 @@ pub type Order =
   | grow(F64)
   | zoom(F64)
   | show_all
+  | step_depth(Int)
   | undo
   | redo
   | let_go
@@ -34,6 +36,8 @@ pub const commands: List<Command<Order>> = [
   Command { id: :zoom(1.5), label: "Zoom in", keys: "plus" },
   Command { id: :zoom(1.0 / 1.5), label: "Zoom out", keys: "-" },
   Command { id: :show_all, label: "Show all", keys: "0" },
+  Command { id: :step_depth(-1), label: "Less depth (comma)", keys: "," },
+  Command { id: :step_depth(1), label: "More depth (full stop)", keys: "." },
   Command { id: :let_go, label: "Drop a drag, or deselect", keys: "escape" },
   Command { id: :add_umbrella, label: "Add an umbrella", keys: "u" },
   Command { id: :next_umbrella, label: "Select the next umbrella", keys: "n" },
@@ -68,6 +72,7 @@ pub fn press(event: KeyEvent) {
     :grow(sign) => studio.nudge(Point {}, sign * nudge)
     :zoom(factor) => viewport.zoom(factor)
     :show_all => studio.show_all()
+    :step_depth(steps) => weather.choose_depth(weather.depth.stepped(steps))
     :undo => studio.undo_step()
     :redo => studio.redo_step()
     :let_go => studio.let_go()

@@ -1,6 +1,7 @@
 // The canvases that make up the picture, and the tasks that keep them painted.
 import browser
 import ./colors { Sky }
+import ./depth { Depth }
 import ./frame { Frame }
 import ./lace { Painting, paint_glow, wiped }
 import ./plane { Circle }
@@ -18,12 +19,12 @@ const screen_budget = 200_000
 // A frame's share of the weaving. During a drag it's all that there's time for.
 const effort_per_frame = 60_000
 
-// How many copies are on the screen, and whether that's all that there will be.
-pub data Progress { copies: Int = 0, is_done: Bool = false }
+// How many copies are on the screen, to what depth, and whether that's all that there will be.
+pub data Progress { copies: Int = 0, depth: Depth = :all, is_done: Bool = false }
 pub var progress = Progress {}
 
 // All that a canvas of lace depends on.
-data Picture { strokes: List<Frozen<Stroke>>, rims: List<Circle>, frame: Frame, sky: Sky }
+data Picture { strokes: List<Frozen<Stroke>>, rims: List<Circle>, frame: Frame, sky: Sky, depth: Depth }
 
 live canvas_frame = viewport.frame.map(frame => frame.enlarged(viewport.pixel_ratio))
 live layout = studio.current.layout
@@ -31,7 +32,7 @@ live strokes = studio.current.strokes
 live figures = figures_of(@strokes)
 
 live wanted = @canvas_frame.map(frame => {
-  Picture { strokes: @strokes, rims: @layout.rims(), frame, sky: weather.sky }
+  Picture { strokes: @strokes, rims: @layout.rims(), frame, sky: weather.sky, depth: weather.depth }
 })
 
 // What the main canvas shows. A new stroke is *wet* until it's there too, and has a canvas of its
@@ -57,7 +58,7 @@ fn layer(name: Str) -> HTMLCanvasElement {
 }
 
 fn start_painting(name: Str, picture: Picture, drawn: Frozen<List<Figure>>) -> Painting {
-  scene = Scene { figures: drawn, rims: picture.rims, frame: picture.frame }
+  scene = Scene { figures: drawn, rims: picture.rims, frame: picture.frame, depth: picture.depth }
   Painting(layer(name), scene, picture.sky, screen_budget)
 }
 
@@ -68,7 +69,7 @@ fn grow(picture: Picture) {
   loop {
     copies += painting.advance(effort_per_frame)
     paint_glow(layer("glow"), layer("lace"))
-    @progress = Progress { copies, is_done: painting.is_done() }
+    @progress = Progress { copies, depth: picture.depth, is_done: painting.is_done() }
     if painting.is_done() { return }
     _ = await Window.next_frame()
   }
@@ -86,7 +87,7 @@ fn swap_in(picture: Picture) {
   wiped(layer("lace"), picture.frame.width, picture.frame.height).draw_image(layer("spare"), 0, 0)
   paint_glow(layer("glow"), layer("lace"))
   @dry = picture
-  @progress = Progress { copies, is_done: true }
+  @progress = Progress { copies, depth: picture.depth, is_done: true }
 }
 
 pub view Layers() {
@@ -116,7 +117,7 @@ pub view Layers() {
   }
 
   task paint_wet_strokes {
-    restart on @wet_strokes, @canvas_frame, weather.sky
+    restart on @wet_strokes, @canvas_frame, weather.sky, weather.depth
 
     _ = await Window.next_frame()
     var painting = start_painting("wet", @wanted else return, figures_of(@wet_strokes))

@@ -8,7 +8,7 @@ import ./model { at, circle }
 import ./names { Name }
 import ./plane { Circle, Point }
 import ./shelf { Entry }
-import ./stroke { figures_of }
+import ./stroke { Stroke, figures_of, ring }
 import ./weaver { Curl, Scene, Weaver }
 
 // The page opens with these in view, so it shows from -500 to 500 across, and a little more.
@@ -18,6 +18,13 @@ pub fn open_square(browser: Str = "tab") -> BrowserTab {
   var layout = Layout()
   for i, rim in two_rims { layout.add(Umbrella { rim, hue: 100 * i }) }
   open_design(Design { layout }, browser: browser)
+}
+
+// Two equal umbrellas that touch at the origin, and a ring.
+pub fn pair_with(drawn: Circle) -> Design {
+  var layout = Layout()
+  for x in [-200.0, 200.0] { layout.add(Umbrella { rim: circle(x, 0.0, 200.0), hue: 0 }) }
+  Design { layout, strokes: [Frozen.of(Stroke { points: ring(drawn), ink: :mint, width: 3.5 })] }
 }
 
 // The design is the only one on the shelf, as "My design".
@@ -111,6 +118,12 @@ pub fn lace_of(design: Design, width: F64, height: F64, budget: Size) -> List<Cu
 }
 
 pub fn tally(tab: BrowserTab) -> Text { tab.texts(css("#tally")).join("") }
+
+// Presses the comma or the full stop this many times.
+pub fn step_depth(tab: BrowserTab, steps: Int) {
+  for _ in 0..steps.abs() { tab.press(if steps < 0 { "," } else { "." }) }
+  settle(tab)
+}
 
 pub fn reload(tab: BrowserTab) {
   tab.reload()
