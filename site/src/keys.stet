@@ -36,9 +36,9 @@ pub const commands: List<Command<Order>> = [
   Command { id: :zoom(1.5), label: "Zoom in", keys: "plus" },
   Command { id: :zoom(1.0 / 1.5), label: "Zoom out", keys: "-" },
   Command { id: :show_all, label: "Show all", keys: "0" },
+  Command { id: :let_go, label: "Drop a drag, or deselect", keys: "escape" },
   Command { id: :step_depth(-1), label: "Less depth (comma)", keys: "," },
   Command { id: :step_depth(1), label: "More depth (full stop)", keys: "." },
-  Command { id: :let_go, label: "Drop a drag, or deselect", keys: "escape" },
   Command { id: :add_umbrella, label: "Add an umbrella", keys: "u" },
   Command { id: :next_umbrella, label: "Select the next umbrella", keys: "n" },
   Command { id: :push(Point { x: -1.0 }), label: "Move it, or pan, left", keys: "left" },

@@ -24,7 +24,13 @@ pub data Progress { copies: Int = 0, depth: Depth = :all, is_done: Bool = false 
 pub var progress = Progress {}
 
 // All that a canvas of lace depends on.
-data Picture { strokes: List<Frozen<Stroke>>, rims: List<Circle>, frame: Frame, sky: Sky, depth: Depth }
+data Picture {
+  strokes: List<Frozen<Stroke>>,
+  rims: List<Circle>,
+  frame: Frame,
+  sky: Sky,
+  depth: Depth,
+}
 
 live canvas_frame = viewport.frame.map(frame => frame.enlarged(viewport.pixel_ratio))
 live layout = studio.current.layout

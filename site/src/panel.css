@@ -79,6 +79,10 @@ legend {
 
 .swatch[aria-pressed="true"] { box-shadow: 0 0 0 2px var(--chrome), 0 0 0 4px var(--foreground) }
 
+.depth { grid-template-columns: minmax(0, 1fr) 1.5rem; align-items: center }
+.depth input { width: 100%; height: 1.75rem; min-height: 0; margin: 0 }
+.depth span { color: var(--primary-text); font-weight: 600; text-align: end }
+
 @media (max-width: 44rem) and (orientation: portrait) {
   aside {
     display: grid;
@@ -90,9 +94,19 @@ legend {
   }
 
   .hint { grid-area: 1 / 1 / auto / -1; min-height: 2lh; font-size: 0.9375rem; text-align: center }
-  .inks { grid-area: 2 / 1 / auto / -1 }
-  .swatch { width: 2rem; height: 2rem }
+  .inks { grid-area: 2 / 1; align-items: center }
+
+  /* The inks share their row with Depth, but a finger still has 2rem to hit. */
+  .swatch { position: relative; width: 1.625rem; height: 1.625rem }
+  .swatch::after { content: ""; position: absolute; inset: -0.1875rem }
+
   .choice { gap: 0.125rem; padding: 0.3rem 0; font-size: 0.625rem }
   fieldset { gap: 0.25rem }
   legend { position: absolute; opacity: 0; pointer-events: none }
+
+  /* The words lie over the top of the slider, so that it can be tall enough for a finger. */
+  .depth { grid-area: 2 / 2; position: relative; display: block; height: 2rem }
+  .depth input { position: absolute; top: 0.375rem; height: 2.25rem }
+  .depth :is(legend, span) { position: absolute; top: -0.1875rem; font-size: 0.6875rem; opacity: 1 }
+  .depth span { right: 0; pointer-events: none }
 }

@@ -1,5 +1,6 @@
 // The tools, which are beside the square, or under it on a phone.
 import icons { Icon }
+import ./depth { Depth, last_notch }
 import ./gesture { Kit, Nib, Tool }
 import ./hint { hint }
 import ./stroke { Ink }
@@ -24,9 +25,28 @@ pub view Panel() {
       <legend>"Line"</legend>
       for nib in Nib.all { <NibButton nib={nib}/> }
     </fieldset>
+    <DepthControl/>
     <UmbrellaControls/>
     <WeatherControls/>
   </aside>
+}
+
+// The slider keeps its arrows to itself, or they'd move the selected umbrella or the view.
+view DepthControl() {
+  <fieldset class="depth">
+    <legend>"Depth"</legend>
+    <input
+      type="range"
+      aria-label="Depth"
+      aria-valuetext={weather.depth.label()}
+      min="1"
+      max={last_notch}
+      value={weather.depth.notch()}
+      on.input={weather.choose_depth(Depth.at(value))}
+      on.keydown={if event.key.starts_with("Arrow") { event.stop_propagation() }}
+    />
+    <span aria-hidden="true">{weather.depth.label()}</span>
+  </fieldset>
 }
 
 view UmbrellaControls() {

@@ -121,7 +121,10 @@ pub fn tally(tab: BrowserTab) -> Text { tab.texts(css("#tally")).join("") }
 
 // Presses the comma or the full stop this many times.
 pub fn step_depth(tab: BrowserTab, steps: Int) {
-  for _ in 0..steps.abs() { tab.press(if steps < 0 { "," } else { "." }) }
+  for _ in 0..steps.abs() {
+    tab.press(if steps < 0 { "," } else { "." })
+  }
+
   settle(tab)
 }
 
