@@ -1,4 +1,5 @@
 // Finds the stroke that's under the eraser, whether it's there itself or as a reflection.
+import ./depth { Depth }
 import ./frame { Frame }
 import ./plane { Circle, Point }
 import ./route { Route }
@@ -24,12 +25,19 @@ pub fn top_stroke_at(figures: [Figure], center: Point, pixel: F64) -> Int? {
 }
 
 // Returns the stroke's position in `figures`. The stroke on top is found first, and then the
-// largest reflection, by weaving a picture that's just the size of the eraser.
-pub fn stroke_at(figures: Frozen<List<Figure>>, rims: [Circle], center: Point, pixel: F64) -> Int? {
+// largest reflection within the depth, by weaving a picture that's just the size of the eraser.
+pub fn stroke_at(
+  figures: Frozen<List<Figure>>,
+  rims: [Circle],
+  center: Point,
+  pixel: F64,
+  depth: Depth = :all,
+) -> Int? {
   if top_stroke_at(figures.value, center, pixel) is some(index) { return index }
 
   // Only the whole search can say that nothing is there, and so small a picture needs no budget.
-  var weaver = Weaver(Scene { figures, rims, frame: window_at(center, pixel) }, 1_000_000_000)
+  var weaver =
+    Weaver(Scene { figures, rims, frame: window_at(center, pixel), depth }, 1_000_000_000)
   while not weaver.is_done() {
     if weaver.advance(1).first_where(curl => is_plain_to_see(curl)) is some(curl) {
       return curl.figure

@@ -1,11 +1,12 @@
 import random
-import test_tabs { BrowserTab }
+import test_tabs { BrowserTab, css }
 import ./design { Design }
 import ./layout { Layout, Umbrella }
 import ./model { at, circle }
 import ./shapes { wreath }
 import ./square {
-  change_elsewhere, drag_along, has_ink, open_square, saved_design, settle, two_rims,
+  change_elsewhere, drag_along, has_ink, open_square, hold_along, open_design, pair_with, point_to,
+  saved_design, settle, step_depth, tally, two_rims,
 }
 import ./stroke { Stroke, Trail }
 
@@ -84,6 +85,50 @@ test "a stroke that crosses rims is erased whole by a link of its chain, and one
   tab.click("Undo")
   settle(tab)
   expect saved_design(tab) == design and has_ink(tab, link) and tab.is_disabled("Undo")
+}
+
+test "a tap takes a stroke only by a reflection that the depth shows" {
+  set_time_limit(120s)
+  design = pair_with(circle(0.0, -200.0, 60.0))
+  tab = open_design(design)
+  tab.click("Erase")
+  step_depth(tab, -8)
+  (first, second) = (at(95.0, -73.0), at(78.0, -30.0))
+  expect not tap_erases(tab, design, second)
+  expect tap_erases(tab, design, first)
+  tab.click("Undo")
+  settle(tab)
+  expect tally(tab) == "2 reflections, to depth 1"
+  step_depth(tab, 1)
+  expect tap_erases(tab, design, second)
+}
+
+// Taps a point of the square, while the whole of this design is in view.
+fn tap_erases(tab: BrowserTab, design: Design, point: Point) -> Bool {
+  stage = tab.bounding_box(css("#stage"))
+  pixel = Frame.round(design.bounds(), stage.width, stage.height).to_pixel(point)
+  tab.point_at(css("#stage"), pixel.x, pixel.y)
+  tab.pointer_down()
+  tab.pointer_up()
+  settle(tab)
+  saved_design(tab).strokes.is_empty()
+}
+
+test "a sweep goes by the depth as it is now, and not as it was when the sweep began" {
+  set_time_limit(120s)
+  tab = open_square()
+  drag_along(tab, [at(20.0, -100.0), at(20.0, 100.0)])
+  tab.click("Erase")
+  step_depth(tab, -7)
+  is_raised = each(true, false)
+  if is_raised { step_depth(tab, -1) }
+
+  // The line's second reflection is at x = 307, and its first at 282.
+  hold_along(tab, [at(340.0, 0.0)])
+  step_depth(tab, if is_raised { 1 } else { -1 })
+  point_to(tab, at(300.0, 0.0))
+  tab.pointer_up()
+  expect lines_left(tab).is_empty() == is_raised
 }
 
 fn found_at(trails: [Trail], point: Point) -> Int? {

@@ -1,4 +1,5 @@
 // What a press, a drag and a release do to a design.
+import ./depth { Depth }
 import ./design { Design }
 import ./eraser { eraser_size, stroke_at, top_stroke_at }
 import ./layout { Layout, square_reach }
@@ -93,7 +94,7 @@ pub type Gesture {
 }
 
 // It's none for the hand, which moves the view and leaves the design alone.
-pub fn Gesture.begin(take design: Design, kit: Kit, touch: Touch) -> Gesture? {
+pub fn Gesture.begin(take design: Design, kit: Kit, touch: Touch, depth: Depth = :all) -> Gesture? {
   motion: Motion = match (grip_at(design.layout, kit, touch), kit.tool) {
     (some(grip), _) => :carrying(grip, design.layout.umbrellas[grip.umbrella].rim)
     (none, :hand) => return none
@@ -101,7 +102,7 @@ pub fn Gesture.begin(take design: Design, kit: Kit, touch: Touch) -> Gesture? {
     (none, :ring) => :circling
     (none, :eraser) => {
       var rubbing = Rubbing { figures: figures_of(design.strokes), last: touch.point }
-      rubbing.rub(edit design, touch.point, touch.pixel)
+      rubbing.rub(edit design, touch.point, touch.pixel, depth)
       :erasing(rubbing)
     }
   }
@@ -113,7 +114,8 @@ pub fn Gesture.grip(self) -> Grip? {
   if @motion is :carrying(grip, _) { grip } else { none }
 }
 
-pub fn Gesture.move_to(edit self, touch: Touch) {
+// The depth may have changed since the drag began, and the eraser goes by what's shown now.
+pub fn Gesture.move_to(edit self, touch: Touch, depth: Depth = :all) {
   @latest = touch
 
   // A press that only trembles is a tap, and mustn't nudge an umbrella.
@@ -125,7 +127,7 @@ pub fn Gesture.move_to(edit self, touch: Touch) {
       sketch.points.push(touch.point)
     }
     :circling => {}
-    :erasing(rubbing) => rubbing.rub_toward(edit @design, touch)
+    :erasing(rubbing) => rubbing.rub_toward(edit @design, touch, depth)
     :carrying(grip, from) => carry(edit @design.layout, grip, from, @start.point, touch)
   }
 }
@@ -133,19 +135,19 @@ pub fn Gesture.move_to(edit self, touch: Touch) {
 // Rubs at even steps, so that a quick sweep misses nothing, and a still hand erases no more.
 // They're short enough that the last one covers the pointer. Each takes all the strokes that it
 // touches, but only one by its reflection, since a patch of fine lace has every stroke in it.
-fn Rubbing.rub_toward(edit self, edit design: Design, touch: Touch) {
+fn Rubbing.rub_toward(edit self, edit design: Design, touch: Touch, depth: Depth) {
   step = eraser_size / 2.0 * touch.pixel
   while @last.distance_to(touch.point) >= step {
-    @rub(edit design, @last.toward(touch.point, step), touch.pixel)
+    @rub(edit design, @last.toward(touch.point, step), touch.pixel, depth)
     while top_stroke_at(@figures.value, @last, touch.pixel) is some(index) {
       @erase(edit design, index)
     }
   }
 }
 
-fn Rubbing.rub(edit self, edit design: Design, point: Point, pixel: F64) {
+fn Rubbing.rub(edit self, edit design: Design, point: Point, pixel: F64, depth: Depth) {
   @last = point
-  index = stroke_at(@figures, design.layout.rims(), point, pixel) else return
+  index = stroke_at(@figures, design.layout.rims(), point, pixel, depth: depth) else return
   @erase(edit design, index)
 }
 

@@ -51,12 +51,12 @@ pub live can_redo = @history.can_redo()
 pub fn choose(chosen: Kit) { @kit = chosen }
 
 pub fn press(touch: Touch) {
-  @drag = Gesture.begin(@work.design, @kit_in_use, touch)
+  @drag = Gesture.begin(@work.design, @kit_in_use, touch, depth: weather.depth)
   @picked = @held?.umbrella
 }
 
 pub fn move(touch: Touch) {
-  if edit @drag is some(it) { it.move_to(touch) }
+  if edit @drag is some(it) { it.move_to(touch, depth: weather.depth) }
 }
 
 pub fn release() {
