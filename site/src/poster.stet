@@ -2,6 +2,7 @@
 // a large poster has curls that were too small for the screen.
 import browser
 import ./colors { Sky }
+import ./depth { Depth }
 import ./design { Design }
 import ./frame { Frame }
 import ./lace { Painting, paint_glow, wiped }
@@ -22,6 +23,7 @@ pub data Poster {
   frame: Frame,
   sky: Sky,
   shows_umbrellas: Bool,
+  depth: Depth,
   budget: Size = poster_budget,
   effort: Int = effort_per_frame,
 }
@@ -37,7 +39,13 @@ pub fn Poster.paint(self, canvas: HTMLCanvasElement) -> ignorable Bool {
     height: @frame.height / grain,
   }
 
-  scene = Scene { figures: figures_of(@design.strokes), rims: @design.layout.rims(), frame: coarse }
+  scene = Scene {
+    figures: figures_of(@design.strokes),
+    rims: @design.layout.rims(),
+    frame: coarse,
+    depth: @depth,
+  }
+
   var painting = Painting(threads, scene, @sky, @budget, grain: grain)
   while not painting.is_done() {
     painting.advance(@effort)

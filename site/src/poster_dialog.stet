@@ -28,6 +28,7 @@ live chosen = Poster {
   frame: frame_for(F64(@pixels.0), F64(@pixels.1)),
   sky: weather.sky,
   shows_umbrellas: weather.shows_umbrellas,
+  depth: weather.depth,
 }
 
 fn frame_for(width: F64, height: F64) -> Frame {

@@ -6,7 +6,9 @@ import ./paper { Shape }
 import ./patterns { Pattern }
 import ./plane { Point }
 import ./png_file { Png, Rgb }
-import ./square { drag_along, lace_of, open_design, open_square, settle, two_rims }
+import ./square {
+  drag_along, lace_of, open_design, open_square, pair_with, settle, step_depth, two_rims,
+}
 import ./stroke { Stroke, ring }
 
 with test_tabs
@@ -143,7 +145,7 @@ fn download(tab: BrowserTab) -> Png {
   tab.type("Paper", "A4")
   tab.click("Download")
   wait_for_download(tab)
-  Png(tab.downloads()[0].body)
+  Png(tab.downloads().last()?.body else panic("it was downloaded"))
 }
 
 test "the saved file shows the stroke, its reflections and the umbrellas" {
@@ -177,6 +179,42 @@ test "a saved close-up shows the middle of the screen" {
   // The screen shows 400 across its shorter side.
   for x in [20.0, -175.0] { expect color_in(png, 2480.0 / 400.0, at(x, 0.0)).g > 200 }
   expect color_in(png, 2480.0 / 400.0, at(0.0, 0.0)).g < 70
+}
+
+// Looks within a pixel of a place, which is given from the middle, in widths of the design.
+fn preview_has_ink(tab: BrowserTab, place: Point) -> Bool {
+  box = tab.bounding_box(css("#preview"))
+  pixel = at(box.width, box.height) / 2.0 + place * (0.92 * box.width)
+  List
+    .filled_by(9, i => pixel + at(F64(i % 3 - 1), F64(i / 3 - 1)))
+    .any(it => tab.color_at(css("#preview"), it.x, it.y).g > 100)
+}
+
+test "a poster and its preview follow the depth, and are framed alike at each" {
+  set_time_limit(120s)
+  tab = open_design(pair_with(circle(0.0, -200.0, 60.0)))
+  step_depth(tab, -8)
+
+  // The design is 800 wide, and fills 92% of the poster. Its middle is at y = -30.
+  (first, second) = (at(95.0, -73.0 + 30.0), at(78.0, -30.0 + 30.0))
+  scale = 0.92 * 2480.0 / 800.0
+  var posters = List<Png>()
+  for depth in 1..=2 {
+    tab.click("Save a poster")
+    tab.type("Paper", "A4")
+    wait(500ms)
+    expect preview_has_ink(tab, first / 800.0)
+    expect preview_has_ink(tab, second / 800.0) == (depth == 2)
+    png = download(tab)
+    expect color_in(png, scale, first).g > 150
+    expect (color_in(png, scale, second).g > 150) == (depth == 2)
+    posters.push(png)
+    step_depth(tab, 1)
+  }
+
+  // This row crosses both umbrellas, well below the lace.
+  rows = posters.map(png => List.filled_by(2480, x => png.color_at(x, 2200)))
+  expect rows[0] == rows[1] and rows[0][670].r > rows[0][670].b and rows[0][20].r < rows[0][20].b
 }
 
 test "the saved file has a pattern's lace, down to curls of two pixels" {

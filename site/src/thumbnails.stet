@@ -72,6 +72,7 @@ fn paint(subject: Subject, canvas: HTMLCanvasElement) {
     frame,
     sky: subject.sky,
     shows_umbrellas: true,
+    depth: :all,
     budget,
     effort: effort_per_frame,
   }

@@ -1,9 +1,11 @@
 import test_tabs { BrowserTab, TestColor, becomes_true, css, wait }
 import ./layout { Layout, Umbrella }
-import ./model { at }
+import ./model { at, circle }
 import ./patterns { Pattern }
 import ./plane { Point }
-import ./square { open_name, open_square, reload, shelve, two_rims }
+import ./square {
+  open_design, open_name, open_square, pair_with, reload, shelve, step_depth, two_rims,
+}
 import ./stroke { Stroke }
 
 with test_tabs
@@ -36,6 +38,26 @@ test "each picture shows its own design with its lace, and follows another tab's
   shelve(tab, "inked", "Inked", 6, Design { layout })
   wait(1s)
   expect color_of(tab, "inked", at(20.0, 0.0)).g < 70
+}
+
+test "a design's picture and its file are the same at Depth 1 as at All" {
+  set_time_limit(120s)
+  tab = open_design(pair_with(circle(0.0, -200.0, 60.0)))
+  var rows = List<List<TestColor>>()
+  for steps in [0, -8] {
+    step_depth(tab, steps)
+    tab.click("My designs")
+    wait(1s)
+
+    // This row crosses the second reflections, and those beyond.
+    rows.push(List.filled_by(32, i => tab.color_at(css("#thumbnail-earlier"), F64(32 + i), 49.0)))
+    tab.click("Save to a file: My design")
+    tab.click("Close")
+  }
+
+  expect rows[0] == rows[1] and rows[1].any(color => color.g > 70)
+  [at_all, at_one] = tab.downloads()[..] else panic("it was saved twice")
+  expect at_all.body == at_one.body
 }
 
 test "on a phone, a shelf of 50 can be scrolled and used while its pictures are being drawn" {
