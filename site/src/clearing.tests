@@ -117,3 +117,40 @@ test "the view stays put for an umbrella that's in sight, and pulls back for one
   tab.click("Add an umbrella")
   expect shows_newest(tab)
 }
+
+test "on a phone, a new umbrella lands clear of the longer tally that names a depth"
+    with test_tabs {
+  set_time_limit(120s)
+
+  // Ink fills the screen but for a gap at the top, which is left of where the shorter tally ends.
+  bars = List.filled_by(13, i => F64(i) * 70.0 - 420.0).flat_map(y => {
+    gap: List<Trail> = [[at(-480.0, y), at(-165.0, y)], [at(155.0, y), at(480.0, y)]]
+    if y < -200.0 { gap } else { [[at(-480.0, y), at(480.0, y)]] }
+  })
+
+  tab = open_design(inked(bars, 4.0))
+  tab.resize(360, 640)
+  square.reload(tab)
+  has_depth = each(true, false)
+  if has_depth { square.step_depth(tab, -1) }
+  tab.click("Add an umbrella")
+  square.settle(tab)
+  expect shows_newest(tab)
+
+  // At All, the view stays put as it always has, and the umbrella is as large as it's first made.
+  width = tab.bounding_box(css(".rim.selected")).width
+  expect (width > 89.0) == not has_depth
+}
+
+test "on a phone, each of Courtyard's new umbrellas is clear of a long tally" with test_tabs {
+  set_time_limit(120s)
+  tab = open_design(Pattern.courtyard.design())
+  tab.resize(360, 640)
+  square.reload(tab)
+  square.step_depth(tab, each(-1, -8))
+  for _ in 6..12 {
+    tab.click("Add an umbrella")
+    square.settle(tab)
+    expect shows_newest(tab)
+  }
+}

@@ -3,6 +3,7 @@ import extra/gestures { Motion }
 import ./frame { Frame }
 import ./layout { greatest_radius, least_radius, square_reach }
 import ./plane { Bounds, Circle, Point }
+import ./weather
 
 // In pixels to each of the square's units.
 const least_scale = 0.05
@@ -10,6 +11,9 @@ const greatest_scale = 300.0
 
 // The tally and the zoom buttons lie over this many pixels of the stage's two right-hand corners.
 const covered_corner = Point { x: 140.0, y: 44.0 }
+
+// The tally is this much wider when it names a depth.
+const depth_words = 75.0
 
 // In CSS pixels. It's none until the stage has been measured.
 pub var frame: Frame? = none
@@ -83,10 +87,14 @@ pub fn bring_into_view(disk: Circle, subject: Bounds) {
 fn is_in_full_view(disk: Circle, shown: Frame) -> Bool {
   (center, radius) = (shown.to_pixel(disk.center), disk.radius * shown.scale)
   to_top_or_bottom = min(center.y, shown.height - center.y)
-  to_corner = Point {
-    x: max(shown.width - center.x - covered_corner.x, 0.0),
-    y: max(to_top_or_bottom - covered_corner.y, 0.0),
-  }
+  from_right = shown.width - center.x
+  tally = covered_corner + Point { x: if weather.depth == :all { 0.0 } else { depth_words } }
+  radius <= min(min(center.x, from_right), to_top_or_bottom)
+    and radius <= distance_past(tally, Point { x: from_right, y: center.y })
+    and radius <= distance_past(covered_corner, Point { x: from_right, y: shown.height - center.y })
+}
 
-  radius <= min(min(center.x, shown.width - center.x), min(to_top_or_bottom, to_corner.length()))
+// How far a point is from a box in a corner of the stage. Both are measured from that corner.
+fn distance_past(box: Point, point: Point) -> F64 {
+  Point { x: max(point.x - box.x, 0.0), y: max(point.y - box.y, 0.0) }.length()
 }
