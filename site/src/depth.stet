@@ -29,6 +29,14 @@ pub fn Depth.notch(self) -> Notch {
 
 // At either end, it stays where it is.
 pub fn Depth.stepped(self, steps: Int) -> Depth {
+  claim if self is :up_to(most) and 1 <= most + steps <= 8 {
+    result is :up_to(next) and next == most + steps
+  }
+
+  claim if steps == 1 and self is :up_to(8) | :all { result == :all }
+  claim if steps == -1 and self == :all { result == :up_to(8) }
+  claim if steps == -1 and self == :up_to(1) { result == self }
+
   Depth.at((@notch() + steps).clamp(1, last_notch))
 }
 
