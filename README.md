@@ -83,8 +83,18 @@ The proofs are in the files named. They stop at the dashes that are handed to th
 
 - *Checked on every call* (weaver.stet): a copy that has been traced measures no more than its bound, give or take a 64th of a pixel for rounding. If one ever did, the weaving would stop with an error.
 - *Proved, given that check:* no copy measures over a 64th of a pixel more than one that was drawn before it.
-- *Proved* (queue.stet, weaver.stet): the queue loses nothing, and gives out its largest entry first. Looking inside an umbrella's reflection queues every other umbrella, and every stroke or thrown copy that was found to belong there, unless its bound says that it's out of view or too small, or the chain is 100,000 long (neck.stet), or 2,000 if any rims overlap by over a ten-billionth of a unit. A traced copy that's large enough is queued, and isn't dropped before the budget is declared spent. The budget is never overdrawn, nothing is drawn once it's declared spent, and none of it goes to the strokes themselves.
+- *Proved* (queue.stet, weaver.stet): the queue loses nothing, and gives out its largest entry first. Looking inside an umbrella's reflection queues every other umbrella, and every stroke or thrown copy that was found to belong there, unless its bound says that it's out of view or too small, or it's deeper than the chosen depth, or the chain is 100,000 long (neck.stet), or 2,000 if any rims overlap by over a ten-billionth of a unit. A traced copy that's large enough is queued, and isn't dropped before the budget is declared spent. The budget is never overdrawn, nothing is drawn once it's declared spent, and none of it goes to the strokes themselves.
 - *Only tested:* that a copy is measured truly, that the bounds and the thrown copies are right, that the search looks inside each reflection that it has queued, and that it stops only when the next copy doesn't fit. So it's only tested that **no larger copy is missed**. The tests compare the search with a census of every route (census.tests), from seven turns among three umbrellas to three among twelve, in which each speck of ink wears by its own throws. They also follow chains between touching rims for up to 20,000 links, one mirror at a time, check that the tighter bounds there lose no copy, even a thick one with only its edge in view, and check that the budgets pay for all of every pattern, at 1,200 × 800 pixels and on the largest poster.
+
+**No copy that's deeper than the chosen depth is drawn on the square or on a poster.**
+
+- *Proved* (weaver.stet): a search that's given a depth gives out no copy whose route has more turns than that, throws included. The proof above, of what's queued, covers every depth, so the depth passes over nothing shallower, and nothing at All.
+- *Proved* (depth.stet): a step up or down goes to the next of 1 to 8 and All, and stays put at the ends.
+- *Only tested:* that the square, a stroke that's under way, the poster, its preview and the eraser are each given the chosen depth, and that the copies which are left have the same dashes as at All.
+
+**Choosing a depth never changes a design, or its place on the shelf.** That's only tested.
+
+**At All, the depth changes no picture.** The tests of pictures run at All, unless they're about Depth.
 
 **A stroke through a center is split cleanly, and throws no stray line.**
 
@@ -114,6 +124,8 @@ The gestures, the eraser, the wearing out of ink, the framing, Undo and its 200 
 - **Each point of ink wears by its own throws,** whatever the rest of its stroke does. Ink that's under no umbrella never wears, and has the reflections that it would have as a stroke of its own, as wide and as strong. Ink that's thrown onto the pavement wears no further.
 - **A stroke that crosses a rim is still one stroke,** to the eraser and to Undo. Its parts aren't copies of their own: all that's left of it after a run of reflections is one copy, for its size and for the tally, and joins up wherever both sides of a crossing show.
 - **Your own strokes are always drawn,** and cost none of the budget.
+- **Copies that Depth leaves out cost none of the budget.** So in a design that's too crowded for the budget, a lower depth shows small copies that All has no room for, and its tally may be higher.
+- **Depth is a slider.** While it has the focus, the arrows move it, and not an umbrella or the view. On a phone it shares a row with the inks, so that the square is no smaller. Like Daylight, it's the same in every tab, and a change partway through a sweep of the eraser counts from then on.
 - **The search stops** at copies under 0.15 pixels. A chain of those would look like a line, so each chain ends short of the point where two rims touch, by a few pixels at first and by tens or more when zoomed far in. It also stops at 100,000 shrinking reflections, which only ink within a unit or so of that point can reach. The limit is 2,000 if any rims overlap by over a ten-billionth of a unit, which the layout allows and the snap avoids.
 - **While you drag,** each frame draws what it has time for, largest first. The rest fills in when you stop, which takes a few seconds in a crowded design. With fifty or more long strokes across twelve umbrellas, a frame may have time for no copies at all.
 - **The whole design,** on a poster, for Show all and when the page opens, starts from the box round the umbrellas and the strokes. It also takes in each stroke's reflection in each single umbrella, if all of that stays within the box grown on every side by its longer side. One that strays further isn't counted at all, and nor are deeper reflections, so those may be cut off.
@@ -125,7 +137,7 @@ The gestures, the eraser, the wearing out of ink, the framing, Undo and its 200 
 - **The earlier versions' design is left where it was,** so a tab that still runs one of them goes on with it, and what's drawn there after it has joined the shelf isn't brought over.
 - **The shelf's pictures** follow the daylight, and always show the umbrellas. Those in view are painted first, with 15,000 dashes each.
 - **A file's name** has only the first 200 bytes of the design's, and the browser replaces characters such as "/". The file holds the whole name.
-- **A new umbrella** counts as hidden if it's under the tally or the zoom buttons. If ink leaves no room for it anywhere on the square, it's made smaller, and failing that a notice says so.
+- **A new umbrella** counts as hidden if it's under the tally, which is longer when it names a depth, or the zoom buttons. If ink leaves no room for it anywhere on the square, it's made smaller, and failing that a notice says so.
 
 ## The code
 
@@ -134,7 +146,7 @@ It's all in site/src.
 | For | Read |
 |-|-|
 | The mirrors | plane, warp, route |
-| From a stroke to its copies | stroke, source, queue, weaver, neck, trace, frame |
+| From a stroke to its copies | stroke, source, depth, queue, weaver, neck, trace, frame |
 | Changing a design | design, layout, snap, clearing, gesture, eraser, patterns, shapes |
 | Names, the shelf's order, and files | names, shelf, design_file |
 | The page's state | studio (the open design), library (whole designs), store and earlier (what the browser keeps), viewport, weather |
