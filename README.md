@@ -88,7 +88,7 @@ The proofs are in the files named. They stop at the dashes that are handed to th
 
 **No copy that's deeper than the chosen depth is drawn on the square or on a poster.**
 
-- *Proved* (weaver.stet): a search that's given a depth gives out no copy whose route has more turns than that, throws included. The proof above, of what's queued, covers every depth, so the depth passes over nothing shallower, and nothing at All.
+- *Proved* (weaver.stet): a search that's given a depth gives out no copy whose route has more turns than that, throws included. The proof above, of what's queued, holds at every depth, so that step passes over only what's deeper, and nothing more at All. That no copy within the depth is missed is only tested, as it is there.
 - *Proved* (depth.stet): a step up or down goes to the next of 1 to 8 and All, and stays put at the ends.
 - *Only tested:* that the square, a stroke that's under way, the poster, its preview and the eraser are each given the chosen depth, and that the copies which are left have the same dashes as at All.
 
