@@ -72,47 +72,53 @@ Every field is needed, and no other is allowed. Lengths are in the square's unit
 
 ## Its rules
 
-The proofs are in the files named. They stop at the dashes that are handed to the canvas.
+The proofs are in the files named, and share these gaps, which only tests cover:
+
+- **They don't reach the canvas.** They're about the copies that the search finds, and the short straight *dashes* that those are made of. Painting the dashes is only tested, as is giving the search the right design, budget and depth.
+- **They trust the program's own geometry:** its formulas for mirrors, its measure of a copy, and its cutting of a stroke where that passes under an umbrella. The tests check those against reflecting in one mirror at a time.
+- **They don't show that anything is drawn.** A search that found no copies would satisfy them.
+
+In these rules a pixel is the canvas's, and on a poster it's two printed pixels wide.
 
 **No copy is reflected in the same umbrella twice in a row.**
 
-- *Proved* (route.stet, source.stet, weaver.stet): no route, which is the list of umbrellas that a copy is reflected in, names one twice in a row. Each copy is the strands of ink that were found for its stroke, traced through a formula that was put together from just those umbrellas' mirrors, in that order.
-- *Only tested:* that the formulas for a mirror, and for one run of mirrors after another, put ink where real mirrors would. The tests reflect in one mirror at a time. Cutting a stroke into strands, where the number of throws changes, is only tested too.
+- *Proved* (route.stet, source.stet, weaver.stet): the list of umbrellas that a copy is reflected in never names one twice in a row, and the copy is traced through just those mirrors, in that order.
 
-**The drawing budget goes to the largest visible copies first.** A copy's size is the longer side of the box round the middle of its line, wherever that's near enough for its ink to touch the picture. The budget counts short straight dashes, 200,000 for the screen and 800,000 for a poster. The search works from upper bounds on the sizes of the copies that it hasn't traced yet.
+**The drawing budget goes to the largest visible copies first.** The budget is 200,000 dashes for the screen and 800,000 for a poster. A stroke that's under way has a budget of its own. A copy's size is the longer side of the box round the middle of its line, wherever its ink touches the picture.
 
-- *Checked on every call* (weaver.stet): a copy that has been traced measures no more than its bound, give or take a 64th of a pixel for rounding. If one ever did, the weaving would stop with an error.
-- *Proved, given that check:* no copy measures over a 64th of a pixel more than one that was drawn before it.
-- *Proved* (queue.stet, weaver.stet): the queue loses nothing, and gives out its largest entry first. Looking inside an umbrella's reflection queues every other umbrella, and every stroke or thrown copy that was found to belong there, unless its bound says that it's out of view or too small, or it's deeper than the chosen depth, or the chain is 100,000 long (neck.stet), or 2,000 if any rims overlap by over a ten-billionth of a unit. A traced copy that's large enough is queued, and isn't dropped before the budget is declared spent. The budget is never overdrawn, nothing is drawn once it's declared spent, and none of it goes to the strokes themselves.
-- *Only tested:* that a copy is measured truly, that the bounds and the thrown copies are right, that the search looks inside each reflection that it has queued, and that it stops only when the next copy doesn't fit. So it's only tested that **no larger copy is missed**. The tests compare the search with a census of every route (census.tests), from seven turns among three umbrellas to three among twelve, in which each speck of ink wears by its own throws. They also follow chains between touching rims for up to 20,000 links, one mirror at a time, check that the tighter bounds there lose no copy, even a thick one with only its edge in view, and check that the budgets pay for all of every pattern, at 1,200 × 800 pixels and on the largest poster.
+- *Checked on every call* (weaver.stet): no copy turns out over a 64th of a pixel larger than the search had allowed for. If one did, the weaving would stop with an error.
+- *Proved, given that check* (queue.stet, weaver.stet): the copies that are found come largest first, to within a 64th of a pixel. They never overdraw the budget, none comes after it's declared spent, and none of it goes to your own strokes.
+- *Proved* (weaver.stet, neck.stet), of one step of the search: it passes over a copy that it knows of only if that's estimated to be out of view or too small, or is deeper than the chosen depth or the limit on a chain, which is given below.
+- *Only tested:* that **no larger copy is missed.** That needs the estimates to be right, and the search to take every step and stop only when the next copy doesn't fit. The tests compare it with a list of every copy (census.tests), from seven reflections among three umbrellas to three among twelve. They also follow chains between touching rims for up to 20,000 links, and check that the budgets pay for all of every pattern, at 1,200 × 800 pixels and on the largest poster.
 
 **No copy that's deeper than the chosen depth is drawn on the square or on a poster.**
 
-- *Proved* (weaver.stet): a search that's given a depth gives out no copy whose route has more turns than that, throws included. The proof above, of what's queued, holds at every depth, so that step passes over only what's deeper, and nothing more at All. That no copy within the depth is missed is only tested, as it is there.
+- *Proved* (weaver.stet): a search that's given a depth finds no copy that has been reflected more times than that, counting throws from under an umbrella.
 - *Proved* (depth.stet): a step up or down goes to the next of 1 to 8 and All, and stays put at the ends.
-- *Only tested:* that the square, a stroke that's under way, the poster, its preview and the eraser are each given the chosen depth, and that the copies which are left have the same dashes as at All.
+- *Only tested:* that the keys and the slider set the depth, and that the square, a stroke that's under way, the poster, its preview and the eraser all follow it. So is that every copy within the depth is found, with the same dashes as at All.
 
 **Choosing a depth never changes a design, or its place on the shelf.** That's only tested.
 
-**At All, the depth changes no picture.** The tests of pictures run at All, unless they're about Depth.
+**At All, the depth changes no picture.** That's only tested, by running the tests of pictures at All unless they're about Depth.
 
 **A stroke through a center is split cleanly, and throws no stray line.**
 
-- *Proved* (trace.stet, warp.stet): no dash is over 48 pixels long, and each one joins the images of two points that don't have the center between them. For a deeper copy, the center is the point which its reflections throw to infinity. That would still hold if nothing were drawn.
+- *Proved* (trace.stet, warp.stet): no dash is over 48 pixels long, and each one joins the reflections of two points that don't have the center between them. For a deeper copy, the center is the point that its reflections throw to infinity.
 - *Only tested:* that those points are on the stroke, that both halves are drawn and follow the true curve to about a quarter of a pixel, and that the canvas's pen is lifted at the split, for thin ink and thick.
 
 **Umbrellas may touch, but never overlap.**
 
-- *Proved* (layout.stet): that holds of every layout, to within about a millionth of a unit. Moving or resizing an umbrella leaves the others alone, and the layout refuses a place only if it overlaps one or is out of bounds.
-- *Proved* (design_file.stet): a file's umbrellas become such a layout just as they're listed, or the file is refused.
-- *Checked as it's read:* a layout that comes from storage.
-- *Only tested:* choosing the place, and so the snap and keeping a new umbrella clear of the ink, and that good files aren't refused.
+- *Proved* (layout.stet): no two of a design's umbrellas overlap by more than about a millionth of a unit. Giving one a new place or size leaves the others alone, and is refused only if it would overlap one or be out of bounds.
+- *Proved* (design_file.stet): the umbrellas that are read from a file stand just as they're listed, or the file is refused.
+- *Checked as it's read:* a design that the browser has kept.
+- *Only tested:* which umbrella a drag moves and to where, the snap, keeping a new umbrella clear of the ink, and that good files aren't refused.
 
-**Nothing that's done to one design changes or loses another, and a design leaves the shelf only when it's deleted.**
+**Nothing that's done to one design changes or loses another, and a design leaves the shelf only when it's deleted.** Most of this is only tested, and REVIEWS.md has a case in which a tab of an earlier version overwrites a design.
 
 - *Proved* (app.stet): the page's function for removing a design is only called after a yes to a question.
-- *Proved* (shelf.stet, names.stet), of the shelf that they're given: what's made to be stored for a changed design has just its umbrellas and strokes, and ranks above all the others. It keeps its name, or if it's a newcomer has one that no other has. A typed name is accepted exactly when, once trimmed, it has 1 to 60 characters and is none of the other names, ignoring case.
-- *Only tested:* that the design which is removed is the one that was asked about, that nothing else removes or overwrites one, and all that happens between tabs. So are listing by rank, and that a newcomer's number is the lowest.
+- *Proved* (shelf.stet): the record that's made for a changed design has exactly its umbrellas and strokes, and is ranked above the others. It keeps its name, or if it's new to the shelf gets one that no other has.
+- *Proved* (names.stet): a typed name is accepted exactly when, once trimmed, it has 1 to 60 characters and differs by more than case from each name that it's checked against.
+- *Only tested:* that the design which is removed is the one that was asked about, that nothing else removes or overwrites one, that the record is stored, and all that happens between tabs. So are checking a name against the right designs, listing by rank, and giving a newcomer the lowest free number.
 
 **A design comes back from the shelf, or from its file, exactly as it was.** That's only tested, with every pattern and with generated designs for files, and in Chromium for both.
 
