@@ -39,3 +39,53 @@ An earlier ticket settled the gap at a point of contact, and the framing of ink 
 - **Files:** empty, cut short, doubled, deeply nested, with a byte order mark, with extreme hues, widths and places, and with fifteen odd names. Those that had odd names and were accepted were saved again unchanged.
 - **The shelf:** two tabs on one design, a frozen tab, leaving and coming back, deleting in another tab, Escape at the question, and killing the browser just after drawing. No stroke was lost.
 - **The rest:** twenty taps of the eraser on bare spots in a crowded design, which erased nothing, and 1,200 random keys, drags and scrolls, after which a reload gave the same picture.
+
+## 2027-01-09, at 1b1efe7
+
+A second look at the same code, in the same way, at what the review above didn't try. I didn't try its three bugs again. "The grid" is twelve touching umbrellas of radius 150, at x = ±150 and ±450, and y = 0 and ±300.
+
+### Bugs, worst first
+
+**1. After a failed save, a stroke in one design wipes out later work in another.**
+
+- *Input:* The shelf holds Moth and Other, with one stroke each. Leave the browser no room (I used DevTools' `Storage.overrideQuotaForOrigin`, and waited 35 s for it to take hold). Draw a stroke in Moth, which brings up "This browser can't keep your changes", and open Other. Give the room back. A minute later, open a second tab, which shows Moth with one stroke, and draw eleven more there. They're saved. Go back to the first tab, and draw one stroke in Other.
+- *Right answer:* Moth still has its 12 strokes. README.md says that nothing that's done to one design changes or loses another, and that between two tabs the later change wins.
+- *What it did:* Moth went to the first tab's 2 strokes, in both tabs and after a reload. The second tab gave no notice, and its Undo was disabled. The first tab's notice went away, and its Undo doesn't bring the eleven back.
+
+**2. Double-clicking a design to open it changes the design.**
+
+- *Input:* Draw a stroke on each of Crossroads, Procession and Courtyard, in that order. In My designs, double-click the middle of Procession's button, at (506, 422), with 150 ms between the clicks. Then choose the eraser, and double-click Procession again, now at (506, 301).
+- *Right answer:* Procession opens as it was. README.md says that a design comes back from the shelf exactly as it was, and that opening doesn't move it.
+- *What it did:* With the pen, it gained a ring and moved to the top. With the eraser, it lost a stroke. Each change is saved, and nothing points it out. Undo is there until a reload. Double-clicking Crossroads in Patterns likewise put it on the shelf with a 22nd stroke.
+
+**3. Zoomed in, a tap of the eraser on bare pavement erases a stroke.**
+
+- *Input:* One umbrella of radius 200 at (0, 0), with a ring of radius 140 and width 8 round its center. Zoom in on its reflection at (202, 202), to 108 pixels to the unit. Tap the eraser at (204.6, 204.6).
+- *Right answer:* Nothing is erased. The eraser is 14 pixels across, and the nearest ink is 114 pixels away.
+- *What it did:* It erased the ring. It reaches 41 pixels at 33 pixels to the unit, and 21 at 13.
+
+**4. After Show all, one step of the keyboard's eraser takes strokes that it never passed over.**
+
+- *Input:* On a first visit's Courtyard, press E, the left arrow eight times, D, 0, the up arrow, and D.
+- *Right answer:* At most the two strokes under that step of 10 pixels go, as they do when 0 comes before the first D. README.md says that a sweep takes what it crosses.
+- *What it did:* Ten of the 20 strokes went. They're one Undo step.
+
+**5. Past 20,000 units from the middle, the eraser misses, and the pen draws somewhere else.**
+
+- *Input:* Open a file with the pair and a stroke of width 100 from (30000, -5000) to (30000, 5000), which README.md allows. All of it is in view. Tap it with the eraser at (30000, 0). Then draw from (22000, -2000) to (28000, 2000).
+- *Right answer:* The stroke is erased. The new one is drawn under the pointer, or the page shows that the square ends there.
+- *What it did:* It erased nothing. The slanting stroke came out as an upright line at x = 20,000, up to 245 pixels from the pointer, on pavement that shows no edge.
+
+### For the owner to decide
+
+- **Should a poster's file say how large it is?** The PNG has no resolution in it (no pHYs chunk), so a program that opens it can't tell that it's A2 at 300 to the inch. Only the dialog says so.
+- **Should a pen draw if the hand lands first?** With a touch already resting on the square, a pen's stroke moves the view and draws nothing. The tests cover a hand that lands after the pen.
+- **How slow may the eraser be in a crowded design?** On the grid with 100 wavy strokes across it, a sweep of 730 pixels that erases nothing takes 10 s, even at Depth 1, whose picture is woven in 0.3 s. With 100 scribbles, on a busier machine, one quick sweep froze the page for 39 s.
+- **Should the eraser keep to what the budget has drawn?** On the grid with 400 small rings, I tapped 200 spots that had no ink within 9 pixels. One, beside a point of contact, erased a ring.
+- **Should the keys reach further, or less far?** [ does nothing when it's typed with Ctrl and Alt, or with Alt, as some keyboards need, and E does nothing on a Russian layout. Delete removes the selected umbrella while the Patterns menu is open.
+
+### What I tried, and found right
+
+- **Size:** a shelf of about 100 designs of 20,000 points each, which reloads in a second and keeps its names unique, deleting while its pictures are painted, and a stroke of 3,000 points. A2 posters of three crowded designs each took under 30 s.
+- **Odd contacts:** rims that just miss or just overlap, and radii of 24 and 900 touching near the square's corner, zoomed to between 34 and 60 pixels to the unit. None raised an error. The eraser answers at once at a point of contact.
+- **The rest:** clearing the site's data under an open tab, whose next stroke saved its design again, the keys behind each of the four dialogs and while a poster is woven, and the poster's dialog at 640 × 360, 568 × 320 and 320 × 568.
