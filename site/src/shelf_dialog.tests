@@ -1,22 +1,14 @@
 import json
-import test_tabs { BrowserTab, TabStorageArea, css, open_blank_tab, open_tab, role }
+import test_tabs { BrowserTab, TabStorageArea, css, open_tab, role }
 import ./design { Design }
 import ./model { at }
 import ./patterns { Pattern }
 import ./square {
-  delete_named, drag_along, hold_along, open_name, open_named, open_square, pick_pattern, point_to,
+  delete_named, drag_along, first_visit, hold_along, open_name, open_named, open_square, pick_pattern, point_to,
   reload, saved_design, settle, shelf_names, shelve, stored_entry,
 }
 
 with test_tabs
-
-fn first_visit() -> BrowserTab {
-  tab = open_blank_tab()
-  tab.store(:local, "look", `{"is_raining":false}`)
-  tab.visit("/")
-  settle(tab)
-  tab
-}
 
 // The shelf reads A, B, and neither has any strokes. A is open.
 fn open_a_and_b() -> BrowserTab {

@@ -41,6 +41,14 @@ pub fn open_design(design: Design, browser: Str = "tab") -> BrowserTab {
   tab
 }
 
+pub fn first_visit() -> BrowserTab {
+  tab = open_blank_tab()
+  tab.store(:local, "look", `{"is_raining":false}`)
+  tab.visit("/")
+  settle(tab)
+  tab
+}
+
 // Waits until the lace has finished growing.
 pub fn settle(tab: BrowserTab) {
   wait(50ms)

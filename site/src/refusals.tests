@@ -1,0 +1,85 @@
+// Page tests of changes that the browser refuses to keep.
+import test_tabs { BrowserTab, css, open_tab, wait }
+import ./design { Design }
+import ./model { at }
+import ./square { delete_named, drag_along, first_visit, open_named, reload, settle, shelve }
+import ./stroke { Stroke }
+
+with test_tabs
+
+const notice = "This browser can't keep your changes."
+
+// The shelf holds Moth and, below it, Other, with one stroke each. Moth is open.
+fn open_shelf_of_two() -> BrowserTab {
+  tab = first_visit()
+  stroke = Stroke { points: [at(-500.0, 100.0), at(500.0, 100.0)], ink: :mint, width: 3.5 }
+  shelve(tab, "moth", "Moth", 2, Design { strokes: [Frozen.of(stroke)] })
+  shelve(tab, "other", "Other", 1, Design { strokes: [Frozen.of(stroke)] })
+  reload(tab)
+  tab
+}
+
+fn open_second() -> BrowserTab {
+  tab = open_tab("/")
+  settle(tab)
+  tab
+}
+
+fn draw(tab: BrowserTab) { drag_along(tab, [at(0.0, -20.0), at(0.0, 20.0)]) }
+
+// Each design's name and how many strokes it has, as My designs shows them.
+fn shelf_in(tab: BrowserTab) -> List<Text> {
+  tab.click("My designs")
+  (names, counts) = (tab.texts(css(".shelved .title")), tab.texts(css(".shelved small")))
+  tab.click("Close")
+  List.filled_by(names.size, i => "{names[i]}: {counts[i]}")
+}
+
+// Every tab shows this shelf and no notice, and a reload finds the same.
+fn expect_kept(tabs: [BrowserTab], shelf: List<Text>) {
+  for tab in tabs { expect shelf_in(tab) == shelf and not tab.is_visible(notice) }
+  reload(tabs[0])
+  expect shelf_in(tabs[0]) == shelf
+}
+
+test "refused changes are saved within ten seconds of there being room, with nothing touched" {
+  set_time_limit(120s)
+  tab = open_shelf_of_two()
+  tab.set_storage_full(true)
+  draw(tab)
+  delete_named(tab, "Other")
+  wait(each(0s, 61s))
+  expect tab.is_visible(notice)
+  tab.set_storage_full(false)
+  wait(10s)
+  expect_kept([tab], ["Moth: 2 strokes"])
+}
+
+test "a refused change doesn't replace what another tab has saved since" {
+  set_time_limit(120s)
+  (first, second) = (open_shelf_of_two(), open_second())
+  first.set_storage_full(true)
+  draw(first)
+  open_named(first, "Other")
+  expect first.is_visible(notice)
+  first.set_storage_full(false)
+  for _ in 0..3 { draw(second) }
+  draw(first)
+  wait(1s)
+  expect_kept([first, second], ["Other: 2 strokes", "Moth: 4 strokes"])
+}
+
+test "a deletion in a full browser doesn't take what another tab saves in that design afterward" {
+  set_time_limit(120s)
+  (first, second) = (open_shelf_of_two(), open_second())
+  open_named(first, "Other")
+  first.set_storage_full(true)
+  draw(first)
+  delete_named(first, "Moth")
+  expect first.is_visible(notice)
+  first.set_storage_full(false)
+  for _ in 0..3 { draw(second) }
+  draw(first)
+  wait(1s)
+  expect_kept([first, second], ["Other: 3 strokes", "Moth: 4 strokes"])
+}
