@@ -83,3 +83,59 @@ test "a deletion in a full browser doesn't take what another tab saves in that d
   wait(1s)
   expect_kept([first, second], ["Other: 3 strokes", "Moth: 4 strokes"])
 }
+
+type Deed = drawing | renaming | deleting
+
+// Does it to the open design, which is Moth. Each tab's `count` gives a different result.
+fn change_moth(tab: BrowserTab, deed: Deed, count: Int) {
+  match deed {
+    :drawing => for _ in 0..count { draw(tab) }
+    :deleting => delete_named(tab, "Moth")
+    :renaming => {
+      tab.click(css("#name"))
+      tab.type("Name", "Moth {count}")
+      tab.click("Rename")
+      settle(tab)
+    }
+  }
+}
+
+test "of two tabs' changes to a design the later stays, whatever they are and whichever is saved first" {
+  set_time_limit(5m)
+  (first, second) = (open_shelf_of_two(), open_second())
+  first.set_storage_full(true)
+  change_moth(first, each(Deed.drawing, Deed.renaming), 1)
+  (later, is_refused_too) = (each(Deed.drawing, Deed.renaming, Deed.deleting), each(false, true))
+  first.set_storage_full(is_refused_too)
+  change_moth(second, later, 2)
+  first.set_storage_full(false)
+  wait(10s)
+  expect_kept([first, second], match later {
+    :drawing => ["Moth: 3 strokes", "Other: 1 stroke"]
+    :renaming => ["Moth 2: 1 stroke", "Other: 1 stroke"]
+    :deleting => ["Other: 1 stroke"]
+  })
+}
+
+test "tabs whose changes to different designs were refused both get them saved" {
+  set_time_limit(120s)
+  (first, second) = (open_shelf_of_two(), open_second())
+  open_named(second, "Other")
+  first.set_storage_full(true)
+  change_moth(first, :renaming, 1)
+  draw(second)
+  first.set_storage_full(false)
+  wait(10s)
+  expect_kept([first, second], ["Other: 2 strokes", "Moth 1: 1 stroke"])
+}
+
+test "the browser asks before a tab is closed, for just as long as a change is unsaved" {
+  tab = open_shelf_of_two()
+  draw(tab)
+  reload(tab)
+  expect tab.browser_messages().is_empty()
+  tab.set_storage_full(true)
+  draw(tab)
+  reload(tab)
+  expect tab.browser_messages() == ["Leave site?"]
+}
