@@ -34,6 +34,7 @@ Patterns has five designs to start from, and the question mark lists the keys. *
 **My designs** lists your designs, each with a picture, and there you can open, rename, duplicate, delete or save any of them to a file. The open one's name is at the top of the page, and pressing that renames it. Daylight, rain, Depth, hiding the umbrellas and the tools belong to no design.
 
 - **Saving.** Each change is kept in your browser at once, and outlasts a crash. If the browser can't keep it, a notice says so, and saving to a file still works.
+- **A refused change** is saved by itself within ten seconds of there being room, if its tab is still open. But if another tab has saved a later change to that design, the refused one is dropped, and both tabs show the later one. That goes for renaming and deleting too.
 - **Order.** A design moves to the top when it joins the shelf, or its ink or umbrellas change. Opening and renaming don't move it.
 - **Patterns.** Picking one starts a new design with its name, or "Untitled" for the one without ink. That joins the shelf when it's first changed or renamed, and so does a first visit's Courtyard.
 - **Names** are trimmed, have 1 to 60 characters, and are unique, ignoring case. A rename that breaks this is refused. A newcomer whose name is taken gets the lowest free "(2)", "(3)" and so on, in place of any such ending, with the rest shortened to fit.
@@ -140,6 +141,8 @@ The gestures, the eraser, the wearing out of ink, the framing, Undo and its 200 
 - **A character** in a name is what a reader sees as one, so an accented letter or an emoji counts once. A numbered ending is a space and any digits in parentheses.
 - **A pattern that isn't on the shelf yet** shows its plain name, and is numbered when it joins. Confirming a rename puts it there even if the name is the same.
 - **If two tabs give out one name at the same moment,** the design that's higher on the shelf is then numbered. If they change one design at the same moment, the later change wins.
+- **A design is saved whole,** so another tab's later rename drops a refused stroke too. If two tabs' changes to one design were both refused, the later by the device's clock stays, whichever is saved first. Numbering a name never counts as the later change.
+- **A deletion doesn't wait for other refused changes,** since it may be what makes room for them.
 - **The earlier versions' design is left where it was,** so a tab that still runs one of them goes on with it, and what's drawn there after it has joined the shelf isn't brought over.
 - **The shelf's pictures** follow the daylight, and always show the umbrellas. Those in view are painted first, with 15,000 dashes each.
 - **A file's name** has only the first 200 bytes of the design's, and the browser replaces characters such as "/". The file holds the whole name.
@@ -155,6 +158,7 @@ It's all in site/src.
 | From a stroke to its copies | stroke, source, depth, queue, weaver, neck, trace, frame |
 | Changing a design | design, layout, snap, clearing, gesture, eraser, patterns, shapes |
 | Names, the shelf's order, and files | names, shelf, design_file |
+| Saving, and which tab's change stays | ledger, disk |
 | The page's state | studio (the open design), library (whole designs), store and earlier (what the browser keeps), viewport, weather |
 | Painting | brush, lace, scenery, colors, layers, poster, paper, thumbnails |
 | Controls and views | app, stage, marks, rain, panel, hint, keys, sight, help, notices, poster_dialog, shelf_dialog, rename_dialog |

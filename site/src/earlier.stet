@@ -45,7 +45,7 @@ pub fn bring_over() {
   // After a crash, its last changes come back a moment after the page has opened.
   is_catching_up = @brought is not none and store.find(id)?.design == @brought
   if not is_catching_up and (@is_on_shelf or store.is_settled(id)) { return }
-  _ = store.keep(Work { id, name, design })
+  _ = store.keep(Work { id, name, design }, by: :page)
   @brought = design
   studio.follow_shelf()
 }

@@ -1,4 +1,5 @@
 // Page tests of changes that the browser refuses to keep.
+import json
 import test_tabs { BrowserTab, css, open_tab, wait }
 import ./design { Design }
 import ./model { at }
@@ -138,4 +139,17 @@ test "the browser asks before a tab is closed, for just as long as a change is u
   draw(tab)
   reload(tab)
   expect tab.browser_messages() == ["Leave site?"]
+}
+
+test "an earlier version's design that's deleted while the browser is full stays deleted" {
+  set_time_limit(120s)
+  tab = first_visit()
+  tab.set_storage_full(true)
+  tab.store(:unsent, "design", json.encode(Design {}))
+  settle(tab)
+  delete_named(tab, "My design")
+  tab.set_storage_full(false)
+  wait(10s)
+  expect tab.stored_file("settled/earlier") is not none
+  expect_kept([tab], [])
 }

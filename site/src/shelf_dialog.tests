@@ -4,8 +4,8 @@ import ./design { Design }
 import ./model { at }
 import ./patterns { Pattern }
 import ./square {
-  delete_named, drag_along, first_visit, hold_along, open_name, open_named, open_square, pick_pattern, point_to,
-  reload, saved_design, settle, shelf_names, shelve, stored_entry,
+  delete_named, drag_along, first_visit, hold_along, open_name, open_named, open_square,
+  pick_pattern, point_to, reload, saved_design, settle, shelf_names, shelve, stored_entry,
 }
 
 with test_tabs
