@@ -1,8 +1,10 @@
 // Page tests of a tab that still runs a version from before the shelf.
 import json
-import test_tabs { BrowserTab, css, wait }
+import test_tabs { BrowserTab, css, open_tab, wait }
 import ./patterns { Pattern }
-import ./square { first_visit, reload, saved_design, settle, shelf_names }
+import ./square {
+  delete_named, first_visit, open_square, reload, saved_design, settle, shelf_names,
+}
 
 with test_tabs
 
@@ -35,4 +37,37 @@ test "an old tab doesn't replace its design once that's renamed, or a minute aft
   reload(tab)
   expect saved_design(tab).strokes.size == 20
   expect shelf_names(tab) == [if is_renamed { "Keeper" } else { "My design" }]
+}
+
+type Event = nothing | time | same_name | renamed_back | undone | other_tab | deleted | reloaded
+
+test "the page catches up only in its first five seconds, and only if nothing has been done" {
+  set_time_limit(5m)
+  tab = open_square()
+  before = saved_design(tab)
+  event = Event.all[each(0..Event.all.size)]
+  match event {
+    :nothing => wait(3s)
+    :time => wait(5s)
+    :same_name => rename(tab, "My design")
+    :renamed_back => for typed in ["Keeper", "My design"] { rename(tab, typed) }
+    :undone => for key in ["u", "ctrl+z"] { tab.press(key) }
+    :other_tab => {
+      second = open_tab("/")
+      settle(second)
+      rename(second, "Keeper")
+    }
+    :deleted => delete_named(tab, "My design")
+    :reloaded => reload(tab)
+  }
+
+  tab.store(:unsent, "design", json.encode(Design {}))
+  settle(tab)
+  expected = match event {
+    :nothing => some(Design {})
+    :deleted => none
+    else => some(before)
+  }
+
+  expect (event, square.stored_entry(tab, "designs/earlier")?.design() == expected) == (event, true)
 }
