@@ -42,7 +42,7 @@ Patterns has five designs to start from, and the question mark lists the keys. *
 - **Undo.** Each design has its own 200 steps, which outlast switching but not a reload. A duplicate starts with none. Picking a pattern, renaming and deleting aren't steps.
 - **Deleting** asks first. If the design was open, the top one opens, or Courtyard if none is left.
 - **Tabs.** Each has its own open design, and a reload stays on it if it's on the shelf, or else opens the top one. Tabs on one design follow each other, and another tab's change to a design ends its Undo here. A design that another tab deletes stays on the screen, and rejoins the shelf if it's changed.
-- **The one design that earlier versions kept** joins the shelf once, as "My design".
+- **The one design that earlier versions kept** joins the shelf once, as "My design". For five seconds after the page that brought it over opens, it may catch up on changes that a crash took, unless it has been changed or renamed. After that, nothing from an earlier version replaces it.
 - **A design that can't be read** gets a notice, is never overwritten, and hides no others. "Don't show again" puts the notice away for good.
 
 ### Files
@@ -114,7 +114,7 @@ In these rules a pixel is the canvas's, and on a poster it's two printed pixels 
 - *Checked as it's read:* a design that the browser has kept.
 - *Only tested:* which umbrella a drag moves and to where, the snap, keeping a new umbrella clear of the ink, and that good files aren't refused.
 
-**Nothing that's done to one design changes or loses another, and a design leaves the shelf only when it's deleted.** Most of this is only tested, and REVIEWS.md has a case in which a tab of an earlier version overwrites a design.
+**Nothing that's done to one design changes or loses another, and a design leaves the shelf only when it's deleted.** Most of this is only tested.
 
 - *Proved* (app.stet): the page's function for removing a design is only called after a yes to a question.
 - *Proved* (shelf.stet): the record that's made for a changed design has exactly its umbrellas and strokes, and is ranked above the others. It keeps its name, or if it's new to the shelf gets one that no other has.
@@ -143,7 +143,7 @@ The gestures, the eraser, the wearing out of ink, the framing, Undo and its 200 
 - **If two tabs give out one name at the same moment,** the design that's higher on the shelf is then numbered. If they change one design at the same moment, the later change wins.
 - **A design is saved whole,** so another tab's later rename drops a refused stroke too. If two tabs' changes to one design were both refused, the later by the device's clock stays, whichever is saved first. Numbering a name never counts as the later change.
 - **A deletion doesn't wait for other refused changes,** since it may be what makes room for them.
-- **The earlier versions' design is left where it was,** so a tab that still runs one of them goes on with it, and what's drawn there after it has joined the shelf isn't brought over.
+- **The earlier versions' design is left where it was,** so a tab that still runs one of them goes on with it, and what's drawn there after it has joined the shelf, and after those five seconds, isn't brought over.
 - **The shelf's pictures** follow the daylight, and always show the umbrellas. Those in view are painted first, with 15,000 dashes each.
 - **A file's name** has only the first 200 bytes of the design's, and the browser replaces characters such as "/". The file holds the whole name.
 - **A new umbrella** counts as hidden if it's under the tally, which is longer when it names a depth, or the zoom buttons. If ink leaves no room for it anywhere on the square, it's made smaller, and failing that a notice says so.

@@ -1,6 +1,7 @@
 // The one design that earlier versions of the page kept. It's only ever read.
 import storage
 import ./design { Design, read_design }
+import ./ledger { Stamp }
 import ./names { Name }
 import ./shelf { Work }
 import ./store
@@ -33,20 +34,28 @@ pub live found = if @slot.is_unreadable {
 
 pub live is_unreadable = @found is none and (@slot.is_unreadable or @first_text is not none)
 
-// What this tab has put on the shelf.
-var brought: Design? = none
+// After a crash, its last changes come back a moment after the page has opened. Any that come later
+// than this are from a tab that still runs an earlier version.
+const catching_up_time = 5s
+var opened_at = Clock.monotonic()
+
+// The change by which this tab put it on the shelf.
+var brought: Stamp? = none
 
 live is_on_shelf = store.find(id) is not none or store.unreadable.has(id)
 
 pub fn bring_over() {
   if not store.is_loaded or store.is_unavailable { return }
   design = @found else return
+  is_wanted = if @brought is none {
+    not @is_on_shelf and not store.is_settled(id)
+  } else {
+    store.last_change(id) == @brought and Clock.monotonic() - @opened_at < catching_up_time
+  }
 
-  // After a crash, its last changes come back a moment after the page has opened.
-  is_catching_up = @brought is not none and store.find(id)?.design == @brought
-  if not is_catching_up and (@is_on_shelf or store.is_settled(id)) { return }
+  if not is_wanted { return }
   _ = store.keep(Work { id, name, design }, by: :page)
-  @brought = design
+  @brought = store.last_change(id)
   studio.follow_shelf()
 }
 

@@ -47,6 +47,9 @@ pub live works = listed(@shelved)
 
 pub fn find(id: Str) -> Work? { @works.first_where(it => it.id == id) }
 
+// The stamp of the latest change to a design that this tab has changed, whichever tab made that.
+pub fn last_change(id: Str) -> Stamp? { (try @ledgers.get(id)).latest.stamp }
+
 // Who made a change: the person, or the page by itself.
 pub type Author = person | page
 
