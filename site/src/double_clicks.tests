@@ -1,8 +1,12 @@
 // Page tests of a double click or tap whose first half closes a dialog or a menu.
 import test_tabs { BrowserTab, css, role, wait }
+import ./design { Design }
 import ./model { at }
 import ./plane { Point }
-import ./square { drag_along, first_visit, open_name, pick_pattern, settle, shelf_names }
+import ./square {
+  drag_along, first_visit, open_name, open_square, pick_pattern, saved_design, settle, shelf_names,
+  shelve, tally,
+}
 
 with test_tabs
 
@@ -63,5 +67,84 @@ test "a double click or tap in Patterns leaves no mark, and one on the pavement 
   click_twice(tab, spot, is_finger: each(false, true))
   expect open_name(tab) == "Crossroads" and tab.is_disabled("Undo") and shelf_names(tab).is_empty()
   click_twice(tab, spot)
-  expect square.saved_design(tab).strokes.size == 23
+  expect saved_design(tab).strokes.size == 23
+}
+
+test "whatever a click closes, the click after it leaves the square alone, even if it slips" {
+  set_time_limit(5m)
+  tab = open_square()
+  before = saved_design(tab)
+  is_finger = each(false, true)
+  tab.store_file("designs/damaged", "rubbish".bytes)
+  settle(tab)
+  for (opener, closer) in [
+    ("Pen", "Dismiss"),
+    ("My designs", "Close"),
+    ("My designs", "Open My design"),
+    ("How it works", "Back to the square"),
+    ("Save a poster", "Cancel"),
+    ("My design: rename the open design", "Rename"),
+  ] {
+    tab.click(opener)
+    settle(tab)
+    spot = middle_of(tab, closer)
+    click_at(tab, spot, is_finger: is_finger)
+    wait(400ms)
+    aside = if is_finger { at(15.0, 10.0) } else { at(3.0, 2.0) }
+    click_at(tab, spot + aside, is_finger: is_finger, slip: at(4.0, 4.0))
+    settle(tab)
+    expect (closer, tab.count(css("dialog, .toast, .selected"))) == (closer, 0)
+    expect saved_design(tab) == before and tab.is_disabled("Undo")
+  }
+}
+
+test "the second half doesn't work a control that was under the dialog" {
+  set_time_limit(120s)
+  tab = open_square()
+  drag_along(tab, [at(20.0, -100.0), at(20.0, 100.0)])
+  (before, is_finger) = (saved_design(tab), each(false, true))
+  for control in ["Add an umbrella", "Wash away the ink", "Undo", "Depth", "Zoom in"] {
+    spot = middle_of(tab, control)
+    tab.click("My designs")
+    click_twice(tab, spot, is_finger: is_finger)
+    expect (control, tally(tab), tab.count(css("dialog"))) == (control, "6 reflections", 0)
+    expect saved_design(tab) == before
+  }
+}
+
+test "the second half of an answer doesn't open a design that was under the question" {
+  tab = open_square()
+  for rank in 1..=4 { shelve(tab, "{rank}", "Design {rank}", rank, Design {}) }
+  for step in ["My designs", "Rename Design 1"] { tab.click(step) }
+  cancel = tab.bounding_box("Cancel")
+  tab.point_at("Cancel", 5.0, 15.0)
+  tab.pointer_down()
+  tab.pointer_up()
+  wait(150ms)
+  expect tab.bounding_boxes(css(".opener")).any(it => it.overlaps(cancel))
+  click_at(tab, at(cancel.x + 5.0, cancel.y + 15.0))
+  expect open_name(tab) == "My design" and tab.count(css("dialog")) == 1
+}
+
+test "a stroke that's begun by the second press is drawn, and so is a later tap, or one elsewhere" {
+  set_time_limit(120s)
+  tab = open_square()
+  tab.click("Pin the umbrellas")
+  is_finger = each(false, true)
+  for i, (pause, aside, slip) in [
+    (150ms, at(0.0, 0.0), at(0.0, 20.0)),
+    (600ms, at(0.0, 0.0), at(0.0, 0.0)),
+    (150ms, at(0.0, 50.0), at(0.0, 0.0)),
+  ] {
+    tab.click("My designs")
+    spot = middle_of(tab, "Close")
+    click_at(tab, spot, is_finger: is_finger)
+    wait(pause)
+    click_at(tab, spot + aside, is_finger: is_finger, slip: slip)
+    expect saved_design(tab).strokes.size == i + 1
+  }
+
+  // The stroke is all there, from where it was pressed.
+  points = saved_design(tab).strokes[0].points.map(it => square.pixel_of(tab, it))
+  expect (points[points.size - 1] - points[0]).distance_to(at(0.0, 20.0)) < 3.0
 }
