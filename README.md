@@ -13,6 +13,7 @@ It's written in Stet, whose pages are experimental. It has been tried only in Ch
 - **Draw** on the pavement with the pen, or drag out a ring. To start a stroke on an umbrella, pin the umbrellas. The eraser removes a stroke if you rub it or one of its reflections. A tap takes one stroke. A sweep takes all that it crosses, but by their reflections only one for every 7 pixels.
 - **With only a keyboard,** D puts the tool down in the middle of the screen and lifts it again, and the arrows slide the square underneath.
 - **Drag an umbrella** to move it, and its rim to resize it. Rims snap together when they're close, and that's where the chains close up. There can be up to twelve.
+- **A double click or tap** on anything in a dialog or a menu counts once. Its second half does nothing to the square, unless you go on to drag.
 - **Scroll or pinch** to zoom into the lace, which is woven afresh for each view.
 - **Save a poster** as a PNG, from A4 to 18 × 24 inches at 300 pixels to the inch, by night or by day, with or without the umbrellas.
 
@@ -138,6 +139,7 @@ The gestures, the eraser, the wearing out of ink, the framing, Undo and its 200 
 - **The whole design,** on a poster, for Show all and when the page opens, starts from the box round the umbrellas and the strokes. It also takes in each stroke's reflection in each single umbrella, if all of that stays within the box grown on every side by its longer side. One that strays further isn't counted at all, and nor are deeper reflections, so those may be cut off.
 - **A long stroke survives an interruption.** If a second finger lands on a finger's stroke, or the pointer is interrupted, a Pen stroke whose path is 48 screen pixels or longer is kept as far as it had got, as one Undo step. A shorter one is dropped, since that's how a pinch begins, and rings, erasing and umbrella drags are taken back.
 - **Any stroke that's still being drawn is dropped** by Escape, Undo, opening a design, another tab's change to this one, or the press of another mouse or pen. Undo can't bring it back.
+- **A double click's second half** is a press within half a second of a click in a dialog, a menu or a notice, and within 10 pixels of it, or 30 for a finger or a pen. It doesn't work a control that was underneath either, and nor does a third click. On the square it becomes a drag once it has moved 8 pixels, or 12 for a finger or a pen.
 - **A character** in a name is what a reader sees as one, so an accented letter or an emoji counts once. A numbered ending is a space and any digits in parentheses.
 - **A pattern that isn't on the shelf yet** shows its plain name, and is numbered when it joins. Confirming a rename puts it there even if the name is the same.
 - **If two tabs give out one name at the same moment,** the design that's higher on the shelf is then numbered. If they change one design at the same moment, the later change wins.
@@ -161,7 +163,7 @@ It's all in site/src.
 | Saving, and which tab's change stays | ledger, disk |
 | The page's state | studio (the open design), library (whole designs), store and earlier (what the browser keeps), viewport, weather |
 | Painting | brush, lace, scenery, colors, layers, poster, paper, thumbnails |
-| Controls and views | app, stage, marks, rain, panel, hint, keys, sight, help, notices, poster_dialog, shelf_dialog, rename_dialog |
+| Controls and views | app, stage, double_click, marks, rain, panel, hint, keys, sight, help, notices, poster_dialog, shelf_dialog, rename_dialog |
 
 The tests share model.tests and census.tests, which are slow and obvious geometry, square.tests, which drives the page, and png_file.tests and inflate.tests, which read a saved poster.
 

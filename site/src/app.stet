@@ -3,6 +3,7 @@ import icons { Icon }
 import widgets/dialog
 import widgets/menus
 import widgets/tooltips
+import ./double_click
 import ./help { Help }
 import ./keys
 import ./layers
@@ -32,6 +33,7 @@ view Page() {
     class.dark={weather.sky == :night}
     class.light={weather.sky == :day}
     inert={not studio.is_ready}
+    on.mount={double_click.watch()}
     on.keydown={keys.press(event)}
   >
     <header>

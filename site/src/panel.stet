@@ -1,6 +1,7 @@
 // The tools, which are beside the square, or under it on a phone.
 import icons { Icon }
 import ./depth { Depth, last_notch }
+import ./double_click
 import ./gesture { Kit, Nib, Tool }
 import ./hint { hint }
 import ./stroke { Ink }
@@ -31,7 +32,8 @@ pub view Panel() {
   </aside>
 }
 
-// The slider keeps its arrows to itself, or they'd move the selected umbrella or the view.
+// The slider keeps its arrows to itself, or they'd move the selected umbrella or the view. A
+// finger moves it without a click, so it has to ignore the second half of a double tap itself.
 view DepthControl() {
   <fieldset class="depth">
     <legend>"Depth"</legend>
@@ -43,6 +45,7 @@ view DepthControl() {
       max={last_notch}
       value={weather.depth.notch()}
       on.input={weather.choose_depth(Depth.at(value))}
+      on.touchstart={if double_click.is_second_half { event.prevent_default() }}
       on.keydown={if event.key.starts_with("Arrow") { event.stop_propagation() }}
     />
     <span aria-hidden="true">{weather.depth.label()}</span>

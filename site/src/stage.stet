@@ -2,6 +2,7 @@
 import browser
 import extra/gestures
 import extra/zoomable/buttons
+import ./double_click
 import ./gesture { Grip, Touch, grip_at }
 import ./layers { Layers }
 import ./marks { Marks }
@@ -11,8 +12,9 @@ import ./studio
 import ./viewport
 import ./weather
 
-// What the pointers that are down are doing.
-type Role = resting | editing(pointer: Int, is_finger: Bool) | steering
+// What the pointers that are down are doing. The second half of a double click is `waiting` until
+// it turns out to be a drag.
+type Role = resting | waiting(press: PointerEvent) | editing(pointer: Int, is_finger: Bool) | steering
 
 var pointers = gestures.Pointers.new()
 var role = Role.resting
@@ -60,13 +62,21 @@ fn touch_of(event: PointerEvent) -> Touch? {
 
 fn is_editing(event: PointerEvent) -> Bool { @role == :editing(event.id, event.touch) }
 
-// The first pointer works on the design. Any other button, or a second finger, moves the view, and
-// takes back what the first began, though a second finger leaves a long stroke.
 fn press(event: PointerEvent) {
   // Someone who's drawing with a pen may rest their hand on the screen.
   if event.touch and @role is :editing(_, false) { return }
-  sight.put_away()
   @pointers.press(event)
+  if double_click.is_second_half and @pointers.count() == 1 {
+    @role = :waiting(event)
+  } else {
+    begin(event)
+  }
+}
+
+// The first pointer works on the design. Any other button, or a second finger, moves the view, and
+// takes back what the first began, though a second finger leaves a long stroke.
+fn begin(event: PointerEvent) {
+  sight.put_away()
   if @pointers.count() == 1 and event.button == 0 and studio.kit.tool != :hand {
     @role = :editing(event.id, event.touch)
     studio.press(touch_of(event) else return)
@@ -76,7 +86,14 @@ fn press(event: PointerEvent) {
   }
 }
 
+// A click may slip by a few pixels, and a tap by a few more.
+fn is_drag(from: PointerEvent, to: PointerEvent) -> Bool {
+  slip = if from.touch or from.pen { 12.0 } else { 8.0 }
+  to.id == from.id and Point { x: to.x - from.x, y: to.y - from.y }.length() > slip
+}
+
 fn move(event: PointerEvent) {
+  if @role is :waiting(first) and is_drag(first, event) { begin(first) }
   touch = touch_of(event) else return
   @hover = if event.touch { none } else { touch }
   if is_editing(event) { studio.move(touch) }
