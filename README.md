@@ -15,6 +15,7 @@ It's written in Stet, whose pages are experimental. It has been tried only in Ch
 - **Drag an umbrella** to move it, and its rim to resize it. Rims snap together when they're close, and that's where the chains close up. There can be up to twelve.
 - **A double click or tap** on anything in a dialog or a menu counts once. Its second half does nothing to the square, unless you go on to drag.
 - **Scroll or pinch** to zoom into the lace, which is woven afresh for each view.
+- **If the square jumps under a drag,** the drag ends first, as if you'd let go. The arrows, and zooming about the tool's own point, aren't jumps.
 - **Save a poster** as a PNG, from A4 to 18 × 24 inches at 300 pixels to the inch, by night or by day, with or without the umbrellas.
 
 Patterns has five designs to start from, and the question mark lists the keys. **Add an umbrella** puts one near the middle of the screen, clear of your strokes, and the view pulls back if any of it is hidden.
@@ -139,6 +140,7 @@ The gestures, the eraser, the wearing out of ink, the framing, Undo and its 200 
 - **The whole design,** on a poster, for Show all and when the page opens, starts from the box round the umbrellas and the strokes. It also takes in each stroke's reflection in each single umbrella, if all of that stays within the box grown on every side by its longer side. One that strays further isn't counted at all, and nor are deeper reflections, so those may be cut off.
 - **A long stroke survives an interruption.** If a second finger lands on a finger's stroke, or the pointer is interrupted, a Pen stroke whose path is 48 screen pixels or longer is kept as far as it had got, as one Undo step. A shorter one is dropped, since that's how a pinch begins, and rings, erasing and umbrella drags are taken back.
 - **Any stroke that's still being drawn is dropped** by Escape, Undo, opening a design, another tab's change to this one, or the press of another mouse or pen. Undo can't bring it back.
+- **A jump** is any change of view, but an arrow's, that moves the square under the tool: Show all, a zoom about some other point, or a change in the window's size. The keyboard's tool is in the middle, so the zoom keys and the window leave it down, and the wheel lifts it. A Show all that moves nothing ends nothing, and a drag that only moves the view goes on.
 - **A double click's second half** is a press within half a second of a click in a dialog, a menu or a notice, and within 10 pixels of it, or 30 for a finger or a pen. It doesn't work a control that was underneath either, and nor does a third click. On the square it becomes a drag once it has moved 8 pixels, or 12 for a finger or a pen.
 - **A character** in a name is what a reader sees as one, so an accented letter or an emoji counts once. A numbered ending is a space and any digits in parentheses.
 - **A pattern that isn't on the shelf yet** shows its plain name, and is numbered when it joins. Confirming a rename puts it there even if the name is the same.

@@ -3,6 +3,7 @@ import browser
 import extra/gestures
 import extra/zoomable/buttons
 import ./double_click
+import ./frame { Spot }
 import ./gesture { Grip, Touch, grip_at }
 import ./layers { Layers }
 import ./marks { Marks }
@@ -55,12 +56,12 @@ fn follow_size(stage: HTMLElement) {
   }
 }
 
-fn touch_of(event: PointerEvent) -> Touch? {
-  frame = try viewport.frame
-  Touch(frame.to_square(Point { x: event.x, y: event.y }), 1.0 / frame.scale)
-}
+fn spot_of(event: PointerEvent) -> Spot { :pixel(Point { x: event.x, y: event.y }) }
 
-fn is_editing(event: PointerEvent) -> Bool { @role == :editing(event.id, event.touch) }
+// The keys may have begun a drag of their own, if this pointer's has been ended.
+fn is_editing(event: PointerEvent) -> Bool {
+  @role == :editing(event.id, event.touch) and not sight.is_down
+}
 
 fn press(event: PointerEvent) {
   // Someone who's drawing with a pen may rest their hand on the screen.
@@ -79,7 +80,7 @@ fn begin(event: PointerEvent) {
   sight.put_away()
   if @pointers.count() == 1 and event.button == 0 and studio.kit.tool != :hand {
     @role = :editing(event.id, event.touch)
-    studio.press(touch_of(event) else return)
+    studio.press(spot_of(event))
   } else {
     @role = :steering
     if event.touch { studio.interrupt() } else { studio.cancel() }
@@ -94,9 +95,8 @@ fn is_drag(from: PointerEvent, to: PointerEvent) -> Bool {
 
 fn move(event: PointerEvent) {
   if @role is :waiting(first) and is_drag(first, event) { begin(first) }
-  touch = touch_of(event) else return
-  @hover = if event.touch { none } else { touch }
-  if is_editing(event) { studio.move(touch) }
+  @hover = if event.touch { none } else { viewport.touch_at(spot_of(event)) }
+  if is_editing(event) { studio.move(spot_of(event)) }
   if @pointers.move(event) is some(motion) and @role == :steering { viewport.follow(motion) }
 }
 
@@ -112,6 +112,16 @@ fn interrupt(event: PointerEvent) {
   if @pointers.count() == 0 { @role = :resting }
 }
 
+// A wheel's position is rounded to whole pixels, which would make the square creep under the mouse.
+fn turn_wheel(event: PointerEvent) {
+  var motion = gestures.wheel(event, always_zooms: true)
+  if @role is :editing(_, false) and studio.is_dragging and studio.spot is :pixel(tool) {
+    (motion.x, motion.y) = (tool.x, tool.y)
+  }
+
+  viewport.follow(motion)
+}
+
 pub view Stage() {
   <div
     id="stage"
@@ -123,7 +133,7 @@ pub view Stage() {
     on.pointercancel={interrupt(event)}
     on.pointerleave={@hover = none}
     on.contextmenu={event.prevent_default()}
-    on.wheel.prevent={viewport.follow(gestures.wheel(event, always_zooms: true))}
+    on.wheel.prevent={turn_wheel(event)}
   >
     <Layers/>
     if sight.is_shown { <div id="sight" class.down={sight.is_down}></div> }

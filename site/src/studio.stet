@@ -3,6 +3,7 @@ import extra/undo { History }
 import widgets/toasts
 import ./clearing
 import ./design { Design }
+import ./frame { Frame, Spot }
 import ./gesture { Gesture, Grip, Kit, Touch }
 import ./names { Name }
 import ./plane { Point }
@@ -13,6 +14,9 @@ import ./viewport
 import ./weather
 
 const most_steps = 200
+
+// The square hasn't jumped if it moves under the tool by less than this many pixels.
+const least_jump = 0.01
 
 // The design that's open in this tab, which may not be on the shelf. Until the shelf has been read,
 // it's only a stand-in.
@@ -27,6 +31,9 @@ var pasts = Map<Text, Past>()
 
 var drag: Gesture? = none
 pub var kit = Kit {}
+
+// Where the drag's tool is.
+pub var spot = Spot.middle
 
 // The position in the layout of the umbrella that was last picked.
 var picked: Int? = none
@@ -50,18 +57,27 @@ pub live can_redo = @history.can_redo()
 
 pub fn choose(chosen: Kit) { @kit = chosen }
 
-pub fn press(touch: Touch) {
+pub fn press(at: Spot) {
+  touch = viewport.touch_at(at) else return
   @drag = Gesture.begin(@work.design, @kit_in_use, touch, depth: weather.depth)
-  @picked = @held?.umbrella
+  (@picked, @spot) = (@held?.umbrella, at)
 }
 
-pub fn move(touch: Touch) {
+pub fn move(to: Spot) {
+  touch = viewport.touch_at(to) else return
   if edit @drag is some(it) { it.move_to(touch, depth: weather.depth) }
+  @spot = to
 }
 
 pub fn release() {
   finished = @drag.take() else return
   commit(finished.finish())
+}
+
+// If this change of view would take the square from under the tool, the drag ends where it is.
+pub fn release_before_jump(before: Frame, after: Frame) {
+  shift = before.point_under(@spot).distance_to(after.point_under(@spot))
+  if shift * after.scale >= least_jump { release() }
 }
 
 // Drops the drag that's under way, and leaves the design as it was before that.
@@ -163,7 +179,13 @@ pub fn add_umbrella() {
   viewport.bring_into_view(layout.umbrellas[newest].rim, @current.bounds())
 }
 
-pub fn show_all() { viewport.show_all(@current.bounds()) }
+pub fn show_all() {
+  was_dragging = @is_dragging
+  viewport.show_all(@current.bounds())
+
+  // If that ended a stroke, there's more to show.
+  if was_dragging and not @is_dragging { viewport.show_all(@current.bounds()) }
+}
 
 pub fn remove_umbrella() {
   var changed = copy @work.design

@@ -1,8 +1,10 @@
 // Which part of the square is on the screen.
 import extra/gestures { Motion }
-import ./frame { Frame }
+import ./frame { Frame, Spot }
+import ./gesture { Touch }
 import ./layout { greatest_radius, least_radius, square_reach }
 import ./plane { Bounds, Circle, Point }
+import ./studio
 import ./weather
 
 // In pixels to each of the square's units.
@@ -23,15 +25,25 @@ pub var pixel_ratio = 1.0
 
 pub live can_zoom_in = @frame is some(shown) and shown.scale < greatest_scale
 
+pub fn touch_at(spot: Spot) -> Touch? {
+  @frame.map(shown => Touch(shown.point_under(spot), 1.0 / shown.scale))
+}
+
+// Every change of view but `slide` ends here, so that none can drag a tool across the square.
+fn show(next: Frame) {
+  if @frame is some(before) { studio.release_before_jump(before, next) }
+  @frame = next
+}
+
 // Follows the stage's size. The first time, it shows all of `subject`, and after that it keeps the
 // same part of the square across the stage's shorter side.
 pub fn resize(width: F64, height: F64, device_ratio: F64, subject: Bounds) {
   if min(width, height) < 1.0 { return }
   @pixel_ratio = device_ratio.clamp(1.0, 2.0)
-  @frame = match @frame {
+  show(match @frame {
     some(before) => before.resized(width, height)
     none => fitted(subject, width, height)
-  }
+  })
 }
 
 fn fitted(subject: Bounds, width: F64, height: F64) -> Frame {
@@ -41,19 +53,25 @@ fn fitted(subject: Bounds, width: F64, height: F64) -> Frame {
 
 pub fn show_all(subject: Bounds) {
   shown = @frame else return
-  @frame = fitted(subject, shown.width, shown.height)
+  show(fitted(subject, shown.width, shown.height))
 }
 
 // Pans and zooms, so that what was under the gesture stays under it.
-pub fn follow(motion: Motion) {
-  before = @frame else return
+pub fn follow(motion: Motion) { show(moved(@frame else return, motion)) }
+
+// Slides the square by some pixels. This is how the arrows steer a tool, so a drag goes on.
+pub fn slide(shift: Point) {
+  @frame = moved(@frame else return, Motion { x: 0.0, y: 0.0, dx: shift.x, dy: shift.y })
+}
+
+fn moved(before: Frame, motion: Motion) -> Frame {
   held = before.to_square(Point { x: motion.x - motion.dx, y: motion.y - motion.dy })
 
   // A change of window can leave the scale beyond either limit, and it mustn't then jump back.
   (least, greatest) = (min(least_scale, before.scale), max(greatest_scale, before.scale))
   scale = (before.scale * motion.scale).clamp(least, greatest)
   slip = held - Frame { ..before, scale }.to_square(Point { x: motion.x, y: motion.y })
-  @frame = Frame { ..before, scale, center: (before.center + slip).held_within(square_reach) }
+  Frame { ..before, scale, center: (before.center + slip).held_within(square_reach) }
 }
 
 // Zooms about the middle of the screen.
@@ -81,7 +99,7 @@ pub fn bring_into_view(disk: Circle, subject: Bounds) {
     if not is_in_full_view(disk, wider) { wider.scale *= 0.95 }
   }
 
-  @frame = wider
+  show(wider)
 }
 
 fn is_in_full_view(disk: Circle, shown: Frame) -> Bool {
