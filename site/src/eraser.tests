@@ -8,7 +8,7 @@ import ./square {
   change_elsewhere, drag_along, has_ink, open_square, hold_along, open_design, pair_with, point_to,
   saved_design, settle, step_depth, tally, two_rims,
 }
-import ./stroke { Stroke, Trail }
+import ./stroke { Stroke, Trail, ring }
 
 with test_tabs
 
@@ -178,5 +178,41 @@ test "wherever the screen shows a plain reflection, the eraser finds a stroke" (
     nib = curls[index].dashes[curls[index].dashes.size / 2].to
     if curls[index].size < 1024 or nib.radius < 0.2 { continue }
     expect stroke_at(figures, rims, screen.to_square(nib.center), 1.0 / screen.scale) is not none
+  }
+}
+
+// Where the origin is on the stage, and the scale, going by an umbrella of radius 200 that's there.
+fn frame_shown(tab: BrowserTab) -> (Point, F64) {
+  [x, y, r] = ["cx", "cy", "r"].map(it => tab.attribute(css(".rim"), it)?.to_float() else 0.0)[..]
+    else panic("there are three")
+  (at(x, y), r / 200.0)
+}
+
+fn point_in_view(tab: BrowserTab, point: Point) {
+  (origin, scale) = frame_shown(tab)
+  pixel = origin + point * scale
+  tab.point_at(css("#stage"), pixel.x, pixel.y)
+}
+
+test "zoomed in on a thick reflection, a tap beside it erases nothing, and a tap on it does" {
+  set_time_limit(120s)
+  var layout = Layout()
+  layout.add(Umbrella { rim: circle(0.0, 0.0, 200.0), hue: 0 })
+  drawn = Stroke { points: ring(circle(0.0, 0.0, 140.0)), ink: :mint, width: 8.0 }
+  tab = open_design(Design { layout, strokes: [Frozen.of(drawn)] })
+  tab.click("Pan")
+  point_in_view(tab, at(202.0, 202.0))
+  tab.pointer_down()
+  point_to(tab, at(0.0, 0.0))
+  tab.pointer_up()
+  for _ in 0..11 { tab.press("=") }
+  expect 100.0 < frame_shown(tab).1 < 110.0
+
+  tab.click("Erase")
+  for (point, strokes_left) in [(at(204.6, 204.6), 1), (at(203.0, 203.0), 0)] {
+    point_in_view(tab, point)
+    tab.pointer_down()
+    tab.pointer_up()
+    expect saved_design(tab).strokes.size == strokes_left
   }
 }
