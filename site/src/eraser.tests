@@ -2,13 +2,13 @@ import random
 import test_tabs { BrowserTab, css }
 import ./design { Design }
 import ./layout { Layout, Umbrella }
-import ./model { at, circle }
+import ./model { Speck, at, circle }
 import ./shapes { wreath }
 import ./square {
   change_elsewhere, drag_along, has_ink, open_square, hold_along, open_design, pair_with, point_to,
   saved_design, settle, step_depth, tally, two_rims,
 }
-import ./stroke { Stroke, Trail, ring }
+import ./stroke { Stroke, Trail, figures_of, ring }
 
 with test_tabs
 
@@ -214,5 +214,58 @@ test "zoomed in on a thick reflection, a tap beside it erases nothing, and a tap
     tab.pointer_down()
     tab.pointer_up()
     expect saved_design(tab).strokes.size == strokes_left
+  }
+}
+
+// How many pixels there are between the eraser and a line's ink, or its reflection's in a rim. It's
+// negative if they overlap. Each round looks more closely at the nearest part of the line.
+fn gap_to_ink(center: Point, scale: F64, from: Point, to: Point, width: F64, rim: Circle?) -> F64 {
+  var nearest = 0.5, least = F64.infinity()
+  for step in [1e-3, 1e-5, 1e-7] {
+    around = nearest
+    for i in -500..=500 {
+      share = (around + F64(i) * step).clamp(0.0, 1.0)
+      speck = speck_at(from + (to - from) * share, rim)
+      off = (speck.point - center) * scale
+      gap = at(max(off.x.abs() - 7.0, 0.0), max(off.y.abs() - 7.0, 0.0)).length()
+        - speck.radius(width * scale)
+      if gap < least { (nearest, least) = (share, gap) }
+    }
+  }
+
+  least
+}
+
+fn speck_at(point: Point, rim: Circle?) -> Speck {
+  if rim is some(mirror) { Speck { point }.reflected_in(mirror) } else { Speck { point } }
+}
+
+test "a tap takes a stroke just where it touches ink, to within a pixel, at any zoom and slant" (
+  seed: u16,
+) {
+  set_time_limit(120s)
+  var dice = random.new(seed)
+  (scale, width) = (300.0.pow(dice.float()), 100.0.pow(dice.float()))
+  rim = circle(0.0, 0.0, 200.0)
+
+  // The line is either on the pavement or under the umbrella, which then throws it.
+  middle = Point.around(dice.float()) * if dice.below(2) == 0 { 130.0 } else { 290.0 }
+  half = Point.around(dice.float()) * 60.0
+  (from, to) = (middle - half, middle + half)
+  figures = figures_of([Frozen.of(Stroke { points: [from, to], ink: :rain, width })])
+  for _ in 0..6 {
+    // The tap is near the edge of the line or of its reflection, beside it or past an end.
+    share = (dice.float() * 1.4 - 0.2).clamp(0.0, 1.0)
+    speck = speck_at(from + (to - from) * share, if dice.below(3) == 0 { none } else { rim })
+    pixels = speck.radius(width * scale) + dice.float() * 16.0
+    tap = speck.point + Point.around(dice.float()) * (pixels / scale)
+    gap = min(
+      gap_to_ink(tap, scale, from, to, width, none),
+      gap_to_ink(tap, scale, from, to, width, rim),
+    )
+
+    if gap.abs() > 1.0 {
+      expect (stroke_at(figures, [rim], tap, 1.0 / scale) == 0) == (gap < 0.0)
+    }
   }
 }

@@ -1,5 +1,5 @@
 import json
-import ./model { at, circle }
+import ./model { at, circle, specks_along }
 import ./patterns { Pattern }
 
 // Most places are among the umbrellas, and a few are far off the square.
@@ -68,6 +68,25 @@ test "a sweep erases every stroke that it crosses, and none that it stays well s
   left = drag.finish().strokes.map(stroke => (stroke.points[0].x / pixel).round())
   expect left.all(x => x > end)
   expect left.count(x => x > end + 8.0) == posts.count(x => F64(x) > end + 8.0)
+}
+
+// The eraser turns a corner among specks of ink that are two pixels apart.
+test "a sweep erases only what it touches on the way that it went, to within a pixel" (
+  arms: [(u8, u8); 2],
+) {
+  specks = List.filled_by(400, i => at(F64(i % 20 - 10), F64(i / 20 - 10)) * 2.0)
+  strokes =
+    specks.map(it => Frozen.of(Stroke { points: [it, it + at(0.1, 0.0)], ink: :rain, width: 0.6 }))
+  ends = arms.map(((angle, length)) => Point.around(F64(angle) / 16.0) * F64(length % 40))
+  path = [ends[0], Point {}, ends[1]]
+  var drag = Gesture.begin(Design { strokes }, Kit { tool: :eraser }, Touch(path[0], 1.0))
+    else panic("the eraser works on the design")
+  for point in path[1..] { drag.move_to(Touch(point, 1.0)) }
+  left = drag.finish().strokes.map(it => it.points[0])
+  visited = specks_along(path, 400).map(it => it.point)
+  for speck in specks.filter(it => not left.has(it)) {
+    expect visited.any(it => max((it.x - speck.x).abs(), (it.y - speck.y).abs()) <= 7.0 + 0.4 + 1.0)
+  }
 }
 
 test "a tap that trembles erases only the stroke on top" {
