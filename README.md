@@ -10,7 +10,7 @@ It's written in Stet, whose pages are experimental. It has been tried only in Ch
 
 ## Using it
 
-- **Draw** on the pavement with the pen, or drag out a ring. To start a stroke on an umbrella, pin the umbrellas. The eraser removes a stroke if you rub it or one of its reflections. A tap takes one stroke. A sweep takes all that it crosses, but by their reflections only one for every 7 pixels.
+- **Draw** on the pavement with the pen, or drag out a ring. To start a stroke on an umbrella, pin the umbrellas. The eraser removes a stroke if you rub it or one of its reflections. It's a square of 14 pixels, and takes only ink that it touches, to within a pixel. A tap takes one stroke. A sweep takes all that it crosses, but by their reflections only one for every 7 pixels.
 - **With only a keyboard,** D puts the tool down in the middle of the screen and lifts it again, and the arrows slide the square underneath.
 - **Drag an umbrella** to move it, and its rim to resize it. Rims snap together when they're close, and that's where the chains close up. There can be up to twelve.
 - **A double click or tap** on anything in a dialog or a menu counts once. Its second half does nothing to the square, unless you go on to drag.

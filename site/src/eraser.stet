@@ -4,7 +4,7 @@ import ./frame { Frame }
 import ./plane { Circle, Point }
 import ./route { Route }
 import ./stroke { Figure }
-import ./trace { trace }
+import ./trace { Dash, trace }
 import ./weaver { Curl, Scene, Weaver }
 
 // The eraser is a square with sides of this many pixels.
@@ -21,7 +21,7 @@ fn window_at(center: Point, pixel: F64) -> Frame {
 // reflection.
 pub fn top_stroke_at(figures: [Figure], center: Point, pixel: F64) -> Int? {
   (direct, window) = (Route.direct(), window_at(center, pixel))
-  figures.find_last_where(it => not trace(it, direct, direct, window).is_empty())
+  figures.find_last_where(it => trace(it, direct, direct, window).any(dash => is_touched(dash)))
 }
 
 // Returns the stroke's position in `figures`. The stroke on top is found first, and then the
@@ -39,7 +39,7 @@ pub fn stroke_at(
   var weaver =
     Weaver(Scene { figures, rims, frame: window_at(center, pixel), depth }, 1_000_000_000)
   while not weaver.is_done() {
-    if weaver.advance(1).first_where(curl => is_plain_to_see(curl)) is some(curl) {
+    if weaver.advance(1).first_where(curl => is_plainly_touched(curl)) is some(curl) {
       return curl.figure
     }
   }
@@ -47,4 +47,32 @@ pub fn stroke_at(
   none
 }
 
-fn is_plain_to_see(curl: Curl) -> Bool { curl.dashes.any(dash => dash.to.radius >= least_radius) }
+fn is_plainly_touched(curl: Curl) -> Bool {
+  curl.dashes.any(dash => dash.to.radius >= least_radius and is_touched(dash))
+}
+
+// A dash is traced if the box round its nib reaches the eraser, and a thick one's ink may still be
+// far off. Ink that touches is either all under the eraser, or crosses its edge.
+fn is_touched(dash: Dash) -> Bool {
+  if window_at(Point {}, 1.0).has_pixel(dash.from.center) { return true }
+  var along = 0.0
+  while along <= eraser_size {
+    for side in [0.0, eraser_size] {
+      if is_inked(Point { x: along, y: side }, dash) { return true }
+      if is_inked(Point { x: side, y: along }, dash) { return true }
+    }
+
+    along += 1.0
+  }
+
+  false
+}
+
+// Whether the brush paints this point: a band between the two nibs, and half of each past its end.
+// A thread counts as a pixel wide, so that it can't slip between two pixels of the edge.
+fn is_inked(point: Point, dash: Dash) -> Bool {
+  (from, to) = (dash.from, dash.to)
+  share = point.share_along(from.center, to.center)
+  radius = from.radius + (to.radius - from.radius) * share
+  point.distance_to_segment(from.center, to.center) <= max(radius, 0.5)
+}

@@ -259,13 +259,18 @@ test "a tap takes a stroke just where it touches ink, to within a pixel, at any 
     speck = speck_at(from + (to - from) * share, if dice.below(3) == 0 { none } else { rim })
     pixels = speck.radius(width * scale) + dice.float() * 16.0
     tap = speck.point + Point.around(dice.float()) * (pixels / scale)
-    gap = min(
-      gap_to_ink(tap, scale, from, to, width, none),
-      gap_to_ink(tap, scale, from, to, width, rim),
-    )
+    (direct, reflected) =
+      (gap_to_ink(tap, scale, from, to, width, none), gap_to_ink(tap, scale, from, to, width, rim))
 
-    if gap.abs() > 1.0 {
-      expect (stroke_at(figures, [rim], tap, 1.0 / scale) == 0) == (gap < 0.0)
-    }
+    // Where a reflection tapers from its end, the brush leaves a shallow notch that a speck fills.
+    notch = [from, to].map(it => speck_at(it, rim)).sum(end => {
+      radius = end.radius(width * scale)
+      is_near = end.point.distance_to(tap) * scale < radius + 10.0
+      if is_near { radius * (width / rim.radius).powi(2) / 2.0 } else { 0.0 }
+    })
+
+    found = stroke_at(figures, [rim], tap, 1.0 / scale)
+    if min(direct, reflected) > 1.0 { expect found is none }
+    if min(direct, reflected + notch) < -1.0 { expect found == 0 }
   }
 }

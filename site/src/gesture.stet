@@ -116,7 +116,7 @@ pub fn Gesture.grip(self) -> Grip? {
 
 // The depth may have changed since the drag began, and the eraser goes by what's shown now.
 pub fn Gesture.move_to(edit self, touch: Touch, depth: Depth = :all) {
-  @latest = touch
+  previous = replace(edit @latest, touch).point
 
   // A press that only trembles is a tap, and mustn't nudge an umbrella.
   @has_moved = @has_moved or touch.is_away_from(@start.point)
@@ -127,7 +127,7 @@ pub fn Gesture.move_to(edit self, touch: Touch, depth: Depth = :all) {
       sketch.points.push(touch.point)
     }
     :circling => {}
-    :erasing(rubbing) => rubbing.rub_toward(edit @design, touch, depth)
+    :erasing(rubbing) => rubbing.rub_along(edit @design, previous, touch, depth)
     :carrying(grip, from) => carry(edit @design.layout, grip, from, @start.point, touch)
   }
 }
@@ -135,10 +135,13 @@ pub fn Gesture.move_to(edit self, touch: Touch, depth: Depth = :all) {
 // Rubs at even steps, so that a quick sweep misses nothing, and a still hand erases no more.
 // They're short enough that the last one covers the pointer. Each takes all the strokes that it
 // touches, but only one by its reflection, since a patch of fine lace has every stroke in it.
-fn Rubbing.rub_toward(edit self, edit design: Design, touch: Touch, depth: Depth) {
+fn Rubbing.rub_along(edit self, edit design: Design, from: Point, touch: Touch, depth: Depth) {
   step = eraser_size / 2.0 * touch.pixel
+  var reached = from
   while @last.distance_to(touch.point) >= step {
-    @rub(edit design, @last.toward(touch.point, step), touch.pixel, depth)
+    // Going straight on from the last rub would cut the pointer's corners.
+    reached = Circle { center: @last, radius: step }.exit(reached, touch.point)
+    @rub(edit design, reached, touch.pixel, depth)
     while top_stroke_at(@figures.value, @last, touch.pixel) is some(index) {
       @erase(edit design, index)
     }

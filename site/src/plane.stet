@@ -28,10 +28,14 @@ pub fn Point.toward(self, goal: Point, distance: F64) -> Point {
 }
 
 pub fn Point.distance_to_segment(self, from: Point, to: Point) -> F64 {
+  @distance_to(from + (to - from) * @share_along(from, to))
+}
+
+// How far along a segment its nearest point to this one is, from 0 to 1.
+pub fn Point.share_along(self, from: Point, to: Point) -> F64 {
   along = to - from
-  if along.dot(along) == 0.0 { return @distance_to(from) }
-  share = (self - from).dot(along) / along.dot(along)
-  @distance_to(from + along * share.clamp(0.0, 1.0))
+  if along.dot(along) == 0.0 { return 0.0 }
+  ((self - from).dot(along) / along.dot(along)).clamp(0.0, 1.0)
 }
 
 // The nearest point that's no further than `reach` from the origin, either way.
@@ -51,6 +55,14 @@ pub fn Point.over(self, other: Point) -> Point { @times(other.conjugate()) / oth
 pub data Circle is Json { center: Point, radius: F64 }
 
 pub fn Circle.holds(self, point: Point) -> Bool { @center.distance_to(point) <= @radius }
+
+// Where a line toward a point that's beyond the rim is first outside the circle.
+pub fn Circle.exit(self, from: Point, to: Point) -> Point {
+  if not @holds(from) { return from }
+  offset = from - @center
+  lead = offset.dot(from.toward(to, 1.0) - from)
+  from.toward(to, max(lead * lead + @radius * @radius - offset.dot(offset), 0.0).sqrt() - lead)
+}
 
 // How far apart the two rims are. It's negative if the circles overlap.
 pub fn Circle.gap_to(self, other: Circle) -> F64 {
