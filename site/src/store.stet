@@ -110,6 +110,7 @@ fn bring_up_to_date(id: Str) -> Bool {
     return @ledgers[id].is_saved()
   }
 
+  if @ledgers[id].is_saved() and found == @ledgers[id].stored { return true }
   shown = copy @ledgers[id].latest.content
   @ledgers[id].take_in(found, Clock.now().ms())
   latest = copy @ledgers[id].latest
