@@ -31,7 +31,10 @@ pub fn write(id: Str, version: Version, replaced: Version) -> Bool {
   name = version.stamp?.text() else ""
   match version.content {
     :design(entry) => {
-      if not await Storage.set_file("designs/{id}", File([json.encode(entry)], name)) { return false }
+      if not await Storage.set_file("designs/{id}", File([json.encode(entry)], name)) {
+        return false
+      }
+
       if replaced is Version { content: :absent, stamp: some(_) } { await forget_deletion(id) }
       true
     }

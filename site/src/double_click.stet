@@ -32,7 +32,9 @@ fn press(event: browser.PointerEvent) {
   forget_soon.stop()
   overlay = event.target_element?.closest(overlays)
   @is_second_half = @first is some(click) and click.is_near(event) and overlay != click.overlay
-  if not @is_second_half { @first = overlay.map(it => Click { overlay: it, point: point_of(event) }) }
+  if not @is_second_half {
+    @first = overlay.map(it => Click { overlay: it, point: point_of(event) })
+  }
 }
 
 fn lift(event: browser.PointerEvent) {

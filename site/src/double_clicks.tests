@@ -93,7 +93,7 @@ test "whatever a click closes, the click after it leaves the square alone, even 
     aside = if is_finger { at(15.0, 10.0) } else { at(3.0, 2.0) }
     click_at(tab, spot + aside, is_finger: is_finger, slip: at(4.0, 4.0))
     settle(tab)
-    expect (closer, tab.count(css("dialog, .toast, .selected"))) == (closer, 0)
+    expect tab.count(css("dialog, .toast, .selected")) == 0
     expect saved_design(tab) == before and tab.is_disabled("Undo")
   }
 }
@@ -107,7 +107,7 @@ test "the second half doesn't work a control that was under the dialog" {
     spot = middle_of(tab, control)
     tab.click("My designs")
     click_twice(tab, spot, is_finger: is_finger)
-    expect (control, tally(tab), tab.count(css("dialog"))) == (control, "6 reflections", 0)
+    expect tally(tab) == "6 reflections" and tab.count(css("dialog")) == 0
     expect saved_design(tab) == before
   }
 }

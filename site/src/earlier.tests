@@ -69,5 +69,5 @@ test "the page catches up only in its first five seconds, and only if nothing ha
     else => some(before)
   }
 
-  expect (event, square.stored_entry(tab, "designs/earlier")?.design() == expected) == (event, true)
+  expect square.stored_entry(tab, "designs/earlier")?.design() == expected
 }

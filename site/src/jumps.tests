@@ -121,7 +121,7 @@ test "no key, button, wheel or change of window makes the pen draw further than 
     }
 
     length = last_length(tab)
-    expect (deed, length < 11.0, length < 33.0) == (deed, is_jump, true)
+    expect (length < 11.0) == is_jump and length < 33.0
     tab.press("ctrl+z")
     expect tab.is_disabled("Undo")
   }

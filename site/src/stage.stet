@@ -15,7 +15,11 @@ import ./weather
 
 // What the pointers that are down are doing. The second half of a double click is `waiting` until
 // it turns out to be a drag.
-type Role = resting | waiting(press: PointerEvent) | editing(pointer: Int, is_finger: Bool) | steering
+type Role =
+  | resting
+  | waiting(press: PointerEvent)
+  | editing(pointer: Int, is_finger: Bool)
+  | steering
 
 var pointers = gestures.Pointers.new()
 var role = Role.resting
