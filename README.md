@@ -73,6 +73,17 @@ Every field is needed, and no other is allowed. Lengths are in the square's unit
 | ink | lamplight, poppy, orchid, rain, mint or pearl |
 | width | Over 0, and at most 100 |
 
+### Known limits
+
+- A close-up poster of ink that runs through a point where two rims touch can take minutes.
+- The eraser can't take a stroke by a reflection that's under a fifth of a pixel wide, though so faint a thread may still be seen.
+- The tools stop at 20,000 units from the middle, each way, so past that the pen draws along that unmarked edge, and the eraser can't reach ink that a file has put there.
+- In a crowded design the eraser is slow, with a sweep taking ten seconds or more, and it doesn't go by the budget, so it may take a stroke by a reflection that the budget left undrawn.
+- A poster's file doesn't record its print size, so choose the paper, or 300 pixels to the inch, when you print it.
+- A pen doesn't draw if a hand lands on the square first, and moves the view instead.
+- Some keys don't work on other keyboard layouts, such as the letters on a Russian one, or a [ that needs Alt.
+- Delete removes the selected umbrella even while the Patterns menu is open.
+
 ## Its rules
 
 The proofs are in the files named, and share these gaps, which only tests cover:
@@ -123,9 +134,18 @@ In these rules a pixel is the canvas's, and on a poster it's two printed pixels 
 - *Proved* (names.stet): a typed name is accepted exactly when, once trimmed, it has 1 to 60 characters and differs by more than case from each name that it's checked against.
 - *Only tested:* that the design which is removed is the one that was asked about, that nothing else removes or overwrites one, that the record is stored, and all that happens between tabs. So are checking a name against the right designs, listing by rank, and giving a newcomer the lowest free number.
 
+**An older change never replaces a later one.**
+
+- *Proved* (ledger.stet), of what a tab decides each time that it reads a design: a change that has had to wait stays to be saved only if the browser holds the version that it was made on, or an older change, and then it isn't given up. Nothing is left to be saved over a design that was found damaged.
+- *Only tested:* a change's first try, that the page reads a design before it writes it, the times that changes are given, the retrying, and the limit on an earlier version's design. So is that tabs whose saves overlap all end with the last change. There the older can be stored for a moment, until the tab that has the later one puts that back, so that tab has to be still open.
+
+**Opening a design never changes it, or its place on the shelf.** That's only tested, with single and double clicks.
+
+**A tool marks or erases only where you took it,** apart from the known limits above. That's only tested: by each key, zoom button, wheel and change of window partway through a stroke, and by comparing the eraser's reach with the ink of generated strokes and their first reflections.
+
 **A design comes back from the shelf, or from its file, exactly as it was.** That's only tested, with every pattern and with generated designs for files, and in Chromium for both.
 
-The gestures, the eraser, the wearing out of ink, the framing, Undo and its 200 steps, saving, and everything on the screen are only tested, mostly by reading pixels back in Chromium. For a poster, the tests read the pixels of the preview and of saved A4 files, and the dimensions of the largest file. The message for a browser that can't make so large a picture, the shelf's return after a crash, and a browser that allows no IndexedDB have only been tried by hand.
+The gestures, the eraser, the wearing out of ink, the framing, Undo and its 200 steps, saving, and everything on the screen are only tested, mostly by reading pixels back in Chromium. For a poster, the tests read the pixels of the preview and of saved A4 files, and the dimensions of the largest file. The message for a browser that can't make so large a picture, the shelf's return after a crash, a browser that refuses even a deletion, and a browser that allows no IndexedDB have only been tried by hand.
 
 ## Where the brief was silent
 
