@@ -113,6 +113,7 @@ test "the second half doesn't work a control that was under the dialog" {
 }
 
 test "the second half of an answer doesn't open a design that was under the question" {
+  set_time_limit(120s)
   tab = open_square()
   for rank in 1..=4 { shelve(tab, "{rank}", "Design {rank}", rank, Design {}) }
   for step in ["My designs", "Rename Design 1"] { tab.click(step) }

@@ -89,6 +89,15 @@ test "a sweep erases only what it touches on the way that it went, to within a p
   }
 }
 
+test "a sweep spares ink that's just inside a corner that it turns" {
+  points = [at(-11.0, -13.0), at(-11.1, -13.0)]
+  design = Design { strokes: [Frozen.of(Stroke { points, ink: :rain, width: 0.6 })] }
+  var drag = Gesture.begin(design, Kit { tool: :eraser }, Touch(at(-20.0, 0.0), 1.0))
+    else panic("the eraser works on the design")
+  for point in [at(0.0, 0.0), at(0.0, -30.0)] { drag.move_to(Touch(point, 1.0)) }
+  expect drag.finish() == design
+}
+
 test "a tap that trembles erases only the stroke on top" {
   stroke = Frozen.of(Stroke { points: [at(0.0, -50.0), at(0.0, 50.0)], ink: :rain, width: 1.0 })
   design = Design { strokes: [stroke, stroke] }

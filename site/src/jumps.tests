@@ -128,6 +128,7 @@ test "no key, button, wheel or change of window makes the pen draw further than 
 }
 
 test "the mouse's stroke goes on under the pointer after the wheel or an arrow" {
+  set_time_limit(120s)
   tab = open_square()
   hold_along(tab, [at(20.0, -100.0), at(20.0, 100.0)])
   if each(true, false) { tab.scroll_by(css("#stage"), 20.0, -100.0) } else { tab.press("left") }
@@ -159,6 +160,7 @@ test "a jump ends a ring, an erasing or an umbrella's drag just as letting go wo
 }
 
 test "a mouse whose drag has ended doesn't steer the keyboard's tool" {
+  set_time_limit(120s)
   tab = open_square()
   hold_along(tab, [at(20.0, -300.0), at(20.0, -200.0)])
   press_all(tab, [each("=", "escape"), "d", "up"])

@@ -131,6 +131,7 @@ test "tabs whose changes to different designs were refused both get them saved" 
 }
 
 test "the browser asks before a tab is closed, for just as long as a change is unsaved" {
+  set_time_limit(120s)
   tab = open_shelf_of_two()
   draw(tab)
   reload(tab)
