@@ -11,9 +11,9 @@ It's written in Stet, whose pages are experimental. It has been tried only in Ch
 ## Using it
 
 - **Draw** on the pavement with the pen, or drag out a ring. To start a stroke on an umbrella, pin the umbrellas. The eraser removes a stroke if you rub it or one of its reflections. It's a square of 14 pixels, and takes only ink that it touches, to within a pixel. A tap takes one stroke. A sweep takes all that it crosses, but by their reflections only one for every 7 pixels.
-- **With only a keyboard,** D puts the tool down in the middle of the screen and lifts it again, and the arrows slide the square underneath.
+- **With only a keyboard,** D puts the tool down in the middle of the screen and lifts it again, and the arrows slide the square underneath. While Patterns has the focus, as it does just after you pick one, the up and down arrows open it.
 - **Drag an umbrella** to move it, and its rim to resize it. Rims snap together when they're close, and that's where the chains close up. There can be up to twelve.
-- **A double click or tap** on anything in a dialog or a menu counts once. Its second half does nothing to the square, unless you go on to drag.
+- **A double click or tap** that closes a dialog or a menu counts once. Its second half does nothing to the square, unless you go on to drag. A button that stays where it is takes both halves, so one on Save to a file downloads twice.
 - **Scroll or pinch** to zoom into the lace, which is woven afresh for each view.
 - **If the square jumps under a drag,** the drag ends first, as if you'd let go. The arrows, and zooming about the tool's own point, aren't jumps.
 - **Save a poster** as a PNG, from A4 to 18 × 24 inches at 300 pixels to the inch, by night or by day, with or without the umbrellas.
