@@ -1,9 +1,9 @@
 import test_tabs { BrowserTab, TabStorageArea, css, open_tab, wait }
 import ./design { Design }
 import ./model { at, reflected_along }
+import ./samples { lace_of, two_rims }
 import ./square {
-  drag_along, has_ink, hold_along, lace_of, open_design, open_square, pixel_of, saved_design,
-  settle, tally, two_rims,
+  drag_along, has_ink, hold_along, open_design, open_square, pixel_of, saved_design, settle, tally,
 }
 
 with test_tabs

@@ -1,12 +1,9 @@
 import test_tabs { BoundingBox, BrowserTab, css }
 import ./model { at, circle }
 import ./patterns { Pattern }
-import ./square { open_design, open_square, saved_design }
-import ./stroke { Stroke, Trail }
-
-fn inked(trails: [Trail], width: F64) -> Design {
-  Design { strokes: trails.map(points => Frozen.of(Stroke { points, ink: :rain, width })) }
-}
+import ./samples { design_of }
+import ./square { open_design, open_square, reload, saved_design, settle, step_depth }
+import ./stroke { Trail }
 
 fn is_clear_of_ink(rim: Circle, design: Design) -> Bool {
   design.strokes.all(stroke => {
@@ -27,7 +24,7 @@ fn added_rim(design: Design, wanted: Circle) -> Circle {
 }
 
 test "an umbrella lands where it's wanted if that's bare, and else close by" {
-  design = inked([[at(0.0, -5000.0), at(0.0, 5000.0)]], 100.0)
+  design = design_of([], [[at(0.0, -5000.0), at(0.0, 5000.0)]], width: 100.0)
   expect added_rim(design, circle(160.0, 0.0, 100.0)) == circle(160.0, 0.0, 100.0)
   moved = added_rim(design, circle(120.0, 0.0, 100.0))
   expect 150.0 <= moved.center.x <= 200.0 and moved.center.y.abs() < 50.0
@@ -38,8 +35,8 @@ test "a new umbrella covers no ink, and has the size that was wanted" (
   x: i8,
   size: u8,
 ) {
-  var design = inked(lines.map(line => line.map(((a, b)) => at(F64(a), F64(b)) * 6.0)), 30.0)
-  design.layout = Pattern.blank.design().layout
+  trails: List<Trail> = lines.map(line => line.map(((a, b)) => at(F64(a), F64(b)) * 6.0))
+  design = design_of(Pattern.blank.design().layout.rims(), trails, width: 30.0)
   wanted = circle(F64(x) * 3.0, 0.0, 24.0 + F64(size))
   rim = added_rim(design, wanted)
   expect is_clear_of_ink(rim, design) and rim.radius == wanted.radius
@@ -47,13 +44,8 @@ test "a new umbrella covers no ink, and has the size that was wanted" (
 
 // Lines across the whole square, this far apart.
 fn ruled(apart: Int) -> Design {
-  inked(
-    List.filled_by(42_000 / apart + 1, i => {
-      y = F64(i * apart) - 21_000.0
-      [at(-22_000.0, y), at(22_000.0, y)]
-    }),
-    100.0,
-  )
+  ys = List.filled_by(42_000 / apart + 1, i => F64(i * apart) - 21_000.0)
+  design_of([], ys.map(y => [at(-22_000.0, y), at(22_000.0, y)]), width: 100.0)
 }
 
 test "on a square that's inked all over, the umbrella is smaller, or there's none" {
@@ -93,7 +85,7 @@ test "on Courtyard, each new umbrella is wholly on the screen, clear of the ink,
   (width, height) = each((1280, 800), (360, 640))
   tab.resize(width, height)
   tab.reload()
-  square.settle(tab)
+  settle(tab)
   tab.click("Add an umbrella")
   expect saved_design(tab).layout.umbrellas.size == 7 and shows_newest(tab)
   tab.click("Undo")
@@ -128,13 +120,13 @@ test "on a phone, a new umbrella lands clear of the longer tally that names a de
     if y < -200.0 { gap } else { [[at(-480.0, y), at(480.0, y)]] }
   })
 
-  tab = open_design(inked(bars, 4.0))
+  tab = open_design(design_of([], bars, width: 4.0))
   tab.resize(360, 640)
-  square.reload(tab)
+  reload(tab)
   has_depth = each(true, false)
-  if has_depth { square.step_depth(tab, -1) }
+  if has_depth { step_depth(tab, -1) }
   tab.click("Add an umbrella")
-  square.settle(tab)
+  settle(tab)
   expect shows_newest(tab)
 
   // At All, the view stays put as it always has, and the umbrella is as large as it's first made.
@@ -146,11 +138,11 @@ test "on a phone, each of Courtyard's new umbrellas is clear of a long tally" wi
   set_time_limit(120s)
   tab = open_design(Pattern.courtyard.design())
   tab.resize(360, 640)
-  square.reload(tab)
-  square.step_depth(tab, each(-1, -8))
+  reload(tab)
+  step_depth(tab, each(-1, -8))
   for _ in 6..12 {
     tab.click("Add an umbrella")
-    square.settle(tab)
+    settle(tab)
     expect shows_newest(tab)
   }
 }

@@ -1,9 +1,9 @@
 import test_tabs { BrowserTab, css, open_blank_tab, open_tab, wait }
 import ./model { at, circle, reflected_along }
+import ./samples { pair_with, two_rims }
 import ./square {
-  change_elsewhere, open_named, shelve, drag_along, has_ink, hold_along, open_design, open_square,
-  pair_with, pick_pattern, point_to, reload, saved_design, settle, shelf_names, step_depth, tally,
-  two_rims,
+  change_elsewhere, drag_along, has_ink, hold_along, open_design, open_named, open_square,
+  pick_pattern, point_to, reload, saved_design, settle, shelf_names, shelve, step_depth, tally,
 }
 
 with test_tabs

@@ -1,24 +1,14 @@
-import ./layout { Umbrella }
 import ./model { at, circle, reflected, specks_along }
 import ./patterns { Pattern }
+import ./samples { design_of }
 import ./stroke { Trail, ring }
 
 test "the whole design, as a poster frames it, takes in its umbrellas and its strokes" {
-  var layout = Layout()
-  layout.add(Umbrella { rim: circle(0.0, 0.0, 100.0), hue: 0 })
-  stroke = Stroke { points: [at(150.0, 20.0), at(700.0, -300.0)], ink: :rain, width: 4.0 }
-  expect Design { layout, strokes: [Frozen.of(stroke)] }.bounds()
+  expect design_of([circle(0.0, 0.0, 100.0)], [[at(150.0, 20.0), at(700.0, -300.0)]]).bounds()
     == Bounds { left: -100.0, top: -300.0, right: 700.0, bottom: 100.0 }
 }
 
-fn design_of(trails: [Trail], rims: [Circle] = [circle(0.0, 0.0, 200.0)]) -> Design {
-  var layout = Layout()
-  for rim in rims { expect layout.add(Umbrella { rim, hue: 0 }) }
-  Design {
-    layout,
-    strokes: trails.map(points => Frozen.of(Stroke { points, ink: :rain, width: 4.0 })),
-  }
-}
+const one_rim = [circle(0.0, 0.0, 200.0)]
 
 fn sides(bounds: Bounds) -> List<F64> {
   [bounds.left, bounds.top, bounds.right, bounds.bottom].map(side => side.round())
@@ -27,7 +17,7 @@ fn sides(bounds: Bounds) -> List<F64> {
 fn ring_of(radius: F64) -> Trail { ring(circle(0.0, 0.0, radius)) }
 
 // A ring has 64 sides, so its reflection is a little larger than a circle's.
-expect sides(design_of([ring_of(100.0)]).bounds()) == [-400.0, -400.0, 400.0, 400.0]
+expect sides(design_of(one_rim, [ring_of(100.0)]).bounds()) == [-400.0, -400.0, 400.0, 400.0]
 
 test "a reflection that strays past the limit isn't counted at all" {
   strays: List<Trail> = [
@@ -40,16 +30,17 @@ test "a reflection that strays past the limit isn't counted at all" {
   ]
 
   stray = strays[each(0..6)]
-  expect design_of([stray]).bounds()
+  expect design_of(one_rim, [stray]).bounds()
     == Bounds { left: -200.0, top: -200.0, right: 200.0, bottom: 200.0 }
 
   // Nor does another stroke's reflection move the limit.
-  expect design_of([ring_of(100.0), stray]).bounds() == design_of([ring_of(100.0)]).bounds()
+  expect design_of(one_rim, [ring_of(100.0), stray]).bounds()
+    == design_of(one_rim, [ring_of(100.0)]).bounds()
 }
 
 test "a straight stroke's reflection is framed to the top of its arc, right up to the limit" {
   // The arc is part of a circle from the center to x = 597, and its ends are at x = 99.
-  expect sides(design_of([[at(67.0, -150.0), at(67.0, 150.0)]]).bounds())
+  expect sides(design_of(one_rim, [[at(67.0, -150.0), at(67.0, 150.0)]]).bounds())
     == [-200.0, -299.0, 597.0, 299.0]
 }
 
@@ -57,14 +48,13 @@ test "a stroke's reflection in one umbrella is framed though it strays in anothe
   rims = [circle(0.0, 0.0, 200.0), circle(500.0, 100.0, 100.0)]
 
   // The first throws this to a circle from its center to y = 400. It ends at the second's center.
-  expect design_of([[at(-100.0, 100.0), at(500.0, 100.0)]], rims: rims).bounds().bottom.round()
-    == 400.0
+  expect design_of(rims, [[at(-100.0, 100.0), at(500.0, 100.0)]]).bounds().bottom.round() == 400.0
 }
 
 test "a reflection of a reflection isn't framed" {
   // The first throws this to x = 350 through 360, and the second would throw that to y = 400 or so.
   rims = [circle(0.0, 0.0, 200.0), circle(355.0, -25.0, 100.0)]
-  expect sides(design_of([[at(111.0, 0.0), at(114.0, 0.0)]], rims: rims).bounds())
+  expect sides(design_of(rims, [[at(111.0, 0.0), at(114.0, 0.0)]]).bounds())
     == [-200.0, -200.0, 455.0, 200.0]
 }
 
@@ -77,8 +67,7 @@ test "the frame is the box round the reflections that stay near, as found point 
   corners: [(i8, i8); 3],
 ) {
   rims = [circle(0.0, 0.0, 200.0), circle(-260.0, 150.0, 100.0)]
-  design =
-    design_of([corners.map(((x, y)) => at(F64(x) * 2.0 - 100.3, F64(y) * 2.0 + 0.7))], rims: rims)
+  design = design_of(rims, [corners.map(((x, y)) => at(F64(x) * 2.0 - 100.3, F64(y) * 2.0 + 0.7))])
   var expected = design.plain_bounds()
   reach = max(expected.width(), expected.height())
   plain = copy expected

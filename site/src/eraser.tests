@@ -1,14 +1,14 @@
 import random
 import test_tabs { BrowserTab, css }
 import ./design { Design }
-import ./layout { Layout, Umbrella }
 import ./model { Speck, at, circle }
+import ./samples { design_of, equal_pair, pair_with, scene_of, two_rims, woven }
 import ./shapes { wreath }
 import ./square {
-  change_elsewhere, drag_along, has_ink, open_square, hold_along, open_design, pair_with, point_to,
-  saved_design, settle, step_depth, tally, two_rims,
+  change_elsewhere, drag_along, has_ink, hold_along, open_design, open_square, point_to,
+  saved_design, settle, step_depth, tally,
 }
-import ./stroke { Stroke, Trail, figures_of, ring }
+import ./stroke { Trail, ring }
 
 with test_tabs
 
@@ -68,10 +68,7 @@ test "a sweep erases each of several strokes that are close together, and one th
 }
 
 test "a stroke that crosses rims is erased whole by a link of its chain, and one Undo restores it" {
-  var layout = Layout()
-  for x in [-200.0, 200.0] { layout.add(Umbrella { rim: circle(x, 0.0, 200.0), hue: 0 }) }
-  crossing = Stroke { points: [at(-100.0, -300.0), at(100.0, 300.0)], ink: :rain, width: 3.5 }
-  design = Design { layout, strokes: [Frozen.of(crossing)] }
+  design = design_of(equal_pair, [[at(-100.0, -300.0), at(100.0, 300.0)]])
 
   // The page opens on the usual square, so that the design has no say in how it's framed.
   tab = open_square()
@@ -81,7 +78,7 @@ test "a stroke that crosses rims is erased whole by a link of its chain, and one
   expect has_ink(tab, link)
   tab.click("Erase")
   drag_along(tab, [link])
-  expect saved_design(tab) == Design { layout } and not has_ink(tab, link)
+  expect saved_design(tab) == design_of(equal_pair) and not has_ink(tab, link)
   tab.click("Undo")
   settle(tab)
   expect saved_design(tab) == design and has_ink(tab, link) and tab.is_disabled("Undo")
@@ -132,8 +129,8 @@ test "a sweep goes by the depth as it is now, and not as it was when the sweep b
 }
 
 fn found_at(trails: [Trail], point: Point) -> Int? {
-  figures = trails.map(points => Figure.of(Stroke { points, ink: :rain, width: 3.5 }))
-  stroke_at(Frozen.of(figures), [circle(0.0, 0.0, 100.0)], point, 1.0)
+  scene = scene_of([circle(0.0, 0.0, 100.0)], trails, width: 3.5)
+  stroke_at(scene.figures, scene.rims, point, 1.0)
 }
 
 test "where strokes cross, the eraser takes the one on top" {
@@ -148,11 +145,11 @@ test "the eraser takes a thrown thread, but not where it's too faint to have bee
 }
 
 test "the eraser finds a reflection that's deep in a chain" {
-  figure = Figure.of(Stroke { points: [at(0.0, 40.0), at(0.0, 300.0)], ink: :rain, width: 3.5 })
   touching = [circle(-900.0, 0.0, 900.0), circle(900.0, 0.0, 900.0)]
+  figures = scene_of(touching, [[at(0.0, 40.0), at(0.0, 300.0)]], width: 3.5).figures
 
   // The 2,000th link is here, and it's over a pixel long.
-  expect stroke_at(Frozen.of([figure]), touching, at(0.45, 0.0), 1.0 / 300.0) == 0
+  expect stroke_at(figures, touching, at(0.45, 0.0), 1.0 / 300.0) == 0
 }
 
 test "wherever the screen shows a plain reflection, the eraser finds a stroke" (
@@ -162,22 +159,22 @@ test "wherever the screen shows a plain reflection, the eraser finds a stroke" (
 ) {
   set_time_limit(120s)
   var dice = random.new(seed)
-  figures = Frozen.of(List.filled_by(1 + Int(crowd) / 6, _ => {
+  trails: List<Trail> = List.filled_by(1 + Int(crowd) / 6, _ => {
     from = at(dice.float() - 0.5, dice.float() - 0.5) * 900.0
-    to = from + Point.around(dice.float()) * 400.0
-    Figure.of(Stroke { points: [from, to], ink: :rain, width: 3.5 })
-  }))
+    [from, from + Point.around(dice.float()) * 400.0]
+  })
 
   // The view is of a point where two rims touch.
   rims = wreath(8, 320.0) + wreath(4, 115.0)
   center = rims[0].center.halfway_to(rims[1].center)
   screen = Frame { center, scale: 0.8 * 1.02.powi(Int(zoom)), width: 1000.0, height: 800.0 }
-  var weaver = Weaver(Scene { figures, rims, frame: screen }, 3000)
-  curls = weaver.advance(Int.max_value())
+  scene = scene_of(rims, trails, frame: screen, width: 3.5)
+  curls = woven(scene, budget: 3000)
   for index in 0..curls.size by 40 {
     nib = curls[index].dashes[curls[index].dashes.size / 2].to
     if curls[index].size < 1024 or nib.radius < 0.2 { continue }
-    expect stroke_at(figures, rims, screen.to_square(nib.center), 1.0 / screen.scale) is not none
+    tap = screen.to_square(nib.center)
+    expect stroke_at(scene.figures, rims, tap, 1.0 / screen.scale) is not none
   }
 }
 
@@ -196,10 +193,8 @@ fn point_in_view(tab: BrowserTab, point: Point) {
 
 test "zoomed in on a thick reflection, a tap beside it erases nothing, and a tap on it does" {
   set_time_limit(120s)
-  var layout = Layout()
-  layout.add(Umbrella { rim: circle(0.0, 0.0, 200.0), hue: 0 })
-  drawn = Stroke { points: ring(circle(0.0, 0.0, 140.0)), ink: :mint, width: 8.0 }
-  tab = open_design(Design { layout, strokes: [Frozen.of(drawn)] })
+  drawn = ring(circle(0.0, 0.0, 140.0))
+  tab = open_design(design_of([circle(0.0, 0.0, 200.0)], [drawn], width: 8.0))
   tab.click("Pan")
   point_in_view(tab, at(202.0, 202.0))
   tab.pointer_down()
@@ -252,7 +247,7 @@ test "a tap takes a stroke just where it touches ink, to within a pixel, at any 
   middle = Point.around(dice.float()) * if dice.below(2) == 0 { 130.0 } else { 290.0 }
   half = Point.around(dice.float()) * 60.0
   (from, to) = (middle - half, middle + half)
-  figures = figures_of([Frozen.of(Stroke { points: [from, to], ink: :rain, width })])
+  figures = scene_of([rim], [[from, to]], width: width).figures
   for _ in 0..6 {
     // The tap is near the edge of the line or of its reflection, beside it or past an end.
     share = (dice.float() * 1.4 - 0.2).clamp(0.0, 1.0)

@@ -1,6 +1,8 @@
 import json
 import ./model { at, circle, specks_along }
 import ./patterns { Pattern }
+import ./samples { design_of }
+import ./stroke { Trail }
 
 // Most places are among the umbrellas, and a few are far off the square.
 data Place { x: i8, y: i8, is_far: Bool }
@@ -35,9 +37,8 @@ test "any drag, at any zoom, leaves a design that can be saved and read back" (
 // Drags an umbrella until its rim is this many pixels from another's, and returns the gap it's
 // left.
 fn gap_after_drag(pixels: F64, pixel: F64) -> F64 {
-  var layout = Layout()
-  for x in [0.0, 2000.0] { snap.open(edit layout, circle(x, 0.0, 100.0)) }
-  var drag = Gesture.begin(Design { layout }, Kit {}, Touch(at(2000.0, 0.0), pixel))
+  design = design_of([circle(0.0, 0.0, 100.0), circle(2000.0, 0.0, 100.0)])
+  var drag = Gesture.begin(design, Kit {}, Touch(at(2000.0, 0.0), pixel))
     else panic("the pen picks up an umbrella")
   drag.move_to(Touch(at(200.0 + pixels * pixel, 0.0), pixel))
   (drag.finish().layout.umbrellas[1].rim.center.x - 200.0) / pixel
@@ -55,14 +56,11 @@ test "a sweep erases every stroke that it crosses, and none that it stays well s
   slant: i8,
 ) {
   pixel = each(4.0, 1.0, 0.01)
-  strokes = posts.map(x => {
-    points = [at(F64(x), -400.0) * pixel, at(F64(x), 400.0) * pixel]
-    Frozen.of(Stroke { points, ink: :rain, width: pixel })
-  })
-
+  fence: List<Trail> = posts.map(x => [at(F64(x), -400.0) * pixel, at(F64(x), 400.0) * pixel])
+  design = design_of([], fence, width: pixel)
   start = Touch(at(-20.0, 0.0) * pixel, pixel)
-  var drag = Gesture.begin(Design { strokes }, Kit { tool: :eraser }, start)
-    else panic("the eraser works on the design")
+  var drag =
+    Gesture.begin(design, Kit { tool: :eraser }, start) else panic("the eraser works on the design")
   for x in moves.sorted() { drag.move_to(Touch(at(F64(x), F64(slant)) * pixel, pixel)) }
   end = F64(moves.max() else 0)
   left = drag.finish().strokes.map(stroke => (stroke.points[0].x / pixel).round())
@@ -75,11 +73,10 @@ test "a sweep erases only what it touches on the way that it went, to within a p
   arms: [(u8, u8); 2],
 ) {
   specks = List.filled_by(400, i => at(F64(i % 20 - 10), F64(i / 20 - 10)) * 2.0)
-  strokes =
-    specks.map(it => Frozen.of(Stroke { points: [it, it + at(0.1, 0.0)], ink: :rain, width: 0.6 }))
+  design = design_of([], specks.map(it => [it, it + at(0.1, 0.0)]), width: 0.6)
   ends = arms.map(((angle, length)) => Point.around(F64(angle) / 16.0) * F64(length % 40))
   path = [ends[0], Point {}, ends[1]]
-  var drag = Gesture.begin(Design { strokes }, Kit { tool: :eraser }, Touch(path[0], 1.0))
+  var drag = Gesture.begin(design, Kit { tool: :eraser }, Touch(path[0], 1.0))
     else panic("the eraser works on the design")
   for point in path[1..] { drag.move_to(Touch(point, 1.0)) }
   left = drag.finish().strokes.map(it => it.points[0])
@@ -90,8 +87,7 @@ test "a sweep erases only what it touches on the way that it went, to within a p
 }
 
 test "a sweep spares ink that's just inside a corner that it turns" {
-  points = [at(-11.0, -13.0), at(-11.1, -13.0)]
-  design = Design { strokes: [Frozen.of(Stroke { points, ink: :rain, width: 0.6 })] }
+  design = design_of([], [[at(-11.0, -13.0), at(-11.1, -13.0)]], width: 0.6)
   var drag = Gesture.begin(design, Kit { tool: :eraser }, Touch(at(-20.0, 0.0), 1.0))
     else panic("the eraser works on the design")
   for point in [at(0.0, 0.0), at(0.0, -30.0)] { drag.move_to(Touch(point, 1.0)) }
@@ -99,8 +95,8 @@ test "a sweep spares ink that's just inside a corner that it turns" {
 }
 
 test "a tap that trembles erases only the stroke on top" {
-  stroke = Frozen.of(Stroke { points: [at(0.0, -50.0), at(0.0, 50.0)], ink: :rain, width: 1.0 })
-  design = Design { strokes: [stroke, stroke] }
+  line: Trail = [at(0.0, -50.0), at(0.0, 50.0)]
+  design = design_of([], [line, line], width: 1.0)
   var drag = Gesture.begin(design, Kit { tool: :eraser }, Touch(Point {}, 1.0))
     else panic("the eraser works on the design")
   for y in [3.0, -4.0, 6.0] { drag.move_to(Touch(at(0.0, y), 1.0)) }

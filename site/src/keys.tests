@@ -1,9 +1,8 @@
 import test_tabs { css }
 import ./design { Design }
 import ./model { at }
-import ./square {
-  drag_along, has_ink, hold_along, open_square, point_to, saved_design, settle, two_rims,
-}
+import ./samples { two_rims }
+import ./square { drag_along, has_ink, hold_along, open_square, point_to, saved_design, settle }
 
 with test_tabs
 

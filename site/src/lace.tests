@@ -1,20 +1,18 @@
 // Page tests of how the dashes are put on the canvas.
 import test_tabs { BrowserTab, css }
 import ./design { Design }
-import ./layout { Layout, Umbrella }
 import ./model { at, reflected_along }
 import ./plane { Point }
-import ./square { change_elsewhere, has_ink, open_square, pixel_of, settle, two_rims }
+import ./samples { design_of, two_rims }
+import ./square { change_elsewhere, has_ink, open_square, pixel_of, settle }
 import ./stroke { Stroke }
 
 with test_tabs
 
 // The strokes arrive once the page is open, so that the ink that they throw isn't framed.
 fn open_with(strokes: [Stroke]) -> BrowserTab {
-  var layout = Layout()
-  for rim in two_rims { layout.add(Umbrella { rim, hue: 0 }) }
   tab = open_square()
-  change_elsewhere(tab, Design { layout, strokes: strokes.map(it => Frozen.of(it)) })
+  change_elsewhere(tab, Design { ..design_of(two_rims), strokes: strokes.map(it => Frozen.of(it)) })
   settle(tab)
   tab
 }

@@ -1,7 +1,8 @@
 import test_tabs { css, wait }
 import ./model { at }
 import ./patterns { Pattern }
-import ./square { drag_along, lace_of, open_design, open_square, saved_design, settle, tally }
+import ./samples { lace_of }
+import ./square { drag_along, open_design, open_square, saved_design, settle, tally }
 
 test "the screen's budget pays for all of every pattern's lace, in a laptop's window" {
   set_time_limit(120s)

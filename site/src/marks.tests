@@ -1,9 +1,8 @@
 // Page tests of arranging the umbrellas.
 import test_tabs { css }
 import ./model { at, circle }
-import ./square {
-  drag_along, has_ink, hold_along, open_square, pixel_of, saved_design, settle, two_rims,
-}
+import ./samples { two_rims }
+import ./square { drag_along, has_ink, hold_along, open_square, pixel_of, saved_design, settle }
 
 with test_tabs
 

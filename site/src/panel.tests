@@ -1,8 +1,7 @@
 import test_tabs { BrowserTab, css }
 import ./model { at, reflected_along }
-import ./square {
-  drag_along, has_ink, open_square, pixel_of, reload, saved_design, settle, tally, two_rims,
-}
+import ./samples { two_rims }
+import ./square { drag_along, has_ink, open_square, pixel_of, reload, saved_design, settle, tally }
 
 with test_tabs
 

@@ -1,5 +1,6 @@
 import test_tabs { css }
-import ./square { open_square, saved_design, two_rims }
+import ./samples { two_rims }
+import ./square { open_name, open_square, saved_design, settle }
 
 fn count_contacts(pattern: Pattern) -> Int { snap.contacts(pattern.design().layout).size }
 
@@ -21,8 +22,8 @@ test "a pattern is a new design, all in view, and leaves the last one as it was"
   rims = tab.bounding_boxes(css(".rim"))
   expect rims.size == 4
   expect rims.all(rim => stage.y < rim.y and rim.y + rim.height < stage.y + stage.height)
-  expect square.open_name(tab) == "Untitled" and tab.is_disabled("Undo")
+  expect open_name(tab) == "Untitled" and tab.is_disabled("Undo")
   tab.reload()
-  square.settle(tab)
+  settle(tab)
   expect saved_design(tab).layout.rims() == two_rims
 }

@@ -1,6 +1,6 @@
 import ./paper { Paper }
 import ./patterns { Pattern }
-import ./square { lace_of }
+import ./samples { lace_of }
 
 test "a poster's budget pays for all of every pattern's lace, on the largest paper" {
   set_time_limit(120s)

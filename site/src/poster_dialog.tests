@@ -1,15 +1,12 @@
 import test_tabs { BrowserTab, TestColor, TestFile, css, wait }
-import ./design { Design }
-import ./layout { Layout, Umbrella }
 import ./model { at, circle, reflected_along }
 import ./paper { Shape }
 import ./patterns { Pattern }
 import ./plane { Point }
 import ./png_file { Png, Rgb }
-import ./square {
-  drag_along, lace_of, open_design, open_square, pair_with, settle, step_depth, two_rims,
-}
-import ./stroke { Stroke, ring }
+import ./samples { design_of, lace_of, pair_with, two_rims }
+import ./square { drag_along, open_design, open_square, settle, step_depth }
+import ./stroke { ring }
 
 with test_tabs
 
@@ -93,10 +90,8 @@ fn is_filled_by_a_ring(tab: BrowserTab, canvas: Str) -> Bool {
 
 test "a ring that's thrown out is all in view at first, after Show all, and on a poster of any shape" {
   set_time_limit(120s)
-  var layout = Layout()
-  layout.add(Umbrella { rim: circle(0.0, 0.0, 200.0), hue: 0 })
-  bold = Stroke { points: ring(circle(0.0, 0.0, 100.0)), ink: :mint, width: 20.0 }
-  tab = open_design(Design { layout, strokes: [Frozen.of(bold)] })
+  drawn = ring(circle(0.0, 0.0, 100.0))
+  tab = open_design(design_of([circle(0.0, 0.0, 200.0)], [drawn], width: 20.0, ink: :mint))
   expect is_filled_by_a_ring(tab, "#lace")
   tab.click("Zoom in")
   settle(tab)

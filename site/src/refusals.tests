@@ -3,8 +3,8 @@ import json
 import test_tabs { BrowserTab, css, open_tab, wait }
 import ./design { Design }
 import ./model { at }
+import ./samples { design_of }
 import ./square { delete_named, drag_along, first_visit, open_named, reload, settle, shelve }
-import ./stroke { Stroke }
 
 with test_tabs
 
@@ -13,9 +13,9 @@ const notice = "This browser can't keep your changes."
 // The shelf holds Moth and, below it, Other, with one stroke each. Moth is open.
 fn open_shelf_of_two() -> BrowserTab {
   tab = first_visit()
-  stroke = Stroke { points: [at(-500.0, 100.0), at(500.0, 100.0)], ink: :mint, width: 3.5 }
-  shelve(tab, "moth", "Moth", 2, Design { strokes: [Frozen.of(stroke)] })
-  shelve(tab, "other", "Other", 1, Design { strokes: [Frozen.of(stroke)] })
+  design = design_of([], [[at(-500.0, 100.0), at(500.0, 100.0)]])
+  shelve(tab, "moth", "Moth", 2, design)
+  shelve(tab, "other", "Other", 1, design)
   reload(tab)
   tab
 }

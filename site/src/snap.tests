@@ -1,16 +1,11 @@
 import ./model { at, circle }
 import ./neck { deepest_among }
+import ./samples { crowd_of }
 import ./shapes
-
-fn layout_of(rims: [Circle]) -> Layout {
-  var layout = Layout()
-  for rim in rims { open(edit layout, rim) }
-  layout
-}
 
 // The second umbrella touches the first when its center is 150 from the origin.
 fn pair() -> Layout {
-  layout_of([circle(0.0, 0.0, 100.0), circle(400.0, 0.0, 50.0)])
+  crowd_of([circle(0.0, 0.0, 100.0), circle(400.0, 0.0, 50.0)])
 }
 
 fn moved_to(x: F64) -> F64 {
@@ -28,7 +23,7 @@ expect moved_to(-40.0) == -150.0
 expect moved_to(1e9) == 400.0
 
 test "an umbrella snaps to two others at once" {
-  var layout = layout_of([
+  var layout = crowd_of([
     circle(-90.0, 0.0, 80.0),
     circle(90.0, 0.0, 80.0),
     circle(0.0, 500.0, 70.0),
@@ -41,14 +36,14 @@ test "an umbrella snaps to two others at once" {
 }
 
 test "an umbrella that's pushed into its nook stays exactly where it was" {
-  var layout = layout_of(shapes.wreath(5, 318.0))
+  var layout = crowd_of(shapes.wreath(5, 318.0))
   before = copy layout
   move(edit layout, 0, at(10.0, -290.0), 12.0)
   expect layout == before
 }
 
 test "a rim that snaps back to its neighbor leaves the umbrella exactly as it was" {
-  var layout = layout_of(shapes.wreath(5, 318.0))
+  var layout = crowd_of(shapes.wreath(5, 318.0))
   before = copy layout
   resize(edit layout, 0, layout.umbrellas[0].rim.grown_by(-5.0), 12.0)
   expect layout == before
@@ -58,7 +53,7 @@ test "no small tug on an umbrella in a crowd makes a change that's too slight to
   crowd: [(i8, i8, u8); 5],
   tug: (i8, i8),
 ) {
-  before = layout_of(crowd.map(((a, b, r)) => circle(F64(a), F64(b), 24.0 + F64(r) / 3.0)))
+  before = crowd_of(crowd.map(((a, b, r)) => circle(F64(a), F64(b), 24.0 + F64(r) / 3.0)))
   shift = at(F64(tug.0), F64(tug.1)) / 8.0
   for index, rim in before.rims() {
     var moved = copy before, resized = copy before
@@ -112,7 +107,7 @@ test "rims that are snapped together never overlap by enough to cut their chains
   crowd: [(i8, i8, u8); 8],
 ) {
   corner = each(0.0, 15_000.0)
-  var layout = layout_of(
+  var layout = crowd_of(
     crowd.map(((x, y, r)) => circle(corner + F64(x), F64(y) - corner, 24.0 + F64(r) * 3.43))
   )
   for index, (x, y, _) in crowd {
@@ -127,7 +122,7 @@ test "a drag always ends in a free place, and no free place is much nearer" (
   x: i8,
   y: i8,
 ) {
-  var layout = layout_of(crowd.map(((a, b, r)) => circle(F64(a), F64(b), 24.0 + F64(r) / 4.0)))
+  var layout = crowd_of(crowd.map(((a, b, r)) => circle(F64(a), F64(b), 24.0 + F64(r) / 4.0)))
   expect layout.umbrellas.size == 5
   wanted = at(F64(x), F64(y))
   move(edit layout, 0, wanted, 12.0)
@@ -147,7 +142,7 @@ test "an umbrella snaps to two others at once, however far out on the square the
   [a, b, c] = [radii.0, radii.1, radii.2].map(r => 24.0 + F64(r) * 3.43)[..] else panic("three")
   (corner, along) = (at(17_000.0, -17_000.0), Point.around(F64(angle) / 256.0))
   contact = corner + along * a
-  var layout = layout_of([
+  var layout = crowd_of([
     Circle { center: corner, radius: a },
     Circle { center: contact + along * b, radius: b },
     circle(0.0, 0.0, c),

@@ -2,29 +2,14 @@
 import json
 import test_tabs { BrowserTab, becomes_true, css, open_blank_tab, role, wait }
 import ./design { Design }
-import ./frame { Frame }
-import ./layout { Layout, Umbrella }
-import ./model { at, circle }
+import ./model { at }
 import ./names { Name }
-import ./plane { Circle, Point }
+import ./plane { Point }
+import ./samples { design_of, two_rims }
 import ./shelf { Entry }
-import ./stroke { Stroke, figures_of, ring }
-import ./weaver { Curl, Scene, Weaver }
-
-// The page opens with these in view, so it shows from -500 to 500 across, and a little more.
-pub const two_rims: List<Circle> = [circle(-300.0, 0.0, 200.0), circle(350.0, 0.0, 150.0)]
 
 pub fn open_square(browser: Str = "tab") -> BrowserTab {
-  var layout = Layout()
-  for i, rim in two_rims { layout.add(Umbrella { rim, hue: 100 * i }) }
-  open_design(Design { layout }, browser: browser)
-}
-
-// Two equal umbrellas that touch at the origin, and a ring.
-pub fn pair_with(drawn: Circle) -> Design {
-  var layout = Layout()
-  for x in [-200.0, 200.0] { layout.add(Umbrella { rim: circle(x, 0.0, 200.0), hue: 0 }) }
-  Design { layout, strokes: [Frozen.of(Stroke { points: ring(drawn), ink: :mint, width: 3.5 })] }
+  open_design(design_of(two_rims), browser: browser)
 }
 
 // The design is the only one on the shelf, as "My design".
@@ -115,14 +100,6 @@ pub fn open_name(tab: BrowserTab) -> Text { tab.texts(css("#name")).join("") }
 pub fn pick_pattern(tab: BrowserTab, label: Str) {
   tab.click("Patterns")
   tab.click(role(:menuitem, label))
-}
-
-// The copies that a budget pays for, in a picture of this size that shows the whole design.
-pub fn lace_of(design: Design, width: F64, height: F64, budget: Size) -> List<Curl> {
-  frame = Frame.round(design.bounds(), width, height)
-  scene = Scene { figures: figures_of(design.strokes), rims: design.layout.rims(), frame }
-  var weaver = Weaver(scene, budget)
-  weaver.advance(Int.max_value())
 }
 
 pub fn tally(tab: BrowserTab) -> Text { tab.texts(css("#tally")).join("") }

@@ -2,9 +2,10 @@
 import test_tabs { BrowserTab, css, wait }
 import ./design { Design }
 import ./model { at, reflected_along }
+import ./samples { two_rims }
 import ./square {
-  drag_along, has_ink, hold_along, open_square, point_to, pixel_of, saved_design, settle, tally,
-  two_rims,
+  change_elsewhere, drag_along, has_ink, hold_along, open_square, pixel_of, point_to, saved_design,
+  settle, tally,
 }
 
 with test_tabs
@@ -184,7 +185,7 @@ test "Escape, Undo or another tab's change drops a long stroke, which a pinch do
   tab = open_square()
   draw_with_a_finger(tab, 100.0)
   match each("escape", "ctrl+z", "another tab") {
-    "another tab" => square.change_elsewhere(tab, Design {})
+    "another tab" => change_elsewhere(tab, Design {})
     key => tab.press(key)
   }
 

@@ -2,7 +2,11 @@
 import json
 import test_tabs { css, open_blank_tab }
 import ./model { at }
-import ./square { drag_along, has_ink, open_square, saved_design, settle, tally, two_rims }
+import ./samples { two_rims }
+import ./square {
+  change_elsewhere, drag_along, has_ink, hold_along, open_square, point_to, saved_design, settle,
+  stored_entry, tally,
+}
 
 with test_tabs
 
@@ -60,9 +64,9 @@ test "selecting an umbrella isn't a step, and undoing its arrival leaves nothing
 test "another tab's change ends a drag here, and can't be undone from here" {
   tab = open_square()
   drag_along(tab, [at(20.0, -100.0), at(20.0, 100.0)])
-  square.hold_along(tab, [at(350.0, 0.0), at(350.0, 100.0)])
-  square.change_elsewhere(tab, Design {})
-  square.point_to(tab, at(350.0, 200.0))
+  hold_along(tab, [at(350.0, 0.0), at(350.0, 100.0)])
+  change_elsewhere(tab, Design {})
+  point_to(tab, at(350.0, 200.0))
   tab.pointer_up()
   settle(tab)
   expect saved_design(tab) == Design {} and tab.count(css(".rim")) == 0
@@ -73,7 +77,7 @@ test "another tab's change ends a drag here, and can't be undone from here" {
 test "each change is kept where a crash can't take it" {
   tab = open_square()
   drag_along(tab, [at(20.0, -100.0), at(20.0, 100.0)])
-  expect square.stored_entry(tab, "designs/earlier")?.strokes.size == 1
+  expect stored_entry(tab, "designs/earlier")?.strokes.size == 1
 }
 
 test "a design that an earlier version saved is opened and carried on" {

@@ -1,12 +1,9 @@
 import test_tabs { BrowserTab, TestColor, becomes_true, css, wait }
-import ./layout { Layout, Umbrella }
 import ./model { at, circle }
 import ./patterns { Pattern }
 import ./plane { Point }
-import ./square {
-  open_design, open_name, open_square, pair_with, reload, shelve, step_depth, two_rims,
-}
-import ./stroke { Stroke }
+import ./samples { design_of, pair_with, two_rims }
+import ./square { open_design, open_name, open_square, reload, shelve, step_depth }
 
 with test_tabs
 
@@ -21,11 +18,9 @@ fn color_of(tab: BrowserTab, id: Str, point: Point) -> TestColor {
 }
 
 test "each picture shows its own design with its lace, and follows another tab's change" {
-  var layout = Layout()
-  for rim in two_rims { layout.add(Umbrella { rim, hue: 0 }) }
-  line = Stroke { points: [at(20.0, -100.0), at(20.0, 100.0)], ink: :mint, width: 60.0 }
+  inked = design_of(two_rims, [[at(20.0, -100.0), at(20.0, 100.0)]], width: 60.0, ink: :mint)
   tab = open_square()
-  shelve(tab, "inked", "Inked", 5, Design { layout, strokes: [Frozen.of(line)] })
+  shelve(tab, "inked", "Inked", 5, inked)
   tab.click("My designs")
   wait(1s)
   for point in [at(20.0, 0.0), at(-175.0, 0.0)] {
@@ -35,7 +30,7 @@ test "each picture shows its own design with its lace, and follows another tab's
   canopy = color_of(tab, "earlier", at(-380.0, 20.0))
   expect canopy.r > canopy.b and color_of(tab, "inked", at(20.0, 300.0)).g < 70
 
-  shelve(tab, "inked", "Inked", 6, Design { layout })
+  shelve(tab, "inked", "Inked", 6, design_of(two_rims))
   wait(1s)
   expect color_of(tab, "inked", at(20.0, 0.0)).g < 70
 }

@@ -1,13 +1,11 @@
 import ./model {
   Turns, at, circle, longer_side, path_of, reflected_along, three_rims, without_repeats,
 }
+import ./samples { whole_square }
 import ./stroke { Stroke, Trail }
 
-// The origin of the square is at the pixel (500, 400).
-const picture = Frame { center: Point {}, scale: 1.0, width: 1000.0, height: 800.0 }
-
 fn traced(take points: Trail, route: Route, throws: Route = Route.direct()) -> List<Dash> {
-  trace(Figure.of(Stroke { points, ink: :rain, width: 8.0 }), route, throws, picture)
+  trace(Figure.of(Stroke { points, ink: :rain, width: 8.0 }), route, throws, whole_square)
 }
 
 fn in_unit_mirror(take points: Trail) -> List<Dash> {
@@ -32,7 +30,7 @@ test "a straight line that misses the center becomes an arc of a circle through 
   expect dashes[dashes.size - 1].to.center == at(525.0, 425.0)
   expect count_breaks(dashes) == 0
   expect dashes.all(dash => middle(dash).distance_to(at(525.0, 400.0)).is_near(25.0, 0.25))
-  expect visible_size(dashes, picture) == 50.0
+  expect visible_size(dashes, whole_square) == 50.0
 
   // The ends are shrunk to an eighth, and so is the line's width there.
   expect dashes[0].from.radius.is_near(0.5, 1e-9)
@@ -98,7 +96,7 @@ expect in_unit_mirror([at(0.0, 0.0), at(0.0, 0.0)]).is_empty()
 
 test "a copy's size leaves out what's off the picture" {
   dashes = traced([at(400.0, 0.0), at(9000.0, 0.0)], Route.direct())
-  expect visible_size(dashes, picture) == 104.0
+  expect visible_size(dashes, whole_square) == 104.0
   expect traced([at(600.0, 0.0), at(9000.0, 0.0)], Route.direct()).is_empty()
 }
 
@@ -107,12 +105,12 @@ test "a copy that slants off the picture is measured only as far as its edge sho
   (inside, outside) = (at(0.0, 399.0), at(45.0, 415.0))
   leaving: List<Trail> = [[inside, outside], [outside, inside]]
   dashes = traced(leaving[each(0..2)], Route.direct())
-  expect visible_size(dashes, picture).is_near(14.0625, 1e-9)
+  expect visible_size(dashes, whole_square).is_near(14.0625, 1e-9)
 }
 
 test "a dash that cuts a corner is measured between two edges, and one that misses isn't drawn" {
   cutting = traced([at(485.0, 415.0), at(515.0, 385.0)], Route.direct())
-  expect visible_size(cutting, picture).is_near(8.0, 1e-9)
+  expect visible_size(cutting, whole_square).is_near(8.0, 1e-9)
   expect traced([at(490.0, 420.0), at(520.0, 390.0)], Route.direct()).is_empty()
 }
 
@@ -131,7 +129,7 @@ test "at any edge or corner, a copy's size is that of the points from which its 
     if max(beyond.x, beyond.y) <= 4.0 { by_square_nib.push(point) }
   }
 
-  size = visible_size(traced([from, to], Route.direct()), picture)
+  size = visible_size(traced([from, to], Route.direct()), whole_square)
   expect longer_side(by_round_nib) - 1e-9 <= size <= longer_side(by_square_nib) + 0.17
 }
 
@@ -165,7 +163,7 @@ test "a stroke through or near any pole is drawn all along its true image, and n
   var images = List<Point>()
   for step in 0..=333 {
     point = from + (to - from) * (F64(step) / 333.0)
-    images.push(picture.to_pixel(reflected_along(point, turns, three_rims)))
+    images.push(whole_square.to_pixel(reflected_along(point, turns, three_rims)))
   }
 
   for image in images {
@@ -177,7 +175,7 @@ test "a stroke through or near any pole is drawn all along its true image, and n
     expect distance_to_curve(middle(dash), images[0], images[200], images[333]) <= 0.26
 
     // The rest of that circle is the image of the line beyond the stroke's ends.
-    source = reflected_along(picture.to_square(dash.to.center), turns.reversed(), three_rims)
+    source = reflected_along(whole_square.to_square(dash.to.center), turns.reversed(), three_rims)
     expect source.distance_to_segment(from, to) < 1e-3
   }
 }
@@ -195,7 +193,7 @@ test "a stroke that starts at a center, or has its middle there, is drawn wherev
   rims = [circle(0.0, 0.0, 100.0)]
   route = Route.through(rims, 0)
   center = reflected_along(to / (1.0 + F64(along) / 32.0), [0], rims)
-  view = Frame { ..picture, center, scale: 0.5 * 1.025.powi(Int(zoom)) }
+  view = Frame { ..whole_square, center, scale: 0.5 * 1.025.powi(Int(zoom)) }
   dashes = trace(Figure.of(Stroke { points, ink: :rain, width: 100.0 }), route, route, view)
   expect dashes.any(it => at(500.0, 400.0).distance_to_segment(it.from.center, it.to.center) < 0.26)
 }
@@ -207,7 +205,7 @@ test "a slight wiggle is followed where it's magnified, even at the greatest zoo
   figure = Figure.of(Stroke { points, ink: :rain, width: 8.0 })
   rims = [circle(0.0, 0.0, 100.0)]
   route = Route.through(rims, 0)
-  view = Frame { ..picture, center: at(2000.0, 0.0), scale }
+  view = Frame { ..whole_square, center: at(2000.0, 0.0), scale }
   dashes = trace(figure, route, route, view)
   for corner in path_of(figure.span) {
     image = view.to_pixel(reflected_along(corner, [0], rims))

@@ -1,27 +1,20 @@
 // Tests of which ink wears out, and of the ink beside it that mustn't.
 import ./eraser { stroke_at }
 import ./frame { Frame }
-import ./layout { Layout }
 import ./model { Speck, at, circle, path_of, reflected_along, specks_along, turns_of }
 import ./plane { Circle, Point }
+import ./samples { crowd_of, equal_pair, scene_of, whole_square, woven }
 import ./snap
-import ./stroke { Figure, Stroke, Trail }
+import ./stroke { Trail }
 import ./trace { Dash }
-import ./weaver { Curl, Scene, Weaver }
+import ./weaver { Curl }
 
-const picture = Frame { center: Point {}, scale: 1.0, width: 1000.0, height: 800.0 }
-
-// These touch at the origin, and the stroke runs through there from pavement to pavement.
-const touching = [circle(-200.0, 0.0, 200.0), circle(200.0, 0.0, 200.0)]
+// This runs from pavement to pavement, through the point where the equal pair touch.
 const crossing: Trail = [at(-100.0, -300.0), at(100.0, 300.0)]
 
-fn scene_of(points: Trail, rims: [Circle], width: F64 = 3.5, frame: Frame = picture) -> Scene {
-  Scene { figures: Frozen.of([Figure.of(Stroke { points, ink: :rain, width })]), rims, frame }
-}
-
-fn woven(scene: Scene, budget: Size = 200_000) -> List<Curl> {
-  var weaver = Weaver(scene, budget)
-  weaver.advance(Int.max_value())
+// The copies of one stroke that the screen's budget pays for.
+fn copies_in_pair(points: Trail, width: F64 = 3.5, frame: Frame = whole_square) -> List<Curl> {
+  woven(scene_of(equal_pair, [points], frame: frame, width: width), budget: 200_000)
 }
 
 // A dash may stray from the true curve by a quarter of a pixel.
@@ -30,23 +23,23 @@ fn passes(dash: Dash, pixel: Point) -> Bool {
 }
 
 test "a stroke that crosses a point of contact has the chains of its ends on the pavement" {
-  curls = woven(scene_of(crossing, touching))
+  curls = copies_in_pair(crossing)
   for (depth, end) in [(4, at(46.7, 6.7)), (6, at(32.0, 3.1)), (10, at(19.5, 1.1))] {
     dashes = curls.filter(it => it.route.depth == depth).flat_map(it => it.dashes)
     for side in [1.0, -1.0] {
-      expect dashes.any(it => passes(it, picture.to_pixel(end * side)))
+      expect dashes.any(it => passes(it, whole_square.to_pixel(end * side)))
     }
   }
 }
 
 test "each copy of that stroke's end, drawn alone, is in the whole stroke's, as wide and as strong" {
   width = each(3.5, 40.0)
-  alone = woven(scene_of([at(50.0, 150.0), at(100.0, 300.0)], touching, width: width))
-  whole = woven(scene_of(crossing, touching, width: width)).filter(it => it.route.depth < 40)
+  alone = copies_in_pair([at(50.0, 150.0), at(100.0, 300.0)], width: width)
+  whole = copies_in_pair(crossing, width: width).filter(it => it.route.depth < 40)
   expect alone.size == 55
   for curl in alone {
-    turns = turns_of(curl.route, touching)
-    dashes = whole.filter(it => turns_of(it.route, touching) == turns).flat_map(it => it.dashes)
+    turns = turns_of(curl.route, equal_pair)
+    dashes = whole.filter(it => turns_of(it.route, equal_pair) == turns).flat_map(it => it.dashes)
 
     // The two are cut into different dashes, whose tapers are straight.
     for nib in curl.dashes.flat_map(it => [it.from, it.to]) {
@@ -58,7 +51,8 @@ test "each copy of that stroke's end, drawn alone, is in the whole stroke's, as 
 }
 
 test "the eraser finds that stroke by a link of its chain" {
-  expect stroke_at(scene_of(crossing, touching).figures, touching, at(46.7, 6.7), 1.0) == 0
+  figures = scene_of(equal_pair, [crossing], width: 3.5).figures
+  expect stroke_at(figures, equal_pair, at(46.7, 6.7), 1.0) == 0
 }
 
 fn followed(take speck: Speck, turns: [Int], rims: [Circle]) -> Speck {
@@ -85,29 +79,27 @@ test "each speck of ink is drawn as its own throws leave it, whatever the rest o
   thickness: u8,
 ) {
   set_time_limit(120s)
-  var layout = Layout()
-  for (x, y, r) in crowd {
-    snap.open(edit layout, circle(F64(x) / 2.0, F64(y) / 2.0, 40.0 + F64(r) / 2.0))
-  }
+  layout =
+    crowd_of(crowd.map(((x, y, r)) => circle(F64(x) / 2.0, F64(y) / 2.0, 40.0 + F64(r) / 2.0)))
 
   // The stroke runs over a point of contact, or beside it, and then turns a corner.
   rims = layout.rims()
   contact = (snap.contacts(layout).first()?.point else Point {}) + at(F64(miss) / 8.0, 0.0)
   [way, onward] = ends.map(((x, y)) => at(F64(x) + 0.137, F64(y) - 0.291))[..] else panic("two")
   width = 0.5 + F64(thickness) / 8.0
-  scene = scene_of([contact + way, contact - way, contact + onward * 2.0], rims, width: width)
+  scene = scene_of(rims, [[contact + way, contact - way, contact + onward * 2.0]], width: width)
   specks = specks_along(path_of(scene.figures.value[0].span), 100)
 
   for curl in woven(scene, budget: 2000).filter(it => it.route.depth <= 8) {
     turns = turns_of(curl.route, rims)
     for speck in specks.map(it => followed(it, turns, rims)) {
-      pixel = picture.to_pixel(speck.point)
-      if speck.radius(width) < 0.03 or not picture.has_pixel(pixel) { continue }
+      pixel = whole_square.to_pixel(speck.point)
+      if speck.radius(width) < 0.03 or not whole_square.has_pixel(pixel) { continue }
       expect curl.dashes.any(dash => passes(dash, pixel))
     }
 
     for nib in curl.dashes.flat_map(it => [it.from, it.to]) {
-      point = reflected_along(picture.to_square(nib.center), turns.reversed(), rims)
+      point = reflected_along(whole_square.to_square(nib.center), turns.reversed(), rims)
       if grazes(point, turns[..min(turns.size, 4)], rims) { continue }
       radius = followed(Speck { point }, turns, rims).radius(width)
       expect nib.radius.is_near(radius, radius * 1e-3)
@@ -116,8 +108,8 @@ test "each speck of ink is drawn as its own throws leave it, whatever the rest o
 }
 
 test "a copy has no gap where its stroke crosses a rim, and one where ink is gone" {
-  wide = Frame { ..picture, width: 4000.0, height: 4000.0 }
-  curls = woven(scene_of(crossing, touching, frame: wide))
+  wide = Frame { ..whole_square, width: 4000.0, height: 4000.0 }
+  curls = copies_in_pair(crossing, frame: wide)
   for depth in 1..=12 {
     links = curls.filter(it => it.route.depth == depth)
     expect links.size == 2
@@ -133,7 +125,7 @@ test "a copy has no gap where its stroke crosses a rim, and one where ink is gon
 }
 
 test "ink that's under an umbrella beside a point of contact is gone at the fourth throw" {
-  curls = woven(scene_of([at(-5.0, 0.0), at(-1.0, 0.0)], touching))
-  thrown = curls.map(it => turns_of(it.route, touching)).filter(turns => turns[0] == 0)
+  curls = copies_in_pair([at(-5.0, 0.0), at(-1.0, 0.0)])
+  thrown = curls.map(it => turns_of(it.route, equal_pair)).filter(turns => turns[0] == 0)
   expect thrown.sorted() == [[0], [0, 1], [0, 1, 0]]
 }

@@ -1,6 +1,7 @@
 import test_tabs { css }
 import ./model { at }
-import ./square { drag_along, has_ink, open_square, pixel_of, saved_design, settle, two_rims }
+import ./samples { two_rims }
+import ./square { drag_along, has_ink, open_square, pixel_of, saved_design, settle }
 
 with test_tabs
 

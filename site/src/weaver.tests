@@ -1,27 +1,14 @@
 import ./census { Counted, census_of }
 import ./depth { Level }
-import ./layout { Layout }
 import ./model {
   Speck, at, circle, longer_side, path_of, reflected, reflected_along, three_rims, turns_of,
 }
 import ./patterns { Pattern }
 import ./plane { Bounds, Point }
+import ./samples { crowd_of, scene_of, whole_square, woven }
 import ./shapes { wreath }
 import ./snap
 import ./stroke { Stroke, Trail, ring }
-
-const whole_square = Frame { center: Point {}, scale: 1.0, width: 1000.0, height: 800.0 }
-
-fn scene_of(trails: [Trail], take rims: List<Circle>, picture: Frame = whole_square) -> Scene {
-  figures = trails.map(points => Figure.of(Stroke { points, ink: :rain, width: 0.01 }))
-  Scene { figures: Frozen.of(figures), rims, frame: picture }
-}
-
-fn woven(scene: Scene, budget: Size = 1_000_000, effort: Int = 500) -> List<Curl> {
-  var weaver = Weaver(scene, budget), curls = List<Curl>()
-  while not weaver.is_done() { curls.append(weaver.advance(effort)) }
-  curls
-}
 
 fn names(curls: [Curl], rims: [Circle] = three_rims) -> List<(Int, List<Int>)> {
   curls.map(it => (it.figure, turns_of(it.route, rims)))
@@ -63,7 +50,7 @@ const lines: List<Trail> = [
 ]
 
 test "a single umbrella makes a single copy" {
-  curls = woven(scene_of([[at(200.0, -200.0), at(200.0, 200.0)]], [circle(0.0, 0.0, 100.0)]))
+  curls = woven(scene_of([circle(0.0, 0.0, 100.0)], [[at(200.0, -200.0), at(200.0, 200.0)]]))
   expect names(curls, rims: [circle(0.0, 0.0, 100.0)]) == [(0, [0])]
   expect F64(curls[0].size) == 50.0 * steps_per_pixel
 }
@@ -76,6 +63,7 @@ test "a thick copy is drawn even if only its edge is in view" {
     figures: Frozen.of([Figure.of(thick), Figure.of(thin)]),
     rims: [circle(0.0, 0.0, 100.0)],
     frame: Frame { ..whole_square, center: at(101.5, 0.0), scale: 10.0 },
+    depth: :all,
   }
 
   expect names(woven(scene), rims: scene.rims) == [(0, [0])]
@@ -84,12 +72,12 @@ test "a thick copy is drawn even if only its edge is in view" {
 test "a hairline copy is drawn even if only its edge is in view" {
   // The copy runs along x = 50, and is never thinner than 0.6 pixels. The view starts at 50.2.
   picture = Frame { ..whole_square, center: at(550.2, 0.0) }
-  scene = scene_of([[at(200.0, -0.5), at(200.0, 0.5)]], [circle(0.0, 0.0, 100.0)], picture)
+  scene = scene_of([circle(0.0, 0.0, 100.0)], [[at(200.0, -0.5), at(200.0, 0.5)]], frame: picture)
   expect woven(scene).size == 1
 }
 
-expect woven(scene_of(lines, [])).is_empty()
-expect woven(scene_of([], three_rims)).is_empty()
+expect woven(scene_of([], lines)).is_empty()
+expect woven(scene_of(three_rims, [])).is_empty()
 
 test "any budget goes to the copies that a search of every route finds to be the largest in view" {
   pictures = [
@@ -99,7 +87,7 @@ test "any budget goes to the copies that a search of every route finds to be the
   ]
 
   picture = pictures[each(0..3)]
-  curls = woven(scene_of(lines, three_rims, picture), budget: each(60, 200, 1_000_000))
+  curls = woven(scene_of(three_rims, lines, frame: picture), budget: each(60, 200, 1_000_000))
   drawn = Set.of(names(curls))
   expect drawn.size == curls.size
   smallest = visible_size(curls[curls.size - 1].dashes, picture)
@@ -120,14 +108,14 @@ test "each copy's place in the order is its true size, even for strokes under um
   ends: [(i8, i8); 3],
 ) {
   points = ends.map(((x, y)) => at(F64(x) * 2.0, F64(y) * 2.0))
-  for curl in woven(scene_of([points], three_rims), budget: 3000) {
+  for curl in woven(scene_of(three_rims, [points]), budget: 3000) {
     size = visible_size(curl.dashes, whole_square)
     expect (F64(curl.size) / steps_per_pixel).is_near(size, 0.01)
   }
 }
 
 test "a small budget draws the start of what a large one does, however the work is divided" {
-  scene = scene_of([ring(circle(10.0, 75.0, 15.0))] + lines, three_rims)
+  scene = scene_of(three_rims, [ring(circle(10.0, 75.0, 15.0))] + lines)
   everything = woven(scene)
   few = woven(scene, budget: 300, effort: each(1, 100_000))
   expect names(few) == names(everything[..few.size])
@@ -136,7 +124,7 @@ test "a small budget draws the start of what a large one does, however the work 
 }
 
 test "the budget is spent to its last dash" {
-  scene = scene_of(lines, three_rims)
+  scene = scene_of(three_rims, lines)
   cost = woven(scene)[..20].sum(it => it.dashes.size)
   expect woven(scene, budget: cost).size == 20 and woven(scene, budget: cost - 1).size == 19
 }
@@ -144,7 +132,7 @@ test "the budget is spent to its last dash" {
 test "a chain runs on toward the point where two rims touch, until it's too small to see" {
   touching = [circle(-100.0, 0.0, 100.0), circle(100.0, 0.0, 100.0)]
   picture = Frame { ..whole_square, scale: 100.0 }
-  curls = woven(scene_of([[at(0.0, 20.0), at(0.0, 100.0)]], touching, picture))
+  curls = woven(scene_of(touching, [[at(0.0, 20.0), at(0.0, 100.0)]], frame: picture))
 
   // The nth link is about 100 / n from that point, so the 20th is the first in view on each side.
   // It measures 40,000 / n² pixels, so the 516th is the last that's over 0.15.
@@ -161,7 +149,7 @@ test "the greatest zoom on the point where two large rims touch is full of lace"
   set_time_limit(120s)
   touching = [circle(-900.0, 0.0, 900.0), circle(900.0, 0.0, 900.0)]
   picture = Frame { ..whole_square, scale: 300.0 }
-  curls = woven(scene_of([[at(0.0, 40.0), at(0.0, 300.0)]], touching, picture))
+  curls = woven(scene_of(touching, [[at(0.0, 40.0), at(0.0, 300.0)]], frame: picture))
 
   // The nth link is about 270,000 / n pixels from that point, and measures 5,265,000 / n². The tip
   // of the 539th just shows, the 540th measures 18 pixels, and the 5,924th is the last over 0.15.
@@ -170,9 +158,8 @@ test "the greatest zoom on the point where two large rims touch is full of lace"
 
 // A stroke runs down the crack between two equal umbrellas, from `near` to five times as far.
 fn thick_chain(radius: F64, near: F64, width: F64, picture: Frame) -> Scene {
-  stroke = Stroke { points: [at(0.0, near), at(0.0, 5.0 * near)], ink: :rain, width }
   rims = [circle(-radius, 0.0, radius), circle(radius, 0.0, radius)]
-  Scene { figures: Frozen.of([Figure.of(stroke)]), rims, frame: picture }
+  scene_of(rims, [[at(0.0, near), at(0.0, 5.0 * near)]], frame: picture, width: width)
 }
 
 test "thick links deep in a chain are drawn where only their edges are in view" {
@@ -207,13 +194,14 @@ test "a chain ends at 100,000 links, or at 2,000 where rounding has let the rims
   (overlap, links) = [(0.0, 100_000), (1e-6, 2000)][each(0..2)]
   rims = [circle(-48.0, 0.0, 48.0), circle(48.0 - overlap, 0.0, 48.0)]
   picture = Frame { ..whole_square, scale: 2000.0, width: 100.0, height: 100.0 }
-  curls = woven(scene_of([[at(0.0, -50.0), at(0.0, 50.0)]], rims, picture), budget: 10_000_000)
+  curls =
+    woven(scene_of(rims, [[at(0.0, -50.0), at(0.0, 50.0)]], frame: picture), budget: 10_000_000)
   expect curls.map(it => it.route.depth).max() == links
 }
 
 // The umbrella shrinks a short line at this distance to a quarter of its length.
 fn count_copies(length: F64) -> Int {
-  woven(scene_of([[at(200.0, 0.0), at(200.0, length)]], [circle(0.0, 0.0, 100.0)])).size
+  woven(scene_of([circle(0.0, 0.0, 100.0)], [[at(200.0, 0.0), at(200.0, length)]])).size
 }
 
 // The least copy that's drawn measures 0.15 pixels.
@@ -263,14 +251,15 @@ test "no larger copy is missed among the umbrellas of a pattern" {
   rims = Pattern.all[each(0..Pattern.all.size)].design().layout.rims()
   bent: Trail = [at(-420.0, -470.0), at(10.0, -560.0), at(430.0, -480.0)]
   across: Trail = [at(-33.0, 121.0), at(47.0, 113.0)]
-  scene = scene_of([bent, across], rims, Frame { ..whole_square, width: 1300.0, height: 1200.0 })
+  scene =
+    scene_of(rims, [bent, across], frame: Frame { ..whole_square, width: 1300.0, height: 1200.0 })
   expect checked_by_census(scene, each(2000, 8000), 4).size > 30
 }
 
 test "each of twelve umbrellas is reflected in each of the others" {
   set_time_limit(120s)
   picture = Frame { ..whole_square, scale: 20.0, width: 16_000.0, height: 16_000.0 }
-  scene = scene_of([[at(-210.0, -20.0), at(200.0, 60.0)]], wreath(12, 300.0), picture)
+  scene = scene_of(wreath(12, 300.0), [[at(-210.0, -20.0), at(200.0, 60.0)]], frame: picture)
   needed = checked_by_census(scene, 20_000, 3)
   expect needed.count(it => it.turns.size == 2) == 12 * 11
   expect Set.of(needed.filter(it => it.turns.size == 3).map(it => it.turns[0])).size == 12
@@ -287,7 +276,7 @@ test "ink that's thrown out once, twice or three times is reflected into every p
     [at(-5.0, -9.0), at(7.0, 11.0)],
   ]
 
-  scene = scene_of(thrown, three_rims, Frame {
+  scene = scene_of(three_rims, thrown, frame: Frame {
     ..whole_square,
     scale: 8.0,
     width: 4000.0,
@@ -308,36 +297,30 @@ test "no larger copy is missed in any crowd of umbrellas, wherever the stroke an
   view: (i8, i8, u8),
 ) {
   set_time_limit(120s)
-  var layout = Layout()
-  for (x, y, r) in crowd {
-    snap.open(edit layout, circle(F64(x), F64(y), 24.0 + F64(r) / 2.0))
-  }
+  layout = crowd_of(crowd.map(((x, y, r)) => circle(F64(x), F64(y), 24.0 + F64(r) / 2.0)))
 
   // The census can't tell ink that grazes a rim from ink that dips under it, so it's kept off
   // whole numbers.
   points = corners.map(((x, y)) => at(F64(x) * 2.0 + 0.137, F64(y) * 2.0 - 0.291))
   center = at(F64(view.0), F64(view.1))
   picture = Frame { ..whole_square, center, scale: 1.0 + F64(view.2) / 16.0 }
-  _ = checked_by_census(scene_of([points], layout.rims(), picture), 1500, 5)
+  _ = checked_by_census(scene_of(layout.rims(), [points], frame: picture), 1500, 5)
 }
 
 test "a loop that's thrown out from a very short piece of a stroke is measured too" {
   set_time_limit(120s)
-  var layout = Layout()
-  snap.open(edit layout, circle(-25.0, -110.0, 24.0))
-  for _ in 0..4 { snap.open(edit layout, circle(0.0, 0.0, 24.0)) }
+  layout = crowd_of([circle(-25.0, -110.0, 24.0)] + List.filled(4, circle(0.0, 0.0, 24.0)))
   bent: Trail = [at(0.137, -182.291), at(-53.863, 1.709), at(0.137, -0.291)]
-  scene = scene_of([bent], layout.rims())
+  scene = scene_of(layout.rims(), [bent])
   expect names(woven(scene, budget: 2500), rims: scene.rims).has((0, [0, 2, 4, 1, 3]))
   _ = checked_by_census(scene, 2500, 5)
 }
 
 test "a copy is measured by the ink that shows, where a corner of it only just would" {
   set_time_limit(120s)
-  var layout = Layout()
-  for y in [3.0, 0.0, 0.0, 0.0, 0.0] { snap.open(edit layout, circle(0.0, y, 24.0)) }
+  layout = crowd_of([3.0, 0.0, 0.0, 0.0, 0.0].map(y => circle(0.0, y, 24.0)))
   bent: Trail = [at(0.137, 3.709), at(0.137, 7.709), at(2.137, -0.291)]
-  scene = scene_of([bent], layout.rims())
+  scene = scene_of(layout.rims(), [bent])
   expect names(woven(scene, budget: 1500), rims: scene.rims).has((0, [0, 4, 2]))
   _ = checked_by_census(scene, 1500, 5)
 }
@@ -394,7 +377,7 @@ test "no larger link is missed however deep a chain is, between rims that touch 
   scale = 600.0 / 1.03.powi(Int(zoom))
   picture = Frame { ..whole_square, center: at(F64(place.2) / scale, 0.0), scale }
   firsts: List<List<Int>> = [[0], [1], [2, 0], [0, 2, 1]]
-  check_chain(scene_of([line], rims, picture), firsts[Int(gap_choice) / 5 % 4])
+  check_chain(scene_of(rims, [line], frame: picture), firsts[Int(gap_choice) / 5 % 4])
 }
 
 test "the bounds near a point of contact only save effort, and lose no copy" (
@@ -403,21 +386,16 @@ test "the bounds near a point of contact only save effort, and lose no copy" (
   view: (i8, i8, u8),
 ) {
   set_time_limit(120s)
-  var layout = Layout()
-  for (x, y, r) in crowd {
-    snap.open(edit layout, circle(F64(x) / 4.0, F64(y) / 4.0, 24.0 + F64(r) / 8.0))
-  }
+  layout =
+    crowd_of(crowd.map(((x, y, r)) => circle(F64(x) / 4.0, F64(y) / 4.0, 24.0 + F64(r) / 8.0)))
 
   // The picture is small, and the point is in it or just outside.
   contact = snap.contacts(layout).first()?.point else Point {}
   scale = 1.0 + F64(view.2) / 32.0
   center = contact + at(F64(view.0), F64(view.1)) / 4.0 / scale
   points = corners.map(((x, y)) => contact + at(F64(x), F64(y)))
-  scene = Scene {
-    figures: Frozen.of([Figure.of(Stroke { points, ink: :rain, width: 8.0 })]),
-    rims: layout.rims(),
-    frame: Frame { center, scale, width: 40.0, height: 40.0 },
-  }
+  picture = Frame { center, scale, width: 40.0, height: 40.0 }
+  scene = scene_of(layout.rims(), [points], frame: picture, width: 8.0)
 
   var without_necks = Weaver(scene, 1_000_000)
   without_necks.search.necks.clear()
@@ -455,11 +433,10 @@ test "rounding never makes a copy larger than its bound" (
     marks[Int(far) % 4] + at(F64(x), F64(y)) * 10.0.powi(Int(far) / 4 % 8 - 6)
   })
 
-  stroke = Stroke { points, ink: :rain, width: if is_thick { 100.0 } else { 0.005 } }
+  width = if is_thick { 100.0 } else { 0.005 }
   scale = 2500.0 / 1.04.powi(Int(zoom))
   picture = Frame { ..whole_square, center: marks[Int(looks_at) % 4], scale }
-  curls =
-    woven(Scene { figures: Frozen.of([Figure.of(stroke)]), rims, frame: picture }, budget: 3000)
+  curls = woven(scene_of(rims, [points], frame: picture, width: width), budget: 3000)
   for i in 1..curls.size { expect curls[i].size <= curls[i - 1].size + 16 }
 }
 
@@ -475,16 +452,14 @@ test "a depth leaves out just the deeper copies, and the rest have the very same
   most: Level,
 ) {
   set_time_limit(120s)
-  var layout = Layout()
-  for (x, y, r) in crowd {
-    snap.open(edit layout, circle(F64(x) / 4.0, F64(y) / 4.0, 24.0 + F64(r) / 8.0))
-  }
+  layout =
+    crowd_of(crowd.map(((x, y, r)) => circle(F64(x) / 4.0, F64(y) / 4.0, 24.0 + F64(r) / 8.0)))
 
   // The picture is small, so that the budget pays for all of the lace.
   points = corners.map(((x, y)) => at(F64(x), F64(y)))
   center = at(F64(view.0), F64(view.1)) / 4.0
   picture = Frame { center, scale: 0.3 + F64(view.2) / 128.0, width: 60.0, height: 60.0 }
-  scene = scene_of([points], layout.rims(), picture)
+  scene = scene_of(layout.rims(), [points], frame: picture)
   expected = woven(scene).filter(it => it.route.depth <= most)
   drawn = woven(Scene { ..scene, depth: :up_to(most) })
   expect drawn.size == expected.size
@@ -497,13 +472,13 @@ test "at any depth, the budget goes to the largest copies that are no deeper, th
 
   // The last is thrown out three times, as it's beside the point where two rims touch.
   trails = lines + [[at(-28.0, -3.0), at(-33.0, 3.0)]]
-  scene = Scene { ..scene_of(trails, three_rims), depth: :up_to(most) }
+  scene = Scene { ..scene_of(three_rims, trails), depth: :up_to(most) }
   expect checked_by_census(scene, each(100, 1_000_000), most).size >= 3
   expect names(woven(scene)).map(((_, turns)) => turns.size).max() == most
 }
 
 test "copies that are left out cost none of the budget" {
-  scene = Scene { ..scene_of(lines, three_rims), depth: :up_to(1) }
+  scene = Scene { ..scene_of(three_rims, lines), depth: :up_to(1) }
   cost = woven(scene).sum(it => it.dashes.size)
   expect woven(scene, budget: cost).size == 9
 
