@@ -2,8 +2,10 @@ import test_tabs { BrowserTab, TabStorageArea, css, open_tab, wait }
 import ./design { Design }
 import ./model { at, reflected_along }
 import ./samples { lace_of, two_rims }
+import ./shelving { unreadable_notice }
 import ./square {
-  drag_along, has_ink, hold_along, open_design, open_square, pixel_of, saved_design, settle, tally,
+  drag_along, has_ink, hold_along, open_design, open_square, pixel_of, reload, saved_design, settle,
+  tally,
 }
 
 with test_tabs
@@ -14,7 +16,7 @@ test "the first screen shows a design, whose lace grows until it's finished" {
   settle(tab)
   expect tab.color_at(css("#pavement"), 5.0, 5.0).a == 255
   expect tab.color_at(css("#lace"), 5.0, 5.0).a == 0
-  expect shows_courtyard(tab) and not tab.is_visible(notice)
+  expect shows_courtyard(tab) and not tab.is_visible(unreadable_notice)
 }
 
 test "a stroke is repeated where the mirrors put it, even before the pen is lifted" {
@@ -69,8 +71,7 @@ test "a ring is drawn from its center, in the chosen ink and line" {
 test "a tap leaves a raindrop, which is still there after a reload" {
   tab = open_square()
   drag_along(tab, [at(50.0, 0.0)])
-  tab.reload()
-  settle(tab)
+  reload(tab)
   expect saved_design(tab).strokes.size == 1
   expect has_ink(tab, at(58.4, 0.0)) and not has_ink(tab, at(50.0, 0.0))
 }
@@ -97,8 +98,6 @@ test "on a phone everything fits, and the lace is drawn under the finger" {
   expect has_ink(tab, at(20.0, 0.0)) and has_ink(tab, at(-175.0, 0.0))
 }
 
-const notice = "Your saved design couldn't be read."
-
 fn shows_courtyard(tab: BrowserTab) -> Bool {
   stage = tab.bounding_box(css("#stage"))
   copies = lace_of(Pattern.courtyard.design(), stage.width, stage.height, 200_000).size
@@ -113,8 +112,7 @@ fn open_after(area: TabStorageArea, text: Str) -> BrowserTab {
   // A good design in :local is out of date if there's anything in :unsent, and isn't used.
   tab.store(:local, "design", `{"strokes":[]}`, is_heard: false)
   tab.store(area, "design", text, is_heard: false)
-  tab.reload()
-  settle(tab)
+  reload(tab)
   tab
 }
 
@@ -127,7 +125,7 @@ test "a saved design that breaks the rules, or isn't a design, is set aside with
     [overlapping, "a shopping list", `{"eggs":6}`][each(0..3)],
   )
 
-  expect shows_courtyard(tab) and tab.is_visible(notice)
+  expect shows_courtyard(tab) and tab.is_visible(unreadable_notice)
 }
 
 test "the notice stays until it's dismissed, and comes back until it's put away for good" {
@@ -137,26 +135,23 @@ test "the notice stays until it's dismissed, and comes back until it's put away 
   tab.click("Wash away the ink")
   settle(tab)
   wait(20s)
-  expect tab.is_visible(notice)
+  expect tab.is_visible(unreadable_notice)
   tab.click("Dismiss")
   wait(1s)
-  expect not tab.is_visible(notice)
-  tab.reload()
-  settle(tab)
+  expect not tab.is_visible(unreadable_notice)
+  reload(tab)
   tab.click("Don't show again")
-  tab.reload()
-  settle(tab)
-  expect tally(tab) == "0 reflections" and not tab.is_visible(notice)
+  reload(tab)
+  expect tally(tab) == "0 reflections" and not tab.is_visible(unreadable_notice)
   expect tab.stored(area, "design") == ""
 }
 
 test "a good design opens with no notice, even if it's empty" {
   tab = open_design(Design {})
-  expect tab.count(css(".rim")) == 0 and not tab.is_visible(notice)
+  expect tab.count(css(".rim")) == 0 and not tab.is_visible(unreadable_notice)
   tab.press("u")
-  tab.reload()
-  settle(tab)
-  expect tab.count(css(".rim")) == 1 and not tab.is_visible(notice)
+  reload(tab)
+  expect tab.count(css(".rim")) == 1 and not tab.is_visible(unreadable_notice)
 }
 
 test "the page survives being used at random" {

@@ -84,8 +84,7 @@ test "on Courtyard, each new umbrella is wholly on the screen, clear of the ink,
   tab = open_design(courtyard)
   (width, height) = each((1280, 800), (360, 640))
   tab.resize(width, height)
-  tab.reload()
-  settle(tab)
+  reload(tab)
   tab.click("Add an umbrella")
   expect saved_design(tab).layout.umbrellas.size == 7 and shows_newest(tab)
   tab.click("Undo")

@@ -1,9 +1,10 @@
 import test_tabs { BrowserTab, css, open_blank_tab, open_tab, wait }
 import ./model { at, circle, reflected_along }
 import ./samples { pair_with, two_rims }
+import ./shelving { open_named, shelf_names }
 import ./square {
-  change_elsewhere, drag_along, has_ink, hold_along, open_design, open_named, open_square,
-  pick_pattern, point_to, reload, saved_design, settle, shelf_names, shelve, step_depth, tally,
+  change_elsewhere, drag_along, has_ink, hold_along, open_design, open_second_tab, open_square,
+  pick_pattern, point_to, reload, saved_design, settle, shelve, step_depth, tally,
 }
 
 with test_tabs
@@ -141,8 +142,7 @@ test "changing the depth leaves the designs, their order, the view and Undo alon
 
 test "two tabs share a depth, and one that's drawing keeps its stroke" {
   first = open_square()
-  second = open_tab("/")
-  settle(second)
+  second = open_second_tab()
   hold_along(first, [at(20.0, -100.0), at(20.0, 100.0)])
   step_depth(second, -8)
   first.pointer_up()

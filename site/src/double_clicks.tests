@@ -3,8 +3,9 @@ import test_tabs { BrowserTab, css, role, wait }
 import ./design { Design }
 import ./model { at }
 import ./plane { Point }
+import ./shelving { shelf_names }
 import ./square {
-  drag_along, first_visit, open_name, open_square, pick_pattern, saved_design, settle, shelf_names,
+  drag_along, first_visit, open_name, open_square, pick_pattern, pixel_of, saved_design, settle,
   shelve, tally,
 }
 
@@ -146,6 +147,6 @@ test "a stroke that's begun by the second press is drawn, and so is a later tap,
   }
 
   // The stroke is all there, from where it was pressed.
-  points = saved_design(tab).strokes[0].points.map(it => square.pixel_of(tab, it))
+  points = saved_design(tab).strokes[0].points.map(it => pixel_of(tab, it))
   expect (points[points.size - 1] - points[0]).distance_to(at(0.0, 20.0)) < 3.0
 }

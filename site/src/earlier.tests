@@ -1,9 +1,10 @@
 // Page tests of a tab that still runs a version from before the shelf.
 import json
-import test_tabs { BrowserTab, css, open_tab, wait }
+import test_tabs { BrowserTab, wait }
 import ./patterns { Pattern }
+import ./shelving { delete_named, rename_open, shelf_names }
 import ./square {
-  delete_named, first_visit, open_square, reload, saved_design, settle, shelf_names,
+  first_visit, open_second_tab, open_square, reload, saved_design, settle, stored_entry,
 }
 
 with test_tabs
@@ -21,17 +22,11 @@ fn wash_in_old_tab(tab: BrowserTab) {
   settle(tab)
 }
 
-fn rename(tab: BrowserTab, typed: Str) {
-  tab.click(css("#name"))
-  tab.type("Name", typed)
-  tab.click("Rename")
-}
-
 test "an old tab doesn't replace its design once that's renamed, or a minute after the page opens" {
   set_time_limit(120s)
   tab = open_beside_old_tab()
   is_renamed = each(true, false)
-  if is_renamed { rename(tab, "Keeper") } else { wait(60s) }
+  if is_renamed { expect rename_open(tab, "Keeper") is none } else { wait(60s) }
   wash_in_old_tab(tab)
   expect saved_design(tab).strokes.size == 20
   reload(tab)
@@ -49,14 +44,10 @@ test "the page catches up only in its first five seconds, and only if nothing ha
   match event {
     :nothing => wait(3s)
     :time => wait(5s)
-    :same_name => rename(tab, "My design")
-    :renamed_back => for typed in ["Keeper", "My design"] { rename(tab, typed) }
+    :same_name => expect rename_open(tab, "My design") is none
+    :renamed_back => for typed in ["Keeper", "My design"] { expect rename_open(tab, typed) is none }
     :undone => for key in ["u", "ctrl+z"] { tab.press(key) }
-    :other_tab => {
-      second = open_tab("/")
-      settle(second)
-      rename(second, "Keeper")
-    }
+    :other_tab => expect rename_open(open_second_tab(), "Keeper") is none
     :deleted => delete_named(tab, "My design")
     :reloaded => reload(tab)
   }
@@ -69,5 +60,5 @@ test "the page catches up only in its first five seconds, and only if nothing ha
     else => some(before)
   }
 
-  expect square.stored_entry(tab, "designs/earlier")?.design() == expected
+  expect stored_entry(tab, "earlier")?.design() == expected
 }

@@ -3,8 +3,9 @@ import test_tabs { BoundingBox, BrowserTab, css }
 import ./design { Design }
 import ./keys
 import ./model { at }
+import ./shelving { shelf_names }
 import ./square {
-  first_visit, hold_along, open_square, point_to, saved_design, settle, shelf_names,
+  drag_along, first_visit, has_ink, hold_along, open_square, point_to, saved_design, settle,
 }
 
 with test_tabs
@@ -136,7 +137,7 @@ test "the mouse's stroke goes on under the pointer after the wheel or an arrow" 
   tab.pointer_up()
   settle(tab)
   expect saved_design(tab).strokes.map(it => it.points.size) == [3]
-  expect square.has_ink(tab, at(20.0, 200.0))
+  expect has_ink(tab, at(20.0, 200.0))
 }
 
 test "a jump ends a ring, an erasing or an umbrella's drag just as letting go would" {
@@ -145,7 +146,7 @@ test "a jump ends a ring, an erasing or an umbrella's drag just as letting go wo
   var results = List<(Design, List<BoundingBox>)>()
   for lets_go in [true, false] {
     tab = open_square(browser: if lets_go { "first" } else { "second" })
-    for y in [50.0, 250.0] { square.drag_along(tab, [at(-50.0, y), at(50.0, y)]) }
+    for y in [50.0, 250.0] { drag_along(tab, [at(-50.0, y), at(50.0, y)]) }
     press_all(tab, [tool, "up"])
     hold_along(tab, [start, start + at(0.0, 150.0)])
     if lets_go { tab.pointer_up() }

@@ -2,7 +2,7 @@ import test_tabs { css, wait }
 import ./model { at }
 import ./patterns { Pattern }
 import ./samples { lace_of }
-import ./square { drag_along, open_design, open_square, saved_design, settle, tally }
+import ./square { drag_along, open_design, open_square, reload, saved_design, settle, tally }
 
 test "the screen's budget pays for all of every pattern's lace, in a laptop's window" {
   set_time_limit(120s)
@@ -15,8 +15,7 @@ test "on a sharp screen, the lace grows until 200,000 dashes are spent" with tes
   design = Pattern.rose_window.design()
   tab = open_design(design)
   tab.resize(1280, 800, pixel_ratio: 2.0)
-  tab.reload()
-  settle(tab)
+  reload(tab)
   stage = tab.bounding_box(css("#stage"))
   curls = lace_of(design, 2.0 * stage.width, 2.0 * stage.height, 200_000)
   expect curls.sum(curl => curl.dashes.size) > 199_900

@@ -2,9 +2,9 @@
 import test_tabs { BrowserTab, becomes_true, css, open_tab, wait }
 import ./design_file { read_file }
 import ./model { at }
+import ./shelving { rename_open, shelf_names }
 import ./square {
-  drag_along, open_name, open_square, pick_pattern, reload, saved_design, settle, shelf_names,
-  tally,
+  drag_along, open_name, open_square, pick_pattern, reload, saved_design, settle, tally,
 }
 
 with test_tabs
@@ -32,9 +32,7 @@ test "a design comes back from its file in another browser exactly, and never re
   home = open_square()
   drag_along(home, [at(350.0, 0.0), at(5.0, 130.0)])
   drag_along(home, [at(-300.0, -260.0), at(-300.0, 0.0), at(-300.0, 260.0)])
-  home.click(css("#name"))
-  home.type("Name", "Rain / 雨")
-  home.click("Rename")
+  expect rename_open(home, "Rain / 雨") is none
   home.click("Show all")
   settle(home)
   (design, file) = (saved_design(home), file_of(home, "Rain / 雨"))

@@ -1,6 +1,6 @@
 import test_tabs { css }
 import ./samples { two_rims }
-import ./square { open_name, open_square, saved_design, settle }
+import ./square { open_name, open_square, reload, saved_design }
 
 fn count_contacts(pattern: Pattern) -> Int { snap.contacts(pattern.design().layout).size }
 
@@ -23,7 +23,6 @@ test "a pattern is a new design, all in view, and leaves the last one as it was"
   expect rims.size == 4
   expect rims.all(rim => stage.y < rim.y and rim.y + rim.height < stage.y + stage.height)
   expect open_name(tab) == "Untitled" and tab.is_disabled("Undo")
-  tab.reload()
-  settle(tab)
+  reload(tab)
   expect saved_design(tab).layout.rims() == two_rims
 }

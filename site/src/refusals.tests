@@ -1,56 +1,36 @@
 // Page tests of changes that the browser refuses to keep.
 import json
-import test_tabs { BrowserTab, css, open_tab, wait }
+import test_tabs { BrowserTab, wait }
 import ./design { Design }
 import ./model { at }
 import ./samples { design_of }
-import ./square { delete_named, drag_along, first_visit, open_named, reload, settle, shelve }
+import ./shelving {
+  delete_named, open_moth_and_fern, open_named, rename_open, shelf_in, unsaved_notice,
+}
+import ./square { draw, first_visit, open_second_tab, reload, settle }
 
 with test_tabs
 
-const notice = "This browser can't keep your changes."
-
-// The shelf holds Moth and, below it, Other, with one stroke each. Moth is open.
-fn open_shelf_of_two() -> BrowserTab {
-  tab = first_visit()
-  design = design_of([], [[at(-500.0, 100.0), at(500.0, 100.0)]])
-  shelve(tab, "moth", "Moth", 2, design)
-  shelve(tab, "other", "Other", 1, design)
-  reload(tab)
-  tab
-}
-
-fn open_second() -> BrowserTab {
-  tab = open_tab("/")
-  settle(tab)
-  tab
-}
-
-fn draw(tab: BrowserTab) { drag_along(tab, [at(0.0, -20.0), at(0.0, 20.0)]) }
-
-// Each design's name and how many strokes it has, as My designs shows them.
-fn shelf_in(tab: BrowserTab) -> List<Text> {
-  tab.click("My designs")
-  (names, counts) = (tab.texts(css(".shelved .title")), tab.texts(css(".shelved small")))
-  tab.click("Close")
-  List.filled_by(names.size, i => "{names[i]}: {counts[i]}")
-}
+fn one_stroke() -> Design { design_of([], [[at(-500.0, 100.0), at(500.0, 100.0)]]) }
 
 // Every tab shows this shelf and no notice, and a reload finds the same.
 fn expect_kept(tabs: [BrowserTab], shelf: List<Text>) {
-  for tab in tabs { expect shelf_in(tab) == shelf and not tab.is_visible(notice) }
+  for tab in tabs {
+    expect shelf_in(tab) == shelf and not tab.is_visible(unsaved_notice)
+  }
+
   reload(tabs[0])
   expect shelf_in(tabs[0]) == shelf
 }
 
 test "refused changes are saved within ten seconds of there being room, with nothing touched" {
   set_time_limit(120s)
-  tab = open_shelf_of_two()
+  tab = open_moth_and_fern(one_stroke())
   tab.set_storage_full(true)
   draw(tab)
-  delete_named(tab, "Other")
+  delete_named(tab, "Fern")
   wait(each(0s, 61s))
-  expect tab.is_visible(notice)
+  expect tab.is_visible(unsaved_notice)
   tab.set_storage_full(false)
   wait(10s)
   expect_kept([tab], ["Moth: 2 strokes"])
@@ -58,31 +38,31 @@ test "refused changes are saved within ten seconds of there being room, with not
 
 test "a refused change doesn't replace what another tab has saved since" {
   set_time_limit(120s)
-  (first, second) = (open_shelf_of_two(), open_second())
+  (first, second) = (open_moth_and_fern(one_stroke()), open_second_tab())
   first.set_storage_full(true)
   draw(first)
-  open_named(first, "Other")
-  expect first.is_visible(notice)
+  open_named(first, "Fern")
+  expect first.is_visible(unsaved_notice)
   first.set_storage_full(false)
   for _ in 0..3 { draw(second) }
   draw(first)
   wait(1s)
-  expect_kept([first, second], ["Other: 2 strokes", "Moth: 4 strokes"])
+  expect_kept([first, second], ["Fern: 2 strokes", "Moth: 4 strokes"])
 }
 
 test "a deletion in a full browser doesn't take what another tab saves in that design afterward" {
   set_time_limit(120s)
-  (first, second) = (open_shelf_of_two(), open_second())
-  open_named(first, "Other")
+  (first, second) = (open_moth_and_fern(one_stroke()), open_second_tab())
+  open_named(first, "Fern")
   first.set_storage_full(true)
   draw(first)
   delete_named(first, "Moth")
-  expect first.is_visible(notice)
+  expect first.is_visible(unsaved_notice)
   first.set_storage_full(false)
   for _ in 0..3 { draw(second) }
   draw(first)
   wait(1s)
-  expect_kept([first, second], ["Other: 3 strokes", "Moth: 4 strokes"])
+  expect_kept([first, second], ["Fern: 3 strokes", "Moth: 4 strokes"])
 }
 
 type Deed = drawing | renaming | deleting
@@ -93,9 +73,7 @@ fn change_moth(tab: BrowserTab, deed: Deed, count: Int) {
     :drawing => for _ in 0..count { draw(tab) }
     :deleting => delete_named(tab, "Moth")
     :renaming => {
-      tab.click(css("#name"))
-      tab.type("Name", "Moth {count}")
-      tab.click("Rename")
+      expect rename_open(tab, "Moth {count}") is none
       settle(tab)
     }
   }
@@ -103,7 +81,7 @@ fn change_moth(tab: BrowserTab, deed: Deed, count: Int) {
 
 test "of two tabs' changes to a design the later stays, whatever they are and whichever is saved first" {
   set_time_limit(5m)
-  (first, second) = (open_shelf_of_two(), open_second())
+  (first, second) = (open_moth_and_fern(one_stroke()), open_second_tab())
   first.set_storage_full(true)
   change_moth(first, each(Deed.drawing, Deed.renaming), 1)
   (later, is_refused_too) = (each(Deed.drawing, Deed.renaming, Deed.deleting), each(false, true))
@@ -112,27 +90,27 @@ test "of two tabs' changes to a design the later stays, whatever they are and wh
   first.set_storage_full(false)
   wait(10s)
   expect_kept([first, second], match later {
-    :drawing => ["Moth: 3 strokes", "Other: 1 stroke"]
-    :renaming => ["Moth 2: 1 stroke", "Other: 1 stroke"]
-    :deleting => ["Other: 1 stroke"]
+    :drawing => ["Moth: 3 strokes", "Fern: 1 stroke"]
+    :renaming => ["Moth 2: 1 stroke", "Fern: 1 stroke"]
+    :deleting => ["Fern: 1 stroke"]
   })
 }
 
 test "tabs whose changes to different designs were refused both get them saved" {
   set_time_limit(120s)
-  (first, second) = (open_shelf_of_two(), open_second())
-  open_named(second, "Other")
+  (first, second) = (open_moth_and_fern(one_stroke()), open_second_tab())
+  open_named(second, "Fern")
   first.set_storage_full(true)
   change_moth(first, :renaming, 1)
   draw(second)
   first.set_storage_full(false)
   wait(10s)
-  expect_kept([first, second], ["Other: 2 strokes", "Moth 1: 1 stroke"])
+  expect_kept([first, second], ["Fern: 2 strokes", "Moth 1: 1 stroke"])
 }
 
 test "the browser asks before a tab is closed, for just as long as a change is unsaved" {
   set_time_limit(120s)
-  tab = open_shelf_of_two()
+  tab = open_moth_and_fern(one_stroke())
   draw(tab)
   reload(tab)
   expect tab.browser_messages().is_empty()

@@ -1,6 +1,6 @@
 // Helpers for the page tests, which work in the square's own units.
 import json
-import test_tabs { BrowserTab, becomes_true, css, open_blank_tab, role, wait }
+import test_tabs { BrowserTab, becomes_true, css, open_blank_tab, open_tab, role, wait }
 import ./design { Design }
 import ./model { at }
 import ./names { Name }
@@ -30,6 +30,13 @@ pub fn first_visit() -> BrowserTab {
   tab = open_blank_tab()
   tab.store(:local, "look", `{"is_raining":false}`)
   tab.visit("/")
+  settle(tab)
+  tab
+}
+
+// It's in the same browser as the first.
+pub fn open_second_tab() -> BrowserTab {
+  tab = open_tab("/")
   settle(tab)
   tab
 }
@@ -65,6 +72,9 @@ pub fn drag_along(tab: BrowserTab, points: [Point]) {
   settle(tab)
 }
 
+// Draws a short stroke across the middle of the screen.
+pub fn draw(tab: BrowserTab) { drag_along(tab, [at(0.0, -20.0), at(0.0, 20.0)]) }
+
 // Whether a canvas has ink at a point, or within a pixel of it.
 pub fn has_ink(tab: BrowserTab, point: Point, canvas: Str = "#lace") -> Bool {
   pixel = pixel_of(tab, point)
@@ -73,15 +83,14 @@ pub fn has_ink(tab: BrowserTab, point: Point, canvas: Str = "#lace") -> Bool {
   })
 }
 
-// The key under which the tab's open design is stored, if it's on the shelf.
-pub fn open_key(tab: BrowserTab) -> Text { "designs/{tab.stored(:tab, "open") else ""}" }
+pub fn open_id(tab: BrowserTab) -> Text { tab.stored(:tab, "open") else "" }
 
-pub fn stored_entry(tab: BrowserTab, key: Str) -> Entry? {
-  json.try_decode<Entry>((try tab.stored_file(key)).text())
+pub fn stored_entry(tab: BrowserTab, id: Str) -> Entry? {
+  json.try_decode<Entry>((try tab.stored_file("designs/{id}")).text())
 }
 
 pub fn saved_design(tab: BrowserTab) -> Design {
-  stored_entry(tab, open_key(tab))?.design() else panic("the open design isn't saved")
+  stored_entry(tab, open_id(tab))?.design() else panic("the open design isn't saved")
 }
 
 // Stores a design as another tab would.
@@ -115,24 +124,5 @@ pub fn step_depth(tab: BrowserTab, steps: Int) {
 
 pub fn reload(tab: BrowserTab) {
   tab.reload()
-  settle(tab)
-}
-
-// These work in My designs, and leave it closed.
-pub fn shelf_names(tab: BrowserTab) -> List<Text> {
-  tab.click("My designs")
-  names = tab.texts(css(".shelved .title"))
-  tab.click("Close")
-  names
-}
-
-pub fn open_named(tab: BrowserTab, name: Str) {
-  tab.click("My designs")
-  tab.click("Open {name}")
-  settle(tab)
-}
-
-pub fn delete_named(tab: BrowserTab, name: Str) {
-  for step in ["My designs", "Delete {name}", css(".confirm .danger"), "Close"] { tab.click(step) }
   settle(tab)
 }

@@ -4,20 +4,18 @@ import test_tabs { css, open_tab, wait }
 import ./design { Design }
 import ./model { at }
 import ./patterns { Pattern }
+import ./shelving { unreadable_notice, unsaved_notice }
 import ./square {
-  drag_along, open_key, open_name, open_square, pick_pattern, reload, saved_design, settle, shelve,
-  stored_entry,
+  drag_along, has_ink, open_id, open_name, open_second_tab, open_square, pick_pattern, reload,
+  saved_design, settle, shelve, stored_entry,
 }
 
 with test_tabs
 
-const unreadable_notice = "Your saved design couldn't be read."
-const unsaved_notice = "This browser can't keep your changes."
-
 test "a pattern joins the shelf when it's first changed, and a reload then stays on it" {
   tab = open_square()
   pick_pattern(tab, "Four umbrellas, no ink")
-  expect tab.stored_file(open_key(tab)) is none
+  expect tab.stored_file("designs/{open_id(tab)}") is none
   tab.press("u")
   shelve(tab, "other", "Higher up", 50, Design {})
   reload(tab)
@@ -44,7 +42,7 @@ test "the last changes that a crash took from an earlier version's design are br
 
 test "a design that's damaged while it's open is left alone, and goes on as another" {
   tab = open_square()
-  damaged = open_key(tab)
+  damaged = "designs/{open_id(tab)}"
   tab.store_file(damaged, "rubbish".bytes)
   settle(tab)
   expect tab.is_visible(unreadable_notice)
@@ -95,15 +93,14 @@ test "if another tab gives out a name at the same moment, the later design is nu
   shelve(tab, "twin", "MY DESIGN", 50, Design {})
   settle(tab)
   expect open_name(tab) == "My design"
-  expect stored_entry(tab, "designs/twin")?.name == "MY DESIGN (2)"
+  expect stored_entry(tab, "twin")?.name == "MY DESIGN (2)"
 }
 
 test "two tabs on one design follow each other" {
   first = open_square()
-  second = open_tab("/")
-  settle(second)
+  second = open_second_tab()
   drag_along(first, [at(20.0, -100.0), at(20.0, 100.0)])
   drag_along(second, [at(60.0, -100.0), at(60.0, 100.0)])
-  expect saved_design(first).strokes.size == 2 and square.has_ink(first, at(60.0, 0.0))
+  expect saved_design(first).strokes.size == 2 and has_ink(first, at(60.0, 0.0))
   expect first.is_disabled("Undo") and second.is_enabled("Undo")
 }

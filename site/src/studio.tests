@@ -4,8 +4,8 @@ import test_tabs { css, open_blank_tab }
 import ./model { at }
 import ./samples { two_rims }
 import ./square {
-  change_elsewhere, drag_along, has_ink, hold_along, open_square, point_to, saved_design, settle,
-  stored_entry, tally,
+  change_elsewhere, drag_along, has_ink, hold_along, open_square, point_to, reload, saved_design,
+  settle, stored_entry, tally,
 }
 
 with test_tabs
@@ -77,7 +77,7 @@ test "another tab's change ends a drag here, and can't be undone from here" {
 test "each change is kept where a crash can't take it" {
   tab = open_square()
   drag_along(tab, [at(20.0, -100.0), at(20.0, 100.0)])
-  expect stored_entry(tab, "designs/earlier")?.strokes.size == 1
+  expect stored_entry(tab, "earlier")?.strokes.size == 1
 }
 
 test "a design that an earlier version saved is opened and carried on" {
@@ -87,8 +87,7 @@ test "a design that an earlier version saved is opened and carried on" {
   tab.visit("/")
   settle(tab)
   tab.press("u")
-  tab.reload()
-  settle(tab)
+  reload(tab)
   expect tab.count(css(".rim")) == 3 and saved_design(tab).layout.rims()[..2] == two_rims
 }
 

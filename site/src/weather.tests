@@ -1,7 +1,7 @@
 import test_tabs { css }
 import ./model { at }
 import ./samples { two_rims }
-import ./square { drag_along, has_ink, open_square, pixel_of, saved_design, settle }
+import ./square { drag_along, has_ink, open_square, pixel_of, reload, saved_design }
 
 with test_tabs
 
@@ -15,8 +15,7 @@ test "daylight puts dark ink on a pale square, and it and the rain are remembere
 
   tab.click("Daylight")
   tab.click("Rain")
-  tab.reload()
-  settle(tab)
+  reload(tab)
   expect tab.color_at(css("#pavement"), middle.x, middle.y).g > 200
   expect tab.color_at(css("#lace"), middle.x, middle.y).g < 150
   expect tab.count(css(".rain")) == 1
