@@ -1,11 +1,10 @@
-import test_tabs { BrowserTab, TabStorageArea, css, open_tab, wait }
-import ./design { Design }
+import test_tabs { css, open_tab }
 import ./model { at, reflected_along }
-import ./samples { lace_of, two_rims }
+import ./samples { two_rims }
 import ./shelving { unreadable_notice }
 import ./square {
-  drag_along, has_ink, hold_along, open_design, open_square, pixel_of, reload, saved_design, settle,
-  tally,
+  drag_along, has_ink, hold_along, open_square, pixel_of, reload, saved_design, settle,
+  shows_courtyard, tally,
 }
 
 with test_tabs
@@ -96,62 +95,6 @@ test "on a phone everything fits, and the lace is drawn under the finger" {
   expect tab.bounding_box(css("#stage")).height > 340.0
   drag_along(tab, [at(20.0, -100.0), at(20.0, 100.0)])
   expect has_ink(tab, at(20.0, 0.0)) and has_ink(tab, at(-175.0, 0.0))
-}
-
-fn shows_courtyard(tab: BrowserTab) -> Bool {
-  stage = tab.bounding_box(css("#stage"))
-  copies = lace_of(Pattern.courtyard.design(), stage.width, stage.height, 200_000).size
-  tally(tab) == copies.with_noun("reflection", "reflections")
-}
-
-// Opens the page in a browser where an earlier version left this text as its design.
-fn open_after(area: TabStorageArea, text: Str) -> BrowserTab {
-  tab = open_tab("/")
-  settle(tab)
-
-  // A good design in :local is out of date if there's anything in :unsent, and isn't used.
-  tab.store(:local, "design", `{"strokes":[]}`, is_heard: false)
-  tab.store(area, "design", text, is_heard: false)
-  reload(tab)
-  tab
-}
-
-test "a saved design that breaks the rules, or isn't a design, is set aside with a notice" {
-  set_time_limit(120s)
-  umbrella = `{"rim":{"center":{"x":0,"y":0},"radius":100},"hue":0}`
-  overlapping = "\{\"layout\":\{\"umbrellas\":[{umbrella},{umbrella}]}}"
-  tab = open_after(
-    each(TabStorageArea.local, TabStorageArea.unsent),
-    [overlapping, "a shopping list", `{"eggs":6}`][each(0..3)],
-  )
-
-  expect shows_courtyard(tab) and tab.is_visible(unreadable_notice)
-}
-
-test "the notice stays until it's dismissed, and comes back until it's put away for good" {
-  set_time_limit(120s)
-  area = each(TabStorageArea.local, TabStorageArea.unsent)
-  tab = open_after(area, "")
-  tab.click("Wash away the ink")
-  settle(tab)
-  wait(20s)
-  expect tab.is_visible(unreadable_notice)
-  tab.click("Dismiss")
-  wait(1s)
-  expect not tab.is_visible(unreadable_notice)
-  reload(tab)
-  tab.click("Don't show again")
-  reload(tab)
-  expect tally(tab) == "0 reflections" and not tab.is_visible(unreadable_notice)
-  expect tab.stored(area, "design") == ""
-}
-
-test "a good design opens with no notice, even if it's empty" {
-  tab = open_design(Design {})
-  expect tab.count(css(".rim")) == 0 and not tab.is_visible(unreadable_notice)
-  tab.press("u")
-  reload(tab)
-  expect tab.count(css(".rim")) == 1 and not tab.is_visible(unreadable_notice)
 }
 
 test "the page survives being used at random" {

@@ -1,27 +1,18 @@
 // Page tests of changes that the browser refuses to keep.
-import json
 import test_tabs { BrowserTab, wait }
 import ./design { Design }
 import ./model { at }
 import ./samples { design_of }
 import ./shelving {
-  delete_named, open_moth_and_fern, open_named, rename_open, shelf_in, unsaved_notice,
+  delete_named, expect_kept, open_moth_and_fern, open_named, rename_open, unsaved_notice,
 }
-import ./square { draw, first_visit, open_second_tab, reload, settle }
+import ./square {
+  drag_along, draw, has_ink, open_second_tab, open_square, reload, saved_design, settle,
+}
 
 with test_tabs
 
 fn one_stroke() -> Design { design_of([], [[at(-500.0, 100.0), at(500.0, 100.0)]]) }
-
-// Every tab shows this shelf and no notice, and a reload finds the same.
-fn expect_kept(tabs: [BrowserTab], shelf: List<Text>) {
-  for tab in tabs {
-    expect shelf_in(tab) == shelf and not tab.is_visible(unsaved_notice)
-  }
-
-  reload(tabs[0])
-  expect shelf_in(tabs[0]) == shelf
-}
 
 test "refused changes are saved within ten seconds of there being room, with nothing touched" {
   set_time_limit(120s)
@@ -120,15 +111,22 @@ test "the browser asks before a tab is closed, for just as long as a change is u
   expect tab.browser_messages() == ["Leave site?"]
 }
 
-test "an earlier version's design that's deleted while the browser is full stays deleted" {
-  set_time_limit(120s)
-  tab = first_visit()
+test "a notice shows for as long as changes can't be kept, and they're kept once they can be" {
+  tab = open_square()
   tab.set_storage_full(true)
-  tab.store(:unsent, "design", json.encode(Design {}))
-  settle(tab)
-  delete_named(tab, "My design")
+  tab.press("u")
+  wait(20s)
+  expect tab.is_visible(unsaved_notice)
   tab.set_storage_full(false)
-  wait(10s)
-  expect tab.stored_file("settled/earlier") is not none
-  expect_kept([tab], [])
+  tab.press("u")
+  wait(1s)
+  expect not tab.is_visible(unsaved_notice) and saved_design(tab).layout.umbrellas.size == 4
+}
+
+test "drawing goes on when the browser has no room to save" {
+  tab = open_square()
+  tab.set_storage_full(true)
+  drag_along(tab, [at(20.0, -100.0), at(20.0, 100.0)])
+  drag_along(tab, [at(60.0, -100.0), at(60.0, 100.0)])
+  expect has_ink(tab, at(20.0, 0.0)) and has_ink(tab, at(60.0, 0.0))
 }

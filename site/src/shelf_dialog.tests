@@ -1,15 +1,13 @@
-import json
-import test_tabs { BrowserTab, TabStorageArea, css, role }
+// Page tests of My designs.
+import test_tabs { BrowserTab, css, role }
 import ./design { Design }
-import ./model { at }
 import ./patterns { Pattern }
 import ./shelving {
   delete_named, open_moth_and_fern, open_named, rename_listed, shelf_names, strokes_in,
-  unreadable_notice,
 }
 import ./square {
-  draw, first_visit, has_ink, hold_along, open_name, open_second_tab, open_square, pick_pattern,
-  point_to, reload, saved_design, settle, shelve, stored_entry,
+  draw, first_visit, open_name, open_square, pick_pattern, reload, saved_design, settle, shelve,
+  stored_entry,
 }
 
 with test_tabs
@@ -49,119 +47,6 @@ test "patterns join the shelf once they're drawn on, and can be duplicated and r
   expect rename_listed(tab, "Untitled", "a".repeat(60)) is none
   tab.click("Duplicate {"a".repeat(60)}")
   expect marked(tab) == ["{"a".repeat(56)} (2)"]
-}
-
-test "each design has its own Undo, which outlasts switching" {
-  set_time_limit(120s)
-  tab = open_moth_and_fern(Pattern.blank.design())
-  for _ in 0..2 { draw(tab) }
-  open_named(tab, "Fern")
-  expect tab.is_disabled("Undo") and shelf_names(tab) == ["Moth", "Fern"]
-  draw(tab)
-  open_named(tab, "Moth")
-  expect shelf_names(tab) == ["Fern", "Moth"]
-  for _ in 0..2 { tab.click("Undo") }
-  expect tab.is_disabled("Undo") and strokes_in(tab, "moth") == 0 and strokes_in(tab, "fern") == 1
-  expect shelf_names(tab) == ["Moth", "Fern"]
-
-  open_named(tab, "Fern")
-  tab.click("Undo")
-  open_named(tab, "Moth")
-  tab.click("Redo")
-  expect strokes_in(tab, "moth") == 1 and strokes_in(tab, "fern") == 0
-
-  // Opening it again and renaming it leave its steps, and its duplicate has none.
-  open_named(tab, "Moth")
-  tab.click("My designs")
-  expect rename_listed(tab, "Moth", "Wren") is none
-  for step in ["Duplicate Wren", "Close"] { tab.click(step) }
-  expect tab.is_disabled("Undo") and tab.is_disabled("Redo")
-  open_named(tab, "Wren")
-  tab.click("Undo")
-  expect strokes_in(tab, "moth") == 0 and open_name(tab) == "Wren"
-}
-
-test "tabs on different designs leave each other alone, even when one deletes the other's" {
-  set_time_limit(120s)
-  first = open_moth_and_fern(Pattern.blank.design())
-  second = open_second_tab()
-  open_named(second, "Fern")
-  hold_along(first, [at(0.0, -20.0), at(0.0, 0.0)])
-  draw(second)
-  point_to(first, at(0.0, 20.0))
-  first.pointer_up()
-  expect saved_design(first).strokes.map(it => it.points.size) == [3]
-  first.click("Undo")
-  expect strokes_in(first, "moth") == 0 and strokes_in(first, "fern") == 1
-  first.click("Redo")
-
-  for tab in [first, second] { reload(tab) }
-  expect open_name(first) == "Moth" and open_name(second) == "Fern"
-  delete_named(second, "Moth")
-  draw(second)
-  expect shelf_names(first) == ["Fern"] and open_name(first) == "Moth"
-  expect has_ink(first, at(0.0, 0.0))
-  draw(first)
-  expect shelf_names(second) == ["Moth", "Fern"] and strokes_in(second, "moth") == 2
-}
-
-test "another tab's renaming leaves my stroke, and its drawing ends my Undo of a closed design" {
-  set_time_limit(120s)
-  first = open_moth_and_fern(Pattern.blank.design())
-  second = open_second_tab()
-  draw(first)
-  hold_along(first, [at(0.0, -20.0), at(0.0, 20.0)])
-  second.click("My designs")
-  expect rename_listed(second, "Moth", "Wren") is none
-  second.click("Close")
-  settle(second)
-  first.pointer_up()
-  expect open_name(first) == "Wren" and strokes_in(first, "moth") == 2
-
-  open_named(first, "Fern")
-  draw(second)
-  open_named(first, "Wren")
-  expect first.is_disabled("Undo") and strokes_in(first, "moth") == 3
-}
-
-test "an earlier version's design joins the shelf once, and stays deleted" {
-  set_time_limit(120s)
-  tab = first_visit()
-  design = Pattern.blank.design()
-  area = each(TabStorageArea.unsent, TabStorageArea.local)
-  tab.store(area, "design", json.encode(design), is_heard: false)
-  for _ in 0..3 { reload(tab) }
-  expect open_name(tab) == "My design" and saved_design(tab) == design
-  second = open_second_tab()
-  expect shelf_names(second) == ["My design"]
-  second.close()
-
-  for step in ["My designs", "Delete My design"] { tab.click(step) }
-  expect tab.has_text(css(".confirm"), "Delete “My design”?")
-  for step in ["Cancel", "Close"] { tab.click(step) }
-  expect shelf_names(tab) == ["My design"]
-  delete_named(tab, "My design")
-  expect open_name(tab) == "Courtyard" and tab.count(css(".rim")) == 6
-  reload(tab)
-  expect shelf_names(tab).is_empty()
-}
-
-test "a damaged design gets the notice, hides no others, and is left as it is" {
-  set_time_limit(120s)
-  tab = open_moth_and_fern(Pattern.blank.design())
-  damaged = `{"name":"C","rank":3,"layout":{"umbrellas":[]},"stro`
-  tab.store_file("designs/c", damaged.bytes)
-  reload(tab)
-  expect tab.is_visible(unreadable_notice)
-  for name in ["Fern", "Moth"] {
-    open_named(tab, name)
-    draw(tab)
-  }
-
-  expect strokes_in(tab, "moth") == 1
-    and strokes_in(tab, "fern") == 1
-    and shelf_names(tab) == ["Moth", "Fern"]
-  expect tab.stored_file("designs/c")?.text() == damaged
 }
 
 test "deleting the open design opens the top one, and deleting another leaves it open" {

@@ -64,3 +64,13 @@ pub fn delete_named(tab: BrowserTab, name: Str) {
   for step in ["My designs", "Delete {name}", css(".confirm .danger"), "Close"] { tab.click(step) }
   settle(tab)
 }
+
+// Every tab shows this shelf and no notice, and a reload finds the same.
+pub fn expect_kept(tabs: [BrowserTab], shelf: List<Text>) {
+  for tab in tabs {
+    expect shelf_in(tab) == shelf and not tab.is_visible(unsaved_notice)
+  }
+
+  reload(tabs[0])
+  expect shelf_in(tabs[0]) == shelf
+}

@@ -4,8 +4,9 @@ import test_tabs { BrowserTab, becomes_true, css, open_blank_tab, open_tab, role
 import ./design { Design }
 import ./model { at }
 import ./names { Name }
+import ./patterns { Pattern }
 import ./plane { Point }
-import ./samples { design_of, two_rims }
+import ./samples { design_of, lace_of, two_rims }
 import ./shelf { Entry }
 
 pub fn open_square(browser: Str = "tab") -> BrowserTab {
@@ -18,20 +19,21 @@ pub fn open_design(design: Design, browser: Str = "tab") -> BrowserTab {
 
   // A test can't reach :unsent before the page is open, so this is where the page looks next.
   tab.store(:local, "design", json.encode(design))
-
-  // Without a GPU, the rain makes every step slow.
-  tab.store(:local, "look", `{"is_raining":false}`)
-  tab.visit("/")
-  settle(tab)
+  visit_without_rain(tab)
   tab
 }
 
 pub fn first_visit() -> BrowserTab {
   tab = open_blank_tab()
+  visit_without_rain(tab)
+  tab
+}
+
+// Without a GPU, the rain makes every step slow.
+pub fn visit_without_rain(tab: BrowserTab) {
   tab.store(:local, "look", `{"is_raining":false}`)
   tab.visit("/")
   settle(tab)
-  tab
 }
 
 // It's in the same browser as the first.
@@ -125,4 +127,11 @@ pub fn step_depth(tab: BrowserTab, steps: Int) {
 pub fn reload(tab: BrowserTab) {
   tab.reload()
   settle(tab)
+}
+
+// Going by the tally.
+pub fn shows_courtyard(tab: BrowserTab) -> Bool {
+  stage = tab.bounding_box(css("#stage"))
+  copies = lace_of(Pattern.courtyard.design(), stage.width, stage.height, 200_000).size
+  tally(tab) == copies.with_noun("reflection", "reflections")
 }

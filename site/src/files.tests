@@ -1,7 +1,9 @@
 // Page tests of saving designs to files, and opening them.
 import test_tabs { BrowserTab, becomes_true, css, open_tab, wait }
+import ./design
 import ./design_file { read_file }
 import ./model { at }
+import ./patterns { Pattern }
 import ./shelving { rename_open, shelf_names }
 import ./square {
   drag_along, open_name, open_square, pick_pattern, reload, saved_design, settle, tally,
