@@ -3,8 +3,8 @@ import ./model { at, circle, reflected_along }
 import ./samples { pair_with, two_rims }
 import ./shelving { open_named, shelf_names }
 import ./square {
-  change_elsewhere, drag_along, has_ink, hold_along, open_design, open_second_tab, open_square,
-  pick_pattern, point_to, reload, saved_design, settle, shelve, step_depth, tally,
+  change_elsewhere, drag_along, has_ink, hold_along, open_design, open_id, open_second_tab,
+  open_square, pick_pattern, point_to, reload, saved_design, settle, shelve, step_depth, tally,
 }
 
 with test_tabs
@@ -125,11 +125,12 @@ test "changing the depth leaves the designs, their order, the view and Undo alon
   shelve(tab, "other", "Other", 50, pair_with(circle(0.0, -200.0, 60.0)))
   framed = tab.bounding_boxes(css(".rim"))
   tab.click("Zoom in")
-  (stored, zoomed) = (tab.stored_file("designs/earlier"), tab.bounding_boxes(css(".rim")))
+  key = "designs/{open_id(tab)}"
+  (stored, zoomed) = (tab.stored_file(key), tab.bounding_boxes(css(".rim")))
   step_depth(tab, -8)
   expect tab.bounding_boxes(css(".rim")) == zoomed
-  expect tab.stored_file("designs/earlier") == stored
-  expect shelf_names(tab) == ["Other", "My design"]
+  expect stored is not none and tab.stored_file(key) == stored
+  expect shelf_names(tab) == ["Other", "Sketch"]
   tab.click("Show all")
   expect tab.bounding_boxes(css(".rim")) == framed
 

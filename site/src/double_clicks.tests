@@ -81,10 +81,10 @@ test "whatever a click closes, the click after it leaves the square alone, even 
   for (opener, closer) in [
     ("Pen", "Dismiss"),
     ("My designs", "Close"),
-    ("My designs", "Open My design"),
+    ("My designs", "Open Sketch"),
     ("How it works", "Back to the square"),
     ("Save a poster", "Cancel"),
-    ("My design: rename the open design", "Rename"),
+    ("Sketch: rename the open design", "Rename"),
   ] {
     tab.click(opener)
     settle(tab)
@@ -125,7 +125,7 @@ test "the second half of an answer doesn't open a design that was under the ques
   wait(150ms)
   expect tab.bounding_boxes(css(".opener")).any(it => it.overlaps(cancel))
   click_at(tab, at(cancel.x + 5.0, cancel.y + 15.0))
-  expect open_name(tab) == "My design" and tab.count(css("dialog")) == 1
+  expect open_name(tab) == "Sketch" and tab.count(css("dialog")) == 1
 }
 
 test "a stroke that's begun by the second press is drawn, and so is a later tap, or one elsewhere" {

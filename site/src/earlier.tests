@@ -22,6 +22,7 @@ fn open_with_earlier(design: Design) -> BrowserTab {
   // A test can't reach :unsent before the page is open, so this is where the page looks next.
   tab.store(:local, "design", json.encode(design))
   visit_without_rain(tab)
+  settle(tab)
   tab
 }
 

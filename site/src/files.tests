@@ -1,12 +1,12 @@
 // Page tests of saving designs to files, and opening them.
-import test_tabs { BrowserTab, becomes_true, css, open_tab, wait }
+import test_tabs { BrowserTab, css, open_tab, wait }
 import ./design
 import ./design_file { read_file }
 import ./model { at }
 import ./patterns { Pattern }
 import ./shelving { rename_open, shelf_names }
 import ./square {
-  drag_along, open_name, open_square, pick_pattern, reload, saved_design, settle, tally,
+  drag_along, open_file, open_name, open_square, pick_pattern, reload, saved_design, settle, tally,
 }
 
 with test_tabs
@@ -15,18 +15,6 @@ with test_tabs
 fn file_of(tab: BrowserTab, name: Str) -> List<u8> {
   for step in ["My designs", "Save to a file: {name}", "Close"] { tab.click(step) }
   tab.downloads().last()?.body else panic("it was downloaded")
-}
-
-// Returns the reason, if the file is refused.
-fn open_file(tab: BrowserTab, name: Str, contents: [u8]) -> Text? {
-  tab.add_file(name, "application/json", contents)
-  tab.click("My designs")
-  tab.type(css("input[type=file]"), name)
-  expect becomes_true(10s, () => tab.count(css(".shelf")) == tab.count(css(".shelf .alert")))
-  reason = tab.texts(css(".shelf .alert")).first()
-  if reason is not none { tab.click("Close") }
-  settle(tab)
-  reason.map(it => it.replace("“{name}” wasn't opened. ", ""))
 }
 
 test "a design comes back from its file in another browser exactly, and never replaces another" {
@@ -61,7 +49,7 @@ test "a bad file is refused with a reason, and the shelf, the design and its Und
   set_time_limit(120s)
   tab = open_square()
   drag_along(tab, [at(20.0, -100.0), at(20.0, 100.0)])
-  (before, good) = (saved_design(tab), file_of(tab, "My design").utf8_lossy())
+  (before, good) = (saved_design(tab), file_of(tab, "Sketch").utf8_lossy())
   tab.click("Save a poster")
   tab.type("Paper", "A4")
   tab.click("Download")
@@ -84,20 +72,20 @@ test "a bad file is refused with a reason, and the shelf, the design and its Und
     == "One of its umbrellas is too small or too large. A radius is from 24 to 900."
   expect open_file(tab, "overlapping.json", overlapping) == "Two of its umbrellas overlap."
 
-  expect shelf_names(tab) == ["My design"] and saved_design(tab) == before
+  expect shelf_names(tab) == ["Sketch"] and saved_design(tab) == before
   tab.click("Undo")
   expect saved_design(tab).strokes.is_empty() and tab.is_disabled("Undo")
 
   touching = equal.replace(`"x":-300`, `"x":-200`).replace(`"x":350`, `"x":200`)
   expect open_file(tab, "touching.json", touching) is none
-  expect open_name(tab) == "My design (2)" and tab.count(css(".contact")) == 1
+  expect open_name(tab) == "Sketch (2)" and tab.count(css(".contact")) == 1
 }
 
 test "a design can be saved to a file before it's on the shelf, and when the browser is full" {
   tab = open_square()
   pick_pattern(tab, "Four umbrellas, no ink")
   expect read_file(file_of(tab, "the open design")) == ("Untitled", Pattern.blank.design())
-  expect shelf_names(tab) == ["My design"]
+  expect shelf_names(tab) == ["Sketch"]
 
   tab.set_storage_full(true)
   tab.press("u")

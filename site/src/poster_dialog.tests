@@ -238,7 +238,7 @@ test "the largest poster is saved once, at the size that the dialog gives" {
   tab.double_click("Download")
   wait_for_download(tab)
   expect tab.is_visible("Your poster is in your downloads.")
-  expect tab.downloads().map(file => file.name) == ["My design-7200x5400.png"]
+  expect tab.downloads().map(file => file.name) == ["Sketch-7200x5400.png"]
   expect png_size(tab.downloads()[0]) == (some(7200), some(5400))
 }
 
@@ -262,5 +262,5 @@ test "closing the dialog gives up a poster that's being woven" {
   tab.click("Download")
   tab.set_frame_rate(60)
   wait_for_download(tab)
-  expect tab.downloads().map(file => file.name) == ["My design-2480x3508.png"]
+  expect tab.downloads().map(file => file.name) == ["Sketch-2480x3508.png"]
 }

@@ -63,12 +63,12 @@ test "renaming a pattern by its name on the page puts it on the shelf, and isn't
   tab = open_square()
   pick_pattern(tab, "Four umbrellas, no ink")
   tab.click(css("#name"))
-  tab.type("Name", "my DESIGN")
+  tab.type("Name", "sKETCH")
   tab.click("Rename")
-  expect tab.has_text(role(:alert), "already called “My design”")
+  expect tab.has_text(role(:alert), "already called “Sketch”")
   tab.type("Name", "Moth")
   tab.click("Rename")
-  expect tab.is_disabled("Undo") and shelf_names(tab) == ["Moth", "My design"]
+  expect tab.is_disabled("Undo") and shelf_names(tab) == ["Moth", "Sketch"]
   reload(tab)
   expect open_name(tab) == "Moth" and saved_design(tab) == Pattern.blank.design()
 }

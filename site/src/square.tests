@@ -2,6 +2,7 @@
 import json
 import test_tabs { BrowserTab, becomes_true, css, open_blank_tab, open_tab, role, wait }
 import ./design { Design }
+import ./design_file { file_text }
 import ./model { at }
 import ./names { Name }
 import ./patterns { Pattern }
@@ -13,19 +14,21 @@ pub fn open_square(browser: Str = "tab") -> BrowserTab {
   open_design(design_of(two_rims), browser: browser)
 }
 
-// The design is the only one on the shelf, as "My design".
+// Opens the design from a file, so it's the only one on the shelf, as "Sketch".
 pub fn open_design(design: Design, browser: Str = "tab") -> BrowserTab {
   tab = open_blank_tab(browser: browser)
-
-  // A test can't reach :unsent before the page is open, so this is where the page looks next.
-  tab.store(:local, "design", json.encode(design))
   visit_without_rain(tab)
+  expect open_file(tab, "sketch.json", file_text("Sketch", design)) is none
+
+  // This leaves nothing focused, as on any visit.
+  reload(tab)
   tab
 }
 
 pub fn first_visit() -> BrowserTab {
   tab = open_blank_tab()
   visit_without_rain(tab)
+  settle(tab)
   tab
 }
 
@@ -33,7 +36,7 @@ pub fn first_visit() -> BrowserTab {
 pub fn visit_without_rain(tab: BrowserTab) {
   tab.store(:local, "look", `{"is_raining":false}`)
   tab.visit("/")
-  settle(tab)
+  expect becomes_true(30s, () => tab.count(css("#stage")) == 1)
 }
 
 // It's in the same browser as the first.
@@ -41,6 +44,18 @@ pub fn open_second_tab() -> BrowserTab {
   tab = open_tab("/")
   settle(tab)
   tab
+}
+
+// Opens a file from My designs. Returns the reason, if it's refused.
+pub fn open_file(tab: BrowserTab, name: Str, contents: [u8]) -> Text? {
+  tab.add_file(name, "application/json", contents)
+  tab.click("My designs")
+  tab.type(css("input[type=file]"), name)
+  expect becomes_true(10s, () => tab.count(css(".shelf")) == tab.count(css(".shelf .alert")))
+  reason = tab.texts(css(".shelf .alert")).first()
+  if reason is not none { tab.click("Close") }
+  settle(tab)
+  reason.map(it => it.replace("“{name}” wasn't opened. ", ""))
 }
 
 // Waits until the lace has finished growing.
@@ -101,9 +116,9 @@ pub fn shelve(tab: BrowserTab, id: Str, name: Name, rank: Int, design: Design) {
   tab.store_file("designs/{id}", json.encode(entry).bytes)
 }
 
-// Changes the design that `open_design` opened, as another tab would.
+// Changes the open design, as another tab would.
 pub fn change_elsewhere(tab: BrowserTab, design: Design) {
-  shelve(tab, "earlier", "My design", 99, design)
+  shelve(tab, open_id(tab), open_name(tab), 99, design)
 }
 
 pub fn open_name(tab: BrowserTab) -> Text { tab.texts(css("#name")).join("") }

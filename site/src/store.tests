@@ -72,5 +72,5 @@ test "a damaged design gets the notice, hides no others, and is left as it is" {
 test "each change is kept where a crash can't take it" {
   tab = open_square()
   drag_along(tab, [at(20.0, -100.0), at(20.0, 100.0)])
-  expect stored_entry(tab, "earlier")?.strokes.size == 1
+  expect stored_entry(tab, open_id(tab))?.strokes.size == 1
 }

@@ -79,8 +79,8 @@ test "another tab's renaming leaves my stroke, and its drawing ends my Undo of a
 
 test "if another tab gives out a name at the same moment, the later design is numbered" {
   tab = open_square()
-  shelve(tab, "twin", "MY DESIGN", 50, Design {})
+  shelve(tab, "twin", "SKETCH", 50, Design {})
   settle(tab)
-  expect open_name(tab) == "My design"
-  expect stored_entry(tab, "twin")?.name == "MY DESIGN (2)"
+  expect open_name(tab) == "Sketch"
+  expect stored_entry(tab, "twin")?.name == "SKETCH (2)"
 }

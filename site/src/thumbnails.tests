@@ -3,7 +3,7 @@ import ./model { at, circle }
 import ./patterns { Pattern }
 import ./plane { Point }
 import ./samples { design_of, pair_with, two_rims }
-import ./square { open_design, open_name, open_square, reload, shelve, step_depth }
+import ./square { open_design, open_id, open_name, open_square, reload, shelve, step_depth }
 
 with test_tabs
 
@@ -24,10 +24,10 @@ test "each picture shows its own design with its lace, and follows another tab's
   tab.click("My designs")
   wait(1s)
   for point in [at(20.0, 0.0), at(-175.0, 0.0)] {
-    expect color_of(tab, "inked", point).g > 150 and color_of(tab, "earlier", point).g < 70
+    expect color_of(tab, "inked", point).g > 150 and color_of(tab, open_id(tab), point).g < 70
   }
 
-  canopy = color_of(tab, "earlier", at(-380.0, 20.0))
+  canopy = color_of(tab, open_id(tab), at(-380.0, 20.0))
   expect canopy.r > canopy.b and color_of(tab, "inked", at(20.0, 300.0)).g < 70
 
   shelve(tab, "inked", "Inked", 6, design_of(two_rims))
@@ -38,6 +38,7 @@ test "each picture shows its own design with its lace, and follows another tab's
 test "a design's picture and its file are the same at Depth 1 as at All" {
   set_time_limit(120s)
   tab = open_design(pair_with(circle(0.0, -200.0, 60.0)))
+  picture = css("#thumbnail-{open_id(tab)}")
   var rows = List<List<TestColor>>()
   for steps in [0, -8] {
     step_depth(tab, steps)
@@ -45,8 +46,8 @@ test "a design's picture and its file are the same at Depth 1 as at All" {
     wait(1s)
 
     // This row crosses the second reflections, and those beyond.
-    rows.push(List.filled_by(32, i => tab.color_at(css("#thumbnail-earlier"), F64(32 + i), 49.0)))
-    tab.click("Save to a file: My design")
+    rows.push(List.filled_by(32, i => tab.color_at(picture, F64(32 + i), 49.0)))
+    tab.click("Save to a file: Sketch")
     tab.click("Close")
   }
 
