@@ -145,3 +145,13 @@ test "on a phone, each of Courtyard's new umbrellas is clear of a long tally" wi
     expect shows_newest(tab)
   }
 }
+
+test "if ink leaves no room for an umbrella, a notice says so and nothing changes" with test_tabs {
+  set_time_limit(120s)
+  design = ruled(140)
+  expect design.strokes.size == 301
+  tab = open_design(design)
+  tab.click("Add an umbrella")
+  expect tab.is_visible("There's no room for an umbrella that's clear of your ink.")
+  expect saved_design(tab) == design and tab.count(css(".rim")) == 0 and tab.is_disabled("Undo")
+}

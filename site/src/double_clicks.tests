@@ -2,11 +2,12 @@
 import test_tabs { BrowserTab, css, role, wait }
 import ./design { Design }
 import ./model { at }
+import ./names { Name }
 import ./plane { Point }
 import ./shelving { shelf_names }
 import ./square {
-  drag_along, first_visit, open_name, open_square, pick_pattern, pixel_of, saved_design, settle,
-  shelve, tally,
+  drag_along, first_visit, open_name, open_square, pick_pattern, pixel_of, reload, saved_design,
+  settle, shelve, tally,
 }
 
 with test_tabs
@@ -149,4 +150,16 @@ test "a stroke that's begun by the second press is drawn, and so is a later tap,
   // The stroke is all there, from where it was pressed.
   points = saved_design(tab).strokes[0].points.map(it => pixel_of(tab, it))
   expect (points[points.size - 1] - points[0]).distance_to(at(0.0, 20.0)) < 3.0
+}
+
+test "double-clicking Duplicate makes one duplicate" {
+  set_time_limit(120s)
+  tab = first_visit()
+  names: List<Name> = ["Moth", "Fern", "Kelp", "Wren", "Moss", "Reed", "Lark", "Newt"]
+  for i, name in names { shelve(tab, "{i}", name, 8 - i, Design {}) }
+  reload(tab)
+  tab.click("My designs")
+  tab.double_click("Duplicate Kelp")
+  expect tab.texts(css(".shelved .title")) == ["Kelp (2)"] + names.map(it => "{it}")
+  expect open_name(tab) == "Kelp (2)"
 }

@@ -40,18 +40,30 @@ test "Show all ends the keyboard's stroke where it had got to, as one step" {
   expect saved_design(tab).strokes.size == 20 and tab.is_disabled("Undo")
 }
 
-test "zooming by key ends the mouse's stroke where it had got to" {
-  set_time_limit(120s)
+// On a first visit, drags the mouse 20 pixels up the left edge, and presses some keys halfway.
+fn stroke_through(pressed: [Str]) -> BrowserTab {
   tab = first_visit()
   halfway = tab.bounding_box(css("#stage")).height / 2.0
   tab.point_at(css("#stage"), 20.0, halfway)
   tab.pointer_down()
   tab.point_at(css("#stage"), 20.0, halfway - 10.0)
-  press_all(tab, ["=", "="])
+  press_all(tab, pressed)
   tab.point_at(css("#stage"), 20.0, halfway - 20.0)
   tab.pointer_up()
   settle(tab)
+  tab
+}
+
+test "zooming by key ends the mouse's stroke where it had got to" {
+  set_time_limit(120s)
+  tab = stroke_through(["=", "="])
   expect saved_design(tab).strokes.size == 21 and last_length(tab).round() == 15.0
+}
+
+test "a Show all that moves nothing leaves a stroke going, even one that's outside the design" {
+  set_time_limit(120s)
+  tab = stroke_through(["0"])
+  expect saved_design(tab).strokes.size == 21 and last_length(tab).round() == 30.0
 }
 
 type Hand = keyboard | mouse | finger

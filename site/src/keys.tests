@@ -2,7 +2,9 @@ import test_tabs { css }
 import ./design { Design }
 import ./model { at }
 import ./samples { two_rims }
-import ./square { drag_along, has_ink, hold_along, open_square, point_to, saved_design, settle }
+import ./square {
+  drag_along, first_visit, has_ink, hold_along, open_square, point_to, saved_design, settle,
+}
 
 with test_tabs
 
@@ -172,4 +174,17 @@ test "the help lists the keys, which do nothing while it's open" {
   expect saved_design(tab).layout.umbrellas.size == 2
   tab.press("u")
   expect saved_design(tab).layout.umbrellas.size == 3
+}
+
+test "Backspace removes the selected umbrella, and Ctrl+Y and Ctrl+Shift+Z both redo" {
+  set_time_limit(120s)
+  tab = first_visit()
+  tab.press("n")
+  presses: List<(Text, Int)> = [
+    ("backspace", 5), ("ctrl+z", 6), ("ctrl+y", 5), ("ctrl+z", 6), ("ctrl+shift+z", 5),
+  ]
+  for (key, umbrellas) in presses {
+    tab.press(key)
+    expect tab.count(css(".rim")) == umbrellas
+  }
 }

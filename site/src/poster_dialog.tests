@@ -5,7 +5,9 @@ import ./patterns { Pattern }
 import ./plane { Point }
 import ./png_file { Png, Rgb }
 import ./samples { design_of, lace_of, pair_with, two_rims }
-import ./square { drag_along, open_design, open_square, settle, step_depth }
+import ./square {
+  drag_along, first_visit, open_design, open_square, pick_pattern, reload, settle, step_depth,
+}
 import ./stroke { ring }
 
 with test_tabs
@@ -263,4 +265,20 @@ test "closing the dialog gives up a poster that's being woven" {
   tab.set_frame_rate(60)
   wait_for_download(tab)
   expect tab.downloads().map(file => file.name) == ["Sketch-2480x3508.png"]
+}
+
+test "the choice of paper outlasts the dialog and the design, but not a reload" {
+  set_time_limit(120s)
+  tab = first_visit()
+  tab.click("Save a poster")
+  expect tab.has_text(css("#poster-size"), "4,961 × 7,016 pixels")
+  tab.type("Paper", "A3")
+  tab.type("Shape", "Landscape")
+  tab.click("Cancel")
+  pick_pattern(tab, "Crossroads")
+  tab.click("Save a poster")
+  expect tab.has_text(css("#poster-size"), "4,961 × 3,508 pixels")
+  reload(tab)
+  tab.click("Save a poster")
+  expect tab.has_text(css("#poster-size"), "4,961 × 7,016 pixels")
 }

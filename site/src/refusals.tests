@@ -4,7 +4,7 @@ import ./design { Design }
 import ./model { at }
 import ./samples { design_of }
 import ./shelving {
-  delete_named, expect_kept, open_moth_and_fern, open_named, rename_open, unsaved_notice,
+  delete_named, expect_kept, open_moth_and_fern, open_named, rename_open, shelf_in, unsaved_notice,
 }
 import ./square {
   drag_along, draw, has_ink, open_second_tab, open_square, reload, saved_design, settle,
@@ -129,4 +129,19 @@ test "drawing goes on when the browser has no room to save" {
   drag_along(tab, [at(20.0, -100.0), at(20.0, 100.0)])
   drag_along(tab, [at(60.0, -100.0), at(60.0, 100.0)])
   expect has_ink(tab, at(20.0, 0.0)) and has_ink(tab, at(60.0, 0.0))
+}
+
+test "a run of refused changes to several designs is saved as it ended" {
+  set_time_limit(120s)
+  tab = open_moth_and_fern(one_stroke())
+  tab.set_storage_full(true)
+  for _ in 0..3 { draw(tab) }
+  tab.click("Undo")
+  expect rename_open(tab, "Wren") is none
+  for step in ["My designs", "Duplicate Fern", "Close"] { tab.click(step) }
+  delete_named(tab, "Fern (2)")
+  tab.set_storage_full(false)
+  wait(10s)
+  reload(tab)
+  expect shelf_in(tab) == ["Wren: 3 strokes", "Fern: 1 stroke"]
 }

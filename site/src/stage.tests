@@ -4,8 +4,8 @@ import ./design { Design }
 import ./model { at, reflected_along }
 import ./samples { two_rims }
 import ./square {
-  change_elsewhere, drag_along, has_ink, hold_along, open_square, pixel_of, point_to, saved_design,
-  settle, tally,
+  change_elsewhere, drag_along, draw, first_visit, has_ink, hold_along, open_square, pixel_of,
+  point_to, saved_design, settle, tally,
 }
 
 with test_tabs
@@ -221,4 +221,25 @@ test "no touch changes a stroke that a mouse or a pen is drawing, or moves the v
   expect saved_design(tab).strokes
       .map(it => it.points.map(point => (point.x.round(), point.y.round())))
     == [[(20.0, -100.0), (20.0, 0.0), (20.0, 100.0)]]
+}
+
+test "a line is as wide on the screen at any zoom, up to the widest that a stroke can be" {
+  set_time_limit(120s)
+  tab = first_visit()
+  for choice in ["Broad line", "Pin the umbrellas"] { tab.click(choice) }
+  draw(tab)
+  tab.click("Zoom in")
+  draw(tab)
+  for _ in 0..8 { tab.click("Zoom out") }
+  draw(tab)
+  expect saved_design(tab).strokes[20..].map(it => it.width.round_to(2)) == [12.05, 6.02, 100.0]
+}
+
+test "Zoom in is disabled at the greatest zoom" {
+  set_time_limit(120s)
+  tab = first_visit()
+  for _ in 0..8 { tab.click("Zoom in") }
+  expect tab.is_enabled("Zoom in")
+  tab.click("Zoom in")
+  expect tab.is_disabled("Zoom in")
 }

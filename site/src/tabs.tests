@@ -84,3 +84,15 @@ test "if another tab gives out a name at the same moment, the later design is nu
   expect open_name(tab) == "Sketch"
   expect stored_entry(tab, "twin")?.name == "SKETCH (2)"
 }
+
+test "a design that another tab deletes while it's being renamed stays deleted" {
+  set_time_limit(120s)
+  (first, second) = (open_moth_and_fern(Pattern.blank.design()), open_second_tab())
+  for step in ["My designs", "Rename Fern"] { first.click(step) }
+  first.type("Name", "Kelp")
+  delete_named(second, "Fern")
+  first.click("Rename")
+  expect first.texts(css("form .alert")) == ["This design is no longer on the shelf."]
+  for step in ["Cancel", "Close"] { first.click(step) }
+  for tab in [first, second] { expect shelf_names(tab) == ["Moth"] }
+}
