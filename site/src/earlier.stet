@@ -2,10 +2,11 @@
 import storage
 import ./design { Design, read_design }
 import ./ledger { Stamp }
+import ./memos
 import ./names { Name }
+import ./safekeeping
 import ./shelf { Work }
 import ./store
-import ./studio
 
 // It's always the same, so that two tabs that both bring the design over make only one.
 pub const id = "earlier"
@@ -45,10 +46,10 @@ var brought: Stamp? = none
 live is_on_shelf = store.find(id) is not none or store.unreadable.has(id)
 
 pub fn bring_over() {
-  if not store.is_loaded or store.is_unavailable { return }
+  if not safekeeping.is_loaded or safekeeping.is_unavailable { return }
   design = @found else return
   is_wanted = if @brought is none {
-    not @is_on_shelf and not store.is_settled(id)
+    not @is_on_shelf and not memos.was_earlier_brought_over
   } else {
     store.last_change(id) == @brought and Clock.monotonic() - @opened_at < catching_up_time
   }
@@ -56,12 +57,11 @@ pub fn bring_over() {
   if not is_wanted { return }
   _ = store.keep(Work { id, name, design }, by: :page)
   @brought = store.last_change(id)
-  studio.follow_shelf()
 }
 
 // Until it's safely on the shelf, the next visit has to bring it over again.
-task settle_once_saved {
-  run while store.is_loaded and store.is_saved and (@is_on_shelf or @brought is not none)
+task note_once_saved {
+  run while safekeeping.is_loaded and store.is_saved and (@is_on_shelf or @brought is not none)
 
-  if not store.is_settled(id) { store.mark_settled(id) }
+  if not memos.was_earlier_brought_over { memos.note_earlier_brought_over() }
 }

@@ -7,18 +7,19 @@ import ./design_file { file_text }
 import ./earlier
 import ./names { Name, checked_name, file_name }
 import ./patterns { Pattern }
+import ./safekeeping
 import ./shelf { Work }
 import ./store
 import ./studio
 
 task open_at_first {
-  run while store.is_loaded and not studio.is_ready
+  run while safekeeping.is_loaded and not studio.is_ready
 
   earlier.bring_over()
   store.make_names_unique()
-  if store.find(store.last_opened() else "") is some(work) {
+  if store.find(studio.last_opened() else "") is some(work) {
     studio.open(work)
-  } else if store.is_unavailable and earlier.found is some(design) {
+  } else if safekeeping.is_unavailable and earlier.found is some(design) {
     studio.open(new_work(earlier.name, design))
   } else {
     open_top()
@@ -39,14 +40,9 @@ pub fn add(name: Name, design: Design) { studio.open(store.keep(new_work(name, d
 // It fails with a NameProblem if the name is refused, and returns false if the design is gone.
 pub fn rename(id: Str, typed: Str) -> Bool {
   name = checked_name(typed, store.other_names(id))
-  if store.rename(id, name) {
-    studio.follow_shelf()
-  } else if id == studio.work.id {
-    studio.keep_as(name)
-  } else {
-    return false
-  }
-
+  if store.rename(id, name) { return true }
+  if id != studio.work.id { return false }
+  studio.keep_as(name)
   true
 }
 

@@ -122,8 +122,14 @@ pub fn redo_step() {
 
 fn save(design: Design) {
   @work = store.keep(Work { ..@work, design })
-  store.note_opened(@work.id)
+  note_opened()
 }
+
+// The id of the design that this tab had open before it was reloaded.
+pub fn last_opened() -> Text? { Storage.get(:tab, "open") }
+
+// If the browser refuses, a reload just opens the top one.
+fn note_opened() { _ = Storage.set(:tab, "open", @work.id) }
 
 // Puts the open design on the shelf under a new name.
 pub fn keep_as(name: Name) {
@@ -133,9 +139,13 @@ pub fn keep_as(name: Name) {
 
 pub fn forget(id: Str) { _ = @pasts.swap_remove(id) }
 
+live on_shelf = store.find(@work.id)
+live is_outdated = @on_shelf != @work
+
 // Takes up any change to the open design that wasn't made here. If it has left the shelf, it stays.
-pub fn follow_shelf() {
-  shelved = store.find(@work.id) else return
+task follow_shelf {
+  run while @on_shelf is some(shelved) and @is_outdated
+
   if shelved.design != @work.design {
     // Undo would otherwise erase what another tab did.
     @history.clear()
@@ -158,7 +168,7 @@ pub fn open(next: Work) {
   }
 
   (@work, @is_ready) = (next, true)
-  store.note_opened(next.id)
+  note_opened()
   show_all()
 }
 
