@@ -26,10 +26,12 @@ fn Stamp.after(self, replaced: Version) -> Stamp {
 }
 
 // One design, as this tab knows it. `stored` is what the browser had when it was last read or
-// written, and `latest` is what the tab shows. A change is fresh until the first try at saving it.
+// written, and `latest` is what the tab shows. Until it has changed the design, the tab only looks
+// on, and never writes it. A change is fresh until the first try at saving it.
 pub type Ledger {
   pub readonly stored: Version,
   pub readonly latest: Version,
+  pub readonly is_changed_here: Bool = false,
   is_fresh: Bool = false,
 }
 
@@ -38,13 +40,14 @@ pub fn Ledger.new(stored: Version) -> Ledger { Ledger { stored, latest: stored }
 pub fn Ledger.is_saved(self) -> Bool { @latest == @stored }
 
 pub fn Ledger.change(edit self, take content: Content, stamp: Stamp) {
-  (@latest, @is_fresh) = (Version { stamp, content }, true)
+  (@latest, @is_changed_here, @is_fresh) = (Version { stamp, content }, true, true)
 }
 
 // For what the page does by itself, such as numbering a name. That dates from the version that it
 // amends, so it never outranks what the person has done since in another tab.
 pub fn Ledger.amend(edit self, take content: Content, tag: Text) {
   @latest = Version { stamp: Stamp { ms: @latest.stamp?.ms else 0, tag }.after(@stored), content }
+  @is_changed_here = true
 }
 
 // Takes in what the browser has just been found to hold. If that leaves the design unsaved,

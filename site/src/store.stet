@@ -1,38 +1,33 @@
-// The shelf, as the browser keeps it. Each design is a record of its own, so that no tab ever
-// writes one design in saving another.
+// The shelf as this tab knows it, which is kept in step with the browser's.
 import page
-import storage
-import ./disk
+import ./disk { News }
 import ./ledger { Content, Ledger, Stamp, Version }
 import ./names { Name }
 import ./shelf { Entry, Work, entry_for, listed, names_besides, next_renaming }
 
-// These are only read. They'd keep a change that was refused, and send it out with the next one,
-// over whatever another tab had saved since.
-live entries =
-  storage.records<Entry>("designs", shows_notice: false, on.outside_change: make_names_unique())
-
-// The designs that this tab has changed. `entries` doesn't hear of that, so is out of date for
-// them.
+// Each design has a ledger, by its id. All else that's known of the shelf is worked out from these.
 var ledgers = Map<Text, Ledger>()
-live other_tabs = storage.watch("designs/", on.outside_change: synchronize(checks_saved: true))
 
-pub live is_loaded = not @entries.is_loading
-pub live is_unavailable = @entries.is_unavailable
-pub live is_saved = @ledgers.all((_, it) => it.is_saved())
+live changed_here = @ledgers.keys().filter(id => @ledgers[id].is_changed_here)
+
+live other_tabs = disk.watch(on.news: hear(value))
+
+pub var is_loaded = false
+pub live is_unavailable = @other_tabs.is_unavailable
+pub live is_saved = @changed_here.all(id => @ledgers[id].is_saved())
 pub var has_failed = false
 
-pub live unreadable = @entries.unreadable.filter(id => not @ledgers.has(id))
-  + @ledgers.keys().filter(id => @ledgers[id].latest.content is :damaged)
+pub live unreadable = @ledgers.keys().filter(id => @ledgers[id].latest.content is :damaged)
 
-live shelved = overlaid(@entries.all, @ledgers)
+live shelved = entries_in(@ledgers)
 
-fn overlaid(take shelf: Map<Text, Entry>, changed: Map<Text, Ledger>) -> Map<Text, Entry> {
-  for id, it in changed {
-    if it.latest.content is :design(entry) { shelf[id] = entry } else { _ = shelf.swap_remove(id) }
+fn entries_in(all: Map<Text, Ledger>) -> Map<Text, Entry> {
+  var entries = Map<Text, Entry>()
+  for id, it in all {
+    if it.latest.content is :design(entry) { entries[id] = entry }
   }
 
-  shelf
+  entries
 }
 
 // From the top down.
@@ -73,11 +68,7 @@ pub fn remove(id: Str) {
 }
 
 fn put(id: Str, content: Content, by: Author) {
-  if not @ledgers.has(id) {
-    before: Content = if @entries.all.get(id) is some(entry) { :design(entry) } else { :absent }
-    @ledgers[id] = Ledger(Version { content: before })
-  }
-
+  if not @ledgers.has(id) { @ledgers[id] = Ledger(Version { content: :absent }) }
   match by {
     :person => @ledgers[id].change(content, Stamp { ms: Clock.now().ms(), tag: page.uuid() })
     :page => @ledgers[id].amend(content, page.uuid())
@@ -86,12 +77,28 @@ fn put(id: Str, content: Content, by: Author) {
   synchronize()
 }
 
+fn hear(news: News) {
+  match news {
+    :save_elsewhere => synchronize(checks_saved: true)
+    :listing(contents) => {
+      @ledgers.retain((_, it) => it.is_changed_here)
+      for id, content in contents {
+        if not @ledgers.has(id) { @ledgers[id] = Ledger(Version { content }) }
+      }
+
+      // The first time, the library sees to this, once the earlier versions' design has joined.
+      if @is_loaded { make_names_unique() }
+      @is_loaded = true
+    }
+  }
+}
+
 // Saves each change, unless another tab has saved a later one, which is then shown instead.
 pub action synchronize(checks_saved: Bool = false) {
   queue if running
 
   var is_refused = false
-  for id in @ledgers.keys() {
+  for id in @changed_here {
     if @ledgers[id].is_saved() and not checks_saved { continue }
     if not await bring_up_to_date(id) { is_refused = true }
   }

@@ -1,5 +1,5 @@
 // Page tests of what the browser keeps.
-import test_tabs { css }
+import test_tabs { css, wait }
 import ./design { Design }
 import ./model { at }
 import ./patterns { Pattern }
@@ -36,6 +36,23 @@ test "a design that's damaged while it's open is left alone, and goes on as anot
   reload(tab)
   expect saved_design(tab).layout.umbrellas.size == 3
   expect tab.stored_file(damaged)?.text() == "rubbish"
+}
+
+test "the notice goes when another tab mends or removes the damaged design" {
+  set_time_limit(120s)
+  tab = open_square()
+  tab.store_file("designs/moth", "rubbish".bytes)
+  settle(tab)
+  expect tab.is_visible(unreadable_notice)
+  is_mended = each(true, false)
+  if is_mended {
+    shelve(tab, "moth", "Moth", 5, Design {})
+  } else {
+    tab.store_file("designs/moth", none)
+  }
+
+  wait(1s)
+  expect not tab.is_visible(unreadable_notice) and shelf_names(tab).has("Moth") == is_mended
 }
 
 test "a notice that was put away comes back for another damaged design" {

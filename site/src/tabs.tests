@@ -96,3 +96,20 @@ test "a design that another tab deletes while it's being renamed stays deleted" 
   for step in ["Cancel", "Close"] { first.click(step) }
   for tab in [first, second] { expect shelf_names(tab) == ["Moth"] }
 }
+
+// The first tab's listing of the shelf never sees Kelp, and sees no change in Fern.
+test "a tab follows another that takes back what it did" {
+  set_time_limit(120s)
+  (first, second) = (open_moth_and_fern(Pattern.blank.design()), open_second_tab())
+  for step in ["My designs", "Duplicate Moth"] { first.click(step) }
+  expect rename_listed(first, "Moth (2)", "Kelp") is none
+  expect rename_listed(first, "Fern", "Wren") is none
+  first.click("Close")
+  delete_named(second, "Kelp")
+  expect shelf_names(first) == ["Moth", "Wren"]
+
+  second.click("My designs")
+  expect rename_listed(second, "Wren", "Fern") is none
+  settle(second)
+  expect shelf_names(first) == ["Moth", "Fern"]
+}
