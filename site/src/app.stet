@@ -5,6 +5,7 @@ import widgets/menus
 import widgets/tooltips
 import ./double_click
 import ./help { Help }
+import ./history
 import ./keys
 import ./layers
 import ./library
@@ -89,10 +90,10 @@ view OpenName() {
 }
 
 view HistoryButtons() {
-  <IconButton label="Undo" disabled={not studio.can_undo} on.click={studio.undo_step()}>
+  <IconButton label="Undo" disabled={not history.can_undo} on.click={studio.undo_step()}>
     <Icon name={icons.undo_2}/>
   </IconButton>
-  <IconButton label="Redo" disabled={not studio.can_redo} on.click={studio.redo_step()}>
+  <IconButton label="Redo" disabled={not history.can_redo} on.click={studio.redo_step()}>
     <Icon name={icons.redo_2}/>
   </IconButton>
   <button

@@ -2,6 +2,7 @@
 import widgets/shortcuts { Command }
 import ./gesture { Kit, Tool }
 import ./plane { Point }
+import ./selection
 import ./sight
 import ./studio
 import ./viewport
@@ -67,7 +68,7 @@ pub fn press(event: KeyEvent) {
     :add_umbrella => studio.add_umbrella()
     :next_umbrella => studio.select_next()
     :remove_umbrella => studio.remove_umbrella()
-    :push(way) if sight.is_down or studio.selected is none => sight.push(way)
+    :push(way) if sight.is_down or selection.umbrella is none => sight.push(way)
     :push(way) => studio.nudge(way * nudge, 0.0)
     :grow(sign) => studio.nudge(Point {}, sign * nudge)
     :zoom(factor) => viewport.zoom(factor)

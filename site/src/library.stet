@@ -5,6 +5,7 @@ import widgets/dialog
 import ./design { Design }
 import ./design_file { file_text }
 import ./earlier
+import ./history
 import ./names { Name, checked_name, file_name }
 import ./patterns { Pattern }
 import ./safekeeping
@@ -53,7 +54,7 @@ pub action ask_to_delete(work: Work) {
   if await dialog.confirm(question, detail: detail, accept: "Delete", is_destructive: true) {
     store.remove(work.id)
     if work.id == studio.work.id { open_top() }
-    studio.forget(work.id)
+    history.forget(work.id)
   }
 }
 

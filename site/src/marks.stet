@@ -1,6 +1,7 @@
 // What's drawn over the picture to help with arranging umbrellas. None of it goes on a poster.
 import ./frame { Frame }
 import ./gesture { Grip }
+import ./selection
 import ./snap
 import ./studio
 
@@ -10,7 +11,7 @@ pub view Marks(frame: Frame, grip: Grip?) {
       center = frame.to_pixel(umbrella.rim.center)
       <circle
         class="rim"
-        class.selected={studio.selected == i}
+        class.selected={selection.umbrella == i}
         class.gripped={grip?.umbrella == i}
         class.resizing={grip == Grip { umbrella: i, is_on_rim: true }}
         cx={center.x}
@@ -24,7 +25,7 @@ pub view Marks(frame: Frame, grip: Grip?) {
       point = frame.to_pixel(contact.point)
       <g class="contact" transform="translate({point.x} {point.y})">
         <circle class="splash" r="34"/>
-        if studio.selected == contact.first or studio.selected == contact.second {
+        if selection.umbrella == contact.first or selection.umbrella == contact.second {
           <circle class="bead" r="4"/>
         }
       </g>

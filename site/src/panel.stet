@@ -4,6 +4,7 @@ import ./depth { Depth, last_notch }
 import ./double_click
 import ./gesture { Kit, Nib, Tool }
 import ./hint { hint }
+import ./selection
 import ./stroke { Ink }
 import ./studio
 import ./weather
@@ -66,7 +67,7 @@ view UmbrellaControls() {
     <Choice
       caption="Remove"
       aria-label="Remove the selected umbrella"
-      disabled={studio.selected is none}
+      disabled={selection.umbrella is none}
       on.click={studio.remove_umbrella()}
     >
       <Icon name={icons.trash_2}/>

@@ -1,19 +1,18 @@
 // The design that's being worked on, and every way to change it.
-import extra/undo { History }
 import widgets/toasts
 import ./clearing
 import ./design { Design }
 import ./frame { Frame, Spot }
 import ./gesture { Gesture, Grip, Kit, Touch }
+import ./history
 import ./names { Name }
 import ./plane { Point }
+import ./selection
 import ./shelf { Work }
 import ./snap
 import ./store
 import ./viewport
 import ./weather
-
-const most_steps = 200
 
 // The square hasn't jumped if it moves under the tool by less than this many pixels.
 const least_jump = 0.01
@@ -23,23 +22,11 @@ const least_jump = 0.01
 pub var work = Work { id: "", name: "Untitled", design: Design {} }
 pub var is_ready = false
 
-var history = History<Design>.new(max_steps: most_steps)
-
-// The history of a design that's no longer open, and the design that it leads up to.
-data Past { history: History<Design>, design: Design }
-var pasts = Map<Text, Past>()
-
 var drag: Gesture? = none
 pub var kit = Kit {}
 
 // Where the drag's tool is.
 pub var spot = Spot.middle
-
-// The position in the layout of the umbrella that was last picked.
-var picked: Int? = none
-
-// The umbrella that the latest change nudged, if it was a nudge.
-var nudged: Int? = none
 
 // The design as it looks now, partway through any drag.
 pub live current: Design = @drag?.design else @work.design
@@ -48,19 +35,16 @@ pub live wet_stroke = @drag?.wet_stroke()
 pub live held: Grip? = @drag?.grip()
 pub live is_dragging = @drag is not none
 
-// An umbrella that can't be seen can't be moved or removed by accident.
+// An umbrella that can't be seen can't be moved by accident.
 pub live kit_in_use = Kit { ..@kit, is_pinned: @kit.is_pinned or not weather.shows_umbrellas }
-pub live selected: Int? = if weather.shows_umbrellas { @picked } else { none }
-
-pub live can_undo = @history.can_undo()
-pub live can_redo = @history.can_redo()
 
 pub fn choose(chosen: Kit) { @kit = chosen }
 
 pub fn press(at: Spot) {
   touch = viewport.touch_at(at) else return
   @drag = Gesture.begin(@work.design, @kit_in_use, touch, depth: weather.depth)
-  (@picked, @spot) = (@held?.umbrella, at)
+  @spot = at
+  selection.pick(@held?.umbrella)
 }
 
 pub fn move(to: Spot) {
@@ -91,32 +75,27 @@ pub fn interrupt() {
 // Drops the selection too, as is needed whenever the umbrellas may no longer be the same ones.
 pub fn let_go() {
   cancel()
-  @nudged = none
-  @picked = none
+  history.end_run_of_nudges()
+  selection.pick(none)
 }
 
 // Every change ends here. A drag that's still under way began from the old design, so it's dropped.
 fn commit(changed: Design, nudges: Int? = none) {
   cancel()
   if changed == @work.design { return }
-
-  // A run of nudges to one umbrella is one step, or a held key would fill the history.
-  if nudges is none or nudges != @nudged { @history.record(@work.design) }
-  @nudged = nudges
+  history.record(@work.design, nudges)
   save(changed)
 }
 
 // Partway through a drag, this takes back just the drag.
 pub fn undo_step() {
-  var restored = copy @work.design
-  if not @is_dragging and @history.undo(edit restored) { save(restored) }
+  if not @is_dragging and history.step_back(@work.design) is some(restored) { save(restored) }
   let_go()
 }
 
 pub fn redo_step() {
   if @is_dragging { return }
-  var restored = copy @work.design
-  if @history.redo(edit restored) { save(restored) }
+  if history.step_forward(@work.design) is some(restored) { save(restored) }
   let_go()
 }
 
@@ -137,8 +116,6 @@ pub fn keep_as(name: Name) {
   save(@work.design)
 }
 
-pub fn forget(id: Str) { _ = @pasts.swap_remove(id) }
-
 live on_shelf = store.find(@work.id)
 live is_outdated = @on_shelf != @work
 
@@ -148,7 +125,7 @@ task follow_shelf {
 
   if shelved.design != @work.design {
     // Undo would otherwise erase what another tab did.
-    @history.clear()
+    history.clear()
     let_go()
   }
 
@@ -157,16 +134,7 @@ task follow_shelf {
 
 pub fn open(next: Work) {
   let_go()
-  left = replace(edit @history, History<Design>.new(max_steps: most_steps))
-  if left.can_undo() or left.can_redo() {
-    @pasts[@work.id] = Past { history: left, design: @work.design }
-  }
-
-  // Another tab may have changed it since it was last open here.
-  if @pasts.swap_remove(next.id) is some(past) and past.design == next.design {
-    @history = past.history
-  }
-
+  history.switch(@work, next)
   (@work, @is_ready) = (next, true)
   note_opened()
   show_all()
@@ -184,8 +152,7 @@ pub fn add_umbrella() {
 
   commit(Design { ..@work.design, layout })
   newest = layout.umbrellas.size - 1
-  @picked = newest
-  weather.show_umbrellas(true)
+  selection.show(newest)
   viewport.bring_into_view(layout.umbrellas[newest].rim, @current.bounds())
 }
 
@@ -199,21 +166,18 @@ pub fn show_all() {
 
 pub fn remove_umbrella() {
   var changed = copy @work.design
-  changed.layout.remove(@selected else return)
-  @picked = none
+  changed.layout.remove(selection.umbrella else return)
+  selection.pick(none)
   commit(changed)
 }
 
 pub fn select_next() {
-  count = @work.design.layout.umbrellas.size
-  if count == 0 or @is_dragging { return }
-  @picked = ((@picked else -1) + 1) % count
-  weather.show_umbrellas(true)
+  if not @is_dragging { selection.show_next(@work.design.layout.umbrellas.size) }
 }
 
 // Moves or resizes the selected umbrella by some pixels, unless it's pinned.
 pub fn nudge(shift: Point, growth: F64) {
-  (index, frame) = (@selected else return, viewport.frame else return)
+  (index, frame) = (selection.umbrella else return, viewport.frame else return)
   if @kit.is_pinned { return }
   var changed = copy @work.design
   rim = changed.layout.umbrellas[index].rim
