@@ -4,6 +4,8 @@ import widgets/dialog
 import widgets/menus
 import widgets/tooltips
 import ./double_click
+import ./drag
+import ./edits
 import ./help { Help }
 import ./history
 import ./keys
@@ -90,18 +92,18 @@ view OpenName() {
 }
 
 view HistoryButtons() {
-  <IconButton label="Undo" disabled={not history.can_undo} on.click={studio.undo_step()}>
+  <IconButton label="Undo" disabled={not history.can_undo} on.click={edits.undo_step()}>
     <Icon name={icons.undo_2}/>
   </IconButton>
-  <IconButton label="Redo" disabled={not history.can_redo} on.click={studio.redo_step()}>
+  <IconButton label="Redo" disabled={not history.can_redo} on.click={edits.redo_step()}>
     <Icon name={icons.redo_2}/>
   </IconButton>
   <button
     class="ghost"
     aria-label="Wash away the ink"
     data-tip="Wash away the ink, and keep the umbrellas"
-    disabled={studio.current.strokes.is_empty()}
-    on.click={studio.clear_ink()}
+    disabled={drag.design.strokes.is_empty()}
+    on.click={edits.clear_ink()}
   >
     <Icon name={icons.cloud_rain}/>
     <span>"Wash away"</span>

@@ -16,13 +16,6 @@ pub fn Frame.to_square(self, pixel: Point) -> Point {
   @center + (pixel - Point { x: @width, y: @height } / 2.0) / @scale
 }
 
-// Where a tool is on the screen. The keyboard's stays in the middle, whatever the window's size.
-pub type Spot = middle | pixel(Point)
-
-pub fn Frame.point_under(self, spot: Spot) -> Point {
-  if spot is :pixel(pixel) { @to_square(pixel) } else { @center }
-}
-
 pub fn Frame.has_pixel(self, pixel: Point) -> Bool {
   0.0 <= pixel.x <= @width and 0.0 <= pixel.y <= @height
 }

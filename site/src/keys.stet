@@ -1,5 +1,7 @@
 // The keyboard's commands. The same list runs them and fills the help sheet.
 import widgets/shortcuts { Command }
+import ./drag
+import ./edits
 import ./gesture { Kit, Tool }
 import ./plane { Point }
 import ./selection
@@ -65,17 +67,17 @@ pub fn press(event: KeyEvent) {
   match order {
     :use_tool(tool) => studio.choose(Kit { ..studio.kit, tool })
     :press_or_lift => if not event.repeat { sight.toggle() }
-    :add_umbrella => studio.add_umbrella()
-    :next_umbrella => studio.select_next()
-    :remove_umbrella => studio.remove_umbrella()
-    :push(way) if sight.is_down or selection.umbrella is none => sight.push(way)
-    :push(way) => studio.nudge(way * nudge, 0.0)
-    :grow(sign) => studio.nudge(Point {}, sign * nudge)
+    :add_umbrella => edits.add_umbrella()
+    :next_umbrella => edits.select_next()
+    :remove_umbrella => edits.remove_umbrella()
+    :push(way) if drag.is_by_keys or selection.umbrella is none => sight.push(way)
+    :push(way) => edits.nudge(way * nudge, 0.0)
+    :grow(sign) => edits.nudge(Point {}, sign * nudge)
     :zoom(factor) => viewport.zoom(factor)
-    :show_all => studio.show_all()
+    :show_all => viewport.show_all()
     :step_depth(steps) => weather.choose_depth(weather.depth.stepped(steps))
-    :undo => studio.undo_step()
-    :redo => studio.redo_step()
-    :let_go => studio.let_go()
+    :undo => edits.undo_step()
+    :redo => edits.redo_step()
+    :let_go => edits.let_go()
   }
 }

@@ -2,13 +2,13 @@
 import browser
 import ./colors { Sky }
 import ./depth { Depth }
+import ./drag
 import ./frame { Frame }
 import ./lace { Painting, paint_glow, wiped }
 import ./plane { Circle }
 import ./rain { Rain }
 import ./scenery
 import ./stroke { Figure, Stroke, figures_of }
-import ./studio
 import ./viewport
 import ./weather
 import ./weaver { Scene }
@@ -33,8 +33,8 @@ data Picture {
 }
 
 live canvas_frame = viewport.frame.map(frame => frame.enlarged(viewport.pixel_ratio))
-live layout = studio.current.layout
-live strokes = studio.current.strokes
+live layout = drag.design.layout
+live strokes = drag.design.strokes
 live figures = figures_of(@strokes)
 
 live wanted = @canvas_frame.map(frame => {
@@ -45,7 +45,7 @@ live wanted = @canvas_frame.map(frame => {
 // own, so that drawing doesn't disturb the rest of the lace.
 var dry: Picture? = none
 
-live wet_strokes = (@added else []) + (studio.wet_stroke.map(it => [Frozen.of(it)]) else [])
+live wet_strokes = (@added else []) + (drag.wet_stroke.map(it => [Frozen.of(it)]) else [])
 live added = added_strokes(@dry, @wanted)
 
 // The strokes that `after` adds. It's none if the two pictures differ in any other way.

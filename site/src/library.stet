@@ -5,6 +5,7 @@ import widgets/dialog
 import ./design { Design }
 import ./design_file { file_text }
 import ./earlier
+import ./edits
 import ./history
 import ./names { Name, checked_name, file_name }
 import ./patterns { Pattern }
@@ -12,6 +13,7 @@ import ./safekeeping
 import ./shelf { Work }
 import ./store
 import ./studio
+import ./viewport
 
 task open_at_first {
   run while safekeeping.is_loaded and not studio.is_ready
@@ -19,24 +21,46 @@ task open_at_first {
   earlier.bring_over()
   store.make_names_unique()
   if store.find(studio.last_opened() else "") is some(work) {
-    studio.open(work)
+    open(work)
   } else if safekeeping.is_unavailable and earlier.found is some(design) {
-    studio.open(new_work(earlier.name, design))
+    open(new_work(earlier.name, design))
   } else {
     open_top()
   }
 }
 
+pub fn open(work: Work) {
+  edits.let_go()
+  studio.switch_to(work)
+  viewport.show_all()
+}
+
+live on_shelf = store.find(studio.work.id)
+live is_outdated = @on_shelf != studio.work
+
+// The open design follows a renaming, and another tab's change. If it has left the shelf, it stays.
+task follow_shelf {
+  run while @on_shelf is some(shelved) and @is_outdated
+
+  if shelved.design != studio.work.design {
+    // Undo would otherwise erase what another tab did.
+    history.clear()
+    edits.let_go()
+  }
+
+  studio.take_up(shelved)
+}
+
 fn open_top() {
-  if store.works.first() is some(top) { studio.open(top) } else { start_from(:courtyard) }
+  if store.works.first() is some(top) { open(top) } else { start_from(:courtyard) }
 }
 
 fn new_work(name: Name, design: Design) -> Work { Work { id: page.uuid(), name, design } }
 
-pub fn start_from(pattern: Pattern) { studio.open(new_work(pattern.title(), pattern.design())) }
+pub fn start_from(pattern: Pattern) { open(new_work(pattern.title(), pattern.design())) }
 
 // Puts a new design at the top of the shelf, and opens it.
-pub fn add(name: Name, design: Design) { studio.open(store.keep(new_work(name, design))) }
+pub fn add(name: Name, design: Design) { open(store.keep(new_work(name, design))) }
 
 // It fails with a NameProblem if the name is refused, and returns false if the design is gone.
 pub fn rename(id: Str, typed: Str) -> Bool {

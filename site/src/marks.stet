@@ -1,13 +1,13 @@
 // What's drawn over the picture to help with arranging umbrellas. None of it goes on a poster.
+import ./drag
 import ./frame { Frame }
 import ./gesture { Grip }
 import ./selection
 import ./snap
-import ./studio
 
 pub view Marks(frame: Frame, grip: Grip?) {
   <svg aria-hidden="true">
-    for i, umbrella in studio.current.layout.umbrellas key i {
+    for i, umbrella in drag.design.layout.umbrellas key i {
       center = frame.to_pixel(umbrella.rim.center)
       <circle
         class="rim"
@@ -21,7 +21,7 @@ pub view Marks(frame: Frame, grip: Grip?) {
     }
 
     // A contact's splash plays when it's first drawn, which is the moment of the snap.
-    for contact in snap.contacts(studio.current.layout) key "{contact.first} {contact.second}" {
+    for contact in snap.contacts(drag.design.layout) key "{contact.first} {contact.second}" {
       point = frame.to_pixel(contact.point)
       <g class="contact" transform="translate({point.x} {point.y})">
         <circle class="splash" r="34"/>

@@ -2,6 +2,8 @@
 import icons { Icon }
 import ./depth { Depth, last_notch }
 import ./double_click
+import ./drag
+import ./edits
 import ./gesture { Kit, Nib, Tool }
 import ./hint { hint }
 import ./selection
@@ -11,7 +13,7 @@ import ./weather
 
 pub view Panel() {
   <aside aria-label="Tools">
-    <p class="hint" role="status">{hint(studio.current, studio.kit_in_use)}</p>
+    <p class="hint" role="status">{hint(drag.design, studio.kit_in_use)}</p>
     <fieldset class="tools">
       <legend>"Tool"</legend>
       <ToolButton tool={:pen} label="Pen"><Icon name={icons.pen_line}/></ToolButton>
@@ -59,8 +61,8 @@ view UmbrellaControls() {
     <Choice
       caption="Add"
       aria-label="Add an umbrella"
-      disabled={studio.current.layout.is_full()}
-      on.click={studio.add_umbrella()}
+      disabled={drag.design.layout.is_full()}
+      on.click={edits.add_umbrella()}
     >
       <Icon name={icons.umbrella}/>
     </Choice>
@@ -68,7 +70,7 @@ view UmbrellaControls() {
       caption="Remove"
       aria-label="Remove the selected umbrella"
       disabled={selection.umbrella is none}
-      on.click={studio.remove_umbrella()}
+      on.click={edits.remove_umbrella()}
     >
       <Icon name={icons.trash_2}/>
     </Choice>

@@ -3,6 +3,7 @@ import browser
 import icons { Icon }
 import widgets/dialog
 import widgets/toasts
+import ./drag
 import ./frame { Frame }
 import ./names { file_name }
 import ./paper { Paper, Shape }
@@ -24,7 +25,7 @@ var subject = Subject.whole
 live pixels = @size.pixels(@shape)
 
 live chosen = Poster {
-  design: studio.current,
+  design: drag.design,
   frame: frame_for(F64(@pixels.0), F64(@pixels.1)),
   sky: weather.sky,
   shows_umbrellas: weather.shows_umbrellas,
@@ -33,7 +34,7 @@ live chosen = Poster {
 
 fn frame_for(width: F64, height: F64) -> Frame {
   if @subject == :close_up and viewport.frame is some(shown) { return shown.resized(width, height) }
-  Frame.round(studio.current.bounds(), width, height)
+  Frame.round(drag.design.bounds(), width, height)
 }
 
 pub view PosterDialog(on.close) {

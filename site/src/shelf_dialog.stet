@@ -15,7 +15,7 @@ pub view ShelfDialog(on.close) {
   var refusal: Text? = none
 
   fn open(work: Work) {
-    studio.open(work)
+    library.open(work)
     on.close()
   }
 

@@ -3,7 +3,7 @@ import browser
 import extra/gestures
 import extra/zoomable/buttons
 import ./double_click
-import ./frame { Spot }
+import ./drag { Holder }
 import ./gesture { Grip, Touch, grip_at }
 import ./layers { Layers }
 import ./marks { Marks }
@@ -13,13 +13,10 @@ import ./studio
 import ./viewport
 import ./weather
 
-// What the pointers that are down are doing. The second half of a double click is `waiting` until
-// it turns out to be a drag.
-type Role =
-  | resting
-  | waiting(press: PointerEvent)
-  | editing(pointer: Int, is_finger: Bool)
-  | steering
+// What the pointers that are down were pressed for. One stays `on_tool` even once its drag has been
+// ended, so it's drag.stet that knows who's drawing. The second half of a double click is `waiting`
+// until it turns out to be a drag.
+type Role = resting | waiting(press: PointerEvent) | on_tool(is_finger: Bool) | steering
 
 var pointers = gestures.Pointers.new()
 var role = Role.resting
@@ -28,17 +25,17 @@ var role = Role.resting
 var hover: Touch? = none
 
 // The umbrella that's held, or else the one that a press would pick up.
-live grip: Grip? = if studio.is_dragging {
-  studio.held
+live grip: Grip? = if drag.is_under_way {
+  drag.grip
 } else if @hover is some(touch) {
-  grip_at(studio.current.layout, studio.kit_in_use, touch)
+  grip_at(drag.design.layout, studio.kit_in_use, touch)
 } else {
   none
 }
 
 live cursor: Literal = match @grip {
   some(Grip { is_on_rim: true, .. }) => "nwse-resize"
-  some(_) => if studio.is_dragging { "grabbing" } else { "grab" }
+  some(_) => if drag.is_under_way { "grabbing" } else { "grab" }
   none if @role == :steering => "grabbing"
   none if studio.kit.tool == :hand => "grab"
   none if studio.kit.tool == :eraser => "cell"
@@ -47,7 +44,7 @@ live cursor: Literal = match @grip {
 
 fn measure(stage: HTMLElement) {
   (width, height) = (F64(stage.client_width), F64(stage.client_height))
-  viewport.resize(width, height, window.device_pixel_ratio, studio.current.bounds())
+  viewport.resize(width, height, window.device_pixel_ratio)
 }
 
 fn follow_size(stage: HTMLElement) {
@@ -60,16 +57,13 @@ fn follow_size(stage: HTMLElement) {
   }
 }
 
-fn spot_of(event: PointerEvent) -> Spot { :pixel(Point { x: event.x, y: event.y }) }
-
-// The keys may have begun a drag of their own, if this pointer's has been ended.
-fn is_editing(event: PointerEvent) -> Bool {
-  @role == :editing(event.id, event.touch) and not sight.is_down
+fn holder_of(event: PointerEvent) -> Holder {
+  :pointer(event.id, event.touch, Point { x: event.x, y: event.y })
 }
 
 fn press(event: PointerEvent) {
   // Someone who's drawing with a pen may rest their hand on the screen.
-  if event.touch and @role is :editing(_, false) { return }
+  if event.touch and @role is :on_tool(false) { return }
   @pointers.press(event)
   if double_click.is_second_half and @pointers.count() == 1 {
     @role = :waiting(event)
@@ -83,11 +77,11 @@ fn press(event: PointerEvent) {
 fn begin(event: PointerEvent) {
   sight.put_away()
   if @pointers.count() == 1 and event.button == 0 and studio.kit.tool != :hand {
-    @role = :editing(event.id, event.touch)
-    studio.press(spot_of(event))
+    @role = :on_tool(event.touch)
+    if viewport.frame is some(frame) { drag.begin(holder_of(event), frame) }
   } else {
     @role = :steering
-    if event.touch { studio.interrupt() } else { studio.cancel() }
+    if event.touch { drag.interrupt() } else { drag.cancel() }
   }
 }
 
@@ -99,29 +93,30 @@ fn is_drag(from: PointerEvent, to: PointerEvent) -> Bool {
 
 fn move(event: PointerEvent) {
   if @role is :waiting(first) and is_drag(first, event) { begin(first) }
-  @hover = if event.touch { none } else { viewport.touch_at(spot_of(event)) }
-  if is_editing(event) { studio.move(spot_of(event)) }
+  if viewport.frame is some(frame) {
+    @hover = if event.touch { none } else { holder_of(event).touch_in(frame) }
+    drag.move(holder_of(event), frame)
+  }
+
   if @pointers.move(event) is some(motion) and @role == :steering { viewport.follow(motion) }
 }
 
 fn lift(event: PointerEvent) {
   @pointers.lift(event)
-  if is_editing(event) { studio.release() }
+  if drag.is_held_by(holder_of(event)) { drag.release() }
   if @pointers.count() == 0 { @role = :resting }
 }
 
 fn interrupt(event: PointerEvent) {
   @pointers.cancel(event)
-  if is_editing(event) { studio.interrupt() }
+  if drag.is_held_by(holder_of(event)) { drag.interrupt() }
   if @pointers.count() == 0 { @role = :resting }
 }
 
 // A wheel's position is rounded to whole pixels, which would make the square creep under the mouse.
 fn turn_wheel(event: PointerEvent) {
   var motion = gestures.wheel(event, always_zooms: true)
-  if @role is :editing(_, false) and studio.is_dragging and studio.spot is :pixel(tool) {
-    (motion.x, motion.y) = (tool.x, tool.y)
-  }
+  if drag.holder is some(:pointer(_, false, tool)) { (motion.x, motion.y) = (tool.x, tool.y) }
 
   viewport.follow(motion)
 }
@@ -140,7 +135,7 @@ pub view Stage() {
     on.wheel.prevent={turn_wheel(event)}
   >
     <Layers/>
-    if sight.is_shown { <div id="sight" class.down={sight.is_down}></div> }
+    if sight.is_shown { <div id="sight" class.down={drag.is_by_keys}></div> }
     if weather.shows_umbrellas and viewport.frame is some(frame) {
       <Marks frame={frame} grip={@grip}/>
     }
@@ -148,6 +143,6 @@ pub view Stage() {
   <buttons.Buttons
     can_zoom_in={viewport.can_zoom_in}
     can_zoom_out={true}
-    on.zoom={if value == 0.0 { studio.show_all() } else { viewport.zoom(value) }}
+    on.zoom={if value == 0.0 { viewport.show_all() } else { viewport.zoom(value) }}
   />
 }

@@ -1,10 +1,9 @@
 // Which part of the square is on the screen.
 import extra/gestures { Motion }
-import ./frame { Frame, Spot }
-import ./gesture { Touch }
+import ./drag
+import ./frame { Frame }
 import ./layout { greatest_radius, least_radius, square_reach }
-import ./plane { Bounds, Circle, Point }
-import ./studio
+import ./plane { Circle, Point }
 import ./weather
 
 // In pixels to each of the square's units.
@@ -25,35 +24,36 @@ pub var pixel_ratio = 1.0
 
 pub live can_zoom_in = @frame is some(shown) and shown.scale < greatest_scale
 
-pub fn touch_at(spot: Spot) -> Touch? {
-  @frame.map(shown => Touch(shown.point_under(spot), 1.0 / shown.scale))
-}
+live whole_design = drag.design.bounds()
 
 // Every change of view but `slide` ends here, so that none can drag a tool across the square.
 fn show(next: Frame) {
-  if @frame is some(before) { studio.release_before_jump(before, next) }
+  if @frame is some(before) { drag.release_before_jump(before, next) }
   @frame = next
 }
 
-// Follows the stage's size. The first time, it shows all of `subject`, and after that it keeps the
+// Follows the stage's size. The first time, it shows the whole design, and after that it keeps the
 // same part of the square across the stage's shorter side.
-pub fn resize(width: F64, height: F64, device_ratio: F64, subject: Bounds) {
+pub fn resize(width: F64, height: F64, device_ratio: F64) {
   if min(width, height) < 1.0 { return }
   @pixel_ratio = device_ratio.clamp(1.0, 2.0)
   show(match @frame {
     some(before) => before.resized(width, height)
-    none => fitted(subject, width, height)
+    none => fitted(width, height)
   })
 }
 
-fn fitted(subject: Bounds, width: F64, height: F64) -> Frame {
-  whole = Frame.round(subject, width, height)
+fn fitted(width: F64, height: F64) -> Frame {
+  whole = Frame.round(@whole_design, width, height)
   Frame { ..whole, scale: min(whole.scale, greatest_scale) }
 }
 
-pub fn show_all(subject: Bounds) {
+// A stroke that's under way has no say in whether this is a jump. If it is one, the stroke joins
+// the design before that's framed.
+pub fn show_all() {
   shown = @frame else return
-  show(fitted(subject, shown.width, shown.height))
+  drag.release_before_jump(shown, fitted(shown.width, shown.height))
+  show(fitted(shown.width, shown.height))
 }
 
 // Pans and zooms, so that what was under the gesture stays under it.
@@ -87,11 +87,11 @@ pub fn place_for_umbrella() -> Circle? {
   Circle { center: shown.center, radius: radius.clamp(least_radius, greatest_radius) }
 }
 
-// If any of the disk is hidden, this pulls back to show it, with the rest of `subject`.
-pub fn bring_into_view(disk: Circle, subject: Bounds) {
+// If any of the disk is hidden, this pulls back to show it, with the rest of the design.
+pub fn bring_into_view(disk: Circle) {
   shown = @frame else return
   if is_in_full_view(disk, shown) { return }
-  var wider = fitted(subject, shown.width, shown.height)
+  var wider = fitted(shown.width, shown.height)
   wider.scale = min(wider.scale, shown.scale)
 
   // On a tiny stage, no distance would get it out from under the buttons.
