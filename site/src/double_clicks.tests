@@ -163,3 +163,14 @@ test "double-clicking Duplicate makes one duplicate" {
   expect tab.texts(css(".shelved .title")) == ["Kelp (2)"] + names.map(it => "{it}")
   expect open_name(tab) == "Kelp (2)"
 }
+
+test "once the second half is let go, moving the mouse away draws nothing" {
+  tab = open_square()
+  tab.click("My designs")
+  spot = middle_of(tab, "Close")
+  click_twice(tab, spot)
+  tab.point_at(css("html"), spot.x, spot.y + 100.0)
+  settle(tab)
+  tab.press("d")
+  expect tab.count(css("#sight.down")) == 1 and tab.is_disabled("Undo")
+}

@@ -1,4 +1,5 @@
 // The tools, which are beside the square, or under it on a phone.
+import browser
 import icons { Icon }
 import ./depth { Depth, last_notch }
 import ./double_click
@@ -35,8 +36,7 @@ pub view Panel() {
   </aside>
 }
 
-// The slider keeps its arrows to itself, or they'd move the selected umbrella or the view. A
-// finger moves it without a click, so it has to ignore the second half of a double tap itself.
+// The slider keeps its arrows to itself, or they'd move the selected umbrella or the view.
 view DepthControl() {
   <fieldset class="depth">
     <legend>"Depth"</legend>
@@ -48,7 +48,7 @@ view DepthControl() {
       max={last_notch}
       value={weather.depth.notch()}
       on.input={weather.choose_depth(Depth.at(value))}
-      on.touchstart={if double_click.is_second_half { event.prevent_default() }}
+      on.mount={double_click.guard_slider(element)}
       on.keydown={if event.key.starts_with("Arrow") { event.stop_propagation() }}
     />
     <span aria-hidden="true">{weather.depth.label()}</span>

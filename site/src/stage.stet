@@ -14,9 +14,8 @@ import ./viewport
 import ./weather
 
 // What the pointers that are down were pressed for. One stays `on_tool` even once its drag has been
-// ended, so it's drag.stet that knows who's drawing. The second half of a double click is `waiting`
-// until it turns out to be a drag.
-type Role = resting | waiting(press: PointerEvent) | on_tool(is_finger: Bool) | steering
+// ended, so it's drag.stet that knows who's drawing.
+type Role = resting | on_tool(is_finger: Bool) | steering
 
 var pointers = gestures.Pointers.new()
 var role = Role.resting
@@ -65,11 +64,7 @@ fn press(event: PointerEvent) {
   // Someone who's drawing with a pen may rest their hand on the screen.
   if event.touch and @role is :on_tool(false) { return }
   @pointers.press(event)
-  if double_click.is_second_half and @pointers.count() == 1 {
-    @role = :waiting(event)
-  } else {
-    begin(event)
-  }
+  if not double_click.holds_back(event, @pointers.count() == 1) { begin(event) }
 }
 
 // The first pointer works on the design. Any other button, or a second finger, moves the view, and
@@ -85,14 +80,8 @@ fn begin(event: PointerEvent) {
   }
 }
 
-// A click may slip by a few pixels, and a tap by a few more.
-fn is_drag(from: PointerEvent, to: PointerEvent) -> Bool {
-  slip = if from.touch or from.pen { 12.0 } else { 8.0 }
-  to.id == from.id and Point { x: to.x - from.x, y: to.y - from.y }.length() > slip
-}
-
 fn move(event: PointerEvent) {
-  if @role is :waiting(first) and is_drag(first, event) { begin(first) }
+  if double_click.press_behind(event) is some(first) { begin(first) }
   if viewport.frame is some(frame) {
     @hover = if event.touch { none } else { holder_of(event).touch_in(frame) }
     drag.move(holder_of(event), frame)
@@ -117,7 +106,6 @@ fn interrupt(event: PointerEvent) {
 fn turn_wheel(event: PointerEvent) {
   var motion = gestures.wheel(event, always_zooms: true)
   if drag.holder is some(:pointer(_, false, tool)) { (motion.x, motion.y) = (tool.x, tool.y) }
-
   viewport.follow(motion)
 }
 
