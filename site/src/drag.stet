@@ -45,12 +45,8 @@ pub fn is_held_by(other: Holder) -> Bool {
 
 // This selects the umbrella that it picks up, or else none.
 pub fn begin(holder: Holder, frame: Frame) {
-  begun = Gesture.begin(
-    studio.work.design,
-    studio.kit_in_use,
-    holder.touch_in(frame),
-    depth: weather.depth,
-  )
+  begun =
+    Gesture.begin(studio.work.design, studio.kit_in_use, holder.touch_in(frame), weather.depth)
   @under_way = begun.map(it => Drag { holder, gesture: it })
   selection.pick(@grip?.umbrella)
 }
@@ -61,7 +57,7 @@ pub fn move(holder: Holder, frame: Frame) {
   depth = weather.depth
   if edit @under_way is some(it) {
     it.holder = holder
-    it.gesture.move_to(holder.touch_in(frame), depth: depth)
+    it.gesture.move_to(holder.touch_in(frame), depth)
   }
 }
 

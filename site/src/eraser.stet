@@ -2,9 +2,8 @@
 import ./depth { Depth }
 import ./frame { Frame }
 import ./plane { Circle, Point }
-import ./route { Route }
 import ./stroke { Figure }
-import ./trace { Dash, trace }
+import ./trace { Dash, trace_stroke }
 import ./weaver { Curl, Scene, Weaver }
 
 // The eraser is a square with sides of this many pixels.
@@ -20,8 +19,8 @@ fn window_at(center: Point, pixel: F64) -> Frame {
 // The position in `figures` of the top stroke that's under the eraser itself, and not by
 // reflection.
 pub fn top_stroke_at(figures: [Figure], center: Point, pixel: F64) -> Int? {
-  (direct, window) = (Route.direct(), window_at(center, pixel))
-  figures.find_last_where(it => trace(it, direct, direct, window).any(dash => is_touched(dash)))
+  window = window_at(center, pixel)
+  figures.find_last_where(it => trace_stroke(it, window).any(dash => is_touched(dash)))
 }
 
 // Returns the stroke's position in `figures`. The stroke on top is found first, and then the
@@ -31,7 +30,7 @@ pub fn stroke_at(
   rims: [Circle],
   center: Point,
   pixel: F64,
-  depth: Depth = :all,
+  depth: Depth,
 ) -> Int? {
   if top_stroke_at(figures.value, center, pixel) is some(index) { return index }
 

@@ -130,7 +130,7 @@ test "a sweep goes by the depth as it is now, and not as it was when the sweep b
 
 fn found_at(trails: [Trail], point: Point) -> Int? {
   scene = scene_of([circle(0.0, 0.0, 100.0)], trails, width: 3.5)
-  stroke_at(scene.figures, scene.rims, point, 1.0)
+  stroke_at(scene.figures, scene.rims, point, 1.0, :all)
 }
 
 test "where strokes cross, the eraser takes the one on top" {
@@ -149,7 +149,7 @@ test "the eraser finds a reflection that's deep in a chain" {
   figures = scene_of(touching, [[at(0.0, 40.0), at(0.0, 300.0)]], width: 3.5).figures
 
   // The 2,000th link is here, and it's over a pixel long.
-  expect stroke_at(figures, touching, at(0.45, 0.0), 1.0 / 300.0) == 0
+  expect stroke_at(figures, touching, at(0.45, 0.0), 1.0 / 300.0, :all) == 0
 }
 
 test "wherever the screen shows a plain reflection, the eraser finds a stroke" (
@@ -174,7 +174,7 @@ test "wherever the screen shows a plain reflection, the eraser finds a stroke" (
     nib = curls[index].dashes[curls[index].dashes.size / 2].to
     if curls[index].size < 1024 or nib.radius < 0.2 { continue }
     tap = screen.to_square(nib.center)
-    expect stroke_at(scene.figures, rims, tap, 1.0 / screen.scale) is not none
+    expect stroke_at(scene.figures, rims, tap, 1.0 / screen.scale, :all) is not none
   }
 }
 
@@ -264,7 +264,7 @@ test "a tap takes a stroke just where it touches ink, to within a pixel, at any 
       if is_near { radius * (width / rim.radius).powi(2) / 2.0 } else { 0.0 }
     })
 
-    found = stroke_at(figures, [rim], tap, 1.0 / scale)
+    found = stroke_at(figures, [rim], tap, 1.0 / scale, :all)
     if min(direct, reflected) > 1.0 { expect found is none }
     if min(direct, reflected + notch) < -1.0 { expect found == 0 }
   }

@@ -94,7 +94,7 @@ pub type Gesture {
 }
 
 // It's none for the hand, which moves the view and leaves the design alone.
-pub fn Gesture.begin(take design: Design, kit: Kit, touch: Touch, depth: Depth = :all) -> Gesture? {
+pub fn Gesture.begin(take design: Design, kit: Kit, touch: Touch, depth: Depth) -> Gesture? {
   motion: Motion = match (grip_at(design.layout, kit, touch), kit.tool) {
     (some(grip), _) => :carrying(grip, design.layout.umbrellas[grip.umbrella].rim)
     (none, :hand) => return none
@@ -115,7 +115,7 @@ pub fn Gesture.grip(self) -> Grip? {
 }
 
 // The depth may have changed since the drag began, and the eraser goes by what's shown now.
-pub fn Gesture.move_to(edit self, touch: Touch, depth: Depth = :all) {
+pub fn Gesture.move_to(edit self, touch: Touch, depth: Depth) {
   previous = replace(edit @latest, touch).point
 
   // A press that only trembles is a tap, and mustn't nudge an umbrella.
@@ -150,7 +150,7 @@ fn Rubbing.rub_along(edit self, edit design: Design, from: Point, touch: Touch, 
 
 fn Rubbing.rub(edit self, edit design: Design, point: Point, pixel: F64, depth: Depth) {
   @last = point
-  index = stroke_at(@figures, design.layout.rims(), point, pixel, depth: depth) else return
+  index = stroke_at(@figures, design.layout.rims(), point, pixel, depth) else return
   @erase(edit design, index)
 }
 

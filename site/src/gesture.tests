@@ -21,8 +21,9 @@ test "any drag, at any zoom, leaves a design that can be saved and read back" (
   pixel = each(20.0, 1.0, 1.0 / 300.0)
   kit = Kit { tool: if is_ring { :ring } else { :pen }, nib, is_pinned }
   before = Pattern.blank.design()
-  var drag = Gesture.begin(before, kit, touch_at(places[0], pixel)) else panic("this tool draws")
-  for place in places[1..] { drag.move_to(touch_at(place, pixel)) }
+  var drag =
+    Gesture.begin(before, kit, touch_at(places[0], pixel), :all) else panic("this tool draws")
+  for place in places[1..] { drag.move_to(touch_at(place, pixel), :all) }
   after = drag.finish()
   expect json.try_decode<Design>(json.encode(after)) == after
 
@@ -38,9 +39,9 @@ test "any drag, at any zoom, leaves a design that can be saved and read back" (
 // left.
 fn gap_after_drag(pixels: F64, pixel: F64) -> F64 {
   design = design_of([circle(0.0, 0.0, 100.0), circle(2000.0, 0.0, 100.0)])
-  var drag = Gesture.begin(design, Kit {}, Touch(at(2000.0, 0.0), pixel))
+  var drag = Gesture.begin(design, Kit {}, Touch(at(2000.0, 0.0), pixel), :all)
     else panic("the pen picks up an umbrella")
-  drag.move_to(Touch(at(200.0 + pixels * pixel, 0.0), pixel))
+  drag.move_to(Touch(at(200.0 + pixels * pixel, 0.0), pixel), :all)
   (drag.finish().layout.umbrellas[1].rim.center.x - 200.0) / pixel
 }
 
@@ -59,9 +60,12 @@ test "a sweep erases every stroke that it crosses, and none that it stays well s
   fence: List<Trail> = posts.map(x => [at(F64(x), -400.0) * pixel, at(F64(x), 400.0) * pixel])
   design = design_of([], fence, width: pixel)
   start = Touch(at(-20.0, 0.0) * pixel, pixel)
-  var drag =
-    Gesture.begin(design, Kit { tool: :eraser }, start) else panic("the eraser works on the design")
-  for x in moves.sorted() { drag.move_to(Touch(at(F64(x), F64(slant)) * pixel, pixel)) }
+  var drag = Gesture.begin(design, Kit { tool: :eraser }, start, :all)
+    else panic("the eraser works on the design")
+  for x in moves.sorted() {
+    drag.move_to(Touch(at(F64(x), F64(slant)) * pixel, pixel), :all)
+  }
+
   end = F64(moves.max() else 0)
   left = drag.finish().strokes.map(stroke => (stroke.points[0].x / pixel).round())
   expect left.all(x => x > end)
@@ -76,9 +80,9 @@ test "a sweep erases only what it touches on the way that it went, to within a p
   design = design_of([], specks.map(it => [it, it + at(0.1, 0.0)]), width: 0.6)
   ends = arms.map(((angle, length)) => Point.around(F64(angle) / 16.0) * F64(length % 40))
   path = [ends[0], Point {}, ends[1]]
-  var drag = Gesture.begin(design, Kit { tool: :eraser }, Touch(path[0], 1.0))
+  var drag = Gesture.begin(design, Kit { tool: :eraser }, Touch(path[0], 1.0), :all)
     else panic("the eraser works on the design")
-  for point in path[1..] { drag.move_to(Touch(point, 1.0)) }
+  for point in path[1..] { drag.move_to(Touch(point, 1.0), :all) }
   left = drag.finish().strokes.map(it => it.points[0])
   visited = specks_along(path, 400).map(it => it.point)
   for speck in specks.filter(it => not left.has(it)) {
@@ -88,25 +92,25 @@ test "a sweep erases only what it touches on the way that it went, to within a p
 
 test "a sweep spares ink that's just inside a corner that it turns" {
   design = design_of([], [[at(-11.0, -13.0), at(-11.1, -13.0)]], width: 0.6)
-  var drag = Gesture.begin(design, Kit { tool: :eraser }, Touch(at(-20.0, 0.0), 1.0))
+  var drag = Gesture.begin(design, Kit { tool: :eraser }, Touch(at(-20.0, 0.0), 1.0), :all)
     else panic("the eraser works on the design")
-  for point in [at(0.0, 0.0), at(0.0, -30.0)] { drag.move_to(Touch(point, 1.0)) }
+  for point in [at(0.0, 0.0), at(0.0, -30.0)] { drag.move_to(Touch(point, 1.0), :all) }
   expect drag.finish() == design
 }
 
 test "a tap that trembles erases only the stroke on top" {
   line: Trail = [at(0.0, -50.0), at(0.0, 50.0)]
   design = design_of([], [line, line], width: 1.0)
-  var drag = Gesture.begin(design, Kit { tool: :eraser }, Touch(Point {}, 1.0))
+  var drag = Gesture.begin(design, Kit { tool: :eraser }, Touch(Point {}, 1.0), :all)
     else panic("the eraser works on the design")
-  for y in [3.0, -4.0, 6.0] { drag.move_to(Touch(at(0.0, y), 1.0)) }
+  for y in [3.0, -4.0, 6.0] { drag.move_to(Touch(at(0.0, y), 1.0), :all) }
   expect drag.finish().strokes.size == 1
 }
 
 fn sketched(pixels: [Point], pixel: F64) -> Gesture {
-  var drag =
-    Gesture.begin(Design {}, Kit {}, Touch(pixels[0] * pixel, pixel)) else panic("the pen draws")
-  for point in pixels[1..] { drag.move_to(Touch(point * pixel, pixel)) }
+  var drag = Gesture.begin(Design {}, Kit {}, Touch(pixels[0] * pixel, pixel), :all)
+    else panic("the pen draws")
+  for point in pixels[1..] { drag.move_to(Touch(point * pixel, pixel), :all) }
   drag
 }
 

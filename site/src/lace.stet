@@ -2,8 +2,7 @@
 import browser
 import ./brush
 import ./colors { Sky }
-import ./route { Route }
-import ./trace { trace }
+import ./trace { trace_stroke }
 import ./weaver { Scene, Weaver }
 
 // A picture of the lace that's being painted.
@@ -26,7 +25,7 @@ pub fn Painting.new(
   // Whatever is painted later goes underneath, so a small copy never covers a large one.
   pen.global_composite_operation = :destination_over
   for figure in reverse scene.figures.value {
-    dashes = trace(figure, Route.direct(), Route.direct(), scene.frame)
+    dashes = trace_stroke(figure, scene.frame)
     brush.paint(pen, dashes, sky.ink_color(figure.ink, 0))
   }
 

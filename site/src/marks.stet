@@ -1,9 +1,9 @@
 // What's drawn over the picture to help with arranging umbrellas. None of it goes on a poster.
+import ./contact { contacts_among }
 import ./drag
 import ./frame { Frame }
 import ./gesture { Grip }
 import ./selection
-import ./snap
 
 pub view Marks(frame: Frame, grip: Grip?) {
   <svg aria-hidden="true">
@@ -21,7 +21,8 @@ pub view Marks(frame: Frame, grip: Grip?) {
     }
 
     // A contact's splash plays when it's first drawn, which is the moment of the snap.
-    for contact in snap.contacts(drag.design.layout) key "{contact.first} {contact.second}" {
+    for contact in contacts_among(drag.design.layout.rims())
+        key "{contact.first} {contact.second}" {
       point = frame.to_pixel(contact.point)
       <g class="contact" transform="translate({point.x} {point.y})">
         <circle class="splash" r="34"/>

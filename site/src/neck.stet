@@ -3,7 +3,7 @@
 // The pockets there shrink far more slowly than the copies in them. The nth is 1/n of a radius
 // across, and its copies are nearer 1/n². So going by a pocket's size alone, the search would open
 // millions that have nothing to show.
-import ./layout { are_touching }
+import ./contact { Contact, contacts_among }
 import ./plane { Circle, Point }
 import ./source { Source }
 import ./stroke { Figure }
@@ -20,30 +20,26 @@ pub type Neck { first: Int, second: Int, point: Point, clearances: List<F64>, le
 pub data Reach { disk: Circle, stretch: F64 }
 
 pub fn necks_of(rims: [Circle], figures: [Figure], sources: [Source]) -> List<Neck> {
-  var found = List<Neck>()
-  for second, rim in rims {
-    for first in 0..second {
-      if not are_touching(rims[first], rim) { continue }
-      point = rim.center.toward(rims[first].center, rim.radius)
-      var clearances = List.filled(sources.size, 0.0), least_clearance = F64.infinity()
-      for i, source in sources {
-        if source.shrunk[first] is none and source.shrunk[second] is none { continue }
-        var disk = Circle { center: point, radius: rim.radius }
-        while disk.radius > leeway and source.may_enter(figures, disk) { disk.radius /= 2.0 }
-        clearances[i] = disk.radius
-        least_clearance = min(least_clearance, disk.radius)
-      }
+  contacts_among(rims).map(contact => neck_at(contact, rims, figures, sources))
+}
 
-      for i, other in rims {
-        if i == first or i == second { continue }
-        least_clearance = min(least_clearance, point.distance_to(other.center) - other.radius)
-      }
-
-      found.push(Neck { first, second, point, clearances, least_clearance })
-    }
+fn neck_at(contact: Contact, rims: [Circle], figures: [Figure], sources: [Source]) -> Neck {
+  Contact { first, second, point } = contact
+  var clearances = List.filled(sources.size, 0.0), least_clearance = F64.infinity()
+  for i, source in sources {
+    if source.shrunk[first] is none and source.shrunk[second] is none { continue }
+    var disk = Circle { center: point, radius: rims[second].radius }
+    while disk.radius > leeway and source.may_enter(figures, disk) { disk.radius /= 2.0 }
+    clearances[i] = disk.radius
+    least_clearance = min(least_clearance, disk.radius)
   }
 
-  found
+  for i, other in rims {
+    if i == first or i == second { continue }
+    least_clearance = min(least_clearance, point.distance_to(other.center) - other.radius)
+  }
+
+  Neck { first, second, point, clearances, least_clearance }
 }
 
 pub fn Neck.joins(self, a: Int, b: Int) -> Bool { (min(a, b), max(a, b)) == (@first, @second) }

@@ -1,8 +1,9 @@
 import test_tabs { css }
+import ./contact { contacts_among }
 import ./samples { two_rims }
 import ./square { open_name, open_square, reload, saved_design }
 
-fn count_contacts(pattern: Pattern) -> Int { snap.contacts(pattern.design().layout).size }
+fn count_contacts(pattern: Pattern) -> Int { contacts_among(pattern.design().layout.rims()).size }
 
 // The chains of lace only close up where rims touch exactly.
 test count_contacts {

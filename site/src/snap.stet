@@ -1,6 +1,6 @@
 // Chooses where an umbrella ends up when it's dragged. It slides round the others, and snaps to
 // them when it's close. These are only proposals, and the Layout has the last word.
-import ./layout { Layout, Umbrella, are_touching, greatest_radius, least_radius, square_reach }
+import ./layout { Layout, Umbrella, greatest_radius, least_radius, square_reach }
 import ./plane { Circle, Point }
 
 // The hues of the canopies, in the order that new umbrellas take them.
@@ -48,23 +48,6 @@ pub fn open(edit layout: Layout, wanted: Circle) -> ignorable Bool {
   // The nearest room is off the square. From halfway in, no crowd is large enough for that.
   inland = Circle { ..wanted, center: wanted.center.held_within(square_reach / 2.0) }
   layout.add(Umbrella { rim: settle(inland, layout.rims(), 0.0), hue })
-}
-
-// Two umbrellas whose rims touch, and where.
-pub data Contact { first: Int, second: Int, point: Point }
-
-pub fn contacts(layout: Layout) -> List<Contact> {
-  rims = layout.rims()
-  var found = List<Contact>()
-  for second, rim in rims {
-    for first in 0..second {
-      if not are_touching(rims[first], rim) { continue }
-      point = rims[first].center.toward(rim.center, rims[first].radius)
-      found.push(Contact { first, second, point })
-    }
-  }
-
-  found
 }
 
 fn others_than(layout: Layout, index: Int) -> List<Circle> {

@@ -1,3 +1,4 @@
+import ./contact { contacts_among }
 import ./model { at, circle }
 import ./neck { deepest_among }
 import ./samples { crowd_of }
@@ -31,8 +32,8 @@ test "an umbrella snaps to two others at once" {
 
   move(edit layout, 2, at(4.0, 127.0), 12.0)
   expect layout.umbrellas[2].rim.center.distance_to(at(0.0, 120.0)) < 1e-9
-  expect contacts(layout).map(it => (it.first, it.second)) == [(0, 2), (1, 2)]
-  expect contacts(layout)[0].point.distance_to(at(-42.0, 64.0)) < 1e-9
+  expect contacts_among(layout.rims()).map(it => (it.first, it.second)) == [(0, 2), (1, 2)]
+  expect contacts_among(layout.rims())[0].point.distance_to(at(-42.0, 64.0)) < 1e-9
 }
 
 test "an umbrella that's pushed into its nook stays exactly where it was" {
@@ -149,5 +150,5 @@ test "an umbrella snaps to two others at once, however far out on the square the
   ])
 
   move(edit layout, 2, contact + at(along.y, -along.x), 5000.0)
-  expect contacts(layout).size == 3
+  expect contacts_among(layout.rims()).size == 3
 }

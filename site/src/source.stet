@@ -17,6 +17,11 @@ const fringe = 1e-9
 // A length of a stroke, all of which was thrown at these first turns of its copy, and at no others.
 pub data Strand { span: Span, throws: Route }
 
+// All of a stroke, as it was drawn.
+pub fn Strand.whole(figure: Figure) -> Strand {
+  Strand { span: figure.span, throws: Route.direct() }
+}
+
 // `figure` is the stroke's position in the drawing, and `strands` are in order along it. `shrunk`
 // has the strands that each umbrella reflects into itself, which is none where it makes another
 // source instead. `disk` holds all of this copy, unless it passes too near a center to have one.
@@ -49,7 +54,7 @@ pub fn sources_of(figures: [Figure], rims: [Circle]) -> List<Source> {
 
   var found = List<Source>()
   for index, figure in figures {
-    whole = Frozen.of<List<Strand>>([Strand { span: figure.span, throws: Route.direct() }])
+    whole = Frozen.of<List<Strand>>([Strand.whole(figure)])
     gather(index, figure, Route.direct(), whole, rims, edit found)
   }
 

@@ -80,13 +80,11 @@ pub fn trace_strands(figure: Figure, strands: [Strand], route: Route, frame: Fra
   dashes
 }
 
-// The same for a whole stroke that's all thrown alike, at the turns with which `route` begins.
-pub fn trace(figure: Figure, route: Route, throws: Route, frame: Frame) -> List<Dash> {
-  claim every dash in result { is_clean(dash, route.warp, frame) }
+// The dashes of the stroke itself.
+pub fn trace_stroke(figure: Figure, frame: Frame) -> List<Dash> {
+  claim every dash in result { is_clean(dash, Warp.unchanged, frame) }
 
-  var dashes = List<Dash>()
-  Tracer(figure, route, throws, frame).follow(figure.span, edit dashes)
-  dashes
+  trace_strands(figure, [Strand.whole(figure)], Route.direct(), frame)
 }
 
 // Whether a dash joins the images of two points that don't have the pole between them.

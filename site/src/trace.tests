@@ -4,6 +4,11 @@ import ./model {
 import ./samples { whole_square }
 import ./stroke { Stroke, Trail }
 
+// For a stroke that's all thrown alike, at the turns with which `route` begins.
+fn trace(figure: Figure, route: Route, throws: Route, frame: Frame) -> List<Dash> {
+  trace_strands(figure, [Strand { span: figure.span, throws }], route, frame)
+}
+
 fn traced(take points: Trail, route: Route, throws: Route = Route.direct()) -> List<Dash> {
   trace(Figure.of(Stroke { points, ink: :rain, width: 8.0 }), route, throws, whole_square)
 }

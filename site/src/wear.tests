@@ -1,10 +1,10 @@
 // Tests of which ink wears out, and of the ink beside it that mustn't.
+import ./contact { contacts_among }
 import ./eraser { stroke_at }
 import ./frame { Frame }
 import ./model { Speck, at, circle, path_of, reflected_along, specks_along, turns_of }
 import ./plane { Circle, Point }
 import ./samples { crowd_of, equal_pair, scene_of, whole_square, woven }
-import ./snap
 import ./stroke { Trail }
 import ./trace { Dash }
 import ./weaver { Curl }
@@ -52,7 +52,7 @@ test "each copy of that stroke's end, drawn alone, is in the whole stroke's, as 
 
 test "the eraser finds that stroke by a link of its chain" {
   figures = scene_of(equal_pair, [crossing], width: 3.5).figures
-  expect stroke_at(figures, equal_pair, at(46.7, 6.7), 1.0) == 0
+  expect stroke_at(figures, equal_pair, at(46.7, 6.7), 1.0, :all) == 0
 }
 
 fn followed(take speck: Speck, turns: [Int], rims: [Circle]) -> Speck {
@@ -84,7 +84,7 @@ test "each speck of ink is drawn as its own throws leave it, whatever the rest o
 
   // The stroke runs over a point of contact, or beside it, and then turns a corner.
   rims = layout.rims()
-  contact = (snap.contacts(layout).first()?.point else Point {}) + at(F64(miss) / 8.0, 0.0)
+  contact = (contacts_among(layout.rims()).first()?.point else Point {}) + at(F64(miss) / 8.0, 0.0)
   [way, onward] = ends.map(((x, y)) => at(F64(x) + 0.137, F64(y) - 0.291))[..] else panic("two")
   width = 0.5 + F64(thickness) / 8.0
   scene = scene_of(rims, [[contact + way, contact - way, contact + onward * 2.0]], width: width)

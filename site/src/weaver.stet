@@ -29,12 +29,7 @@ const slack = 16
 const effort_per_dash = 8
 
 // Everything that the lace depends on.
-pub data Scene {
-  figures: Frozen<List<Figure>>,
-  rims: List<Circle>,
-  frame: Frame,
-  depth: Depth = :all,
-}
+pub data Scene { figures: Frozen<List<Figure>>, rims: List<Circle>, frame: Frame, depth: Depth }
 
 // One copy of the stroke whose position in the drawing is `figure`. `size` is what its dashes
 // measure.

@@ -1,4 +1,5 @@
 import ./census { Counted, census_of }
+import ./contact { contacts_among }
 import ./depth { Level }
 import ./model {
   Speck, at, circle, longer_side, path_of, reflected, reflected_along, three_rims, turns_of,
@@ -7,7 +8,6 @@ import ./patterns { Pattern }
 import ./plane { Bounds, Point }
 import ./samples { crowd_of, scene_of, whole_square, woven }
 import ./shapes { wreath }
-import ./snap
 import ./stroke { Stroke, Trail, ring }
 
 fn names(curls: [Curl], rims: [Circle] = three_rims) -> List<(Int, List<Int>)> {
@@ -390,7 +390,7 @@ test "the bounds near a point of contact only save effort, and lose no copy" (
     crowd_of(crowd.map(((x, y, r)) => circle(F64(x) / 4.0, F64(y) / 4.0, 24.0 + F64(r) / 8.0)))
 
   // The picture is small, and the point is in it or just outside.
-  contact = snap.contacts(layout).first()?.point else Point {}
+  contact = contacts_among(layout.rims()).first()?.point else Point {}
   scale = 1.0 + F64(view.2) / 32.0
   center = contact + at(F64(view.0), F64(view.1)) / 4.0 / scale
   points = corners.map(((x, y)) => contact + at(F64(x), F64(y)))
