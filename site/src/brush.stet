@@ -5,6 +5,7 @@
 // one width.
 import browser
 import math { tau }
+import ./plane { Point }
 import ./trace { Dash }
 
 // These are radii, in pixels.
@@ -59,11 +60,21 @@ fn add_lines(pen: CanvasRenderingContext2D, run: [Dash]) {
   }
 }
 
-// Adds the outline of the two nibs and the band between them.
+// Adds the outline of the two nibs and the band between them. `is_inked` has to match it.
 fn add_outline(pen: CanvasRenderingContext2D, dash: Dash) {
   (from, to) = (dash.from.center, dash.to.center)
   side = (to.y - from.y).atan2(to.x - from.x) + tau / 4.0
   pen.move_to(from.x + dash.from.radius * side.cos(), from.y + dash.from.radius * side.sin())
   pen.arc(from.x, from.y, dash.from.radius, side, side + tau / 2.0)
   pen.arc(to.x, to.y, dash.to.radius, side - tau / 2.0, side)
+}
+
+// Whether a point is in the shape that `add_outline` gives a dash: a band between the two nibs, and
+// half of each past its end. The eraser goes by this, so if either changes, the other has to. A
+// thread counts as a pixel wide, so that it can't slip between two pixels of the eraser's edge.
+pub fn is_inked(point: Point, dash: Dash) -> Bool {
+  (from, to) = (dash.from, dash.to)
+  share = point.share_along(from.center, to.center)
+  reach = from.radius + (to.radius - from.radius) * share
+  point.distance_to_segment(from.center, to.center) <= max(reach, 0.5)
 }

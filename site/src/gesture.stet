@@ -1,11 +1,11 @@
 // What a press, a drag and a release do to a design.
 import ./depth { Depth }
 import ./design { Design }
-import ./eraser { eraser_size, stroke_at, top_stroke_at }
+import ./eraser { Rubbing }
 import ./layout { Layout, square_reach }
 import ./plane { Circle, Point }
 import ./snap
-import ./stroke { Figure, Ink, Stroke, figures_of, ring, widest_stroke }
+import ./stroke { Ink, Stroke, ring, widest_stroke }
 
 pub type Tool = pen | ring | eraser | hand
 
@@ -66,9 +66,6 @@ pub fn grip_at(layout: Layout, kit: Kit, touch: Touch) -> Grip? {
   Grip { umbrella, is_on_rim: not rim.grown_by(-band).holds(touch.point) }
 }
 
-// `figures` keeps in step with the design's strokes, and `last` is where the eraser last rubbed.
-data Rubbing { figures: Frozen<List<Figure>>, last: Point }
-
 // `pixels` is how long the path through the points was on the screen, as it was drawn.
 data Sketch { points: List<Point>, pixels: F64 = 0.0 }
 
@@ -100,11 +97,7 @@ pub fn Gesture.begin(take design: Design, kit: Kit, touch: Touch, depth: Depth) 
     (none, :hand) => return none
     (none, :pen) => :sketching(Sketch { points: [touch.point] })
     (none, :ring) => :circling
-    (none, :eraser) => {
-      var rubbing = Rubbing { figures: figures_of(design.strokes), last: touch.point }
-      rubbing.rub(edit design, touch.point, touch.pixel, depth)
-      :erasing(rubbing)
-    }
+    (none, :eraser) => :erasing(Rubbing.begin(edit design, touch.point, touch.pixel, depth))
   }
 
   Gesture { design, kit, start: touch, latest: touch, motion }
@@ -127,36 +120,9 @@ pub fn Gesture.move_to(edit self, touch: Touch, depth: Depth) {
       sketch.points.push(touch.point)
     }
     :circling => {}
-    :erasing(rubbing) => rubbing.rub_along(edit @design, previous, touch, depth)
+    :erasing(rubbing) => rubbing.rub_along(edit @design, previous, touch.point, touch.pixel, depth)
     :carrying(grip, from) => carry(edit @design.layout, grip, from, @start.point, touch)
   }
-}
-
-// Rubs at even steps, so that a quick sweep misses nothing, and a still hand erases no more.
-// They're short enough that the last one covers the pointer. Each takes all the strokes that it
-// touches, but only one by its reflection, since a patch of fine lace has every stroke in it.
-fn Rubbing.rub_along(edit self, edit design: Design, from: Point, touch: Touch, depth: Depth) {
-  step = eraser_size / 2.0 * touch.pixel
-  var reached = from
-  while @last.distance_to(touch.point) >= step {
-    // Going straight on from the last rub would cut the pointer's corners.
-    reached = Circle { center: @last, radius: step }.exit(reached, touch.point)
-    @rub(edit design, reached, touch.pixel, depth)
-    while top_stroke_at(@figures.value, @last, touch.pixel) is some(index) {
-      @erase(edit design, index)
-    }
-  }
-}
-
-fn Rubbing.rub(edit self, edit design: Design, point: Point, pixel: F64, depth: Depth) {
-  @last = point
-  index = stroke_at(@figures, design.layout.rims(), point, pixel, depth) else return
-  @erase(edit design, index)
-}
-
-fn Rubbing.erase(edit self, edit design: Design, index: Int) {
-  _ = design.strokes.remove(index)
-  _ = @figures.edit_value(it => it.remove(index))
 }
 
 fn carry(edit layout: Layout, grip: Grip, from: Circle, start: Point, touch: Touch) {
