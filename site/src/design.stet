@@ -8,16 +8,6 @@ import ./warp { Warp }
 // Each stroke is frozen, so that the steps of the history share it.
 pub data Design is Json { layout: Layout = Layout(), strokes: List<Frozen<Stroke>> = [] }
 
-// Any object would otherwise be read as an empty design, since both of its fields have defaults.
-data Fields is Json { layout: json.RawJson?, strokes: json.RawJson? }
-
-// It's none if the text isn't a design, or is one that breaks the rules.
-pub fn read_design(text: Str) -> Design? {
-  fields = try json.try_decode<Fields>(text)
-  if fields.layout is none and fields.strokes is none { return none }
-  json.try_decode<Design>(text)
-}
-
 // The whole design: its umbrellas, its strokes, and each stroke's reflection in a single umbrella,
 // unless any of that strays far from the rest.
 pub fn Design.bounds(self) -> Bounds {

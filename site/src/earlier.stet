@@ -1,6 +1,7 @@
 // The one design that earlier versions of the page kept. It's only ever read.
+import json { Json }
 import storage
-import ./design { Design, read_design }
+import ./design { Design }
 import ./ledger { Stamp }
 import ./memos
 import ./names { Name }
@@ -12,10 +13,20 @@ import ./store
 pub const id = "earlier"
 pub const name: Name = "My design"
 
+// Any object would otherwise be read as an empty design, since both of its fields have defaults.
+data Fields is Json { layout: json.RawJson?, strokes: json.RawJson? }
+
+// It's none if the text isn't a design, or is one that breaks the rules.
+fn read_earlier_design(text: Str) -> Design? {
+  fields = try json.try_decode<Fields>(text)
+  if fields.layout is none and fields.strokes is none { return none }
+  json.try_decode<Design>(text)
+}
+
 live slot = storage.slot(
   "design",
   Design {},
-  from_text: read_design,
+  from_text: read_earlier_design,
   area: :unsent,
   on.outside_change: bring_over(),
 )
@@ -30,7 +41,7 @@ var first_text: Text? = if Storage.get(:unsent, "design") is none {
 pub live found = if @slot.is_unreadable {
   none
 } else {
-  @slot.found else read_design(@first_text else "")
+  @slot.found else read_earlier_design(@first_text else "")
 }
 
 pub live is_unreadable = @found is none and (@slot.is_unreadable or @first_text is not none)

@@ -11,8 +11,8 @@ import ./weaver { Curl, Scene, Weaver }
 // The eraser is a square with sides of this many pixels.
 const eraser_size = 14.0
 
-// A thread that's thinner than this, in pixels, is too faint to have been aimed at.
-const least_radius = 0.1
+// A thread whose radius is under this many pixels is too faint to have been aimed at.
+const thinnest_erasable = 0.1
 
 // An eraser that's down. `figures` keeps in step with the design's strokes, and `last` is where it
 // last rubbed. Throughout, `pixel` is how many of the square's units a pixel covers.
@@ -92,7 +92,7 @@ pub fn stroke_at(
 }
 
 fn is_plainly_touched(curl: Curl) -> Bool {
-  curl.dashes.any(dash => dash.to.radius >= least_radius and is_touched(dash))
+  curl.dashes.any(dash => dash.to.radius >= thinnest_erasable and is_touched(dash))
 }
 
 // A dash is traced if the box round its nib reaches the eraser, and a thick one's ink may still be

@@ -10,7 +10,7 @@ const hues = [352, 42, 196, 268, 150, 18, 222, 316, 84, 174, 246, 58]
 const rounding = 1e-10
 
 // A place for an umbrella, and how many others it was put against.
-data Spot { rim: Circle, contacts: Int }
+data Berth { rim: Circle, contacts: Int }
 
 // Moves an umbrella as near to `center` as it can go. It snaps from up to `reach` away.
 pub fn move(edit layout: Layout, index: Int, center: Point, reach: F64) {
@@ -56,28 +56,28 @@ fn others_than(layout: Layout, index: Int) -> List<Circle> {
   others
 }
 
-// Of the free spots that are about as near as the nearest, this takes the one that touches most.
+// Of the free berths that are about as near as the nearest, this takes the one that touches most.
 fn settle(wanted: Circle, others: [Circle], reach: F64) -> Circle {
-  free =
-    spots(wanted, others).filter(spot => others.all(other => other.gap_to(spot.rim) >= -rounding))
-  nearest = free.map(spot => spot.rim.center.distance_to(wanted.center)).min() else return wanted
+  free = berths(wanted, others)
+    .filter(berth => others.all(other => other.gap_to(berth.rim) >= -rounding))
+  nearest = free.map(berth => berth.rim.center.distance_to(wanted.center)).min() else return wanted
   best = free
-    .filter(spot => spot.rim.center.distance_to(wanted.center) <= max(nearest, reach))
-    .min_by(spot => (-spot.contacts, spot.rim.center.distance_to(wanted.center)))
+    .filter(berth => berth.rim.center.distance_to(wanted.center) <= max(nearest, reach))
+    .min_by(berth => (-berth.contacts, berth.rim.center.distance_to(wanted.center)))
   best?.rim else wanted
 }
 
 // The nearest free place is always where it's wanted, or against one other, or between two.
-fn spots(wanted: Circle, others: [Circle]) -> List<Spot> {
+fn berths(wanted: Circle, others: [Circle]) -> List<Berth> {
   // When the umbrella touches another, its center is on that one's orbit.
   orbits = others.map(other => Circle { ..other, radius: other.radius + wanted.radius })
-  var found: List<Spot> = [Spot { rim: wanted, contacts: 0 }]
+  var found: List<Berth> = [Berth { rim: wanted, contacts: 0 }]
   for i, orbit in orbits {
     against = orbit.center.toward(wanted.center, orbit.radius)
-    found.push(Spot { rim: Circle { ..wanted, center: against }, contacts: 1 })
+    found.push(Berth { rim: Circle { ..wanted, center: against }, contacts: 1 })
     for earlier in orbits[..i] {
       for center in crossings(earlier, orbit) {
-        found.push(Spot { rim: Circle { ..wanted, center }, contacts: 2 })
+        found.push(Berth { rim: Circle { ..wanted, center }, contacts: 2 })
       }
     }
   }

@@ -13,8 +13,9 @@ import ./warp { Warp, is_boxed_in }
 const longest_dash = 48.0
 const tolerance = 0.25
 
-// In pixels. Shrinking makes no line thinner than this, or the finest lace would fade away.
-const least_radius = 0.3
+// A radius, in pixels. Shrinking makes no line thinner than this, or the finest lace would fade
+// away.
+const thinnest_nib = 0.3
 
 // A line that has been drawn out thinner than this can't be seen, so it gets none of the budget.
 const faintest_radius = 0.015
@@ -142,13 +143,13 @@ fn Tracer.nib(self, point: Point) -> Circle {
   shrunk = @width / 2.0 * @frame.scale * @warp.stretch_at(point) / drawn_out
   Circle {
     center: @frame.to_pixel(@warp.apply(point)),
-    radius: max(shrunk, least_radius) * @strength / (drawn_out * drawn_out.sqrt()).sqrt(),
+    radius: max(shrunk, thinnest_nib) * @strength / (drawn_out * drawn_out.sqrt()).sqrt(),
   }
 }
 
 // The greatest radius, in the square's units, of a line that's stretched by no more than this.
 pub fn widest_nib(width: F64, stretch: F64, frame: Frame) -> F64 {
-  max(width / 2.0 * min(stretch, 1.0), least_radius / frame.scale)
+  max(width / 2.0 * min(stretch, 1.0), thinnest_nib / frame.scale)
 }
 
 // How large a copy looks: the longer side, in pixels, of the box round the part that's in view.

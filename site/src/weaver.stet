@@ -8,7 +8,7 @@ import ./depth { Depth }
 import ./frame { Frame }
 import ./neck { Neck, Reach, deepest_among, nearest_neck, necks_of }
 import ./plane { Circle }
-import ./queue { Entry, Extent, Queue, largest }
+import ./queue { Extent, Queue, Queued, largest }
 import ./route { Route }
 import ./source { Source, sources_of }
 import ./stroke { Figure }
@@ -45,7 +45,7 @@ pub type Weaver {
   pub readonly budget: Size,
   pub readonly is_spent: Bool = false,
 }
-  claim every entry in @leads.entries() { @search.is_sound(entry) }
+  claim every queued in @leads.waiting() { @search.is_sound(queued) }
 
 type Search {
   scene: Scene,
@@ -98,19 +98,19 @@ pub fn Weaver.advance(edit self, effort: Int) -> List<Curl> {
   claim if old @is_spent { result.is_empty() and @is_spent }
 
   // A copy that's waiting is drawn or goes on waiting, unless the budget runs out.
-  claim every entry in old @leads.entries() {
-    if entry.item is :traced(curl) and not @is_spent {
-      is_waiting(entry, @leads) or any drawn in result { identical(drawn, curl) }
+  claim every queued in old @leads.waiting() {
+    if queued.item is :traced(curl) and not @is_spent {
+      is_waiting(queued, @leads) or any drawn in result { identical(drawn, curl) }
     }
   }
 
   var curls = List<Curl>(), effort_left = effort
   while effort_left > 0 and not @is_spent {
-    entry = @leads.take_largest() else break
+    queued = @leads.take_largest() else break
 
     // What's taken was one of those waiting, which are all sound.
-    prove @search.is_sound(entry)
-    match take entry.item {
+    prove @search.is_sound(queued)
+    match take queued.item {
       :pocket(route) => effort_left -= @search.open(route, edit @leads)
       :sketch(route, source) => effort_left -= @search.measure(route, source, edit @leads)
       :traced(curl) if curl.dashes.size > @budget => @is_spent = true
@@ -129,10 +129,10 @@ pub fn Weaver.advance(edit self, effort: Int) -> List<Curl> {
 // is the whole square. Nothing in a pocket is larger than the pocket, whose size is the ceiling.
 fn Search.open(self, pocket: Frozen<Route>, edit leads: Queue<Lead>) -> Int {
   proved require pocket.follows(@scene.rims)
-  proved require every entry in leads.entries() { @is_sound(entry) }
-  claim every entry in leads.entries() { @is_sound(entry) }
+  proved require every queued in leads.waiting() { @is_sound(queued) }
+  claim every queued in leads.waiting() { @is_sound(queued) }
   claim leads.ceiling == old leads.ceiling
-  claim every entry in old leads.entries() { is_waiting(entry, leads) }
+  claim every queued in old leads.waiting() { is_waiting(queued, leads) }
 
   // No source or umbrella is passed over, unless it's too deep or its bound says that it can't be
   // seen.
@@ -205,10 +205,10 @@ fn Search.inner_bound(self, umbrella: Int, pocket: Route) -> Extent? {
 // Traces a copy, queues it by its true size, and returns the effort that took.
 fn Search.measure(self, pocket: Frozen<Route>, index: Int, edit leads: Queue<Lead>) -> Int {
   proved require @is_copy(pocket.value, index)
-  proved require every entry in leads.entries() { @is_sound(entry) }
-  claim every entry in leads.entries() { @is_sound(entry) }
+  proved require every queued in leads.waiting() { @is_sound(queued) }
+  claim every queued in leads.waiting() { @is_sound(queued) }
   claim leads.ceiling == old leads.ceiling
-  claim every entry in old leads.entries() { is_waiting(entry, leads) }
+  claim every queued in old leads.waiting() { is_waiting(queued, leads) }
 
   // The copy is queued, unless it's too small to see.
   spec origin = @sources[index]
@@ -217,8 +217,8 @@ fn Search.measure(self, pocket: Frozen<Route>, index: Int, edit leads: Queue<Lea
       and 0 <= origin.figure < @scene.figures.value.size {
     drawn = trace_strands(@scene.figures.value[origin.figure], ink.value, way, @scene.frame)
     if visible_size(drawn, @scene.frame) >= 0.15 {
-      any entry in leads.entries() {
-        entry.item is :traced(queued) and identical(queued.dashes, drawn)
+      any queued in leads.waiting() {
+        queued.item is :traced(curl) and identical(curl.dashes, drawn)
       }
     }
   }
@@ -252,11 +252,11 @@ fn in_steps(pixels: F64) -> Extent? {
 // them.
 
 // Whether a lead's route is a true one, and a traced copy is waiting at its true size.
-spec fn Search.is_sound(self, entry: Entry<Lead>) -> Bool {
-  match entry.item {
+spec fn Search.is_sound(self, queued: Queued<Lead>) -> Bool {
+  match queued.item {
     :pocket(route) => route.follows(@scene.rims)
     :sketch(route, index) => @is_copy(route.value, index)
-    :traced(curl) => @is_true(curl) and entry.size <= curl.size <= entry.size + 16
+    :traced(curl) => @is_true(curl) and queued.size <= curl.size <= queued.size + 16
   }
 }
 
@@ -291,8 +291,8 @@ spec fn Search.is_true(self, curl: Curl) -> Bool {
     }
 }
 
-spec fn is_waiting(wanted: Entry<Lead>, leads: Queue<Lead>) -> Bool {
-  any entry in leads.entries() { identical(entry, wanted) }
+spec fn is_waiting(wanted: Queued<Lead>, leads: Queue<Lead>) -> Bool {
+  any queued in leads.waiting() { identical(queued, wanted) }
 }
 
 // Whether this source's copy in the pocket is waiting at its bound, if it has one there.
@@ -309,7 +309,7 @@ spec fn Search.has_sketched(self, index: Int, pocket: Frozen<Route>, leads: Queu
       and pocket.turns.size + source.links <= @deepest
       and @is_within_depth(source.route.turns.size + pocket.turns.size)
       and @source_bound(index, pocket.value, nearest_neck(@necks, pocket.warp)) is some(size) {
-    is_waiting(Entry { size: min(size, leads.ceiling), item: :sketch(pocket, index) }, leads)
+    is_waiting(Queued { size: min(size, leads.ceiling), item: :sketch(pocket, index) }, leads)
   }
 }
 
@@ -318,9 +318,9 @@ spec fn Search.has_nested(self, umbrella: Int, pocket: Frozen<Route>, leads: Que
   require 0 <= umbrella < @scene.rims.size
 
   if pocket.turns.first() != umbrella and @inner_bound(umbrella, pocket.value) is some(size) {
-    any entry in leads.entries() {
-      entry.size == min(size, leads.ceiling)
-        and entry.item is :pocket(inner)
+    any queued in leads.waiting() {
+      queued.size == min(size, leads.ceiling)
+        and queued.item is :pocket(inner)
         and inner.turns == [umbrella] + pocket.turns
     }
   }
