@@ -11,6 +11,7 @@ import ./history
 import ./keys
 import ./layers
 import ./library
+import ./look
 import ./notices { Notices }
 import ./panel { Panel }
 import ./patterns { Pattern }
@@ -21,7 +22,6 @@ import ./shelf_dialog { ShelfDialog }
 import ./stage { Stage }
 import ./store
 import ./studio
-import ./weather
 
 // Nothing takes a design off the shelf without asking first.
 claim before store.remove(_) { dialog.confirm returned true }
@@ -33,8 +33,8 @@ var sheet: Sheet? = none
 view Page() {
   <div
     class="app"
-    class.dark={weather.sky == :night}
-    class.light={weather.sky == :day}
+    class.dark={look.sky == :night}
+    class.light={look.sky == :day}
     inert={not studio.is_ready}
     on.mount={double_click.watch()}
     on.keydown={keys.press(event)}

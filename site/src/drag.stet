@@ -3,10 +3,10 @@
 import ./design { Design }
 import ./frame { Frame }
 import ./gesture { Gesture, Grip, Touch }
+import ./look
 import ./plane { Point }
 import ./selection
 import ./studio
-import ./weather
 
 // The square hasn't jumped if it moves under the tool by less than this many pixels.
 const least_jump = 0.01
@@ -45,8 +45,7 @@ pub fn is_held_by(other: Holder) -> Bool {
 
 // This selects the umbrella that it picks up, or else none.
 pub fn begin(holder: Holder, frame: Frame) {
-  begun =
-    Gesture.begin(studio.work.design, studio.kit_in_use, holder.touch_in(frame), weather.depth)
+  begun = Gesture.begin(studio.work.design, studio.kit_in_use, holder.touch_in(frame), look.depth)
   @under_way = begun.map(it => Drag { holder, gesture: it })
   selection.pick(@grip?.umbrella)
 }
@@ -54,7 +53,7 @@ pub fn begin(holder: Holder, frame: Frame) {
 // Only the one who began a drag can steer it.
 pub fn move(holder: Holder, frame: Frame) {
   if not is_held_by(holder) { return }
-  depth = weather.depth
+  depth = look.depth
   if edit @under_way is some(it) {
     it.holder = holder
     it.gesture.move_to(holder.touch_in(frame), depth)

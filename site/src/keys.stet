@@ -3,12 +3,12 @@ import widgets/shortcuts { Command }
 import ./drag
 import ./edits
 import ./gesture { Kit, Tool }
+import ./look
 import ./plane { Point }
 import ./selection
 import ./sight
 import ./studio
 import ./viewport
-import ./weather
 
 // How many pixels one press of a key moves or resizes an umbrella.
 const nudge = 10.0
@@ -75,7 +75,7 @@ pub fn press(event: KeyEvent) {
     :grow(sign) => edits.nudge(Point {}, sign * nudge)
     :zoom(factor) => viewport.zoom(factor)
     :show_all => viewport.show_all()
-    :step_depth(steps) => weather.choose_depth(weather.depth.stepped(steps))
+    :step_depth(steps) => look.choose_depth(look.depth.stepped(steps))
     :undo => edits.undo_step()
     :redo => edits.redo_step()
     :let_go => edits.let_go()

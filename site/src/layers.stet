@@ -5,12 +5,12 @@ import ./depth { Depth }
 import ./drag
 import ./frame { Frame }
 import ./lace { Painting, paint_glow, wiped }
+import ./look
 import ./plane { Circle }
 import ./rain { Rain }
 import ./scenery
 import ./stroke { Figure, Stroke, figures_of }
 import ./viewport
-import ./weather
 import ./weaver { Scene }
 
 // The most dashes that the copies on the screen may have between them.
@@ -38,7 +38,7 @@ live strokes = drag.design.strokes
 live figures = figures_of(@strokes)
 
 live wanted = @canvas_frame.map(frame => {
-  Picture { strokes: @strokes, rims: @layout.rims(), frame, sky: weather.sky, depth: weather.depth }
+  Picture { strokes: @strokes, rims: @layout.rims(), frame, sky: look.sky, depth: look.depth }
 })
 
 // What the main canvas shows. A new stroke is *wet* until it's there too, and has a canvas of its
@@ -98,20 +98,20 @@ fn swap_in(picture: Picture) {
 
 pub view Layers() {
   task paint_pavement {
-    restart on @canvas_frame, weather.sky
+    restart on @canvas_frame, look.sky
 
     _ = await Window.next_frame()
     frame = @canvas_frame else return
-    scenery.paint_pavement(wiped(layer("pavement"), frame.width, frame.height), frame, weather.sky)
+    scenery.paint_pavement(wiped(layer("pavement"), frame.width, frame.height), frame, look.sky)
   }
 
   task paint_umbrellas {
-    restart on @canvas_frame, @layout, weather.sky
+    restart on @canvas_frame, @layout, look.sky
 
     _ = await Window.next_frame()
     frame = @canvas_frame else return
     pen = wiped(layer("umbrellas"), frame.width, frame.height)
-    scenery.paint_umbrellas(pen, @layout, frame, weather.sky)
+    scenery.paint_umbrellas(pen, @layout, frame, look.sky)
   }
 
   task paint_lace {
@@ -123,7 +123,7 @@ pub view Layers() {
   }
 
   task paint_wet_strokes {
-    restart on @wet_strokes, @canvas_frame, weather.sky, weather.depth
+    restart on @wet_strokes, @canvas_frame, look.sky, look.depth
 
     _ = await Window.next_frame()
     var painting = start_painting("wet", @wanted else return, figures_of(@wet_strokes))
@@ -134,9 +134,9 @@ pub view Layers() {
   }
 
   <canvas id="pavement"></canvas>
-  if weather.is_raining { <Rain/> }
-  <canvas id="umbrellas" hidden={not weather.shows_umbrellas}></canvas>
-  <canvas id="glow" style.opacity={weather.sky.glow}></canvas>
+  if look.is_raining { <Rain/> }
+  <canvas id="umbrellas" hidden={not look.shows_umbrellas}></canvas>
+  <canvas id="glow" style.opacity={look.sky.glow}></canvas>
   <canvas id="lace" role="img" aria-label="The drawing and its reflections"></canvas>
   <canvas id="wet"></canvas>
   <canvas id="spare" hidden></canvas>

@@ -7,10 +7,10 @@ import ./drag
 import ./edits
 import ./gesture { Kit, Nib, Tool }
 import ./hint { hint }
+import ./look
 import ./selection
 import ./stroke { Ink }
 import ./studio
-import ./weather
 
 pub view Panel() {
   <aside aria-label="Tools">
@@ -43,15 +43,15 @@ view DepthControl() {
     <input
       type="range"
       aria-label="Depth"
-      aria-valuetext={weather.depth.label()}
+      aria-valuetext={look.depth.label()}
       min="1"
       max={last_notch}
-      value={weather.depth.notch()}
-      on.input={weather.choose_depth(Depth.at(value))}
+      value={look.depth.notch()}
+      on.input={look.choose_depth(Depth.at(value))}
       on.mount={double_click.guard_slider(element)}
       on.keydown={if event.key.starts_with("Arrow") { event.stop_propagation() }}
     />
-    <span aria-hidden="true">{weather.depth.label()}</span>
+    <span aria-hidden="true">{look.depth.label()}</span>
   </fieldset>
 }
 
@@ -85,8 +85,8 @@ view UmbrellaControls() {
     <Choice
       caption="Hide"
       aria-label="Hide the umbrellas"
-      aria-pressed={not weather.shows_umbrellas}
-      on.click={weather.show_umbrellas(not weather.shows_umbrellas)}
+      aria-pressed={not look.shows_umbrellas}
+      on.click={look.show_umbrellas(not look.shows_umbrellas)}
     >
       <Icon name={icons.eye_off}/>
     </Choice>
@@ -99,16 +99,16 @@ view WeatherControls() {
     <Choice
       caption="Daylight"
       aria-label="Daylight"
-      aria-pressed={weather.sky == :day}
-      on.click={weather.toggle_daylight()}
+      aria-pressed={look.sky == :day}
+      on.click={look.toggle_daylight()}
     >
       <Icon name={icons.sun}/>
     </Choice>
     <Choice
       caption="Rain"
       aria-label="Rain"
-      aria-pressed={weather.is_raining}
-      on.click={weather.toggle_rain()}
+      aria-pressed={look.is_raining}
+      on.click={look.toggle_rain()}
     >
       <Icon name={icons.droplets}/>
     </Choice>
@@ -140,7 +140,7 @@ view InkButton(ink: Ink) {
     class="plain swatch"
     aria-label="{ink.label} ink"
     aria-pressed={studio.kit.ink == ink}
-    style.--light={weather.sky.ink}
+    style.--light={look.sky.ink}
     style.--chroma={ink.chroma}
     style.--hue={ink.hue}
     style.--drift={ink.drift}

@@ -5,12 +5,15 @@ import widgets/dialog
 import widgets/toasts
 import ./drag
 import ./frame { Frame }
+import ./look
 import ./names { file_name }
 import ./paper { Paper, Shape }
-import ./poster { Poster }
+import ./still { Still }
 import ./studio
 import ./viewport
-import ./weather
+
+const poster_budget = 800_000
+const effort_per_frame = 300_000
 
 table Subject | label: Str {
   whole       | "The whole design"
@@ -24,12 +27,14 @@ var subject = Subject.whole
 
 live pixels = @size.pixels(@shape)
 
-live chosen = Poster {
+live chosen = Still {
   design: drag.design,
   frame: frame_for(F64(@pixels.0), F64(@pixels.1)),
-  sky: weather.sky,
-  shows_umbrellas: weather.shows_umbrellas,
-  depth: weather.depth,
+  sky: look.sky,
+  shows_umbrellas: look.shows_umbrellas,
+  depth: look.depth,
+  budget: poster_budget,
+  effort: effort_per_frame,
 }
 
 fn frame_for(width: F64, height: F64) -> Frame {
@@ -124,7 +129,7 @@ view Preview() {
     small = @chosen.frame.enlarged(shrink * ratio)
     if min(small.width, small.height) < 1.0 { return }
     canvas = document.element("canvas#preview")
-    await Poster { ..@chosen, frame: small }.paint_small(canvas)
+    await Still { ..@chosen, frame: small }.paint_small(canvas)
     @shown_width = small.width / ratio
   }
 

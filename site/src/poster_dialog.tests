@@ -8,6 +8,7 @@ import ./samples { design_of, lace_of, pair_with, two_rims }
 import ./square {
   drag_along, first_visit, open_design, open_square, pick_pattern, reload, settle, step_depth,
 }
+import ./still { grain }
 import ./stroke { ring }
 
 with test_tabs
@@ -281,4 +282,12 @@ test "the choice of paper outlasts the dialog and the design, but not a reload" 
   reload(tab)
   tab.click("Save a poster")
   expect tab.has_text(css("#poster-size"), "4,961 × 7,016 pixels")
+}
+
+test "a poster's budget pays for all of every pattern's lace, on the largest paper" {
+  set_time_limit(120s)
+  design = Pattern.all[each(0..Pattern.all.size)].design()
+  (width, height) = Paper.inches_18_by_24.pixels(:landscape)
+  curls = lace_of(design, F64(width) / grain, F64(height) / grain, 10_000_000)
+  expect curls.sum(curl => curl.dashes.size) <= poster_budget
 }

@@ -1,17 +1,17 @@
 // Which umbrella is selected, by its position in the layout.
-import ./weather
+import ./look
 
 var picked: Int? = none
 
 // An umbrella that can't be seen can't be moved or removed by accident.
-pub live umbrella: Int? = if weather.shows_umbrellas { @picked } else { none }
+pub live umbrella: Int? = if look.shows_umbrellas { @picked } else { none }
 
 pub fn pick(index: Int?) { @picked = index }
 
 // These two bring hidden umbrellas back, so that the choice can be seen.
 pub fn show(index: Int) {
   @picked = index
-  weather.show_umbrellas(true)
+  look.show_umbrellas(true)
 }
 
 pub fn show_next(count: Size) {

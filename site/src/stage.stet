@@ -6,12 +6,12 @@ import ./double_click
 import ./drag { Holder }
 import ./gesture { Grip, Touch, grip_at }
 import ./layers { Layers }
+import ./look
 import ./marks { Marks }
 import ./plane { Point }
 import ./sight
 import ./studio
 import ./viewport
-import ./weather
 
 // What the pointers that are down were pressed for. One stays `on_tool` even once its drag has been
 // ended, so it's drag.stet that knows who's drawing.
@@ -124,7 +124,7 @@ pub view Stage() {
   >
     <Layers/>
     if sight.is_shown { <div id="sight" class.down={drag.is_by_keys}></div> }
-    if weather.shows_umbrellas and viewport.frame is some(frame) {
+    if look.shows_umbrellas and viewport.frame is some(frame) {
       <Marks frame={frame} grip={@grip}/>
     }
   </div>

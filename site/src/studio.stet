@@ -3,10 +3,10 @@
 import ./design { Design }
 import ./gesture { Kit }
 import ./history
+import ./look
 import ./names { Name }
 import ./shelf { Work }
 import ./store
-import ./weather
 
 // It may not be on the shelf. Until the shelf has been read, it's only a stand-in.
 pub var work = Work { id: "", name: "Untitled", design: Design {} }
@@ -15,7 +15,7 @@ pub var is_ready = false
 pub var kit = Kit {}
 
 // An umbrella that can't be seen can't be moved by accident.
-pub live kit_in_use = Kit { ..@kit, is_pinned: @kit.is_pinned or not weather.shows_umbrellas }
+pub live kit_in_use = Kit { ..@kit, is_pinned: @kit.is_pinned or not look.shows_umbrellas }
 
 pub fn choose(chosen: Kit) { @kit = chosen }
 

@@ -4,10 +4,10 @@ import browser
 import ./colors { Sky }
 import ./design { Design }
 import ./frame { Frame }
-import ./poster { Poster }
+import ./look
 import ./shelf { Work }
+import ./still { Still }
 import ./viewport
-import ./weather
 
 // In CSS pixels.
 const side = 96.0
@@ -32,10 +32,7 @@ pub view Painter(works: List<Work>, children: view()) {
   var painted = Map<Text, Subject>()
   live subjects = Map.of(
     works,
-    it => (
-      copy it.id,
-      Subject { design: it.design, sky: weather.sky, ratio: viewport.pixel_ratio },
-    ),
+    it => (copy it.id, Subject { design: it.design, sky: look.sky, ratio: viewport.pixel_ratio }),
   )
 
   task paint_all {
@@ -67,7 +64,7 @@ fn is_in_view(canvas: HTMLCanvasElement) -> Bool {
 
 fn paint(subject: Subject, canvas: HTMLCanvasElement) {
   frame = Frame.round(subject.design.bounds(), side, side).enlarged(window.device_pixel_ratio)
-  picture = Poster {
+  picture = Still {
     design: subject.design,
     frame,
     sky: subject.sky,

@@ -3,8 +3,8 @@ import extra/gestures { Motion }
 import ./drag
 import ./frame { Frame }
 import ./layout { greatest_radius, least_radius, square_reach }
+import ./look
 import ./plane { Circle, Point }
-import ./weather
 
 // In pixels to each of the square's units.
 const least_scale = 0.05
@@ -106,7 +106,7 @@ fn is_in_full_view(disk: Circle, shown: Frame) -> Bool {
   (center, radius) = (shown.to_pixel(disk.center), disk.radius * shown.scale)
   to_top_or_bottom = min(center.y, shown.height - center.y)
   from_right = shown.width - center.x
-  tally = covered_corner + Point { x: if weather.depth == :all { 0.0 } else { depth_words } }
+  tally = covered_corner + Point { x: if look.depth == :all { 0.0 } else { depth_words } }
   radius <= min(min(center.x, from_right), to_top_or_bottom)
     and radius <= distance_past(tally, Point { x: from_right, y: center.y })
     and radius <= distance_past(covered_corner, Point { x: from_right, y: shown.height - center.y })

@@ -1,5 +1,5 @@
-// Paints a design as one finished picture, of any size. The lace is woven afresh for that size, so
-// a large poster has curls that were too small for the screen.
+// Paints a design as one finished picture, such as a poster, its preview or one of the shelf's. The
+// lace is woven afresh for its size, so a poster has curls that were too small for the screen.
 import browser
 import ./colors { Sky }
 import ./depth { Depth }
@@ -10,26 +10,23 @@ import ./scenery
 import ./stroke { figures_of }
 import ./weaver { Scene }
 
-const poster_budget = 800_000
-const effort_per_frame = 300_000
-
 // Printed pixels are so small that the finest lines would vanish, so the lace counts this many as
 // one.
-const grain = 2.0
+pub const grain = 2.0
 
 // `budget` is the most dashes for the copies, and `effort` is each frame's share of the weaving.
-pub data Poster {
+pub data Still {
   design: Design,
   frame: Frame,
   sky: Sky,
   shows_umbrellas: Bool,
   depth: Depth,
-  budget: Size = poster_budget,
-  effort: Int = effort_per_frame,
+  budget: Size,
+  effort: Int,
 }
 
 // Returns false if the browser has no room for the second canvas that this takes.
-pub fn Poster.paint(self, canvas: HTMLCanvasElement) -> ignorable Bool {
+pub fn Still.paint(self, canvas: HTMLCanvasElement) -> ignorable Bool {
   threads = @blank_canvas() else return false
   glow = new_canvas()
   coarse = Frame {
@@ -67,9 +64,9 @@ pub fn Poster.paint(self, canvas: HTMLCanvasElement) -> ignorable Bool {
 // Paints a picture for the screen, which has to be shown pixel for pixel, since a browser that
 // shrinks a canvas breaks its lines into dots. It's woven at twice the size and then halved, which
 // averages every four pixels in any browser.
-pub fn Poster.paint_small(self, canvas: HTMLCanvasElement) {
+pub fn Still.paint_small(self, canvas: HTMLCanvasElement) {
   large = new_canvas()
-  if await Poster { ..self, frame: @frame.enlarged(2.0) }.paint(large) {
+  if await Still { ..self, frame: @frame.enlarged(2.0) }.paint(large) {
     wiped(canvas, @frame.width, @frame.height).draw_image(large, 0, 0, @frame.width, @frame.height)
   }
 
@@ -77,14 +74,14 @@ pub fn Poster.paint_small(self, canvas: HTMLCanvasElement) {
 }
 
 // It's none if the browser can't make a picture this large, as some phones can't.
-pub fn Poster.as_png(self) -> Blob? {
+pub fn Still.as_png(self) -> Blob? {
   canvas = try @blank_canvas()
   png = if await @paint(canvas) { await canvas.blob("image/png") } else { none }
   release(canvas)
   png
 }
 
-fn Poster.blank_canvas(self) -> HTMLCanvasElement? {
+fn Still.blank_canvas(self) -> HTMLCanvasElement? {
   canvas = new_canvas()
   canvas.width = @frame.width
   canvas.height = @frame.height
