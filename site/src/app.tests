@@ -1,10 +1,10 @@
 import test_tabs { css, open_tab }
 import ./model { at, reflected_along }
 import ./samples { two_rims }
-import ./shelving { unreadable_notice }
+import ./shelving { rename_open, shelf_names, unreadable_notice }
 import ./square {
-  drag_along, has_ink, hold_along, open_square, pixel_of, reload, saved_design, settle,
-  shows_courtyard, tally,
+  drag_along, draw, first_visit, has_ink, hold_along, open_name, open_square, pick_pattern,
+  pixel_of, reload, saved_design, settle, shows_courtyard, tally, wait_for_download,
 }
 
 with test_tabs
@@ -100,4 +100,24 @@ test "on a phone everything fits, and the lace is drawn under the finger" {
 test "the page survives being used at random" {
   set_time_limit(5m)
   open_square().run_random_steps(60)
+}
+
+test "the README's example goes from a first stroke to a saved poster" {
+  set_time_limit(120s)
+  tab = first_visit()
+  expect open_name(tab) == "Courtyard"
+  pick_pattern(tab, "Four umbrellas, no ink")
+  draw(tab)
+  drawn = saved_design(tab)
+  expect drawn.strokes.size == 1 and tally(tab) != "0 reflections"
+  drag_along(tab, [at(220.0, 0.0), at(300.0, 0.0)])
+  expect saved_design(tab).layout != drawn.layout
+  tab.click("Undo")
+  expect open_name(tab) == "Untitled" and rename_open(tab, "Moth") is none
+  tab.click("Save a poster")
+  tab.type("Paper", "A4")
+  tab.click("Download")
+  wait_for_download(tab)
+  expect tab.downloads().map(file => file.name) == ["Moth-2480x3508.png"]
+  expect shelf_names(tab) == ["Moth"] and saved_design(tab) == drawn
 }

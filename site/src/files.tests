@@ -7,6 +7,7 @@ import ./patterns { Pattern }
 import ./shelving { rename_open, shelf_names }
 import ./square {
   drag_along, open_file, open_name, open_square, pick_pattern, reload, saved_design, settle, tally,
+  wait_for_download,
 }
 
 with test_tabs
@@ -53,7 +54,7 @@ test "a bad file is refused with a reason, and the shelf, the design and its Und
   tab.click("Save a poster")
   tab.type("Paper", "A4")
   tab.click("Download")
-  while tab.count(css("dialog")) > 0 { wait(1ms) }
+  wait_for_download(tab)
   poster = tab.downloads()[1].body
 
   extra = List.filled_by(11, i => {

@@ -7,6 +7,7 @@ import ./png_file { Png, Rgb }
 import ./samples { design_of, lace_of, pair_with, two_rims }
 import ./square {
   drag_along, first_visit, open_design, open_square, pick_pattern, reload, settle, step_depth,
+  wait_for_download,
 }
 import ./still { grain }
 import ./stroke { ring }
@@ -27,11 +28,6 @@ fn preview_color(tab: BrowserTab, share: F64) -> TestColor {
   wait(500ms)
   box = tab.bounding_box(css("#preview"))
   tab.color_at(css("#preview"), box.width * (0.5 + share), box.height / 2.0)
-}
-
-// The browser takes real time to encode a PNG, which one long wait on the page's clock would skip.
-fn wait_for_download(tab: BrowserTab) {
-  while tab.count(css("dialog")) > 0 { wait(1ms) }
 }
 
 fn png_size(file: TestFile) -> (u32?, u32?) {

@@ -150,3 +150,8 @@ pub fn shows_courtyard(tab: BrowserTab) -> Bool {
   copies = lace_of(Pattern.courtyard.design(), stage.width, stage.height, 200_000).size
   tally(tab) == copies.with_noun("reflection", "reflections")
 }
+
+// The browser takes real time to encode a PNG, which one long wait on the page's clock would skip.
+pub fn wait_for_download(tab: BrowserTab) {
+  while tab.count(css("dialog")) > 0 { wait(1ms) }
+}
