@@ -1,6 +1,5 @@
 // Page tests of saving designs to files, and opening them.
 import test_tabs { BrowserTab, css, open_tab, wait }
-import ./design
 import ./design_file { read_file }
 import ./model { at }
 import ./patterns { Pattern }
